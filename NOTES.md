@@ -1,0 +1,39 @@
+# Notes
+
+## Open questions
+The brief leaves these open. Each says what the app does until the owner decides otherwise.
+- **What is a notice?** The title names notices, and the text doesn't. Here a notice is a message from staff, for everyone or for the households that follow one observance, with a last day.
+- **Is a household one account or several?** Several. Each person signs in as themselves, and belongs to at most one household.
+- **Should a day be keepable only in leap months?** It isn't. A day that prefers the leap month falls in the ordinary month in the years that don't repeat it.
+
+## Rules that must always hold
+
+### Who may see and do what
+- A visitor can only join, sign in or reset a password.
+- Anyone who is signed in can read the month table and the observances, and convert dates.
+- Only staff change the month table, the observances and the notices. Admins are staff who also give out roles.
+- Nobody outside a household can see its remembrance days, or tell that it has any. That includes staff and admins.
+- Only a household's members change its name, its remembrance days and what it follows.
+- Nobody gets into a household unless they start it, or accept an invitation that one of its members made to their address.
+- Someone who has left a household sees nothing more of it, and the invitations that they made no longer work.
+
+### Dates
+- A year has twelve months and at most one leap month, each of 29 or 30 days.
+- No day is in two years, and each year begins on the day after the one before it ends.
+- Every date inside the table converts to the other calendar and back unchanged.
+- A date outside the table is never guessed.
+- When a month has no 30th, a day that's set for the 30th moves to the 29th, moves to the next day or is skipped, as was chosen for it.
+- When a month is repeated, a day in it is kept in the ordinary month, the leap month or both, as was chosen for it.
+
+## Other rules that a user would notice
+- "Today" is the date in Tainan, wherever the reader is.
+- A lunar year has the number of the Gregorian year that it begins in, from 1900 to 2199. It begins between January 21 and February 20.
+- The table may leave out whole years. What's coming up stops at the first day that's left out, so that a later date is never passed off as the next one.
+- Dates are worked out from the table each time, so correcting a year moves every day in it.
+- The month is chosen first, and then the choice for a missing 30th applies to each month that was chosen.
+- A missing 30th of the twelfth month that moves to the next day has no date until the next year is entered.
+- A household's head is whoever has been in it longest. Any member can invite, and only the head can remove someone else.
+- An invitation isn't mailed. It's shown to whoever signs in with that address.
+- When a household's last member leaves, the household and its remembrance days are deleted.
+- Deleting an observance deletes its notices, and nobody follows it any more.
+- A notice shows through its last day, and can't be given a last day that has passed.
