@@ -1,0 +1,40 @@
+import server/scenarios { TestClient }
+import ../share/lunar { date, year_2026, year_2027, year_2028 }
+import ./account { joined, signed_in }
+import ./main { play }
+
+// Signs the admin in, and has them enter 2027 and 2028. A scene starts on 2027-03-01, which is the
+// 24th day of 2027's first month.
+pub fn temple_office() -> TestClient {
+  admin = signed_in("admin")
+  for year in [year_2027(), year_2028()] { _ = admin.send(Server.years.add(year)) }
+  admin
+}
+
+test "years can be entered in any order, and are listed in order" with scenarios {
+  play(() => {
+    admin = signed_in("admin")
+    for year in [year_2028(), year_2026(), year_2027()] { _ = admin.send(Server.years.add(year)) }
+    expect joined("ann").send(Server.years.list()) == [year_2026(), year_2027(), year_2028()]
+  })
+}
+
+test "a year that doesn't meet its neighbors is refused, with the reason" with scenarios {
+  play(() => {
+    admin = signed_in("admin")
+    _ = admin.send(Server.years.add(year_2027()))
+    for wrong_day in ["2028-01-25", "2028-01-27"] {
+      moved = LunarYear { ..year_2028(), first_day: date(wrong_day) }
+      expect admin.send(Server.years.add(moved)) fails e
+        and e.message.starts_with("To follow 2027, this year has to begin on 2028-01-26.")
+    }
+
+    var too_long = year_2026()
+    too_long.lengths[1] = 30
+    expect admin.send(Server.years.add(too_long)) fails e
+      and e.message.starts_with("These months add up to 355 days, but there are 354 before 2027")
+    expect admin.send(Server.years.add(year_2027())) fails e
+      and e.message == "2027 is already in the table."
+    expect admin.send(Server.years.list()) == [year_2027()]
+  })
+}
