@@ -38,10 +38,20 @@ pub fn LunarYear.end(self) -> Int { @start() + @day_count() }
 
 pub fn LunarYear.last_day(self) -> Date { Date.from_day_number(@end() - 1) }
 
+// Returns the day number that follows its first `count` months, and the leap month if that repeats
+// one of them.
+fn LunarYear.day_after_months(self, count: Int) -> Int {
+  leap_days = if @leap is some(leap) and leap.number <= count { leap.length } else { 0 }
+  @start() + @lengths[..count].sum() + leap_days
+}
+
 pub fn LunarYear.ordinary_month(self, number: MonthNumber) -> Month {
-  leap_days = if @leap is some(leap) and leap.number < number { leap.length } else { 0 }
-  start = @start() + @lengths[..number - 1].sum() + leap_days
-  Month { number, is_leap: false, start, length: @lengths[number - 1] }
+  Month {
+    number,
+    is_leap: false,
+    start: @day_after_months(number - 1),
+    length: @lengths[number - 1],
+  }
 }
 
 // Returns none unless this year repeats that month.
@@ -61,4 +71,52 @@ pub fn LunarYear.months(self) -> List<Month> {
   }
 
   months
+}
+
+// ## Converting dates
+
+pub data LunarDate { year: Int, month: MonthNumber, is_leap: Bool, day: DayOfMonth }
+
+pub fn LunarYear.has_day(self, day_number: Int) -> Bool { @start() <= day_number < @end() }
+
+// Returns none if this year has no such month, or if that month has no such day.
+pub fn LunarYear.day_number_of(self, date: LunarDate) -> Int? {
+  claim if result is some(day_number) { @has_day(day_number) }
+
+  if date.year != @number() { return none }
+  month = if date.is_leap { try @leap_month(date.month) } else { @ordinary_month(date.month) }
+  if date.day <= month.length { month.start + date.day - 1 } else { none }
+}
+
+pub fn LunarYear.date_of(self, day_number: Int) -> LunarDate? {
+  claim (result is not none) == @has_day(day_number)
+  claim if result is some(date) { @day_number_of(date) == day_number }
+
+  if day_number < @start() { return none }
+  for number in 1..=12 {
+    invariant day_number >= @day_after_months(number - 1)
+
+    if @date_in(@ordinary_month(number), day_number) is some(date) { return date }
+    if @leap_month(number) is some(month) and @date_in(month, day_number) is some(date) {
+      return date
+    }
+  }
+
+  none
+}
+
+fn LunarYear.date_in(self, month: Month, day_number: Int) -> LunarDate? {
+  if not month.start <= day_number < month.start + month.length { return none }
+  LunarDate {
+    year: @number(),
+    month: month.number,
+    is_leap: month.is_leap,
+    day: day_number - month.start + 1,
+  }
+}
+
+pub proof fn no_day_has_two_dates(year: LunarYear, a: LunarDate, b: LunarDate) {
+  claim if year.day_number_of(a) is some(day_number) and year.day_number_of(b) == day_number {
+    a == b
+  }
 }

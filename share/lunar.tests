@@ -25,6 +25,31 @@ pub fn year_2028() -> LunarYear {
   }
 }
 
+// The shape of a year, for a test to generate.
+pub data YearShape { lengths: [MonthLength; 12], leap: LeapMonth? }
+
+pub fn YearShape.beginning(self, first_day: NewYearsDay) -> LunarYear {
+  LunarYear { first_day, lengths: @lengths.map(length => length), leap: @leap }
+}
+
+// Lists a year's dates as someone would count them off, with no arithmetic.
+pub fn count_off(year: LunarYear) -> List<LunarDate> {
+  var dates = List<LunarDate>()
+  for month in 1..=12 {
+    for day in 1..=year.lengths[month - 1] {
+      dates.push(LunarDate { year: year.first_day.year, month, is_leap: false, day })
+    }
+
+    if year.leap is some(leap) and leap.number == month {
+      for day in 1..=leap.length {
+        dates.push(LunarDate { year: year.first_day.year, month, is_leap: true, day })
+      }
+    }
+  }
+
+  dates
+}
+
 test "a leap month follows the month that it repeats, and delays the rest" {
   months = year_2028().months()
   expect months.map(month => month.number) == [1, 2, 3, 4, 5, 5, 6, 7, 8, 9, 10, 11, 12]

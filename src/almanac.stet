@@ -1,6 +1,7 @@
 // The month table, which is every lunar year that the temple has entered.
+import time { Date }
 import server/store
-import ../share/lunar { LunarYear }
+import ../share/lunar { LunarDate, LunarYear, no_day_has_two_dates }
 
 pub type Almanac { years: Map<Int, LunarYear> = Map() }
   claim every number, year in @years { year.number() == number }
@@ -41,4 +42,48 @@ pub fn Almanac.put(edit self, year: LunarYear) {
 fn fit(earlier: LunarYear, later: LunarYear) -> Bool {
   is_next = earlier.number() + 1 == later.number()
   if is_next { earlier.end() == later.start() } else { earlier.end() <= later.start() }
+}
+
+// ## Converting dates
+
+pub spec fn Almanac.covers(self, date: Date) -> Bool {
+  any _, year in @years { year.has_day(date.day_number()) }
+}
+
+pub fn Almanac.to_lunar(self, date: Date) -> LunarDate? {
+  // Every date in the table converts, and no other does.
+  claim (result is not none) == @covers(date)
+  claim if result is some(lunar) { @to_gregorian(lunar) == date }
+
+  for _, year in @years {
+    if year.date_of(date.day_number()) is some(lunar) { return lunar }
+  }
+
+  none
+}
+
+pub fn Almanac.to_gregorian(self, lunar: LunarDate) -> Date? {
+  // Every date that exists in the table converts, and no other does.
+  claim (result is not none)
+    == (@years.get(lunar.year) is some(entered)
+      and if lunar.is_leap {
+        entered.leap is some(leap) and leap.number == lunar.month and lunar.day <= leap.length
+      } else {
+        lunar.day <= entered.lengths[lunar.month - 1]
+      })
+
+  claim if result is some(date) { @covers(date) }
+
+  year = try @years.get(lunar.year)
+  Date.from_day_number(try year.day_number_of(lunar))
+}
+
+pub proof fn lunar_dates_convert_back(almanac: Almanac, lunar: LunarDate) {
+  claim if almanac.to_gregorian(lunar) is some(date) { almanac.to_lunar(date) == lunar }
+
+  if almanac.to_gregorian(lunar) is some(date)
+      and almanac.to_lunar(date) is some(back)
+      and almanac.years.get(lunar.year) is some(year) {
+    no_day_has_two_dates(year, lunar, back)
+  }
 }
