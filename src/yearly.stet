@@ -1,0 +1,94 @@
+// A day that comes round each lunar year, and where it falls when its date is missing or doubled.
+import time { Date }
+import ../share/lunar { DayOfMonth, LunarDate, LunarYear, Month, MonthNumber }
+import ./almanac { Almanac }
+
+// What to do with a 30th when the month has 29 days.
+pub type IfMissing = day_before | day_after | skip
+
+// Which month to keep a day in when its month is repeated.
+pub type IfDoubled = ordinary | leap | both
+
+pub data Yearly {
+  month: MonthNumber,
+  day: DayOfMonth,
+  if_missing: IfMissing,
+  if_doubled: IfDoubled,
+}
+
+// One time that a yearly day comes round. `adjustment` is the choice that was applied because its
+// date is missing. It has no `date` if it's skipped, or has moved past the end of the table.
+pub data Occurrence { year: Int, in_leap_month: Bool, adjustment: IfMissing?, date: Date? }
+
+pub fn Yearly.in_year(self, almanac: Almanac, number: Int) -> List<Occurrence> {
+  // A doubled day is kept in the months that were chosen, and any other day just once.
+  spec is_doubled = almanac.year(number)?.leap?.number == @month
+  claim if almanac.year(number) is none {
+    result.is_empty()
+  } else if is_doubled and @if_doubled is :both {
+    result.size == 2 and not result[0].in_leap_month and result[1].in_leap_month
+  } else {
+    result.size == 1 and result[0].in_leap_month == (is_doubled and @if_doubled is :leap)
+  }
+
+  claim every kept in result { kept.year == number and @has_chosen_date(almanac, kept) }
+
+  // Whatever was chosen, nobody is given a date that the table doesn't have.
+  claim every kept in result {
+    if kept.date is some(date) { almanac.covers(date) }
+  }
+
+  year = almanac.year(number) else return []
+  @months_in(year).map(month => @in_month(almanac, number, month))
+}
+
+fn Yearly.months_in(self, year: LunarYear) -> List<Month> {
+  ordinary = year.ordinary_month(@month)
+  leap = year.leap_month(@month) else return [ordinary]
+  match @if_doubled {
+    :ordinary => [ordinary]
+    :leap => [leap]
+    :both => [ordinary, leap]
+  }
+}
+
+fn Yearly.in_month(self, almanac: Almanac, year: Int, month: Month) -> Occurrence {
+  adjustment: IfMissing? = if @day > month.length { @if_missing } else { none }
+  date: Date? = match adjustment {
+    none => Date.from_day_number(month.start + @day - 1)
+    some(:day_before) => Date.from_day_number(month.start + month.length - 1)
+    some(:day_after) => {
+      next = Date.from_day_number(month.start + month.length)
+      if almanac.to_lunar(next) is none { none } else { next }
+    }
+    some(:skip) => none
+  }
+
+  Occurrence { year, in_leap_month: month.is_leap, adjustment, date }
+}
+
+// Says where a day has to fall by converting dates, and shares no arithmetic with `in_month`.
+spec fn Yearly.has_chosen_date(self, almanac: Almanac, kept: Occurrence) -> Bool {
+  wanted = LunarDate { year: kept.year, month: @month, is_leap: kept.in_leap_month, day: @day }
+  if almanac.to_gregorian(wanted) is some(exact) {
+    return kept.adjustment is none and kept.date == exact
+  }
+
+  last = almanac.to_gregorian(LunarDate { ..wanted, day: 29 }) else return false
+  next = Date.from_day_number(last.day_number() + 1)
+  kept.adjustment == @if_missing and match @if_missing {
+    :day_before => kept.date == last
+    :day_after => if almanac.covers(next) { kept.date == next } else { kept.date is none }
+    :skip => kept.date is none
+  }
+}
+
+// Returns the times that it falls from `first` through `last`, in order.
+pub fn Yearly.between(self, almanac: Almanac, first: Date, last: Date) -> List<Occurrence> {
+  var found = List<Occurrence>()
+
+  // January and February begin in the lunar year before.
+  for number in first.year - 1..=last.year { found.append(@in_year(almanac, number)) }
+  found.retain(kept => kept.date is some(date) and first <= date <= last)
+  found
+}
