@@ -1,4 +1,5 @@
-import server/scenarios { TestClient }
+import test_tabs { css }
+import server/scenarios { TestClient, wait }
 import ../share/lunar { date, year_2026, year_2027, year_2028 }
 import ./account { joined, signed_in }
 import ./main { play }
@@ -36,5 +37,20 @@ test "a year that doesn't meet its neighbors is refused, with the reason" with s
     expect admin.send(Server.years.add(year_2027())) fails e
       and e.message == "2027 is already in the table."
     expect admin.send(Server.years.list()) == [year_2027()]
+  })
+}
+
+test "the table shows when each month begins, and how long it is" with scenarios, test_tabs {
+  play(() => {
+    tab = joined("ann").open_tab("/years")
+    expect tab.is_visible("No years have been entered yet.")
+    _ = temple_office()
+    wait(3s)
+    expect tab.texts(css(".year h2")) == ["2027 · Year of the Goat", "2028 · Year of the Monkey"]
+    expect tab.texts(css(".year hgroup p"))
+      == ["Feb 6, 2027 – Jan 25, 2028 · 354 days", "Jan 26, 2028 – Feb 12, 2029 · 384 days"]
+    expect tab.texts(css(".months b"))[16..19] == ["5th month", "Leap 5th month", "6th month"]
+    expect tab.texts(css(".months time"))[16..19] == ["May 24", "Jun 23", "Jul 22"]
+    expect tab.texts(css(".months small"))[16..19] == ["30 days", "29 days", "29 days"]
   })
 }

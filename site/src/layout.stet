@@ -1,18 +1,88 @@
 // What the screens share.
+import avatar { Avatar }
+import icons { Icon }
+import messages { translate }
+import router
+import widgets/dialog
+import widgets/menus
+import widgets/toasts
+import ../../src/account
 import ./sign_in { SignInAgain }
 
 // Goes around every screen.
 pub view Layout(children: view()) {
-  <title>"Temple Days"</title>
+  <title>{translate("Temple Days")}</title>
   if Server.session_ended { <SignInAgain/> }
 
-  // Put any header in here too. An invisible screen keeps its typing and its scroll position.
-  <div class.signed-out={Server.session_ended}>
-    <main class="flow narrow">children()</main>
-  </div>
+  // An invisible screen keeps its typing and its scroll position.
+  <div class.signed-out={Server.session_ended}>children()</div>
 
   // The last title wins, and the screen's may be private.
-  if Server.session_ended { <title>"Sign in again"</title> }
+  if Server.session_ended { <title>{translate("Sign in again")}</title> }
+}
+
+// Goes around the screens that a visitor may see.
+pub view Porch(children: view()) in Layout { <main class="flow narrow">children()</main> }
+
+// Goes around the screens that need an account.
+pub view Shell(children: view()) in Layout {
+  live name = await Server.account.my_name()
+  live is_staff = await Server.account.is_staff()
+
+  task live { await Server.follow_changes() }
+
+  <div class="shell side">
+    <header>
+      <a class="brand" href="/"><Icon name={icons.moon_star}/>{translate("Temple Days")}</a>
+      <nav aria-label={translate("Main")}>
+        <NavLink section="years"><Icon name={icons.table_2}/>{translate("Month table")}</NavLink>
+        if @is_staff {
+          <NavLink section="people" class="wide-only">
+            <Icon name={icons.users}/>{translate("People")}
+          </NavLink>
+        }
+      </nav>
+      <div class="row"><AccountMenu name={@name} is_staff={@is_staff}/></div>
+    </header>
+    <main class="flow">children()</main>
+  </div>
+  <dialog.ConfirmDialog/>
+  <toasts.ToastList/>
+}
+
+view NavLink(section: Str, children: view(), ...a) {
+  live is_current = (router.segments().first() else "") == section
+
+  <a href="/{section}" aria-current={if @is_current { "page" }} ...>
+    children()
+  </a>
+}
+
+// A phone's bar has no room for the office's screens, so they're listed here too.
+view AccountMenu(name: Str, is_staff: Bool) {
+  <menus.Menu aria-label={translate("Menu")} class="ghost account-menu">
+    view label() {
+      <Avatar name={name}/><span>{name}</span><Icon name={icons.chevrons_up_down}/>
+    }
+    <menus.MenuLink href="/years">{translate("Month table")}</menus.MenuLink>
+    if is_staff {
+      <menus.MenuLink href="/people">{translate("People")}</menus.MenuLink>
+    }
+    <menus.MenuLink href="/account">{translate("Your account")}</menus.MenuLink>
+    <menus.MenuItem on.click={Server.sign_out("/")}>{translate("Sign out")}</menus.MenuItem>
+  </menus.Menu>
+}
+
+// A screen's title and what it's for, followed by its buttons.
+pub view Heading(title: Str, about: Str = "", children: view() = view() {}) {
+  <title>{title}</title>
+  <header>
+    <hgroup>
+      <h1>{title}</h1>
+      if not about.is_empty() { <p>{about}</p> }
+    </hgroup>
+    children()
+  </header>
 }
 
 // An input and its label. If what's typed is refused, Stet puts the reason after the label, inside

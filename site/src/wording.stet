@@ -1,0 +1,46 @@
+// How lunar dates are put into words.
+import messages { translate }
+import ../../share/lunar { LunarDate }
+
+table Say                               | text: Literal? {
+  month(number: Int)                    | `{number, selectordinal, one {#st} two {#nd} few {#rd} other {#th}} month`
+  leap_month(month: Text)               | `Leap {month}`
+  day(number: Int)                      | `{number}`
+  month_and_day(month: Text, day: Text) | `{month}, day {day}`
+  days(count: Int)                      | `{count, plural, one {# day} other {# days}}`
+}
+
+Say is translated
+
+pub fn month_name(number: Int, is_leap: Bool = false) -> Text {
+  name = say(:month(number))
+  if is_leap { say(:leap_month(name)) } else { name }
+}
+
+// English just numbers the days, but Chinese has a name for each.
+pub fn day_name(number: Int) -> Text { say(:day(number)) }
+
+pub fn month_and_day(month: Int, day: Int, is_leap: Bool = false) -> Text {
+  say(:month_and_day(month_name(month, is_leap), day_name(day)))
+}
+
+pub fn lunar_date(date: LunarDate) -> Text { month_and_day(date.month, date.day, date.is_leap) }
+
+pub fn days(count: Int) -> Text { say(:days(count)) }
+
+pub fn zodiac_year(number: Int) -> Text {
+  match number % 12 {
+    0 => translate("Year of the Monkey")
+    1 => translate("Year of the Rooster")
+    2 => translate("Year of the Dog")
+    3 => translate("Year of the Pig")
+    4 => translate("Year of the Rat")
+    5 => translate("Year of the Ox")
+    6 => translate("Year of the Tiger")
+    7 => translate("Year of the Rabbit")
+    8 => translate("Year of the Dragon")
+    9 => translate("Year of the Snake")
+    10 => translate("Year of the Horse")
+    else => translate("Year of the Goat")
+  }
+}
