@@ -39,6 +39,8 @@ pub fn Almanac.put(edit self, year: LunarYear) {
   @years[year.number()] = year
 }
 
+pub fn Almanac.remove(edit self, number: Int) { _ = @years.swap_remove(number) }
+
 fn fit(earlier: LunarYear, later: LunarYear) -> Bool {
   is_next = earlier.number() + 1 == later.number()
   if is_next { earlier.end() == later.start() } else { earlier.end() <= later.start() }

@@ -1,11 +1,19 @@
 // Reading the month table, and the staff's changes to it.
-import calls { CallError }
+import calls { CallError, Edit, Seen }
 import time { Date }
 import server/backend { Staff, User }
-import ../share/lunar { LunarYear }
+import ../share/lunar { LunarYear, NewYearsDay }
 import ./state { State }
 
 export query list(_user: User, db: State) -> List<LunarYear> { db.almanac.all_years() }
+
+// The day after the table ends, which is where the next year usually begins.
+export query next_first_day(_staff: Staff, db: State) -> NewYearsDay? {
+  latest = try db.almanac.all_years().last()
+  NewYearsDay.of(Date.from_day_number(latest.end()))
+}
+
+export query to_correct(_staff: Staff, db: State, number: Int) -> LunarYear { find(db, number) }
 
 // allow(mass-assignment): staff enter every part of a year.
 export mutation add(_staff: Staff, edit db: State, year: LunarYear) -> Int {
@@ -15,6 +23,33 @@ export mutation add(_staff: Staff, edit db: State, year: LunarYear) -> Int {
 
   save(edit db, year)
   year.number()
+}
+
+// allow(mass-assignment): staff enter every part of a year.
+export mutation correct(
+  _staff: Staff,
+  edit db: State,
+  number: Int,
+  change: Edit<LunarYear>,
+) -> LunarYear {
+  year = change.over(find(db, number))
+  if year.number() != number {
+    fail calls.invalid(`This year has to begin in {year}.`).with_value("year", "{number}")
+  }
+
+  save(edit db, year)
+  year
+}
+
+// allow(mass-assignment): what was seen is only compared.
+export mutation remove(_staff: Staff, edit db: State, seen: Seen<LunarYear>) {
+  number = seen.value.number()
+  seen.check_unchanged(find(db, number))
+  db.almanac.remove(number)
+}
+
+fn find(db: State, number: Int) -> LunarYear {
+  db.almanac.year(number) else fail calls.not_found("That year isn't in the table.")
 }
 
 fn save(edit db: State, year: LunarYear) {

@@ -54,3 +54,76 @@ test "the table shows when each month begins, and how long it is" with scenarios
     expect tab.texts(css(".months small"))[16..19] == ["30 days", "29 days", "29 days"]
   })
 }
+
+test "staff enter the next year, and see its dates as they go" with scenarios, test_tabs {
+  play(() => {
+    admin = signed_in("admin")
+    _ = admin.send(Server.years.add(year_2027()))
+    tab = admin.open_tab("/years")
+    tab.click("Enter a year")
+    expect tab.value("New Year's Day") == "2028-01-26"
+    tab.click("This year has a leap month")
+    tab.type("Repeated month", "5")
+    for month in ["1st", "2nd", "3rd", "5th", "7th", "10th", "11th"] {
+      tab.click("{month} month, 30 days")
+    }
+
+    expect tab.texts(css(".lengths time"))[4..7] == ["May 24", "Jun 23", "Jul 22"]
+    expect tab.is_visible("Jan 26, 2028 – Feb 12, 2029 · 384 days")
+
+    tab.type("New Year's Day", "2028-01-27")
+    tab.click("Save")
+    expect tab.has_text(css("form"), "this year has to begin on 2028-01-26")
+    tab.type("New Year's Day", "2028-01-26")
+    tab.click("Save")
+    expect tab.address() == "/years"
+    expect admin.send(Server.years.list()) == [year_2027(), year_2028()]
+  })
+}
+
+test "staff correct a year, and delete one" with scenarios, test_tabs {
+  play(() => {
+    admin = temple_office()
+    _ = admin.send(Server.years.add(year_2026()))
+    tab = admin.open_tab("/years")
+    tab.click("Edit 2026")
+    tab.click("1st month, 29 days")
+    tab.click("2nd month, 30 days")
+    tab.click("Save")
+    expect tab.texts(css(".months time"))[..3] == ["Feb 17", "Mar 18", "Apr 17"]
+
+    gap = "The table has a gap here, in which no dates are known."
+    expect not tab.is_visible(gap)
+    tab.click("Delete 2027")
+    tab.click("Yes, delete it")
+    expect tab.count(css(".year")) == 2 and tab.is_visible(gap)
+  })
+}
+
+test "a year isn't corrected or deleted from a screen that's out of date" with scenarios {
+  play(() => {
+    admin = temple_office()
+    no_leap = LunarYear { ..year_2028(), leap: none }
+    correction = Server.years.correct(2028, Edit.of(year_2028(), no_leap))
+    _ = admin.send(correction)
+    other = LunarYear { ..year_2028(), lengths: year_2027().lengths }
+    expect admin.send(Server.years.correct(2028, Edit.of(year_2028(), other))) fails e
+      and e.code == "changed_elsewhere"
+    expect admin.send(Server.years.remove(Seen.of(year_2028()))) fails e
+      and e.code == "changed_elsewhere"
+    expect admin.send(Server.years.correct(2028, Edit.of(no_leap, year_2026()))) fails e
+      and e.message == "This year has to begin in 2028."
+  })
+}
+
+test "a member is neither offered nor allowed a change to the table" with scenarios, test_tabs {
+  play(() => {
+    (_, ann) = (temple_office(), joined("ann"))
+    tab = ann.open_tab("/years")
+    expect not ["Enter a year", "Edit 2027", "Delete 2027"].any(label => tab.is_visible(label))
+    change = Edit.of(year_2028(), LunarYear { ..year_2028(), leap: none })
+    expect ann.send(Server.years.add(year_2026())) fails e and e.kind is :forbidden
+    expect ann.send(Server.years.correct(2028, change)) fails e and e.kind is :forbidden
+    expect ann.send(Server.years.remove(Seen.of(year_2028()))) fails e and e.kind is :forbidden
+  })
+}

@@ -8,6 +8,7 @@ import widgets/menus
 import widgets/toasts
 import ../../src/account
 import ./sign_in { SignInAgain }
+import ./wording
 
 // Goes around every screen.
 pub view Layout(children: view()) {
@@ -88,3 +89,23 @@ pub view Heading(title: Str, about: Str = "", children: view() = view() {}) {
 // An input and its label. If what's typed is refused, Stet puts the reason after the label, inside
 // the div.
 pub view Field(label: Str, ...input) {<div><label>{label} <input .../></label></div>}
+
+pub view DeleteButton(name: Str, warning: Str, on.confirm) {
+  <button
+    class="ghost"
+    aria-label={wording.delete_label(name)}
+    on.click={
+      question = wording.delete_question(name)
+      if await dialog.confirm(
+        question,
+        warning,
+        accept: translate("Yes, delete it"),
+        is_destructive: true,
+      ) {
+        await on.confirm()
+      }
+    }
+  >
+    {translate("Delete")}
+  </button>
+}

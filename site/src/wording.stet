@@ -1,4 +1,4 @@
-// How lunar dates are put into words.
+// Words that several screens use, such as those for a lunar date.
 import messages { translate }
 import ../../share/lunar { LunarDate }
 
@@ -8,6 +8,9 @@ table Say                               | text: Literal? {
   day(number: Int)                      | `{number}`
   month_and_day(month: Text, day: Text) | `{month}, day {day}`
   days(count: Int)                      | `{count, plural, one {# day} other {# days}}`
+  edit_label(name: Text)                | `Edit {name}`
+  delete_label(name: Text)              | `Delete {name}`
+  delete_question(name: Text)           | `Delete {name}?`
 }
 
 Say is translated
@@ -27,6 +30,10 @@ pub fn month_and_day(month: Int, day: Int, is_leap: Bool = false) -> Text {
 pub fn lunar_date(date: LunarDate) -> Text { month_and_day(date.month, date.day, date.is_leap) }
 
 pub fn days(count: Int) -> Text { say(:days(count)) }
+
+pub fn edit_label(name: Str) -> Text { say(:edit_label(name)) }
+pub fn delete_label(name: Str) -> Text { say(:delete_label(name)) }
+pub fn delete_question(name: Str) -> Text { say(:delete_question(name)) }
 
 pub fn zodiac_year(number: Int) -> Text {
   match number % 12 {

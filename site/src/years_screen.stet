@@ -1,31 +1,49 @@
 // The month table.
+import calls
+import icons { Icon }
 import locale
 import messages { translate }
 import ../../share/lunar { LunarYear }
+import ../../src/account
 import ../../src/years
-import ./layout { Heading, Shell }
+import ./layout { DeleteButton, Heading, Shell }
 import ./wording
 
 view YearsScreen() at "/years" in Shell {
   live entered = await Server.years.list()
+  live is_staff = await Server.account.is_staff()
 
   <Heading
     title={translate("Month table")}
     about={translate("Every date comes from the years that the temple has entered here.")}
-  />
+  >
+    if @is_staff {
+      <a class="button primary" href="/years/new">
+        <Icon name={icons.plus}/>{translate("Enter a year")}
+      </a>
+    }
+  </Heading>
   if @entered.is_empty() {
     <p class="empty">{translate("No years have been entered yet.")}</p>
   }
-  for year in @entered key year.number() { <YearCard year={year}/> }
+  for i, year in @entered key year.number() {
+    if i > 0 and @entered[i - 1].number() + 1 < year.number() {
+      <p class="alert warning">
+        {translate("The table has a gap here, in which no dates are known.")}
+      </p>
+    }
+    <YearCard year={year} is_staff={@is_staff}/>
+  }
 }
 
-view YearCard(year: LunarYear) {
+view YearCard(year: LunarYear, is_staff: Bool) {
   <article class="card stack year">
     <div class="row">
       <hgroup>
         <h2>"{year.number()} · {wording.zodiac_year(year.number())}"</h2>
         <p>{span_of(year)}</p>
       </hgroup>
+      if is_staff { <YearButtons year={year}/> }
     </div>
     <ol class="months">
       for month in year.months() key month.start {
@@ -37,6 +55,26 @@ view YearCard(year: LunarYear) {
       }
     </ol>
   </article>
+}
+
+view YearButtons(year: LunarYear) {
+  live name = "{year.number()}"
+  live decision = calls.deciding_on(year)
+
+  <div class="row end">
+    <a
+      class="button ghost"
+      href="/years/{year.number()}/edit"
+      aria-label={wording.edit_label(@name)}
+    >
+      {translate("Edit")}
+    </a>
+    <DeleteButton
+      name={@name}
+      warning={translate("Nobody will see any dates in this year until it's entered again.")}
+      on.confirm={await Server.years.remove(@decision.seen)}
+    />
+  </div>
 }
 
 pub fn span_of(year: LunarYear) -> Text {
