@@ -66,9 +66,10 @@ view YearFields(edit year: Draft<LunarYear>) {
     </div>
     <LeapFields year={edit @year}/>
   </div>
-  <h2>{translate("How many days has each month?")}</h2>
+  <h2>{translate("Days in each month")}</h2>
   <div class="lengths">
     for number in 1..=12 {
+      // allow(old-index): the twelve lengths never move.
       <LengthField
         name={wording.month_name(number)}
         month={@entered?.ordinary_month(number)}
