@@ -14,6 +14,9 @@ test "each route keeps users apart" with scenarios {
     :shared("/_calls/account/join"),
     :shared("/_calls/reset/*"),
     :shared("/_calls/years/list"),
+    :shared("/_calls/dates/*"),
+    :shared("/_calls/observances/list"),
+    :shared("/_calls/observances/one"),
   ])
 }
 
@@ -49,7 +52,11 @@ fn set_up_users(name: Str) -> Customer {
   Customer {
     people: [user],
     staff: [copy admin, copy clerk],  // They may see every user's data.
-    staff_only: ["/_calls/people/*", "/_calls/years/* except /_calls/years/list"],
+    staff_only: [
+      "/_calls/people/*",
+      "/_calls/years/* except /_calls/years/list",
+      "/_calls/observances/* except /_calls/observances/list /_calls/observances/one",
+    ],
     refused: [(signed_out, "/_calls/account/my_name"), (clerk, only_for_admins)],
     leavers: [(leaver, admin.new_call(Server.people.set_disabled(leaver_id, true)))],
   }

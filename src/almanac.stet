@@ -27,6 +27,13 @@ pub fn Almanac.all_years(self) -> List<LunarYear> {
   @years.values().sorted_by(year => year.number())
 }
 
+// Returns the last day that the table reaches from `date` without a gap.
+pub fn Almanac.known_through(self, date: Date) -> Date? {
+  var year = try @year((try @to_lunar(date)).year)
+  while @year(year.number() + 1) is some(next) { year = next }
+  year.last_day()
+}
+
 // Adds a year, or replaces the one that has its number.
 pub fn Almanac.put(edit self, year: LunarYear) {
   claim if fails { identical(self, old self) } else { @year(year.number()) == year }

@@ -3,6 +3,8 @@ import server/backend
 import server/http
 import ./account
 import ./account_mail
+import ./dates
+import ./observances
 import ./people
 import ./reset
 import ./state { database }
@@ -18,9 +20,11 @@ pub fn config() -> http.Config {
 // A file's add_routes serves its queries and mutations.
 pub fn add(edit router: backend.Router) {
   account.add_routes(edit router)
-  years.add_routes(edit router)
+  dates.add_routes(edit router)
+  observances.add_routes(edit router)
   people.add_routes(edit router)
   reset.add_routes(edit router)
+  years.add_routes(edit router)
   backend.add_sign_out(edit router, database)
   router.background(() => account_mail.send_codes(database))
   router.background(() => account_mail.send_links(database))

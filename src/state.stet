@@ -1,19 +1,32 @@
 // What the server saves, and the rules that it follows. Rows are held in memory, and each change is
 // synced to a log on disk before the reply is sent.
+import json { Json }
 import server/members
 import server/saved_state
 import server/store
 import ./almanac { Almanac }
 import ./roles { Role }
+import ./yearly { Yearly }
 
 // A form shows the message that follows each `where`.
 pub type UserName = Text
   where not it.is_blank() and it.char_count() <= 100, "Enter a name of up to 100 characters."
 
+pub type Title = Text
+  where not it.is_blank() and it.char_count() <= 80, "Fill this in, in up to 80 characters."
+
+pub type Details = Text where it.char_count() <= 2_000, "Keep this to 2,000 characters."
+
+pub data Observance { name: Title, about: Details, when: Yearly }
+
+// Everyone may read all of an observance.
+pub Observance is Json
+
 pub type State {
   // By user id. Show these to others, and not email addresses.
   pub names: store.Table<Text, UserName> = store.Table(),
   pub almanac: Almanac = Almanac(),
+  pub observances: store.Table<Text, Observance> = store.Table(),
 }
 
 pub State is store.Tables
@@ -39,7 +52,7 @@ pub State is saved_state.Stored {
   // This runs after every change, whichever mutation, job or sign-up made it. If a rule is broken,
   // nothing is saved. Each `proved require` also shows that no mutation can break its rule.
   fn rules(before: State, after: State, edit tx: saved_state.Tx) {
-    State { names, almanac } = after
+    State { names, almanac, observances } = after
     is_staff = tx.role >= Role.staff.rank()
 
     only_own_name = names.all_changes(before.names, (member_id, _, _) => member_id == tx.user_id)
@@ -48,5 +61,9 @@ pub State is saved_state.Stored {
     kept_almanac =
       tx.keeps_rule("only staff change the month table", is_staff or almanac == before.almanac)
     proved require kept_almanac
+
+    by_staff = observances.all_changes(before.observances, (_, _, _) => is_staff)
+    kept_observances = tx.keeps_rule("only staff change the observances", by_staff)
+    proved require kept_observances
   }
 }

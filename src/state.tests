@@ -1,6 +1,7 @@
 // These tests break each rule in `State.rules` on purpose. The mutations never do, so nothing else
 // would notice if a rule were weakened or removed.
 import ../share/lunar { year_2027 }
+import ./yearly { yearly }
 
 const staff = Role.staff.rank()
 
@@ -26,4 +27,10 @@ fn enter_year(edit db: State) {
 test "only staff change the month table" {
   expect is_allowed("clerk", staff, enter_year)
   expect not is_allowed("ann", enter_year)
+}
+
+test "only staff change the observances" {
+  feast = Observance { name: "Feast", about: "", when: yearly(1, 9) }
+  expect is_allowed("clerk", staff, db => db.observances.put("feast", feast))
+  expect not is_allowed("ann", db => db.observances.put("feast", feast))
 }
