@@ -8,7 +8,7 @@
   --font-heading: "Noto Serif TC", "Songti TC", Georgia, "Liberation Serif", serif;
   --lacquer: #7d1712;
   --gilt: #f3d58b;
-  --gold: light-dark(#a87713, #d9ae52);
+  --gold: light-dark(#8a5f06, #d9ae52);
   --gold-wash: light-dark(#fdf4dc, #352a12);
   --jade: light-dark(#17634f, #84d3ba);
   --jade-wash: light-dark(#e2f2ec, #14302a);
@@ -21,6 +21,15 @@ main { overflow-wrap: anywhere }
 .brand { font-family: var(--font-heading); font-size: 1.25rem }
 .account-menu { max-width: 100%; min-width: 0 }
 .account-menu > span:not(.avatar) { max-width: 8rem; overflow: hidden; text-overflow: ellipsis; white-space: nowrap }
+
+/* Parts that several screens use */
+.written { max-width: 42rem; white-space: pre-line }
+.remark { display: block; color: var(--gold) }
+.title-link { color: inherit; font-weight: 600; text-decoration: none }
+.title-link:hover { color: var(--primary-text); text-decoration: underline }
+.facts { display: flex; flex-wrap: wrap; gap: 1rem 3rem }
+.facts dt { color: var(--muted-foreground); font-size: .875rem; font-weight: 400 }
+.facts dd { margin: 0; font-weight: 600 }
 
 /* Signing in */
 .sign-in { width: 100%; max-width: 24rem; margin-inline: auto }

@@ -1,3 +1,4 @@
+import test_tabs { css }
 import server/scenarios { TestClient, anonymous, kill, start }
 import ../share/lunar { date, year_2028 }
 import ./account { joined }
@@ -64,5 +65,44 @@ test "an observance's date follows the table as that's corrected" with scenarios
     expect admin.send(Server.observances.one(id)).next?.date == date("2028-04-23")
     admin.send(Server.years.remove(Seen.of(corrected)))
     expect admin.send(Server.observances.one(id)).next is none
+  })
+}
+
+// ## Through the page
+
+test "observances are listed in the year's order, each with its next date"
+    with scenarios, test_tabs {
+  play(() => {
+    admin = temple_office()
+    _ = post(admin, "Year's End", yearly(12, 30, :skip))
+    _ = post(admin, "Mazu's Birthday", yearly(3, 23))
+    _ = post(admin, "Lanterns", yearly(1, 15))
+    tab = joined("ann").open_tab("/observances")
+    expect tab.texts(css("td")) == [
+      "Lanterns", "1st month, day 15", "Feb 9, 2028",
+      "Mazu's Birthday", "3rd month, day 23", "Apr 29, 2027",
+      "Year's End", "12th month, day 30", "No date in the table yet",
+    ]
+  })
+}
+
+test "an observance shows its choices, and where they put it each year" with scenarios, test_tabs {
+  play(() => {
+    admin = temple_office()
+    tab = admin.open_tab("/observances/{post(admin, "Rite", yearly(5, 30, :skip, :both))}")
+    expect tab.texts(css(".facts dd"))
+      == ["5th month, day 30", "Jun 22, 2028", "Skip it", "Keep it in both"]
+    expect tab.texts(css("td")) == [
+      "2027", "Skipped", "The month has no 30th",
+      "2028", "Jun 22, 2028", "5th month, day 30",
+      "2028", "Skipped", "The leap month has no 30th",
+    ]
+
+    tab.visit("/observances/{post(admin, "Eve", yearly(12, 30, :day_after))}")
+    moved = "Moved to the 1st, as its month has no 30th"
+    expect tab.texts(css("td")) == [
+      "2027", "Jan 26, 2028", "1st month, day 1 {moved}",
+      "2028", "No date in the table yet", moved,
+    ]
   })
 }

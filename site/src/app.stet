@@ -5,6 +5,8 @@ import site
 import ./layout { Porch }
 import ./account_screen
 import ./home_screen
+import ./observance_screen
+import ./observances_screen
 import ./people_screen
 import ./reset_screens
 import ./sign_in { SignInForm }

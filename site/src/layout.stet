@@ -36,7 +36,10 @@ pub view Shell(children: view()) in Layout {
     <header>
       <a class="brand" href="/"><Icon name={icons.moon_star}/>{translate("Temple Days")}</a>
       <nav aria-label={translate("Main")}>
-        <NavLink section="years"><Icon name={icons.table_2}/>{translate("Month table")}</NavLink>
+        <NavLink section="observances"><Icon name={icons.bell}/>{translate("Observances")}</NavLink>
+        <NavLink section="years" class="wide-only">
+          <Icon name={icons.table_2}/>{translate("Month table")}
+        </NavLink>
         if @is_staff {
           <NavLink section="people" class="wide-only">
             <Icon name={icons.users}/>{translate("People")}

@@ -1,6 +1,7 @@
 // Words that several screens use, such as those for a lunar date.
 import messages { translate }
 import ../../share/lunar { LunarDate }
+import ../../src/yearly { IfDoubled, IfMissing }
 
 table Say                               | text: Literal? {
   month(number: Int)                    | `{number, selectordinal, one {#st} two {#nd} few {#rd} other {#th}} month`
@@ -34,6 +35,31 @@ pub fn days(count: Int) -> Text { say(:days(count)) }
 pub fn edit_label(name: Str) -> Text { say(:edit_label(name)) }
 pub fn delete_label(name: Str) -> Text { say(:delete_label(name)) }
 pub fn delete_question(name: Str) -> Text { say(:delete_question(name)) }
+
+pub fn if_missing(choice: IfMissing) -> Text {
+  match choice {
+    :day_before => translate("Keep it on the 29th")
+    :day_after => translate("Keep it on the 1st of the next month")
+    :skip => translate("Skip it")
+  }
+}
+
+pub fn if_doubled(choice: IfDoubled) -> Text {
+  match choice {
+    :ordinary => translate("Keep it in the ordinary month")
+    :leap => translate("Keep it in the leap month")
+    :both => translate("Keep it in both")
+  }
+}
+
+// Says why a day isn't on its usual date.
+pub fn adjustment(applied: IfMissing) -> Text {
+  match applied {
+    :day_before => translate("Kept on the 29th, as the month has no 30th")
+    :day_after => translate("Moved to the 1st, as its month has no 30th")
+    :skip => translate("The month has no 30th")
+  }
+}
 
 pub fn zodiac_year(number: Int) -> Text {
   match number % 12 {

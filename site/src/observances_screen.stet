@@ -1,0 +1,54 @@
+// The list of the temple's observances.
+import fields
+import locale
+import messages { translate }
+import time { Date }
+import extra/data_table
+import ../../src/observances { Listed }
+import ./layout { Heading, Shell }
+import ./wording
+
+// `place` is its place in the lunar year, which is what the lunar date's column sorts by.
+data Row { id: Text, name: Text, place: Int, lunar: Text, next: Date? }
+
+Row is fields.Fields
+
+fn row_for(listed: Listed) -> Row {
+  when = listed.observance.when
+  Row {
+    id: listed.id,
+    name: listed.observance.name,
+    place: when.month * 100 + when.day,
+    lunar: wording.month_and_day(when.month, when.day),
+    next: listed.next?.date,
+  }
+}
+
+view ObservancesScreen() at "/observances" in Shell {
+  live listed = await Server.observances.list()
+  live columns = [
+    data_table.column("name", translate("Observance")),
+    data_table.column("place", translate("Lunar date"), searchable: false),
+    data_table.column("next", translate("Next date"), searchable: false),
+  ]
+  live table = data_table.table(@listed.map(row_for), row => row.id, @columns, is_paged: false)
+
+  <Heading
+    title={translate("Observances")}
+    about={translate("The festivals and rites that the temple keeps each year.")}
+  />
+  if not @listed.is_empty() { <div class="row"><data_table.Search table={@table}/></div> }
+  <data_table.Table
+    table={@table}
+    label={translate("Observances")}
+    empty={translate("The temple hasn't posted any observances yet.")}
+  >
+    view cell(row, field) {
+      match field {
+        "name" => <a class="title-link" href="/observances/{row.id}">{row.name}</a>
+        "place" => "{row.lunar}"
+        else => "{row.next.map(date => locale.date(date)) else translate("No date in the table yet")}"
+      }
+    }
+  </data_table.Table>
+}
