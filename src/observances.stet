@@ -2,7 +2,9 @@
 import calls { Edit, Seen }
 import server/backend { Now, Staff, Tx, User }
 import ./dates { Day, date_in_tainan, next_day }
-import ./state { Observance, State }
+import ./state { State }
+
+pub type Observance = state.Observance
 
 pub data Listed { key id: Text, observance: Observance, next: Day? }
 

@@ -106,3 +106,42 @@ test "an observance shows its choices, and where they put it each year" with sce
     ]
   })
 }
+
+test "staff post an observance, edit it and delete it" with scenarios, test_tabs {
+  play(() => {
+    tab = temple_office().open_tab("/observances")
+    tab.click("Post an observance")
+    tab.type("Lunar month", "5")
+    tab.type("Lunar day", "30")
+    expect tab.texts(css("td:nth-child(2)")) == ["Jul 3, 2027", "Jun 22, 2028"]
+    tab.click("Keep it on the 1st of the next month")
+    tab.click("Keep it in the leap month")
+    expect tab.texts(css("td:nth-child(2)")) == ["Jul 4, 2027", "Jul 22, 2028"]
+
+    tab.type("Observance", " ")
+    tab.click("Save")
+    expect tab.is_visible("Fill this in, in up to 80 characters.")
+    tab.type("Observance", "Summer Rite")
+    tab.click("Save")
+    expect tab.texts(css(".facts time")) == ["Jul 4, 2027"]
+
+    tab.click("Edit")
+    tab.type("Lunar day", "5")
+    tab.click("Save")
+    expect tab.texts(css(".facts dd"))
+      == ["5th month, day 5", "Jun 9, 2027", "Keep it in the leap month"]
+
+    tab.click("Delete Summer Rite")
+    tab.click("Yes, delete it")
+    expect tab.is_visible("The temple hasn't posted any observances yet.")
+  })
+}
+
+test "a member isn't offered the staff's buttons or form" with scenarios, test_tabs {
+  play(() => {
+    tab = joined("ann").open_tab("/observances/{post(temple_office(), "Rite", yearly(1, 9))}")
+    expect not tab.is_visible("Edit") and not tab.is_visible("Delete Rite")
+    tab.visit("/observances/new")
+    expect tab.is_visible("Only the temple's staff can do this.")
+  })
+}

@@ -54,6 +54,17 @@ pub view Shell(children: view()) in Layout {
   <toasts.ToastList/>
 }
 
+// Goes around the staff's screens, so that nobody else fills in a form that would be refused.
+pub view Office(children: view()) in Shell {
+  live is_staff = await Server.account.is_staff()
+
+  if @is_staff {
+    children()
+  } else {
+    <Heading title={translate("Only the temple's staff can do this.")}/>
+  }
+}
+
 view NavLink(section: Str, children: view(), ...a) {
   live is_current = (router.segments().first() else "") == section
 
@@ -111,4 +122,11 @@ pub view DeleteButton(name: Str, warning: Str, on.confirm) {
   >
     {translate("Delete")}
   </button>
+}
+
+pub view SaveOrCancel(on.cancel) {
+  <footer>
+    <button class="primary">{translate("Save")}</button>
+    <button type="button" on.click={on.cancel()}>{translate("Cancel")}</button>
+  </footer>
 }

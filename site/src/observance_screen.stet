@@ -1,14 +1,33 @@
 // One observance, with where it falls in each year.
+import calls
 import messages { translate }
+import router
+import ../../src/account
 import ../../src/observances
-import ./layout { Heading, Shell }
+import ./layout { DeleteButton, Heading, Shell }
 import ./schedule { Choices, Schedule }
 
 view ObservanceScreen(id: Text) at "/observances/{id}" in Shell {
   live listed = await Server.observances.one(id)
+  live is_staff = await Server.account.is_staff()
   live observance = @listed.observance
+  live decision = calls.deciding_on(@observance)
 
-  <Heading title={@observance.name}/>
+  <Heading title={@observance.name}>
+    if @is_staff {
+      <a class="button ghost" href="/observances/{id}/edit">{translate("Edit")}</a>
+      <DeleteButton
+        name={@observance.name}
+        warning={translate(
+          "It will leave every household's calendar, and its notices will go too."
+        )}
+        on.confirm={
+          await Server.observances.remove(id, @decision.seen)
+          router.replace("/observances")
+        }
+      />
+    }
+  </Heading>
   if not @observance.about.is_blank() { <p class="written">{@observance.about}</p> }
   <Choices when={@observance.when} next={@listed.next}/>
   <h2>{translate("Year by year")}</h2>

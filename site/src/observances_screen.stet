@@ -1,9 +1,11 @@
 // The list of the temple's observances.
 import fields
+import icons { Icon }
 import locale
 import messages { translate }
 import time { Date }
 import extra/data_table
+import ../../src/account
 import ../../src/observances { Listed }
 import ./layout { Heading, Shell }
 import ./wording
@@ -26,6 +28,7 @@ fn row_for(listed: Listed) -> Row {
 
 view ObservancesScreen() at "/observances" in Shell {
   live listed = await Server.observances.list()
+  live is_staff = await Server.account.is_staff()
   live columns = [
     data_table.column("name", translate("Observance")),
     data_table.column("place", translate("Lunar date"), searchable: false),
@@ -36,7 +39,13 @@ view ObservancesScreen() at "/observances" in Shell {
   <Heading
     title={translate("Observances")}
     about={translate("The festivals and rites that the temple keeps each year.")}
-  />
+  >
+    if @is_staff {
+      <a class="button primary" href="/observances/new">
+        <Icon name={icons.plus}/>{translate("Post an observance")}
+      </a>
+    }
+  </Heading>
   if not @listed.is_empty() { <div class="row"><data_table.Search table={@table}/></div> }
   <data_table.Table
     table={@table}

@@ -5,11 +5,11 @@ import messages { translate }
 import router
 import ../../share/lunar { LunarYear, Month, MonthLength, NewYearsDay }
 import ../../src/years
-import ./layout { Heading, Shell }
+import ./layout { Heading, Office, SaveOrCancel }
 import ./wording
 import ./years_screen { span_of }
 
-view NewYearScreen() at "/years/new" in Shell {
+view NewYearScreen() at "/years/new" in Office {
   live next_day = await Server.years.next_first_day()
   var draft = Draft<LunarYear>.blank().preset((edit new) => {
     if @next_day is some(day) { new.first_day.set(day) }
@@ -31,10 +31,11 @@ view NewYearScreen() at "/years/new" in Shell {
     }
   >
     <YearFields year={edit @draft}/>
+    <SaveOrCancel on.cancel={router.push("/years")}/>
   </form>
 }
 
-view EditYearScreen(number: Int) at "/years/{number}/edit" in Shell {
+view EditYearScreen(number: Int) at "/years/{number}/edit" in Office {
   live saved = await Server.years.to_correct(number)
   var draft = Draft.of(@saved)
 
@@ -51,6 +52,7 @@ view EditYearScreen(number: Int) at "/years/{number}/edit" in Shell {
     }
   >
     <YearFields year={edit @draft}/>
+    <SaveOrCancel on.cancel={router.push("/years")}/>
   </form>
 }
 
@@ -88,10 +90,6 @@ view YearFields(edit year: Draft<LunarYear>) {
   <output>
     if @entered is some(whole) { {span_of(whole)} }
   </output>
-  <footer>
-    <button class="primary">{translate("Save")}</button>
-    <button type="button" on.click={router.push("/years")}>{translate("Cancel")}</button>
-  </footer>
 }
 
 view LeapFields(edit year: Draft<LunarYear>) {
