@@ -6,6 +6,7 @@ import server/saved_state
 import server/store
 import ./almanac { Almanac }
 import ./roles { Role }
+import ./rules
 import ./yearly { Yearly }
 
 // A form shows the message that follows each `where`.
@@ -22,14 +23,38 @@ pub data Observance { name: Title, about: Details, when: Yearly }
 // Everyone may read all of an observance.
 pub Observance is Json
 
+pub data Household { name: Title }
+
+pub data Membership { household_id: Text, since: Moment }
+pub data MembershipIndexes { household: store.Index<Text> }
+
+pub MembershipIndexes is store.Indexes<Text, Membership> {
+  fn add_keys(edit self, _user_id: Text, row: Membership) { @household.add(row.household_id) }
+}
+
 pub type State {
   // By user id. Show these to others, and not email addresses.
   pub names: store.Table<Text, UserName> = store.Table(),
   pub almanac: Almanac = Almanac(),
   pub observances: store.Table<Text, Observance> = store.Table(),
+  pub households: store.Table<Text, Household> = store.Table(),
+
+  // By user id, so nobody is in two households.
+  pub memberships: store.Table<Text, Membership, store.InMemory, MembershipIndexes> = store.Table(),
 }
 
 pub State is store.Tables
+
+pub fn State.household_of(self, user_id: Str) -> Text? { @memberships.get(user_id)?.household_id }
+
+// They're in the order that they joined, so the first is the household's head.
+pub fn State.member_ids(self, household_id: Str) -> List<Text> {
+  @memberships
+    .all_with_key(it => it.household, household_id)
+    .map(row => (row.value().since, row.key()))
+    .sorted()
+    .map(((_, id)) => id)
+}
 
 pub const database = saved_state.Database<State>.new()
 
@@ -52,7 +77,7 @@ pub State is saved_state.Stored {
   // This runs after every change, whichever mutation, job or sign-up made it. If a rule is broken,
   // nothing is saved. Each `proved require` also shows that no mutation can break its rule.
   fn rules(before: State, after: State, edit tx: saved_state.Tx) {
-    State { names, almanac, observances } = after
+    State { names, almanac, observances, households: _, memberships: _ } = after
     is_staff = tx.role >= Role.staff.rank()
 
     only_own_name = names.all_changes(before.names, (member_id, _, _) => member_id == tx.user_id)
@@ -65,5 +90,17 @@ pub State is saved_state.Stored {
     by_staff = observances.all_changes(before.observances, (_, _, _) => is_staff)
     kept_observances = tx.keeps_rule("only staff change the observances", by_staff)
     proved require kept_observances
+
+    kept_out = tx.keeps_rule(
+      "nobody gets into a household uninvited",
+      rules.joins_rightly(before, after, tx.user_id),
+    )
+    proved require kept_out
+
+    kept_apart = tx.keeps_rule(
+      "only its members change a household",
+      rules.changes_own_household(before, after, tx.user_id),
+    )
+    proved require kept_apart
   }
 }

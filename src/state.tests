@@ -5,9 +5,24 @@ import ./yearly { yearly }
 
 const staff = Role.staff.rank()
 
+// Ann is in the Chens' household, and Bo is in the Lins'.
+fn sample_state() -> State {
+  var db = State {}
+  for (person, household) in [("ann", "chens"), ("bo", "lins")] {
+    db.households.put(household, Household { name: "A family" })
+    move_in(edit db, person, household)
+  }
+
+  db
+}
+
+fn move_in(edit db: State, user_id: Str, household_id: Str) {
+  db.memberships.put(user_id, Membership { household_id, since: Moment.epoch() })
+}
+
 // Returns whether the rules let `user_id` make this edit.
 fn is_allowed(user_id: Str, role: Int = 0, make_edit: fn(edit State)) -> Bool {
-  before = State {}
+  before = sample_state()
   var after = copy before, tx = saved_state.fake_tx(user_id, Moment.epoch(), role)
   make_edit(edit after)
   saved_state.run_rules(before, after, edit tx)
@@ -33,4 +48,25 @@ test "only staff change the observances" {
   feast = Observance { name: "Feast", about: "", when: yearly(1, 9) }
   expect is_allowed("clerk", staff, db => db.observances.put("feast", feast))
   expect not is_allowed("ann", db => db.observances.put("feast", feast))
+}
+
+fn start_household(edit db: State, user_id: Str) {
+  db.households.put("wus", Household { name: "The Wus" })
+  move_in(edit db, user_id, "wus")
+}
+
+test "nobody gets into a household uninvited" {
+  expect is_allowed("cy", db => start_household(edit db, "cy"))
+  expect not is_allowed("cy", db => start_household(edit db, "di"))
+  expect not is_allowed(each("cy", "ann"), staff, db => move_in(edit db, "cy", "chens"))
+}
+
+// Returns whether Ann may make this edit, and an outsider may not, even if they're staff.
+fn is_only_for_the_chens(make_edit: fn(edit State)) -> Bool {
+  is_allowed("ann", make_edit) and not is_allowed(each("bo", "clerk"), staff, make_edit)
+}
+
+test "only its members change a household" {
+  expect is_only_for_the_chens(db => db.households.put("chens", Household { name: "Renamed" }))
+  expect is_only_for_the_chens(db => db.memberships.remove("ann"))
 }

@@ -5,6 +5,7 @@ import site
 import ./layout { Porch }
 import ./account_screen
 import ./home_screen
+import ./household_screen
 import ./observance_editor
 import ./observance_screen
 import ./observances_screen

@@ -1,0 +1,111 @@
+// The user's household, and who is in it.
+import avatar { Avatar }
+import calls
+import editing { Draft }
+import messages { translate }
+import widgets/dialog
+import ../../src/households { OwnHousehold, Relative, Roster }
+import ./layout { Field, Heading, SaveOrCancel, Shell }
+
+view HouseholdScreen() at "/household" in Shell {
+  live household = await Server.households.mine()
+  var is_renaming = false
+
+  if @household is some(own) {
+    <Heading
+      title={own.name}
+      about={translate("Everyone here shares the same observances and remembrance days.")}
+    >
+      <button class="ghost" on.click={@is_renaming = true}>{translate("Rename")}</button>
+      <LeaveButton roster={own.roster}/>
+    </Heading>
+    if @is_renaming {
+      <RenameForm household={own} on.close={@is_renaming = false}/>
+    }
+    <div class="columns">
+      <div class="card stack">
+        <h2>{translate("Members")}</h2>
+        <ul class="list members">
+          for relative in own.roster.members { <MemberRow relative={relative}/> }
+        </ul>
+      </div>
+    </div>
+  } else {
+    <Heading title={translate("Household")}/>
+    <NoHousehold/>
+  }
+}
+
+// Takes the place of whatever needs a household.
+pub view NoHousehold() {
+  <form class="card" on.submit={await Server.households.start(form)}>
+    <h2>{translate("Start your household")}</h2>
+    <p class="muted">
+      {translate(
+        "A household follows the temple's observances, and keeps its own days for remembering ancestors. If your family already has one, ask them to invite you."
+      )}
+    </p>
+    <Field
+      label={translate("Household name")}
+      name="name"
+      placeholder={translate("The Chen family")}
+      required
+    />
+    <footer><button class="primary">{translate("Start the household")}</button></footer>
+  </form>
+}
+
+view RenameForm(household: OwnHousehold, on.close) {
+  var draft = Draft.of(household.name)
+
+  <form
+    class="card"
+    edits={edit @draft}
+    key={household.roster.household_id}
+    on.submit={
+      await Server.households.rename(form)
+      on.close()
+    }
+  >
+    <Field label={translate("Household name")} value={edit @draft} required autofocus/>
+    <SaveOrCancel on.cancel={on.close()}/>
+  </form>
+}
+
+view MemberRow(relative: Relative) {
+  <li>
+    <Avatar name={relative.name}/>
+    <div>
+      {relative.name} if relative.is_head {
+        " " <small>{translate("Head of the household")}</small>
+      }
+    </div>
+    if relative.is_me { <span class="badge">{translate("You")}</span> }
+  </li>
+}
+
+view LeaveButton(roster: Roster) {
+  live decision = calls.deciding_on(roster)
+  live warning = if roster.members.size == 1 {
+    translate("You're its last member, so its remembrance days will be deleted for good.")
+  } else {
+    translate("You'll no longer see its remembrance days.")
+  }
+
+  <button
+    class="ghost"
+    on.click={
+      question = translate("Leave this household?")
+      if await dialog.confirm(
+        question,
+        @warning,
+        accept: translate("Yes, leave"),
+        is_destructive: true,
+      ) {
+        await Server.households.leave(@decision.seen)
+      }
+    }
+  >
+    {translate("Leave")}
+  </button>
+}

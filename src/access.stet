@@ -1,0 +1,24 @@
+// Who may see and do what in a household. The temple's own data needs nothing here: everyone who is
+// signed in may read it, and each export that changes it takes `Staff`.
+import calls
+import server/backend { User }
+import ./state { State }
+
+// A caller who is in a household. Only this module can make one, so an export can't skip the check
+// or ask as someone else. Their role plays no part, so staff get no further than anyone.
+pub check Member { pub readonly id: Text, pub readonly household_id: Text }
+
+pub fn find_member(db: State, user: User) -> Member? {
+  membership = try db.memberships.get(user.id)
+  Member { id: user.id, household_id: membership.household_id }
+}
+
+pub fn member(db: State, user: User) -> Member {
+  find_member(db, user) else fail calls.forbidden("Start or join a household first.")
+}
+
+pub fn check_has_no_household(db: State, user: User) {
+  if db.memberships.has(user.id) {
+    fail calls.invalid("You're already in a household. Leave that one first.")
+  }
+}

@@ -1,0 +1,57 @@
+// Starting a household, and who is in it.
+import calls { Edit, Seen }
+import server/backend { Tx, User }
+import ./access
+import ./account
+import ./state { Household, Membership, State, Title }
+
+pub data Relative { key id: Text, name: Text, is_me: Bool, is_head: Bool }
+
+// The members are in the order that they joined.
+pub data Roster { household_id: Text, members: List<Relative> }
+
+pub data OwnHousehold { name: Title, roster: Roster }
+
+export query mine(user: User, db: State) -> OwnHousehold? {
+  member = try access.find_member(db, user)
+  OwnHousehold { name: name_of(db, member.household_id), roster: roster_for(db, member) }
+}
+
+pub fn name_of(db: State, household_id: Str) -> Title {
+  db.households.get(household_id)?.name else panic("a household lasts while any row names it")
+}
+
+fn roster_for(db: State, member: access.Member) -> Roster {
+  ids = db.member_ids(member.household_id)
+  members = ids.map(id => Relative {
+    id,
+    name: account.name_of(db, id),
+    is_me: id == member.id,
+    is_head: id == ids[0],
+  })
+
+  Roster { household_id: member.household_id, members }
+}
+
+export mutation start(user: User, edit db: State, edit tx: Tx, name: Title) {
+  access.check_has_no_household(db, user)
+  household_id = tx.new_id()
+  db.households.insert(household_id, Household { name })
+  db.memberships.insert(user.id, Membership { household_id, since: tx.now })
+}
+
+export mutation rename(user: User, edit db: State, name: Edit<Title>) -> Title {
+  member = access.member(db, user)
+  new_name = name.over(name_of(db, member.household_id))
+  db.households.put(member.household_id, Household { name: new_name })
+  new_name
+}
+
+// The last to leave deletes the household, so they have to have seen that they're the last.
+export mutation leave(user: User, edit db: State, seen: Seen<Roster>) {
+  member = access.member(db, user)
+  roster = roster_for(db, member)
+  seen.check_unchanged(roster)
+  db.memberships.remove(member.id)
+  if roster.members.size == 1 { db.households.remove(member.household_id) }
+}
