@@ -52,6 +52,20 @@ export mutation leave(user: User, edit db: State, seen: Seen<Roster>) {
   member = access.member(db, user)
   roster = roster_for(db, member)
   seen.check_unchanged(roster)
-  db.memberships.remove(member.id)
+  end_membership(edit db, member.household_id, member.id)
   if roster.members.size == 1 { db.households.remove(member.household_id) }
+}
+
+export mutation remove_member(user: User, edit db: State, person_id: Text) {
+  head = access.member(db, user)
+  access.check_may_remove(db, head, person_id)
+  end_membership(edit db, head.household_id, person_id)
+}
+
+// Their invitations go too, or they could get back in under another address.
+fn end_membership(edit db: State, household_id: Str, person_id: Str) {
+  db.memberships.remove(person_id)
+  for key in db.invitations.keys_in(:under(household_id)) {
+    if db.invitations.get(key)?.inviter_id == person_id { db.invitations.remove(key) }
+  }
 }

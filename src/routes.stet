@@ -5,6 +5,7 @@ import ./account
 import ./account_mail
 import ./dates
 import ./households
+import ./invitations
 import ./observances
 import ./people
 import ./reset
@@ -23,6 +24,7 @@ pub fn add(edit router: backend.Router) {
   account.add_routes(edit router)
   dates.add_routes(edit router)
   households.add_routes(edit router)
+  invitations.add_routes(edit router)
   observances.add_routes(edit router)
   people.add_routes(edit router)
   reset.add_routes(edit router)

@@ -1,16 +1,28 @@
 // The conditions that `State.rules` puts on changes to households.
 import ./state { State }
 
+// Whoever is making the change.
+pub data Caller { id: Text, address: Text }
+
 // Nobody is put in a household by someone else, or walks into one.
-pub fn joins_rightly(before: State, after: State, caller_id: Str) -> Bool {
+pub fn joins_rightly(before: State, after: State, caller: Caller) -> Bool {
   after.memberships.all_changes(before.memberships, (person_id, _, new_row) => {
     joined = new_row else return true
-    person_id == caller_id and not before.households.has(joined.household_id)
+    is_invited = before.invitations.has((joined.household_id, caller.address))
+    person_id == caller.id and (is_invited or not before.households.has(joined.household_id))
   })
 }
 
-pub fn changes_own_household(before: State, after: State, caller_id: Str) -> Bool {
-  own = before.household_of(caller_id)
+pub fn changes_own_household(before: State, after: State, caller: Caller) -> Bool {
+  own = before.household_of(caller.id)
   after.households.all_changes(before.households, (id, old_row, _) => old_row is none or own == id)
     and after.memberships.all_old_rows(before.memberships, row => own == row.household_id)
+}
+
+// All that an outsider can do to an invitation is use up their own.
+pub fn invites_rightly(before: State, after: State, caller: Caller) -> Bool {
+  own = before.household_of(caller.id)
+  after.invitations.all_changes(before.invitations, ((household_id, address), _, new_row) => {
+    own == household_id or (new_row is none and address == caller.address)
+  })
 }

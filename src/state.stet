@@ -32,6 +32,13 @@ pub MembershipIndexes is store.Indexes<Text, Membership> {
   fn add_keys(edit self, _user_id: Text, row: Membership) { @household.add(row.household_id) }
 }
 
+pub data Invitation { inviter_id: Text }
+pub data InvitationIndexes { address: store.Index<Text> }
+
+pub InvitationIndexes is store.Indexes<(Text, Text), Invitation> {
+  fn add_keys(edit self, key: (Text, Text), _row: Invitation) { @address.add(key.1) }
+}
+
 pub type State {
   // By user id. Show these to others, and not email addresses.
   pub names: store.Table<Text, UserName> = store.Table(),
@@ -41,6 +48,10 @@ pub type State {
 
   // By user id, so nobody is in two households.
   pub memberships: store.Table<Text, Membership, store.InMemory, MembershipIndexes> = store.Table(),
+
+  // By household and email address.
+  pub invitations: store.Table<(Text, Text), Invitation, store.InMemory, InvitationIndexes> =
+    store.Table(),
 }
 
 pub State is store.Tables
@@ -54,6 +65,11 @@ pub fn State.member_ids(self, household_id: Str) -> List<Text> {
     .map(row => (row.value().since, row.key()))
     .sorted()
     .map(((_, id)) => id)
+}
+
+// Returns the email address that someone signs in with, spelled as an invitation's is.
+pub fn address_of(accounts: members.Members, user_id: Str) -> Text {
+  accounts.get(user_id)?.name.lower_ascii() else ""
 }
 
 pub const database = saved_state.Database<State>.new()
@@ -77,7 +93,7 @@ pub State is saved_state.Stored {
   // This runs after every change, whichever mutation, job or sign-up made it. If a rule is broken,
   // nothing is saved. Each `proved require` also shows that no mutation can break its rule.
   fn rules(before: State, after: State, edit tx: saved_state.Tx) {
-    State { names, almanac, observances, households: _, memberships: _ } = after
+    State { names, almanac, observances, households: _, memberships: _, invitations: _ } = after
     is_staff = tx.role >= Role.staff.rank()
 
     only_own_name = names.all_changes(before.names, (member_id, _, _) => member_id == tx.user_id)
@@ -91,16 +107,23 @@ pub State is saved_state.Stored {
     kept_observances = tx.keeps_rule("only staff change the observances", by_staff)
     proved require kept_observances
 
+    caller = rules.Caller { id: tx.user_id, address: address_of(tx.members, tx.user_id) }
     kept_out = tx.keeps_rule(
       "nobody gets into a household uninvited",
-      rules.joins_rightly(before, after, tx.user_id),
+      rules.joins_rightly(before, after, caller),
     )
     proved require kept_out
 
     kept_apart = tx.keeps_rule(
       "only its members change a household",
-      rules.changes_own_household(before, after, tx.user_id),
+      rules.changes_own_household(before, after, caller),
     )
     proved require kept_apart
+
+    kept_invitations = tx.keeps_rule(
+      "only its members invite people to a household",
+      rules.invites_rightly(before, after, caller),
+    )
+    proved require kept_invitations
   }
 }

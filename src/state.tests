@@ -70,3 +70,8 @@ test "only its members change a household" {
   expect is_only_for_the_chens(db => db.households.put("chens", Household { name: "Renamed" }))
   expect is_only_for_the_chens(db => db.memberships.remove("ann"))
 }
+
+test "only its members invite people to a household" {
+  invitation = Invitation { inviter_id: "ann" }
+  expect is_only_for_the_chens(db => db.invitations.put(("chens", "cy@example.com"), invitation))
+}

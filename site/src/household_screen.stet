@@ -5,10 +5,20 @@ import editing { Draft }
 import messages { translate }
 import widgets/dialog
 import ../../src/households { OwnHousehold, Relative, Roster }
+import ../../src/invitations
+import ./invitation_cards { InviteForm, WaitingInvitations }
 import ./layout { Field, Heading, SaveOrCancel, Shell }
+
+table Say                     | text: Literal? {
+  remove(name: Text)          | `Remove {name}`
+  remove_question(name: Text) | `Remove {name} from the household?`
+}
+
+Say is translated
 
 view HouseholdScreen() at "/household" in Shell {
   live household = await Server.households.mine()
+  live sent = await Server.invitations.sent()
   var is_renaming = false
 
   if @household is some(own) {
@@ -22,13 +32,18 @@ view HouseholdScreen() at "/household" in Shell {
     if @is_renaming {
       <RenameForm household={own} on.close={@is_renaming = false}/>
     }
+    <WaitingInvitations/>
+    is_head = own.roster.members.any(relative => relative.is_me and relative.is_head)
     <div class="columns">
       <div class="card stack">
         <h2>{translate("Members")}</h2>
         <ul class="list members">
-          for relative in own.roster.members { <MemberRow relative={relative}/> }
+          for relative in own.roster.members {
+            <MemberRow relative={relative} may_remove={is_head and not relative.is_me}/>
+          }
         </ul>
       </div>
+      <InviteForm sent={@sent}/>
     </div>
   } else {
     <Heading title={translate("Household")}/>
@@ -38,6 +53,7 @@ view HouseholdScreen() at "/household" in Shell {
 
 // Takes the place of whatever needs a household.
 pub view NoHousehold() {
+  <WaitingInvitations/>
   <form class="card" on.submit={await Server.households.start(form)}>
     <h2>{translate("Start your household")}</h2>
     <p class="muted">
@@ -72,7 +88,7 @@ view RenameForm(household: OwnHousehold, on.close) {
   </form>
 }
 
-view MemberRow(relative: Relative) {
+view MemberRow(relative: Relative, may_remove: Bool) {
   <li>
     <Avatar name={relative.name}/>
     <div>
@@ -81,6 +97,24 @@ view MemberRow(relative: Relative) {
       }
     </div>
     if relative.is_me { <span class="badge">{translate("You")}</span> }
+    if may_remove {
+      <button
+        class="ghost"
+        aria-label={say(:remove(relative.name))}
+        on.click={
+          question = say(:remove_question(relative.name))
+          if await dialog.confirm(
+            question,
+            accept: translate("Yes, remove them"),
+            is_destructive: true,
+          ) {
+            await Server.households.remove_member(relative.id)
+          }
+        }
+      >
+        {translate("Remove")}
+      </button>
+    }
   </li>
 }
 

@@ -1,0 +1,62 @@
+// Inviting someone into a household. An invitation is to an email address, which its owner has had
+// to confirm, so there's no code that could be passed on.
+import calls
+import email { Email }
+import server/backend { Tx, User }
+import ./access
+import ./account
+import ./households
+import ./state { database, Invitation, Membership, State, address_of }
+
+pub data Waiting { key household_id: Text, household: Text, invited_by: Text, their_address: Text }
+
+// Anyone can pick any name, so the inviter's address is there to tell a relative from a stranger.
+export query waiting(user: User) -> List<Waiting> {
+  (db, accounts) = (database.state(), database.members())
+  db.invitations.all_with_key(it => it.address, address_of(accounts, user.id)).map(row => {
+    (household_id, inviter_id) = (row.key().0, row.value().inviter_id)
+    Waiting {
+      household_id,
+      household: households.name_of(db, household_id),
+      invited_by: account.name_of(db, inviter_id),
+      their_address: address_of(accounts, inviter_id),
+    }
+  })
+}
+
+// Returns the addresses that the user's household has invited.
+export query sent(user: User, db: State) -> List<Text> {
+  member = access.find_member(db, user) else return []
+  db.invitations.all().under(member.household_id).map(row => row.key().1)
+}
+
+// This succeeds whether or not the address has an account, so it can't be used to look for people.
+export mutation invite(user: User, edit db: State, edit tx: Tx, address: Email) {
+  member = access.member(db, user)
+  if db.member_ids(member.household_id).any(id => address_of(tx.members, id) == "{address}") {
+    fail calls.invalid("They're already in this household.", field: "address")
+  }
+
+  db.invitations.put((member.household_id, "{address}"), Invitation { inviter_id: member.id })
+}
+
+export mutation withdraw(user: User, edit db: State, address: Text) {
+  key = (access.member(db, user).household_id, address)
+  if not db.invitations.has(key) {
+    fail calls.not_found("That invitation has already been answered or withdrawn.")
+  }
+
+  db.invitations.remove(key)
+}
+
+export mutation accept(user: User, edit db: State, edit tx: Tx, household_id: Text) {
+  key = access.own_invitation(db, tx, household_id)
+  access.check_has_no_household(db, user)
+  db.invitations.remove(key)
+  db.memberships.insert(user.id, Membership { household_id, since: tx.now })
+}
+
+export mutation decline(_user: User, edit db: State, edit tx: Tx, household_id: Text) {
+  key = access.own_invitation(db, tx, household_id)
+  db.invitations.remove(key)
+}

@@ -1,0 +1,119 @@
+import calls { Seen }
+import tasks
+import test_tabs { css }
+import server/scenarios { TestClient, wait }
+import ./account { joined, signed_in }
+import ./households { householder, roster_of }
+import ./main { play }
+
+pub fn send_invitation(member: TestClient, name: Str) {
+  member.send(
+    Server.invitations.invite(Email.read("{name}@example.com") else panic("not an address"))
+  )
+}
+
+// Returns someone who has joined, and been invited into `member`'s household.
+pub fn relative_of(member: TestClient, name: Str) -> TestClient {
+  client = joined(name)
+  send_invitation(member, name)
+  client.send(Server.invitations.accept(roster_of(member).household_id))
+  client
+}
+
+test "a relative is invited, accepts, and is later removed by the head" with scenarios, test_tabs {
+  play(() => {
+    ann = householder("ann").open_tab("/household")
+    ann.type("Their email", "BO@example.com")
+    ann.click("Invite")
+    expect ann.texts(css(".invited div")) == ["bo@example.com Hasn't answered yet"]
+
+    bo = joined("Bo").open_tab("/household")
+    expect bo.is_visible("ann (ann@example.com) has invited you to join.")
+    bo.click("Join ann's family")
+    expect bo.texts(css(".members li > div")) == ["ann Head of the household", "Bo"]
+    expect not bo.is_visible("Remove ann")
+
+    wait(3s)
+    expect ann.count(css(".invited")) == 0
+    ann.click("Remove Bo")
+    ann.click("Yes, remove them")
+    wait(3s)
+    expect bo.is_visible("Start the household")
+  })
+}
+
+test "an invitation works once, for its own address, until it's withdrawn or declined"
+    with scenarios {
+  play(() => {
+    (ann, bo) = (householder("ann"), joined("bo"))
+    id = roster_of(ann).household_id
+    send_invitation(ann, "bo")
+    expect signed_in("admin").send(Server.invitations.accept(id)) fails e and e.kind is :not_found
+
+    ann.send(Server.invitations.withdraw("bo@example.com"))
+    expect bo.send(Server.invitations.accept(id)) fails e and e.kind is :not_found
+    send_invitation(ann, "bo")
+    bo.send(Server.invitations.decline(id))
+    expect bo.send(Server.invitations.accept(id)) fails e and e.kind is :not_found
+
+    send_invitation(ann, "bo")
+    bo.send(Server.invitations.accept(id))
+    expect send_invitation(ann, "bo") fails e and e.message == "They're already in this household."
+    expect ann.send(Server.invitations.withdraw("bo@example.com")) fails e and e.kind is :not_found
+    bo.send(Server.households.leave(Seen.of(roster_of(bo))))
+    expect bo.send(Server.invitations.accept(id)) fails e and e.kind is :not_found
+  })
+}
+
+test "someone who has a household has to leave it before they accept" with scenarios {
+  play(() => {
+    (ann, bo) = (householder("ann"), householder("bo"))
+    send_invitation(ann, "bo")
+    accepting = Server.invitations.accept(roster_of(ann).household_id)
+    expect bo.send(accepting) fails e and e.message.contains("Leave that one first.")
+    bo.send(Server.households.leave(Seen.of(roster_of(bo))))
+    bo.send(accepting)
+  })
+}
+
+test "someone who is removed takes their invitations with them, and nobody else's" with scenarios {
+  play(() => {
+    ann = householder("ann")
+    send_invitation(relative_of(ann, "bo"), "bo-again")
+    send_invitation(ann, "cy")
+    ann.send(Server.households.remove_member(roster_of(ann).members[1].id))
+    expect ann.send(Server.invitations.sent()) == ["cy@example.com"]
+  })
+}
+
+test "only the head removes someone, and the next in line takes over when they leave"
+    with scenarios {
+  play(() => {
+    ann = householder("ann")
+    (bo, _) = (relative_of(ann, "bo"), relative_of(ann, "cy"))
+    removing_cy = Server.households.remove_member(roster_of(ann).members[2].id)
+    expect bo.send(removing_cy) fails e and e.kind is :forbidden
+    expect householder("di").send(removing_cy) fails e and e.kind is :not_found
+    ann.send(Server.households.leave(Seen.of(roster_of(ann))))
+    bo.send(removing_cy)
+    expect roster_of(bo).members.map(it => (it.name, it.is_head)) == [("bo", true)]
+  })
+}
+
+test "if the last member leaves as another accepts, just one of them succeeds" with scenarios {
+  play(() => {
+    (ann, bo) = (householder("ann"), joined("bo"))
+    send_invitation(ann, "bo")
+    alone = roster_of(ann)
+    replies = simulate(only: [], () => tasks.map_index(2, i => {
+      if i == 0 {
+        return ann.post_call(Server.households.leave(Seen.of(alone)))
+      }
+
+      bo.post_call(Server.invitations.accept(alone.household_id))
+    }))
+
+    expect replies.count(reply => reply.status() == 200) == 1
+    expect replies.all(reply => reply.status() < 500)
+  })
+}
