@@ -5,7 +5,10 @@ import ./account { joined, signed_in }
 import ./households { householder }
 import ./invitations { relative_of, send_invitation }
 import ./main { play }
+import ./observances { post }
 import ./people { invited }
+import ./yearly { yearly }
+import ./following
 
 // This fails if a user can see or change what's another's, or use what's only for staff. It finds
 // each export by itself, so keep it when you replace the example. If the app is meant to share
@@ -19,6 +22,7 @@ test "each route keeps users apart" with scenarios {
     :shared("/_calls/dates/*"),
     :shared("/_calls/observances/list"),
     :shared("/_calls/observances/one"),
+    :shared_input("POST /_calls/following/set", "id"),  // Anyone may follow any observance.
   ])
 }
 
@@ -53,6 +57,8 @@ fn set_up_users(name: Str) -> Customer {
     (invited("clerk-{name}", :staff), invited("left-{name}", :staff))
   (relative, invitee) = (relative_of(user, "kin-{name}"), joined("guest-{name}"))
   send_invitation(user, "guest-{name}")
+  _ = invitee.send(Server.invitations.waiting())
+  user.send(Server.following.set(post(admin, "Lanterns", yearly(1, 15)), true))
   Customer {
     people: [user, relative, invitee],
     staff: [copy admin, copy clerk],  // They may see every user's data.

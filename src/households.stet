@@ -53,7 +53,12 @@ export mutation leave(user: User, edit db: State, seen: Seen<Roster>) {
   roster = roster_for(db, member)
   seen.check_unchanged(roster)
   end_membership(edit db, member.household_id, member.id)
-  if roster.members.size == 1 { db.households.remove(member.household_id) }
+  if roster.members.size == 1 { delete_household(edit db, member.household_id) }
+}
+
+fn delete_household(edit db: State, id: Str) {
+  db.households.remove(id)
+  _ = db.follows.remove_range(:under(id))
 }
 
 export mutation remove_member(user: User, edit db: State, person_id: Text) {

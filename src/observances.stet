@@ -46,6 +46,7 @@ export mutation update(
 export mutation remove(_staff: Staff, edit db: State, id: Text, seen: Seen<Observance>) {
   seen.check_unchanged(find(db, id))
   db.observances.remove(id)
+  for key in db.follows.all_with_key(it => it.observance, id).keys() { db.follows.remove(key) }
 }
 
 pub fn find(db: State, id: Str) -> Observance {

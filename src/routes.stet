@@ -4,6 +4,7 @@ import server/http
 import ./account
 import ./account_mail
 import ./dates
+import ./following
 import ./households
 import ./invitations
 import ./observances
@@ -23,6 +24,7 @@ pub fn config() -> http.Config {
 pub fn add(edit router: backend.Router) {
   account.add_routes(edit router)
   dates.add_routes(edit router)
+  following.add_routes(edit router)
   households.add_routes(edit router)
   invitations.add_routes(edit router)
   observances.add_routes(edit router)

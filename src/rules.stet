@@ -13,10 +13,14 @@ pub fn joins_rightly(before: State, after: State, caller: Caller) -> Bool {
   })
 }
 
+// The one exception is that deleting an observance stops everyone following it.
 pub fn changes_own_household(before: State, after: State, caller: Caller) -> Bool {
   own = before.household_of(caller.id)
   after.households.all_changes(before.households, (id, old_row, _) => old_row is none or own == id)
     and after.memberships.all_old_rows(before.memberships, row => own == row.household_id)
+    and after.follows.all_changes(before.follows, ((id, observance_id), _, new_row) => {
+      own == id or (new_row is none and not after.observances.has(observance_id))
+    })
 }
 
 // All that an outsider can do to an invitation is use up their own.

@@ -39,6 +39,13 @@ pub InvitationIndexes is store.Indexes<(Text, Text), Invitation> {
   fn add_keys(edit self, key: (Text, Text), _row: Invitation) { @address.add(key.1) }
 }
 
+pub data Follow {}
+pub data FollowIndexes { observance: store.Index<Text> }
+
+pub FollowIndexes is store.Indexes<(Text, Text), Follow> {
+  fn add_keys(edit self, key: (Text, Text), _row: Follow) { @observance.add(key.1) }
+}
+
 pub type State {
   // By user id. Show these to others, and not email addresses.
   pub names: store.Table<Text, UserName> = store.Table(),
@@ -52,6 +59,9 @@ pub type State {
   // By household and email address.
   pub invitations: store.Table<(Text, Text), Invitation, store.InMemory, InvitationIndexes> =
     store.Table(),
+
+  // By household and observance.
+  pub follows: store.Table<(Text, Text), Follow, store.InMemory, FollowIndexes> = store.Table(),
 }
 
 pub State is store.Tables
@@ -93,7 +103,16 @@ pub State is saved_state.Stored {
   // This runs after every change, whichever mutation, job or sign-up made it. If a rule is broken,
   // nothing is saved. Each `proved require` also shows that no mutation can break its rule.
   fn rules(before: State, after: State, edit tx: saved_state.Tx) {
-    State { names, almanac, observances, households: _, memberships: _, invitations: _ } = after
+    State {
+      names,
+      almanac,
+      observances,
+      households: _,
+      memberships: _,
+      invitations: _,
+      follows: _,
+    } = after
+
     is_staff = tx.role >= Role.staff.rank()
 
     only_own_name = names.all_changes(before.names, (member_id, _, _) => member_id == tx.user_id)

@@ -69,6 +69,7 @@ fn is_only_for_the_chens(make_edit: fn(edit State)) -> Bool {
 test "only its members change a household" {
   expect is_only_for_the_chens(db => db.households.put("chens", Household { name: "Renamed" }))
   expect is_only_for_the_chens(db => db.memberships.remove("ann"))
+  expect is_only_for_the_chens(db => db.follows.put(("chens", "feast"), Follow {}))
 }
 
 test "only its members invite people to a household" {

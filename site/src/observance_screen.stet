@@ -3,17 +3,25 @@ import calls
 import messages { translate }
 import router
 import ../../src/account
+import ../../src/following
 import ../../src/observances
+import ./follow_switch { FollowSwitch }
 import ./layout { DeleteButton, Heading, Shell }
 import ./schedule { Choices, Schedule }
 
 view ObservanceScreen(id: Text) at "/observances/{id}" in Shell {
   live listed = await Server.observances.one(id)
   live is_staff = await Server.account.is_staff()
+  live followed = await Server.following.mine()
   live observance = @listed.observance
   live decision = calls.deciding_on(@observance)
 
   <Heading title={@observance.name}>
+    if @followed is some(ids) {
+      <label>
+        <FollowSwitch id={id} name={@observance.name} followed={ids}/> {translate("Follow")}
+      </label>
+    }
     if @is_staff {
       <a class="button ghost" href="/observances/{id}/edit">{translate("Edit")}</a>
       <DeleteButton

@@ -6,7 +6,9 @@ import messages { translate }
 import time { Date }
 import extra/data_table
 import ../../src/account
+import ../../src/following
 import ../../src/observances { Listed }
+import ./follow_switch { FollowSwitch }
 import ./layout { Heading, Shell }
 import ./wording
 
@@ -29,10 +31,12 @@ fn row_for(listed: Listed) -> Row {
 view ObservancesScreen() at "/observances" in Shell {
   live listed = await Server.observances.list()
   live is_staff = await Server.account.is_staff()
+  live followed = await Server.following.mine()
   live columns = [
     data_table.column("name", translate("Observance")),
     data_table.column("place", translate("Lunar date"), searchable: false),
     data_table.column("next", translate("Next date"), searchable: false),
+    data_table.column("follow", translate("Follow"), hidden: @followed is none, has_data: false),
   ]
   live table = data_table.table(@listed.map(row_for), row => row.id, @columns, is_paged: false)
 
@@ -46,6 +50,9 @@ view ObservancesScreen() at "/observances" in Shell {
       </a>
     }
   </Heading>
+  if @followed is none {
+    <p><a href="/household">{translate("Start or join a household to follow these.")}</a></p>
+  }
   if not @listed.is_empty() { <div class="row"><data_table.Search table={@table}/></div> }
   <data_table.Table
     table={@table}
@@ -56,6 +63,7 @@ view ObservancesScreen() at "/observances" in Shell {
       match field {
         "name" => <a class="title-link" href="/observances/{row.id}">{row.name}</a>
         "place" => "{row.lunar}"
+        "follow" => <FollowSwitch id={row.id} name={row.name} followed={@followed else []}/>
         else => "{row.next.map(date => locale.date(date)) else translate("No date in the table yet")}"
       }
     }
