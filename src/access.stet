@@ -2,15 +2,21 @@
 // signed in may read it, and each export that changes it takes `Staff`.
 import calls
 import server/backend { Tx, User }
-import ./state { State, address_of }
+import server/private_rows { Private, Reader }
+import ./state { Remembrance, State, address_of }
 
 // A caller who is in a household. Only this module can make one, so an export can't skip the check
 // or ask as someone else. Their role plays no part, so staff get no further than anyone.
-pub check Member { pub readonly id: Text, pub readonly household_id: Text }
+pub check Member { pub readonly id: Text, pub readonly household_id: Text, reader: Reader }
 
 pub fn find_member(db: State, user: User) -> Member? {
-  membership = try db.memberships.get(user.id)
-  Member { id: user.id, household_id: membership.household_id }
+  // Nobody is ever able to read the private rows of a household that they aren't in.
+  claim if result is some(found) {
+    db.memberships.row(user.id)?.household_id == found.reader.owner
+  }
+
+  household_id = try db.household_of(user.id)
+  Member { id: user.id, household_id, reader: private_rows.read_as(household_id) }
 }
 
 pub fn member(db: State, user: User) -> Member {
@@ -42,4 +48,31 @@ pub fn check_may_remove(db: State, remover: Member, person_id: Str) {
   if db.household_of(person_id) != remover.household_id {
     fail calls.not_found("They aren't in this household.")
   }
+}
+
+// ## Remembrance days
+
+// Returns the household's days, each with its id.
+pub fn Member.remembrances(self, db: State) -> List<(Text, Remembrance)> {
+  var days = List<(Text, Remembrance)>()
+  for row in db.remembrances.all().under(@household_id) {
+    stored = row.value()
+    if stored.read(@reader) is some(day) { days.push((row.key().1, day)) }
+  }
+
+  days
+}
+
+// Another household's day gets the same answer as one that doesn't exist.
+pub fn Member.remembrance(self, db: State, id: Str) -> Remembrance {
+  if db.remembrances.get((@household_id, id)) is some(stored)
+      and stored.read(@reader) is some(day) {
+    return day
+  }
+
+  fail calls.not_found("Your household has no such remembrance day.")
+}
+
+pub fn Member.save_remembrance(self, edit db: State, id: Str, day: Remembrance) {
+  db.remembrances.put((@household_id, id), Private(@household_id, day))
 }

@@ -1,13 +1,17 @@
+import calls { Edit, Seen }
 import server/access_test { Customer }
-import server/scenarios { anonymous }
+import server/scenarios { TestClient, anonymous }
 import server/two_worlds
+import ../share/lunar { year_2026 }
 import ./account { joined, signed_in }
-import ./households { householder }
+import ./households { Roster, householder, roster_of }
 import ./invitations { relative_of, send_invitation }
 import ./main { play }
 import ./observances { post }
 import ./people { invited }
+import ./remembrances { grandfather, remember }
 import ./yearly { yearly }
+import ./years { temple_office }
 import ./following
 
 // This fails if a user can see or change what's another's, or use what's only for staff. It finds
@@ -39,7 +43,34 @@ test "only staff can tell what a member's email address is" with scenarios {
       () => admin.post_call(Server.people.invite("Ann", "ann@example.com", :member)),
       () => admin.post_call(Server.people.invite("Ann", "amy@example.com", :member)),
     )
+    for outsider in [bo, anonymous()] { try_other_writes(outsider) }
   })
+}
+
+test "nobody else can tell that a household has a remembrance day, not even staff" with scenarios {
+  set_time_limit(5m)
+  two_worlds.run(play, worlds => {
+    (admin, ann, bo) = (temple_office(), householder("ann"), householder("bo"))
+    removed = relative_of(ann, "cy")
+    ann.send(Server.households.remove_member(roster_of(ann).members[1].id))
+    outsiders = [admin, bo, removed, anonymous()]
+    _ = worlds.secretly(
+      owner: ann,
+      outsiders: outsiders,
+      () => ann.post_call(Server.remembrances.add(grandfather())),
+    )
+
+    _ = remember(bo, "Mother", yearly(3, 30))
+    for outsider in outsiders { try_other_writes(outsider) }
+  })
+}
+
+// two_worlds can't make up the arguments for these by itself.
+fn try_other_writes(client: TestClient) {
+  _ = client.post_call(Server.years.add(year_2026()))
+  _ = client.post_call(Server.years.correct(2026, Edit.of(year_2026(), year_2026())))
+  _ = client.post_call(Server.years.remove(Seen.of(year_2026())))
+  _ = client.post_call(Server.households.leave(Seen.of(Roster { household_id: "", members: [] })))
 }
 
 // List what a lower role may use after `except`, so that a route that's added later is refused too.
@@ -59,6 +90,7 @@ fn set_up_users(name: Str) -> Customer {
   send_invitation(user, "guest-{name}")
   _ = invitee.send(Server.invitations.waiting())
   user.send(Server.following.set(post(admin, "Lanterns", yearly(1, 15)), true))
+  _ = remember(user, "{name}'s father", yearly(3, 1))
   Customer {
     people: [user, relative, invitee],
     staff: [copy admin, copy clerk],  // They may see every user's data.

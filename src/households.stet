@@ -48,28 +48,33 @@ export mutation rename(user: User, edit db: State, name: Edit<Title>) -> Title {
 }
 
 // The last to leave deletes the household, so they have to have seen that they're the last.
-export mutation leave(user: User, edit db: State, seen: Seen<Roster>) {
+export mutation leave(user: User, edit db: State, edit tx: Tx, seen: Seen<Roster>) {
   member = access.member(db, user)
   roster = roster_for(db, member)
   seen.check_unchanged(roster)
-  end_membership(edit db, member.household_id, member.id)
+  end_membership(edit db, edit tx, member.household_id, member.id)
   if roster.members.size == 1 { delete_household(edit db, member.household_id) }
 }
 
 fn delete_household(edit db: State, id: Str) {
   db.households.remove(id)
   _ = db.follows.remove_range(:under(id))
+  _ = db.remembrances.remove_range(:under(id))
 }
 
-export mutation remove_member(user: User, edit db: State, person_id: Text) {
+export mutation remove_member(user: User, edit db: State, edit tx: Tx, person_id: Text) {
   head = access.member(db, user)
   access.check_may_remove(db, head, person_id)
-  end_membership(edit db, head.household_id, person_id)
+  end_membership(edit db, edit tx, head.household_id, person_id)
 }
 
-// Their invitations go too, or they could get back in under another address.
-fn end_membership(edit db: State, household_id: Str, person_id: Str) {
+fn end_membership(edit db: State, edit tx: Tx, household_id: Str, person_id: Str) {
   db.memberships.remove(person_id)
+
+  // The replies that are kept in case they repeat a request may have remembrance days in them.
+  tx.withhold_stored_responses(person_id)
+
+  // Their invitations go too, or they could get back in under another address.
   for key in db.invitations.keys_in(:under(household_id)) {
     if db.invitations.get(key)?.inviter_id == person_id { db.invitations.remove(key) }
   }

@@ -9,6 +9,7 @@ import ./households
 import ./invitations
 import ./observances
 import ./people
+import ./remembrances
 import ./reset
 import ./state { database }
 import ./years
@@ -29,6 +30,7 @@ pub fn add(edit router: backend.Router) {
   invitations.add_routes(edit router)
   observances.add_routes(edit router)
   people.add_routes(edit router)
+  remembrances.add_routes(edit router)
   reset.add_routes(edit router)
   years.add_routes(edit router)
   backend.add_sign_out(edit router, database)

@@ -30,3 +30,10 @@ pub fn invites_rightly(before: State, after: State, caller: Caller) -> Bool {
     own == household_id or (new_row is none and address == caller.address)
   })
 }
+
+pub fn changes_own_days(before: State, after: State, caller: Caller) -> Bool {
+  own = before.household_of(caller.id)
+  after.remembrances.all_changes(before.remembrances, ((household_id, _), _, new_row) => {
+    own == household_id and (new_row is none or new_row?.owner == household_id)
+  })
+}

@@ -2,6 +2,7 @@
 // synced to a log on disk before the reply is sent.
 import json { Json }
 import server/members
+import server/private_rows { Private }
 import server/saved_state
 import server/store
 import ./almanac { Almanac }
@@ -46,6 +47,21 @@ pub FollowIndexes is store.Indexes<(Text, Text), Follow> {
   fn add_keys(edit self, key: (Text, Text), _row: Follow) { @observance.add(key.1) }
 }
 
+pub type Occasion = passing | birthday | other
+pub type YearOfEvent = Int where 1000 <= it <= 2199, "Write the year in four digits, such as 1987."
+
+// `year` is the lunar year of the passing or the birth, if the household knows it.
+pub data Remembrance {
+  name: Title,
+  occasion: Occasion,
+  when: Yearly,
+  year: YearOfEvent?,
+  note: Details,
+}
+
+// Whoever may read a remembrance day may read all of it.
+pub Remembrance is Json
+
 pub type State {
   // By user id. Show these to others, and not email addresses.
   pub names: store.Table<Text, UserName> = store.Table(),
@@ -62,6 +78,9 @@ pub type State {
 
   // By household and observance.
   pub follows: store.Table<(Text, Text), Follow, store.InMemory, FollowIndexes> = store.Table(),
+
+  // By household and id. Each row's owner is its household, and only access.stet can look inside.
+  pub remembrances: store.Table<(Text, Text), Private<Remembrance>> = store.Table(),
 }
 
 pub State is store.Tables
@@ -111,6 +130,7 @@ pub State is saved_state.Stored {
       memberships: _,
       invitations: _,
       follows: _,
+      remembrances: _,
     } = after
 
     is_staff = tx.role >= Role.staff.rank()
@@ -144,5 +164,11 @@ pub State is saved_state.Stored {
       rules.invites_rightly(before, after, caller),
     )
     proved require kept_invitations
+
+    kept_days = tx.keeps_rule(
+      "only its members change a household's remembrance days",
+      rules.changes_own_days(before, after, caller),
+    )
+    proved require kept_days
   }
 }

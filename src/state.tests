@@ -76,3 +76,13 @@ test "only its members invite people to a household" {
   invitation = Invitation { inviter_id: "ann" }
   expect is_only_for_the_chens(db => db.invitations.put(("chens", "cy@example.com"), invitation))
 }
+
+fn add_day(edit db: State, household_id: Str, owner: Str) {
+  day = Remembrance { name: "Father", occasion: :passing, when: yearly(1, 9), year: none, note: "" }
+  db.remembrances.put((household_id, "father"), Private(owner, day))
+}
+
+test "only its members change a household's remembrance days" {
+  expect is_only_for_the_chens(db => add_day(edit db, "chens", "chens"))
+  expect not is_allowed("ann", db => add_day(edit db, "chens", "lins"))
+}

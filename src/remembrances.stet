@@ -1,0 +1,55 @@
+// A household's own days for remembering its ancestors. Nobody else can see them.
+import calls { Edit, Seen }
+import server/backend { Now, Tx, User }
+import ./access
+import ./dates { Day, date_in_tainan, next_day }
+import ./state { State }
+
+pub type Occasion = state.Occasion
+pub type Remembrance = state.Remembrance
+
+pub data Listed { key id: Text, remembrance: Remembrance, next: Day? }
+
+// They're in the order of the lunar year. Returns none if the user has no household.
+export query list(user: User, db: State, now: Now) -> List<Listed>? {
+  member = try access.find_member(db, user)
+  member.remembrances(db)
+    .map(((id, remembrance)) => listed(db, now, id, remembrance))
+    .sorted_by(it => (it.remembrance.when.month, it.remembrance.when.day))
+}
+
+export query one(user: User, db: State, now: Now, id: Text) -> Listed {
+  listed(db, now, id, access.member(db, user).remembrance(db, id))
+}
+
+fn listed(db: State, now: Moment, id: Str, remembrance: Remembrance) -> Listed {
+  Listed { id, remembrance, next: next_day(db.almanac, remembrance.when, date_in_tainan(now)) }
+}
+
+// allow(mass-assignment): a household writes every part of its own day.
+export mutation add(user: User, edit db: State, edit tx: Tx, remembrance: Remembrance) -> Text {
+  member = access.member(db, user)
+  id = tx.new_id()
+  member.save_remembrance(edit db, id, remembrance)
+  id
+}
+
+// allow(mass-assignment): a household writes every part of its own day.
+export mutation update(
+  user: User,
+  edit db: State,
+  id: Text,
+  change: Edit<Remembrance>,
+) -> Remembrance {
+  member = access.member(db, user)
+  remembrance = change.over(member.remembrance(db, id))
+  member.save_remembrance(edit db, id, remembrance)
+  remembrance
+}
+
+// allow(mass-assignment): what was seen is only compared.
+export mutation remove(user: User, edit db: State, id: Text, seen: Seen<Remembrance>) {
+  member = access.member(db, user)
+  seen.check_unchanged(member.remembrance(db, id))
+  db.remembrances.remove((member.household_id, id))
+}
