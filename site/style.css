@@ -23,6 +23,9 @@ main { overflow-wrap: anywhere }
 .account-menu > span:not(.avatar) { max-width: 8rem; overflow: hidden; text-overflow: ellipsis; white-space: nowrap }
 
 /* Parts that several screens use */
+.editor { --column-width: 22rem; align-items: start }
+.pair { --column-width: 8rem; --gap: 1rem; align-items: start }
+.invitation { border-color: var(--gold); background: var(--gold-wash) }
 .written { max-width: 42rem; white-space: pre-line }
 .remark { display: block; color: var(--gold) }
 .title-link { color: inherit; font-weight: 600; text-decoration: none }

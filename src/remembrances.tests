@@ -1,9 +1,11 @@
-import server/scenarios { TestClient, kill, start }
+import test_tabs { css }
+import server/scenarios { TestClient, kill, start, wait }
 import ./account { signed_in }
 import ./households { householder, roster_of }
 import ./invitations { relative_of }
 import ./main { play }
 import ./yearly { Yearly, yearly }
+import ./years { temple_office }
 
 pub fn grandfather() -> Remembrance {
   Remembrance {
@@ -92,5 +94,55 @@ test "a repeated request doesn't show a day to someone who has been removed" wit
     expect bo.post_call(editing).contains("Grandfather")
     ann.send(Server.households.remove_member(roster_of(ann).members[1].id))
     expect not bo.post_call(editing).contains("Grandfather")
+  })
+}
+
+// ## Through the page
+
+test "a member adds a day, edits it and deletes it" with scenarios, test_tabs {
+  play(() => {
+    (_, tab) = (temple_office(), householder("ann").open_tab("/ancestors"))
+    tab.click("Add a day")
+    tab.type("Who is remembered", "Grandfather")
+    tab.type("Lunar month", "3")
+    tab.type("Lunar day", "30")
+
+    // Taiwan also numbers its years from 1912.
+    tab.type("Lunar year, if known", "104")
+    tab.click("Save")
+    expect tab.is_visible("Write the year in four digits, such as 1987.")
+    tab.type("Lunar year, if known", "2015")
+    tab.set_network(:lost_reply(1))
+    tab.click("Save")
+    wait(45s)
+    expect tab.texts(css(".facts time")) == ["May 5, 2027"]
+
+    tab.click("Edit")
+    tab.click("Skip it")
+    tab.click("Save")
+    tab.click("Ancestors")
+    expect tab.texts(css(".tablets a > :not(svg), .tablets time"))
+      == ["Grandfather", "Day of passing · 2015", "3rd month, day 30", "Apr 24, 2028"]
+
+    tab.click("Grandfather")
+    tab.click("Delete Grandfather")
+    tab.click("Yes, delete it")
+    expect tab.address() == "/ancestors" and not tab.is_visible("Grandfather")
+  })
+}
+
+test "an edit doesn't overwrite a relative's until the person says so" with scenarios, test_tabs {
+  play(() => {
+    ann = householder("ann")
+    editor = "/ancestors/{ann.send(Server.remembrances.add(grandfather()))}/edit"
+    (hers, his) = (ann.open_tab(editor), relative_of(ann, "bo").open_tab(editor))
+    hers.type("Who is remembered", "A-kong")
+    his.type("Who is remembered", "Grandpa")
+    hers.click("Save")
+    his.click("Save")
+    expect names_seen_by(ann) == ["A-kong"]
+    his.click("Keep mine")
+    his.click("Save")
+    expect names_seen_by(ann) == ["Grandpa"]
   })
 }

@@ -10,6 +10,8 @@ import ./observance_editor
 import ./observance_screen
 import ./observances_screen
 import ./people_screen
+import ./remembrance_editor
+import ./remembrances_screen
 import ./reset_screens
 import ./sign_in { SignInForm }
 import ./year_editor

@@ -1,6 +1,7 @@
 // Words that several screens use, such as those for a lunar date.
 import messages { translate }
 import ../../share/lunar { LunarDate }
+import ../../src/remembrances { Occasion }
 import ../../src/yearly { IfDoubled, IfMissing }
 
 table Say                               | text: Literal? {
@@ -60,6 +61,16 @@ pub fn adjustment(applied: IfMissing) -> Text {
     :skip => translate("The month has no 30th")
   }
 }
+
+pub fn occasion(kind: Occasion) -> Text {
+  match kind {
+    :passing => translate("Day of passing")
+    :birthday => translate("Birthday")
+    :other => translate("Family rite")
+  }
+}
+
+pub fn privacy() -> Text { translate("Only your household can see its remembrance days. The temple's staff can't.") }
 
 pub fn zodiac_year(number: Int) -> Text {
   match number % 12 {

@@ -1,0 +1,76 @@
+// The screens where a household adds a remembrance day, or edits one.
+import editing { Draft }
+import messages { translate }
+import router
+import ../../src/households
+import ../../src/remembrances { Occasion, Remembrance }
+import ./household_screen { NoHousehold }
+import ./layout { Field, Heading, SaveOrCancel, Shell }
+import ./wording
+import ./yearly_fields { Preview, YearlyFields, set_usual_choices }
+
+view NewRemembranceScreen() at "/ancestors/new" in Shell {
+  live household = await Server.households.mine()
+  var draft = Draft<Remembrance>.blank().preset((edit new) => {
+    new.occasion.set(:passing)
+    set_usual_choices(edit new.when)
+  })
+
+  <Heading title={translate("Add a day")} about={wording.privacy()}/>
+  if @household is none {
+    <NoHousehold/>
+  } else {
+    <div class="columns editor">
+      <form
+        class="card"
+        edits={edit @draft}
+        key={1}
+        on.submit={
+          id = await Server.remembrances.add(form)
+          router.push("/ancestors/{id}")
+        }
+      >
+        <RemembranceFields day={edit @draft}/>
+        <SaveOrCancel on.cancel={router.push("/ancestors")}/>
+      </form>
+      <Preview when={@draft.when.value()}/>
+    </div>
+  }
+}
+
+view EditRemembranceScreen(id: Text) at "/ancestors/{id}/edit" in Shell {
+  live saved = await Server.remembrances.one(id)
+  var draft = Draft.of(@saved.remembrance)
+
+  <Heading title={@saved.remembrance.name} about={wording.privacy()}/>
+  <div class="columns editor">
+    <form
+      class="card"
+      edits={edit @draft}
+      key={id}
+      on.submit={
+        await Server.remembrances.update(id, form)
+        router.push("/ancestors/{id}")
+      }
+    >
+      <RemembranceFields day={edit @draft}/>
+      <SaveOrCancel on.cancel={router.push("/ancestors/{id}")}/>
+    </form>
+    <Preview when={@draft.when.value()}/>
+  </div>
+}
+
+view RemembranceFields(edit day: Draft<Remembrance>) {
+  <Field label={translate("Who is remembered")} value={edit @day.name} required/>
+  <div class="columns pair">
+    <label>
+      {translate("Occasion")}
+      <select value={edit @day.occasion}>
+        for occasion in Occasion.all { <option value={occasion.name}>{wording.occasion(occasion)}</option> }
+      </select>
+    </label>
+    <Field label={translate("Lunar year, if known")} inputmode="numeric" value={edit @day.year}/>
+  </div>
+  <YearlyFields when={edit @day.when}/>
+  <div><label>{translate("Offerings and other notes")} <textarea value={edit @day.note}></textarea></label></div>
+}
