@@ -34,6 +34,27 @@ main { overflow-wrap: anywhere }
 .facts dt { color: var(--muted-foreground); font-size: .875rem; font-weight: 400 }
 .facts dd { margin: 0; font-weight: 600 }
 
+/* The three kinds of day */
+.followed { background: var(--vermilion-wash); color: var(--primary-text) }
+.unfollowed { background: var(--muted); color: var(--muted-foreground) }
+.own { background: var(--jade-wash); color: var(--jade) }
+
+/* A banner, like the lacquered board over a temple's door */
+.plaque {
+  display: flex;
+  align-items: center;
+  justify-content: space-between;
+  gap: 1rem;
+  padding: clamp(1.5rem, 3vw, 2rem) clamp(1.5rem, 4vw, 2.75rem);
+  border-radius: var(--radius);
+  background: var(--lacquer);
+  box-shadow: inset 0 0 0 8px var(--lacquer), inset 0 0 0 9px var(--gilt);
+  print-color-adjust: exact;
+}
+
+.plaque h1 { color: var(--gilt); font-size: clamp(1.6rem, 5vw, 2.75rem) }
+.plaque :is(p, a) { color: #fff3e4 }
+
 /* Signing in */
 .sign-in { width: 100%; max-width: 24rem; margin-inline: auto }
 .signed-out { visibility: hidden }

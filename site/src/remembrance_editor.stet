@@ -66,11 +66,17 @@ view RemembranceFields(edit day: Draft<Remembrance>) {
     <label>
       {translate("Occasion")}
       <select value={edit @day.occasion}>
-        for occasion in Occasion.all { <option value={occasion.name}>{wording.occasion(occasion)}</option> }
+        for occasion in Occasion.all {
+          <option value={occasion.name}>{wording.occasion(occasion)}</option>
+        }
       </select>
     </label>
     <Field label={translate("Lunar year, if known")} inputmode="numeric" value={edit @day.year}/>
   </div>
   <YearlyFields when={edit @day.when}/>
-  <div><label>{translate("Offerings and other notes")} <textarea value={edit @day.note}></textarea></label></div>
+  <div>
+    <label>
+      {translate("Offerings and other notes")} <textarea value={edit @day.note}></textarea>
+    </label>
+  </div>
 }

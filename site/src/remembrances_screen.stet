@@ -14,13 +14,21 @@ view RemembrancesScreen() at "/ancestors" in Shell {
 
   <Heading title={translate("Remembrance days")} about={wording.privacy()}>
     if @days is not none {
-      <a class="button primary" href="/ancestors/new"><Icon name={icons.plus}/>{translate("Add a day")}</a>
+      <a class="button primary" href="/ancestors/new">
+        <Icon name={icons.plus}/>{translate("Add a day")}
+      </a>
     }
   </Heading>
   match @days {
     none => <NoHousehold/>
-    some([]) => <p class="empty">{translate("Add the day of an ancestor's passing or birth, and it will come round on the right date each year.")}</p>
-    some(all) => <ul class="tablets">for listed in all { <Tablet listed={listed}/> }</ul>
+    some([]) => <p class="empty">
+      {translate(
+        "Add the day of an ancestor's passing or birth, and it will come round on the right date each year."
+      )}
+    </p>
+    some(all) => <ul class="tablets">
+      for listed in all { <Tablet listed={listed}/> }
+    </ul>
   }
 }
 

@@ -70,7 +70,9 @@ pub fn occasion(kind: Occasion) -> Text {
   }
 }
 
-pub fn privacy() -> Text { translate("Only your household can see its remembrance days. The temple's staff can't.") }
+pub fn privacy() -> Text {
+  translate("Only your household can see its remembrance days. The temple's staff can't.")
+}
 
 pub fn zodiac_year(number: Int) -> Text {
   match number % 12 {

@@ -1,0 +1,91 @@
+import calls { Seen }
+import test_tabs { css }
+import server/scenarios { TestClient, wait }
+import ../share/lunar { year_2027, year_2028 }
+import ./households { householder }
+import ./main { play }
+import ./observances { post }
+import ./remembrances { Remembrance, grandfather, remember }
+import ./yearly { Yearly, yearly }
+import ./years { temple_office }
+
+pub fn follow_new(member: TestClient, staff: TestClient, name: Str, when: Yearly) -> Text {
+  id = post(staff, name, when)
+  member.send(Server.following.set(id, true))
+  id
+}
+
+// Returns the admin, and Ann, who follows two of three observances and has two days of her own.
+pub fn busy_household() -> (TestClient, TestClient) {
+  (admin, ann) = (temple_office(), householder("ann"))
+  _ = follow_new(ann, admin, "Year's End", yearly(12, 30, :day_after))
+  _ = follow_new(ann, admin, "Mazu", yearly(3, 23))
+  _ = post(admin, "Baosheng", yearly(3, 15))
+  _ = ann.send(Server.remembrances.add(grandfather()))
+  mother = Remembrance {
+    name: "Mother",
+    occasion: :birthday,
+    when: yearly(12, 8),
+    year: 1950,
+    note: "",
+  }
+
+  _ = ann.send(Server.remembrances.add(mother))
+  _ = remember(householder("bo"), "Bo's father", yearly(3, 20))
+  (admin, ann)
+}
+
+test "a household sees what it follows and its own days, in both calendars"
+    with scenarios, test_tabs {
+  play(() => {
+    tab = busy_household().1.open_tab("/")
+    expect tab.texts(css(".plaque hgroup > *"))
+      == ["Monday, March 1, 2027", "1st month, day 24", "Year of the Goat"]
+    expect tab.texts(css("h3")) == ["April 2027", "May 2027", "January 2028"]
+    expect tab.texts(css(".entries a")) == ["Mazu", "Grandfather", "Mother", "Year's End"]
+    expect tab.texts(css(".leaf")) == ["29 Thu", "5 Wed", "4 Tue", "26 Wed"]
+    expect tab.texts(css(".lunar"))
+      == ["3rd month, day 23", "3rd month, day 29", "12th month, day 8", "1st month, day 1"]
+    expect tab.texts(css(".away")) == ["In 59 days", "In 65 days", "In 309 days", "In 331 days"]
+
+    // Mother's day is in January 2028, but still in the lunar year 2027.
+    expect tab.texts(css(".occasion")) == ["Day of passing · 12 years on", "Birthday · 77 years on"]
+    expect tab.texts(css(".remark")) == [
+      "Kept on the 29th, as the month has no 30th",
+      "Moved to the 1st, as its month has no 30th",
+    ]
+    expect tab.count(css(".alert")) == 0
+  })
+}
+
+test "an open screen moves on at midnight in Tainan" with scenarios, test_tabs {
+  play(() => {
+    (_, ann) = (temple_office(), householder("ann"))
+    for day in [24, 25] { _ = remember(ann, "Day {day}", yearly(1, day)) }
+    wait(7h - 1m)  // A scene starts at 17:00 there.
+    tab = ann.open_tab("/")
+    expect tab.texts(css(".away")) == ["Today", "Tomorrow", "In 354 days", "In 355 days"]
+    wait(2m)
+    expect tab.texts(css(".away")) == ["Today", "In 353 days", "In 354 days"]
+
+    // By the 25th the moon is a waning crescent, 299° round, and 48 × cos 299° is 23.
+    expect tab.attribute(css(".moon.waning ellipse:not(.lit)"), "rx") == "23"
+  })
+}
+
+test "the list says where the table stops, and guesses nothing past it" with scenarios, test_tabs {
+  play(() => {
+    (admin, ann) = busy_household()
+    admin.send(Server.years.remove(Seen.of(year_2028())))
+    tab = ann.open_tab("/")
+    expect tab.texts(css(".entries a")) == ["Mazu", "Grandfather", "Mother"]
+    expect tab.is_visible(
+      "The temple's month table stops on Jan 25, 2028, so nothing later is listed."
+    )
+
+    _ = admin.send(Server.years.add(year_2028()))
+    admin.send(Server.years.remove(Seen.of(year_2027())))
+    tab.reload()
+    expect tab.is_visible("No lunar date yet") and tab.count(css(".entries a, .moon")) == 0
+  })
+}
