@@ -1,5 +1,5 @@
 // Puts the temple's observances and a household's own days on their dates.
-import time { Date }
+import time { Date, YearMonth }
 import server/backend { Now, User }
 import ../share/lunar { LunarDate }
 import ./access { Member }
@@ -35,6 +35,28 @@ export query upcoming(user: User, db: State, now: Now) -> Upcoming {
     household: member.map(it => households.name_of(db, it.household_id)),
     entries: entries(db, member, today, last).filter(entry => entry.kind is not :observance(false)),
     table_ends: if last < horizon { known } else { none },
+  }
+}
+
+pub data Square { date: Date, lunar: LunarDate? }
+
+pub data CalendarMonth {
+  month: YearMonth,
+  today: Date,
+  squares: List<Square>,
+  entries: List<Entry>,
+}
+
+// Gives a Gregorian month, or else this one. It has every observance, followed or not.
+export query calendar(user: User, db: State, now: Now, asked: YearMonth?) -> CalendarMonth {
+  today = date_in_tainan(now)
+  month = asked else today.year_month()
+  (first, last) = (month.first_day(), month.last_day())
+  CalendarMonth {
+    month,
+    today,
+    squares: first.through(last).map(date => Square { date, lunar: db.almanac.to_lunar(date) }),
+    entries: entries(db, access.find_member(db, user), first, last),
   }
 }
 

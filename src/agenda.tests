@@ -89,3 +89,49 @@ test "the list says where the table stops, and guesses nothing past it" with sce
     expect tab.is_visible("No lunar date yet") and tab.count(css(".entries a, .moon")) == 0
   })
 }
+
+test "the calendar has each day under its weekday, with what falls on it"
+    with scenarios, test_tabs {
+  play(() => {
+    (admin, ann) = busy_household()
+    tab = ann.open_tab("/calendar")
+    expect tab.texts(css("[aria-current=date]")) == ["1 1/24"]
+    tab.click("Next month")
+    expect tab.texts(css("h1")) == ["April 2027"]
+    expect tab.texts(css(".grid > div"))[..18] == [
+      "Sun", "Mon", "Tue", "Wed", "Thu", "Fri", "Sat",
+      "", "", "", "", "1 2/25", "2 2/26", "3 2/27",
+      "4 2/28", "5 2/29", "6 2/30", "7 3rd month",
+    ]
+    expect tab.texts(css(".square:has(.unfollowed)")) == ["21 3/15 Baosheng"]
+    expect tab.texts(css(".square:has(.followed)")) == ["29 3/23 Mazu"]
+    expect tab.texts(css(".entries a")) == ["Baosheng", "Mazu"]
+    tab.click("Next month")
+    expect tab.texts(css(".square:has(.own)")) == ["5 3/29 Grandfather"]
+    expect admin.open_tab("/calendar?month=2027-05").is_visible("No days are listed.")
+
+    tab.visit("/calendar?month=2027-08")
+    expect tab.texts(css(".grid > div"))[7] == "1 6/29"
+  })
+}
+
+test "the calendar marks a leap month, and leaves days past the table blank"
+    with scenarios, test_tabs {
+  play(() => {
+    admin = temple_office()
+    _ = post(admin, "Rite", yearly(5, 29, if_doubled: :both))
+    tab = admin.open_tab("/calendar?month=2028-07")
+    expect tab.texts(css(".square:has(a)")) == ["21 L5/29 Rite"]
+    tab.click("Previous month")
+    expect tab.texts(css(".square"))[20..24]
+      == ["21 5/29 Rite", "22 5/30", "23 Leap 5th month", "24 L5/2"]
+
+    tab.visit("/calendar?month=2029-02")
+    expect tab.texts(css(".square"))[11..13] == ["12 12/29", "13"]
+    expect tab.count(css(".unknown")) == 16 and tab.count(css(".alert")) == 1
+    for far_off in ["0000-01", "9999-12"] {
+      tab.visit("/calendar?month={far_off}")
+      expect tab.count(css(".unknown")) == 31
+    }
+  })
+}

@@ -4,6 +4,7 @@ import calls { CallError }
 import site
 import ./layout { Porch }
 import ./account_screen
+import ./calendar_screen
 import ./home_screen
 import ./household_screen
 import ./observance_editor

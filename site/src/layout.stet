@@ -37,6 +37,9 @@ pub view Shell(children: view()) in Layout {
       <a class="brand" href="/"><Icon name={icons.moon_star}/>{translate("Temple Days")}</a>
       <nav aria-label={translate("Main")}>
         <NavLink section=""><Icon name={icons.sunrise}/>{translate("Coming up")}</NavLink>
+        <NavLink section="calendar">
+          <Icon name={icons.calendar_days}/>{translate("Calendar")}
+        </NavLink>
         <NavLink section="observances"><Icon name={icons.bell}/>{translate("Observances")}</NavLink>
         <NavLink section="ancestors"><Icon name={icons.flame}/>{translate("Ancestors")}</NavLink>
         <NavLink section="household"><Icon name={icons.house}/>{translate("Household")}</NavLink>

@@ -13,6 +13,7 @@ table Say                               | text: Literal? {
   edit_label(name: Text)                | `Edit {name}`
   delete_label(name: Text)              | `Delete {name}`
   delete_question(name: Text)           | `Delete {name}?`
+  short_date(is_leap: Bool, month: Int, day: Text) | `{is_leap, select, true {L} other {}}{month}/{day}`
 }
 
 Say is translated
@@ -30,6 +31,10 @@ pub fn month_and_day(month: Int, day: Int, is_leap: Bool = false) -> Text {
 }
 
 pub fn lunar_date(date: LunarDate) -> Text { month_and_day(date.month, date.day, date.is_leap) }
+
+pub fn short_date(date: LunarDate) -> Text {
+  say(:short_date(date.is_leap, date.month, day_name(date.day)))
+}
 
 pub fn days(count: Int) -> Text { say(:days(count)) }
 
