@@ -25,6 +25,8 @@ main { overflow-wrap: anywhere }
 /* Parts that several screens use */
 .editor { --column-width: 22rem; align-items: start }
 .pair { --column-width: 8rem; --gap: 1rem; align-items: start }
+.trio { --column-width: 5.5rem; --gap: .5rem }
+output { font-weight: 600 }
 .invitation { border-color: var(--gold); background: var(--gold-wash) }
 .written { max-width: 42rem; white-space: pre-line }
 .remark { display: block; color: var(--gold) }

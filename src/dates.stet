@@ -1,4 +1,4 @@
-// Today's date, and when a yearly day will next come round.
+// Today's date, when a yearly day will next come round, and one date in the other calendar.
 import time { Date }
 import server/backend { Now, User }
 import ../share/lunar { LunarDate }
@@ -44,4 +44,19 @@ export query schedule(_user: User, db: State, now: Now, when: Yearly) -> List<Tu
   }
 
   turns
+}
+
+// ## Converting one date
+
+pub type LunarLookup = found(LunarDate) | outside_table
+pub type GregorianLookup = found(Date) | outside_table | not_repeated | no_30th
+
+export query to_lunar(_user: User, db: State, date: Date) -> LunarLookup {
+  :found(db.almanac.to_lunar(date) else return :outside_table)
+}
+
+export query to_gregorian(_user: User, db: State, lunar: LunarDate) -> GregorianLookup {
+  if db.almanac.to_gregorian(lunar) is some(date) { return :found(date) }
+  year = db.almanac.year(lunar.year) else return :outside_table
+  if lunar.is_leap and year.leap_month(lunar.month) is none { :not_repeated } else { :no_30th }
 }

@@ -1,6 +1,10 @@
+import test_tabs { css }
+import server/scenarios
 import ../share/lunar { date, year_2026, year_2027, year_2028 }
 import ./almanac { almanac_of }
+import ./main { play }
 import ./yearly { yearly }
+import ./years { temple_office }
 
 test "the date changes at midnight in Tainan" {
   midnight = date("2027-03-01").start_of_day() + 16h
@@ -19,4 +23,25 @@ test "a date beyond a gap in the table isn't passed off as the next one" {
   almanac = almanac_of([year_2026(), year_2028()])
   expect next_day(almanac, yearly(8, 15), date(each("2025-01-01", "2026-09-26", "2027-06-01")))
     is none
+}
+
+test "the converter goes both ways, and says why when it can't" with scenarios, test_tabs {
+  play(() => {
+    (tab, answers) = (temple_office().open_tab("/calendar"), css("output"))
+    tab.type("Gregorian date", "2028-01-25")
+    tab.type("Lunar year", "2028")
+    tab.type("Lunar month", "5")
+    tab.type("Lunar day", "30")
+    expect tab.texts(answers) == ["2027 · 12th month, day 29", "Thursday, June 22, 2028"]
+
+    tab.click("In the leap month")
+    expect tab.texts(answers)[1] == "That month has only 29 days in that year."
+    tab.type("Lunar year", "2027")
+    expect tab.texts(answers)[1] == "That month isn't repeated in that year."
+
+    tab.type("Gregorian date", "2027-02-05")
+    tab.type("Lunar year", "2029")
+    unknown = "That's outside the temple's month table, so it isn't known."
+    expect tab.texts(answers) == [unknown, unknown]
+  })
 }

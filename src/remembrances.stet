@@ -7,6 +7,7 @@ import ./state { State }
 
 pub type Occasion = state.Occasion
 pub type Remembrance = state.Remembrance
+pub type YearOfEvent = state.YearOfEvent
 
 pub data Listed { key id: Text, remembrance: Remembrance, next: Day? }
 

@@ -146,3 +146,20 @@ test "an edit doesn't overwrite a relative's until the person says so" with scen
     expect names_seen_by(ann) == ["Grandpa"]
   })
 }
+
+test "a day can be filled in from its Gregorian date, if that's in the table"
+    with scenarios, test_tabs {
+  play(() => {
+    (_, tab) = (temple_office(), householder("ann").open_tab("/ancestors/new"))
+    tab.type("Who is remembered", "Uncle")
+    tab.click("I only know the Gregorian date")
+    tab.type("Gregorian date", "1987-08-01")
+    expect not tab.is_visible("Use this date")
+    tab.type("Gregorian date", "2028-06-27")
+    tab.click("Use this date")
+    tab.click("Save")
+    expect tab.is_visible("Day of passing · 2028")
+    expect tab.texts(css(".facts dd"))
+      == ["5th month, day 5", "Jun 9, 2027", "Keep it in the leap month"]
+  })
+}

@@ -4,6 +4,7 @@ import locale
 import messages { translate }
 import time { YearMonth }
 import ../../src/agenda { CalendarMonth, Entry, Square }
+import ./converter { Converter }
 import ./entries { EntryList, link_to, tone }
 import ./layout { Heading, Shell }
 import ./wording
@@ -52,6 +53,7 @@ view CalendarScreen(month: YearMonth? = none) at "/calendar" in Shell {
         <EntryList entries={@shown.entries} today={@shown.today}/>
       }
     </div>
+    <Converter today={@shown.today}/>
   </div>
 }
 

@@ -2,8 +2,10 @@
 import editing { Draft }
 import messages { translate }
 import router
+import ../../share/lunar { LunarDate }
 import ../../src/households
-import ../../src/remembrances { Occasion, Remembrance }
+import ../../src/remembrances { Occasion, Remembrance, YearOfEvent }
+import ./converter { FromGregorian }
 import ./household_screen { NoHousehold }
 import ./layout { Field, Heading, SaveOrCancel, Shell }
 import ./wording
@@ -61,6 +63,13 @@ view EditRemembranceScreen(id: Text) at "/ancestors/{id}/edit" in Shell {
 }
 
 view RemembranceFields(edit day: Draft<Remembrance>) {
+  fn fill_in(date: LunarDate) {
+    @day.year.set(YearOfEvent.of(date.year))
+    @day.when.month.set(date.month)
+    @day.when.day.set(date.day)
+    @day.when.if_doubled.set(if date.is_leap { :leap } else { :ordinary })
+  }
+
   <Field label={translate("Who is remembered")} value={edit @day.name} required/>
   <div class="columns pair">
     <label>
@@ -73,6 +82,16 @@ view RemembranceFields(edit day: Draft<Remembrance>) {
     </label>
     <Field label={translate("Lunar year, if known")} inputmode="numeric" value={edit @day.year}/>
   </div>
+  <details>
+    <summary>{translate("I only know the Gregorian date")}</summary>
+    <div class="stack">
+      <FromGregorian>
+        view beside(date) {
+          <button type="button" on.click={fill_in(date)}>{translate("Use this date")}</button>
+        }
+      </FromGregorian>
+    </div>
+  </details>
   <YearlyFields when={edit @day.when}/>
   <div>
     <label>

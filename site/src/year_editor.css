@@ -5,4 +5,3 @@ form { max-width: 52rem }
 [role=radiogroup].leap { border-color: var(--gold); background: var(--gold-wash) }
 b, time { grid-column: span 2 }
 time { margin-bottom: .5rem; color: var(--muted-foreground) }
-output { font-weight: 600 }

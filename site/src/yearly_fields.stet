@@ -2,6 +2,7 @@
 import editing { Draft }
 import messages { translate }
 import ../../src/yearly { IfDoubled, IfMissing, Yearly }
+import ./converter { DayOptions, MonthOptions }
 import ./schedule { Schedule }
 import ./wording
 
@@ -17,10 +18,7 @@ pub view YearlyFields(edit when: Draft<Yearly>) {
       <label>
         {translate("Lunar month")}
         <select value={edit @when.month} required>
-          <option value=""></option>
-          for number in 1..=12 {
-            <option value="{number}">{wording.month_name(number)}</option>
-          }
+          <MonthOptions/>
         </select>
       </label>
     </div>
@@ -28,10 +26,7 @@ pub view YearlyFields(edit when: Draft<Yearly>) {
       <label>
         {translate("Lunar day")}
         <select value={edit @when.day} required>
-          <option value=""></option>
-          for number in 1..=30 {
-            <option value="{number}">{wording.day_name(number)}</option>
-          }
+          <DayOptions/>
         </select>
       </label>
     </div>
