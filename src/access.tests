@@ -26,6 +26,8 @@ test "each route keeps users apart" with scenarios {
     :shared("/_calls/dates/*"),
     :shared("/_calls/observances/list"),
     :shared("/_calls/observances/one"),
+    :shared("/_calls/notices/for_me"),
+    :shared("/_calls/notices/about"),
     :shared_input("POST /_calls/following/set", "id"),  // Anyone may follow any observance.
   ])
 }
@@ -96,6 +98,7 @@ fn set_up_users(name: Str) -> Customer {
     staff: [copy admin, copy clerk],  // They may see every user's data.
     staff_only: [
       "/_calls/people/*",
+      "/_calls/notices/* except /_calls/notices/for_me /_calls/notices/about",
       "/_calls/years/* except /_calls/years/list",
       "/_calls/observances/* except /_calls/observances/list /_calls/observances/one",
     ],

@@ -47,6 +47,10 @@ export mutation remove(_staff: Staff, edit db: State, id: Text, seen: Seen<Obser
   seen.check_unchanged(find(db, id))
   db.observances.remove(id)
   for key in db.follows.all_with_key(it => it.observance, id).keys() { db.follows.remove(key) }
+
+  for key in db.notices.all().keys() {
+    if db.notices.get(key)?.observance_id == id { db.notices.remove(key) }
+  }
 }
 
 pub fn find(db: State, id: Str) -> Observance {

@@ -8,6 +8,7 @@ import ./dates
 import ./following
 import ./households
 import ./invitations
+import ./notices
 import ./observances
 import ./people
 import ./remembrances
@@ -30,6 +31,7 @@ pub fn add(edit router: backend.Router) {
   following.add_routes(edit router)
   households.add_routes(edit router)
   invitations.add_routes(edit router)
+  notices.add_routes(edit router)
   observances.add_routes(edit router)
   people.add_routes(edit router)
   remembrances.add_routes(edit router)

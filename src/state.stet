@@ -1,6 +1,7 @@
 // What the server saves, and the rules that it follows. Rows are held in memory, and each change is
 // synced to a log on disk before the reply is sent.
 import json { Json }
+import time { Date }
 import server/members
 import server/private_rows { Private }
 import server/saved_state
@@ -23,6 +24,11 @@ pub data Observance { name: Title, about: Details, when: Yearly }
 
 // Everyone may read all of an observance.
 pub Observance is Json
+
+// With no observance, it's for everyone.
+pub data Notice { title: Title, body: Details, observance_id: Text?, last_day: Date }
+
+pub Notice is Json
 
 pub data Household { name: Title }
 
@@ -67,6 +73,7 @@ pub type State {
   pub names: store.Table<Text, UserName> = store.Table(),
   pub almanac: Almanac = Almanac(),
   pub observances: store.Table<Text, Observance> = store.Table(),
+  pub notices: store.Table<Text, Notice> = store.Table(),
   pub households: store.Table<Text, Household> = store.Table(),
 
   // By user id, so nobody is in two households.
@@ -126,6 +133,7 @@ pub State is saved_state.Stored {
       names,
       almanac,
       observances,
+      notices,
       households: _,
       memberships: _,
       invitations: _,
@@ -143,7 +151,8 @@ pub State is saved_state.Stored {
     proved require kept_almanac
 
     by_staff = observances.all_changes(before.observances, (_, _, _) => is_staff)
-    kept_observances = tx.keeps_rule("only staff change the observances", by_staff)
+      and notices.all_changes(before.notices, (_, _, _) => is_staff)
+    kept_observances = tx.keeps_rule("only staff change observances and notices", by_staff)
     proved require kept_observances
 
     caller = rules.Caller { id: tx.user_id, address: address_of(tx.members, tx.user_id) }

@@ -1,6 +1,6 @@
 // These tests break each rule in `State.rules` on purpose. The mutations never do, so nothing else
 // would notice if a rule were weakened or removed.
-import ../share/lunar { year_2027 }
+import ../share/lunar { date, year_2027 }
 import ./yearly { yearly }
 
 const staff = Role.staff.rank()
@@ -44,10 +44,14 @@ test "only staff change the month table" {
   expect not is_allowed("ann", enter_year)
 }
 
-test "only staff change the observances" {
+test "only staff change observances and notices" {
   feast = Observance { name: "Feast", about: "", when: yearly(1, 9) }
   expect is_allowed("clerk", staff, db => db.observances.put("feast", feast))
   expect not is_allowed("ann", db => db.observances.put("feast", feast))
+
+  notice = Notice { title: "Closed", body: "", observance_id: none, last_day: date("2027-03-01") }
+  expect is_allowed("clerk", staff, db => db.notices.put("closed", notice))
+  expect not is_allowed("ann", db => db.notices.put("closed", notice))
 }
 
 fn start_household(edit db: State, user_id: Str) {

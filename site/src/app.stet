@@ -7,6 +7,7 @@ import ./account_screen
 import ./calendar_screen
 import ./home_screen
 import ./household_screen
+import ./notices_screen
 import ./observance_editor
 import ./observance_screen
 import ./observances_screen

@@ -2,10 +2,12 @@
 import locale
 import messages { translate }
 import ../../src/agenda { Upcoming }
+import ../../src/notices
 import ./entries { EntryList }
 import ./household_screen { NoHousehold }
 import ./layout { Shell }
 import ./moon { Moon }
+import ./notice_card { NoticeCard }
 import ./wording
 
 table Say                    | text: Literal? {
@@ -17,10 +19,17 @@ Say is translated
 
 view HomeScreen() at "/" in Shell {
   live upcoming = await Server.agenda.upcoming()
+  live pinned = await Server.notices.for_me()
 
   <title>{translate("Coming up")}</title>
   <Today upcoming={@upcoming}/>
   <div class="home">
+    if not @pinned.is_empty() {
+      <aside class="stack">
+        <h2>{translate("From the temple")}</h2>
+        for posted in @pinned { <NoticeCard posted={posted}/> }
+      </aside>
+    }
     <div class="stack">
       if @upcoming.household is some(name) {
         <Agenda upcoming={@upcoming} household={name}/>

@@ -47,6 +47,9 @@ pub view Shell(children: view()) in Layout {
           <Icon name={icons.table_2}/>{translate("Month table")}
         </NavLink>
         if @is_staff {
+          <NavLink section="notices" class="wide-only">
+            <Icon name={icons.megaphone}/>{translate("Notices")}
+          </NavLink>
           <NavLink section="people" class="wide-only">
             <Icon name={icons.users}/>{translate("People")}
           </NavLink>
@@ -87,6 +90,7 @@ view AccountMenu(name: Str, is_staff: Bool) {
     }
     <menus.MenuLink href="/years">{translate("Month table")}</menus.MenuLink>
     if is_staff {
+      <menus.MenuLink href="/notices">{translate("Notices")}</menus.MenuLink>
       <menus.MenuLink href="/people">{translate("People")}</menus.MenuLink>
     }
     <menus.MenuLink href="/account">{translate("Your account")}</menus.MenuLink>
@@ -110,7 +114,7 @@ pub view Heading(title: Str, about: Str = "", children: view() = view() {}) {
 // the div.
 pub view Field(label: Str, ...input) {<div><label>{label} <input .../></label></div>}
 
-pub view DeleteButton(name: Str, warning: Str, on.confirm) {
+pub view DeleteButton(name: Str, warning: Str = "", on.confirm) {
   <button
     class="ghost"
     aria-label={wording.delete_label(name)}

@@ -4,15 +4,18 @@ import messages { translate }
 import router
 import ../../src/account
 import ../../src/following
+import ../../src/notices
 import ../../src/observances
 import ./follow_switch { FollowSwitch }
 import ./layout { DeleteButton, Heading, Shell }
+import ./notice_card { NoticeCard }
 import ./schedule { Choices, Schedule }
 
 view ObservanceScreen(id: Text) at "/observances/{id}" in Shell {
   live listed = await Server.observances.one(id)
   live is_staff = await Server.account.is_staff()
   live followed = await Server.following.mine()
+  live pinned = await Server.notices.about(id)
   live observance = @listed.observance
   live decision = calls.deciding_on(@observance)
 
@@ -38,6 +41,7 @@ view ObservanceScreen(id: Text) at "/observances/{id}" in Shell {
   </Heading>
   if not @observance.about.is_blank() { <p class="written">{@observance.about}</p> }
   <Choices when={@observance.when} next={@listed.next}/>
+  for posted in @pinned { <NoticeCard posted={posted}/> }
   <h2>{translate("Year by year")}</h2>
   <Schedule when={@observance.when}/>
 }
