@@ -98,11 +98,16 @@ fn set_up_users(name: Str) -> Customer {
     staff: [copy admin, copy clerk],  // They may see every user's data.
     staff_only: [
       "/_calls/people/*",
+      "/_calls/samples/*",
       "/_calls/notices/* except /_calls/notices/for_me /_calls/notices/about",
       "/_calls/years/* except /_calls/years/list",
       "/_calls/observances/* except /_calls/observances/list /_calls/observances/one",
     ],
-    refused: [(signed_out, "/_calls/account/my_name"), (clerk, only_for_admins)],
+    refused: [
+      (signed_out, "/_calls/account/my_name"),
+      (copy clerk, only_for_admins),
+      (clerk, "/_calls/samples/*"),
+    ],
     leavers: [(leaver, admin.new_call(Server.people.set_disabled(leaver_id, true)))],
   }
 }

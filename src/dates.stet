@@ -15,6 +15,8 @@ pub data Turn { year: Int, in_leap_month: Bool, adjustment: IfMissing?, day: Day
 // Taiwan is eight hours ahead of UTC all year.
 pub fn date_in_tainan(now: Moment) -> Date { time.date(now + 8h) }
 
+export query current(_user: User, now: Now) -> Date { date_in_tainan(now) }
+
 pub fn day_of(almanac: Almanac, date: Date) -> Day? {
   Day { date, lunar: try almanac.to_lunar(date) }
 }

@@ -13,6 +13,7 @@ import ./observances
 import ./people
 import ./remembrances
 import ./reset
+import ./samples
 import ./state { database }
 import ./years
 
@@ -36,6 +37,7 @@ pub fn add(edit router: backend.Router) {
   people.add_routes(edit router)
   remembrances.add_routes(edit router)
   reset.add_routes(edit router)
+  samples.add_routes(edit router)
   years.add_routes(edit router)
   backend.add_sign_out(edit router, database)
   router.background(() => account_mail.send_codes(database))

@@ -86,10 +86,12 @@ test "staff correct a year, and delete one" with scenarios, test_tabs {
     admin = temple_office()
     _ = admin.send(Server.years.add(year_2026()))
     tab = admin.open_tab("/years")
+    tab.click("Earlier years")
     tab.click("Edit 2026")
     tab.click("1st month, 29 days")
     tab.click("2nd month, 30 days")
     tab.click("Save")
+    tab.click("Earlier years")
     expect tab.texts(css(".months time"))[..3] == ["Feb 17", "Mar 18", "Apr 17"]
 
     gap = "The table has a gap here, in which no dates are known."

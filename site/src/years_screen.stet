@@ -5,6 +5,8 @@ import locale
 import messages { translate }
 import ../../share/lunar { LunarYear }
 import ../../src/account
+import ../../src/dates
+import ../../src/samples
 import ../../src/years
 import ./layout { DeleteButton, Heading, Shell }
 import ./wording
@@ -12,6 +14,9 @@ import ./wording
 view YearsScreen() at "/years" in Shell {
   live entered = await Server.years.list()
   live is_staff = await Server.account.is_staff()
+  live is_admin = await Server.account.is_admin()
+  live today = await Server.dates.current()
+  live past_count = @entered.count(year => year.last_day() < @today)
 
   <Heading
     title={translate("Month table")}
@@ -23,16 +28,42 @@ view YearsScreen() at "/years" in Shell {
       </a>
     }
   </Heading>
-  if @entered.is_empty() {
-    <p class="empty">{translate("No years have been entered yet.")}</p>
+  if @entered.is_empty() { <NoYears is_admin={@is_admin}/> }
+  if @past_count > 0 {
+    <details>
+      <summary>{translate("Earlier years")}</summary>
+      <div class="stack">
+        <Years all={@entered} from={0} to={@past_count} is_staff={@is_staff}/>
+      </div>
+    </details>
   }
-  for i, year in @entered key year.number() {
-    if i > 0 and @entered[i - 1].number() + 1 < year.number() {
+  <Years all={@entered} from={@past_count} to={@entered.size} is_staff={@is_staff}/>
+}
+
+view NoYears(is_admin: Bool) {
+  <div class="empty">
+    <p>{translate("No years have been entered yet.")}</p>
+    if is_admin {
+      <p>
+        {translate(
+          "You can start with 2025 to 2030 and 18 common festivals, and then check them against the temple's almanac."
+        )}
+      </p>
+      <button on.click={await Server.samples.load()}>{translate("Load the samples")}</button>
+    }
+  </div>
+}
+
+// Draws a stretch of the table. It's given all the years, so that it can see a gap before its
+// first.
+view Years(all: List<LunarYear>, from: Int, to: Int, is_staff: Bool) {
+  for i, year in all if from <= i < to key year.number() {
+    if i > 0 and all[i - 1].number() + 1 < year.number() {
       <p class="alert warning">
         {translate("The table has a gap here, in which no dates are known.")}
       </p>
     }
-    <YearCard year={year} is_staff={@is_staff}/>
+    <YearCard year={year} is_staff={is_staff}/>
   }
 }
 
