@@ -29,6 +29,7 @@ main { overflow-wrap: anywhere }
 output { font-weight: 600 }
 .invitation { border-color: var(--gold); background: var(--gold-wash) }
 .written { max-width: 42rem; white-space: pre-line }
+td { white-space: normal }
 .remark { display: block; color: var(--gold) }
 .title-link { color: inherit; font-weight: 600; text-decoration: none }
 .title-link:hover { color: var(--primary-text); text-decoration: underline }

@@ -27,7 +27,9 @@ view HomeScreen() at "/" in Shell {
     if not @pinned.is_empty() {
       <aside class="stack">
         <h2>{translate("From the temple")}</h2>
-        for posted in @pinned { <NoticeCard posted={posted}/> }
+        <div class="board">
+          for posted in @pinned { <NoticeCard posted={posted}/> }
+        </div>
       </aside>
     }
     <div class="stack">
@@ -35,6 +37,9 @@ view HomeScreen() at "/" in Shell {
         <Agenda upcoming={@upcoming} household={name}/>
       } else {
         <NoHousehold/>
+      }
+      if @upcoming.table_ends is some(date) {
+        <p class="alert warning">{say(:table_ends(locale.date(date)))}</p>
       }
     </div>
   </div>
@@ -85,8 +90,5 @@ view Agenda(upcoming: Upcoming, household: Text) {
         today={upcoming.today}
       />
     </div>
-  }
-  if upcoming.table_ends is some(date) {
-    <p class="alert warning">{say(:table_ends(locale.date(date)))}</p>
   }
 }

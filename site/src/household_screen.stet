@@ -6,7 +6,7 @@ import messages { translate }
 import widgets/dialog
 import ../../src/households { OwnHousehold, Relative, Roster }
 import ../../src/invitations
-import ./invitation_cards { InviteForm, WaitingInvitations }
+import ./invitation_cards { InviteForm, InvitedRow, WaitingInvitations }
 import ./layout { Field, Heading, SaveOrCancel, Shell }
 
 table Say                     | text: Literal? {
@@ -26,7 +26,7 @@ view HouseholdScreen() at "/household" in Shell {
       title={own.name}
       about={translate("Everyone here shares the same observances and remembrance days.")}
     >
-      <button class="ghost" on.click={@is_renaming = true}>{translate("Rename")}</button>
+      <button on.click={@is_renaming = true}>{translate("Rename")}</button>
       <LeaveButton roster={own.roster}/>
     </Heading>
     if @is_renaming {
@@ -41,9 +41,10 @@ view HouseholdScreen() at "/household" in Shell {
           for relative in own.roster.members {
             <MemberRow relative={relative} may_remove={is_head and not relative.is_me}/>
           }
+          for address in @sent { <InvitedRow address={address}/> }
         </ul>
       </div>
-      <InviteForm sent={@sent}/>
+      <InviteForm/>
     </div>
   } else {
     <Heading title={translate("Household")}/>
@@ -127,7 +128,6 @@ view LeaveButton(roster: Roster) {
   }
 
   <button
-    class="ghost"
     on.click={
       question = translate("Leave this household?")
       if await dialog.confirm(

@@ -11,7 +11,7 @@ table Say                              | text: Literal? {
 
 Say is translated
 
-pub view InviteForm(sent: List<Text>) {
+pub view InviteForm() {
   <form
     class="card"
     on.submit={
@@ -33,24 +33,20 @@ pub view InviteForm(sent: List<Text>) {
       autocomplete="off"
     />
     <footer><button class="primary">{translate("Invite")}</button></footer>
-    if not sent.is_empty() {
-      <ul class="list invited">
-        for address in sent {
-          <li>
-            <div>{address} " " <small>{translate("Hasn't answered yet")}</small></div>
-            <button
-              type="button"
-              class="ghost"
-              aria-label={say(:withdraw(address))}
-              on.click={await Server.invitations.withdraw(address)}
-            >
-              {translate("Withdraw")}
-            </button>
-          </li>
-        }
-      </ul>
-    }
   </form>
+}
+
+pub view InvitedRow(address: Text) {
+  <li class="invited">
+    <div>{address} " " <small>{translate("Hasn't answered yet")}</small></div>
+    <button
+      class="ghost"
+      aria-label={say(:withdraw(address))}
+      on.click={await Server.invitations.withdraw(address)}
+    >
+      {translate("Withdraw")}
+    </button>
+  </li>
 }
 
 pub view WaitingInvitations() {

@@ -5,7 +5,6 @@ import messages { translate }
 import router
 import widgets/dialog
 import widgets/menus
-import widgets/toasts
 import ../../src/account
 import ./sign_in { SignInAgain }
 import ./wording
@@ -60,7 +59,6 @@ pub view Shell(children: view()) in Layout {
     <main class="flow">children()</main>
   </div>
   <dialog.ConfirmDialog/>
-  <toasts.ToastList/>
 }
 
 // Goes around the staff's screens, so that nobody else fills in a form that would be refused.
@@ -116,7 +114,6 @@ pub view Field(label: Str, ...input) {<div><label>{label} <input .../></label></
 
 pub view DeleteButton(name: Str, warning: Str = "", on.confirm) {
   <button
-    class="ghost"
     aria-label={wording.delete_label(name)}
     on.click={
       question = wording.delete_question(name)

@@ -36,7 +36,7 @@ view OwnNotice(posted: Posted, subjects: List<Listed>) {
 
   <NoticeCard posted={posted}>
     <button
-      class="ghost end"
+      class="end"
       aria-label={wording.edit_label(posted.notice.title)}
       on.click={@is_editing = true}
     >

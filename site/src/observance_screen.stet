@@ -26,7 +26,7 @@ view ObservanceScreen(id: Text) at "/observances/{id}" in Shell {
       </label>
     }
     if @is_staff {
-      <a class="button ghost" href="/observances/{id}/edit">{translate("Edit")}</a>
+      <a class="button" href="/observances/{id}/edit">{translate("Edit")}</a>
       <DeleteButton
         name={@observance.name}
         warning={translate(

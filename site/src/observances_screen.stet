@@ -13,7 +13,7 @@ import ./layout { Heading, Shell }
 import ./wording
 
 // `place` is its place in the lunar year, which is what the lunar date's column sorts by.
-data Row { id: Text, name: Text, place: Int, lunar: Text, next: Date? }
+data Row { id: Text, name: Text, place: Text, lunar: Text, next: Date? }
 
 Row is fields.Fields
 
@@ -22,7 +22,7 @@ fn row_for(listed: Listed) -> Row {
   Row {
     id: listed.id,
     name: listed.observance.name,
-    place: when.month * 100 + when.day,
+    place: when.month.zero_pad(2) + when.day.zero_pad(2),
     lunar: wording.month_and_day(when.month, when.day),
     next: listed.next?.date,
   }
@@ -33,10 +33,16 @@ view ObservancesScreen() at "/observances" in Shell {
   live is_staff = await Server.account.is_staff()
   live followed = await Server.following.mine()
   live columns = [
-    data_table.column("name", translate("Observance")),
+    data_table.column("name", translate("Observance"), width: 340),
     data_table.column("place", translate("Lunar date"), searchable: false),
     data_table.column("next", translate("Next date"), searchable: false),
-    data_table.column("follow", translate("Follow"), hidden: @followed is none, has_data: false),
+    data_table.column(
+      "follow",
+      translate("Follow"),
+      hidden: @followed is none,
+      width: 90,
+      has_data: false,
+    ),
   ]
   live table = data_table.table(@listed.map(row_for), row => row.id, @columns, is_paged: false)
 

@@ -20,3 +20,9 @@
 .tablets a small { color: inherit }
 .tablets p { display: grid; margin: 0; padding: .5rem; border: 1px solid var(--border); border-radius: var(--radius); background: var(--card); font-weight: 600 }
 .tablets p small { color: var(--muted-foreground); font-weight: 400 }
+
+@media (width < 32rem) {
+  .tablets a { margin-inline: .125rem; padding-inline: .75rem; font-size: .875rem }
+  .tablets b { font-size: 1.0625rem }
+  .tablets a small { font-size: .8125rem }
+}

@@ -53,7 +53,7 @@ view RemembranceScreen(id: Text) at "/ancestors/{id}" in Shell {
   live decision = calls.deciding_on(@day)
 
   <Heading title={@day.name} about={occasion_and_year(@day)}>
-    <a class="button ghost" href="/ancestors/{id}/edit">{translate("Edit")}</a>
+    <a class="button" href="/ancestors/{id}/edit">{translate("Edit")}</a>
     <DeleteButton
       name={@day.name}
       warning={translate("It will be gone for everyone in your household.")}

@@ -43,7 +43,7 @@ pub view Schedule(when: Yearly) {
   live latest = Server.dates.schedule(when)
   live turns = calls.keep_previous(@latest)
   live columns = [
-    data_table.column("year", translate("Year"), sortable: false),
+    data_table.column("year", translate("Year"), sortable: false, width: 64),
     data_table.column("gregorian", translate("Gregorian date"), sortable: false),
     data_table.column("lunar", translate("Lunar date"), sortable: false),
   ]

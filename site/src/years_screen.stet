@@ -93,11 +93,7 @@ view YearButtons(year: LunarYear) {
   live decision = calls.deciding_on(year)
 
   <div class="row end">
-    <a
-      class="button ghost"
-      href="/years/{year.number()}/edit"
-      aria-label={wording.edit_label(@name)}
-    >
+    <a class="button" href="/years/{year.number()}/edit" aria-label={wording.edit_label(@name)}>
       {translate("Edit")}
     </a>
     <DeleteButton
