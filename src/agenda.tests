@@ -135,3 +135,15 @@ test "the calendar marks a leap month, and leaves days past the table blank"
     }
   })
 }
+
+test "what's coming up can be saved to a phone's calendar" with scenarios, test_tabs {
+  play(() => {
+    tab = busy_household().1.open_tab("/")
+    tab.click("Save to my calendar")
+    file = tab.downloads()[0].text()
+    expect file.split_text("BEGIN:VEVENT").list().size == 1 + 4
+    expect file.contains(
+      "DTSTART;VALUE=DATE:20270505\r\nSUMMARY:Grandfather\r\nDESCRIPTION:3rd month\\, day 29\r\n"
+    )
+  })
+}

@@ -1,6 +1,9 @@
 // The first screen, which has today's date and what's coming up for the user's household.
+import browser
+import icons { Icon }
 import locale
 import messages { translate }
+import ../../share/calendar_file
 import ../../src/agenda { Upcoming }
 import ../../src/notices
 import ./entries { EntryList }
@@ -68,7 +71,14 @@ view Today(upcoming: Upcoming) {
 view Agenda(upcoming: Upcoming, household: Text) {
   live months = Set.of(upcoming.entries.map(entry => entry.day.date.with_day(1)))
 
-  <div class="row"><h2>{say(:coming_up(household))}</h2></div>
+  <div class="row">
+    <h2>{say(:coming_up(household))}</h2>
+    if not upcoming.entries.is_empty() {
+      <button class="small end" on.click={download(upcoming)}>
+        <Icon name={icons.calendar_plus}/>{translate("Save to my calendar")}
+      </button>
+    }
+  </div>
   if upcoming.lunar_today is none {
     <p class="empty">
       {translate("Your days will be listed once the temple has entered this year.")}
@@ -91,4 +101,15 @@ view Agenda(upcoming: Upcoming, household: Text) {
       />
     </div>
   }
+}
+
+fn download(upcoming: Upcoming) {
+  events = upcoming.entries.map(entry => calendar_file.Event {
+    id: entry.id,
+    date: entry.day.date,
+    title: entry.name,
+    description: wording.lunar_date(entry.day.lunar),
+  })
+
+  Files.download(File([calendar_file.write(events, upcoming.today)], "temple-days.ics"))
 }
