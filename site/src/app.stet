@@ -1,6 +1,7 @@
 // The page. Each screen is a view with an address. To add one, write it in a file of its own and
 // import that file here.
 import calls { CallError }
+import messages { translate }
 import site
 import ./layout { Porch }
 import ./account_screen
@@ -15,7 +16,7 @@ import ./people_screen
 import ./remembrance_editor
 import ./remembrances_screen
 import ./reset_screens
-import ./sign_in { SignInForm }
+import ./sign_in { Welcome }
 import ./year_editor
 import ./years_screen
 
@@ -27,9 +28,9 @@ const config = site.Config {}
 view ErrorPage(error: CallError) at else in Porch {
   // If a session has just ended, the layout is already offering a sign-in.
   if error.kind is :signed_out and not Server.session_ended {
-    <SignInForm/>
+    <Welcome/>
   } else {
     <h1>{error.message}</h1>
-    <a href="/">"Back to the start"</a>
+    <a href="/">{translate("Back to the start")}</a>
   }
 }
