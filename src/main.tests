@@ -1,4 +1,5 @@
 // Scenes run the real main on a simulated network, disk and clock.
+import test_tabs
 import server/scenarios
 import ./account { joined, signed_in }  // so that stet eval has them
 
@@ -13,4 +14,23 @@ pub fn play(scene: fn()) {
   ]
 
   scenarios.run(main, settings: settings, scene)
+}
+
+test "every link in the frame opens its screen, with no data at all" with scenarios, test_tabs {
+  play(() => {
+    tab = signed_in("admin").open_tab("/account")
+    for (link, title) in [
+      ("Coming up", "Coming up"),
+      ("Calendar", "March 2027"),
+      ("Observances", "Observances"),
+      ("Ancestors", "Remembrance days"),
+      ("Household", "Household"),
+      ("Month table", "Month table"),
+      ("Notices", "Notices"),
+      ("People", "People"),
+    ] {
+      tab.click(link)
+      expect tab.title() == title and tab.attribute(link, "aria-current") == "page"
+    }
+  })
 }

@@ -73,9 +73,10 @@ pub view Office(children: view()) in Shell {
 }
 
 view NavLink(section: Str, children: view(), ...a) {
+  live address: Href = if section.is_empty() { "/" } else { "/{section}" }
   live is_current = (router.segments().first() else "") == section
 
-  <a href="/{section}" aria-current={if @is_current { "page" }} ...>
+  <a href={@address} aria-current={if @is_current { "page" }} ...>
     children()
   </a>
 }
