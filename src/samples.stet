@@ -26,32 +26,32 @@ fn year(first_day: Str, lengths: TwelveLengths, leap: LeapMonth? = none) -> Luna
   LunarYear { first_day: Date.parse(first_day) else panic("that's a date"), lengths, leap }
 }
 
-table Festival  | month: MonthNumber | day: DayOfMonth | english: Str {
-  new_year      | 1                  | 1               | "New Year's First Incense"
-  jade_emperor  | 1                  | 9               | "Birthday of the Jade Emperor"
-  lanterns      | 1                  | 15              | "Lantern Festival"
-  earth_god     | 2                  | 2               | "Birthday of the Earth God"
-  laozi         | 2                  | 15              | "Birthday of Laozi"
-  xuantian      | 3                  | 3               | "Birthday of Xuantian Shangdi"
-  baosheng      | 3                  | 15              | "Birthday of Baosheng Dadi"
-  mazu          | 3                  | 23              | "Birthday of Mazu"
-  dragon_boats  | 5                  | 5               | "Dragon Boat Festival"
-  guan_gong     | 6                  | 24              | "Birthday of Guan Gong"
-  qixi          | 7                  | 7               | "Qixi and Coming of Age"
-  zhongyuan     | 7                  | 15              | "Zhongyuan Offerings"
-  ghost_gate    | 7                  | 30              | "Closing of the Ghost Gate"
-  mid_autumn    | 8                  | 15              | "Mid-Autumn Festival"
-  double_ninth  | 9                  | 9               | "Double Ninth Festival"
-  xiayuan       | 10                 | 15              | "Xiayuan Thanksgiving"
-  sending_off   | 12                 | 24              | "Sending Off the Gods"
-  new_years_eve | 12                 | 30              | "New Year's Eve"
+table Festival  | month: MonthNumber | day: DayOfMonth | english: Str                   | chinese: Str {
+  new_year      | 1                  | 1               | "New Year's First Incense"     | "新春開廟門"
+  jade_emperor  | 1                  | 9               | "Birthday of the Jade Emperor" | "玉皇上帝聖誕"
+  lanterns      | 1                  | 15              | "Lantern Festival"             | "上元天官聖誕"
+  earth_god     | 2                  | 2               | "Birthday of the Earth God"    | "福德正神千秋"
+  laozi         | 2                  | 15              | "Birthday of Laozi"            | "太上老君聖誕"
+  xuantian      | 3                  | 3               | "Birthday of Xuantian Shangdi" | "玄天上帝聖誕"
+  baosheng      | 3                  | 15              | "Birthday of Baosheng Dadi"    | "保生大帝聖誕"
+  mazu          | 3                  | 23              | "Birthday of Mazu"             | "天上聖母聖誕"
+  dragon_boats  | 5                  | 5               | "Dragon Boat Festival"         | "端午節"
+  guan_gong     | 6                  | 24              | "Birthday of Guan Gong"        | "關聖帝君聖誕"
+  qixi          | 7                  | 7               | "Qixi and Coming of Age"       | "七夕做十六歲"
+  zhongyuan     | 7                  | 15              | "Zhongyuan Offerings"          | "中元普渡"
+  ghost_gate    | 7                  | 30              | "Closing of the Ghost Gate"    | "關鬼門"
+  mid_autumn    | 8                  | 15              | "Mid-Autumn Festival"          | "中秋節"
+  double_ninth  | 9                  | 9               | "Double Ninth Festival"        | "重陽節"
+  xiayuan       | 10                 | 15              | "Xiayuan Thanksgiving"         | "下元謝平安"
+  sending_off   | 12                 | 24              | "Sending Off the Gods"         | "送神"
+  new_years_eve | 12                 | 30              | "New Year's Eve"               | "除夕"
 }
 
 fn is_empty(db: State) -> Bool {
   db.almanac.all_years().is_empty() and db.observances.size() == 0
 }
 
-export mutation load(staff: Staff, edit db: State, edit tx: Tx) {
+export mutation load(staff: Staff, edit db: State, edit tx: Tx, in_chinese: Bool) {
   roles.check_at_least(staff.role, :admin)
   if not is_empty(db) {
     fail calls.invalid(
@@ -71,6 +71,7 @@ export mutation load(staff: Staff, edit db: State, edit tx: Tx) {
       if_doubled: :ordinary,
     }
 
-    db.observances.insert(tx.new_id(), Observance { name: festival.english, about: "", when })
+    name = if in_chinese { festival.chinese } else { festival.english }
+    db.observances.insert(tx.new_id(), Observance { name, about: "", when })
   }
 }

@@ -93,6 +93,8 @@ view AccountMenu(name: Str, is_staff: Bool) {
       <menus.MenuLink href="/people">{translate("People")}</menus.MenuLink>
     }
     <menus.MenuLink href="/account">{translate("Your account")}</menus.MenuLink>
+    (tag, language) = wording.other_language()
+    <menus.MenuLink href="?lang={tag}">{language}</menus.MenuLink>
     <menus.MenuItem on.click={Server.sign_out("/")}>{translate("Sign out")}</menus.MenuItem>
   </menus.Menu>
 }

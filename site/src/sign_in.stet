@@ -5,6 +5,7 @@ import ../../share/joining { anyone_may_join }
 import ../../src/account
 import ./layout { Field }
 import ./moon { Moon }
+import ./wording
 
 pub view Welcome() {
   <div class="plaque">
@@ -19,6 +20,10 @@ pub view Welcome() {
     <Moon day={15}/>
   </div>
   <SignInForm/>
+
+  (tag, language) = wording.other_language()
+
+  <p class="language"><a href="?lang={tag}">{language}</a></p>
 }
 
 pub view SignInForm() {

@@ -1,4 +1,5 @@
 // Words that several screens use, such as those for a lunar date.
+import locale
 import messages { translate }
 import ../../share/lunar { LunarDate }
 import ../../src/remembrances { Occasion }
@@ -13,10 +14,16 @@ table Say                               | text: Literal? {
   edit_label(name: Text)                | `Edit {name}`
   delete_label(name: Text)              | `Delete {name}`
   delete_question(name: Text)           | `Delete {name}?`
-  short_date(is_leap: Bool, month: Int, day: Text) | `{is_leap, select, true {L} other {}}{month}/{day}`
 }
 
 Say is translated
+
+pub fn is_chinese() -> Bool { locale.language().starts_with("zh") }
+
+// The tag of the language that the page isn't in, and that language's name for itself.
+pub fn other_language() -> (Text, Text) {
+  if is_chinese() { ("en", "English") } else { ("zh-TW", "中文 (Chinese)") }
+}
 
 pub fn month_name(number: Int, is_leap: Bool = false) -> Text {
   name = say(:month(number))
@@ -32,8 +39,10 @@ pub fn month_and_day(month: Int, day: Int, is_leap: Bool = false) -> Text {
 
 pub fn lunar_date(date: LunarDate) -> Text { month_and_day(date.month, date.day, date.is_leap) }
 
+// For a calendar's square. A day's Chinese name can't be taken for a Gregorian one, so it's enough.
 pub fn short_date(date: LunarDate) -> Text {
-  say(:short_date(date.is_leap, date.month, day_name(date.day)))
+  if is_chinese() { return day_name(date.day) }
+  "{if date.is_leap { "L" } else { "" }}{date.month}/{date.day}"
 }
 
 pub fn days(count: Int) -> Text { say(:days(count)) }

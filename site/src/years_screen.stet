@@ -49,7 +49,9 @@ view NoYears(is_admin: Bool) {
           "You can start with 2025 to 2030 and 18 common festivals, and then check them against the temple's almanac."
         )}
       </p>
-      <button on.click={await Server.samples.load()}>{translate("Load the samples")}</button>
+      <button on.click={await Server.samples.load(wording.is_chinese())}>
+        {translate("Load the samples")}
+      </button>
     }
   </div>
 }
