@@ -2,24 +2,25 @@ import calls { Edit, Seen }
 import server/access_test { Customer }
 import server/scenarios { TestClient, anonymous }
 import server/two_worlds
-import ../share/lunar { year_2026 }
+import ../share/lunar { date, year_2026 }
 import ./account { joined, signed_in }
+import ./agenda
+import ./following
 import ./households { Roster, householder, roster_of }
 import ./invitations { relative_of, send_invitation }
 import ./main { play }
 import ./observances { post }
 import ./people { invited }
 import ./remembrances { grandfather, remember }
+import ./reset
 import ./yearly { yearly }
 import ./years { temple_office }
-import ./following
 
 // This fails if a user can see or change what's another's, or use what's only for staff. It finds
-// each export by itself, so keep it when you replace the example. If the app is meant to share
-// something, list that here.
+// each export by itself, and those that are listed here are meant for everyone.
 test "each route keeps users apart" with scenarios {
   set_time_limit(5m)
-  access_test.run(play, set_up_users, [
+  access_test.run(play_with_years, set_up_users, [
     :shared("/_calls/account/join"),
     :shared("/_calls/reset/*"),
     :shared("/_calls/years/list"),
@@ -32,9 +33,15 @@ test "each route keeps users apart" with scenarios {
   ])
 }
 
+fn play_with_years(scene: fn()) {
+  play(() => {
+    _ = temple_office()
+    scene()
+  })
+}
+
 // The test above lets a `:shared` route send anything. This one plays a scene twice, changing only
-// a secret, and fails if any route then sends an outsider something different. Copy it for each
-// thing that your app hides, such as a private title or a bid.
+// a secret, and fails if any route then sends an outsider something different.
 test "only staff can tell what a member's email address is" with scenarios {
   set_time_limit(5m)
   two_worlds.run(play, worlds => {
@@ -63,7 +70,11 @@ test "nobody else can tell that a household has a remembrance day, not even staf
     )
 
     _ = remember(bo, "Mother", yearly(3, 30))
-    for outsider in outsiders { try_other_writes(outsider) }
+    _ = bo.send(Server.households.rename(Edit.of("bo's family", "The Lins")))
+    for outsider in outsiders {
+      _ = outsider.post_call(Server.agenda.calendar(date("2027-05-05").year_month()))
+      try_other_writes(outsider)
+    }
   })
 }
 
@@ -73,6 +84,9 @@ fn try_other_writes(client: TestClient) {
   _ = client.post_call(Server.years.correct(2026, Edit.of(year_2026(), year_2026())))
   _ = client.post_call(Server.years.remove(Seen.of(year_2026())))
   _ = client.post_call(Server.households.leave(Seen.of(Roster { household_id: "", members: [] })))
+  _ = client.post_call(Server.households.rename(Edit.of("ann's family", "The Wus")))
+  _ = client.post_call(Server.people.withdraw(""))
+  _ = client.post_call(Server.reset.set_password("a-guess", "a-password"))
 }
 
 // List what a lower role may use after `except`, so that a route that's added later is refused too.
@@ -92,10 +106,11 @@ fn set_up_users(name: Str) -> Customer {
   send_invitation(user, "guest-{name}")
   _ = invitee.send(Server.invitations.waiting())
   user.send(Server.following.set(post(admin, "Lanterns", yearly(1, 15)), true))
-  _ = remember(user, "{name}'s father", yearly(3, 1))
+  _ = remember(user, "{name}'s father", yearly(2, 1))
+  _ = user.send(Server.agenda.calendar(date("2027-03-08").year_month()))
   Customer {
     people: [user, relative, invitee],
-    staff: [copy admin, copy clerk],  // They may see every user's data.
+    staff: [copy admin, copy clerk],  // The tests above keep them from remembrance days.
     staff_only: [
       "/_calls/people/*",
       "/_calls/samples/*",

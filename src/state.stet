@@ -115,8 +115,7 @@ pub const store_options: saved_state.Options = saved_state.Options {
   members: members.Options {
     token_transport: :cookie,
     names: :confirmed_emails,
-    // So that an admin who leaves can be removed by another. Any admin can then demote or disable
-    // the rest, so say that in your README.
+    // So that an admin who leaves can be removed by another.
     top_role: Role.admin.rank(),
   },
 }
@@ -179,5 +178,36 @@ pub State is saved_state.Stored {
       rules.changes_own_days(before, after, caller),
     )
     proved require kept_days
+  }
+
+  fn invariants(before: State, after: State, edit checks: saved_state.Checks) {
+    State {
+      observances,
+      notices,
+      households,
+      memberships,
+      invitations,
+      follows,
+      remembrances,
+      ..,
+    } = after
+
+    household_is_gone = households.all_changes(before.households, (id, _, _) => {
+      households.has(id)
+        or (memberships.count_by(it => it.household, id) == 0
+          and invitations.count_under(id) == 0
+          and follows.count_under(id) == 0
+          and remembrances.count_under(id) == 0)
+    })
+
+    checks.guard_rule("a deleted household leaves nothing behind", household_is_gone)
+
+    observance_is_gone = observances.all_changes(before.observances, (id, _, _) => {
+      observances.has(id)
+        or (follows.count_by(it => it.observance, id) == 0
+          and notices.all().values().all(notice => notice.observance_id != id))
+    })
+
+    checks.guard_rule("a deleted observance leaves nothing behind", observance_is_gone)
   }
 }

@@ -5,7 +5,7 @@ import ./yearly { yearly }
 
 const staff = Role.staff.rank()
 
-// Ann is in the Chens' household, and Bo is in the Lins'.
+// Ann is in the Chens' household, and Bo is in the Lins', which follows an observance.
 fn sample_state() -> State {
   var db = State {}
   for (person, household) in [("ann", "chens"), ("bo", "lins")] {
@@ -13,6 +13,8 @@ fn sample_state() -> State {
     move_in(edit db, person, household)
   }
 
+  db.observances.put("moon", Observance { name: "Moon", about: "", when: yearly(8, 15) })
+  db.follows.put(("lins", "moon"), Follow {})
   db
 }
 
@@ -89,4 +91,21 @@ fn add_day(edit db: State, household_id: Str, owner: Str) {
 test "only its members change a household's remembrance days" {
   expect is_only_for_the_chens(db => add_day(edit db, "chens", "chens"))
   expect not is_allowed("ann", db => add_day(edit db, "chens", "lins"))
+}
+
+test "a deleted household leaves nothing behind" {
+  has_day = each(false, true)
+  expect has_day != is_allowed("ann", db => {
+    if has_day { add_day(edit db, "chens", "chens") }
+    db.memberships.remove("ann")
+    db.households.remove("chens")
+  })
+}
+
+test "a deleted observance leaves nothing behind" {
+  is_unfollowed = each(false, true)
+  expect is_unfollowed == is_allowed("clerk", staff, db => {
+    if is_unfollowed { db.follows.remove(("lins", "moon")) }
+    db.observances.remove("moon")
+  })
 }
