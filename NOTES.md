@@ -37,3 +37,4 @@ The brief leaves these open. Each says what the app does until the owner decides
 - When a household's last member leaves, the household and its remembrance days are deleted.
 - Deleting an observance deletes its notices, and nobody follows it any more.
 - A notice shows through its last day, and can't be given a last day that has passed.
+- A household can keep 300 remembrance days, and have 30 invitations open.

@@ -8,6 +8,8 @@ import ./account
 import ./households
 import ./state { database, Invitation, Membership, State, address_of }
 
+const max_open = 30
+
 pub data Waiting { key household_id: Text, household: Text, invited_by: Text, their_address: Text }
 
 // Anyone can pick any name, so the inviter's address is there to tell a relative from a stranger.
@@ -35,6 +37,10 @@ export mutation invite(user: User, edit db: State, edit tx: Tx, address: Email) 
   member = access.member(db, user)
   if db.member_ids(member.household_id).any(id => address_of(tx.members, id) == "{address}") {
     fail calls.invalid("They're already in this household.", field: "address")
+  }
+
+  if db.invitations.count_under(member.household_id) >= max_open {
+    fail calls.invalid("Too many invitations are waiting for an answer. Withdraw one first.")
   }
 
   db.invitations.put((member.household_id, "{address}"), Invitation { inviter_id: member.id })

@@ -117,3 +117,13 @@ test "if the last member leaves as another accepts, just one of them succeeds" w
     expect replies.all(reply => reply.status() < 500)
   })
 }
+
+test "a household can have 30 invitations open" with scenarios {
+  play(() => {
+    ann = householder("ann")
+    for number in 1..=30 { send_invitation(ann, "cousin-{number}") }
+    expect send_invitation(ann, "bo") fails e and e.message.starts_with("Too many invitations")
+    ann.send(Server.invitations.withdraw("cousin-1@example.com"))
+    send_invitation(ann, "bo")
+  })
+}

@@ -9,6 +9,9 @@ pub type Occasion = state.Occasion
 pub type Remembrance = state.Remembrance
 pub type YearOfEvent = state.YearOfEvent
 
+// Anyone can join, so one household mustn't be able to fill the server.
+const max_days = 300
+
 pub data Listed { key id: Text, remembrance: Remembrance, next: Day? }
 
 // They're in the order of the lunar year. Returns none if the user has no household.
@@ -30,6 +33,11 @@ fn listed(db: State, now: Moment, id: Str, remembrance: Remembrance) -> Listed {
 // allow(mass-assignment): a household writes every part of its own day.
 export mutation add(user: User, edit db: State, edit tx: Tx, remembrance: Remembrance) -> Text {
   member = access.member(db, user)
+  if db.remembrances.count_under(member.household_id) >= max_days {
+    fail calls.invalid(`A household can keep up to {count} remembrance days.`)
+      .with_value("count", "{max_days}")
+  }
+
   id = tx.new_id()
   member.save_remembrance(edit db, id, remembrance)
   id

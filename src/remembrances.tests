@@ -97,6 +97,17 @@ test "a repeated request doesn't show a day to someone who has been removed" wit
   })
 }
 
+test "a household that has 300 days can't add more, but another still can" with scenarios {
+  set_time_limit(2m)
+  play(() => {
+    ann = householder("ann")
+    for _ in 0..300 { _ = remember(ann, "An ancestor", yearly(1, 1)) }
+    expect remember(ann, "One more", yearly(1, 1)) fails e
+      and e.message == "A household can keep up to 300 remembrance days."
+    _ = remember(householder("bo"), "Father", yearly(1, 1))
+  })
+}
+
 // ## Through the page
 
 test "a member adds a day, edits it and deletes it" with scenarios, test_tabs {

@@ -366,5 +366,7 @@
   "text: You've already been invited. To choose a password, open the link in your invitation. If that's lost or has expired, ask to be invited again.": "您已受邀。請開啟邀請信中的連結來設定密碼。如果連結遺失或過期，請對方重新邀請。",
   "text: Your account has been created. Please sign in.": "帳號已建立，請登入。",
   "text: Your household has no such remembrance day.": "您的家戶沒有這個祭日。",
-  "text: {year} is already in the table.": "{year} 年已經在月份表內。"
+  "text: {year} is already in the table.": "{year} 年已經在月份表內。",
+  "text: A household can keep up to {count} remembrance days.": "一個家戶最多可以記下 {count} 個祭日。",
+  "text: Too many invitations are waiting for an answer. Withdraw one first.": "尚未回覆的邀請太多，請先撤回一份。"
 }
