@@ -5,6 +5,7 @@ The brief leaves these open. Each says what the app does until the owner decides
 - **What is a notice?** The title names notices, and the text doesn't. Here a notice is a message from staff, for everyone or for the households that follow one observance, with a last day.
 - **Is a household one account or several?** Several. Each person signs in as themselves, and belongs to at most one household.
 - **Should a day be keepable only in leap months?** It isn't. A day that prefers the leap month falls in the ordinary month in the years that don't repeat it.
+- **What if a household's head dies, or loses their account?** They stay its head, and the rest can do everything but remove people. Staff can't step in, since that would give them a way to its days.
 
 ## Rules that must always hold
 
@@ -38,3 +39,11 @@ The brief leaves these open. Each says what the app does until the owner decides
 - Deleting an observance deletes its notices, and nobody follows it any more.
 - A notice shows through its last day, and can't be given a last day that has passed.
 - A household can keep 300 remembrance days, and have 30 invitations open.
+- What's coming up covers twelve months, and leaves out a day that's skipped. That day's own page says so. The calendar also shows the observances that a household doesn't follow.
+- "12 years on" counts lunar years, from the year that the household gave.
+- Filling in a remembrance day from a Gregorian date that's in a leap month chooses "Keep it in the leap month".
+- "Save to my calendar" downloads what's coming up, with remembrance days' names but not their notes. The file doesn't follow later changes.
+- A notice about an observance is on its followers' first screen, and anyone can read it on that observance's page.
+- An invitation shows the household's name, and the inviter's name and address.
+- Only an admin can load the samples, and only while there are no years and no observances.
+- The page follows the browser's language until someone picks one. Mail is in English.

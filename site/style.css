@@ -28,6 +28,7 @@ main { overflow-wrap: anywhere }
 .trio { --column-width: 5.5rem; --gap: .5rem }
 output { font-weight: 600 }
 .invitation { border-color: var(--gold); background: var(--gold-wash) }
+.refused { max-width: 36rem; margin: 3rem auto; padding-inline: 1rem }
 .written { max-width: 42rem; white-space: pre-line }
 td { white-space: normal }
 .remark { display: block; color: var(--gold) }
@@ -60,6 +61,8 @@ td { white-space: normal }
 
 /* Signing in */
 .sign-in { width: 100%; max-width: 24rem; margin-inline: auto }
+.welcome { max-width: 34rem; margin-inline: auto }
+.welcome .sign-in { max-width: none }
 .language { text-align: center }
 .signed-out { visibility: hidden }
 .sign-in-again { width: 26rem; border: 0; background: none; box-shadow: none }

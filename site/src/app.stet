@@ -3,7 +3,7 @@
 import calls { CallError }
 import messages { translate }
 import site
-import ./layout { Porch }
+import ./layout { Layout }
 import ./account_screen
 import ./calendar_screen
 import ./home_screen
@@ -25,12 +25,14 @@ const config = site.Config {}
 
 // This takes a screen's place if there's no such address, or if a query that the screen awaits is
 // refused.
-view ErrorPage(error: CallError) at else in Porch {
+view ErrorPage(error: CallError) at else in Layout {
   // If a session has just ended, the layout is already offering a sign-in.
   if error.kind is :signed_out and not Server.session_ended {
-    <Welcome/>
+    <main class="flow narrow welcome"><Welcome/></main>
   } else {
-    <h1>{error.message}</h1>
-    <a href="/">{translate("Back to the start")}</a>
+    <div class="stack refused">
+      <h1>{error.message}</h1>
+      <a href="/">{translate("Back to the start")}</a>
+    </div>
   }
 }

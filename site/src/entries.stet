@@ -1,5 +1,4 @@
 // A list of dated observances and remembrance days.
-import icons { Icon }
 import locale
 import messages { translate }
 import time { Date }
@@ -34,7 +33,6 @@ view EntryRow(entry: Entry, today: Date) {
       <small class="lunar">{wording.lunar_date(entry.day.lunar)}</small>
       if entry.kind is :remembrance(occasion, years_on) {
         <small class="occasion">
-          <Icon name={icons.flame}/>
           {wording.occasion(occasion)}
           if years_on is some(count) { " · {say(:years_on(count))}" }
         </small>
