@@ -58,6 +58,26 @@ test "a household sees what it follows and its own days, in both calendars"
   })
 }
 
+test "the list covers twelve months, and counts years from the first anniversary"
+    with scenarios, test_tabs {
+  play(() => {
+    (_, ann) = (temple_office(), householder("ann"))
+
+    // In 2028 these fall on March 1 and March 2.
+    _ = ann.send(Server.remembrances.add(Remembrance {
+      ..grandfather(),
+      when: yearly(2, 6),
+      year: 2027,
+    }))
+
+    _ = remember(ann, "Aunt", yearly(2, 7))
+    tab = ann.open_tab("/")
+    expect tab.texts(css(".away")) == ["In 12 days", "In 13 days", "In 366 days"]
+    expect tab.texts(css(".occasion"))
+      == ["Day of passing", "Day of passing", "Day of passing · 1 year on"]
+  })
+}
+
 test "an open screen moves on at midnight in Tainan" with scenarios, test_tabs {
   play(() => {
     (_, ann) = (temple_office(), householder("ann"))

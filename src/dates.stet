@@ -27,15 +27,18 @@ pub fn next_day(almanac: Almanac, when: Yearly, today: Date) -> Day? {
   day_of(almanac, try known.first()?.date)
 }
 
-// Lists where a day falls in this lunar year, and in each later one that has been entered.
 export query schedule(_user: User, db: State, now: Now, when: Yearly) -> List<Turn> {
-  today = date_in_tainan(now)
+  turns_from(db.almanac, when, date_in_tainan(now))
+}
+
+// Lists where a day falls in this lunar year, and in each later one that has been entered.
+fn turns_from(almanac: Almanac, when: Yearly, today: Date) -> List<Turn> {
   var turns = List<Turn>()
-  for year in db.almanac.all_years() {
-    for kept in when.in_year(db.almanac, year.number()) {
+  for year in almanac.all_years() {
+    for kept in when.in_year(almanac, year.number()) {
       // Last year's last day may have been moved to today.
       if year.last_day() < today and kept.date != today { continue }
-      day = if kept.date is some(date) { day_of(db.almanac, date) } else { none }
+      day = if kept.date is some(date) { day_of(almanac, date) } else { none }
       turns.push(Turn {
         year: kept.year,
         in_leap_month: kept.in_leap_month,

@@ -25,6 +25,12 @@ test "a date beyond a gap in the table isn't passed off as the next one" {
     is none
 }
 
+test "a schedule leaves out last year, unless its day was moved to today" {
+  (almanac, eve) = (almanac_of([year_2026(), year_2027()]), yearly(12, 30, :day_after))
+  expect turns_from(almanac, eve, date("2027-02-06")).map(turn => turn.year) == [2026, 2027]
+  expect turns_from(almanac, eve, date("2027-02-07")).map(turn => turn.year) == [2027]
+}
+
 test "the converter goes both ways, and says why when it can't" with scenarios, test_tabs {
   play(() => {
     (tab, answers) = (temple_office().open_tab("/calendar"), css("output"))

@@ -57,9 +57,12 @@ test "a notice shows through its last day in Tainan, and then only to staff" wit
     (admin, ann) = (temple_office(), joined("ann"))
     admin.send(Server.notices.add(notice_of("Closing early", "2027-03-01")))
     expect ann.send(Server.notices.for_me()).size == 1
+    id = post(admin, "Mazu", yearly(3, 23))
+    admin.send(Server.notices.add(notice_of("Last call", "2027-03-01", id)))
     wait(7h)
+    expect ann.send(Server.notices.about(id)).is_empty()
     expect ann.send(Server.notices.for_me()).is_empty()
-    expect admin.send(Server.notices.all()).map(it => it.is_showing) == [false]
+    expect admin.send(Server.notices.all()).map(it => it.is_showing) == [false, false]
     expect ann.send(Server.notices.all()) fails e and e.kind is :forbidden
   })
 }

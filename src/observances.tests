@@ -83,6 +83,11 @@ test "observances are listed in the year's order, each with its next date"
       "Mazu's Birthday", "3rd month, day 23", "Apr 29, 2027",
       "Year's End", "12th month, day 30", "No date in the table yet",
     ]
+
+    tab.click("Next date")
+    expect tab.texts(css("td a"))[..2] == ["Mazu's Birthday", "Lanterns"]
+    tab.click("Lunar date")
+    expect tab.texts(css("td a")) == ["Lanterns", "Mazu's Birthday", "Year's End"]
   })
 }
 
