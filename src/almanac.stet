@@ -24,6 +24,9 @@ pub fn Almanac.new() -> Almanac { Almanac {} }
 pub fn Almanac.year(self, number: Int) -> LunarYear? { @years.get(number) }
 
 pub fn Almanac.all_years(self) -> List<LunarYear> {
+  claim is_permutation(result, @years.values())
+  claim every i in 1..result.size { result[i - 1].number() < result[i].number() }
+
   @years.values().sorted_by(year => year.number())
 }
 
@@ -36,7 +39,16 @@ pub fn Almanac.known_through(self, date: Date) -> Date? {
 
 // Adds a year, or replaces the one that has its number.
 pub fn Almanac.put(edit self, year: LunarYear) {
+  // A year is refused only if it doesn't meet one that's there, and the refusal names such a year.
+  claim succeeds == every _, other in old @years { not clash(year, other) }
+  claim if fails Misfit { neighbor } {
+    clash(year, neighbor) and @year(neighbor.number()) == neighbor
+  }
+
   claim if fails { identical(self, old self) } else { @year(year.number()) == year }
+  claim every number: Int {
+    number == year.number() or @year(number) == (old self).year(number)
+  }
 
   for _, other in @years {
     if other.number() < year.number() and not fit(other, year) { fail Misfit { neighbor: other } }
@@ -46,7 +58,19 @@ pub fn Almanac.put(edit self, year: LunarYear) {
   @years[year.number()] = year
 }
 
-pub fn Almanac.remove(edit self, number: Int) { _ = @years.swap_remove(number) }
+pub fn Almanac.remove(edit self, number: Int) {
+  claim @year(number) is none
+  claim every other: Int { other == number or @year(other) == (old self).year(other) }
+
+  _ = @years.swap_remove(number)
+}
+
+// Says whether two years can't both be in the table, without using `fit`.
+spec fn clash(a: LunarYear, b: LunarYear) -> Bool {
+  (a.number() + 1 == b.number() and a.end() != b.start())
+    or (b.number() + 1 == a.number() and b.end() != a.start())
+    or (a.number() != b.number() and a.start() < b.end() and b.start() < a.end())
+}
 
 fn fit(earlier: LunarYear, later: LunarYear) -> Bool {
   is_next = earlier.number() + 1 == later.number()

@@ -39,3 +39,13 @@ test "any year converts as counting off its days would" (shape: YearShape) {
     expect almanac.to_gregorian(lunar) == year.first_day.plus_days(days_in)
   }
 }
+
+test "a year between two others has to meet both, and correcting it leaves them alone" {
+  var almanac = almanac_of([year_2026(), year_2028()]), year = year_2027()
+  year.lengths[0] = 29
+  expect almanac.put(year) fails Misfit { neighbor } and neighbor == year_2028()
+  almanac.put(year_2027())
+  year.lengths[2] = 30
+  almanac.put(year)
+  expect almanac.all_years() == [year_2026(), year, year_2028()]
+}
