@@ -120,3 +120,28 @@ pub proof fn no_day_has_two_dates(year: LunarYear, a: LunarDate, b: LunarDate) {
     a == b
   }
 }
+
+// Returns the date that follows `date` when a year's days are counted off, or none after its last.
+pub spec fn LunarYear.date_after(self, date: LunarDate) -> LunarDate? {
+  length = if date.is_leap { @leap?.length else 0 } else { @lengths[date.month - 1] }
+  if date.day < length { return LunarDate { ..date, day: date.day + 1 } }
+  if not date.is_leap and @leap?.number == date.month {
+    return LunarDate { ..date, is_leap: true, day: 1 }
+  }
+
+  if date.month == 12 { return none }
+  LunarDate { ..date, month: date.month + 1, is_leap: false, day: 1 }
+}
+
+// The round trips would also hold if the months were in the wrong order. This fixes every date.
+pub proof fn days_are_counted_off(year: LunarYear, date: LunarDate) {
+  claim year.day_number_of(LunarDate { year: year.first_day.year, month: 1, is_leap: false, day: 1 })
+    == year.first_day.day_number()
+  claim if year.day_number_of(date) is some(day_number) {
+    if year.date_after(date) is some(next) {
+      year.day_number_of(next) == day_number + 1
+    } else {
+      day_number + 1 == year.end()
+    }
+  }
+}

@@ -105,7 +105,9 @@ pub fn Almanac.to_gregorian(self, lunar: LunarDate) -> Date? {
         lunar.day <= entered.lengths[lunar.month - 1]
       })
 
-  claim if result is some(date) { @covers(date) }
+  claim if result is some(date) {
+    @covers(date) and @year(lunar.year)?.day_number_of(lunar) == date.day_number()
+  }
 
   year = try @years.get(lunar.year)
   Date.from_day_number(try year.day_number_of(lunar))

@@ -31,7 +31,6 @@ test "nothing is guessed before the table, after it or in a year that it leaves 
   expect almanac.to_gregorian(LunarDate { year: 2028, month: 4, is_leap: true, day: 1 }) is none
 }
 
-// The round trips are proved, but they'd also hold if the months were in the wrong order.
 test "any year converts as counting off its days would" (shape: YearShape) {
   year = shape.beginning(date("2027-02-06"))
   almanac = almanac_of([year])
