@@ -38,6 +38,12 @@ pub fn LunarYear.end(self) -> Int { @start() + @day_count() }
 
 pub fn LunarYear.last_day(self) -> Date { Date.from_day_number(@end() - 1) }
 
+// So a year that's left out always leaves a gap, and no lunar year reaches a third Gregorian one.
+pub proof fn LunarYear.ends_in_the_next_year(self) {
+  claim 348 <= @day_count() <= 390
+  claim @number() <= Date.from_day_number(@end()).year <= @number() + 1
+}
+
 // Returns the day number that follows its first `count` months, and the leap month if that repeats
 // one of them.
 fn LunarYear.day_after_months(self, count: Int) -> Int {

@@ -32,8 +32,26 @@ pub fn Almanac.all_years(self) -> List<LunarYear> {
 
 // Returns the last day that the table reaches from `date` without a gap.
 pub fn Almanac.known_through(self, date: Date) -> Date? {
+  claim (result is not none) == @covers(date)
+
+  // It passes no gap, and stops only at one.
+  claim if result is some(last) {
+    date <= last and @covers_all(date, last) and not @has_day(last.day_number() + 1)
+  }
+
   var year = try @year((try @to_lunar(date)).year)
-  while @year(year.number() + 1) is some(next) { year = next }
+  while @year(year.number() + 1) is some(next) {
+    invariant @year(year.number()) == year and date.day_number() < year.end()
+    invariant every day_number in date.day_number()..year.end() { @has_day(day_number) }
+
+    year = next
+  }
+
+  proof year.ends_in_the_next_year()
+  prove every _, other in @years { not other.has_day(year.end()) } by {
+    other.ends_in_the_next_year()
+  }
+
   year.last_day()
 }
 
@@ -79,8 +97,14 @@ fn fit(earlier: LunarYear, later: LunarYear) -> Bool {
 
 // ## Converting dates
 
-pub spec fn Almanac.covers(self, date: Date) -> Bool {
-  any _, year in @years { year.has_day(date.day_number()) }
+spec fn Almanac.has_day(self, day_number: Int) -> Bool {
+  any _, year in @years { year.has_day(day_number) }
+}
+
+pub spec fn Almanac.covers(self, date: Date) -> Bool { @has_day(date.day_number()) }
+
+pub spec fn Almanac.covers_all(self, first: Date, last: Date) -> Bool {
+  every day_number in first.day_number()..=last.day_number() { @has_day(day_number) }
 }
 
 pub fn Almanac.to_lunar(self, date: Date) -> LunarDate? {

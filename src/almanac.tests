@@ -1,4 +1,6 @@
-import ../share/lunar { YearShape, count_off, date, year_2026, year_2027, year_2028 }
+import ../share/lunar {
+  LeapMonth, MonthLength, YearShape, count_off, date, year_2026, year_2027, year_2028,
+}
 
 pub fn almanac_of(years: [LunarYear]) -> Almanac {
   var almanac = Almanac()
@@ -8,6 +10,57 @@ pub fn almanac_of(years: [LunarYear]) -> Almanac {
 
   almanac
 }
+
+// ## Drawn tables
+
+type DaysLate = Int where 0 <= it <= 30
+pub data DrawnYear { lengths: [MonthLength; 12], leap: LeapMonth, is_left_out: Bool }
+
+// Four years in a row from 2026, any of which the temple may have left out.
+pub data DrawnTable { days_late: DaysLate, years: [DrawnYear; 4] }
+
+// As in the real calendar, a year has its leap month only if it would otherwise end too early.
+pub fn DrawnTable.entered(self) -> List<LunarYear> {
+  var entered = List<LunarYear>(), first_day = days_after(date("2026-01-21"), @days_late)
+  for drawn in @years {
+    is_short = days_after(first_day, drawn.lengths.sum()) < date("{first_day.year + 1}-01-21")
+    leap: LeapMonth? = if is_short { drawn.leap } else { none }
+    year = YearShape { lengths: drawn.lengths, leap }.beginning(first_day)
+    first_day = days_after(first_day, count_off(year).size)
+    if not drawn.is_left_out { entered.push(year) }
+  }
+
+  entered
+}
+
+pub fn days_after(day: Date, count: Int) -> Date { day.plus_days(count) else panic("too far") }
+
+// Gives each day of these years its lunar date, by counting them off.
+pub fn counted_days(years: [LunarYear]) -> Map<Date, LunarDate> {
+  var days = Map<Date, LunarDate>()
+  for year in years {
+    for days_in, lunar in count_off(year) { days[days_after(year.first_day, days_in)] = lunar }
+  }
+
+  days
+}
+
+// Returns the days from `first` up to the first one that isn't known.
+pub fn unbroken_from(days: Map<Date, LunarDate>, first: Date) -> List<Date> {
+  var found = List<Date>()
+  while days.has(days_after(first, found.size)) { found.push(days_after(first, found.size)) }
+  found
+}
+
+// Returns the days on both sides of where each year begins and ends, and one in its middle.
+pub fn telling_days(years: [LunarYear]) -> List<Date> {
+  years.flat_map(year => {
+    size = count_off(year).size
+    [-1, 0, 170, size - 1, size].map(days_in => days_after(year.first_day, days_in))
+  })
+}
+
+// ## Tests
 
 test "well-known days convert both ways" {
   almanac = almanac_of([year_2026(), year_2027(), year_2028()])
@@ -47,4 +100,13 @@ test "a year between two others has to meet both, and correcting it leaves them 
   year.lengths[2] = 30
   almanac.put(year)
   expect almanac.all_years() == [year_2026(), year, year_2028()]
+}
+
+test "any table is known up to its first gap" (table: DrawnTable) {
+  years = table.entered()
+  (almanac, days) = (almanac_of(years), counted_days(years))
+  for day in telling_days(years) {
+    expect almanac.to_lunar(day) == days.get(day)
+    expect almanac.known_through(day) == unbroken_from(days, day).last()
+  }
 }
