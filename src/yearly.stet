@@ -32,6 +32,11 @@ pub fn Yearly.in_year(self, almanac: Almanac, number: Int) -> List<Occurrence> {
   }
 
   claim every kept in result { kept.year == number and @has_chosen_date(almanac, kept) }
+  claim every kept: Occurrence {
+    result.has(kept) == (kept.year == number and @occurs(almanac, kept))
+  }
+
+  claim is_in_order(result)
 
   // Whatever was chosen, nobody is given a date that the table doesn't have.
   claim every kept in result {
@@ -67,6 +72,22 @@ fn Yearly.in_month(self, almanac: Almanac, year: Int, month: Month) -> Occurrenc
   Occurrence { year, in_leap_month: month.is_leap, adjustment, date }
 }
 
+// Whether `kept` is one of the times that this day comes round, in any year of the table.
+pub spec fn Yearly.occurs(self, almanac: Almanac, kept: Occurrence) -> Bool {
+  year = almanac.year(kept.year) else return false
+  is_chosen_month = if year.leap?.number == @month {
+    @if_doubled is :both or kept.in_leap_month == (@if_doubled is :leap)
+  } else {
+    not kept.in_leap_month
+  }
+
+  is_chosen_month and @has_chosen_date(almanac, kept)
+}
+
+pub spec fn Yearly.falls_on(self, almanac: Almanac, date: Date) -> Bool {
+  any kept: Occurrence { @occurs(almanac, kept) and kept.date == date }
+}
+
 // Says where a day has to fall by converting dates, and shares no arithmetic with `in_month`.
 spec fn Yearly.has_chosen_date(self, almanac: Almanac, kept: Occurrence) -> Bool {
   wanted = LunarDate { year: kept.year, month: @month, is_leap: kept.in_leap_month, day: @day }
@@ -85,10 +106,65 @@ spec fn Yearly.has_chosen_date(self, almanac: Almanac, kept: Occurrence) -> Bool
 
 // Returns the times that it falls from `first` through `last`, in order.
 pub fn Yearly.between(self, almanac: Almanac, first: Date, last: Date) -> List<Occurrence> {
+  claim every kept in result { @occurs(almanac, kept) and kept.is_within(first, last) }
+  claim every kept: Occurrence {
+    if @occurs(almanac, kept) and kept.is_within(first, last) { result.has(kept) }
+  }
+
+  // So no date is listed twice.
+  claim is_in_order(result)
+
   var found = List<Occurrence>()
 
   // January and February begin in the lunar year before.
-  for number in first.year - 1..=last.year { found.append(@in_year(almanac, number)) }
+  for number in first.year - 1..=last.year {
+    invariant every kept in found { @occurs(almanac, kept) and kept.year < number }
+    invariant every kept: Occurrence {
+      if @occurs(almanac, kept) and first.year - 1 <= kept.year < number { found.has(kept) }
+    }
+
+    invariant is_in_order(found)
+
+    found.append(@in_year(almanac, number))
+  }
+
   found.retain(kept => kept.date is some(date) and first <= date <= last)
   found
+}
+
+pub spec fn Occurrence.is_within(self, first: Date, last: Date) -> Bool {
+  @date is some(date) and first <= date <= last
+}
+
+pub spec fn is_in_order(times: [Occurrence]) -> Bool {
+  every j, later in times {
+    every i in 0..j {
+      if times[i].date is some(a) and later.date is some(b) { a < b }
+    }
+  }
+}
+
+// A day falls in its own lunar year, or on the day after that ends.
+proof fn stays_by_its_year(when: Yearly, almanac: Almanac, kept: Occurrence) {
+  about when.occurs(almanac, kept)
+  claim if when.occurs(almanac, kept)
+      and kept.date is some(date)
+      and almanac.year(kept.year) is some(year) {
+    almanac.covers(date)
+      and kept.year <= date.year <= kept.year + 1
+      and if when.day == 30 {
+        year.start() < date.day_number() <= year.end()
+      } else {
+        year.has_day(date.day_number())
+      }
+  }
+
+  if almanac.year(kept.year) is some(year) { year.ends_in_the_next_year() }
+}
+
+proof fn later_years_come_later(when: Yearly, almanac: Almanac, a: Occurrence, b: Occurrence) {
+  about when.occurs(almanac, a), when.occurs(almanac, b)
+  claim if when.occurs(almanac, a) and when.occurs(almanac, b) and a.year < b.year {
+    if a.date is some(earlier) and b.date is some(later) { earlier < later }
+  }
 }

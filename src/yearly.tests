@@ -1,5 +1,5 @@
 import ../share/lunar { YearShape, count_off, date, year_2027, year_2028 }
-import ./almanac { almanac_of }
+import ./almanac { DrawnTable, almanac_of, counted_days, days_after, telling_days }
 
 pub fn yearly(
   month: MonthNumber,
@@ -70,4 +70,66 @@ test "any day in any year falls where a walk through it would" (shape: YearShape
 test "a range includes both of its ends, and the end of the lunar year before" {
   (almanac, day) = (almanac_of([year_2027()]), date("2028-01-20"))
   expect yearly(12, 24).between(almanac, day, day).map(kept => kept.date) == [some(day)]
+}
+
+// ## Tables of several years
+
+// Goes through a table a day at a time, and returns the times that `when` is given a date.
+pub fn walk(when: Yearly, years: [LunarYear]) -> List<(Date, Occurrence)> {
+  days = counted_days(years)
+  var found = List<(Date, Occurrence)>()
+  for day, lunar in days {
+    if lunar.month != when.month { continue }
+    is_doubled =
+      years.any(year => year.first_day.year == lunar.year and year.leap?.number == lunar.month)
+    is_other_month = when.if_doubled == if lunar.is_leap { :ordinary } else { :leap }
+    if is_doubled and is_other_month { continue }
+
+    next = days_after(day, 1)
+    is_cut_short = when.day == 30 and lunar.day == 29 and days.get(next)?.day != 30
+    kept = Occurrence {
+      year: lunar.year,
+      in_leap_month: lunar.is_leap,
+      adjustment: none,
+      date: day,
+    }
+
+    if lunar.day == when.day {
+      found.push((day, kept))
+    } else if is_cut_short and when.if_missing is :day_before {
+      found.push((day, Occurrence { ..kept, adjustment: :day_before }))
+    } else if is_cut_short and when.if_missing is :day_after and days.has(next) {
+      found.push((next, Occurrence { ..kept, adjustment: :day_after, date: next }))
+    }
+  }
+
+  found
+}
+
+// Few drawn days would be missing, doubled or at the turn of a year by chance.
+pub fn awkward_versions(drawn: Yearly, years: [LunarYear]) -> List<Yearly> {
+  doubled = years.filter_map(year => year.leap?.number).first() else 12
+  [
+    drawn,
+    Yearly { ..drawn, month: doubled, day: 30 },
+    Yearly { ..drawn, month: 12, day: 30 },
+    Yearly { ..drawn, month: 1, day: 1 },
+  ]
+}
+
+test "any range of any table has the days that a walk finds, across year ends and gaps" (
+  table: DrawnTable,
+  drawn: Yearly,
+) {
+  years = table.entered()
+  (almanac, ends) = (almanac_of(years), telling_days(years))
+  for when in awkward_versions(drawn, years) {
+    walked = walk(when, years)
+    for first in ends {
+      for last in ends {
+        expected = walked.filter(((day, _)) => first <= day <= last).map(((_, kept)) => kept)
+        expect when.between(almanac, first, last) == expected
+      }
+    }
+  }
 }
