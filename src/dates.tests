@@ -1,9 +1,9 @@
 import test_tabs { css }
 import server/scenarios
 import ../share/lunar { date, year_2026, year_2027, year_2028 }
-import ./almanac { almanac_of }
+import ./almanac { DrawnTable, almanac_of, counted_days, telling_days, unbroken_from }
 import ./main { play }
-import ./yearly { yearly }
+import ./yearly { awkward_versions, walk, yearly }
 import ./years { temple_office }
 
 test "the date changes at midnight in Tainan" {
@@ -29,6 +29,25 @@ test "a schedule leaves out last year, unless its day was moved to today" {
   (almanac, eve) = (almanac_of([year_2026(), year_2027()]), yearly(12, 30, :day_after))
   expect turns_from(almanac, eve, date("2027-02-06")).map(turn => turn.year) == [2026, 2027]
   expect turns_from(almanac, eve, date("2027-02-07")).map(turn => turn.year) == [2027]
+}
+
+test "in any table, the next day and the schedule agree with a walk" (
+  table: DrawnTable,
+  drawn: Yearly,
+) {
+  years = table.entered()
+  (almanac, days) = (almanac_of(years), counted_days(years))
+  for when in awkward_versions(drawn, years) {
+    dates = walk(when, years).map(((day, _)) => day)
+    for today in telling_days(years) + dates {
+      known = unbroken_from(days, today)
+      expect next_day(almanac, when, today)?.date == dates.first_where(day => known.has(day))
+
+      // A schedule has the same dates in the same order, but doesn't stop at a gap.
+      scheduled = turns_from(almanac, when, today).filter_map(turn => turn.day?.date)
+      expect scheduled.filter(day => day >= today) == dates.filter(day => day >= today)
+    }
+  }
 }
 
 test "the converter goes both ways, and says why when it can't" with scenarios, test_tabs {
