@@ -15,6 +15,8 @@ pub fn find_member(db: State, user: User) -> Member? {
     db.memberships.row(user.id)?.household_id == found.reader.owner
   }
 
+  claim result?.household_id == db.memberships.row(user.id)?.household_id
+
   household_id = try db.household_of(user.id)
   Member { id: user.id, household_id, reader: private_rows.read_as(household_id) }
 }
@@ -52,10 +54,23 @@ pub fn check_may_remove(db: State, remover: Member, person_id: Str) {
 
 // ## Remembrance days
 
+// What the household has saved under this id.
+pub spec fn Member.saved_day(self, db: State, id: Text) -> Remembrance? {
+  stored = try db.remembrances.row((@household_id, id))
+  stored.read(@reader)
+}
+
 // Returns the household's days, each with its id.
 pub fn Member.remembrances(self, db: State) -> List<(Text, Remembrance)> {
+  claim every (id, day) in result { @saved_day(db, id) == day }
+  claim every id: Text { if @saved_day(db, id) is some(day) { result.has((id, day)) } }
+
   var days = List<(Text, Remembrance)>()
   for row in db.remembrances.all().under(@household_id) {
+    invariant every id: Text {
+      if @saved_day(db, id) is some(day) { days.has((id, day)) or _rest.rows_left().has((@household_id, id)) }
+    }
+
     stored = row.value()
     if stored.read(@reader) is some(day) { days.push((row.key().1, day)) }
   }

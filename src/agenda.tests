@@ -1,12 +1,14 @@
 import calls { Seen }
 import test_tabs { css }
 import server/scenarios { TestClient, wait }
-import ../share/lunar { year_2027, year_2028 }
+import ../share/lunar { date, year_2027, year_2028 }
+import ./account { signed_in }
+import ./almanac { DrawnTable, counted_days, unbroken_from }
 import ./households { householder }
 import ./main { play }
 import ./observances { post }
 import ./remembrances { Remembrance, grandfather, remember }
-import ./yearly { Yearly, yearly }
+import ./yearly { Yearly, awkward_versions, walk, yearly }
 import ./years { temple_office }
 
 pub fn follow_new(member: TestClient, staff: TestClient, name: Str, when: Yearly) -> Text {
@@ -56,6 +58,49 @@ test "a household sees what it follows and its own days, in both calendars"
     ]
     expect tab.count(css(".alert")) == 0
   })
+}
+
+// The claims don't say that an entry comes only once, or which of a date's entries is first.
+test "in any table, the lists have what a walk finds, with a household's own days first" (
+  table: DrawnTable,
+  drawn: Yearly,
+) with scenarios {
+  set_time_limit(2m)
+  play(() => {
+    (admin, ann, years) = (signed_in("admin"), householder("ann"), table.entered())
+    for year in years.reversed() { _ = admin.send(Server.years.add(year)) }
+
+    // Each row has a date, its rank within that date, and a name.
+    var walked = List<(Date, Int, Text)>()
+    for at, when in awkward_versions(drawn, years) {
+      _ = post(admin, "Unfollowed {at}", when)
+      _ = follow_new(ann, admin, "Followed {at}", when)
+      _ = remember(ann, "Own {at}", when)
+      for (day, _) in walk(when, years) {
+        walked.append([
+          (day, at, "Own {at}"),
+          (day, 10 + 2 * at, "Unfollowed {at}"),
+          (day, 11 + 2 * at, "Followed {at}"),
+        ])
+      }
+    }
+
+    expected = walked.sorted().map(((day, _, name)) => (day, name))
+    known = unbroken_from(counted_days(years), date("2027-03-01"))
+    expect dates_and_names(ann.send(Server.agenda.upcoming()).entries)
+      == expected.filter(((day, name)) => {
+        known.has(day) and day <= date("2028-03-01") and not name.starts_with("Unfollowed")
+      })
+
+    for month in Set.of(expected.map(((day, _)) => day.year_month())) {
+      expect dates_and_names(ann.send(Server.agenda.calendar(month)).entries)
+        == expected.filter(((day, _)) => day.year_month() == month)
+    }
+  })
+}
+
+fn dates_and_names(listed: [Entry]) -> List<(Date, Text)> {
+  listed.map(entry => (entry.day.date, entry.name))
 }
 
 test "the list covers twelve months, and counts years from the first anniversary"
