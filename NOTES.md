@@ -33,7 +33,7 @@ The brief leaves these open. Each says what the app does until the owner decides
 - Dates are worked out from the table each time, so correcting a year moves every day in it.
 - The month is chosen first, and then the choice for a missing 30th applies to each month that was chosen.
 - A missing 30th of the twelfth month that moves to the next day has no date until the next year is entered.
-- A household's head is whoever has been in it longest. Any member can invite, and only the head can remove someone else.
+- A household's head is whoever has been in it longest, even if the server's clock was set back meanwhile. Any member can invite, and only the head can remove someone else.
 - An invitation isn't mailed. It's shown to whoever signs in with that address.
 - When a household's last member leaves, the household and its remembrance days are deleted.
 - Deleting an observance deletes its notices, and nobody follows it any more.

@@ -58,8 +58,17 @@ export mutation withdraw(user: User, edit db: State, address: Text) {
 export mutation accept(user: User, edit db: State, edit tx: Tx, household_id: Text) {
   key = access.own_invitation(db, tx, household_id)
   access.check_has_no_household(db, user)
+  since = after_everyone(db, household_id, tx.now)
   db.invitations.remove(key)
-  db.memberships.insert(user.id, Membership { household_id, since: tx.now })
+  db.memberships.insert(user.id, Membership { household_id, since })
+}
+
+// The clock may have stood still or been set back, which mustn't make a newcomer the head.
+fn after_everyone(db: State, household_id: Str, now: Moment) -> Moment {
+  newest = db.member_ids(household_id).last() else return now
+  since = max(now, db.joined_at(newest) + 1ms)
+  if since == db.joined_at(newest) { panic("nobody joined at the end of time") }
+  since
 }
 
 export mutation decline(_user: User, edit db: State, edit tx: Tx, household_id: Text) {

@@ -1,7 +1,7 @@
 import calls { Seen }
 import tasks
 import test_tabs { css }
-import server/scenarios { TestClient, wait }
+import server/scenarios { TestClient, move_clock, wait }
 import ./account { joined, signed_in }
 import ./households { householder, roster_of }
 import ./main { play }
@@ -97,6 +97,20 @@ test "only the head removes someone, and the next in line takes over when they l
     ann.send(Server.households.leave(Seen.of(roster_of(ann))))
     bo.send(removing_cy)
     expect roster_of(bo).members.map(it => (it.name, it.is_head)) == [("bo", true)]
+  })
+}
+
+// The server's clock stands still through a short step back, and follows a long one.
+test "a newcomer doesn't become the head, even if the server's clock is set back" with scenarios {
+  step_back = each(30s, 1h)
+  play(() => {
+    (bo, ann) = (joined("bo"), joined("ann"))
+    move_clock(0s - step_back)
+    ann.send(Server.households.start("The Chens"))
+    send_invitation(ann, "bo")
+    move_clock(0s - step_back)
+    bo.send(Server.invitations.accept(roster_of(ann).household_id))
+    expect roster_of(ann).members.map(it => (it.name, it.is_head)) == [("ann", true), ("bo", false)]
   })
 }
 

@@ -13,6 +13,15 @@ pub fn joins_rightly(before: State, after: State, caller: Caller) -> Bool {
   })
 }
 
+// So nobody becomes a household's head by joining it, or by changing when they did.
+pub fn newcomers_come_last(before: State, after: State) -> Bool {
+  after.memberships.all_changes(before.memberships, (_, _, new_row) => {
+    joined = new_row else return true
+    not before.households.has(joined.household_id)
+      or before.member_ids(joined.household_id).all(id => before.joined_at(id) < joined.since)
+  })
+}
+
 // The one exception is that deleting an observance stops everyone following it.
 pub fn changes_own_household(before: State, after: State, caller: Caller) -> Bool {
   own = before.household_of(caller.id)

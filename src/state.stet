@@ -96,11 +96,22 @@ pub fn State.household_of(self, user_id: Str) -> Text? { @memberships.get(user_i
 
 // They're in the order that they joined, so the first is the household's head.
 pub fn State.member_ids(self, household_id: Str) -> List<Text> {
-  @memberships
-    .all_with_key(it => it.household, household_id)
-    .map(row => (row.value().since, row.key()))
-    .sorted()
-    .map(((_, id)) => id)
+  // The rules and the exports both call this, so only these would notice a mistake in it.
+  claim every id: Text {
+    result.has(id) == (@memberships.row(id)?.household_id == household_id)
+  }
+
+  claim every j, later in result {
+    every i in 0..j {
+      result[i] != later and @joined_at(result[i]) <= @joined_at(later)
+    }
+  }
+
+  @memberships.all_with_key(it => it.household, household_id).keys().sorted_by(id => @joined_at(id))
+}
+
+pub fn State.joined_at(self, user_id: Str) -> Moment {
+  @memberships.get(user_id)?.since else Moment.epoch()
 }
 
 // Returns the email address that someone signs in with, spelled as an invitation's is.
@@ -160,6 +171,12 @@ pub State is saved_state.Stored {
       rules.joins_rightly(before, after, caller),
     )
     proved require kept_out
+
+    kept_order = tx.keeps_rule(
+      "a newcomer is last in line to be head",
+      rules.newcomers_come_last(before, after),
+    )
+    proved require kept_order
 
     kept_apart = tx.keeps_rule(
       "only its members change a household",

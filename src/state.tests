@@ -5,7 +5,11 @@ import ./yearly { yearly }
 
 const staff = Role.staff.rank()
 
-// Ann is in the Chens' household, and Bo is in the Lins', which follows an observance.
+// A fake Tx has no accounts, so this is the address of whoever makes a change.
+const own_address = ""
+
+// Ann is the head of the Chens' household. Al is in it too, and has invited someone. Bo is alone in
+// the Lins', which follows an observance.
 fn sample_state() -> State {
   var db = State {}
   for (person, household) in [("ann", "chens"), ("bo", "lins")] {
@@ -13,28 +17,44 @@ fn sample_state() -> State {
     move_in(edit db, person, household)
   }
 
+  move_in(edit db, "al", "chens", after: 1h)
+  db.invitations.put(("chens", "di@example.com"), Invitation { inviter_id: "al" })
   db.observances.put("moon", Observance { name: "Moon", about: "", when: yearly(8, 15) })
   db.follows.put(("lins", "moon"), Follow {})
   db
 }
 
-fn move_in(edit db: State, user_id: Str, household_id: Str) {
-  db.memberships.put(user_id, Membership { household_id, since: Moment.epoch() })
+fn move_in(edit db: State, user_id: Str, household_id: Str, after: Duration = 0s) {
+  db.memberships.put(user_id, Membership { household_id, since: Moment.epoch() + after })
 }
 
-// Returns whether the rules let `user_id` make this edit.
-fn is_allowed(user_id: Str, role: Int = 0, make_edit: fn(edit State)) -> Bool {
-  before = sample_state()
+// Returns the name of the first rule that's broken if `user_id` makes this edit.
+fn broken_by(
+  user_id: Str,
+  role: Int = 0,
+  is_invited: Bool = false,
+  make_edit: fn(edit State),
+) -> Text? {
+  var before = sample_state()
+  if is_invited {
+    before.invitations.put(("chens", own_address), Invitation { inviter_id: "ann" })
+  }
+
   var after = copy before, tx = saved_state.fake_tx(user_id, Moment.epoch(), role)
   make_edit(edit after)
   saved_state.run_rules(before, after, edit tx)
-  tx.broken_rule is none
+  tx.broken_rule.map(rule => "{rule.text()}")
 }
 
 test "only staff can set someone else's name" {
-  expect is_allowed("ann", db => db.names.put("ann", "Ann"))
-  expect not is_allowed("bo", db => db.names.put("ann", "Ann"))
-  expect is_allowed("bo", staff, db => db.names.put("ann", "Ann"))
+  expect broken_by("ann", db => db.names.put("ann", "Ann")) is none
+  expect broken_by("bo", db => db.names.put("ann", "Ann"))
+    == "only staff can set someone else's name"
+  expect broken_by("bo", staff, db => db.names.put("ann", "Ann")) is none
+}
+
+fn is_only_for_staff(rule: Str, make_edit: fn(edit State)) -> Bool {
+  broken_by("clerk", staff, make_edit) is none and broken_by("ann", make_edit) == rule
 }
 
 fn enter_year(edit db: State) {
@@ -42,18 +62,18 @@ fn enter_year(edit db: State) {
 }
 
 test "only staff change the month table" {
-  expect is_allowed("clerk", staff, enter_year)
-  expect not is_allowed("ann", enter_year)
+  expect is_only_for_staff("only staff change the month table", enter_year)
+}
+
+fn notice_about(observance_id: Text?) -> Notice {
+  Notice { title: "Closed", body: "", observance_id, last_day: date("2027-03-01") }
 }
 
 test "only staff change observances and notices" {
+  rule = "only staff change observances and notices"
   feast = Observance { name: "Feast", about: "", when: yearly(1, 9) }
-  expect is_allowed("clerk", staff, db => db.observances.put("feast", feast))
-  expect not is_allowed("ann", db => db.observances.put("feast", feast))
-
-  notice = Notice { title: "Closed", body: "", observance_id: none, last_day: date("2027-03-01") }
-  expect is_allowed("clerk", staff, db => db.notices.put("closed", notice))
-  expect not is_allowed("ann", db => db.notices.put("closed", notice))
+  expect is_only_for_staff(rule, db => db.observances.put("feast", feast))
+  expect is_only_for_staff(rule, db => db.notices.put("closed", notice_about(none)))
 }
 
 fn start_household(edit db: State, user_id: Str) {
@@ -61,26 +81,44 @@ fn start_household(edit db: State, user_id: Str) {
   move_in(edit db, user_id, "wus")
 }
 
+fn accept(edit db: State, user_id: Str, after: Duration = 2h) {
+  db.invitations.remove(("chens", own_address))
+  move_in(edit db, user_id, "chens", after)
+}
+
 test "nobody gets into a household uninvited" {
-  expect is_allowed("cy", db => start_household(edit db, "cy"))
-  expect not is_allowed("cy", db => start_household(edit db, "di"))
-  expect not is_allowed(each("cy", "ann"), staff, db => move_in(edit db, "cy", "chens"))
+  rule = "nobody gets into a household uninvited"
+  expect broken_by("cy", db => start_household(edit db, "cy")) is none
+  expect broken_by("cy", db => start_household(edit db, "di")) == rule
+  expect broken_by("cy", is_invited: true, db => accept(edit db, "cy")) is none
+  expect broken_by(each("cy", "ann"), staff, db => accept(edit db, "cy")) == rule
+}
+
+test "a newcomer is last in line to be head" {
+  expect broken_by("cy", is_invited: true, db => accept(edit db, "cy", after: each(0s, 1h)))
+    == "a newcomer is last in line to be head"
 }
 
 // Returns whether Ann may make this edit, and an outsider may not, even if they're staff.
-fn is_only_for_the_chens(make_edit: fn(edit State)) -> Bool {
-  is_allowed("ann", make_edit) and not is_allowed(each("bo", "clerk"), staff, make_edit)
+fn is_only_for_the_chens(rule: Str, make_edit: fn(edit State)) -> Bool {
+  broken_by("ann", make_edit) is none and broken_by(each("bo", "clerk"), staff, make_edit) == rule
 }
 
 test "only its members change a household" {
-  expect is_only_for_the_chens(db => db.households.put("chens", Household { name: "Renamed" }))
-  expect is_only_for_the_chens(db => db.memberships.remove("ann"))
-  expect is_only_for_the_chens(db => db.follows.put(("chens", "feast"), Follow {}))
+  rule = "only its members change a household"
+  renamed = Household { name: "Renamed" }
+  expect is_only_for_the_chens(rule, db => db.households.put("chens", renamed))
+  expect is_only_for_the_chens(rule, db => db.memberships.remove("ann"))
+  expect is_only_for_the_chens(rule, db => db.follows.put(("chens", "feast"), Follow {}))
+}
+
+fn invite_cy(edit db: State, inviter_id: Str) {
+  db.invitations.put(("chens", "cy@example.com"), Invitation { inviter_id })
 }
 
 test "only its members invite people to a household" {
-  invitation = Invitation { inviter_id: "ann" }
-  expect is_only_for_the_chens(db => db.invitations.put(("chens", "cy@example.com"), invitation))
+  rule = "only its members invite people to a household"
+  expect is_only_for_the_chens(rule, db => invite_cy(edit db, "ann"))
 }
 
 fn add_day(edit db: State, household_id: Str, owner: Str) {
@@ -89,23 +127,37 @@ fn add_day(edit db: State, household_id: Str, owner: Str) {
 }
 
 test "only its members change a household's remembrance days" {
-  expect is_only_for_the_chens(db => add_day(edit db, "chens", "chens"))
-  expect not is_allowed("ann", db => add_day(edit db, "chens", "lins"))
+  rule = "only its members change a household's remembrance days"
+  expect is_only_for_the_chens(rule, db => add_day(edit db, "chens", "chens"))
+  expect broken_by("ann", db => add_day(edit db, "chens", "lins")) == rule
 }
 
 test "a deleted household leaves nothing behind" {
   has_day = each(false, true)
-  expect has_day != is_allowed("ann", db => {
-    if has_day { add_day(edit db, "chens", "chens") }
-    db.memberships.remove("ann")
-    db.households.remove("chens")
+  broken = broken_by("bo", db => {
+    if has_day { add_day(edit db, "lins", "lins") }
+    db.follows.remove(("lins", "moon"))
+    db.memberships.remove("bo")
+    db.households.remove("lins")
   })
+
+  expect if has_day {
+    broken == "a deleted household leaves nothing behind"
+  } else {
+    broken is none
+  }
 }
 
 test "a deleted observance leaves nothing behind" {
   is_unfollowed = each(false, true)
-  expect is_unfollowed == is_allowed("clerk", staff, db => {
+  broken = broken_by("clerk", staff, db => {
     if is_unfollowed { db.follows.remove(("lins", "moon")) }
     db.observances.remove("moon")
   })
+
+  expect if is_unfollowed {
+    broken is none
+  } else {
+    broken == "a deleted observance leaves nothing behind"
+  }
 }
