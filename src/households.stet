@@ -75,7 +75,29 @@ fn end_membership(edit db: State, edit tx: Tx, household_id: Str, person_id: Str
   tx.withhold_stored_responses(person_id)
 
   // Their invitations go too, or they could get back in under another address.
-  for key in db.invitations.keys_in(:under(household_id)) {
-    if db.invitations.get(key)?.inviter_id == person_id { db.invitations.remove(key) }
+  withdraw_all(edit db, household_id, person_id)
+}
+
+fn withdraw_all(edit db: State, household_id: Str, inviter_id: Str) {
+  claim identical(db, State { ..old db, invitations: db.invitations })
+  claim every key: (Text, Text) {
+    if key.0 == household_id and (old db).invitations.row(key)?.inviter_id == inviter_id {
+      db.invitations.row(key) is none
+    } else {
+      identical(db.invitations.row(key), (old db).invitations.row(key))
+    }
+  }
+
+  keys = db.invitations.keys_in(:under(household_id))
+  for done, key in keys {
+    invariant every other: (Text, Text) {
+      if keys[..done].has(other) and (old db).invitations.row(other)?.inviter_id == inviter_id {
+        db.invitations.row(other) is none
+      } else {
+        identical(db.invitations.row(other), (old db).invitations.row(other))
+      }
+    }
+
+    if db.invitations.get(key)?.inviter_id == inviter_id { db.invitations.remove(key) }
   }
 }

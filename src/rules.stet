@@ -1,5 +1,6 @@
 // The conditions that `State.rules` puts on changes to households.
-import ./state { State }
+import server/members { Members }
+import ./state { State, address_of }
 
 // Whoever is making the change.
 pub data Caller { id: Text, address: Text }
@@ -32,12 +33,37 @@ pub fn changes_own_household(before: State, after: State, caller: Caller) -> Boo
     })
 }
 
+pub fn removes_rightly(before: State, after: State, caller: Caller) -> Bool {
+  after.memberships.all_changes(before.memberships, (person_id, old_row, _) => {
+    was = old_row else return true
+    person_id == caller.id or before.member_ids(was.household_id).first() == caller.id
+  })
+}
+
 // All that an outsider can do to an invitation is use up their own.
 pub fn invites_rightly(before: State, after: State, caller: Caller) -> Bool {
   own = before.household_of(caller.id)
   after.invitations.all_changes(before.invitations, ((household_id, address), _, new_row) => {
     own == household_id or (new_row is none and address == caller.address)
   })
+}
+
+// An invitation ends with its inviter's membership, so one in another's name would outlast its maker.
+pub fn invites_in_own_name(before: State, after: State, caller: Caller) -> Bool {
+  after.invitations.all_new_values(before.invitations, row => row.inviter_id, id => id == caller.id)
+}
+
+// A member who held an invitation could use it to get back in. So joining uses one up, and a member
+// isn't given another.
+pub fn leaves_no_spare(before: State, after: State, caller: Caller, accounts: Members) -> Bool {
+  after.memberships.all_changes(before.memberships, (_, _, new_row) => {
+    joined = new_row else return true
+    not before.households.has(joined.household_id)
+      or not after.invitations.has((joined.household_id, caller.address))
+  })
+    and after.invitations.all_changes(before.invitations, ((household_id, address), _, new_row) => {
+      new_row is none or after.member_ids(household_id).all(id => address_of(accounts, id) != address)
+    })
 }
 
 pub fn changes_own_days(before: State, after: State, caller: Caller) -> Bool {

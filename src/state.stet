@@ -184,11 +184,27 @@ pub State is saved_state.Stored {
     )
     proved require kept_apart
 
+    kept_members = tx.keeps_rule(
+      "only a household's head removes someone else",
+      rules.removes_rightly(before, after, caller),
+    )
+    proved require kept_members
+
     kept_invitations = tx.keeps_rule(
       "only its members invite people to a household",
       rules.invites_rightly(before, after, caller),
     )
     proved require kept_invitations
+
+    kept_inviters = tx.keeps_rule(
+      "an invitation names whoever made it",
+      rules.invites_in_own_name(before, after, caller),
+    )
+    proved require kept_inviters
+
+    no_spare = rules.leaves_no_spare(before, after, caller, tx.members)
+    kept_no_spare = tx.keeps_rule("no member is left a spare invitation", no_spare)
+    proved require kept_no_spare
 
     kept_days = tx.keeps_rule(
       "only its members change a household's remembrance days",

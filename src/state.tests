@@ -5,7 +5,7 @@ import ./yearly { yearly }
 
 const staff = Role.staff.rank()
 
-// A fake Tx has no accounts, so this is the address of whoever makes a change.
+// A fake Tx has no accounts, so this is everyone's address.
 const own_address = ""
 
 // Ann is the head of the Chens' household. Al is in it too, and has invited someone. Bo is alone in
@@ -112,6 +112,17 @@ test "only its members change a household" {
   expect is_only_for_the_chens(rule, db => db.follows.put(("chens", "feast"), Follow {}))
 }
 
+fn remove_al(edit db: State) {
+  db.memberships.remove("al")
+  db.invitations.remove(("chens", "di@example.com"))
+}
+
+test "only a household's head removes someone else" {
+  expect broken_by(each("ann", "al"), remove_al) is none
+  expect broken_by("al", each(0, staff), db => db.memberships.remove("ann"))
+    == "only a household's head removes someone else"
+}
+
 fn invite_cy(edit db: State, inviter_id: Str) {
   db.invitations.put(("chens", "cy@example.com"), Invitation { inviter_id })
 }
@@ -119,6 +130,20 @@ fn invite_cy(edit db: State, inviter_id: Str) {
 test "only its members invite people to a household" {
   rule = "only its members invite people to a household"
   expect is_only_for_the_chens(rule, db => invite_cy(edit db, "ann"))
+}
+
+test "an invitation names whoever made it" {
+  rule = "an invitation names whoever made it"
+  expect broken_by("al", db => invite_cy(edit db, "ann")) == rule
+  handed_on = Invitation { inviter_id: "ann" }
+  expect broken_by("al", db => db.invitations.put(("chens", "di@example.com"), handed_on)) == rule
+}
+
+test "no member is left a spare invitation" {
+  rule = "no member is left a spare invitation"
+  expect broken_by("cy", is_invited: true, db => move_in(edit db, "cy", "chens", after: 2h)) == rule
+  spare = Invitation { inviter_id: "ann" }
+  expect broken_by("ann", db => db.invitations.put(("chens", own_address), spare)) == rule
 }
 
 fn add_day(edit db: State, household_id: Str, owner: Str) {
