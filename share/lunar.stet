@@ -141,8 +141,13 @@ pub spec fn LunarYear.date_after(self, date: LunarDate) -> LunarDate? {
 
 // The round trips would also hold if the months were in the wrong order. This fixes every date.
 pub proof fn days_are_counted_off(year: LunarYear, date: LunarDate) {
-  claim year.day_number_of(LunarDate { year: year.first_day.year, month: 1, is_leap: false, day: 1 })
-    == year.first_day.day_number()
+  claim year.day_number_of(LunarDate {
+    year: year.first_day.year,
+    month: 1,
+    is_leap: false,
+    day: 1,
+  }) == year.first_day.day_number()
+
   claim if year.day_number_of(date) is some(day_number) {
     if year.date_after(date) is some(next) {
       year.day_number_of(next) == day_number + 1

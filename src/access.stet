@@ -63,12 +63,16 @@ pub spec fn Member.saved_day(self, db: State, id: Text) -> Remembrance? {
 // Returns the household's days, each with its id.
 pub fn Member.remembrances(self, db: State) -> List<(Text, Remembrance)> {
   claim every (id, day) in result { @saved_day(db, id) == day }
-  claim every id: Text { if @saved_day(db, id) is some(day) { result.has((id, day)) } }
+  claim every id: Text {
+    if @saved_day(db, id) is some(day) { result.has((id, day)) }
+  }
 
   var days = List<(Text, Remembrance)>()
   for row in db.remembrances.all().under(@household_id) {
     invariant every id: Text {
-      if @saved_day(db, id) is some(day) { days.has((id, day)) or _rest.rows_left().has((@household_id, id)) }
+      if @saved_day(db, id) is some(day) {
+        days.has((id, day)) or _rest.rows_left().has((@household_id, id))
+      }
     }
 
     stored = row.value()

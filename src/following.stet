@@ -5,7 +5,9 @@ import ./observances
 import ./state { Follow, State }
 
 pub fn followed_by(db: State, member: Member) -> List<Text> {
-  claim every id: Text { result.has(id) == (db.follows.row((member.household_id, id)) is not none) }
+  claim every id: Text {
+    result.has(id) == (db.follows.row((member.household_id, id)) is not none)
+  }
 
   db.follows.all().under(member.household_id).keys().map(key => key.1)
 }

@@ -4,6 +4,7 @@ import server/backend { Tx, User }
 import ./access
 import ./account
 import ./state { Household, Membership, State, Title }
+import ./validity
 
 pub data Relative { key id: Text, name: Text, is_me: Bool, is_head: Bool }
 
@@ -22,6 +23,9 @@ pub fn name_of(db: State, household_id: Str) -> Title {
 }
 
 fn roster_for(db: State, member: access.Member) -> Roster {
+  proved require db.memberships.row(member.id)?.household_id == member.household_id
+  claim (result.members.size == 1) == is_alone(db, member)
+
   ids = db.member_ids(member.household_id)
   members = ids.map(id => Relative {
     id,
@@ -30,7 +34,15 @@ fn roster_for(db: State, member: access.Member) -> Roster {
     is_head: id == ids[0],
   })
 
+  prove if ids.size > 1 { ids[0] != ids[1] and ids.has(ids[0]) and ids.has(ids[1]) }
+  prove ids.has(member.id)
   Roster { household_id: member.household_id, members }
+}
+
+spec fn is_alone(db: State, member: access.Member) -> Bool {
+  every id: Text {
+    id == member.id or db.memberships.row(id)?.household_id != member.household_id
+  }
 }
 
 export mutation start(user: User, edit db: State, edit tx: Tx, name: Title) {
@@ -49,10 +61,17 @@ export mutation rename(user: User, edit db: State, name: Edit<Title>) -> Title {
 
 // The last to leave deletes the household, so they have to have seen that they're the last.
 export mutation leave(user: User, edit db: State, edit tx: Tx, seen: Seen<Roster>) {
+  claim if succeeds and validity.is_valid(old db) { validity.is_valid(db) }
+
   member = access.member(db, user)
   roster = roster_for(db, member)
   seen.check_unchanged(roster)
   end_membership(edit db, edit tx, member.household_id, member.id)
+  prove if validity.is_valid(old db) and roster.members.size != 1 {
+    validity.no_household_is_empty(db)
+  }
+
+  prove if validity.is_valid(old db) { validity.households_exist(db) }
   if roster.members.size == 1 { delete_household(edit db, member.household_id) }
 }
 
@@ -63,12 +82,28 @@ fn delete_household(edit db: State, id: Str) {
 }
 
 export mutation remove_member(user: User, edit db: State, edit tx: Tx, person_id: Text) {
+  claim if succeeds and validity.is_valid(old db) { validity.is_valid(db) }
+
   head = access.member(db, user)
   access.check_may_remove(db, head, person_id)
   end_membership(edit db, edit tx, head.household_id, person_id)
+  prove db.memberships.row(head.id)?.household_id == head.household_id
 }
 
 fn end_membership(edit db: State, edit tx: Tx, household_id: Str, person_id: Str) {
+  claim identical(db, State { ..old db, memberships: db.memberships, invitations: db.invitations })
+  claim db.memberships.differs_only_at(old db.memberships, person_id)
+    and db.memberships.row(person_id) is none
+  claim if validity.no_inviter_has_left(old db)
+      and (old db).memberships.row(person_id)?.household_id == household_id {
+    validity.no_inviter_has_left(db)
+  }
+
+  claim every key: (Text, Text) {
+    db.invitations.row(key) is none
+      or identical(db.invitations.row(key), (old db).invitations.row(key))
+  }
+
   db.memberships.remove(person_id)
 
   // The replies that are kept in case they repeat a request may have remembrance days in them.

@@ -48,7 +48,8 @@ pub fn invites_rightly(before: State, after: State, caller: Caller) -> Bool {
   })
 }
 
-// An invitation ends with its inviter's membership, so one in another's name would outlast its maker.
+// An invitation ends with its inviter's membership, so one in another's name would outlast its
+// maker.
 pub fn invites_in_own_name(before: State, after: State, caller: Caller) -> Bool {
   after.invitations.all_new_values(before.invitations, row => row.inviter_id, id => id == caller.id)
 }
@@ -62,7 +63,8 @@ pub fn leaves_no_spare(before: State, after: State, caller: Caller, accounts: Me
       or not after.invitations.has((joined.household_id, caller.address))
   })
     and after.invitations.all_changes(before.invitations, ((household_id, address), _, new_row) => {
-      new_row is none or after.member_ids(household_id).all(id => address_of(accounts, id) != address)
+      new_row is none
+        or after.member_ids(household_id).all(id => address_of(accounts, id) != address)
     })
 }
 

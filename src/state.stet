@@ -9,6 +9,7 @@ import server/store
 import ./almanac { Almanac }
 import ./roles { Role }
 import ./rules
+import ./validity
 import ./yearly { Yearly }
 
 // A form shows the message that follows each `where`.
@@ -211,6 +212,11 @@ pub State is saved_state.Stored {
       rules.changes_own_days(before, after, caller),
     )
     proved require kept_days
+
+    // No mutation leaves the rows disagreeing. Only tests may skip a proof, by package.stet.
+    if not tx.skips_proof {
+      proved require if validity.is_valid(before) { validity.is_valid(after) }
+    }
   }
 
   fn invariants(before: State, after: State, edit checks: saved_state.Checks) {
@@ -242,5 +248,21 @@ pub State is saved_state.Stored {
     })
 
     checks.guard_rule("a deleted observance leaves nothing behind", observance_is_gone)
+
+    checks.guard_rule(
+      "a household always has a member",
+      validity.households_have_members(before, after),
+    )
+    checks.guard_rule(
+      "an invitation's inviter is in its household",
+      validity.inviters_are_members(before, after),
+    )
+    checks.guard_rule("a row's household exists", validity.rows_name_households(before, after))
+    checks.guard_rule("a row's observance exists", validity.rows_name_observances(before, after))
+
+    // So a server doesn't start on rows that disagree, even if another release saved them.
+    proved require if validity.is_valid(before) and checks.have_passed() {
+      validity.is_valid(after)
+    }
   }
 }

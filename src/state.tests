@@ -1,5 +1,5 @@
-// These tests break each rule in `State.rules` on purpose. The mutations never do, so nothing else
-// would notice if a rule were weakened or removed.
+// These tests break each of the State's rules and invariants on purpose. The mutations never do, so
+// nothing else would notice if a rule were weakened or removed.
 import ../share/lunar { date, year_2027 }
 import ./yearly { yearly }
 
@@ -40,6 +40,10 @@ fn broken_by(
     before.invitations.put(("chens", own_address), Invitation { inviter_id: "ann" })
   }
 
+  broken_from(before, user_id, role, make_edit)
+}
+
+fn broken_from(before: State, user_id: Str, role: Int, make_edit: fn(edit State)) -> Text? {
   var after = copy before, tx = saved_state.fake_tx(user_id, Moment.epoch(), role)
   make_edit(edit after)
   saved_state.run_rules(before, after, edit tx)
@@ -109,7 +113,7 @@ test "only its members change a household" {
   renamed = Household { name: "Renamed" }
   expect is_only_for_the_chens(rule, db => db.households.put("chens", renamed))
   expect is_only_for_the_chens(rule, db => db.memberships.remove("ann"))
-  expect is_only_for_the_chens(rule, db => db.follows.put(("chens", "feast"), Follow {}))
+  expect is_only_for_the_chens(rule, db => db.follows.put(("chens", "moon"), Follow {}))
 }
 
 fn remove_al(edit db: State) {
@@ -173,6 +177,17 @@ test "a deleted household leaves nothing behind" {
   }
 }
 
+test "a deleted observance leaves no notice behind" {
+  var before = sample_state()
+  before.notices.put("closed", notice_about("moon"))
+  broken = broken_from(before, "clerk", staff, db => {
+    db.follows.remove(("lins", "moon"))
+    db.observances.remove("moon")
+  })
+
+  expect broken == "a deleted observance leaves nothing behind"
+}
+
 test "a deleted observance leaves nothing behind" {
   is_unfollowed = each(false, true)
   broken = broken_by("clerk", staff, db => {
@@ -185,4 +200,46 @@ test "a deleted observance leaves nothing behind" {
   } else {
     broken == "a deleted observance leaves nothing behind"
   }
+}
+
+test "a household always has a member" {
+  rule = "a household always has a member"
+  expect broken_by("bo", db => db.memberships.remove("bo")) == rule
+
+  // Empty tables are what a start compares its rows with.
+  before = each(sample_state(), State {})
+  expect broken_from(before, "cy", 0, db => db.households.put("wus", Household { name: "The Wus" }))
+    == rule
+  expect broken_from(before, "cy", 0, db => start_household(edit db, "cy")) is none
+}
+
+test "an invitation's inviter is in its household" {
+  rule = "an invitation's inviter is in its household"
+  expect broken_by(each("ann", "al"), db => db.memberships.remove("al")) == rule
+
+  // Nor can someone make one on their way out, or take theirs along to another household.
+  expect broken_by("ann", db => {
+    invite_cy(edit db, "ann")
+    db.memberships.remove("ann")
+  }) == rule
+
+  expect broken_by("al", db => start_household(edit db, "al")) == rule
+}
+
+test "a row's household exists" {
+  rule = "a row's household exists"
+  expect broken_by("cy", db => move_in(edit db, "cy", "wus")) == rule
+
+  // Only a member adds these, so it takes a membership that's wrong already.
+  var before = sample_state()
+  move_in(edit before, "cy", "wus")
+  expect broken_from(before, "cy", 0, db => db.follows.put(("wus", "moon"), Follow {})) == rule
+  expect broken_from(before, "cy", 0, db => add_day(edit db, "wus", "wus")) == rule
+}
+
+test "a row's observance exists" {
+  rule = "a row's observance exists"
+  expect broken_by("ann", db => db.follows.put(("chens", "feast"), Follow {})) == rule
+  expect broken_by("clerk", staff, db => db.notices.put("closed", notice_about("feast"))) == rule
+  expect broken_by("clerk", staff, db => db.notices.put("closed", notice_about("moon"))) is none
 }
