@@ -66,21 +66,23 @@ pub fn Member.remembrances(self, db: State) -> List<(Text, Remembrance)> {
   claim every id: Text {
     if @saved_day(db, id) is some(day) { result.has((id, day)) }
   }
+  claim result.strictly_sorted(has_lower_id)
 
+  keys = db.remembrances.keys_in(:under(@household_id))
   var days = List<(Text, Remembrance)>()
-  for row in db.remembrances.all().under(@household_id) {
-    invariant every id: Text {
-      if @saved_day(db, id) is some(day) {
-        days.has((id, day)) or _rest.rows_left().has((@household_id, id))
-      }
-    }
+  for done, key in keys {
+    invariant every (id, day) in days { @saved_day(db, id) == day and any i in 0..done { keys[i].1 == id } }
+    invariant every i in 0..done { if @saved_day(db, keys[i].1) is some(day) { days.has((keys[i].1, day)) } }
+    invariant days.strictly_sorted(has_lower_id)
 
-    stored = row.value()
-    if stored.read(@reader) is some(day) { days.push((row.key().1, day)) }
+    prove every i in 0..done { keys[i].1 < key.1 }
+    if db.remembrances.get(key) is some(stored) and stored.read(@reader) is some(day) { days.push((key.1, day)) }
   }
 
   days
 }
+
+pub spec fn has_lower_id(a: (Text, Remembrance), b: (Text, Remembrance)) -> Bool { a.0 < b.0 }
 
 // Another household's day gets the same answer as one that doesn't exist.
 pub fn Member.remembrance(self, db: State, id: Str) -> Remembrance {

@@ -3,11 +3,12 @@ import time { Date, YearMonth }
 import server/backend { Now, User }
 import ../share/lunar { LunarDate }
 import ./access { Member }
+import ./almanac { Almanac }
 import ./dates { Day, date_in_tainan, day_of }
 import ./following
 import ./households
-import ./state { Occasion, Remembrance, State }
-import ./yearly { IfMissing, Occurrence }
+import ./state { Observance, Occasion, Remembrance, State }
+import ./yearly { IfMissing, Occurrence, Yearly }
 
 pub type Kind = observance(is_followed: Bool) | remembrance(occasion: Occasion, years_on: Int?)
 
@@ -26,13 +27,14 @@ pub data Upcoming {
 // Gives a household its next twelve months.
 export query upcoming(user: User, db: State, now: Now) -> Upcoming {
   claim succeeds and result.today == date_in_tainan(now)
-  claim succeeds and result.is_right(db, access.find_member(db, user))
+  claim succeeds and result.is_right(db.almanac, sources_for(db, access.find_member(db, user)))
 
   (member, today) = (access.find_member(db, user), date_in_tainan(now))
   horizon = today.plus_months(12) else panic("the clock is before the year 9999")
   known = db.almanac.known_through(today)
   last = min(horizon, known else today)
-  all = entries(db, member, today, last)
+  sources = sources_for(db, member)
+  all = entries(db.almanac, sources, today, last)
   shown = all.filter(entry => entry.kind is not :observance(false))
   prove if known is none { shown.is_empty() } by {
     prove every entry in all {
@@ -40,11 +42,13 @@ export query upcoming(user: User, db: State, now: Now) -> Upcoming {
     }
   }
 
-  prove are_true(shown, db, member, today, last)
+  prove are_true(shown, db.almanac, sources, today, last)
   prove are_by_date(shown)
-  prove has_own_days(shown, db, member, today, last)
-  prove every id: Text {
-    if follows(db, member, id) { has_observance(shown, db, id, today, last) }
+  prove has_own_days(shown, db.almanac, sources, today, last)
+  prove every (id, saved) in sources.observances {
+    if sources.followed.has(id) {
+      has_dates(shown, db.almanac, :temple, id, saved.when, today, last)
+    }
   }
 
   Upcoming {
@@ -68,7 +72,7 @@ pub data CalendarMonth {
 // Gives a Gregorian month, or else this one. It has every observance, followed or not.
 export query calendar(user: User, db: State, now: Now, asked: YearMonth?) -> CalendarMonth {
   claim succeeds and result.month == (asked else date_in_tainan(now).year_month())
-  claim succeeds and result.is_right(db, access.find_member(db, user))
+  claim succeeds and result.is_right(db.almanac, sources_for(db, access.find_member(db, user)))
 
   today = date_in_tainan(now)
   month = asked else today.year_month()
@@ -77,56 +81,105 @@ export query calendar(user: User, db: State, now: Now, asked: YearMonth?) -> Cal
     month,
     today,
     squares: first.through(last).map(date => Square { date, lunar: db.almanac.to_lunar(date) }),
-    entries: entries(db, access.find_member(db, user), first, last),
+    entries: entries(db.almanac, sources_for(db, access.find_member(db, user)), first, last),
   }
 }
 
-// They're in order of date, and on each date the household's own days come first.
-fn entries(db: State, member: Member?, first: Date, last: Date) -> List<Entry> {
-  claim are_true(result, db, member, first, last) and are_by_date(result)
-  claim has_own_days(result, db, member, first, last)
-  claim every id: Text { has_observance(result, db, id, first, last) }
+// The rows that one person's lists are made from. What lists them isn't given the State, so it
+// can't depend on another household's.
+pub data Sources {
+  observances: List<(Text, Observance)>,
+  followed: List<Text>,
+  own_days: List<(Text, Remembrance)>,
+}
 
-  var found = List<Entry>(), followed = List<Text>()
-  if member is some(it) {
-    found = remembrance_entries(db, it, first, last)
-    followed = following.followed_by(db, it)
+pub fn sources_for(db: State, member: Member?) -> Sources {
+  claim every (id, saved) in result.observances { db.observances.row(id) == saved }
+  claim every id: Text {
+    if db.observances.row(id) is some(saved) { result.observances.has((id, saved)) }
   }
 
-  for row in db.observances.all() {
-    invariant are_true(found, db, member, first, last)
-      and has_own_days(found, db, member, first, last)
-    invariant every id: Text {
-      _rest.rows_left().has(id) or has_observance(found, db, id, first, last)
+  claim every (id, saved) in result.own_days { member?.saved_day(db, id) == saved }
+  claim every id: Text {
+    if member?.saved_day(db, id) is some(saved) { result.own_days.has((id, saved)) }
+  }
+
+  claim every id: Text {
+    result.followed.has(id)
+      == (member is some(it) and db.follows.row((it.household_id, id)) is not none)
+  }
+
+  observances = db.observances.all().to_list()
+  it = member else return Sources { observances, followed: [], own_days: [] }
+  Sources { observances, followed: following.followed_by(db, it), own_days: it.remembrances(db) }
+}
+
+// They're in order of date, and on each date the household's own days come first.
+fn entries(almanac: Almanac, sources: Sources, first: Date, last: Date) -> List<Entry> {
+  claim are_true(result, almanac, sources, first, last) and are_by_date(result)
+  claim has_own_days(result, almanac, sources, first, last)
+  claim every (id, saved) in sources.observances {
+    has_dates(result, almanac, :temple, id, saved.when, first, last)
+  }
+
+  var found = remembrance_entries(almanac, sources, first, last)
+  for done, (id, observance) in sources.observances {
+    invariant are_true(found, almanac, sources, first, last)
+      and has_own_days(found, almanac, sources, first, last)
+    invariant every i in 0..done {
+      has_dates(
+        found,
+        almanac,
+        :temple,
+        sources.observances[i].0,
+        sources.observances[i].1.when,
+        first,
+        last,
+      )
     }
 
-    (id, observance) = (row.key(), row.value())
-    times = observance.when.between(db.almanac, first, last)
-    more =
-      times.map(kept => entry_for(db, kept, id, observance.name, :observance(followed.has(id))))
-    prove every at, kept in times { more[at].stands_for(kept, db, member) }
-    prove has_observance(more, db, id, first, last)
+    kind = Kind.observance(sources.followed.has(id))
+    times = observance.when.between(almanac, first, last)
+    more = times.map(kept => entry_for(almanac, kept, id, observance.name, kind))
+    prove every at, kept in times { more[at].stands_for(kept, almanac, sources) }
+    prove has_dates(more, almanac, :temple, id, observance.when, first, last)
     found.append(more)
   }
 
   found.sorted_by(entry => entry.day.date)
 }
 
-fn remembrance_entries(db: State, member: Member, first: Date, last: Date) -> List<Entry> {
-  claim are_true(result, db, member, first, last) and has_own_days(result, db, member, first, last)
+fn remembrance_entries(almanac: Almanac, sources: Sources, first: Date, last: Date) -> List<Entry> {
+  claim are_true(result, almanac, sources, first, last)
+    and has_own_days(result, almanac, sources, first, last)
 
-  days = member.remembrances(db)
   var found = List<Entry>()
-  for done, (id, day) in days {
-    invariant are_true(found, db, member, first, last)
-    invariant every i in 0..done { has_own_day(found, db, member, days[i].0, first, last) }
+  for done, (id, day) in sources.own_days {
+    invariant are_true(found, almanac, sources, first, last)
+    invariant every i in 0..done {
+      has_dates(
+        found,
+        almanac,
+        :household,
+        sources.own_days[i].0,
+        sources.own_days[i].1.when,
+        first,
+        last,
+      )
+    }
 
-    times = day.when.between(db.almanac, first, last)
+    times = day.when.between(almanac, first, last)
     more = times.map(
-      kept => entry_for(db, kept, id, day.name, :remembrance(day.occasion, years_on(day, kept)))
+      kept => entry_for(
+        almanac,
+        kept,
+        id,
+        day.name,
+        :remembrance(day.occasion, years_on(day, kept)),
+      )
     )
-    prove every at, kept in times { more[at].stands_for(kept, db, member) }
-    prove has_own_day(more, db, member, id, first, last)
+    prove every at, kept in times { more[at].stands_for(kept, almanac, sources) }
+    prove has_dates(more, almanac, :household, id, day.when, first, last)
     found.append(more)
   }
 
@@ -137,70 +190,79 @@ fn years_on(day: Remembrance, kept: Occurrence) -> Int? {
   if day.year is some(year) and year < kept.year { kept.year - year } else { none }
 }
 
-fn entry_for(db: State, kept: Occurrence, id: Str, name: Str, kind: Kind) -> Entry {
+fn entry_for(almanac: Almanac, kept: Occurrence, id: Str, name: Str, kind: Kind) -> Entry {
   date = kept.date else panic("`between` gives only those that have a date")
-  day = day_of(db.almanac, date) else panic("every date that a day falls on is in the table")
+  day = day_of(almanac, date) else panic("every date that a day falls on is in the table")
   Entry { day, id, name, kind, adjustment: kept.adjustment }
 }
 
 // ## What the claims mean
 
-spec fn Upcoming.is_right(self, db: State, member: Member?) -> Bool {
-  if @lunar_today != db.almanac.to_lunar(@today) { return false }
-  known = db.almanac.known_through(@today) else return @entries.is_empty() and @table_ends is none
+spec fn Upcoming.is_right(self, almanac: Almanac, sources: Sources) -> Bool {
+  if @lunar_today != almanac.to_lunar(@today) { return false }
+  known = almanac.known_through(@today) else return @entries.is_empty() and @table_ends is none
   horizon = @today.plus_months(12) else return false
   last = if known < horizon { known } else { horizon }
   (if known < horizon { @table_ends == known } else { @table_ends is none })
-    and are_true(@entries, db, member, @today, last)
+    and are_true(@entries, almanac, sources, @today, last)
     and are_by_date(@entries)
-    and has_own_days(@entries, db, member, @today, last)
-    and (every id: Text {
-      if follows(db, member, id) { has_observance(@entries, db, id, @today, last) }
+    and has_own_days(@entries, almanac, sources, @today, last)
+    and (every (id, saved) in sources.observances {
+      if sources.followed.has(id) {
+        has_dates(@entries, almanac, :temple, id, saved.when, @today, last)
+      }
     })
     and every entry in @entries { entry.kind is not :observance(false) }
 }
 
-spec fn CalendarMonth.is_right(self, db: State, member: Member?) -> Bool {
+spec fn CalendarMonth.is_right(self, almanac: Almanac, sources: Sources) -> Bool {
   (first, last) = (@month.first_day(), @month.last_day())
   @squares.map(square => square.date) == first.through(last)
-    and (every square in @squares { square.lunar == db.almanac.to_lunar(square.date) })
-    and are_true(@entries, db, member, first, last)
+    and (every square in @squares { square.lunar == almanac.to_lunar(square.date) })
+    and are_true(@entries, almanac, sources, first, last)
     and are_by_date(@entries)
-    and has_own_days(@entries, db, member, first, last)
-    and every id: Text { has_observance(@entries, db, id, first, last) }
+    and has_own_days(@entries, almanac, sources, first, last)
+    and every (id, saved) in sources.observances {
+      has_dates(@entries, almanac, :temple, id, saved.when, first, last)
+    }
 }
 
-spec fn are_true(listed: [Entry], db: State, member: Member?, first: Date, last: Date) -> Bool {
+spec fn are_true(
+  listed: [Entry],
+  almanac: Almanac,
+  sources: Sources,
+  first: Date,
+  last: Date,
+) -> Bool {
   every entry in listed {
     first <= entry.day.date <= last
-      and entry.day.is_in(db.almanac)
-      and any kept: Occurrence { entry.stands_for(kept, db, member) }
+      and entry.day.is_in(almanac)
+      and any kept: Occurrence { entry.stands_for(kept, almanac, sources) }
   }
 }
 
 // Whether a saved row comes round as `kept`, and bears out all that the entry says.
-spec fn Entry.stands_for(self, kept: Occurrence, db: State, member: Member?) -> Bool {
+spec fn Entry.stands_for(self, kept: Occurrence, almanac: Almanac, sources: Sources) -> Bool {
   if kept.date != @day.date or kept.adjustment != @adjustment { return false }
   match @kind {
-    :observance(is_followed) => {
-      saved = db.observances.row(@id) else return false
-      saved.when.occurs(db.almanac, kept)
+    :observance(is_followed) => any (id, saved) in sources.observances {
+      id == @id
+        and saved.when.occurs(almanac, kept)
         and @name == saved.name
-        and is_followed == follows(db, member, @id)
+        and is_followed == sources.followed.has(id)
     }
-    :remembrance(occasion, count) => {
-      saved = member?.saved_day(db, @id) else return false
-      years = kept.year - (saved.year else kept.year)
-      saved.when.occurs(db.almanac, kept)
+    :remembrance(occasion, count) => any (id, saved) in sources.own_days {
+      id == @id
+        and saved.when.occurs(almanac, kept)
         and @name == saved.name
         and occasion == saved.occasion
-        and if years > 0 { count == years } else { count is none }
+        and if saved.year is some(year) and kept.year - year > 0 {
+          count == kept.year - year
+        } else {
+          count is none
+        }
     }
   }
-}
-
-spec fn follows(db: State, member: Member?, id: Text) -> Bool {
-  member is some(it) and db.follows.row((it.household_id, id)) is not none
 }
 
 spec fn are_by_date(listed: [Entry]) -> Bool {
@@ -209,39 +271,38 @@ spec fn are_by_date(listed: [Entry]) -> Bool {
   }
 }
 
-spec fn has_own_days(listed: [Entry], db: State, member: Member?, first: Date, last: Date) -> Bool {
-  every id: Text {
-    if member is some(it) { has_own_day(listed, db, it, id, first, last) }
+spec fn has_own_days(
+  listed: [Entry],
+  almanac: Almanac,
+  sources: Sources,
+  first: Date,
+  last: Date,
+) -> Bool {
+  every (id, saved) in sources.own_days {
+    has_dates(listed, almanac, :household, id, saved.when, first, last)
   }
 }
 
-// These two say that a saved day is listed on every date in the range that it falls on.
-spec fn has_own_day(
+type Owner = temple | household
+
+spec fn Entry.owner(self) -> Owner {
+  if @kind is :observance(_) { :temple } else { :household }
+}
+
+// Whether a day is listed on every date in the range that it falls on.
+spec fn has_dates(
   listed: [Entry],
-  db: State,
-  member: Member,
+  almanac: Almanac,
+  owner: Owner,
   id: Text,
+  when: Yearly,
   first: Date,
   last: Date,
 ) -> Bool {
   every date: Date {
-    if member.saved_day(db, id) is some(saved)
-        and first <= date <= last
-        and saved.when.falls_on(db.almanac, date) {
+    if first <= date <= last and when.falls_on(almanac, date) {
       any entry in listed {
-        entry.id == id and entry.day.date == date and entry.kind is :remembrance(_, _)
-      }
-    }
-  }
-}
-
-spec fn has_observance(listed: [Entry], db: State, id: Text, first: Date, last: Date) -> Bool {
-  every date: Date {
-    if db.observances.row(id) is some(saved)
-        and first <= date <= last
-        and saved.when.falls_on(db.almanac, date) {
-      any entry in listed {
-        entry.id == id and entry.day.date == date and entry.kind is :observance(_)
+        entry.id == id and entry.day.date == date and entry.owner() == owner
       }
     }
   }
