@@ -66,17 +66,26 @@ pub fn Member.remembrances(self, db: State) -> List<(Text, Remembrance)> {
   claim every id: Text {
     if @saved_day(db, id) is some(day) { result.has((id, day)) }
   }
+
   claim result.strictly_sorted(has_lower_id)
 
   keys = db.remembrances.keys_in(:under(@household_id))
   var days = List<(Text, Remembrance)>()
   for done, key in keys {
-    invariant every (id, day) in days { @saved_day(db, id) == day and any i in 0..done { keys[i].1 == id } }
-    invariant every i in 0..done { if @saved_day(db, keys[i].1) is some(day) { days.has((keys[i].1, day)) } }
+    invariant every (id, day) in days {
+      @saved_day(db, id) == day and any i in 0..done { keys[i].1 == id }
+    }
+
+    invariant every i in 0..done {
+      if @saved_day(db, keys[i].1) is some(day) { days.has((keys[i].1, day)) }
+    }
+
     invariant days.strictly_sorted(has_lower_id)
 
     prove every i in 0..done { keys[i].1 < key.1 }
-    if db.remembrances.get(key) is some(stored) and stored.read(@reader) is some(day) { days.push((key.1, day)) }
+    if db.remembrances.get(key) is some(stored) and stored.read(@reader) is some(day) {
+      days.push((key.1, day))
+    }
   }
 
   days
