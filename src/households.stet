@@ -1,9 +1,10 @@
 // Starting a household, and who is in it.
 import calls { Edit, Seen }
 import server/backend { Tx, User }
+import server/store
 import ./access
 import ./account
-import ./state { Household, Membership, State, Title }
+import ./state { Household, Invitation, InvitationIndexes, Membership, State, Title }
 import ./validity
 
 pub data Relative { key id: Text, name: Text, is_me: Bool, is_head: Bool }
@@ -61,12 +62,25 @@ export mutation rename(user: User, edit db: State, name: Edit<Title>) -> Title {
 
 // The last to leave deletes the household, so they have to have seen that they're the last.
 export mutation leave(user: User, edit db: State, edit tx: Tx, seen: Seen<Roster>) {
+  depart(edit db, user, seen)
+  withhold_replies(edit tx, user.id)
+}
+
+// This and `dismiss` are apart from their exports so that privacy.stet can compare two calls.
+pub fn depart(edit db: State, user: User, seen: Seen<Roster>) {
+  // Nobody who stays behind loses their days.
+  claim every id: Text {
+    if id != user.id and (old db).household_of(id) == (old db).household_of(user.id) {
+      identical(db.remembrances, old db.remembrances)
+    }
+  }
+
   claim if succeeds and validity.is_valid(old db) { validity.is_valid(db) }
 
   member = access.member(db, user)
   roster = roster_for(db, member)
   seen.check_unchanged(roster)
-  end_membership(edit db, edit tx, member.household_id, member.id)
+  end_membership(edit db, member.household_id, member.id)
   prove if validity.is_valid(old db) and roster.members.size != 1 {
     validity.no_household_is_empty(db)
   }
@@ -82,15 +96,23 @@ fn delete_household(edit db: State, id: Str) {
 }
 
 export mutation remove_member(user: User, edit db: State, edit tx: Tx, person_id: Text) {
+  dismiss(edit db, user, person_id)
+  withhold_replies(edit tx, person_id)
+}
+
+pub fn dismiss(edit db: State, user: User, person_id: Str) {
   claim if succeeds and validity.is_valid(old db) { validity.is_valid(db) }
 
   head = access.member(db, user)
   access.check_may_remove(db, head, person_id)
-  end_membership(edit db, edit tx, head.household_id, person_id)
+  end_membership(edit db, head.household_id, person_id)
   prove db.memberships.row(head.id)?.household_id == head.household_id
 }
 
-fn end_membership(edit db: State, edit tx: Tx, household_id: Str, person_id: Str) {
+// The replies that are kept in case they repeat a request may have remembrance days in them.
+fn withhold_replies(edit tx: Tx, person_id: Str) { tx.withhold_stored_responses(person_id) }
+
+fn end_membership(edit db: State, household_id: Str, person_id: Str) {
   claim identical(db, State { ..old db, memberships: db.memberships, invitations: db.invitations })
   claim db.memberships.differs_only_at(old db.memberships, person_id)
     and db.memberships.row(person_id) is none
@@ -106,33 +128,31 @@ fn end_membership(edit db: State, edit tx: Tx, household_id: Str, person_id: Str
 
   db.memberships.remove(person_id)
 
-  // The replies that are kept in case they repeat a request may have remembrance days in them.
-  tx.withhold_stored_responses(person_id)
-
   // Their invitations go too, or they could get back in under another address.
-  withdraw_all(edit db, household_id, person_id)
+  withdraw_all(edit db.invitations, household_id, person_id)
 }
 
-fn withdraw_all(edit db: State, household_id: Str, inviter_id: Str) {
-  claim identical(db, State { ..old db, invitations: db.invitations })
+type Invitations = store.Table<(Text, Text), Invitation, store.InMemory, InvitationIndexes>
+
+fn withdraw_all(edit invitations: Invitations, household_id: Str, inviter_id: Str) {
   claim every key: (Text, Text) {
-    if key.0 == household_id and (old db).invitations.row(key)?.inviter_id == inviter_id {
-      db.invitations.row(key) is none
+    if key.0 == household_id and (old invitations).row(key)?.inviter_id == inviter_id {
+      invitations.row(key) is none
     } else {
-      identical(db.invitations.row(key), (old db).invitations.row(key))
+      identical(invitations.row(key), (old invitations).row(key))
     }
   }
 
-  keys = db.invitations.keys_in(:under(household_id))
+  keys = invitations.keys_in(:under(household_id))
   for done, key in keys {
     invariant every other: (Text, Text) {
-      if keys[..done].has(other) and (old db).invitations.row(other)?.inviter_id == inviter_id {
-        db.invitations.row(other) is none
+      if keys[..done].has(other) and (old invitations).row(other)?.inviter_id == inviter_id {
+        invitations.row(other) is none
       } else {
-        identical(db.invitations.row(other), (old db).invitations.row(other))
+        identical(invitations.row(other), (old invitations).row(other))
       }
     }
 
-    if db.invitations.get(key)?.inviter_id == inviter_id { db.invitations.remove(key) }
+    if invitations.get(key)?.inviter_id == inviter_id { invitations.remove(key) }
   }
 }

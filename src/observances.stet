@@ -1,8 +1,9 @@
 // The temple's yearly observances, which staff post and everyone can read.
 import calls { Edit, Seen }
 import server/backend { Now, Staff, Tx, User }
+import server/store
 import ./dates { Day, date_in_tainan, next_day }
-import ./state { State }
+import ./state { Follow, FollowIndexes, Notice, State }
 
 pub type Observance = state.Observance
 
@@ -46,10 +47,19 @@ export mutation update(
 export mutation remove(_staff: Staff, edit db: State, id: Text, seen: Seen<Observance>) {
   seen.check_unchanged(find(db, id))
   db.observances.remove(id)
-  for key in db.follows.all_with_key(it => it.observance, id).keys() { db.follows.remove(key) }
+  remove_follows(edit db.follows, id)
+  remove_notices(edit db.notices, id)
+}
 
-  for key in db.notices.all().keys() {
-    if db.notices.get(key)?.observance_id == id { db.notices.remove(key) }
+type Follows = store.Table<(Text, Text), Follow, store.InMemory, FollowIndexes>
+
+fn remove_follows(edit follows: Follows, id: Str) {
+  for key in follows.all_with_key(it => it.observance, id).keys() { follows.remove(key) }
+}
+
+fn remove_notices(edit notices: store.Table<Text, Notice>, id: Str) {
+  for key in notices.all().keys() {
+    if notices.get(key)?.observance_id == id { notices.remove(key) }
   }
 }
 

@@ -1,21 +1,25 @@
 // Proves that nobody outside a household learns anything of its remembrance days. Nothing calls
 // this code. Each proof calls the exports in two worlds, which differ in one day, and compares
 // them. Any two sets of days are a series of such differences apart.
+import calls { Edit, Seen }
+import email { Email }
 import time { Date, YearMonth }
-import server/backend { Now, Staff, User }
+import server/backend { Now, Staff, Tx, User }
 import server/private_rows { Private }
-import ../share/lunar { LunarDate }
+import ../share/lunar { LunarDate, LunarYear }
 import ./access
 import ./account
 import ./agenda
 import ./dates
 import ./following
 import ./households
+import ./households { Roster }
 import ./invitations
 import ./notices
 import ./observances
 import ./remembrances
-import ./state { Remembrance, State }
+import ./samples
+import ./state { Notice, Observance, Remembrance, State, Title }
 import ./yearly { Yearly }
 import ./years
 
@@ -115,4 +119,158 @@ pub fn no_query_tells_an_outsider(
     :next_first_day(staff) => agrees(db, other, it => years.next_first_day(staff, it))
     :year_to_correct(staff, number) => agrees(db, other, it => years.to_correct(staff, it, number))
   }
+}
+
+// ## Mutations
+
+pub data Trial { db: State, tx: Tx, secret: Secret, user: User }
+
+// Tries a change in both worlds. An outsider gets the same reply, and whoever makes it, the worlds
+// still differ only in that household's days. So not even a member's change copies one elsewhere.
+fn Trial.keeps_secret<T, E>(self, change: fn(edit State, edit Tx) -> T fails E) -> ProofOnly<Bool> {
+  var here = copy @db, there = @secret.other_world(@db), tx_here = copy @tx, tx_there = copy @tx
+
+  // allow(lost-edit): the copies are only compared.
+  reply = outcome(() => change(edit here, edit tx_here))
+
+  // allow(lost-edit): the copies are only compared.
+  other_reply = outcome(() => change(edit there, edit tx_there))
+
+  // A new table won't compile until it's listed here.
+  State {
+    names,
+    almanac,
+    observances: posted,
+    notices: pinned,
+    households: homes,
+    memberships,
+    invitations: invited,
+    follows,
+    remembrances: days,
+  } = here
+
+  proof_only(
+    (@secret.is_shared_with(@db, @user) or identical(reply, other_reply))
+      and identical(names, there.names)
+      and identical(almanac, there.almanac)
+      and identical(posted, there.observances)
+      and identical(pinned, there.notices)
+      and identical(homes, there.households)
+      and identical(memberships, there.memberships)
+      and identical(invited, there.invitations)
+      and identical(follows, there.follows)
+      and every key: (Text, Text) {
+        key.0 == @secret.household_id or identical(days.row(key), there.remembrances.row(key))
+      }
+  )
+}
+
+// These types list each mutation of a household or of the temple's data. Add a case for a new one.
+pub type HouseholdMutation =
+  | start(name: Title)
+  | rename(name: Edit<Title>)
+  | follow(id: Text, is_followed: Bool)
+  | invite(address: Email)
+  | withdraw(address: Text)
+  | accept(id: Text)
+  | decline(id: Text)
+
+pub fn no_household_change_tells(trial: Trial, mutation: HouseholdMutation) -> ProofOnly<Bool>
+    fails nothing {
+  claim result
+
+  user = trial.user
+  match mutation {
+    :start(name) => trial.keeps_secret((db, tx) => households.start(user, edit db, edit tx, name))
+    :rename(name) => trial.keeps_secret((db, _) => households.rename(user, edit db, name))
+    :follow(id, is_followed) =>
+      trial.keeps_secret((db, _) => following.set(user, edit db, id, is_followed))
+    :invite(address) =>
+      trial.keeps_secret((db, tx) => invitations.invite(user, edit db, edit tx, address))
+    :withdraw(address) =>
+      trial.keeps_secret((db, _) => invitations.withdraw(user, edit db, address))
+    :accept(id) => trial.keeps_secret((db, tx) => invitations.accept(user, edit db, edit tx, id))
+    :decline(id) => trial.keeps_secret((db, tx) => invitations.decline(user, edit db, edit tx, id))
+  }
+}
+
+pub type DayMutation =
+  | add(day: Remembrance)
+  | update(id: Text, change: Edit<Remembrance>)
+  | remove(id: Text, seen: Seen<Remembrance>)
+
+pub fn no_change_of_a_day_tells(trial: Trial, mutation: DayMutation) -> ProofOnly<Bool>
+    fails nothing {
+  claim result
+
+  user = trial.user
+  match mutation {
+    :add(day) => trial.keeps_secret((db, tx) => remembrances.add(user, edit db, edit tx, day))
+    :update(id, change) =>
+      trial.keeps_secret((db, _) => remembrances.update(user, edit db, id, change))
+    :remove(id, seen) => trial.keeps_secret((db, _) => remembrances.remove(user, edit db, id, seen))
+  }
+}
+
+pub type StaffMutation =
+  | add_notice(notice: Notice)
+  | update_notice(id: Text, change: Edit<Notice>)
+  | remove_notice(id: Text, seen: Seen<Notice>)
+  | add_observance(observance: Observance)
+  | update_observance(id: Text, change: Edit<Observance>)
+  | remove_observance(id: Text, seen: Seen<Observance>)
+  | add_year(year: LunarYear)
+  | correct_year(number: Int, change: Edit<LunarYear>)
+  | remove_year(seen: Seen<LunarYear>)
+
+pub fn no_change_by_staff_tells(
+  trial: Trial,
+  staff: Staff,
+  mutation: StaffMutation,
+) -> ProofOnly<Bool> fails nothing {
+  claim result
+
+  match mutation {
+    :add_notice(notice) =>
+      trial.keeps_secret((db, tx) => notices.add(staff, edit db, edit tx, notice))
+    :update_notice(id, change) =>
+      trial.keeps_secret((db, _) => notices.update(staff, edit db, trial.tx.now, id, change))
+    :remove_notice(id, seen) =>
+      trial.keeps_secret((db, _) => notices.remove(staff, edit db, id, seen))
+    :add_observance(observance) =>
+      trial.keeps_secret((db, tx) => observances.add(staff, edit db, edit tx, observance))
+    :update_observance(id, change) =>
+      trial.keeps_secret((db, _) => observances.update(staff, edit db, id, change))
+    :remove_observance(id, seen) =>
+      trial.keeps_secret((db, _) => observances.remove(staff, edit db, id, seen))
+    :add_year(year) => trial.keeps_secret((db, _) => years.add(staff, edit db, year))
+    :correct_year(number, change) =>
+      trial.keeps_secret((db, _) => years.correct(staff, edit db, number, change))
+    :remove_year(seen) => trial.keeps_secret((db, _) => years.remove(staff, edit db, seen))
+  }
+}
+
+// These three have the longest proofs, which are steadier apart from the rest.
+
+pub fn leaving_never_tells(trial: Trial, seen: Seen<Roster>) -> ProofOnly<Bool> fails nothing {
+  claim result
+
+  rows_agree = trial.keeps_secret((db, _) => households.depart(edit db, trial.user, seen))
+  prove rows_agree
+  trial.keeps_secret((db, tx) => households.leave(trial.user, edit db, edit tx, seen))
+}
+
+pub fn removing_never_tells(trial: Trial, id: Text) -> ProofOnly<Bool> fails nothing {
+  claim result
+
+  rows_agree = trial.keeps_secret((db, _) => households.dismiss(edit db, trial.user, id))
+  prove rows_agree
+  trial.keeps_secret((db, tx) => households.remove_member(trial.user, edit db, edit tx, id))
+}
+
+pub fn loading_never_tells(trial: Trial, staff: Staff, in_chinese: Bool) -> ProofOnly<Bool>
+    fails nothing {
+  claim result
+
+  trial.keeps_secret((db, tx) => samples.load(staff, edit db, edit tx, in_chinese))
 }

@@ -81,19 +81,27 @@ test "nobody deletes the days by leaving, unless they've seen that they're the l
   })
 }
 
-test "a repeated request doesn't show a day to someone who has been removed" with scenarios {
+test "a repeated request doesn't show a day to someone who has left or been removed"
+    with scenarios {
+  is_removed = each(true, false)
   play(() => {
     ann = householder("ann")
-    bo = relative_of(ann, "bo").with_header("idempotency-key", "k1")
+    bo = relative_of(ann, "bo")
+    repeating = bo.with_header("idempotency-key", "k1")
     id = ann.send(Server.remembrances.add(grandfather()))
     editing = Server.remembrances.update(id, Edit.of(grandfather(), Remembrance {
       ..grandfather(),
       note: "",
     }))
 
-    expect bo.post_call(editing).contains("Grandfather")
-    ann.send(Server.households.remove_member(roster_of(ann).members[1].id))
-    expect not bo.post_call(editing).contains("Grandfather")
+    expect repeating.post_call(editing).contains("Grandfather")
+    if is_removed {
+      ann.send(Server.households.remove_member(roster_of(ann).members[1].id))
+    } else {
+      bo.send(Server.households.leave(Seen.of(roster_of(bo))))
+    }
+
+    expect not repeating.post_call(editing).contains("Grandfather")
   })
 }
 

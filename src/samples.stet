@@ -2,7 +2,9 @@
 import calls
 import time { Date }
 import server/backend { Staff, Tx }
+import server/store
 import ../share/lunar { DayOfMonth, LeapMonth, LunarYear, MonthNumber, TwelveLengths }
+import ./almanac { Almanac }
 import ./roles
 import ./state { Observance, State }
 import ./yearly { Yearly }
@@ -59,10 +61,17 @@ export mutation load(staff: Staff, edit db: State, edit tx: Tx, in_chinese: Bool
     )
   }
 
-  for sample in years {
-    db.almanac.put(sample) catch _ { panic("the sample years meet") }
-  }
+  enter_years(edit db.almanac)
+  post_festivals(edit db.observances, edit tx, in_chinese)
+}
 
+fn enter_years(edit almanac: Almanac) {
+  for sample in years {
+    almanac.put(sample) catch _ { panic("the sample years meet") }
+  }
+}
+
+fn post_festivals(edit observances: store.Table<Text, Observance>, edit tx: Tx, in_chinese: Bool) {
   for festival in Festival.all {
     when = Yearly {
       month: festival.month,
@@ -72,6 +81,6 @@ export mutation load(staff: Staff, edit db: State, edit tx: Tx, in_chinese: Bool
     }
 
     name = if in_chinese { festival.chinese } else { festival.english }
-    db.observances.insert(tx.new_id(), Observance { name, about: "", when })
+    observances.insert(tx.new_id(), Observance { name, about: "", when })
   }
 }

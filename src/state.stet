@@ -108,7 +108,17 @@ pub fn State.member_ids(self, household_id: Str) -> List<Text> {
     }
   }
 
-  @memberships.all_with_key(it => it.household, household_id).keys().sorted_by(id => @joined_at(id))
+  by_seniority(@memberships, household_id)
+}
+
+fn by_seniority(
+  memberships: store.Table<Text, Membership, store.InMemory, MembershipIndexes>,
+  household_id: Str,
+) -> List<Text> {
+  memberships
+    .all_with_key(it => it.household, household_id)
+    .keys()
+    .sorted_by(id => memberships.get(id)?.since else Moment.epoch())
 }
 
 pub fn State.joined_at(self, user_id: Str) -> Moment {
