@@ -1,9 +1,9 @@
 import calls { Edit, Seen }
 import server/access_test { Customer }
-import server/scenarios { TestClient, anonymous }
+import server/scenarios { Reply, TestClient, anonymous, checkpoint }
 import server/two_worlds
 import ../share/lunar { date, year_2026 }
-import ./account { joined, signed_in }
+import ./account { joined, mailed_code, signed_in }
 import ./agenda
 import ./following
 import ./households { Roster, householder, roster_of }
@@ -11,8 +11,9 @@ import ./invitations { relative_of, send_invitation }
 import ./main { play }
 import ./observances { post }
 import ./people { invited }
-import ./remembrances { grandfather, remember }
+import ./remembrances { Remembrance, grandfather, remember }
 import ./reset
+import ./samples
 import ./yearly { yearly }
 import ./years { temple_office }
 
@@ -57,25 +58,98 @@ test "only staff can tell what a member's email address is" with scenarios {
 }
 
 test "nobody else can tell that a household has a remembrance day, not even staff" with scenarios {
-  set_time_limit(5m)
-  two_worlds.run(play, worlds => {
-    (admin, ann, bo) = (temple_office(), householder("ann"), householder("bo"))
+  set_time_limit(10m)
+  expect_hidden(:added)
+}
+
+test "nobody else can tell that a household has edited a remembrance day" with scenarios {
+  set_time_limit(10m)
+  expect_hidden(:edited)
+}
+
+test "nobody else can tell that a household has deleted a remembrance day" with scenarios {
+  set_time_limit(10m)
+  expect_hidden(:deleted)
+}
+
+test "nobody else can tell that a household has all 300 remembrance days" with scenarios {
+  set_time_limit(10m)
+  expect_hidden(:filled_up, except: unrelated_writes.words().map(it => "POST /_calls/{it}"))
+}
+
+// Each write that's tried after the scene saves the 300 again, so these are left to the other
+// three.
+const unrelated_writes = """
+  account/join account/sign_in account/change_password following/set
+  invitations/invite invitations/withdraw invitations/accept invitations/decline
+  notices/add notices/update notices/remove observances/add observances/update observances/remove
+  people/invite people/withdraw people/set_role people/set_disabled years/add years/correct years/remove
+  """
+
+type Secret = added | edited | deleted | filled_up
+
+// privacy.stet proves this of the exports that it lists. This finds each route by itself, and also
+// covers sign-in, the accounts and the replies as they're sent.
+fn expect_hidden(secret: Secret, except: [Text] = []) {
+  two_worlds.run(play, except: except.map(route => route[..]), worlds => {
+    (admin, ann, bo) = (signed_in("admin"), householder("ann"), householder("bo"))
     removed = relative_of(ann, "cy")
+    id: Text = if secret is :edited | :deleted {
+      removed.send(Server.remembrances.add(grandfather()))
+    } else {
+      ""
+    }
+
     ann.send(Server.households.remove_member(roster_of(ann).members[1].id))
     outsiders = [admin, bo, removed, anonymous()]
-    _ = worlds.secretly(
-      owner: ann,
-      outsiders: outsiders,
-      () => ann.post_call(Server.remembrances.add(grandfather())),
-    )
+    _ = worlds.secretly(owner: ann, outsiders: outsiders, () => make(secret, ann, id))
 
-    _ = remember(bo, "Mother", yearly(3, 30))
-    _ = bo.send(Server.households.rename(Edit.of("bo's family", "The Lins")))
+    use_the_app(admin, bo, removed)
     for outsider in outsiders {
       _ = outsider.post_call(Server.agenda.calendar(date("2027-05-05").year_month()))
+      _ = outsider.post_call(Server.remembrances.update(id, Edit.of(grandfather(), moved_day())))
+      _ = outsider.post_call(Server.remembrances.remove(id, Seen.of(grandfather())))
+      _ = outsider.post_call(Server.samples.load(false))
       try_other_writes(outsider)
     }
   })
+}
+
+fn moved_day() -> Remembrance {
+  Remembrance { ..grandfather(), name: "A-kong", when: yearly(9, 9) }
+}
+
+fn make(secret: Secret, owner: TestClient, id: Str) -> Reply {
+  if secret is :filled_up {
+    for _ in 1..300 { _ = remember(owner, "An ancestor", yearly(1, 1)) }
+  }
+
+  reply = match secret {
+    :added | :filled_up => owner.post_call(Server.remembrances.add(grandfather()))
+    :edited => owner.post_call(Server.remembrances.update(id, Edit.of(grandfather(), moved_day())))
+    :deleted => owner.post_call(Server.remembrances.remove(id, Seen.of(grandfather())))
+  }
+
+  expect reply.status() == 200
+  reply
+}
+
+// The outsiders make the writes that take some setting up. A refusal of one fails the test.
+fn use_the_app(admin: TestClient, neighbor: TestClient, removed: TestClient) {
+  admin.send(Server.samples.load(false))
+  admin.send(Server.years.remove(Seen.of(year_2026())))
+  _ = admin.send(Server.years.add(year_2026()))
+  _ = remember(neighbor, "Mother", yearly(3, 30))
+  _ = neighbor.send(Server.households.rename(Edit.of("bo's family", "The Lins")))
+  for outsider in [admin, removed] {
+    outsider.send(Server.households.start("Another family"))
+    _ = outsider.send(Server.remembrances.add(grandfather()))
+    outsider.send(Server.households.leave(Seen.of(roster_of(outsider))))
+  }
+
+  (_, since) = (joined("di"), checkpoint())
+  anonymous().send(Server.reset.send_link("di@example.com"))
+  anonymous().send(Server.reset.set_password(mailed_code("di", since), "another-password"))
 }
 
 // two_worlds can't make up the arguments for these by itself.
