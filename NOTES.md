@@ -34,7 +34,7 @@ The brief leaves these open. Each says what the app does until the owner decides
 - The month is chosen first, and then the choice for a missing 30th applies to each month that was chosen.
 - A missing 30th of the twelfth month that moves to the next day has no date until the next year is entered.
 - A household's head is whoever has been in it longest, even if the server's clock was set back meanwhile. Any member can invite, and only the head can remove someone else.
-- An invitation isn't mailed. It's shown to whoever signs in with that address.
+- An invitation isn't mailed. It's shown to whoever signs in with that address. Inviting an address again replaces its invitation, which is then the second inviter's.
 - When a household's last member leaves, the household and its remembrance days are deleted.
 - Deleting an observance deletes its notices, and nobody follows it any more.
 - A notice shows through its last day, and can't be given a last day that has passed.

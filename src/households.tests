@@ -1,8 +1,12 @@
 import tasks
 import test_tabs { css }
-import server/scenarios { TestClient }
-import ./account { joined }
+import server/scenarios
+import server/scenarios { TestClient, kill }
+import ./account { joined, signed_in }
+import ./invitations { address_for }
 import ./main { play }
+import ./people
+import ./remembrances { grandfather }
 
 // Returns someone who has joined, and started a household.
 pub fn householder(name: Str) -> TestClient {
@@ -39,5 +43,192 @@ test "starting a household from two devices at once makes just one" with scenari
     replies = tasks.map_index(2, i => ann.post_call(Server.households.start("Family {i}")))
     expect replies.count(reply => reply.status() == 200) == 1
     expect replies.count(reply => reply.contains("You're already in a household.")) == 1
+  })
+}
+
+// ## Against a plain model
+
+// A server that refused everything would keep the proved rules too, so this says what's accepted.
+
+type Person = ann | bo | cy | di
+type Which = first | newest
+
+type Step =
+  | start(Person)
+  | invite(Person, Person)
+  | withdraw(Person, Person)
+  | accept(Person, Which)
+  | decline(Person, Which)
+  | leave(Person)
+  | remove(Person, Person)
+  | add_day(Person)
+  | restart
+
+type Steps = List<Step> where it.size <= 16
+
+// The members are in the order that they joined, and each invitation is a guest and their inviter.
+// A household with no members has been deleted.
+data Home {
+  id: Text,
+  members: List<Person>,
+  invitations: List<(Person, Person)> = [],
+  day_count: Int = 0,
+}
+
+data Model { homes: List<Home> = [] }
+
+fn Model.home_of(self, person: Person) -> Int? {
+  @homes.find_where(home => home.members.has(person))
+}
+
+fn Model.position(self, which: Which) -> Int {
+  if which is :first { 0 } else { @homes.size - 1 }
+}
+
+// Returns whether they had one.
+fn Home.drop_invitation(edit self, guest: Person) -> Bool {
+  had_one = @invitations.any(((invited, _)) => invited == guest)
+  @invitations.retain(((invited, _)) => invited != guest)
+  had_one
+}
+
+fn Home.drop_member(edit self, person: Person) {
+  @members.retain(member => member != person)
+  @invitations.retain(((_, inviter)) => inviter != person)
+}
+
+// Returns whether the step is allowed.
+fn Model.take_step(edit self, step: Step) -> Bool {
+  match step {
+    :start(person) => {
+      if @home_of(person) is not none { return false }
+      @homes.push(Home { id: "", members: [person] })
+    }
+    :invite(person, guest) => {
+      at = @home_of(person) else return false
+      if @homes[at].members.has(guest) { return false }
+      _ = @homes[at].drop_invitation(guest)
+      @homes[at].invitations.push((guest, person))
+    }
+    :withdraw(person, guest) => {
+      at = @home_of(person) else return false
+      return @homes[at].drop_invitation(guest)
+    }
+    :accept(person, which) => {
+      at = @position(which)
+      if @home_of(person) is not none or not @homes[at].drop_invitation(person) { return false }
+      @homes[at].members.push(person)
+    }
+    :decline(person, which) => {
+      at = @position(which)
+      return @homes[at].drop_invitation(person)
+    }
+    :leave(person) => {
+      at = @home_of(person) else return false
+      @homes[at].drop_member(person)
+    }
+    :remove(person, other) => {
+      at = @home_of(person) else return false
+      if @homes[at].members[0] != person or not @homes[at].members[1..].has(other) { return false }
+      @homes[at].drop_member(other)
+    }
+    :add_day(person) => {
+      at = @home_of(person) else return false
+      @homes[at].day_count += 1
+    }
+    :restart => {}
+  }
+
+  true
+}
+
+data Account { client: TestClient, id: Text }
+
+// Returns the status of the reply.
+fn send_step(accounts: [Account], model: Model, step: Step) -> Int {
+  reply = match step {
+    :start(person) => accounts[Int(person)].client.post_call(Server.households.start("A family"))
+    :invite(person, guest) =>
+      accounts[Int(person)].client.post_call(Server.invitations.invite(address_for(guest.name)))
+    :withdraw(person, guest) => accounts[Int(person)].client.post_call(
+      Server.invitations.withdraw("{guest.name}@example.com")
+    )
+    :accept(person, which) => accounts[Int(person)].client.post_call(
+      Server.invitations.accept(model.homes[model.position(which)].id)
+    )
+    :decline(person, which) => accounts[Int(person)].client.post_call(
+      Server.invitations.decline(model.homes[model.position(which)].id)
+    )
+    :leave(person) => {
+      client = accounts[Int(person)].client
+      seen = client.send(Server.households.mine())?.roster
+        else Roster { household_id: "", members: [] }
+      client.post_call(Server.households.leave(Seen.of(seen)))
+    }
+    :remove(person, other) => accounts[Int(person)].client.post_call(
+      Server.households.remove_member(accounts[Int(other)].id)
+    )
+    :add_day(person) =>
+      accounts[Int(person)].client.post_call(Server.remembrances.add(grandfather()))
+    :restart => {
+      kill()
+      scenarios.start([])
+      return 200
+    }
+  }
+
+  reply.status()
+}
+
+fn expect_same_view(client: TestClient, person: Person, model: Model) {
+  home = model.home_of(person).map(at => copy model.homes[at])
+  members = client.send(Server.households.mine())?.roster.members else []
+  expect members.map(it => it.name) == (home?.members else []).map(it => Text(it.name))
+  expect client.send(Server.remembrances.list())?.size == home?.day_count
+  expect client.send(Server.invitations.sent())
+    == (home?.invitations else []).map(((guest, _)) => "{guest.name}@example.com").sorted()
+
+  expected = model.homes.flat_map(it => {
+    it.invitations
+      .filter(((guest, _)) => guest == person)
+      .map(((_, inviter)) => "{it.id} {inviter.name}")
+  })
+
+  expect client.send(Server.invitations.waiting()).map(it => "{it.household_id} {it.invited_by}")
+    == expected
+}
+
+// Few drawn steps would get this far by chance.
+const opening: List<Step> = [
+  :start(:bo),
+  :add_day(:bo),
+  :invite(:bo, :ann),
+  :accept(:ann, :first),
+  :invite(:ann, :cy),
+  :invite(:bo, :di),
+]
+
+test "households, invitations and who sees which days agree with a plain model" (steps: Steps)
+    with scenarios {
+  set_time_limit(2m)
+  play(() => {
+    clients = Person.all.map(person => joined(person.name))
+    everyone = signed_in("admin").send(Server.people.list())
+    accounts = Person.all.map(person => Account {
+      client: clients[Int(person)],
+      id: everyone.first_where(it => it.name == person.name)?.id else panic("they've joined"),
+    })
+
+    var model = Model {}
+    for step in opening + steps {
+      status = send_step(accounts, model, step)
+      is_allowed = model.take_step(step)
+      expect if is_allowed { status == 200 } else { status is 400 | 403 | 404 }
+      if is_allowed and step is :start(person) {
+        model.homes[model.homes.size - 1].id = roster_of(clients[Int(person)]).household_id
+      }
+
+      for person in Person.all { expect_same_view(clients[Int(person)], person, model) }
+    }
   })
 }

@@ -6,10 +6,12 @@ import ./account { joined, signed_in }
 import ./households { householder, roster_of }
 import ./main { play }
 
+pub fn address_for(name: Str) -> Email {
+  Email.read("{name}@example.com") else panic("not an address")
+}
+
 pub fn send_invitation(member: TestClient, name: Str) {
-  member.send(
-    Server.invitations.invite(Email.read("{name}@example.com") else panic("not an address"))
-  )
+  member.send(Server.invitations.invite(address_for(name)))
 }
 
 // Returns someone who has joined, and been invited into `member`'s household.
@@ -139,5 +141,26 @@ test "a household can have 30 invitations open" with scenarios {
     expect send_invitation(ann, "bo") fails e and e.message.starts_with("Too many invitations")
     ann.send(Server.invitations.withdraw("cousin-1@example.com"))
     send_invitation(ann, "bo")
+  })
+}
+
+test "a guest whose inviter is being removed gets in first or not at all, and no invitation is left"
+    with scenarios {
+  play(() => {
+    (ann, guest) = (householder("ann"), joined("guest"))
+    bo = relative_of(ann, "bo")
+    send_invitation(bo, "guest")
+    roster = roster_of(ann)
+    replies = simulate(only: [], () => tasks.map_index(3, i => match i {
+      0 => ann.post_call(Server.households.remove_member(roster.members[1].id))
+      1 => guest.post_call(Server.invitations.accept(roster.household_id))
+      else => bo.post_call(Server.invitations.invite(address_for("bo-again")))
+    }))
+
+    statuses = replies.map(reply => reply.status())
+    expect statuses[0] == 200 and statuses[1] is 200 | 404 and statuses[2] is 200 | 403
+    expect roster_of(ann).members.map(it => it.name).join(" ")
+      == if statuses[1] == 200 { "ann guest" } else { "ann" }
+    expect ann.send(Server.invitations.sent()).is_empty()
   })
 }
