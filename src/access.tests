@@ -1,6 +1,6 @@
 import calls { Edit, Seen }
 import server/access_test { Customer }
-import server/scenarios { Reply, TestClient, anonymous, checkpoint }
+import server/scenarios { Reply, TestClient, anonymous, checkpoint, served_routes }
 import server/two_worlds
 import ../share/lunar { date, year_2026 }
 import ./account { joined, mailed_code, signed_in }
@@ -41,7 +41,28 @@ fn play_with_years(scene: fn()) {
   })
 }
 
-// The test above lets a `:shared` route send anything. This one plays a scene twice, changing only
+// The test above wouldn't mind if a `:shared` export were opened to visitors too.
+test "a visitor can only join, sign in or reset a password" with scenarios {
+  play(() => {
+    var open = List<Text>()
+    for (method, path) in served_routes() {
+      if anonymous().call(method, path, "\{}").status() != 401 { open.push(path) }
+    }
+
+    expect open.sorted() == [
+      "/*",  // the page itself
+      "/_calls/account/join",
+      "/_calls/account/sign_in",
+      "/_calls/live",  // the library's way to run a page's queries again
+      "/_calls/reset/send_link",
+      "/_calls/reset/set_password",
+      "/assets/*",
+      "/healthz",
+    ]
+  })
+}
+
+// The first test lets a `:shared` route send anything. This one plays a scene twice, changing only
 // a secret, and fails if any route then sends an outsider something different.
 test "only staff can tell what a member's email address is" with scenarios {
   set_time_limit(5m)

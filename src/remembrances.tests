@@ -150,6 +150,21 @@ test "a member adds a day, edits it and deletes it" with scenarios, test_tabs {
   })
 }
 
+test "a screen that was left open loses the days when its reader is removed"
+    with scenarios, test_tabs {
+  play(() => {
+    ann = householder("ann")
+    tab = relative_of(ann, "bo").open_tab("/ancestors")
+    _ = ann.send(Server.remembrances.add(grandfather()))
+    wait(3s)
+    expect tab.is_visible("Grandfather")
+    ann.send(Server.households.remove_member(roster_of(ann).members[1].id))
+    _ = remember(ann, "Mother", yearly(1, 9))
+    wait(3s)
+    expect not tab.is_visible(each("Grandfather", "Mother"))
+  })
+}
+
 test "an edit doesn't overwrite a relative's until the person says so" with scenarios, test_tabs {
   play(() => {
     ann = householder("ann")
