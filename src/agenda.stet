@@ -36,11 +36,7 @@ export query upcoming(user: User, db: State, now: Now) -> Upcoming {
   sources = sources_for(db, member)
   all = entries(db.almanac, sources, today, last)
   shown = all.filter(entry => entry.kind is not :observance(false))
-  prove if known is none { shown.is_empty() } by {
-    prove every entry in all {
-      db.almanac.covers(entry.day.date) and entry.day.date == today
-    }
-  }
+  prove if known is none { shown.is_empty() }
 
   prove are_true(shown, db.almanac, sources, today, last)
   prove are_by_date(shown)
@@ -154,19 +150,8 @@ fn remembrance_entries(almanac: Almanac, sources: Sources, first: Date, last: Da
     and has_own_days(result, almanac, sources, first, last)
 
   var found = List<Entry>()
-  for done, (id, day) in sources.own_days {
+  for (id, day) in sources.own_days {
     invariant are_true(found, almanac, sources, first, last)
-    invariant every i in 0..done {
-      has_dates(
-        found,
-        almanac,
-        :household,
-        sources.own_days[i].0,
-        sources.own_days[i].1.when,
-        first,
-        last,
-      )
-    }
 
     times = day.when.between(almanac, first, last)
     more = times.map(

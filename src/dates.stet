@@ -42,7 +42,7 @@ pub fn next_day(almanac: Almanac, when: Yearly, today: Date) -> Day? {
     day.is_in(almanac) and today <= day.date and when.falls_on(almanac, day.date)
   }
 
-  // Nobody misses a day by being told a later one, or none, whatever is in the gaps.
+  // Nobody misses a day that the table knows of by being told a later one, or none.
   claim if result is some(day) { almanac.covers_all(today, day.date) }
   claim every date: Date {
     if today <= date and almanac.covers_all(today, date) and when.falls_on(almanac, date) {

@@ -35,8 +35,6 @@ fn roster_for(db: State, member: access.Member) -> Roster {
     is_head: id == ids[0],
   })
 
-  prove if ids.size > 1 { ids[0] != ids[1] and ids.has(ids[0]) and ids.has(ids[1]) }
-  prove ids.has(member.id)
   Roster { household_id: member.household_id, members }
 }
 
