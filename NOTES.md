@@ -17,6 +17,11 @@ The brief leaves these open. Each says what the app does until the owner decides
 - Only a household's members change its name, its remembrance days and what it follows.
 - Nobody gets into a household unless they start it, or accept an invitation that one of its members made to their address.
 - Someone who has left a household sees nothing more of it, and the invitations that they made no longer work.
+- Only a household's head removes someone else, and nobody becomes its head by joining it.
+
+### Saved rows
+- A household always has a member.
+- No row names a household or an observance that doesn't exist.
 
 ### Dates
 - A year has twelve months and at most one leap month, each of 29 or 30 days.
@@ -33,7 +38,7 @@ The brief leaves these open. Each says what the app does until the owner decides
 - Dates are worked out from the table each time, so correcting a year moves every day in it.
 - The month is chosen first, and then the choice for a missing 30th applies to each month that was chosen.
 - A missing 30th of the twelfth month that moves to the next day has no date until the next year is entered.
-- A household's head is whoever has been in it longest, even if the server's clock was set back meanwhile. Any member can invite, and only the head can remove someone else.
+- A household's head is whoever has been in it longest, even if the server's clock was set back meanwhile. Any member can invite.
 - An invitation isn't mailed. It's shown to whoever signs in with that address. Inviting an address again replaces its invitation, which is then the second inviter's.
 - When a household's last member leaves, the household and its remembrance days are deleted.
 - Deleting an observance deletes its notices, and nobody follows it any more.

@@ -8,23 +8,40 @@ A calendar for a Taoist temple in Tainan, in English and Traditional Chinese. St
 Sign in as that admin and open **Month table**, to enter a year or load the samples. The samples (2025 to 2030, and 18 festivals) haven't been compared with a printed almanac, so check them against the temple's. Anyone can join, with a code that's mailed to them, and `stet run` prints that mail. Admins give roles under **People**, and can demote or disable each other. The tests and `--watch` need Node 22.15 or later.
 
 ## What's proved, and what's only tested
+### Dates
 | Proved | Only tested |
 |-|-|
-| No day is in two years, and consecutive years meet exactly. | That a year which fits is accepted. |
-| Every date inside the table converts to the other calendar and back unchanged, starting from either. No date outside it converts. | That the months are laid out in the right order, against known dates and a model that counts off the days. |
-| In any one year, a missing or doubled day falls where its choices say, and never on a date outside the table. | Gathering those dates into lists, and stopping at a gap in the table. |
-| A saved remembrance day can only be opened on behalf of a member of its household. | That no reply hints at one, by comparing what an admin, a neighbor, a removed relative and a visitor are sent with it and without it. |
-| Only staff change the month table, observances and notices. | Who is shown each notice, and until when. |
-| Only its members change a household or its remembrance days, or invite people to it. The exception is that deleting an observance stops everyone following it. | That only the head removes people, and that someone's invitations go when they do. |
-| Nobody gets into a household that already exists without an invitation to their address. | |
+| No day is in two years, and consecutive years meet exactly. The table takes a year just when it fits, and entering or removing one changes no other. | That the staff's forms reach the table, and what a refusal says. |
+| Every date inside the table converts to the other calendar and back unchanged, starting from either. No date outside it converts. A year's days are counted off in order, with a leap month after the one that it repeats. | The converter's reason when there's no date. |
+| A missing or doubled day falls where its choices say, and never on a date outside the table. | |
+| A day's next date is the first that it falls on from today, and there's none if a gap in the table comes first. Its schedule has every time that it comes round from this lunar year on. | That each list and page asks about the right day, and the schedule's order. |
+| What's coming up has the household's own days and the observances that it follows, on every date that they fall on, in order of date, and nothing else. It covers twelve months, or stops at the first gap. A month of the calendar has the same, with every observance. | That "today" is Tainan's, that no entry is listed twice, and that a household's own days come first on a date. |
 
-That a deleted household or observance leaves no rows behind is checked on every change. Nothing about the page is proved, and its tests read back what it shows. The Chinese is tested as text, but no native reader has reviewed it, and nobody has looked at it in a Chinese font.
+The date tests also compare all of this with counting off the days, in drawn tables of four years with gaps.
+
+### Who may see and do what
+| Proved | Only tested |
+|-|-|
+| A saved remembrance day can only be opened on behalf of a member of its household. | That sign-in finds the right person, and that a visitor can only join, sign in or reset a password. |
+| What an outsider gets from a query or a mutation, even a refusal, doesn't depend on a household's remembrance days. No mutation copies one to another table or household. This covers the exports that src/privacy.stet lists, which are all but those in the next column. | The same for `invitations.waiting`, `dates.current` and the exports for accounts, people and passwords, apart from `my_name`. And that a repeated request or an open screen shows no days to someone who has left. |
+| Only staff change the month table, observances and notices. | Who is shown each notice, and until when. Who may give roles. |
+| Only its members change a household or its remembrance days, or invite people to it. The exceptions are that a guest can accept or decline, and that deleting an observance stops everyone following it. | That a member's request is accepted when it should be, against a plain model. The limits of 300 days and 30 invitations. |
+| Nobody gets into a household that already exists without an invitation to their address. Joining uses it up, and a member isn't sent another. | |
+| Only the head removes someone else, and a newcomer is last in line to be head. Leaving deletes no days while anyone else stays. | |
+| An invitation names whoever made it, and lasts no longer than their membership. | |
+| A household always has a member, and no row names a household or an observance that doesn't exist. | |
+
+The rules about changes and rows are proved for every mutation, including any that's added later, and are checked at each change too. A release also refuses to start on rows that break the last two lines. That only staff set someone else's name is just checked at each change.
+
+The privacy tests find every route by themselves. They compare what an admin, a neighbor, a removed relative and a visitor are sent, with and without a day being added, edited or deleted, or a household being filled to 300. Neither they nor the proof say anything of how long a reply takes.
+
+The proofs are about calls that return, so they don't rule out a panic, and they take the store's word for how its tables work. Nothing about the page is proved, and its tests read back what it shows. The Chinese is tested as text, but no native reader has reviewed it, and nobody has looked at it in a Chinese font.
 
 Remembrance days are hidden from staff in the app, but they aren't encrypted. Whoever can read the server's disk, its backups or its outgoing mail can get at them.
 
 ## The code
-- share/lunar.stet, src/almanac.stet and src/yearly.stet are the calendar, with its claims.
-- src/state.stet has the saved data and its rules, and src/access.stet says who may see a household's. The other files in src/ export what the screens in site/src/ call.
+- share/lunar.stet, src/almanac.stet and src/yearly.stet are the calendar, with its claims. src/dates.stet and src/agenda.stet make its lists.
+- src/state.stet has the saved data, with its rules in src/rules.stet and src/validity.stet. src/access.stet says who may see a household's, and src/privacy.stet proves that its days stay hidden. The other files in src/ export what the screens in site/src/ call.
 - site/catalogs/ has the Chinese. `stet build` lists anything that isn't translated.
 
 The page uses Stet's look, data table, dialogs, menus, icons and avatars. The month's grid and a year's tiles don't use the data table, since they aren't rows of records. Months and days are picked with plain selects and not the combobox, as those lists are short.
