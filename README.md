@@ -31,7 +31,7 @@ The date tests also compare all of this with counting off the days, in drawn tab
 | An invitation names whoever made it, and lasts no longer than their membership. | |
 | A household always has a member, and no row names a household or an observance that doesn't exist. | |
 
-The rules about changes and rows are proved for every mutation, including any that's added later, and are checked at each change too. A release also refuses to start on rows that break the last two lines. That only staff set someone else's name is just checked at each change.
+From the third line on, those are proved for every mutation, including any that's added later, and are checked at each change too. The exception is what leaving deletes, which is proved of that one mutation. A release also refuses to start on rows that have an empty household, an inviter who has left, or a reference to something that's gone. That only staff set someone else's name is just checked at each change.
 
 The privacy tests find every route by themselves. They compare what an admin, a neighbor, a removed relative and a visitor are sent, with and without a day being added, edited or deleted, or a household being filled to 300. Neither they nor the proof say anything of how long a reply takes.
 
