@@ -212,6 +212,33 @@ pub fn no_change_of_a_day_tells(trial: Trial, mutation: DayMutation) -> ProofOnl
   }
 }
 
+// The other proofs take the two worlds to differ only in days. So saving one mustn't leave a trace
+// anywhere else, such as in the last id that the transaction keeps for everyone.
+pub fn no_change_of_a_day_leaves_a_trace(trial: Trial, mutation: DayMutation) -> ProofOnly<Bool>
+    fails nothing {
+  claim result
+
+  user = trial.user
+  match mutation {
+    :add(day) => trial.changes_only_days((db, tx) => remembrances.add(user, edit db, edit tx, day))
+    :update(id, change) =>
+      trial.changes_only_days((db, _) => remembrances.update(user, edit db, id, change))
+    :remove(id, seen) =>
+      trial.changes_only_days((db, _) => remembrances.remove(user, edit db, id, seen))
+  }
+}
+
+fn Trial.changes_only_days<T, E>(
+  self,
+  change: fn(edit State, edit Tx) -> T fails E,
+) -> ProofOnly<Bool> {
+  var db = copy @db, tx = copy @tx
+
+  // allow(lost-edit): the copies are only compared.
+  _ = outcome(() => change(edit db, edit tx))
+  proof_only(identical(tx, @tx) and identical(db, State { ..@db, remembrances: db.remembrances }))
+}
+
 pub type StaffMutation =
   | add_notice(notice: Notice)
   | update_notice(id: Text, change: Edit<Notice>)
