@@ -18,6 +18,7 @@ import ./invitations
 import ./notices
 import ./observances
 import ./remembrances
+import ./remembrances { NewDay }
 import ./samples
 import ./state { Notice, Observance, Remembrance, State, Title }
 import ./yearly { Yearly }
@@ -195,7 +196,7 @@ pub fn no_household_change_tells(trial: Trial, mutation: HouseholdMutation) -> P
 }
 
 pub type DayMutation =
-  | add(day: Remembrance)
+  | add(day: NewDay)
   | update(id: Text, change: Edit<Remembrance>)
   | remove(id: Text, seen: Seen<Remembrance>)
 
@@ -205,7 +206,7 @@ pub fn no_change_of_a_day_tells(trial: Trial, mutation: DayMutation) -> ProofOnl
 
   user = trial.user
   match mutation {
-    :add(day) => trial.keeps_secret((db, tx) => remembrances.add(user, edit db, edit tx, day))
+    :add(day) => trial.keeps_secret((db, tx) => day.save(user, edit db, edit tx))
     :update(id, change) =>
       trial.keeps_secret((db, _) => remembrances.update(user, edit db, id, change))
     :remove(id, seen) => trial.keeps_secret((db, _) => remembrances.remove(user, edit db, id, seen))
@@ -220,7 +221,7 @@ pub fn no_change_of_a_day_leaves_a_trace(trial: Trial, mutation: DayMutation) ->
 
   user = trial.user
   match mutation {
-    :add(day) => trial.changes_only_days((db, tx) => remembrances.add(user, edit db, edit tx, day))
+    :add(day) => trial.changes_only_days((db, tx) => day.save(user, edit db, edit tx))
     :update(id, change) =>
       trial.changes_only_days((db, _) => remembrances.update(user, edit db, id, change))
     :remove(id, seen) =>

@@ -1,6 +1,7 @@
 // A household's own days for remembering its ancestors. Nobody else can see them.
 import calls { Edit, Seen }
-import server/backend { Now, Tx, User }
+import codec
+import server/backend { After, Now, Tx, User }
 import ./access
 import ./dates { Day, date_in_tainan, next_day }
 import ./state { State }
@@ -31,16 +32,27 @@ fn listed(db: State, now: Moment, id: Str, remembrance: Remembrance) -> Listed {
 }
 
 // allow(mass-assignment): a household writes every part of its own day.
-export mutation add(user: User, edit db: State, edit tx: Tx, remembrance: Remembrance) -> Text {
-  member = access.member(db, user)
-  if db.remembrances.count_under(member.household_id) >= max_days {
-    fail calls.invalid(`A household can keep up to {count} remembrance days.`)
-      .with_value("count", "{max_days}")
-  }
+export mutation add(_user: User, remembrance: Remembrance) -> After<NewDay, Text> {
+  After(NewDay { remembrance, random_digits: codec.hex(Random.bytes(9)) })
+}
 
-  id = tx.new_id()
-  member.save_remembrance(edit db, id, remembrance)
-  id
+// A transaction can't draw a random number, so `add` returns this for the server to save.
+pub data NewDay { remembrance: Remembrance, random_digits: Text }
+
+pub NewDay is backend.Change {
+  fn save(self, user: User, edit db: State, edit tx: Tx) -> Text {
+    member = access.member(db, user)
+    if db.remembrances.count_under(member.household_id) >= max_days {
+      fail calls.invalid(`A household can keep up to {count} remembrance days.`)
+        .with_value("count", "{max_days}")
+    }
+
+    // This begins with the microsecond, as an id from `tx.new_id` does, so days stay in the order
+    // that they were added. But those are one series for everyone, whose gaps would count the days.
+    id = (tx.now.ms() * 1000).hex(14) + @random_digits
+    member.save_remembrance(edit db, id, @remembrance)
+    id
+  }
 }
 
 // allow(mass-assignment): a household writes every part of its own day.
