@@ -1,6 +1,7 @@
 import test_tabs { css }
-import server/scenarios
+import server/scenarios { move_clock }
 import ../share/lunar { date, year_2026, year_2027, year_2028 }
+import ./account { signed_in }
 import ./almanac { DrawnTable, almanac_of, counted_days, telling_days, unbroken_from }
 import ./main { play }
 import ./yearly { awkward_versions, walk, yearly }
@@ -68,5 +69,17 @@ test "the converter goes both ways, and says why when it can't" with scenarios, 
     tab.type("Lunar year", "2029")
     unknown = "That's outside the temple's month table, so it isn't known."
     expect tab.texts(answers) == [unknown, unknown]
+  })
+}
+
+test "in January, the converter starts in the lunar year that's still going on"
+    with scenarios, test_tabs {
+  play(() => {
+    _ = temple_office()
+    move_clock(date("2028-01-05").start_of_day() - date("2027-03-01").start_of_day())
+    tab = signed_in("admin").open_tab("/calendar")
+    tab.type("Lunar month", "12")
+    tab.type("Lunar day", "24")
+    expect tab.texts(css("output")) == ["Thursday, January 20, 2028"]
   })
 }
