@@ -83,3 +83,30 @@ test "in January, the converter starts in the lunar year that's still going on"
     expect tab.texts(css("output")) == ["Thursday, January 20, 2028"]
   })
 }
+
+// Scenes begin in March, which hides a Gregorian year that's passed off as a lunar one.
+test "on any day, the screens take the lunar year from the table, or name none" (table: DrawnTable)
+    with scenarios, test_tabs {
+  set_time_limit(2m)
+  play(() => {
+    (admin, years) = (signed_in("admin"), table.entered())
+    for year in years { _ = admin.send(Server.years.add(year)) }
+    days = counted_days(years)
+    var today = date("2027-03-01")
+    for day in telling_days(years).sorted() {
+      if day <= today { continue }
+      move_clock(day.start_of_day() - today.start_of_day())
+      today = day
+      tab = signed_in("admin").open_tab("/calendar")
+      expect tab.value("Lunar year") == (days.get(today).map(lunar => "{lunar.year}") else "")
+      tab.visit("/")
+      expect tab.has_text(
+        css(".plaque"),
+        days.get(today).map(lunar => animal_of(lunar.year)) else "No lunar date yet",
+      )
+      tab.close()
+    }
+  })
+}
+
+fn animal_of(year: Int) -> Text { ["Horse", "Goat", "Monkey", "Rooster"][year - 2026] }
