@@ -45,6 +45,7 @@ The brief leaves these open. Each says what the app does until the owner decides
 - A notice shows through its last day, and can't be given a last day that has passed.
 - A household can keep 300 remembrance days, and have 30 invitations open.
 - What's coming up covers twelve months, and leaves out a day that's skipped. That day's own page says so. The calendar also shows the observances that a household doesn't follow.
+- The converter starts in today's lunar year, or with no year if today is outside the table.
 - "12 years on" counts lunar years, from the year that the household gave.
 - Filling in a remembrance day from a Gregorian date that's in a leap month chooses "Keep it in the leap month".
 - "Save to my calendar" downloads what's coming up, with remembrance days' names but not their notes. The file doesn't follow later changes.

@@ -61,12 +61,14 @@ pub data Square { date: Date, lunar: LunarDate? }
 pub data CalendarMonth {
   month: YearMonth,
   today: Date,
+  lunar_today: LunarDate?,
   squares: List<Square>,
   entries: List<Entry>,
 }
 
 // Gives a Gregorian month, or else this one. It has every observance, followed or not.
 export query calendar(user: User, db: State, now: Now, asked: YearMonth?) -> CalendarMonth {
+  claim succeeds and result.today == date_in_tainan(now)
   claim succeeds and result.month == (asked else date_in_tainan(now).year_month())
   claim succeeds and result.is_right(db.almanac, sources_for(db, access.find_member(db, user)))
 
@@ -76,6 +78,7 @@ export query calendar(user: User, db: State, now: Now, asked: YearMonth?) -> Cal
   CalendarMonth {
     month,
     today,
+    lunar_today: db.almanac.to_lunar(today),
     squares: first.through(last).map(date => Square { date, lunar: db.almanac.to_lunar(date) }),
     entries: entries(db.almanac, sources_for(db, access.find_member(db, user)), first, last),
   }
@@ -202,7 +205,8 @@ spec fn Upcoming.is_right(self, almanac: Almanac, sources: Sources) -> Bool {
 
 spec fn CalendarMonth.is_right(self, almanac: Almanac, sources: Sources) -> Bool {
   (first, last) = (@month.first_day(), @month.last_day())
-  @squares.map(square => square.date) == first.through(last)
+  @lunar_today == almanac.to_lunar(@today)
+    and @squares.map(square => square.date) == first.through(last)
     and (every square in @squares { square.lunar == almanac.to_lunar(square.date) })
     and are_true(@entries, almanac, sources, first, last)
     and are_by_date(@entries)

@@ -53,7 +53,7 @@ view CalendarScreen(month: YearMonth? = none) at "/calendar" in Shell {
         <EntryList entries={@shown.entries} today={@shown.today}/>
       }
     </div>
-    <Converter today={@shown.today}/>
+    <Converter today={@shown.lunar_today}/>
   </div>
 }
 

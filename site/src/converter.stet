@@ -6,12 +6,12 @@ import ../../share/lunar { DayOfMonth, LunarDate, MonthNumber }
 import ../../src/dates
 import ./wording
 
-pub view Converter(today: Date) {
+pub view Converter(today: LunarDate?) {
   <div class="card stack">
     <h2>{translate("Convert a date")}</h2>
     <FromGregorian/>
     <hr/>
-    <FromLunar first_year={today.year}/>
+    <FromLunar first_year={today?.year}/>
   </div>
 }
 
@@ -38,8 +38,8 @@ view LunarAnswer(date: Date, beside: view(LunarDate)) {
   </div>
 }
 
-view FromLunar(first_year: Int) {
-  var year: Int? = first_year
+view FromLunar(first_year: Int?) {
+  var year = first_year
   var month: MonthNumber? = none
   var day: DayOfMonth? = none
   var is_leap = false
