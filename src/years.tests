@@ -102,6 +102,32 @@ test "staff correct a year, and delete one" with scenarios, test_tabs {
   })
 }
 
+test "staff who got a year's length wrong, and entered the next, are told how to mend both"
+    with scenarios, test_tabs {
+  play(() => {
+    admin = signed_in("admin")
+    var too_short = year_2027()
+    too_short.lengths[0] = 29
+    too_early = LunarYear { ..year_2028(), first_day: date("2028-01-25") }
+    for year in [too_short, too_early] { _ = admin.send(Server.years.add(year)) }
+
+    tab = admin.open_tab("/years/2028/edit")
+    tab.type("New Year's Day", "2028-01-26")
+    tab.click("Save")
+    expect tab.has_text(css("form"), "correct 2027 first")
+    tab.click("Cancel")
+    tab.click("Edit 2027")
+    tab.click("1st month, 30 days")
+    tab.click("Save")
+    expect tab.has_text(css("form"), "delete 2028")
+
+    admin.send(Server.years.remove(Seen.of(too_early)))
+    tab.click("Save")
+    _ = admin.send(Server.years.add(year_2028()))
+    expect admin.send(Server.years.list()) == [year_2027(), year_2028()]
+  })
+}
+
 test "a year isn't corrected or deleted from a screen that's out of date" with scenarios {
   play(() => {
     admin = temple_office()
