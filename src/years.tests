@@ -2,6 +2,7 @@ import test_tabs { css }
 import server/scenarios { TestClient, wait }
 import ../share/lunar { date, year_2026, year_2027, year_2028 }
 import ./account { joined, signed_in }
+import ./almanac { DrawnTable, almanac_of }
 import ./main { play }
 
 // Signs the admin in, and has them enter 2027 and 2028. A scene starts on 2027-03-01, which is the
@@ -126,6 +127,24 @@ test "staff who got a year's length wrong, and entered the next, are told how to
     _ = admin.send(Server.years.add(year_2028()))
     expect admin.send(Server.years.list()) == [year_2027(), year_2028()]
   })
+}
+
+test "doing what each refusal says gets staff from any table to any other" (
+  mistaken: DrawnTable,
+  printed: DrawnTable,
+) {
+  wanted = printed.entered()
+  to_mend = mistaken.entered().filter(year => wanted.any(it => it.number() == year.number()))
+  var db = State { almanac: almanac_of(to_mend) }
+  for year in wanted {
+    save(edit db, year) catch refusal {
+      named = wanted.first_where(it => refusal.message.contains("delete {it.number()}"))
+      db.almanac.remove(named?.number() else panic("no way forward: {refusal.message}"))
+      expect save(edit db, year) succeeds
+    }
+  }
+
+  expect db.almanac.all_years() == wanted
 }
 
 test "a year isn't corrected or deleted from a screen that's out of date" with scenarios {
