@@ -35,7 +35,7 @@ The brief leaves these open. Each says what the app does until the owner decides
 - "Today" is the date in Tainan, wherever the reader is.
 - A lunar year has the number of the Gregorian year that it begins in, from 1900 to 2199. It begins between January 21 and February 20.
 - The table may leave out whole years. What's coming up stops at the first day that's left out, so that a later date is never passed off as the next one.
-- Dates are worked out from the table each time, so correcting a year moves every day in it.
+- Dates are worked out from the table each time, so correcting a year moves every day in it. A correction never moves another year, so to change where a year ends, staff first delete the one after it.
 - The month is chosen first, and then the choice for a missing 30th applies to each month that was chosen.
 - A missing 30th of the twelfth month that moves to the next day has no date until the next year is entered.
 - A household's head is whoever has been in it longest, even if the server's clock was set back meanwhile. Any member can invite.

@@ -63,7 +63,7 @@ fn explain(year: LunarYear, neighbor: LunarYear) -> CallError {
     ).with_value("date", "{Date.from_day_number(neighbor.end())}")
   } else {
     calls.invalid(
-      `These months add up to {days} days, but there are {room} before {other} begins. Check their lengths and the leap month.`
+      `These months add up to {days} days, but there are {room} before {other} begins. Check New Year's Day, the lengths and the leap month. If they're right, delete {other}, save this year, and then enter {other} again.`
     )
       .with_value("days", "{year.day_count()}")
       .with_value("room", "{neighbor.start() - year.start()}")

@@ -348,7 +348,7 @@
   "text: The samples can only be loaded while there are no years and no observances.": "只有在還沒有任何年份與節慶時，才能載入範例。",
   "text: The temple no longer lists that observance.": "廟方已不再列出這個節慶。",
   "text: There have been too many attempts. Try again later.": "嘗試次數過多，請稍後再試。",
-  "text: These months add up to {days} days, but there are {room} before {other} begins. Check their lengths and the leap month.": "這些月份合計 {days} 天，但到 {other} 年正月初一之前共有 {room} 天。請檢查大小月與閏月。",
+  "text: These months add up to {days} days, but there are {room} before {other} begins. Check New Year's Day, the lengths and the leap month. If they're right, delete {other}, save this year, and then enter {other} again.": "這些月份合計 {days} 天，但到 {other} 年正月初一之前共有 {room} 天。請檢查正月初一、大小月與閏月。如果都正確，請先刪除 {other} 年，儲存這一年，再重新輸入 {other} 年。",
   "text: They aren't in this household.": "對方不在這個家戶。",
   "text: They're already in this household.": "對方已經在這個家戶。",
   "text: This link has been used or has expired.": "這個連結已使用過或已過期。",
