@@ -144,6 +144,17 @@ test "a household can have 30 invitations open" with scenarios {
   })
 }
 
+test "an invitation can be taken over from its inviter, even while 30 are open" with scenarios {
+  play(() => {
+    ann = householder("ann")
+    bo = relative_of(ann, "bo")
+    for number in 1..=30 { send_invitation(bo, "cousin-{number}") }
+    send_invitation(ann, "cousin-1")
+    bo.send(Server.households.leave(Seen.of(roster_of(bo))))
+    expect ann.send(Server.invitations.sent()) == ["cousin-1@example.com"]
+  })
+}
+
 test "a guest whose inviter is being removed gets in first or not at all, and no invitation is left"
     with scenarios {
   play(() => {
