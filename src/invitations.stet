@@ -34,6 +34,13 @@ export query sent(user: User, db: State) -> List<Text> {
 
 // This succeeds whether or not the address has an account, so it can't be used to look for people.
 export mutation invite(user: User, edit db: State, edit tx: Tx, address: Email) {
+  // A member may invite any outsider, unless 30 other addresses are invited already.
+  claim if (old db).household_of(user.id) is some(id)
+      and (old db).invitations.count_in(:under(id)) <= 30
+      and not (old db).member_ids(id).any(it => address_of(tx.members, it) == "{address}") {
+    succeeds == (others_invited(old db, id, "{address}") < 30)
+  }
+
   member = access.member(db, user)
   if db.member_ids(member.household_id).any(id => address_of(tx.members, id) == "{address}") {
     fail calls.invalid("They're already in this household.", field: "address")
@@ -44,6 +51,11 @@ export mutation invite(user: User, edit db: State, edit tx: Tx, address: Email) 
   }
 
   db.invitations.put((member.household_id, "{address}"), Invitation { inviter_id: member.id })
+}
+
+spec fn others_invited(db: State, household_id: Text, address: Text) -> Int {
+  own = if db.invitations.row((household_id, address)) is none { 0 } else { 1 }
+  db.invitations.count_in(:under(household_id)) - own
 }
 
 export mutation withdraw(user: User, edit db: State, address: Text) {
