@@ -46,11 +46,12 @@ export mutation invite(user: User, edit db: State, edit tx: Tx, address: Email) 
     fail calls.invalid("They're already in this household.", field: "address")
   }
 
-  if db.invitations.count_under(member.household_id) >= max_open {
+  key: (Text, Text) = (member.household_id, "{address}")
+  if not db.invitations.has(key) and db.invitations.count_under(member.household_id) >= max_open {
     fail calls.invalid("Too many invitations are waiting for an answer. Withdraw one first.")
   }
 
-  db.invitations.put((member.household_id, "{address}"), Invitation { inviter_id: member.id })
+  db.invitations.put(key, Invitation { inviter_id: member.id })
 }
 
 spec fn others_invited(db: State, household_id: Text, address: Text) -> Int {
