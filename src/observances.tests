@@ -1,5 +1,5 @@
 import test_tabs { css }
-import server/scenarios { TestClient, anonymous, kill, start }
+import server/scenarios { TestClient, anonymous, kill, start, wait }
 import ../share/lunar { date, year_2028 }
 import ./account { joined }
 import ./main { play }
@@ -139,6 +139,22 @@ test "staff post an observance, edit it and delete it" with scenarios, test_tabs
     tab.click("Delete Summer Rite")
     tab.click("Yes, delete it")
     expect tab.is_visible("The temple hasn't posted any observances yet.")
+  })
+}
+
+test "a preview never shows the dates of an earlier choice" with scenarios, test_tabs {
+  play(() => {
+    (tab, dates) = (temple_office().open_tab("/observances/new"), css("td:nth-child(2)"))
+    tab.type("Lunar month", "5")
+    tab.type("Lunar day", "5")
+    expect tab.texts(dates) == ["Jun 9, 2027", "May 28, 2028"]
+    tab.set_network(:offline)
+    tab.click("Keep it in the leap month")
+    wait(3s)
+    expect not tab.is_visible("May 28, 2028")
+    tab.set_network(:ok)
+    wait(1m)
+    expect tab.texts(dates) == ["Jun 9, 2027", "Jun 27, 2028"]
   })
 }
 
