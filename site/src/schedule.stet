@@ -1,5 +1,4 @@
 // Shows when a yearly day falls, for both observances and remembrance days.
-import calls
 import fields
 import locale
 import messages { translate }
@@ -40,15 +39,14 @@ data ScheduleRow { id: Text, year: Text, gregorian: Text, lunar: Text, remark: T
 ScheduleRow is fields.Fields
 
 pub view Schedule(when: Yearly) {
-  live latest = Server.dates.schedule(when)
-  live turns = calls.keep_previous(@latest)
+  live turns = Server.dates.schedule(when)
   live columns = [
     data_table.column("year", translate("Year"), sortable: false, width: 64),
     data_table.column("gregorian", translate("Gregorian date"), sortable: false),
     data_table.column("lunar", translate("Lunar date"), sortable: false),
   ]
   live table =
-    data_table.table(@turns.value?.map(row_for), row => row.id, @columns, is_paged: false)
+    data_table.table(@turns?.map(row_for), row => row.id, @columns, is_paged: false)
 
   <data_table.Table
     table={@table}
