@@ -1,5 +1,5 @@
 // Scenes run the real main on a simulated network, disk and clock.
-import test_tabs
+import test_tabs { css }
 import server/scenarios
 import ./account { joined, signed_in }  // so that stet eval has them
 
@@ -31,6 +31,17 @@ test "every link in the frame opens its screen, with no data at all" with scenar
     ] {
       tab.click(link)
       expect tab.title() == title and tab.attribute(link, "aria-current") == "page"
+    }
+  })
+}
+
+test "in Chinese, each of the staff's screens turns a member away in Chinese"
+    with scenarios, test_tabs {
+  play(() => {
+    tab = joined("ann").open_tab("/account?lang=zh-TW")
+    for address in ["/people", "/notices", "/years/new", "/years/2027/edit", "/observances/new"] {
+      tab.visit(address)
+      expect tab.texts(css("h1"))[0].bytes.all(byte => byte > 127)
     }
   })
 }
