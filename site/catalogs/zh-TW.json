@@ -359,6 +359,7 @@
   "text: To follow {other}, this year has to begin on {date}. If it doesn't, correct {other} first.": "要接在 {other} 年之後，這一年必須從 {date} 開始。如果不是，請先更正 {other} 年。",
   "text: To remove yourself, leave the household.": "要移除自己，請退出家戶。",
   "text: You aren't allowed to do that.": "您沒有權限執行這項操作。",
+  "text: You don't have permission to do that.": "您沒有權限執行這項操作。",
   "text: You don't have enough storage left for that.": "您的儲存空間不足。",
   "text: You need an invitation to join.": "需要邀請才能加入。",
   "text: You sign in with your organization's account, so you can't add another way to sign in.": "您使用所屬機構的帳號登入，無法新增其他登入方式。",
