@@ -45,8 +45,7 @@ pub view Schedule(when: Yearly) {
     data_table.column("gregorian", translate("Gregorian date"), sortable: false),
     data_table.column("lunar", translate("Lunar date"), sortable: false),
   ]
-  live table =
-    data_table.table(@turns?.map(row_for), row => row.id, @columns, is_paged: false)
+  live table = data_table.table(@turns?.map(row_for), row => row.id, @columns, is_paged: false)
 
   <data_table.Table
     table={@table}
