@@ -99,6 +99,7 @@ export mutation remove_member(user: User, edit db: State, edit tx: Tx, person_id
 }
 
 pub fn dismiss(edit db: State, user: User, person_id: Str) {
+  claim identical(db.remembrances, old db.remembrances)
   claim if succeeds and validity.is_valid(old db) { validity.is_valid(db) }
 
   head = access.member(db, user)

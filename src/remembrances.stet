@@ -41,6 +41,8 @@ pub data NewDay { remembrance: Remembrance, random_digits: Text }
 
 pub NewDay is backend.Change {
   fn save(self, user: User, edit db: State, edit tx: Tx) -> Text {
+    claim if succeeds { keeps_other_days(old db, db, result) }
+
     member = access.member(db, user)
     if db.remembrances.count_under(member.household_id) >= max_days {
       fail calls.invalid(`A household can keep up to {count} remembrance days.`)
@@ -62,6 +64,8 @@ export mutation update(
   id: Text,
   change: Edit<Remembrance>,
 ) -> Remembrance {
+  claim keeps_other_days(old db, db, id)
+
   member = access.member(db, user)
   remembrance = change.over(member.remembrance(db, id))
   member.save_remembrance(edit db, id, remembrance)
@@ -70,7 +74,16 @@ export mutation update(
 
 // allow(mass-assignment): what was seen is only compared.
 export mutation remove(user: User, edit db: State, id: Text, seen: Seen<Remembrance>) {
+  claim keeps_other_days(old db, db, id)
+
   member = access.member(db, user)
   seen.check_unchanged(member.remembrance(db, id))
   db.remembrances.remove((member.household_id, id))
+}
+
+// The rules keep other households out, but would let a member's change wipe the rest of their own.
+spec fn keeps_other_days(before: State, after: State, id: Text) -> Bool {
+  every key: (Text, Text) {
+    key.1 == id or identical(after.remembrances.row(key), before.remembrances.row(key))
+  }
 }
