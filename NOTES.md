@@ -5,7 +5,9 @@ The brief leaves these open. Each says what the app does until the owner decides
 - **What is a notice?** The title names notices, and the text doesn't. Here a notice is a message from staff, for everyone or for the households that follow one observance, with a last day.
 - **Is a household one account or several?** Several. Each person signs in as themselves, and belongs to at most one household.
 - **Should a day be keepable only in leap months?** It isn't. A day that prefers the leap month falls in the ordinary month in the years that don't repeat it.
-- **What if a household's head dies, or loses their account?** They stay its head, and the rest can do everything but remove people. Staff can't step in, since that would give them a way to its days.
+- **What if a household's head dies, or loses their account?** They stay its head, and the rest can do everything but remove people. Staff can't step in, since that would give them a way to its days. Disabling an account doesn't end the invitations that it made, though any member can withdraw them.
+- **Should the table refuse a year that can't be real?** It doesn't, unless the year clashes with a neighbor. So the newest year can be saved with its leap month forgotten, or with all twelve months left at 29 days, and its dates are then wrong with no warning. It could refuse any year that isn't 353 to 355 or 383 to 385 days long, or that ends where no year can begin.
+- **Should the first day after a gap say that it may be missing something?** It doesn't. A twelfth month's 30th that's set to move to the next day might fall there, but the year that would say isn't in the table. So it isn't listed, and its "Next date" is the following year's.
 
 ## Rules that must always hold
 
@@ -40,6 +42,7 @@ The brief leaves these open. Each says what the app does until the owner decides
 - A missing 30th of the twelfth month that moves to the next day has no date until the next year is entered.
 - A household's head is whoever has been in it longest, even if the server's clock was set back meanwhile. Any member can invite.
 - An invitation isn't mailed. It's shown to whoever signs in with that address. Inviting an address again replaces its invitation, which is then the second inviter's.
+- Only an address in plain ASCII can be invited to a household, though others can have an account.
 - When a household's last member leaves, the household and its remembrance days are deleted.
 - Deleting an observance deletes its notices, and nobody follows it any more.
 - A notice shows through its last day, and can't be given a last day that has passed.
@@ -47,7 +50,7 @@ The brief leaves these open. Each says what the app does until the owner decides
 - What's coming up covers twelve months, and leaves out a day that's skipped. That day's own page says so. The calendar also shows the observances that a household doesn't follow.
 - The converter starts in today's lunar year, or with no year if today is outside the table.
 - "12 years on" counts lunar years, from the year that the household gave.
-- Filling in a remembrance day from a Gregorian date that's in a leap month chooses "Keep it in the leap month".
+- Filling in a remembrance day from a Gregorian date that's in a leap month chooses "Keep it in the leap month", and from any other date the ordinary month.
 - "Save to my calendar" downloads what's coming up, with remembrance days' names but not their notes. The file doesn't follow later changes.
 - A notice about an observance is on its followers' first screen, and anyone can read it on that observance's page.
 - An invitation shows the household's name, and the inviter's name and address.

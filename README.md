@@ -11,33 +11,34 @@ Sign in as that admin and open **Month table**, to enter a year or load the samp
 ### Dates
 | Proved | Only tested |
 |-|-|
-| No day is in two years, and consecutive years meet exactly. The table takes a year just when it fits, and entering or removing one changes no other. | That the staff's forms reach the table, and what a refusal says. |
-| Every date inside the table converts to the other calendar and back unchanged, starting from either. No date outside it converts. A year's days are counted off in order, with a leap month after the one that it repeats. | The converter's reason when there's no date. |
+| No day is in two years, and consecutive years meet exactly. The table takes a year just when it meets the years on either side, and entering or removing one changes no other. | That the staff's forms reach the table, and what a refusal says. |
+| Every date inside the table converts to the other calendar and back unchanged, starting from either. No date outside it converts. A year's days are counted off in order, with a leap month after the one that it repeats. | That the converter gives the table's answer, and its reason when there's no date. |
 | A missing or doubled day falls where its choices say, and never on a date outside the table. | |
 | A day's next date is the first that it falls on from today, and there's none if a gap in the table comes first. Its schedule has every time that it comes round from this lunar year on. | That each list and page asks about the right day, and the schedule's order. |
 | What's coming up has the household's own days and the observances that it follows, on every date that they fall on, in order of date, and nothing else. It covers twelve months, or stops at the first gap. A month of the calendar has the same, with every observance. | That "today" is Tainan's, that no entry is listed twice, and that a household's own days come first on a date. |
 
-The date tests also compare all of this with counting off the days, in drawn tables of four years with gaps.
+The date tests also compare all of this with counting off the days, in drawn tables of four years with gaps. Nothing checks that a year was copied correctly from the almanac.
 
 ### Who may see and do what
 | Proved | Only tested |
 |-|-|
 | A saved remembrance day can only be opened on behalf of a member of its household. | That sign-in finds the right person, and that a visitor can only join, sign in or reset a password. |
-| What an outsider gets from a query or a mutation, even a refusal, doesn't depend on a household's remembrance days. No mutation copies one to another table or household. This covers the exports that src/privacy.stet lists, which are all but those in the next column. | The same for `invitations.waiting`, `dates.current` and the exports for accounts, people and passwords, apart from `my_name`. And that a repeated request or an open screen shows no days to someone who has left. |
+| What an outsider gets from a query or a mutation, even a refusal, doesn't depend on a household's remembrance days. No mutation copies one to another table or household, and saving one changes nothing else in the store. This covers the exports that src/privacy.stet lists, which are all but those in the next column. | The same for `invitations.waiting`, `dates.current`, the line of `remembrances.add` that draws an id, and the exports for accounts, people and passwords, apart from `my_name`. And that a repeated request or an open screen shows no days to someone who has left. |
 | Only staff change the month table, observances and notices. | Who is shown each notice, and until when. Who may give roles. |
-| Only its members change a household or its remembrance days, or invite people to it. The exceptions are that a guest can accept or decline, and that deleting an observance stops everyone following it. | That a member's request is accepted when it should be, against a plain model. The limits of 300 days and 30 invitations. |
-| Nobody gets into a household that already exists without an invitation to their address. Joining uses it up, and a member isn't sent another. | |
-| Only the head removes someone else, and a newcomer is last in line to be head. Leaving deletes no days while anyone else stays. | |
+| Only its members change a household or its remembrance days, or invite people to it. The exceptions are that a guest can accept or decline, and that deleting an observance stops everyone following it. | That a member's request is accepted when it should be, against a plain model. The limit of 300 days. |
+| Nobody gets into a household that already exists without an invitation to their address. Joining uses it up, and a member isn't sent another. | That an account is matched to the right address. |
+| Only the head removes someone else, and a newcomer is last in line to be head. | |
 | An invitation names whoever made it, and lasts no longer than their membership. | |
 | A household always has a member, and no row names a household or an observance that doesn't exist. | |
+| Adding, editing or deleting a day leaves the others alone. Removing someone deletes no days, and nor does leaving while anyone else stays. A member can invite any outsider until 30 invitations are open. | |
 
-From the third line on, those are proved for every mutation, including any that's added later, and are checked at each change too. The exception is what leaving deletes, which is proved of that one mutation. A release also refuses to start on rows that have an empty household, an inviter who has left, or a reference to something that's gone. That only staff set someone else's name is just checked at each change.
+The third to the eighth lines are proved for every mutation, including any that's added later, and are checked at each change too. The last is proved of just the mutations that it names. A release also refuses to start on rows that have an empty household, an inviter who has left, or a reference to something that's gone. That only staff set someone else's name is just checked at each change.
 
 The privacy tests find every route by themselves. They compare what an admin, a neighbor, a removed relative and a visitor are sent, with and without a day being added, edited or deleted, or a household being filled to 300. Neither they nor the proof say anything of how long a reply takes.
 
 The proofs are about calls that return, so they don't rule out a panic, and they take the store's word for how its tables work. Nothing about the page is proved, and its tests read back what it shows. The Chinese is tested as text, but no native reader has reviewed it, and nobody has looked at it in a Chinese font.
 
-Remembrance days are hidden from staff in the app, but they aren't encrypted. Whoever can read the server's disk, its backups or its outgoing mail can get at them.
+Remembrance days are hidden from staff in the app, but they aren't encrypted. Whoever can read the server's disk, its backups or its outgoing mail can get at them. The server's log shows which account adds, edits or deletes one, but not what it says. A day's name is its page's title, so it stays in a shared browser's history.
 
 ## The code
 - share/lunar.stet, src/almanac.stet and src/yearly.stet are the calendar, with its claims. src/dates.stet and src/agenda.stet make its lists.
