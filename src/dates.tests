@@ -85,27 +85,23 @@ test "in January, the converter starts in the lunar year that's still going on"
 }
 
 // Scenes begin in March, which hides a Gregorian year that's passed off as a lunar one.
-test "on any day, the screens take the lunar year from the table, or name none" (table: DrawnTable)
-    with scenarios, test_tabs {
+test "on any day, the screens take the lunar year from the table, or name none" (
+  table: DrawnTable,
+  which: u8,
+) with scenarios, test_tabs {
   set_time_limit(2m)
+  (years, opening_day) = (table.entered(), date("2027-03-01"))
+  days = [opening_day] + telling_days(years).filter(day => day > opening_day)
+  today = days[Int(which) % days.size]
+  lunar_year = counted_days(years).get(today)?.year
   play(() => {
-    (admin, years) = (signed_in("admin"), table.entered())
+    move_clock(today.start_of_day() - opening_day.start_of_day())
+    admin = signed_in("admin")
     for year in years { _ = admin.send(Server.years.add(year)) }
-    days = counted_days(years)
-    var today = date("2027-03-01")
-    for day in telling_days(years).sorted() {
-      if day <= today { continue }
-      move_clock(day.start_of_day() - today.start_of_day())
-      today = day
-      tab = signed_in("admin").open_tab("/calendar")
-      expect tab.value("Lunar year") == (days.get(today).map(lunar => "{lunar.year}") else "")
-      tab.visit("/")
-      expect tab.has_text(
-        css(".plaque"),
-        days.get(today).map(lunar => animal_of(lunar.year)) else "No lunar date yet",
-      )
-      tab.close()
-    }
+    tab = admin.open_tab("/calendar")
+    expect tab.value("Lunar year") == (lunar_year.map(year => "{year}") else "")
+    tab.visit("/")
+    expect tab.has_text(css(".plaque"), lunar_year.map(animal_of) else "No lunar date yet")
   })
 }
 
