@@ -23,7 +23,7 @@ The date tests also compare all of this with counting off the days, in drawn tab
 | Proved | Only tested |
 |-|-|
 | A saved remembrance day can only be opened on behalf of a member of its household. | That sign-in finds the right person, and that a visitor can only join, sign in or reset a password. |
-| What an outsider gets from a query or a mutation, even a refusal, doesn't depend on a household's remembrance days. No mutation copies one to another table or household, and saving one changes nothing else in the store. This covers the exports that src/privacy.stet lists, which are all but those in the next column. | The same for `invitations.waiting`, `dates.current`, the line of `remembrances.add` that draws an id, and the exports for accounts, people and passwords, apart from `my_name`. And that a repeated request or an open screen shows no days to someone who has left. |
+| What an outsider gets from a query or a mutation, even a refusal, doesn't depend on a household's remembrance days. No mutation copies one to another table or household, and saving one leaves no trace in other tables or in anyone else's ids. This covers the exports that src/privacy.stet lists, which are all but those in the next column. | The same for `invitations.waiting`, `dates.current`, the line of `remembrances.add` that draws an id, and the exports for accounts, people and passwords, apart from `my_name`. And that a repeated request or an open screen shows no days to someone who has left. |
 | Only staff change the month table, observances and notices. | Who is shown each notice, and until when. Who may give roles. |
 | Only its members change a household or its remembrance days, or invite people to it. The exceptions are that a guest can accept or decline, and that deleting an observance stops everyone following it. | That a member's request is accepted when it should be, against a plain model. The limit of 300 days. |
 | Nobody gets into a household that already exists without an invitation to their address. Joining uses it up, and a member isn't sent another. | That an account is matched to the right address. |
