@@ -1,13 +1,7 @@
 # Notes
 
 ## Open questions
-The brief leaves these open. Each says what the app does until the owner decides otherwise.
-- **What is a notice?** The title names notices, and the text doesn't. Here a notice is a message from staff, for everyone or for the households that follow one observance, with a last day.
-- **Is a household one account or several?** Several. Each person signs in as themselves, and belongs to at most one household.
-- **Should a day be keepable only in leap months?** It isn't. A day that prefers the leap month falls in the ordinary month in the years that don't repeat it.
-- **What if a household's head dies, or loses their account?** They stay its head, and the rest can do everything but remove people. Staff can't step in, since that would give them a way to its days. Disabling an account doesn't end the invitations that it made, though any member can withdraw them.
-- **Should the table refuse a year that can't be real?** It doesn't, unless the year clashes with a neighbor. So the newest year can be saved with its leap month forgotten, or with all twelve months left at 29 days, and its dates are then wrong with no warning. It could refuse any year that isn't 353 to 355 or 383 to 385 days long, or that ends where no year can begin.
-- **Should the first day after a gap say that it may be missing something?** It doesn't. A twelfth month's 30th that's set to move to the next day might fall there, but the year that would say isn't in the table. So it isn't listed, and its "Next date" is the following year's.
+None.
 
 ## Rules that must always hold
 
@@ -19,11 +13,14 @@ The brief leaves these open. Each says what the app does until the owner decides
 - Only a household's members change its name, its remembrance days and what it follows.
 - Nobody gets into a household unless they start it, or accept an invitation that one of its members made to their address.
 - Someone who has left a household sees nothing more of it, and the invitations that they made no longer work.
-- Only a household's head removes someone else, and nobody becomes its head by joining it.
+- Only a household's head removes someone else, except that members can remove a head once a request has stood for 30 days.
+- Nobody becomes a household's head by joining it.
+- Nobody outside a household can see, make or end its request to remove its head. That includes staff and admins.
 
 ### Saved rows
 - A household always has a member.
 - No row names a household or an observance that doesn't exist.
+- A household has at most one request to remove its head, which ends when the head or the asker stops being a member.
 
 ### Dates
 - A year has twelve months and at most one leap month, each of 29 or 30 days.
@@ -40,11 +37,16 @@ The brief leaves these open. Each says what the app does until the owner decides
 - Dates are worked out from the table each time, so correcting a year moves every day in it. A correction never moves another year, so to change where a year ends, staff first delete the one after it.
 - The month is chosen first, and then the choice for a missing 30th applies to each month that was chosen.
 - A missing 30th of the twelfth month that moves to the next day has no date until the next year is entered.
+- On the first day after a gap, a twelfth month's 30th that may have moved there isn't listed, and there's no warning. Its "Next date" is the following year's.
+- No day is kept only in leap months. One that prefers the leap month falls in the ordinary month in the years that don't repeat it.
+- A household has several accounts. Each person signs in as themselves, and belongs to at most one household.
 - A household's head is whoever has been in it longest, even if the server's clock was set back meanwhile. Any member can invite.
+- Disabling an account doesn't end its membership, its place as head, or a request or invitations that it made. Any member can withdraw those invitations.
 - An invitation isn't mailed. It's shown to whoever signs in with that address. Inviting an address again replaces its invitation, which is then the second inviter's.
 - Only an address in plain ASCII can be invited to a household, though others can have an account.
 - When a household's last member leaves, the household and its remembrance days are deleted.
 - Deleting an observance deletes its notices, and nobody follows it any more.
+- A notice is a message from staff, for everyone or for the households that follow one observance.
 - A notice shows through its last day, and can't be given a last day that has passed.
 - A household can keep 300 remembrance days, and have 30 invitations open.
 - What's coming up covers twelve months, and leaves out a day that's skipped. That day's own page says so. The calendar also shows the observances that a household doesn't follow.
@@ -56,3 +58,13 @@ The brief leaves these open. Each says what the app does until the owner decides
 - An invitation shows the household's name, and the inviter's name and address.
 - Only an admin can load the samples, and only while there are no years and no observances.
 - The page follows the browser's language until someone picks one. Mail is in English.
+
+### Removing a head
+- Any other member can ask to remove the head. That's refused while a request is open, or if the site isn't set up to send mail.
+- The head is mailed who asked, the household's name and the date from which they can be removed, even if their account is disabled. The mail says nothing of remembrance days.
+- A household mails its head at most once on each of Tainan's dates, whoever asks. A second request that day has the same date to wait for. A new head is mailed even if the last one was that day.
+- A mail that can't be sent is tried for 30 days, even if its request has ended. It's dropped if a later one takes its place, or if the head has left. The wait doesn't depend on its arriving.
+- Every member sees who asked and the date on the household's page, and the head sees them on the first screen too.
+- Until the head is removed, they can turn the request down, and the asker can withdraw it. Asking again starts a new wait.
+- From the 30th day after the request, by Tainan's date, any other member can remove the head. Nothing happens by itself.
+- That's like any other removal. The days stay, and whoever has been in the household longest is then head, whether or not they asked.
