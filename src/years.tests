@@ -1,9 +1,11 @@
 import test_tabs { css }
 import server/scenarios { TestClient, wait }
-import ../share/lunar { date, year_2026, year_2027, year_2028 }
+import ../share/lunar { LeapMonth, LunarDate, date, year_2026, year_2027, year_2028 }
 import ./account { joined, signed_in }
 import ./almanac { DrawnTable, almanac_of }
 import ./main { play }
+import ./samples
+import ./dates
 
 // Signs the admin in, and has them enter 2027 and 2028. A scene starts on 2027-03-01, which is the
 // 24th day of 2027's first month.
@@ -172,5 +174,62 @@ test "a member is neither offered nor allowed a change to the table" with scenar
     expect ann.send(Server.years.add(year_2026())) fails e and e.kind is :forbidden
     expect ann.send(Server.years.correct(2028, change)) fails e and e.kind is :forbidden
     expect ann.send(Server.years.remove(Seen.of(year_2028()))) fails e and e.kind is :forbidden
+  })
+}
+
+// ## Years that can't be real
+
+fn office_with_samples() -> TestClient {
+  admin = signed_in("admin")
+  admin.send(Server.samples.load(false))
+  admin
+}
+
+// It's the real one, which follows the samples.
+fn year_2031() -> LunarYear {
+  LunarYear {
+    first_day: date("2031-01-23"),
+    lengths: [29, 30, 30, 30, 29, 30, 30, 29, 30, 29, 30, 29],
+    leap: LeapMonth { number: 3, length: 29 },
+  }
+}
+
+fn mid_autumn_2031(client: TestClient) -> Date? {
+  lunar = LunarDate { year: 2031, month: 8, is_leap: false, day: 15 }
+  if client.send(Server.dates.to_gregorian(lunar)) is :found(day) { day } else { none }
+}
+
+test "a year whose leap month was forgotten is neither entered nor saved as a correction"
+    with scenarios {
+  play(() => {
+    (admin, no_leap) = (office_with_samples(), LunarYear { ..year_2031(), leap: none })
+    reason = "The next year would begin on 2032-01-13, but a year begins between January 21 and February 20. Check the leap month."
+    expect admin.send(Server.years.add(no_leap)) fails e and e.message == reason
+    expect mid_autumn_2031(admin) is none
+
+    _ = admin.send(Server.years.add(year_2031()))
+    expect admin.send(Server.years.correct(2031, Edit.of(year_2031(), no_leap))) fails e
+      and e.message == reason
+    expect admin.send(Server.years.list()).last() == year_2031()
+    expect mid_autumn_2031(admin) == date("2031-10-01")
+  })
+}
+
+test "the untouched form is refused, and a refusal keeps what was typed" with scenarios, test_tabs {
+  play(() => {
+    tab = office_with_samples().open_tab("/years/new")
+    tab.click("Save")
+    expect tab.has_text(css("form"), "348 days, but a year with no leap month has 353 to 355.")
+
+    for month in ["2nd", "3rd", "4th", "6th", "7th", "9th", "11th"] {
+      tab.click("{month} month, 30 days")
+    }
+
+    tab.click("Save")
+    expect tab.has_text(css("form"), "The next year would begin on 2032-01-13")
+    tab.click("This year has a leap month")
+    tab.type("Repeated month", "3")
+    tab.click("Save")
+    expect signed_in("admin").send(Server.years.list()).last() == year_2031()
   })
 }
