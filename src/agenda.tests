@@ -5,7 +5,7 @@ import ../share/lunar { date, year_2027, year_2028 }
 import ./account { signed_in }
 import ./almanac { DrawnTable, counted_days, unbroken_from }
 import ./households { householder }
-import ./main { play }
+import ./main { play, play_on_saved_years }
 import ./observances { post }
 import ./remembrances { Remembrance, grandfather, remember }
 import ./yearly { Yearly, awkward_versions, walk, yearly }
@@ -66,9 +66,9 @@ test "in any table, the lists have what a walk finds, with a household's own day
   drawn: Yearly,
 ) with scenarios {
   set_time_limit(2m)
-  play(() => {
-    (admin, ann, years) = (signed_in("admin"), householder("ann"), table.entered())
-    for year in years.reversed() { _ = admin.send(Server.years.add(year)) }
+  years = table.entered()
+  play_on_saved_years(years.reversed(), () => {
+    (admin, ann) = (signed_in("admin"), householder("ann"))
 
     // Each row has a date, its rank within that date, and a name.
     var walked = List<(Date, Int, Text)>()

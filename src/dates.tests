@@ -3,7 +3,7 @@ import server/scenarios { move_clock }
 import ../share/lunar { date, year_2026, year_2027, year_2028 }
 import ./account { signed_in }
 import ./almanac { DrawnTable, almanac_of, counted_days, telling_days, unbroken_from }
-import ./main { play }
+import ./main { play, play_on_saved_years }
 import ./yearly { awkward_versions, walk, yearly }
 import ./years { temple_office }
 
@@ -94,11 +94,9 @@ test "on any day, the screens take the lunar year from the table, or name none" 
   days = [opening_day] + telling_days(years).filter(day => day > opening_day)
   today = days[Int(which) % days.size]
   lunar_year = counted_days(years).get(today)?.year
-  play(() => {
+  play_on_saved_years(years, () => {
     move_clock(today.start_of_day() - opening_day.start_of_day())
-    admin = signed_in("admin")
-    for year in years { _ = admin.send(Server.years.add(year)) }
-    tab = admin.open_tab("/calendar")
+    tab = signed_in("admin").open_tab("/calendar")
     expect tab.value("Lunar year") == (lunar_year.map(year => "{year}") else "")
     tab.visit("/")
     expect tab.has_text(css(".plaque"), lunar_year.map(animal_of) else "No lunar date yet")
