@@ -79,6 +79,45 @@ pub fn LunarYear.months(self) -> List<Month> {
   months
 }
 
+// ## Years that can't be real
+
+// This isn't a `where` on LunarYear, since years that were saved with a flaw still have to open.
+pub type Flaw = wrong_length | wrong_end(next_first_day: Date)
+
+// Returns the first reason that this can't be a real year. One that has none may still be
+// miscopied.
+pub fn LunarYear.flaw(self) -> Flaw? {
+  claim (result is some(:wrong_length)) == not [353, 354, 355, 383, 384, 385].has(@day_count())
+  claim if result is not some(:wrong_length) {
+    (result is none)
+      == (Date { year: @number() + 1, month: 1, day: 21 }.day_number() <= @end()
+        and @end() <= Date { year: @number() + 1, month: 2, day: 20 }.day_number())
+  }
+
+  has_real_length = if @leap is none {
+    353 <= @day_count() <= 355
+  } else {
+    383 <= @day_count() <= 385
+  }
+
+  if not has_real_length { return :wrong_length }
+  next_first_day = Date.from_day_number(@end())
+  if can_begin_a_year(next_first_day) { none } else { :wrong_end(next_first_day) }
+}
+
+fn can_begin_a_year(day: Date) -> Bool {
+  (day.month == 1 and day.day >= 21) or (day.month == 2 and day.day <= 20)
+}
+
+// Unless the next year begins on February 19 or 20, since a month before that is January 21 or 22.
+pub proof fn a_forgotten_leap_month_is_caught(year: LunarYear) {
+  claim if year.leap is not none
+      and year.flaw() is none
+      and year.end() < Date { year: year.number() + 1, month: 2, day: 19 }.day_number() {
+    LunarYear { ..year, leap: none }.flaw() is not none
+  }
+}
+
 // ## Converting dates
 
 pub data LunarDate { year: Int, month: MonthNumber, is_leap: Bool, day: DayOfMonth }

@@ -63,3 +63,29 @@ test "a year begins between January 21 and February 20" {
   expect NewYearsDay.of(date(each("1966-01-21", "1985-02-20"))) is not none
   expect NewYearsDay.of(date(each("2027-01-20", "2027-02-21", "2027-06-02", "0116-02-06"))) is none
 }
+
+// Returns a year of that many days, whose long months come first. Over 360 takes a leap month.
+pub fn year_of(first_day: Str, day_count: Int) -> LunarYear {
+  leap: LeapMonth? = if day_count > 360 {
+    LeapMonth { number: 6, length: if day_count == 390 { 30 } else { 29 } }
+  } else {
+    none
+  }
+
+  long_count = day_count - 12 * 29 - (leap?.length else 0)
+  lengths = List.filled_by(12, i => MonthLength(if i < long_count { 30 } else { 29 }))
+  LunarYear { first_day: date(first_day), lengths, leap }
+}
+
+test "a year's length is looked at first, and then the day after it ends" {
+  expect year_of("2031-02-10", each(353, 354, 355)).flaw() is none
+  expect year_of("2031-01-23", each(383, 384, 385)).flaw() is none
+  expect year_of("2031-01-23", each(348, 352, 356, 360, 377, 382, 386, 390)).flaw()
+    is some(:wrong_length)
+  expect year_of("2033-01-31", 354).flaw() == Flaw.wrong_end(date("2034-01-20"))
+  expect year_of("2035-02-01", 385).flaw() == Flaw.wrong_end(date("2036-02-21"))
+}
+
+test "the last year that can be entered may end in 2200" {
+  expect year_of("2199-02-10", 354).flaw() is none
+}

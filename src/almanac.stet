@@ -83,6 +83,11 @@ pub fn Almanac.remove(edit self, number: Int) {
   _ = @years.swap_remove(number)
 }
 
+// Whether each year that has a flaw was already there, just as it is now.
+pub fn Almanac.has_no_new_flaw(self, before: Almanac) -> Bool {
+  @years.all((number, year) => before.years.get(number) == year or year.flaw() is none)
+}
+
 // Says whether two years can't both be in the table, without using `fit`.
 spec fn clash(a: LunarYear, b: LunarYear) -> Bool {
   (a.number() + 1 == b.number() and a.end() != b.start())

@@ -171,6 +171,12 @@ pub State is saved_state.Stored {
       tx.keeps_rule("only staff change the month table", is_staff or almanac == before.almanac)
     proved require kept_almanac
 
+    kept_real = tx.keeps_rule(
+      "no year that can't be real is newly saved",
+      almanac.has_no_new_flaw(before.almanac),
+    )
+    proved require kept_real
+
     by_staff = observances.all_changes(before.observances, (_, _, _) => is_staff)
       and notices.all_changes(before.notices, (_, _, _) => is_staff)
     kept_observances = tx.keeps_rule("only staff change observances and notices", by_staff)

@@ -1,6 +1,7 @@
 // These tests break each of the State's rules and invariants on purpose. The mutations never do, so
 // nothing else would notice if a rule were weakened or removed.
-import ../share/lunar { date, year_2027 }
+import ../share/lunar { LunarYear, date, year_2026, year_2027 }
+import ./almanac { almanac_of }
 import ./yearly { yearly }
 
 const staff = Role.staff.rank()
@@ -67,6 +68,19 @@ fn enter_year(edit db: State) {
 
 test "only staff change the month table" {
   expect is_only_for_staff("only staff change the month table", enter_year)
+}
+
+test "no year that can't be real is newly saved" {
+  rule = "no year that can't be real is newly saved"
+  too_long = LunarYear { ..year_2027(), lengths: [30; 12] }
+  expect broken_by("clerk", staff, db => db.almanac = almanac_of([too_long])) == rule
+
+  // One that's there already may stay, be deleted or be put right, but not become another such.
+  before = State { almanac: almanac_of([too_long]) }
+  moved = LunarYear { ..too_long, first_day: date("2027-02-07") }
+  expect broken_from(before, "clerk", staff, db => db.almanac = almanac_of([moved])) == rule
+  years: List<LunarYear> = each([year_2026(), too_long], [], [year_2027()])
+  expect broken_from(before, "clerk", staff, db => db.almanac = almanac_of(years)) is none
 }
 
 fn notice_about(observance_id: Text?) -> Notice {
