@@ -24,6 +24,7 @@ None.
 
 ### Dates
 - A year has twelve months and at most one leap month, each of 29 or 30 days.
+- No year is newly saved unless it has 353 to 355 days, or 383 to 385 with a leap month, and the day after it ends is between January 21 and February 20.
 - No day is in two years, and each year begins on the day after the one before it ends.
 - Every date inside the table converts to the other calendar and back unchanged.
 - A date outside the table is never guessed.
@@ -33,6 +34,7 @@ None.
 ## Other rules that a user would notice
 - "Today" is the date in Tainan, wherever the reader is.
 - A lunar year has the number of the Gregorian year that it begins in, from 1900 to 2199. It begins between January 21 and February 20.
+- A year that can't be real is refused for its length first, then for where it ends, and only then for not meeting a neighbor.
 - The table may leave out whole years. What's coming up stops at the first day that's left out, so that a later date is never passed off as the next one.
 - Dates are worked out from the table each time, so correcting a year moves every day in it. A correction never moves another year, so to change where a year ends, staff first delete the one after it.
 - The month is chosen first, and then the choice for a missing 30th applies to each month that was chosen.

@@ -57,10 +57,12 @@ pub fn Almanac.known_through(self, date: Date) -> Date? {
 
 // Adds a year, or replaces the one that has its number.
 pub fn Almanac.put(edit self, year: LunarYear) {
-  // A year is refused only if it doesn't meet one that's there, and the refusal names such a year.
-  claim succeeds == every _, other in old @years { not clash(year, other) }
+  // A year is refused only if it can't be real, or else doesn't meet one that's there. The refusal
+  // then names such a year.
+  claim succeeds
+    == (year.flaw() is none and every _, other in old @years { not clash(year, other) })
   claim if fails Misfit { neighbor } {
-    clash(year, neighbor) and @year(neighbor.number()) == neighbor
+    year.flaw() is none and clash(year, neighbor) and @year(neighbor.number()) == neighbor
   }
 
   claim if fails { identical(self, old self) } else { @year(year.number()) == year }
@@ -68,6 +70,7 @@ pub fn Almanac.put(edit self, year: LunarYear) {
     number == year.number() or @year(number) == (old self).year(number)
   }
 
+  if year.flaw() is some(flaw) { fail flaw }
   for _, other in @years {
     if other.number() < year.number() and not fit(other, year) { fail Misfit { neighbor: other } }
     if year.number() < other.number() and not fit(year, other) { fail Misfit { neighbor: other } }

@@ -2,13 +2,10 @@ import ../share/lunar {
   LeapMonth, MonthLength, YearShape, count_off, date, year_2026, year_2027, year_2028,
 }
 
+// These may have flaws, as years that an earlier release saved may.
 pub fn almanac_of(years: [LunarYear]) -> Almanac {
-  var almanac = Almanac()
-  for year in years {
-    almanac.put(year) catch _ { panic("the years don't meet") }
-  }
-
-  almanac
+  expect years.all(a => years.all(b => a.number() >= b.number() or fit(a, b)))
+  Almanac { years: Map.of(years, year => (year.number(), copy year)) }
 }
 
 // ## Drawn tables
@@ -31,6 +28,19 @@ pub fn DrawnTable.entered(self) -> List<LunarYear> {
   }
 
   entered
+}
+
+// Gives each year's twelve months 354 or 355 days, so that staff can enter it.
+pub fn DrawnTable.without_flaws(self) -> DrawnTable {
+  var table = copy self
+  for edit drawn in table.years {
+    for month in 0..12 {
+      if drawn.lengths.sum() < 354 { drawn.lengths[month] = 30 }
+      if drawn.lengths.sum() > 355 { drawn.lengths[month] = 29 }
+    }
+  }
+
+  table
 }
 
 pub fn days_after(day: Date, count: Int) -> Date { day.plus_days(count) else panic("too far") }

@@ -67,7 +67,7 @@ export mutation load(staff: Staff, edit db: State, edit tx: Tx, in_chinese: Bool
 
 fn enter_years(edit almanac: Almanac) {
   for sample in years {
-    almanac.put(sample) catch _ { panic("the sample years meet") }
+    almanac.put(sample) catch _ { panic("the sample years are real, and meet") }
   }
 }
 

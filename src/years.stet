@@ -2,7 +2,8 @@
 import calls { CallError, Edit, Seen }
 import time { Date }
 import server/backend { Staff, User }
-import ../share/lunar { LunarYear, NewYearsDay }
+import ../share/lunar { Flaw, LunarYear, NewYearsDay }
+import ./almanac { Misfit }
 import ./state { State }
 
 export query list(_user: User, db: State) -> List<LunarYear> { db.almanac.all_years() }
@@ -53,10 +54,29 @@ fn find(db: State, number: Int) -> LunarYear {
 }
 
 fn save(edit db: State, year: LunarYear) {
-  db.almanac.put(year) catch misfit { fail explain(year, misfit.neighbor) }
+  db.almanac.put(year) catch refusal {
+    fail match refusal {
+      Flaw(flaw) => explain_flaw(year, flaw)
+      Misfit(misfit) => explain_misfit(year, misfit.neighbor)
+    }
+  }
 }
 
-fn explain(year: LunarYear, neighbor: LunarYear) -> CallError {
+fn explain_flaw(year: LunarYear, flaw: Flaw) -> CallError {
+  match flaw {
+    :wrong_length if year.leap is none => calls.invalid(
+      `These months add up to {days} days, but a year with no leap month has 353 to 355.`
+    ).with_value("days", "{year.day_count()}")
+    :wrong_length => calls.invalid(
+      `These months add up to {days} days, but a year with a leap month has 383 to 385.`
+    ).with_value("days", "{year.day_count()}")
+    :wrong_end(next_first_day) => calls.invalid(
+      `The next year would begin on {date}, but a year begins between January 21 and February 20. Check the leap month.`
+    ).with_value("date", "{next_first_day}")
+  }
+}
+
+fn explain_misfit(year: LunarYear, neighbor: LunarYear) -> CallError {
   refusal = if neighbor.number() < year.number() {
     calls.invalid(
       `To follow {other}, this year has to begin on {date}. If it doesn't, correct {other} first.`

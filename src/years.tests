@@ -1,6 +1,6 @@
 import test_tabs { css }
 import server/scenarios { TestClient, wait }
-import ../share/lunar { LeapMonth, LunarDate, date, year_2026, year_2027, year_2028 }
+import ../share/lunar { LeapMonth, LunarDate, date, year_2026, year_2027, year_2028, year_of }
 import ./account { joined, signed_in }
 import ./almanac { DrawnTable, almanac_of }
 import ./main { play }
@@ -135,7 +135,7 @@ test "doing what each refusal says gets staff from any table to any other" (
   mistaken: DrawnTable,
   printed: DrawnTable,
 ) {
-  wanted = printed.entered()
+  wanted = printed.without_flaws().entered()
   to_mend = mistaken.entered().filter(year => wanted.any(it => it.number() == year.number()))
   var db = State { almanac: almanac_of(to_mend) }
   for year in wanted {
@@ -152,15 +152,15 @@ test "doing what each refusal says gets staff from any table to any other" (
 test "a year isn't corrected or deleted from a screen that's out of date" with scenarios {
   play(() => {
     admin = temple_office()
-    no_leap = LunarYear { ..year_2028(), leap: none }
-    correction = Server.years.correct(2028, Edit.of(year_2028(), no_leap))
+    corrected = LunarYear { ..year_2028(), leap: LeapMonth { number: 6, length: 29 } }
+    correction = Server.years.correct(2028, Edit.of(year_2028(), corrected))
     _ = admin.send(correction)
     other = LunarYear { ..year_2028(), lengths: year_2027().lengths }
     expect admin.send(Server.years.correct(2028, Edit.of(year_2028(), other))) fails e
       and e.code == "changed_elsewhere"
     expect admin.send(Server.years.remove(Seen.of(year_2028()))) fails e
       and e.code == "changed_elsewhere"
-    expect admin.send(Server.years.correct(2028, Edit.of(no_leap, year_2026()))) fails e
+    expect admin.send(Server.years.correct(2028, Edit.of(corrected, year_2026()))) fails e
       and e.message == "This year has to begin in 2028."
   })
 }
@@ -212,6 +212,41 @@ test "a year whose leap month was forgotten is neither entered nor saved as a co
       and e.message == reason
     expect admin.send(Server.years.list()).last() == year_2031()
     expect mid_autumn_2031(admin) == date("2031-10-01")
+  })
+}
+
+test "a year of the wrong length is refused with its count and the range" with scenarios {
+  play(() => {
+    admin = office_with_samples()
+    expect admin.send(Server.years.add(year_of("2031-01-23", 348))) fails e
+      and e.message
+        == "These months add up to 348 days, but a year with no leap month has 353 to 355."
+    expect admin.send(Server.years.add(year_of("2031-01-23", 390))) fails e
+      and e.message
+        == "These months add up to 390 days, but a year with a leap month has 383 to 385."
+  })
+}
+
+test "the next year may begin on January 21 or February 20, and not a day beyond" with scenarios {
+  play(() => {
+    admin = office_with_samples()
+    expect admin.send(Server.years.add(year_of("2033-01-31", 354))) fails e
+      and e.message.starts_with("The next year would begin on 2034-01-20,")
+    expect admin.send(Server.years.add(year_of("2033-01-31", 355))) == 2033
+    expect admin.send(Server.years.add(year_of("2035-02-01", 385))) fails e
+      and e.message.starts_with("The next year would begin on 2036-02-21,")
+    expect admin.send(Server.years.add(year_of("2035-02-01", 384))) == 2035
+  })
+}
+
+test "a year's own flaw is given ahead of its not meeting a neighbor" with scenarios {
+  play(() => {
+    admin = office_with_samples()
+    expect admin.send(Server.years.add(year_of("2031-01-25", 348))) fails e
+      and e.message.contains("353 to 355")
+    no_leap = LunarYear { ..year_2028(), leap: none }
+    expect admin.send(Server.years.correct(2028, Edit.of(year_2028(), no_leap))) fails e
+      and e.message.starts_with("The next year would begin on 2029-01-15,")
   })
 }
 

@@ -349,6 +349,9 @@
   "text: The temple no longer lists that observance.": "廟方已不再列出這個節慶。",
   "text: There have been too many attempts. Try again later.": "嘗試次數過多，請稍後再試。",
   "text: These months add up to {days} days, but there are {room} before {other} begins. Check New Year's Day, the lengths and the leap month. If they're right, delete {other}, save this year, and then enter {other} again.": "這些月份合計 {days} 天，但到 {other} 年正月初一之前共有 {room} 天。請檢查正月初一、大小月與閏月。如果都正確，請先刪除 {other} 年，儲存這一年，再重新輸入 {other} 年。",
+  "text: These months add up to {days} days, but a year with no leap month has 353 to 355.": "這些月份合計 {days} 天，但沒有閏月的一年應為 353 至 355 天。",
+  "text: These months add up to {days} days, but a year with a leap month has 383 to 385.": "這些月份合計 {days} 天，但有閏月的一年應為 383 至 385 天。",
+  "text: The next year would begin on {date}, but a year begins between January 21 and February 20. Check the leap month.": "下一年會從 {date} 開始，但正月初一應在 1 月 21 日至 2 月 20 日之間。請檢查閏月。",
   "text: They aren't in this household.": "對方不在這個家戶。",
   "text: They're already in this household.": "對方已經在這個家戶。",
   "text: This link has been used or has expired.": "這個連結已使用過或已過期。",
