@@ -35,6 +35,7 @@ None.
 - "Today" is the date in Tainan, wherever the reader is.
 - A lunar year has the number of the Gregorian year that it begins in, from 1900 to 2199. It begins between January 21 and February 20.
 - A year that can't be real is refused for its length first, then for where it ends, and only then for not meeting a neighbor.
+- Such a year that's already saved still gives its dates. The month table marks it for everyone, with the reason, and unfolds "Earlier years" if it's among them. It can be deleted, or corrected to a year that passes.
 - The table may leave out whole years. What's coming up stops at the first day that's left out, so that a later date is never passed off as the next one.
 - Dates are worked out from the table each time, so correcting a year moves every day in it. A correction never moves another year, so to change where a year ends, staff first delete the one after it.
 - The month is chosen first, and then the choice for a missing 30th applies to each month that was chosen.

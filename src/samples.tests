@@ -5,6 +5,8 @@ import ./main { play }
 import ./people { invited }
 import ./observances
 
+pub fn sample_years() -> List<LunarYear> { years }
+
 test "an admin can load the samples once, and other staff can't" with scenarios, test_tabs {
   play(() => {
     (admin, (clerk, _)) = (signed_in("admin"), invited("clerk", :staff))

@@ -3,8 +3,8 @@ import server/scenarios { TestClient, wait }
 import ../share/lunar { LeapMonth, LunarDate, date, year_2026, year_2027, year_2028, year_of }
 import ./account { joined, signed_in }
 import ./almanac { DrawnTable, almanac_of }
-import ./main { play }
-import ./samples
+import ./main { play, play_on_saved_years }
+import ./samples { sample_years }
 import ./dates
 
 // Signs the admin in, and has them enter 2027 and 2028. A scene starts on 2027-03-01, which is the
@@ -266,5 +266,54 @@ test "the untouched form is refused, and a refusal keeps what was typed" with sc
     tab.type("Repeated month", "3")
     tab.click("Save")
     expect signed_in("admin").send(Server.years.list()).last() == year_2031()
+  })
+}
+
+test "a flawed year that's already saved gives the same dates, and is marked until it's corrected"
+    with scenarios, test_tabs {
+  play_on_saved_years(sample_years() + [year_of("2031-01-23", 348)], () => {
+    (admin, marks) = (signed_in("admin"), css(".year .alert"))
+    expect mid_autumn_2031(admin) == date("2031-08-28")
+    expect joined("ann").open_tab("/years").texts(marks) == [
+      "This year needs correction. These months add up to 348 days, but a year with no leap month has 353 to 355.",
+    ]
+
+    tab = admin.open_tab("/years")
+    expect tab.texts(css(".year:has(.alert) h2")) == ["2031 · Year of the Pig"]
+    tab.click("Edit 2031")
+    for month in ["2nd", "3rd", "4th", "6th", "7th", "9th", "11th"] {
+      tab.click("{month} month, 30 days")
+    }
+
+    tab.click("This year has a leap month")
+    tab.type("Repeated month", "3")
+    tab.click("Leap 3rd month, 29 days")
+    tab.click("Save")
+    expect tab.address() == "/years" and tab.count(marks) == 0
+    expect mid_autumn_2031(admin) == date("2031-10-01")
+  })
+}
+
+test "each mark gives its reason in both languages, even in a past year, which can be deleted"
+    with scenarios, test_tabs {
+  play_on_saved_years([year_of("2020-01-25", 390), year_of("2031-01-23", 355)], () => {
+    (admin, marks) = (signed_in("admin"), css(".year .alert"))
+    _ = admin.send(Server.years.add(year_2027()))
+    tab = admin.open_tab("/years")
+    expect tab.texts(marks) == [
+      "This year needs correction. These months add up to 390 days, but a year with a leap month has 383 to 385.",
+      "This year needs correction. The next year would begin on Jan 13, 2032, but a year begins between January 21 and February 20. Check the leap month.",
+    ]
+
+    tab.click("Delete 2020")
+    tab.click("Yes, delete it")
+    tab.visit("/years?lang=zh-TW")
+    expect tab.texts(marks) == [
+      "這一年需要更正。 下一年會從2032年1月13日開始，但正月初一應在 1 月 21 日至 2 月 20 日之間。請檢查閏月。",
+    ]
+    tab.click("編輯2031")
+    tab.click("正月, 29 天")
+    tab.click("儲存")
+    expect tab.has_text(css("form"), "下一年會從 2032-01-12 開始")
   })
 }

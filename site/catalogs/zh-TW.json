@@ -53,6 +53,9 @@
   "site/src/wording.Say.edit_label: Edit {name}": "編輯{name}",
   "site/src/wording.Say.delete_label: Delete {name}": "刪除{name}",
   "site/src/wording.Say.delete_question: Delete {name}?": "要刪除「{name}」嗎？",
+  "site/src/years_screen.Say.ordinary_length: These months add up to {count} days, but a year with no leap month has 353 to 355.": "這些月份合計 {count} 天，但沒有閏月的一年應為 353 至 355 天。",
+  "site/src/years_screen.Say.leap_length: These months add up to {count} days, but a year with a leap month has 383 to 385.": "這些月份合計 {count} 天，但有閏月的一年應為 383 至 385 天。",
+  "site/src/years_screen.Say.wrong_end: The next year would begin on {date}, but a year begins between January 21 and February 20. Check the leap month.": "下一年會從{date}開始，但正月初一應在 1 月 21 日至 2 月 20 日之間。請檢查閏月。",
   "document: Temple Days": "宮廟行事曆",
   "text: This isn't valid.": "內容不正確。",
   "text: Enter a whole number.": "請輸入整數。",
@@ -316,6 +319,7 @@
   "text: No years have been entered yet.": "還沒有輸入任何年份。",
   "text: You can start with 2025 to 2030 and 18 common festivals, and then check them against the temple's almanac.": "您可以先載入 2025 至 2030 年與 18 個常見節慶，再對照本廟的農民曆核對。",
   "text: Load the samples": "載入範例",
+  "text: This year needs correction.": "這一年需要更正。",
   "text: Nobody will see any dates in this year until it's entered again.": "重新輸入之前，所有人都看不到這一年的日期。",
   "text: OK": "確定",
   "text: This browser is too old for this page, so parts of it may not work.": "這個瀏覽器版本太舊，部分功能可能無法使用。",

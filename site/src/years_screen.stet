@@ -3,13 +3,21 @@ import calls
 import icons { Icon }
 import locale
 import messages { translate }
-import ../../share/lunar { LunarYear }
+import ../../share/lunar { Flaw, LunarYear }
 import ../../src/account
 import ../../src/dates
 import ../../src/samples
 import ../../src/years
 import ./layout { DeleteButton, Heading, Shell }
 import ./wording
+
+table Say | text: Literal? {
+  ordinary_length(count: Int) | `These months add up to {count} days, but a year with no leap month has 353 to 355.`
+  leap_length(count: Int) | `These months add up to {count} days, but a year with a leap month has 383 to 385.`
+  wrong_end(date: Text) | `The next year would begin on {date}, but a year begins between January 21 and February 20. Check the leap month.`
+}
+
+Say is translated
 
 view YearsScreen() at "/years" in Shell {
   live entered = await Server.years.list()
@@ -30,7 +38,7 @@ view YearsScreen() at "/years" in Shell {
   </Heading>
   if @entered.is_empty() { <NoYears is_admin={@is_admin}/> }
   if @past_count > 0 {
-    <details>
+    <details open={@entered[..@past_count].any(year => year.flaw() is not none)}>
       <summary>{translate("Earlier years")}</summary>
       <div class="stack">
         <Years all={@entered} from={0} to={@past_count} is_staff={@is_staff}/>
@@ -78,6 +86,11 @@ view YearCard(year: LunarYear, is_staff: Bool) {
       </hgroup>
       if is_staff { <YearButtons year={year}/> }
     </div>
+    if year.flaw() is some(flaw) {
+      <p class="alert danger">
+        <span><b>{translate("This year needs correction.")}</b> " " {reason_for(flaw, year)}</span>
+      </p>
+    }
     <ol class="months">
       for month in year.months() key month.start {
         <li class.leap={month.is_leap} class.long={month.length == 30}>
@@ -88,6 +101,14 @@ view YearCard(year: LunarYear, is_staff: Bool) {
       }
     </ol>
   </article>
+}
+
+fn reason_for(flaw: Flaw, year: LunarYear) -> Text {
+  match flaw {
+    :wrong_length if year.leap is none => say(:ordinary_length(year.day_count()))
+    :wrong_length => say(:leap_length(year.day_count()))
+    :wrong_end(next_first_day) => say(:wrong_end(locale.date(next_first_day)))
+  }
 }
 
 view YearButtons(year: LunarYear) {
