@@ -215,3 +215,23 @@ test "a day can be filled in from its Gregorian date, if that's in the table"
       == ["5th month, day 5", "Jun 9, 2027", "Keep it in the leap month"]
   })
 }
+
+// ## The browser's history
+
+test "no title or address has a day's name as it's opened, edited and deleted"
+    with scenarios, test_tabs {
+  (language, edit_link, save, delete, confirm) = each(
+    ("en", "Edit", "Save", "Delete Grandmother Lin", "Yes, delete it"),
+    ("zh-TW", "編輯", "儲存", "刪除Grandmother Lin", "確定刪除"),
+  )
+  play(() => {
+    ann = householder("ann")
+    _ = remember(ann, "Grandmother Lin", yearly(2, 1))
+    tab = ann.open_tab("/ancestors?lang={language}")
+    for control in ["Grandmother Lin", edit_link, save, delete, confirm] {
+      tab.click(control)
+      expect not "{tab.title()} {tab.address()}".contains("Grandmother")
+      expect (tab.texts(css("h1")) == ["Grandmother Lin"]) == (control != confirm)
+    }
+  })
+}
