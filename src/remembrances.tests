@@ -1,10 +1,11 @@
-import test_tabs { css }
+import test_tabs { BrowserTab, css }
 import server/scenarios { TestClient, kill, move_clock, start, wait }
 import ./account { signed_in }
 import ./households { householder, roster_of }
 import ./invitations { relative_of }
 import ./main { play }
 import ./observances { post }
+import ./state { Details, Title }
 import ./yearly { Yearly, yearly }
 import ./years { temple_office }
 
@@ -233,5 +234,46 @@ test "no title or address has a day's name as it's opened, edited and deleted"
       expect not "{tab.title()} {tab.address()}".contains("Grandmother")
       expect (tab.texts(css("h1")) == ["Grandmother Lin"]) == (control != confirm)
     }
+  })
+}
+
+// Follows every link from the first screen, and returns each address with its title. The calendar's
+// months go on for ever, so it leaves out links that have a query.
+fn history_of_every_screen(tab: BrowserTab) -> List<(Text, Text)> {
+  var addresses: List<Text> = ["/"], history = List<(Text, Text)>()
+  while history.size < addresses.size {
+    tab.visit(addresses[history.size])
+    history.push((tab.address(), tab.title()))
+    while unseen_link(tab, addresses) is some(address) { addresses.push(address) }
+  }
+
+  history
+}
+
+fn unseen_link(tab: BrowserTab, seen: [Text]) -> Text? {
+  link = "a[href^='/']:not([href*='?']){seen.map(it => ":not([href='{it}'])").join("")}"
+
+  // `attribute` takes just one element, so this goes down the page to the first.
+  var path: Text = "body"
+  while tab.count(css("{path} {link}")) > 0 { path += " > :nth-child(1 of {link}, :has({link}))" }
+  if path == "body" { none } else { tab.attribute(css(path), "href") }
+}
+
+test "every screen has the same title and address, whatever a day's name and note are" (
+  name: Title,
+  note: Details,
+) with scenarios, test_tabs {
+  set_time_limit(2m)
+  language = each("en", "zh-TW")
+  play(() => {
+    (_, ann) = (temple_office(), householder("ann"))
+    day = Remembrance { ..grandfather(), when: yearly(2, 1) }  // which is in this month's calendar
+    id = ann.send(Server.remembrances.add(day))
+    tab = ann.open_tab("/?lang={language}")
+    history = history_of_every_screen(tab)
+    expect history.any(((address, _)) => address == "/ancestors/{id}/edit")
+
+    _ = ann.send(Server.remembrances.update(id, Edit.of(day, Remembrance { ..day, name, note })))
+    expect history_of_every_screen(tab) == history
   })
 }
