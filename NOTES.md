@@ -10,6 +10,7 @@ None.
 - Anyone who is signed in can read the month table and the observances, and convert dates.
 - Only staff change the month table, the observances and the notices. Admins are staff who also give out roles.
 - Nobody outside a household can see its remembrance days, or tell that it has any. That includes staff and admins.
+- No page's title or address holds a remembrance day's name or note.
 - Only a household's members change its name, its remembrance days and what it follows.
 - Nobody gets into a household unless they start it, or accept an invitation that one of its members made to their address.
 - Someone who has left a household sees nothing more of it, and the invitations that they made no longer work.

@@ -38,7 +38,7 @@ The privacy tests find every route by themselves. They compare what an admin, a 
 
 The proofs are about calls that return, so they don't rule out a panic, and they take the store's word for how its tables work. Nothing about the page is proved, and its tests read back what it shows. The Chinese is tested as text, but no native reader has reviewed it, and nobody has looked at it in a Chinese font.
 
-Remembrance days are hidden from staff in the app, but they aren't encrypted. Whoever can read the server's disk, its backups or its outgoing mail can get at them. The server's log shows which account adds, edits or deletes one, but not what it says. A day's name is its page's title, so it stays in a shared browser's history.
+Remembrance days are hidden from staff in the app, but they aren't encrypted. Whoever can read the server's disk, its backups or its outgoing mail can get at them. The server's log shows which account adds, edits or deletes one, but not what it says. A shared browser's history shows that a day's page was opened, but not its name or note. Titles that a browser kept from an earlier release stay there until its history is cleared.
 
 ## The code
 - share/lunar.stet, src/almanac.stet and src/yearly.stet are the calendar, with its claims. src/dates.stet and src/agenda.stet make its lists.

@@ -36,6 +36,7 @@ pub fn play_on_saved_years(years: [LunarYear], scene: fn()) {
 type EarlierState { almanac: Almanac = Almanac() }
 
 EarlierState is store.Tables
+
 EarlierState is saved_state.Stored {
   fn rules(_before: EarlierState, _after: EarlierState, edit _tx: saved_state.Tx) {}
 }

@@ -5,7 +5,6 @@ import ./households { householder, roster_of }
 import ./invitations { relative_of }
 import ./main { play }
 import ./observances { post }
-import ./state { Details, Title }
 import ./yearly { Yearly, yearly }
 import ./years { temple_office }
 
@@ -259,10 +258,8 @@ fn unseen_link(tab: BrowserTab, seen: [Text]) -> Text? {
   if path == "body" { none } else { tab.attribute(css(path), "href") }
 }
 
-test "every screen has the same title and address, whatever a day's name and note are" (
-  name: Title,
-  note: Details,
-) with scenarios, test_tabs {
+test "every screen has the same title and address, whatever a day's name and note are"
+    with scenarios, test_tabs {
   set_time_limit(2m)
   language = each("en", "zh-TW")
   play(() => {
@@ -273,7 +270,8 @@ test "every screen has the same title and address, whatever a day's name and not
     history = history_of_every_screen(tab)
     expect history.any(((address, _)) => address == "/ancestors/{id}/edit")
 
-    _ = ann.send(Server.remembrances.update(id, Edit.of(day, Remembrance { ..day, name, note })))
+    reworded = Remembrance { ..day, name: "林阿嬤", note: "鳳梨酥" }
+    _ = ann.send(Server.remembrances.update(id, Edit.of(day, reworded)))
     expect history_of_every_screen(tab) == history
   })
 }

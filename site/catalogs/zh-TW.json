@@ -249,6 +249,8 @@
   "text: I only know the Gregorian date": "我只知道國曆日期",
   "text: Use this date": "使用這個日期",
   "text: Offerings and other notes": "供品與備註",
+  "text: Remembrance day": "祭日",
+  "text: Edit a day": "編輯祭日",
   "text: Add a day": "新增祭日",
   "text: Remembrance days": "祭日",
   "text: Add the day of an ancestor's passing or birth, and it will come round on the right date each year.": "記下祖先的忌日或冥誕，每年都會排在正確的日子。",

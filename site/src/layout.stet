@@ -99,9 +99,15 @@ view AccountMenu(name: Str, is_staff: Bool) {
   </menus.Menu>
 }
 
-// A screen's title and what it's for, followed by its buttons.
-pub view Heading(title: Str, about: Str = "", children: view() = view() {}) {
-  <title>{title}</title>
+// A screen's title and what it's for, followed by its buttons. The browser's history keeps the
+// title after a sign-out, so if that's private, pass `in_history` for it to keep instead.
+pub view Heading(
+  title: Str,
+  about: Str = "",
+  in_history: Str? = none,
+  children: view() = view() {},
+) {
+  <title>{in_history else title}</title>
   <header>
     <hgroup>
       <h1>{title}</h1>

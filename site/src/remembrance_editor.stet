@@ -44,7 +44,11 @@ view EditRemembranceScreen(id: Text) at "/ancestors/{id}/edit" in Shell {
   live saved = await Server.remembrances.one(id)
   var draft = Draft.of(@saved.remembrance)
 
-  <Heading title={@saved.remembrance.name} about={wording.privacy()}/>
+  <Heading
+    title={@saved.remembrance.name}
+    about={wording.privacy()}
+    in_history={translate("Edit a day")}
+  />
   <div class="columns editor">
     <form
       class="card"

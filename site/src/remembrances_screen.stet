@@ -52,7 +52,11 @@ view RemembranceScreen(id: Text) at "/ancestors/{id}" in Shell {
   live day = @listed.remembrance
   live decision = calls.deciding_on(@day)
 
-  <Heading title={@day.name} about={occasion_and_year(@day)}>
+  <Heading
+    title={@day.name}
+    about={occasion_and_year(@day)}
+    in_history={translate("Remembrance day")}
+  >
     <a class="button" href="/ancestors/{id}/edit">{translate("Edit")}</a>
     <DeleteButton
       name={@day.name}

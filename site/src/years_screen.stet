@@ -11,10 +11,10 @@ import ../../src/years
 import ./layout { DeleteButton, Heading, Shell }
 import ./wording
 
-table Say | text: Literal? {
+table Say                     | text: Literal? {
   ordinary_length(count: Int) | `These months add up to {count} days, but a year with no leap month has 353 to 355.`
-  leap_length(count: Int) | `These months add up to {count} days, but a year with a leap month has 383 to 385.`
-  wrong_end(date: Text) | `The next year would begin on {date}, but a year begins between January 21 and February 20. Check the leap month.`
+  leap_length(count: Int)     | `These months add up to {count} days, but a year with a leap month has 383 to 385.`
+  wrong_end(date: Text)       | `The next year would begin on {date}, but a year begins between January 21 and February 20. Check the leap month.`
 }
 
 Say is translated
