@@ -3,7 +3,7 @@
 import calls
 import server/backend { Tx, User }
 import server/private_rows { Private, Reader }
-import ./state { Remembrance, State, address_of }
+import ./state { Remembrance, RemovalRequest, State, address_of }
 
 // A caller who is in a household. Only this module can make one, so an export can't skip the check
 // or ask as someone else. Their role plays no part, so staff get no further than anyone.
@@ -51,6 +51,21 @@ pub fn check_may_remove(db: State, remover: Member, person_id: Str) {
     fail calls.not_found("They aren't in this household.")
   }
 }
+
+// ## Requests to remove the head
+
+pub fn check_may_ask(db: State, asker: Member, head_id: Str) {
+  if db.member_ids(asker.household_id).first() != head_id {
+    fail calls.not_found("They aren't the head of this household.")
+  }
+
+  if head_id == asker.id {
+    fail calls.invalid("To remove yourself, leave the household.")
+  }
+}
+
+pub fn Member.may_turn_down(self, request: RemovalRequest) -> Bool { @id == request.head_id }
+pub fn Member.may_withdraw(self, request: RemovalRequest) -> Bool { @id == request.asker_id }
 
 // ## Remembrance days
 

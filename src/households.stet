@@ -112,7 +112,13 @@ pub fn dismiss(edit db: State, user: User, person_id: Str) {
 fn withhold_replies(edit tx: Tx, person_id: Str) { tx.withhold_stored_responses(person_id) }
 
 fn end_membership(edit db: State, household_id: Str, person_id: Str) {
-  claim identical(db, State { ..old db, memberships: db.memberships, invitations: db.invitations })
+  claim identical(db, State {
+    ..old db,
+    memberships: db.memberships,
+    invitations: db.invitations,
+    removal_requests: db.removal_requests,
+  })
+
   claim db.memberships.differs_only_at(old db.memberships, person_id)
     and db.memberships.row(person_id) is none
   claim if validity.no_inviter_has_left(old db)
@@ -129,6 +135,11 @@ fn end_membership(edit db: State, household_id: Str, person_id: Str) {
 
   // Their invitations go too, or they could get back in under another address.
   withdraw_all(edit db.invitations, household_id, person_id)
+
+  if db.removal_requests.get(household_id) is some(request)
+      and (person_id == request.head_id or person_id == request.asker_id) {
+    db.removal_requests.remove(household_id)
+  }
 }
 
 type Invitations = store.Table<(Text, Text), Invitation, store.InMemory, InvitationIndexes>

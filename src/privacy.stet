@@ -19,6 +19,8 @@ import ./notices
 import ./observances
 import ./remembrances
 import ./remembrances { NewDay }
+import ./removal_requests
+import ./removal_requests { Request }
 import ./samples
 import ./state { Notice, Observance, Remembrance, State, Title }
 import ./yearly { Yearly }
@@ -64,6 +66,7 @@ pub type Query =
   | followed
   | household
   | invitations_sent
+  | removal_request
   | all_notices(staff: Staff)
   | my_notices
   | notices_about(id: Text)
@@ -109,6 +112,7 @@ pub fn no_query_tells_an_outsider(
     :followed => agrees(db, other, it => following.mine(user, it))
     :household => agrees(db, other, it => households.mine(user, it))
     :invitations_sent => agrees(db, other, it => invitations.sent(user, it))
+    :removal_request => agrees(db, other, it => removal_requests.current(user, it))
     :all_notices(staff) => agrees(db, other, it => notices.all(staff, it, now))
     :my_notices => agrees(db, other, it => notices.for_me(user, it, now))
     :notices_about(id) => agrees(db, other, it => notices.about(user, it, now, id))
@@ -146,6 +150,7 @@ fn Trial.keeps_secret<T, E>(self, change: fn(edit State, edit Tx) -> T fails E) 
     households: homes,
     memberships,
     invitations: invited,
+    removal_requests: requests,
     follows,
     remembrances: days,
   } = here
@@ -159,6 +164,7 @@ fn Trial.keeps_secret<T, E>(self, change: fn(edit State, edit Tx) -> T fails E) 
       and identical(homes, there.households)
       and identical(memberships, there.memberships)
       and identical(invited, there.invitations)
+      and identical(requests, there.removal_requests)
       and identical(follows, there.follows)
       and every key: (Text, Text) {
         key.0 == @secret.household_id or identical(days.row(key), there.remembrances.row(key))
@@ -175,6 +181,8 @@ pub type HouseholdMutation =
   | withdraw(address: Text)
   | accept(id: Text)
   | decline(id: Text)
+  | ask_to_remove(head_id: Text)
+  | end_request(seen: Seen<Request>)
 
 pub fn no_household_change_tells(trial: Trial, mutation: HouseholdMutation) -> ProofOnly<Bool>
     fails nothing {
@@ -192,6 +200,9 @@ pub fn no_household_change_tells(trial: Trial, mutation: HouseholdMutation) -> P
       trial.keeps_secret((db, _) => invitations.withdraw(user, edit db, address))
     :accept(id) => trial.keeps_secret((db, tx) => invitations.accept(user, edit db, edit tx, id))
     :decline(id) => trial.keeps_secret((db, tx) => invitations.decline(user, edit db, edit tx, id))
+    :ask_to_remove(head_id) =>
+      trial.keeps_secret((db, tx) => removal_requests.ask(user, edit db, edit tx, head_id))
+    :end_request(seen) => trial.keeps_secret((db, _) => removal_requests.end(user, edit db, seen))
   }
 }
 

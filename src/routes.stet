@@ -12,6 +12,7 @@ import ./notices
 import ./observances
 import ./people
 import ./remembrances
+import ./removal_requests
 import ./reset
 import ./samples
 import ./state { database }
@@ -36,6 +37,7 @@ pub fn add(edit router: backend.Router) {
   observances.add_routes(edit router)
   people.add_routes(edit router)
   remembrances.add_routes(edit router)
+  removal_requests.add_routes(edit router)
   reset.add_routes(edit router)
   samples.add_routes(edit router)
   years.add_routes(edit router)

@@ -1,9 +1,10 @@
 // The conditions that `State.rules` puts on changes to households.
+import time { Date }
 import server/members { Members }
 import ./state { State, address_of }
 
-// Whoever is making the change.
-pub data Caller { id: Text, address: Text }
+// Whoever is making the change, and the date in Tainan as they do.
+pub data Caller { id: Text, address: Text, today: Date }
 
 // Nobody is put in a household by someone else, or walks into one.
 pub fn joins_rightly(before: State, after: State, caller: Caller) -> Bool {
@@ -37,6 +38,30 @@ pub fn removes_rightly(before: State, after: State, caller: Caller) -> Bool {
   after.memberships.all_changes(before.memberships, (person_id, old_row, _) => {
     was = old_row else return true
     person_id == caller.id or before.member_ids(was.household_id).first() == caller.id
+  })
+}
+
+// Nor is an open request edited or replaced, so its wait can't be shortened.
+pub fn asks_rightly(before: State, after: State, caller: Caller) -> Bool {
+  after.removal_requests.all_changes(before.removal_requests, (household_id, old_row, new_row) => {
+    request = new_row else return true
+    old_row is none
+      and before.household_of(caller.id) == household_id
+      and before.member_ids(household_id).first() == request.head_id
+      and request.head_id != caller.id
+      and request.asker_id == caller.id
+      and request.asked_on == caller.today
+  })
+}
+
+pub fn ends_requests_rightly(before: State, after: State, caller: Caller) -> Bool {
+  after.removal_requests.all_changes(before.removal_requests, (household_id, old_row, _) => {
+    request = old_row else return true
+    before.household_of(caller.id) == household_id
+      and (caller.id == request.head_id
+        or caller.id == request.asker_id
+        or after.household_of(request.head_id) != household_id
+        or after.household_of(request.asker_id) != household_id)
   })
 }
 

@@ -7,6 +7,7 @@ import server/private_rows { Private }
 import server/saved_state
 import server/store
 import ./almanac { Almanac }
+import ./dates { date_in_tainan }
 import ./roles { Role }
 import ./rules
 import ./validity
@@ -38,6 +39,13 @@ pub data MembershipIndexes { household: store.Index<Text> }
 
 pub MembershipIndexes is store.Indexes<Text, Membership> {
   fn add_keys(edit self, _user_id: Text, row: Membership) { @household.add(row.household_id) }
+}
+
+// A member has asked to remove the head. `asked_on` is the date in Tainan.
+pub data RemovalRequest { head_id: Text, asker_id: Text, asked_on: Date }
+
+pub fn RemovalRequest.removable_from(self) -> Date {
+  Date.from_day_number(@asked_on.day_number() + 30)
 }
 
 pub data Invitation { inviter_id: Text }
@@ -83,6 +91,9 @@ pub type State {
   // By household and email address.
   pub invitations: store.Table<(Text, Text), Invitation, store.InMemory, InvitationIndexes> =
     store.Table(),
+
+  // By household, so none has two.
+  pub removal_requests: store.Table<Text, RemovalRequest> = store.Table(),
 
   // By household and observance.
   pub follows: store.Table<(Text, Text), Follow, store.InMemory, FollowIndexes> = store.Table(),
@@ -158,6 +169,7 @@ pub State is saved_state.Stored {
       households: _,
       memberships: _,
       invitations: _,
+      removal_requests: _,
       follows: _,
       remembrances: _,
     } = after
@@ -182,7 +194,12 @@ pub State is saved_state.Stored {
     kept_observances = tx.keeps_rule("only staff change observances and notices", by_staff)
     proved require kept_observances
 
-    caller = rules.Caller { id: tx.user_id, address: address_of(tx.members, tx.user_id) }
+    caller = rules.Caller {
+      id: tx.user_id,
+      address: address_of(tx.members, tx.user_id),
+      today: date_in_tainan(tx.now),
+    }
+
     kept_out = tx.keeps_rule(
       "nobody gets into a household uninvited",
       rules.joins_rightly(before, after, caller),
@@ -206,6 +223,18 @@ pub State is saved_state.Stored {
       rules.removes_rightly(before, after, caller),
     )
     proved require kept_members
+
+    kept_askers = tx.keeps_rule(
+      "only another member asks to remove a head, in their own name and from today",
+      rules.asks_rightly(before, after, caller),
+    )
+    proved require kept_askers
+
+    kept_requests = tx.keeps_rule(
+      "only the head or the asker ends a request while both are members",
+      rules.ends_requests_rightly(before, after, caller),
+    )
+    proved require kept_requests
 
     kept_invitations = tx.keeps_rule(
       "only its members invite people to a household",
@@ -242,6 +271,7 @@ pub State is saved_state.Stored {
       households,
       memberships,
       invitations,
+      removal_requests,
       follows,
       remembrances,
       ..,
@@ -251,6 +281,7 @@ pub State is saved_state.Stored {
       households.has(id)
         or (memberships.count_by(it => it.household, id) == 0
           and invitations.count_under(id) == 0
+          and not removal_requests.has(id)
           and follows.count_under(id) == 0
           and remembrances.count_under(id) == 0)
     })
@@ -272,6 +303,10 @@ pub State is saved_state.Stored {
     checks.guard_rule(
       "an invitation's inviter is in its household",
       validity.inviters_are_members(before, after),
+    )
+    checks.guard_rule(
+      "a request's head and asker are in its household",
+      validity.requests_are_between_members(before, after),
     )
     checks.guard_rule("a row's household exists", validity.rows_name_households(before, after))
     checks.guard_rule("a row's observance exists", validity.rows_name_observances(before, after))

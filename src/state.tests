@@ -141,6 +141,49 @@ test "only a household's head removes someone else" {
     == "only a household's head removes someone else"
 }
 
+// A fake Tx is at the start of 1970.
+fn als_request(asked_on: Str = "1970-01-01") -> RemovalRequest {
+  RemovalRequest { head_id: "ann", asker_id: "al", asked_on: date(asked_on) }
+}
+
+// Cy has joined the Chens too, and Al has asked to remove Ann.
+fn state_with_request(asked_on: Str = "1970-01-01") -> State {
+  var db = sample_state()
+  move_in(edit db, "cy", "chens", after: 2h)
+  db.removal_requests.put("chens", als_request(asked_on))
+  db
+}
+
+test "only another member asks to remove a head, in their own name and from today" {
+  rule = "only another member asks to remove a head, in their own name and from today"
+  expect broken_by("al", db => db.removal_requests.put("chens", als_request())) is none
+  (caller, request) = each(
+    ("bo", RemovalRequest { ..als_request(), asker_id: "bo" }),
+    ("ann", RemovalRequest { ..als_request(), asker_id: "ann" }),
+    ("al", RemovalRequest { ..als_request(), asker_id: "ann" }),
+    ("al", RemovalRequest { ..als_request(), head_id: "bo" }),
+    ("al", als_request("1969-12-31")),
+  )
+  expect broken_by(caller, staff, db => db.removal_requests.put("chens", request)) == rule
+
+  before = state_with_request("1969-12-31")
+  expect broken_from(before, "al", 0, db => db.removal_requests.put("chens", als_request())) == rule
+}
+
+test "only the head or the asker ends a request while both are members" {
+  before = state_with_request()
+  expect broken_from(before, each("ann", "al"), 0, db => db.removal_requests.remove("chens"))
+    is none
+  expect broken_from(before, each("cy", "bo"), staff, db => db.removal_requests.remove("chens"))
+    == "only the head or the asker ends a request while both are members"
+}
+
+test "a request's head and asker are in its household" {
+  (before, rule) = (state_with_request(), "a request's head and asker are in its household")
+  expect broken_from(before, "al", 0, remove_al) == rule
+  expect broken_from(before, "ann", 0, db => db.memberships.remove("ann")) == rule
+}
+
 fn invite_cy(edit db: State, inviter_id: Str) {
   db.invitations.put(("chens", "cy@example.com"), Invitation { inviter_id })
 }

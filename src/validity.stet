@@ -5,6 +5,7 @@ import ./state { State }
 pub spec fn is_valid(db: State) -> Bool {
   no_household_is_empty(db)
     and no_inviter_has_left(db)
+    and no_request_outlives_a_member(db)
     and households_exist(db)
     and observances_exist(db)
 }
@@ -21,6 +22,15 @@ pub spec fn no_inviter_has_left(db: State) -> Bool {
   every key: (Text, Text) {
     if db.invitations.row(key) is some(row) {
       db.memberships.row(row.inviter_id)?.household_id == key.0
+    }
+  }
+}
+
+pub spec fn no_request_outlives_a_member(db: State) -> Bool {
+  every id: Text {
+    if db.removal_requests.row(id) is some(row) {
+      db.memberships.row(row.head_id)?.household_id == id
+        and db.memberships.row(row.asker_id)?.household_id == id
     }
   }
 }
@@ -97,6 +107,25 @@ fn inviter_is_member(db: State, key: (Text, Text)) -> Bool {
   db.household_of(invitation.inviter_id) == key.0
 }
 
+pub fn requests_are_between_members(before: State, after: State) -> Bool {
+  claim if result and is_start(before, after) { no_request_outlives_a_member(after) }
+
+  after.removal_requests.all_changes(
+    before.removal_requests,
+    (id, _, _) => is_between_members(after, id),
+  )
+    and after.memberships.all_old_rows(
+      before.memberships,
+      row => is_between_members(after, row.household_id),
+    )
+}
+
+fn is_between_members(db: State, household_id: Str) -> Bool {
+  request = db.removal_requests.get(household_id) else return true
+  db.household_of(request.head_id) == household_id
+    and db.household_of(request.asker_id) == household_id
+}
+
 pub fn rows_name_households(before: State, after: State) -> Bool {
   claim if result and is_start(before, after) { households_exist(after) }
 
@@ -136,6 +165,8 @@ spec fn is_start(before: State, after: State) -> Bool {
     and before.memberships.size() == 0
     and after.invitations.has_same_origin(before.invitations)
     and before.invitations.size() == 0
+    and after.removal_requests.has_same_origin(before.removal_requests)
+    and before.removal_requests.size() == 0
     and after.follows.has_same_origin(before.follows)
     and before.follows.size() == 0
     and after.remembrances.has_same_origin(before.remembrances)

@@ -358,6 +358,10 @@
   "text: These months add up to {days} days, but a year with no leap month has 353 to 355.": "這些月份合計 {days} 天，但沒有閏月的一年應為 353 至 355 天。",
   "text: These months add up to {days} days, but a year with a leap month has 383 to 385.": "這些月份合計 {days} 天，但有閏月的一年應為 383 至 385 天。",
   "text: The next year would begin on {date}, but a year begins between January 21 and February 20. Check the leap month.": "下一年會從 {date} 開始，但正月初一應在 1 月 21 日至 2 月 20 日之間。請檢查閏月。",
+  "text: Someone has already asked to remove the head.": "已經有人申請移除戶長。",
+  "text: That request is no longer open.": "這項申請已經結束。",
+  "text: Only the head, or whoever asked, can end this request.": "只有戶長或申請人可以結束這項申請。",
+  "text: They aren't the head of this household.": "對方不是這個家戶的戶長。",
   "text: They aren't in this household.": "對方不在這個家戶。",
   "text: They're already in this household.": "對方已經在這個家戶。",
   "text: This link has been used or has expired.": "這個連結已使用過或已過期。",

@@ -1,0 +1,66 @@
+// A member's request to remove their household's head, as when the head has died.
+import calls { Seen }
+import time { Date }
+import server/backend { Tx, User }
+import ./access
+import ./account
+import ./dates { date_in_tainan }
+import ./state { RemovalRequest, State }
+
+// `asker` and `head` are their names.
+pub data Request { asker: Text, head: Text, removable_from: Date }
+
+pub data OpenRequest { request: Request, may_turn_down: Bool, may_withdraw: Bool }
+
+// Returns the request that's open in the user's household.
+export query current(user: User, db: State) -> OpenRequest? {
+  // Every member is shown their own household's, and nobody is shown another's.
+  claim succeeds
+    and result?.request
+      == if db.memberships.row(user.id) is some(own) {
+        db.removal_requests.row(own.household_id).map(it => describe(db, it))
+      } else {
+        none
+      }
+
+  member = try access.find_member(db, user)
+  saved = try db.removal_requests.get(member.household_id)
+  OpenRequest {
+    request: describe(db, saved),
+    may_turn_down: member.may_turn_down(saved),
+    may_withdraw: member.may_withdraw(saved),
+  }
+}
+
+fn describe(db: State, saved: RemovalRequest) -> Request {
+  Request {
+    asker: account.name_of(db, saved.asker_id),
+    head: account.name_of(db, saved.head_id),
+    removable_from: saved.removable_from(),
+  }
+}
+
+// This names the head, so that a screen that's out of date can't ask to remove their successor.
+export mutation ask(user: User, edit db: State, edit tx: Tx, head_id: Text) {
+  asker = access.member(db, user)
+  access.check_may_ask(db, asker, head_id)
+  if db.removal_requests.has(asker.household_id) {
+    fail calls.invalid("Someone has already asked to remove the head.")
+  }
+
+  request = RemovalRequest { head_id, asker_id: asker.id, asked_on: date_in_tainan(tx.now) }
+  db.removal_requests.insert(asker.household_id, request)
+}
+
+// The head turns it down, or the asker withdraws it.
+export mutation end(user: User, edit db: State, seen: Seen<Request>) {
+  member = access.member(db, user)
+  saved = db.removal_requests.get(member.household_id)
+    else fail calls.not_found("That request is no longer open.")
+  if not member.may_turn_down(saved) and not member.may_withdraw(saved) {
+    fail calls.forbidden("Only the head, or whoever asked, can end this request.")
+  }
+
+  seen.check_unchanged(describe(db, saved))
+  db.removal_requests.remove(member.household_id)
+}
