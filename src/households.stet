@@ -54,7 +54,7 @@ export mutation start(user: User, edit db: State, edit tx: Tx, name: Title) {
 export mutation rename(user: User, edit db: State, name: Edit<Title>) -> Title {
   member = access.member(db, user)
   new_name = name.over(name_of(db, member.household_id))
-  db.households.put(member.household_id, Household { name: new_name })
+  _ = db.households.update(member.household_id, household => { household.name = new_name })
   new_name
 }
 

@@ -20,7 +20,7 @@ import ./observances
 import ./remembrances
 import ./remembrances { NewDay }
 import ./removal_requests
-import ./removal_requests { Request }
+import ./removal_requests { Asking, Request }
 import ./samples
 import ./state { Notice, Observance, Remembrance, State, Title }
 import ./yearly { Yearly }
@@ -181,7 +181,7 @@ pub type HouseholdMutation =
   | withdraw(address: Text)
   | accept(id: Text)
   | decline(id: Text)
-  | ask_to_remove(head_id: Text)
+  | ask_to_remove(asking: Asking)
   | end_request(seen: Seen<Request>)
 
 pub fn no_household_change_tells(trial: Trial, mutation: HouseholdMutation) -> ProofOnly<Bool>
@@ -200,8 +200,8 @@ pub fn no_household_change_tells(trial: Trial, mutation: HouseholdMutation) -> P
       trial.keeps_secret((db, _) => invitations.withdraw(user, edit db, address))
     :accept(id) => trial.keeps_secret((db, tx) => invitations.accept(user, edit db, edit tx, id))
     :decline(id) => trial.keeps_secret((db, tx) => invitations.decline(user, edit db, edit tx, id))
-    :ask_to_remove(head_id) =>
-      trial.keeps_secret((db, tx) => removal_requests.ask(user, edit db, edit tx, head_id))
+    :ask_to_remove(asking) =>
+      trial.keeps_secret((db, tx) => asking.save(user, edit db, edit tx))
     :end_request(seen) => trial.keeps_secret((db, _) => removal_requests.end(user, edit db, seen))
   }
 }

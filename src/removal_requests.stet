@@ -1,11 +1,14 @@
 // A member's request to remove their household's head, as when the head has died.
 import calls { Seen }
 import time { Date }
-import server/backend { Tx, User }
+import server/backend { After, Tx, User }
 import ./access
 import ./account
+import ./account_mail
 import ./dates { date_in_tainan }
-import ./state { RemovalRequest, State }
+import ./head_mail
+import ./households
+import ./state { RemovalRequest, State, Warned }
 
 // `asker` and `head` are their names.
 pub data Request { asker: Text, head: Text, removable_from: Date }
@@ -41,15 +44,46 @@ fn describe(db: State, saved: RemovalRequest) -> Request {
 }
 
 // This names the head, so that a screen that's out of date can't ask to remove their successor.
-export mutation ask(user: User, edit db: State, edit tx: Tx, head_id: Text) {
-  asker = access.member(db, user)
-  access.check_may_ask(db, asker, head_id)
-  if db.removal_requests.has(asker.household_id) {
-    fail calls.invalid("Someone has already asked to remove the head.")
-  }
+export mutation ask(_user: User, head_id: Text) -> After<Asking, ()> {
+  account_mail.check_can_send()
+  After(Asking { head_id })
+}
 
-  request = RemovalRequest { head_id, asker_id: asker.id, asked_on: date_in_tainan(tx.now) }
-  db.removal_requests.insert(asker.household_id, request)
+// A transaction can't read the mail settings, so `ask` returns this for the server to save.
+pub data Asking { head_id: Text }
+
+pub Asking is backend.Change {
+  fn save(self, user: User, edit db: State, edit tx: Tx) {
+    asker = access.member(db, user)
+    access.check_may_ask(db, asker, @head_id)
+    if db.removal_requests.has(asker.household_id) {
+      fail calls.invalid("Someone has already asked to remove the head.")
+    }
+
+    request = RemovalRequest {
+      head_id: @head_id,
+      asker_id: asker.id,
+      asked_on: date_in_tainan(tx.now),
+    }
+
+    db.removal_requests.insert(asker.household_id, request)
+    warn_head(edit db, edit tx, asker.household_id, request)
+  }
+}
+
+// A head is mailed once a day at most. Any other request on that day has the date that they were
+// told.
+fn warn_head(edit db: State, edit tx: Tx, household_id: Str, request: RemovalRequest) {
+  warned = Warned { head_id: request.head_id, date: request.asked_on }
+  if db.households.get(household_id)?.last_warned == warned { return }
+  _ = db.households.update(household_id, household => { household.last_warned = warned })
+  head_mail.enqueue(edit tx, head_mail.Warning {
+    household_id,
+    head_id: request.head_id,
+    household: households.name_of(db, household_id),
+    asker: account.name_of(db, request.asker_id),
+    removable_from: request.removable_from(),
+  })
 }
 
 // The head turns it down, or the asker withdraws it.

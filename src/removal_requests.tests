@@ -1,10 +1,15 @@
+import calls { Edit }
 import tasks
-import server/scenarios { TestClient, checkpoint, move_clock }
+import server/scenarios {
+  Checkpoint, TestClient, checkpoint, kill, last_as_reply, move_clock, set_peer, start, wait,
+}
 import ../share/lunar { date }
 import ./account { signed_in }
 import ./households { householder, roster_of }
 import ./invitations { relative_of }
 import ./main { play }
+import ./remembrances { grandfather }
+import ./state { Title }
 
 // Sets the server's clock to this time in Tainan. A session may not last through that.
 fn set_clock(time_in_tainan: Str) {
@@ -109,5 +114,117 @@ test "if two members ask at once, just one of them succeeds" with scenarios {
       simulate(only: [], () => tasks.map_index(2, i => askers[i].post_call(asking).status()))
     expect statuses.sorted() == [200, 400]
     expect request_of(ann)?.asker == if statuses[0] == 200 { "bo" } else { "cy" }
+  })
+}
+
+// ## The mail
+
+// Waits for whatever is on its way, and returns each mail's text.
+fn mail_to(name: Str, since: Checkpoint) -> List<Text> {
+  wait(15m)
+  since.outgoing_calls("MAIL {name}@example.com").map(call => last_as_reply([call]).body)
+}
+
+test "the head alone is mailed who asked, the household and the date, and nothing else"
+    with scenarios {
+  play(() => {
+    (ann, _, cy) = family()
+    _ = ann.send(Server.remembrances.add(grandfather()))
+    since = checkpoint()
+    ask_to_remove_head(cy)
+    expect mail_to("ann", since).map(text => text.trim().lines().join("|")) == [
+      `cy has asked to remove you from the household "ann's family".||`
+        + "From February 7, 2027, by the date in Tainan, any other member can remove you.|"
+        + "Until someone does, you can turn the request down here:||https://app.example/household",
+    ]
+
+    expect since.outgoing_calls("MAIL").size == 1
+  })
+}
+
+test "a head is mailed once on each of Tainan's dates, whoever asks and whatever happens between"
+    with scenarios {
+  play(() => {
+    ((ann, bo, cy), since) = (family(), checkpoint())
+    ask_to_remove_head(cy)
+    expect mail_to("ann", since).size == 1
+    end_request(ann)
+    _ = bo.send(Server.households.rename(Edit.of("ann's family", "The Lins")))
+    kill()
+    start([])
+    set_clock("2027-01-08T23:30")
+    ask_to_remove_head(bo)
+    expect mail_to("ann", since).size == 1
+
+    end_request(bo)
+    set_clock("2027-01-09T00:00")
+    ask_to_remove_head(bo)
+    expect mail_to("ann", since) is [_, second] and second.contains("From February 8, 2027,")
+
+    leave(ann)
+    ask_to_remove_head(cy)
+    expect mail_to("bo", since).size == 1
+  })
+}
+
+test "a request is refused if the site can't send mail" with scenarios {
+  play(() => {
+    (_, _, cy) = family()
+    start(["MAIL_FROM="])
+    expect ask_to_remove_head(cy) fails e and e.message == "This site can't send email yet."
+    expect request_of(cy) is none
+  })
+}
+
+// Runs these steps while the relay is down, and returns what Ann is mailed once it's back.
+fn mail_after_outage(steps: fn()) -> List<Text> {
+  set_peer("smtp", :down)
+  steps()
+  kill()
+  since = checkpoint()
+  set_peer("smtp", :ok)
+  start([])
+  mail_to("ann", since)
+}
+
+test "after an outage, the head gets one mail, with the latest date" with scenarios {
+  (next_time, removable_from) =
+    each(("2027-01-08T12:00", "February 7"), ("2027-01-09T12:00", "February 8"))
+  play(() => {
+    (_, _, cy) = family()
+    mail = mail_after_outage(() => {
+      ask_to_remove_head(cy)
+      end_request(cy)
+      wait(1h)
+      set_clock(next_time)
+      ask_to_remove_head(cy)
+      wait(96h)
+    })
+
+    expect mail is [text] and text.contains("From {removable_from}, 2027,")
+  })
+}
+
+test "a head who has left isn't sent a mail that was held up" with scenarios {
+  play(() => {
+    (ann, _, cy) = family()
+    mail = mail_after_outage(() => {
+      ask_to_remove_head(cy)
+      wait(1m)
+      leave(ann)
+    })
+
+    expect mail.is_empty()
+  })
+}
+
+test "no name that a member gives the household keeps the mail from its head" (drawn: Title)
+    with scenarios {
+  name: Title = each(drawn, "林家", "a\rb\n.\nc", "a\u{0}b")
+  play(() => {
+    ((_, _, cy), since) = (family(), checkpoint())
+    _ = cy.send(Server.households.rename(Edit.of("ann's family", name)))
+    ask_to_remove_head(cy)
+    expect mail_to("ann", since) is [text] and text.contains("From February 7, 2027,")
   })
 }

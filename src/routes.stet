@@ -6,6 +6,7 @@ import ./account_mail
 import ./agenda
 import ./dates
 import ./following
+import ./head_mail
 import ./households
 import ./invitations
 import ./notices
@@ -44,6 +45,7 @@ pub fn add(edit router: backend.Router) {
   backend.add_sign_out(edit router, database)
   router.background(() => account_mail.send_codes(database))
   router.background(() => account_mail.send_links(database))
+  router.background(() => head_mail.send_warnings())
 }
 
 // Says who sent each request.

@@ -32,7 +32,10 @@ pub data Notice { title: Title, body: Details, observance_id: Text?, last_day: D
 
 pub Notice is Json
 
-pub data Household { name: Title }
+pub data Household { name: Title, last_warned: Warned? = none }
+
+// Which head was mailed about a request to remove them, and on what date in Tainan.
+pub data Warned { head_id: Text, date: Date }
 
 pub data Membership { household_id: Text, since: Moment }
 pub data MembershipIndexes { household: store.Index<Text> }
