@@ -1,6 +1,7 @@
 // Who may see and do what in a household. The temple's own data needs nothing here: everyone who is
 // signed in may read it, and each export that changes it takes `Staff`.
 import calls
+import time { Date }
 import server/backend { Tx, User }
 import server/private_rows { Private, Reader }
 import ./state { Remembrance, RemovalRequest, State, address_of }
@@ -38,7 +39,13 @@ pub fn own_invitation(db: State, tx: Tx, household_id: Str) -> (Text, Text) {
   key
 }
 
-pub fn check_may_remove(db: State, remover: Member, person_id: Str) {
+pub fn check_may_remove(db: State, remover: Member, person_id: Str, today: Date) {
+  if db.removal_requests.get(remover.household_id) is some(request)
+      and request.head_id == person_id
+      and remover.may_remove_head(request, today) {
+    return
+  }
+
   if db.member_ids(remover.household_id).first() != remover.id {
     fail calls.forbidden("Only the head of the household can remove someone.")
   }
@@ -66,6 +73,10 @@ pub fn check_may_ask(db: State, asker: Member, head_id: Str) {
 
 pub fn Member.may_turn_down(self, request: RemovalRequest) -> Bool { @id == request.head_id }
 pub fn Member.may_withdraw(self, request: RemovalRequest) -> Bool { @id == request.asker_id }
+
+pub fn Member.may_remove_head(self, request: RemovalRequest, today: Date) -> Bool {
+  @id != request.head_id and today >= request.removable_from()
+}
 
 // ## Remembrance days
 

@@ -4,6 +4,7 @@ import server/backend { Tx, User }
 import server/store
 import ./access
 import ./account
+import ./dates { date_in_tainan }
 import ./state { Household, Invitation, InvitationIndexes, Membership, State, Title }
 import ./validity
 
@@ -94,18 +95,18 @@ fn delete_household(edit db: State, id: Str) {
 }
 
 export mutation remove_member(user: User, edit db: State, edit tx: Tx, person_id: Text) {
-  dismiss(edit db, user, person_id)
+  dismiss(edit db, user, person_id, tx.now)
   withhold_replies(edit tx, person_id)
 }
 
-pub fn dismiss(edit db: State, user: User, person_id: Str) {
+pub fn dismiss(edit db: State, user: User, person_id: Str, now: Moment) {
   claim identical(db.remembrances, old db.remembrances)
   claim if succeeds and validity.is_valid(old db) { validity.is_valid(db) }
 
-  head = access.member(db, user)
-  access.check_may_remove(db, head, person_id)
-  end_membership(edit db, head.household_id, person_id)
-  prove db.memberships.row(head.id)?.household_id == head.household_id
+  remover = access.member(db, user)
+  access.check_may_remove(db, remover, person_id, date_in_tainan(now))
+  end_membership(edit db, remover.household_id, person_id)
+  prove db.memberships.row(remover.id)?.household_id == remover.household_id
 }
 
 // The replies that are kept in case they repeat a request may have remembrance days in them.

@@ -112,7 +112,7 @@ pub fn no_query_tells_an_outsider(
     :followed => agrees(db, other, it => following.mine(user, it))
     :household => agrees(db, other, it => households.mine(user, it))
     :invitations_sent => agrees(db, other, it => invitations.sent(user, it))
-    :removal_request => agrees(db, other, it => removal_requests.current(user, it))
+    :removal_request => agrees(db, other, it => removal_requests.current(user, it, now))
     :all_notices(staff) => agrees(db, other, it => notices.all(staff, it, now))
     :my_notices => agrees(db, other, it => notices.for_me(user, it, now))
     :notices_about(id) => agrees(db, other, it => notices.about(user, it, now, id))
@@ -302,7 +302,7 @@ pub fn leaving_never_tells(trial: Trial, seen: Seen<Roster>) -> ProofOnly<Bool> 
 pub fn removing_never_tells(trial: Trial, id: Text) -> ProofOnly<Bool> fails nothing {
   claim result
 
-  rows_agree = trial.keeps_secret((db, _) => households.dismiss(edit db, trial.user, id))
+  rows_agree = trial.keeps_secret((db, _) => households.dismiss(edit db, trial.user, id, trial.tx.now))
   prove rows_agree
   trial.keeps_secret((db, tx) => households.remove_member(trial.user, edit db, edit tx, id))
 }

@@ -1,7 +1,7 @@
 // A member's request to remove their household's head, as when the head has died.
 import calls { Seen }
 import time { Date }
-import server/backend { After, Tx, User }
+import server/backend { After, Now, Tx, User }
 import ./access
 import ./account
 import ./account_mail
@@ -13,10 +13,15 @@ import ./state { RemovalRequest, State, Warned }
 // `asker` and `head` are their names.
 pub data Request { asker: Text, head: Text, removable_from: Date }
 
-pub data OpenRequest { request: Request, may_turn_down: Bool, may_withdraw: Bool }
+pub data OpenRequest {
+  request: Request,
+  may_turn_down: Bool,
+  may_withdraw: Bool,
+  may_remove_head: Bool,
+}
 
 // Returns the request that's open in the user's household.
-export query current(user: User, db: State) -> OpenRequest? {
+export query current(user: User, db: State, now: Now) -> OpenRequest? {
   // Every member is shown their own household's, and nobody is shown another's.
   claim succeeds
     and result?.request
@@ -32,6 +37,7 @@ export query current(user: User, db: State) -> OpenRequest? {
     request: describe(db, saved),
     may_turn_down: member.may_turn_down(saved),
     may_withdraw: member.may_withdraw(saved),
+    may_remove_head: member.may_remove_head(saved, date_in_tainan(now)),
   }
 }
 

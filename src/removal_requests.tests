@@ -6,8 +6,9 @@ import server/scenarios {
 import ../share/lunar { date }
 import ./account { signed_in }
 import ./households { householder, roster_of }
-import ./invitations { relative_of }
+import ./invitations { relative_of, send_invitation }
 import ./main { play }
+import ./people
 import ./remembrances { grandfather }
 import ./state { Title }
 
@@ -83,11 +84,7 @@ test "a request ends when the head or the asker stops being a member, and not wh
     (ann, _, cy) = family()
     di = relative_of(ann, "di")
     ask_to_remove_head(cy)
-    if is_removed {
-      ann.send(Server.households.remove_member(id_of(ann, goes)))
-    } else {
-      leave(signed_in(goes))
-    }
+    if is_removed { remove(ann, goes) } else { leave(signed_in(goes)) }
 
     expect request_of(di) == if goes == "bo" { cys_request() } else { none }
   })
@@ -114,6 +111,120 @@ test "if two members ask at once, just one of them succeeds" with scenarios {
       simulate(only: [], () => tasks.map_index(2, i => askers[i].post_call(asking).status()))
     expect statuses.sorted() == [200, 400]
     expect request_of(ann)?.asker == if statuses[0] == 200 { "bo" } else { "cy" }
+  })
+}
+
+// ## Removing the head
+
+fn remove(member: TestClient, name: Str) {
+  member.send(Server.households.remove_member(id_of(member, name)))
+}
+
+test "any other member can remove the head from the 30th day, even a head who is disabled"
+    with scenarios {
+  (is_disabled, remover) = (each(false, true), each("cy", "bo"))
+  play(() => {
+    ((ann, bo, cy), since) = (family(), checkpoint())
+    (ann_id, day_id) = (id_of(ann, "ann"), ann.send(Server.remembrances.add(grandfather())))
+    send_invitation(ann, "ann-again")
+    if is_disabled {
+      signed_in("admin").send(Server.people.set_disabled(ann_id, true))
+    }
+
+    ask_to_remove_head(cy)
+    expect ask_to_remove_head(bo) fails e and e.kind is :invalid
+    expect mail_to("ann", since) is [text] and text.contains("February 7, 2027")
+
+    set_clock("2027-02-06T23:59")
+    for restarts in [false, true] {
+      if restarts {
+        kill()
+        start([])
+      }
+
+      for name in ["bo", "cy"] {
+        expect remove(signed_in(name), "ann") fails e and e.kind is :forbidden
+      }
+    }
+
+    set_clock("2027-02-07T00:00")
+    expect remove(signed_in("cy"), "bo") fails e and e.kind is :forbidden
+    member = signed_in(remover)
+    remove(member, "ann")
+    expect roster_of(member).members.map(it => (it.name, it.is_head))
+      == [("bo", true), ("cy", false)]
+    expect request_of(member) is none and member.send(Server.invitations.sent()).is_empty()
+    expect member.send(Server.remembrances.one(day_id)).remembrance == grandfather()
+
+    if is_disabled {
+      signed_in("admin").send(Server.people.set_disabled(ann_id, false))
+    }
+
+    expect signed_in("ann").send(Server.remembrances.list()) is none
+    expect signed_in("ann").send(Server.remembrances.one(day_id)) fails e and e.kind is :forbidden
+  })
+}
+
+test "a head can turn a request down after its date, and asking again starts a new wait"
+    with scenarios {
+  play(() => {
+    ask_to_remove_head(family().2)
+    wait(1m)
+    set_clock("2027-02-08T09:00")
+    (ann, bo, cy, since) = (signed_in("ann"), signed_in("bo"), signed_in("cy"), checkpoint())
+    end_request(ann)
+    expect [copy bo, copy cy].all(member => remove(member, "ann") fails _)
+
+    ask_to_remove_head(cy)
+    expect request_of(bo)?.removable_from == date("2027-03-10")
+    expect remove(cy, "ann") fails e and e.kind is :forbidden
+    end_request(cy)
+    ask_to_remove_head(cy)
+    expect mail_to("ann", since) is [text] and text.contains("March 10, 2027")
+
+    leave(cy)
+    set_clock("2027-03-10T09:00")
+    expect remove(signed_in("bo"), "ann") fails e and e.kind is :forbidden
+  })
+}
+
+test "an admin who isn't a member can't see, make or end a request, or remove the head"
+    with scenarios {
+  has_household = each(false, true)
+  play(() => {
+    (ann, _, cy) = family()
+    (ann_id, office) = (id_of(ann, "ann"), signed_in("admin"))
+    if has_household { office.send(Server.households.start("The office")) }
+    office.send(Server.people.set_disabled(ann_id, true))
+    refusal: calls.CallErrorKind = if has_household { :not_found } else { :forbidden }
+    expect office.send(Server.removal_requests.ask(ann_id)) fails e and e.kind == refusal
+
+    ask_to_remove_head(cy)
+    set_clock("2027-02-07T00:00")
+    admin = signed_in("admin")
+    expect request_of(admin) is none
+    expect admin.send(Server.removal_requests.end(Seen.of(cys_request()))) fails e
+      and e.kind == refusal
+    expect admin.send(Server.households.remove_member(ann_id)) fails e and e.kind == refusal
+    expect request_of(signed_in("bo")) == cys_request()
+  })
+}
+
+test "if the head turns a request down as two members remove them, just one of the three succeeds"
+    with scenarios {
+  play(() => {
+    ask_to_remove_head(family().2)
+    set_clock("2027-02-07T00:00")
+    members = ["ann", "bo", "cy"].map(name => signed_in(name))
+    removing = Server.households.remove_member(id_of(members[0], "ann"))
+    statuses = simulate(only: [], () => tasks.map_index(3, i => {
+      if i > 0 { return members[i].post_call(removing).status() }
+      members[0].post_call(Server.removal_requests.end(Seen.of(cys_request()))).status()
+    }))
+
+    expect statuses.count(it => it == 200) == 1 and statuses.all(it => it is 200 | 403 | 404)
+    expect roster_of(members[1]).members[0].name == if statuses[0] == 200 { "ann" } else { "bo" }
+    expect request_of(members[1]) is none
   })
 }
 

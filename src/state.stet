@@ -222,7 +222,7 @@ pub State is saved_state.Stored {
     proved require kept_apart
 
     kept_members = tx.keeps_rule(
-      "only a household's head removes someone else",
+      "only the head removes someone else, unless a request to remove them has stood for 30 days",
       rules.removes_rightly(before, after, caller),
     )
     proved require kept_members

@@ -135,10 +135,12 @@ fn remove_al(edit db: State) {
   db.invitations.remove(("chens", "di@example.com"))
 }
 
+const removal_rule =
+  "only the head removes someone else, unless a request to remove them has stood for 30 days"
+
 test "only a household's head removes someone else" {
   expect broken_by(each("ann", "al"), remove_al) is none
-  expect broken_by("al", each(0, staff), db => db.memberships.remove("ann"))
-    == "only a household's head removes someone else"
+  expect broken_by("al", each(0, staff), db => db.memberships.remove("ann")) == removal_rule
 }
 
 // A fake Tx is at the start of 1970.
@@ -176,6 +178,19 @@ test "only the head or the asker ends a request while both are members" {
     is none
   expect broken_from(before, each("cy", "bo"), staff, db => db.removal_requests.remove("chens"))
     == "only the head or the asker ends a request while both are members"
+}
+
+fn remove_ann(edit db: State) {
+  db.memberships.remove("ann")
+  db.removal_requests.remove("chens")
+}
+
+test "a request lets the other members remove the head, and nobody else, from its 30th day" {
+  (day_29, day_30) = (state_with_request("1969-12-03"), state_with_request("1969-12-02"))
+  expect broken_from(day_29, each("al", "cy"), 0, remove_ann) == removal_rule
+  expect broken_from(day_30, each("al", "cy"), 0, remove_ann) is none
+  expect broken_from(day_30, "al", 0, db => db.memberships.remove("cy")) == removal_rule
+  expect broken_from(day_30, "bo", staff, remove_ann) == "only its members change a household"
 }
 
 test "a request's head and asker are in its household" {
