@@ -1,12 +1,15 @@
 import tasks
 import test_tabs { css }
+import time
 import server/scenarios
-import server/scenarios { TestClient, kill }
+import server/scenarios { TestClient, kill, move_clock }
+import ../share/lunar { date }
 import ./account { joined, signed_in }
 import ./invitations { address_for }
 import ./main { play }
 import ./people
 import ./remembrances { grandfather }
+import ./removal_requests { Request, request_of }
 
 // Returns someone who has joined, and started a household.
 pub fn householder(name: Str) -> TestClient {
@@ -62,6 +65,10 @@ type Step =
   | leave(Person)
   | remove(Person, Person)
   | add_day(Person)
+  | ask(Person, Person)
+  | end_request(Person)
+  | skip_a_day
+  | skip_29_days
   | restart
 
 type Steps = List<Step> where it.size <= 16
@@ -73,9 +80,13 @@ data Home {
   members: List<Person>,
   invitations: List<(Person, Person)> = [],
   day_count: Int = 0,
+  asked: Asked? = none,
 }
 
-data Model { homes: List<Home> = [] }
+data Asked { by: Person, day: Int }
+
+// Days are counted from the start of the scene.
+data Model { homes: List<Home> = [], today: Int = 0 }
 
 fn Model.home_of(self, person: Person) -> Int? {
   @homes.find_where(home => home.members.has(person))
@@ -93,6 +104,7 @@ fn Home.drop_invitation(edit self, guest: Person) -> Bool {
 }
 
 fn Home.drop_member(edit self, person: Person) {
+  if person == @members[0] or person == @asked?.by { @asked = none }
   @members.retain(member => member != person)
   @invitations.retain(((_, inviter)) => inviter != person)
 }
@@ -129,13 +141,32 @@ fn Model.take_step(edit self, step: Step) -> Bool {
     }
     :remove(person, other) => {
       at = @home_of(person) else return false
-      if @homes[at].members[0] != person or not @homes[at].members[1..].has(other) { return false }
+      (head, rest) = (@homes[at].members[0], @homes[at].members[1..])
+      has_waited = @homes[at].asked is some(asked) and @today - asked.day >= 30
+      is_allowed = if person == head { rest.has(other) } else { other == head and has_waited }
+      if not is_allowed { return false }
       @homes[at].drop_member(other)
     }
     :add_day(person) => {
       at = @home_of(person) else return false
       @homes[at].day_count += 1
     }
+    :ask(person, other) => {
+      at = @home_of(person) else return false
+      if other != @homes[at].members[0] or person == other or @homes[at].asked is not none {
+        return false
+      }
+
+      @homes[at].asked = Asked { by: person, day: @today }
+    }
+    :end_request(person) => {
+      at = @home_of(person) else return false
+      asked = @homes[at].asked else return false
+      if person != @homes[at].members[0] and person != asked.by { return false }
+      @homes[at].asked = none
+    }
+    :skip_a_day => @today += 1
+    :skip_29_days => @today += 29
     :restart => {}
   }
 
@@ -145,7 +176,7 @@ fn Model.take_step(edit self, step: Step) -> Bool {
 data Account { client: TestClient, id: Text }
 
 // Returns the status of the reply.
-fn send_step(accounts: [Account], model: Model, step: Step) -> Int {
+fn send_step(edit accounts: [Account], model: Model, step: Step) -> Int {
   reply = match step {
     :start(person) => accounts[Int(person)].client.post_call(Server.households.start("A family"))
     :invite(person, guest) =>
@@ -170,6 +201,19 @@ fn send_step(accounts: [Account], model: Model, step: Step) -> Int {
     )
     :add_day(person) =>
       accounts[Int(person)].client.post_call(Server.remembrances.add(grandfather()))
+    :ask(person, other) =>
+      accounts[Int(person)].client.post_call(Server.removal_requests.ask(accounts[Int(other)].id))
+    :end_request(person) => {
+      client = accounts[Int(person)].client
+      seen = request_of(client)
+        else Request { asker: "", head: "", removable_from: date("2027-03-01") }
+      client.post_call(Server.removal_requests.end(Seen.of(seen)))
+    }
+    :skip_a_day | :skip_29_days => {
+      move_clock(if step is :skip_a_day { 24h } else { 24h * 29 })
+      for person in Person.all { accounts[Int(person)].client = signed_in(person.name) }
+      return 200
+    }
     :restart => {
       kill()
       scenarios.start([])
@@ -187,6 +231,10 @@ fn expect_same_view(client: TestClient, person: Person, model: Model) {
   expect client.send(Server.remembrances.list())?.size == home?.day_count
   expect client.send(Server.invitations.sent())
     == (home?.invitations else []).map(((guest, _)) => "{guest.name}@example.com").sorted()
+
+  expect request_of(client)
+      .map(it => (it.asker, time.days_between(date("2027-03-01"), it.removable_from)))
+    == home?.asked.map(asked => (Text(asked.by.name), asked.day + 30))
 
   expected = model.homes.flat_map(it => {
     it.invitations
@@ -208,27 +256,34 @@ const opening: List<Step> = [
   :invite(:bo, :di),
 ]
 
-test "households, invitations and who sees which days agree with a plain model" (steps: Steps)
-    with scenarios {
+// This goes on to the day before Bo can be removed.
+const asking: List<Step> = [:accept(:cy, :first), :ask(:cy, :bo), :skip_29_days]
+
+test "households, invitations, requests and who sees which days agree with a plain model" (
+  has_asked: Bool,
+  steps: Steps,
+) with scenarios {
   set_time_limit(2m)
   play(() => {
     clients = Person.all.map(person => joined(person.name))
     everyone = signed_in("admin").send(Server.people.list())
-    accounts = Person.all.map(person => Account {
+    var accounts = Person.all.map(person => Account {
       client: clients[Int(person)],
       id: everyone.first_where(it => it.name == person.name)?.id else panic("they've joined"),
     })
 
     var model = Model {}
-    for step in opening + steps {
-      status = send_step(accounts, model, step)
+    for step in opening + (if has_asked { asking } else { [] }) + steps {
+      status = send_step(edit accounts, model, step)
       is_allowed = model.take_step(step)
       expect if is_allowed { status == 200 } else { status is 400 | 403 | 404 }
       if is_allowed and step is :start(person) {
-        model.homes[model.homes.size - 1].id = roster_of(clients[Int(person)]).household_id
+        model.homes[model.homes.size - 1].id = roster_of(accounts[Int(person)].client).household_id
       }
 
-      for person in Person.all { expect_same_view(clients[Int(person)], person, model) }
+      for person in Person.all {
+        expect_same_view(accounts[Int(person)].client, person, model)
+      }
     }
   })
 }
