@@ -27,7 +27,7 @@ main { overflow-wrap: anywhere }
 .pair { --column-width: 8rem; --gap: 1rem; align-items: start }
 .trio { --column-width: 5.5rem; --gap: .5rem }
 output { font-weight: 600 }
-.invitation { border-color: var(--gold); background: var(--gold-wash) }
+.invitation, .removal { border-color: var(--gold); background: var(--gold-wash) }
 .refused { max-width: 36rem; margin: 3rem auto; padding-inline: 1rem }
 .written { max-width: 42rem; white-space: pre-line }
 td { white-space: normal }

@@ -200,8 +200,7 @@ pub fn no_household_change_tells(trial: Trial, mutation: HouseholdMutation) -> P
       trial.keeps_secret((db, _) => invitations.withdraw(user, edit db, address))
     :accept(id) => trial.keeps_secret((db, tx) => invitations.accept(user, edit db, edit tx, id))
     :decline(id) => trial.keeps_secret((db, tx) => invitations.decline(user, edit db, edit tx, id))
-    :ask_to_remove(asking) =>
-      trial.keeps_secret((db, tx) => asking.save(user, edit db, edit tx))
+    :ask_to_remove(asking) => trial.keeps_secret((db, tx) => asking.save(user, edit db, edit tx))
     :end_request(seen) => trial.keeps_secret((db, _) => removal_requests.end(user, edit db, seen))
   }
 }
@@ -302,7 +301,8 @@ pub fn leaving_never_tells(trial: Trial, seen: Seen<Roster>) -> ProofOnly<Bool> 
 pub fn removing_never_tells(trial: Trial, id: Text) -> ProofOnly<Bool> fails nothing {
   claim result
 
-  rows_agree = trial.keeps_secret((db, _) => households.dismiss(edit db, trial.user, id, trial.tx.now))
+  rows_agree =
+    trial.keeps_secret((db, _) => households.dismiss(edit db, trial.user, id, trial.tx.now))
   prove rows_agree
   trial.keeps_secret((db, tx) => households.remove_member(trial.user, edit db, edit tx, id))
 }

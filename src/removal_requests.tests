@@ -1,5 +1,6 @@
 import calls { Edit }
 import tasks
+import test_tabs { css }
 import server/scenarios {
   Checkpoint, TestClient, checkpoint, kill, last_as_reply, move_clock, set_peer, start, wait,
 }
@@ -337,5 +338,70 @@ test "no name that a member gives the household keeps the mail from its head" (d
     _ = cy.send(Server.households.rename(Edit.of("ann's family", name)))
     ask_to_remove_head(cy)
     expect mail_to("ann", since) is [text] and text.contains("From February 7, 2027,")
+  })
+}
+
+// ## Through the page
+
+test "a member asks and withdraws, and the head turns it down from the first screen"
+    with scenarios, test_tabs {
+  play(() => {
+    ((ann, bo, cy), card) = (family(), css(".removal :is(h2, p, button)"))
+    (asker, removable) =
+      (cy.open_tab("/household"), "From February 7, 2027, any other member can remove the head.")
+    expect asker.texts(css(".members button")) == ["Ask to remove"]
+    asker.click("Ask to remove ann")
+    asker.click("Yes, ask")
+    asked = "cy has asked to remove ann from the household."
+    expect asker.texts(card) == [asked, removable, "Withdraw the request"]
+
+    other = bo.open_tab("/household")
+    expect other.texts(card) == [asked, removable] and other.count(css(".members button")) == 0
+    other.click("Coming up")
+    expect other.count(card) == 0
+
+    asker.click("Withdraw the request")
+    asker.click("Ask to remove ann")
+    asker.click("Yes, ask")
+    head = ann.open_tab("/household")
+    for link in ["Household", "Coming up"] {
+      head.click(link)
+      expect head.texts(card)
+        == ["cy has asked to remove you from the household.", removable, "Turn it down"]
+    }
+
+    head.click("Turn it down")
+    expect head.count(card) == 0 and request_of(cy) is none
+  })
+}
+
+test "a screen that's open at midnight in Tainan offers to remove the head, and nobody else"
+    with scenarios, test_tabs {
+  play(() => {
+    ask_to_remove_head(family().2)
+    set_clock("2027-02-06T23:59")
+    tab = signed_in("cy").open_tab("/household")
+    expect tab.count(css(".members button")) == 0
+    wait(65s)
+    expect tab.texts(css(".members button")) == ["Remove"]
+    tab.click("Remove ann")
+    tab.click("Yes, remove them")
+    expect tab.texts(css(".members li > div")) == ["bo Head of the household", "cy"]
+    expect tab.count(css(".removal")) == 0 and tab.is_visible("Ask to remove bo")
+  })
+}
+
+test "a request is made, shown and turned down in Chinese" with scenarios, test_tabs {
+  play(() => {
+    (ann, _, cy) = family()
+    asker = cy.open_tab("/household?lang=zh-TW")
+    asker.click("申請移除ann")
+    asker.click("確定申請")
+    expect asker.texts(css(".removal :is(h2, p, button)"))
+      == ["cy已申請將ann移出家戶。", "自2027年2月7日起，其他任何成員都可以移除戶長。", "撤回申請"]
+    head = ann.open_tab("/?lang=zh-TW")
+    expect head.is_visible("cy已申請將您移出家戶。")
+    head.click("拒絕申請")
+    expect request_of(cy) is none
   })
 }

@@ -45,6 +45,11 @@
   "site/src/notice_card.Say.ended: Ended on {date}": "已於{date}結束",
   "site/src/people_screen.Say.make: Make {role}": "設為{role}",
   "site/src/people_screen.Say.make_label: Make {email} {role}": "將 {email} 設為{role}",
+  "site/src/removal_card.Say.ask: Ask to remove {head}": "申請移除{head}",
+  "site/src/removal_card.Say.ask_question: Ask to remove {head} from the household?": "要申請將{head}移出家戶嗎？",
+  "site/src/removal_card.Say.asked: {asker} has asked to remove {head} from the household.": "{asker}已申請將{head}移出家戶。",
+  "site/src/removal_card.Say.asked_of_you: {asker} has asked to remove you from the household.": "{asker}已申請將您移出家戶。",
+  "site/src/removal_card.Say.removable: From {date}, any other member can remove the head.": "自{date}起，其他任何成員都可以移除戶長。",
   "site/src/wording.Say.month: {number, selectordinal, one {#st} two {#nd} few {#rd} other {#th}} month": "{number, plural, =1 {正} =2 {二} =3 {三} =4 {四} =5 {五} =6 {六} =7 {七} =8 {八} =9 {九} =10 {十} =11 {十一} other {十二}}月",
   "site/src/wording.Say.leap_month: Leap {month}": "閏{month}",
   "site/src/wording.Say.day: {number}": "{number, plural, =1 {初一} =2 {初二} =3 {初三} =4 {初四} =5 {初五} =6 {初六} =7 {初七} =8 {初八} =9 {初九} =10 {初十} =11 {十一} =12 {十二} =13 {十三} =14 {十四} =15 {十五} =16 {十六} =17 {十七} =18 {十八} =19 {十九} =20 {二十} =21 {廿一} =22 {廿二} =23 {廿三} =24 {廿四} =25 {廿五} =26 {廿六} =27 {廿七} =28 {廿八} =29 {廿九} other {三十}}",
@@ -187,6 +192,11 @@
   "text: Invite": "邀請",
   "text: Hasn't answered yet": "尚未回覆",
   "text: Withdraw": "撤回",
+  "text: Ask to remove": "申請移除",
+  "text: They'll be told by email, and can turn it down. If they haven't after 30 days, any other member can remove them.": "對方會收到電子郵件通知，也可以拒絕。如果 30 天後仍未拒絕，其他任何成員都可以將對方移除。",
+  "text: Yes, ask": "確定申請",
+  "text: Turn it down": "拒絕申請",
+  "text: Withdraw the request": "撤回申請",
   "text: Temple Days": "宮廟行事曆",
   "text: Main": "主選單",
   "text: Calendar": "月曆",

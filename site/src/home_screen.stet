@@ -6,11 +6,13 @@ import messages { translate }
 import ../../share/calendar_file
 import ../../src/agenda { Upcoming }
 import ../../src/notices
+import ../../src/removal_requests
 import ./entries { EntryList }
 import ./household_screen { NoHousehold }
 import ./layout { Shell }
 import ./moon { Moon }
 import ./notice_card { NoticeCard }
+import ./removal_card { RemovalCard }
 import ./wording
 
 table Say                    | text: Literal? {
@@ -23,9 +25,11 @@ Say is translated
 view HomeScreen() at "/" in Shell {
   live upcoming = await Server.agenda.upcoming()
   live pinned = await Server.notices.for_me()
+  live removal = await Server.removal_requests.current()
 
   <title>{translate("Coming up")}</title>
   <Today upcoming={@upcoming}/>
+  if @removal is some(open) and open.may_turn_down { <RemovalCard open={open}/> }
   <div class="home">
     if not @pinned.is_empty() {
       <aside class="stack">

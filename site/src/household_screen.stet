@@ -6,8 +6,10 @@ import messages { translate }
 import widgets/dialog
 import ../../src/households { OwnHousehold, Relative, Roster }
 import ../../src/invitations
+import ../../src/removal_requests
 import ./invitation_cards { InviteForm, InvitedRow, WaitingInvitations }
 import ./layout { Field, Heading, SaveOrCancel, Shell }
+import ./removal_card { AskToRemoveButton, RemovalCard }
 
 table Say                     | text: Literal? {
   remove(name: Text)          | `Remove {name}`
@@ -19,6 +21,7 @@ Say is translated
 view HouseholdScreen() at "/household" in Shell {
   live household = await Server.households.mine()
   live sent = await Server.invitations.sent()
+  live removal = await Server.removal_requests.current()
   var is_renaming = false
 
   if @household is some(own) {
@@ -32,6 +35,7 @@ view HouseholdScreen() at "/household" in Shell {
     if @is_renaming {
       <RenameForm household={own} on.close={@is_renaming = false}/>
     }
+    if @removal is some(open) { <RemovalCard open={open}/> }
     <WaitingInvitations/>
     is_head = own.roster.members.any(relative => relative.is_me and relative.is_head)
     <div class="columns">
@@ -39,7 +43,13 @@ view HouseholdScreen() at "/household" in Shell {
         <h2>{translate("Members")}</h2>
         <ul class="list members">
           for relative in own.roster.members {
-            <MemberRow relative={relative} may_remove={is_head and not relative.is_me}/>
+            <MemberRow
+              relative={relative}
+              may_remove={
+                if relative.is_head { @removal?.may_remove_head else false } else { is_head }
+              }
+              may_ask={relative.is_head and not is_head and @removal is none}
+            />
           }
           for address in @sent { <InvitedRow address={address}/> }
         </ul>
@@ -89,7 +99,7 @@ view RenameForm(household: OwnHousehold, on.close) {
   </form>
 }
 
-view MemberRow(relative: Relative, may_remove: Bool) {
+view MemberRow(relative: Relative, may_remove: Bool, may_ask: Bool) {
   <li>
     <Avatar name={relative.name}/>
     <div>
@@ -98,6 +108,7 @@ view MemberRow(relative: Relative, may_remove: Bool) {
       }
     </div>
     if relative.is_me { <span class="badge">{translate("You")}</span> }
+    if may_ask { <AskToRemoveButton head={relative}/> }
     if may_remove {
       <button
         class="ghost"
