@@ -40,13 +40,11 @@ pub fn own_invitation(db: State, tx: Tx, household_id: Str) -> (Text, Text) {
 }
 
 pub fn check_may_remove(db: State, remover: Member, person_id: Str, today: Date) {
-  if db.removal_requests.get(remover.household_id) is some(request)
-      and request.head_id == person_id
-      and remover.may_remove_head(request, today) {
-    return
-  }
-
-  if db.member_ids(remover.household_id).first() != remover.id {
+  head_id = db.member_ids(remover.household_id).first()
+  has_waited = db.removal_requests.get(remover.household_id) is some(request)
+    and request.head_id == person_id
+    and remover.may_remove_head(request, today)
+  if head_id != remover.id and not (head_id == person_id and has_waited) {
     fail calls.forbidden("Only the head of the household can remove someone.")
   }
 

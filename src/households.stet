@@ -1,5 +1,6 @@
 // Starting a household, and who is in it.
 import calls { Edit, Seen }
+import time
 import server/backend { Tx, User }
 import server/store
 import ./access
@@ -101,6 +102,21 @@ export mutation remove_member(user: User, edit db: State, edit tx: Tx, person_id
 
 pub fn dismiss(edit db: State, user: User, person_id: Str, now: Moment) {
   claim identical(db.remembrances, old db.remembrances)
+  claim if succeeds {
+    db.memberships.differs_only_at(old db.memberships, person_id)
+      and db.memberships.row(person_id) is none
+  }
+
+  // No family is stuck. Once the wait is over, any other member can remove the head.
+  claim if (old db).household_of(user.id) is some(id)
+      and (old db).removal_requests.row(id) is some(request)
+      and (old db).member_ids(id).first() == person_id
+      and request.head_id == person_id
+      and user.id != person_id
+      and time.days_between(request.asked_on, date_in_tainan(now)) >= 30 {
+    succeeds
+  }
+
   claim if succeeds and validity.is_valid(old db) { validity.is_valid(db) }
 
   remover = access.member(db, user)

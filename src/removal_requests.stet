@@ -60,6 +60,13 @@ pub data Asking { head_id: Text }
 
 pub Asking is backend.Change {
   fn save(self, user: User, edit db: State, edit tx: Tx) {
+    // Any other member may ask, unless someone already has.
+    claim succeeds
+      == ((old db).household_of(user.id) is some(id)
+        and (old db).member_ids(id).first() == @head_id
+        and user.id != @head_id
+        and (old db).removal_requests.row(id) is none)
+
     asker = access.member(db, user)
     access.check_may_ask(db, asker, @head_id)
     if db.removal_requests.has(asker.household_id) {
@@ -94,6 +101,14 @@ fn warn_head(edit db: State, edit tx: Tx, household_id: Str, request: RemovalReq
 
 // The head turns it down, or the asker withdraws it.
 export mutation end(user: User, edit db: State, seen: Seen<Request>) {
+  // A head who has seen it can turn it down, however long it has stood.
+  claim if (old db).household_of(user.id) is some(id)
+      and (old db).removal_requests.row(id) is some(open)
+      and (user.id == open.head_id or user.id == open.asker_id)
+      and seen.value == describe(old db, open) {
+    succeeds and db.removal_requests.row(id) is none
+  }
+
   member = access.member(db, user)
   saved = db.removal_requests.get(member.household_id)
     else fail calls.not_found("That request is no longer open.")
@@ -103,4 +118,11 @@ export mutation end(user: User, edit db: State, seen: Seen<Request>) {
 
   seen.check_unchanged(describe(db, saved))
   db.removal_requests.remove(member.household_id)
+}
+
+// However late in the day it's made, a request leaves the head over 29 full days to answer.
+pub proof fn no_head_is_taken_by_surprise(asked_at: Moment, now: Moment) {
+  claim if time.days_between(date_in_tainan(asked_at), date_in_tainan(now)) >= 30 {
+    now - asked_at > 696h
+  }
 }

@@ -37,9 +37,11 @@ pub fn changes_own_household(before: State, after: State, caller: Caller) -> Boo
 pub fn removes_rightly(before: State, after: State, caller: Caller) -> Bool {
   after.memberships.all_changes(before.memberships, (person_id, old_row, _) => {
     was = old_row else return true
+    head_id = before.member_ids(was.household_id).first()
     person_id == caller.id
-      or before.member_ids(was.household_id).first() == caller.id
-      or (before.removal_requests.get(was.household_id) is some(request)
+      or head_id == caller.id
+      or (head_id == person_id
+        and before.removal_requests.get(was.household_id) is some(request)
         and request.head_id == person_id
         and time.days_between(request.asked_on, caller.today) >= 30)
   })

@@ -66,7 +66,11 @@ export mutation load(staff: Staff, edit db: State, edit tx: Tx, in_chinese: Bool
 }
 
 fn enter_years(edit almanac: Almanac) {
+  claim almanac.has_no_new_flaw(old almanac)
+
   for sample in years {
+    invariant almanac.has_no_new_flaw(old almanac)
+
     almanac.put(sample) catch _ { panic("the sample years are real, and meet") }
   }
 }

@@ -48,6 +48,8 @@ pub MembershipIndexes is store.Indexes<Text, Membership> {
 pub data RemovalRequest { head_id: Text, asker_id: Text, asked_on: Date }
 
 pub fn RemovalRequest.removable_from(self) -> Date {
+  claim time.days_between(@asked_on, result) == 30
+
   Date.from_day_number(@asked_on.day_number() + 30)
 }
 
