@@ -12,6 +12,7 @@ import ./main { play }
 import ./observances { post }
 import ./people { invited }
 import ./remembrances { Remembrance, grandfather, remember }
+import ./removal_requests { Request, ask_to_remove_head }
 import ./reset
 import ./samples
 import ./yearly { yearly }
@@ -98,6 +99,25 @@ test "nobody else can tell that a household has all 300 remembrance days" with s
   expect_hidden(:filled_up, except: unrelated_writes.words().map(it => "POST /_calls/{it}"))
 }
 
+test "nobody else can tell that a household has a request to remove its head" with scenarios {
+  set_time_limit(10m)
+  two_worlds.run(play, worlds => {
+    (admin, ann, bo) = (signed_in("admin"), householder("ann"), householder("bo"))
+    (asker, removed) = (relative_of(ann, "cy"), relative_of(ann, "ed"))
+    members = roster_of(ann).members
+    ann.send(Server.households.remove_member(members[2].id))
+    (outsiders, asking) =
+      ([admin, bo, removed, anonymous()], Server.removal_requests.ask(members[0].id))
+    _ = worlds.secretly(owner: asker, outsiders: outsiders, () => asker.post_call(asking))
+
+    use_the_app(admin, bo, removed)
+    for outsider in outsiders {
+      _ = outsider.post_call(asking)
+      try_other_writes(outsider)
+    }
+  })
+}
+
 // Each write that's tried after the scene saves the 300 again, so these are left to the other
 // three.
 const unrelated_writes = """
@@ -180,6 +200,8 @@ fn try_other_writes(client: TestClient) {
   _ = client.post_call(Server.years.remove(Seen.of(year_2026())))
   _ = client.post_call(Server.households.leave(Seen.of(Roster { household_id: "", members: [] })))
   _ = client.post_call(Server.households.rename(Edit.of("ann's family", "The Wus")))
+  request = Request { asker: "cy", head: "ann", removable_from: date("2027-03-31") }
+  _ = client.post_call(Server.removal_requests.end(Seen.of(request)))
   _ = client.post_call(Server.people.withdraw(""))
   _ = client.post_call(Server.reset.set_password("a-guess", "a-password"))
 }
@@ -199,6 +221,7 @@ fn set_up_users(name: Str) -> Customer {
     (invited("clerk-{name}", :staff), invited("left-{name}", :staff))
   (relative, invitee) = (relative_of(user, "kin-{name}"), joined("guest-{name}"))
   send_invitation(user, "guest-{name}")
+  ask_to_remove_head(relative)
   _ = invitee.send(Server.invitations.waiting())
   user.send(Server.following.set(post(admin, "Lanterns", yearly(1, 15)), true))
   _ = remember(user, "{name}'s father", yearly(2, 1))
