@@ -9,7 +9,9 @@ import ./account { signed_in }
 import ./households { householder, roster_of }
 import ./invitations { relative_of, send_invitation }
 import ./main { play }
+import ./observances { post }
 import ./people
+import ./yearly { yearly }
 import ./remembrances { grandfather }
 import ./state { Title }
 
@@ -112,6 +114,22 @@ test "if two members ask at once, just one of them succeeds" with scenarios {
       simulate(only: [], () => tasks.map_index(2, i => askers[i].post_call(asking).status()))
     expect statuses.sorted() == [200, 400]
     expect request_of(ann)?.asker == if statuses[0] == 200 { "bo" } else { "cy" }
+  })
+}
+
+// While the clock is behind, each of the store's ids is one more than the last.
+test "staff can't tell that a request was made by the gaps between their own ids" with scenarios {
+  play(() => {
+    ((_, _, cy), admin) = (family(), signed_in("admin"))
+    move_clock(0s - 1h)
+    var serials = List<Int>()
+    for asks in [false, false, true] {
+      if asks { ask_to_remove_head(cy) }
+      id = post(admin, "Lanterns", yearly(1, 15))
+      serials.push(id[..14].parse_digits(16) else panic("an id is in hex"))
+    }
+
+    expect serials[2] - serials[1] == serials[1] - serials[0]
   })
 }
 
