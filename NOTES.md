@@ -36,7 +36,7 @@ None.
 - "Today" is the date in Tainan, wherever the reader is.
 - A lunar year has the number of the Gregorian year that it begins in, from 1900 to 2199. It begins between January 21 and February 20.
 - A year that can't be real is refused for its length first, then for where it ends, and only then for not meeting a neighbor.
-- Such a year that's already saved still gives its dates. The month table marks it for everyone, with the reason, and unfolds "Earlier years" if it's among them. It can be deleted, or corrected to a year that passes.
+- A year that can't be real and is already saved still gives its dates. The month table marks it for everyone, with the reason, and unfolds "Earlier years" if it's among them. It can be deleted, or corrected to a year that passes.
 - The table may leave out whole years. What's coming up stops at the first day that's left out, so that a later date is never passed off as the next one.
 - Dates are worked out from the table each time, so correcting a year moves every day in it. A correction never moves another year, so to change where a year ends, staff first delete the one after it.
 - The month is chosen first, and then the choice for a missing 30th applies to each month that was chosen.
@@ -66,8 +66,8 @@ None.
 ### Removing a head
 - Any other member can ask to remove the head. That's refused while a request is open, or if the site isn't set up to send mail.
 - The head is mailed who asked, the household's name and the date from which they can be removed, even if their account is disabled. The mail says nothing of remembrance days.
-- A household mails its head at most once on each of Tainan's dates, whoever asks. A second request that day has the same date to wait for. A new head is mailed even if the last one was that day.
-- A mail that can't be sent is tried for 30 days, even if its request has ended. It's dropped if a later one takes its place, or if the head has left. The wait doesn't depend on its arriving.
+- A household's requests cause one mail to its head on each of Tainan's dates at most, whoever asks. A second request that day has the same date to wait for. A new head is mailed even if the last one was that day.
+- A mail that can't be sent is tried for 30 days, even if its request has ended, unless the relay says that the address is bad. It's dropped if a later one takes its place, or if the head has left. The wait doesn't depend on its arriving.
 - Every member sees who asked and the date on the household's page, and the head sees them on the first screen too.
 - Until the head is removed, they can turn the request down, and the asker can withdraw it. Asking again starts a new wait.
 - From the 30th day after the request, by Tainan's date, any other member can remove the head. Nothing happens by itself.

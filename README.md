@@ -1,23 +1,38 @@
 # Temple Days
 
-A calendar for a Taoist temple in Tainan, in English and Traditional Chinese. Staff enter each lunar year's months, and post observances and notices. Households follow observances, keep their own days for remembering ancestors, and see what's coming up in both calendars. [NOTES.md](NOTES.md) has the rules and the open questions.
+A calendar for a Taoist temple in Tainan, in English and Traditional Chinese. Staff enter each lunar year's months, and post observances and notices. Households follow observances, keep their own days for remembering ancestors, and see what's coming up in both calendars. [NOTES.md](NOTES.md) has the rules.
 
     ADMIN_EMAIL=you@example.com ADMIN_PASSWORD=… stet run --watch    # http://127.0.0.1:8081
     stet prove && stet test
 
 Sign in as that admin and open **Month table**, to enter a year or load the samples. The samples (2025 to 2030, and 18 festivals) haven't been compared with a printed almanac, so check them against the temple's. Anyone can join, with a code that's mailed to them, and `stet run` prints that mail. Admins give roles under **People**, and can demote or disable each other. The tests and `--watch` need Node 22.15 or later.
 
+## What the month table catches
+A year is refused unless it has 353 to 355 days, or 383 to 385 with a leap month, and the next year would begin between January 21 and February 20. One that was saved before these checks keeps its dates, and is marked until it's corrected or deleted.
+
+| Slip | Caught |
+|-|-|
+| The months left at 29 days, or any other total outside those ranges | Always |
+| A forgotten leap month | Unless the next year really begins on February 19 or 20, as it does after 2033 |
+| A leap month in a year that has none | Unless the next year really begins on January 21 or 22 |
+| A month or two of the wrong length, with the total still in range | Only if the year no longer meets the next one, or ends outside those dates |
+| The wrong New Year's Day | Only if the year no longer meets a neighbor, or begins or ends outside those dates |
+| A long month and a short one swapped, or the wrong month repeated | Never |
+
+The form fills in New Year's Day from where the year before ends, so a wrong total is carried forward unless staff check that day against the almanac too.
+
 ## What's proved, and what's only tested
 ### Dates
 | Proved | Only tested |
 |-|-|
-| No day is in two years, and consecutive years meet exactly. The table takes a year just when it meets the years on either side, and entering or removing one changes no other. | That the staff's forms reach the table, and what a refusal says. |
+| No day is in two years, and consecutive years meet exactly. The table takes a year just when it passes both checks above and meets the years on either side, and entering or removing one changes no other. | That the staff's forms reach the table, and what a refusal says. |
+| No mutation, even one that's added later, newly saves a year that fails either check. A forgotten leap month is caught if the next year really begins before February 19. | That such a year that's already saved still opens, and is marked with the reason. |
 | Every date inside the table converts to the other calendar and back unchanged, starting from either. No date outside it converts. A year's days are counted off in order, with a leap month after the one that it repeats. | That the converter gives the table's answer, and its reason when there's no date. |
 | A missing or doubled day falls where its choices say, and never on a date outside the table. | |
 | A day's next date is the first that it falls on from today, and there's none if a gap in the table comes first. Its schedule has every time that it comes round from this lunar year on. | That each list and page asks about the right day, and the schedule's order. |
 | What's coming up has the household's own days and the observances that it follows, on every date that they fall on, in order of date, and nothing else. It covers twelve months, or stops at the first gap. A month of the calendar has the same, with every observance. | That "today" is Tainan's, that no entry is listed twice, and that a household's own days come first on a date. |
 
-The date tests also compare all of this with counting off the days, in drawn tables of four years with gaps. Nothing checks that a year was copied correctly from the almanac.
+The date tests also compare all of this with counting off the days, in drawn tables of four years with gaps. Nothing compares a year with the almanac.
 
 ### Who may see and do what
 | Proved | Only tested |
@@ -27,22 +42,24 @@ The date tests also compare all of this with counting off the days, in drawn tab
 | Only staff change the month table, observances and notices. | Who is shown each notice, and until when. Who may give roles. |
 | Only its members change a household or its remembrance days, or invite people to it. The exceptions are that a guest can accept or decline, and that deleting an observance stops everyone following it. | That a member's request is accepted when it should be, against a plain model. The limit of 300 days. |
 | Nobody gets into a household that already exists without an invitation to their address. Joining uses it up, and a member isn't sent another. | That an account is matched to the right address. |
-| Only the head removes someone else, and a newcomer is last in line to be head. | |
+| Only the head removes someone else, except that a member can remove the head once a request has stood for 30 days. A newcomer is last in line to be head. | That those days are Tainan's. |
+| Only another member asks to remove the head, in their own name, and a request can't be backdated, edited or replaced. While its head and its asker are members, only they can end it. It ends when either stops being one. | The mail to the head: what it says, that it's sent once a day at most, and that a request is refused if mail isn't set up. |
 | An invitation names whoever made it, and lasts no longer than their membership. | |
 | A household always has a member, and no row names a household or an observance that doesn't exist. | |
 | Adding, editing or deleting a day leaves the others alone. Removing someone deletes no days, and nor does leaving while anyone else stays. A member can invite any outsider until 30 invitations are open. | |
+| A member is shown their own household's request, and `removal_requests.current` shows nobody another's. Any other member can ask if none is open, and the head can turn it down however long it has stood. From the 30th day, which is always over 29 full days away, any other member can remove the head, and that removes nobody else. | That no other route tells an outsider of a request. Which buttons each member is offered. That all this works for a disabled head. |
 
-The third to the eighth lines are proved for every mutation, including any that's added later, and are checked at each change too. The last is proved of just the mutations that it names. A release also refuses to start on rows that have an empty household, an inviter who has left, or a reference to something that's gone. That only staff set someone else's name is just checked at each change.
+The third to the ninth lines are proved for every mutation, including any that's added later, and are checked at each change too. The last two are proved of just the exports that they name. A release also refuses to start on rows that have an empty household, an inviter who has left, a request whose head or asker has left, or a reference to something that's gone. That only staff set someone else's name is just checked at each change.
 
-The privacy tests find every route by themselves. They compare what an admin, a neighbor, a removed relative and a visitor are sent, with and without a day being added, edited or deleted, or a household being filled to 300. Neither they nor the proof say anything of how long a reply takes.
+The privacy tests find every route by themselves. They compare what an admin, a neighbor, a removed relative and a visitor are sent, with and without a day being added, edited or deleted, a household being filled to 300, or a request to remove its head. Neither they nor the proof say anything of how long a reply takes.
 
-The proofs are about calls that return, so they don't rule out a panic, and they take the store's word for how its tables work. Nothing about the page is proved, and its tests read back what it shows. The Chinese is tested as text, but no native reader has reviewed it, and nobody has looked at it in a Chinese font.
+The proofs are about calls that return, so they don't rule out a panic, and they take the store's word for how its tables work. Nothing about the page is proved, and its tests read back what it shows. One follows a member's links from the first screen, and checks that no title or address changes with a day's name or note. The Chinese is tested as text, but no native reader has reviewed it, and nobody has looked at it in a Chinese font.
 
-Remembrance days are hidden from staff in the app, but they aren't encrypted. Whoever can read the server's disk, its backups or its outgoing mail can get at them. The server's log shows which account adds, edits or deletes one, but not what it says. A shared browser's history shows that a day's page was opened, but not its name or note. Titles that a browser kept from an earlier release stay there until its history is cleared.
+Remembrance days are hidden from staff in the app, but they aren't encrypted. Whoever can read the server's disk, its backups or its outgoing mail can get at them. The server's log shows which account adds, edits or deletes one, but not what it says, and which account makes or ends a request to remove a head. A shared browser's history shows that a day's page was opened, but not its name or note. Titles that a browser kept from an earlier release stay there until its history is cleared.
 
 ## The code
 - share/lunar.stet, src/almanac.stet and src/yearly.stet are the calendar, with its claims. src/dates.stet and src/agenda.stet make its lists.
-- src/state.stet has the saved data, with its rules in src/rules.stet and src/validity.stet. src/access.stet says who may see a household's, and src/privacy.stet proves that its days stay hidden. The other files in src/ export what the screens in site/src/ call.
+- src/state.stet has the saved data, with its rules in src/rules.stet and src/validity.stet. src/access.stet says who may see a household's, and src/privacy.stet proves that its days stay hidden. src/head_mail.stet mails a head about a request to remove them. Most other files in src/ export what the screens in site/src/ call.
 - site/catalogs/ has the Chinese. `stet build` lists anything that isn't translated.
 
 The page uses Stet's look, data table, dialogs, menus, icons and avatars. The month's grid and a year's tiles don't use the data table, since they aren't rows of records. Months and days are picked with plain selects and not the combobox, as those lists are short.
@@ -55,4 +72,4 @@ For a hosting service, run `stet release --verify --target x86_64-linux-gnu` and
 - STET_BEHIND_PROXY=https says that a proxy in front of it handles TLS. With no proxy, as on a local network, set it to `none`. Passwords and cookies then travel unencrypted.
 - DATA is the folder that it saves in, which has to be on a disk that lasts. After the first start, set DATA_THERE=1, so that it won't start empty if that disk is missing. Back it up with `out/backup --from FOLDER --to NEW_FOLDER`, and never with cp.
 - ADMIN_EMAIL and ADMIN_PASSWORD add an admin. Use an address that's yours, since its mail can reset the password. If no admin can sign in, a new address adds another.
-- SMTP is the mail relay's HOST:PORT, and SMTP_LOGIN is user:password@HOST if it needs a login. MAIL_FROM is the sender's address, and SITE_URL is where a mail's links lead.
+- SMTP is the mail relay's HOST:PORT, and SMTP_LOGIN is user:password@HOST if it needs a login. MAIL_FROM is the sender's address, and SITE_URL is where a mail's links lead. Without these, nobody can join or ask to remove a head. If the server is killed just as the relay takes a mail, that mail may arrive twice.
