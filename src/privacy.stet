@@ -181,8 +181,6 @@ pub type HouseholdMutation =
   | withdraw(address: Text)
   | accept(id: Text)
   | decline(id: Text)
-  | ask_to_remove(asking: Asking)
-  | end_request(seen: Seen<Request>)
 
 pub fn no_household_change_tells(trial: Trial, mutation: HouseholdMutation) -> ProofOnly<Bool>
     fails nothing {
@@ -200,8 +198,18 @@ pub fn no_household_change_tells(trial: Trial, mutation: HouseholdMutation) -> P
       trial.keeps_secret((db, _) => invitations.withdraw(user, edit db, address))
     :accept(id) => trial.keeps_secret((db, tx) => invitations.accept(user, edit db, edit tx, id))
     :decline(id) => trial.keeps_secret((db, tx) => invitations.decline(user, edit db, edit tx, id))
-    :ask_to_remove(asking) => trial.keeps_secret((db, tx) => asking.save(user, edit db, edit tx))
-    :end_request(seen) => trial.keeps_secret((db, _) => removal_requests.end(user, edit db, seen))
+  }
+}
+
+pub type RequestMutation = ask(asking: Asking) | end(seen: Seen<Request>)
+
+pub fn no_request_tells(trial: Trial, mutation: RequestMutation) -> ProofOnly<Bool> fails nothing {
+  claim result
+
+  user = trial.user
+  match mutation {
+    :ask(asking) => trial.keeps_secret((db, tx) => asking.save(user, edit db, edit tx))
+    :end(seen) => trial.keeps_secret((db, _) => removal_requests.end(user, edit db, seen))
   }
 }
 
