@@ -1,7 +1,7 @@
 # Notes
 
 ## Open questions
-None.
+- A reminder that takes a date back gives the day's next date, which may be months off. Has the member then been told of that date? For now they haven't, so it's still announced once it's within their days ahead. But it's taken back in turn if it moves.
 
 ## Rules that must always hold
 
@@ -17,6 +17,15 @@ None.
 - Only a household's head removes someone else, except that members can remove a head once a request has stood for 30 days.
 - Nobody becomes a household's head by joining it.
 - Nobody outside a household can see, make or end its request to remove its head. That includes staff and admins.
+- Only the member sees or changes their choices for reminders, except that reminders go off when they stop being a member.
+- Nothing in the app tells anyone outside a household who was sent a reminder, or when.
+
+### Reminders
+- A reminder goes only to someone who turned it on, at their own address, while they're a member, and says nothing of another household's days.
+- A member gets one reminder on each of Tainan's dates at most, even across a restart. The only exception is a server that's killed just as the relay takes a mail.
+- A morning's mail leaves out nothing that's due, and gives no date that the table and the day's choices don't give.
+- A reminder never has a remembrance day's note, and has its name, occasion and years on only if the member chose names.
+- With a relay set up, the server's log holds nothing that a reminder says.
 
 ### Saved rows
 - A household always has a member.
@@ -61,7 +70,7 @@ None.
 - A notice about an observance is on its followers' first screen, and anyone can read it on that observance's page.
 - An invitation shows the household's name, and the inviter's name and address.
 - Only an admin can load the samples, and only while there are no years and no observances.
-- The page follows the browser's language until someone picks one. Mail is in English.
+- The page follows the browser's language until someone picks one. A reminder is in the language that its member chose, and other mail is in English.
 
 ### Removing a head
 - Any other member can ask to remove the head. That's refused while a request is open, or if the site isn't set up to send mail.
@@ -72,3 +81,17 @@ None.
 - Until the head is removed, they can turn the request down, and the asker can withdraw it. Asking again starts a new wait.
 - From the 30th day after the request, by Tainan's date, any other member can remove the head. Nothing happens by itself.
 - That's like any other removal. The days stay, and whoever has been in the household longest is then head, whether or not they asked.
+
+### Reminders by mail
+- On the household's page, a member turns their reminders on or off, and chooses 1 to 30 days ahead, English or Traditional Chinese, and whether remembrance days are named. Until they first save, that's off, 7 days, the page's language and no names.
+- Turning them on is refused if mail isn't set up. Any other change is still taken.
+- Someone who stops being a member keeps their other choices. If they rejoin the same household and turn reminders on, nothing is repeated.
+- The server looks at 07:00 in Tainan, and sends one mail, or none if there's nothing to say. Later changes wait for the next 07:00, and so do reminders that were just turned on, and an account that was disabled when it looked.
+- The mail first takes back each date that the member was told of, today or later, on which that day no longer falls, as when its year has been deleted. It gives the next date, or says that there's none, and the old date then counts as untold. It says nothing of a day that's been deleted or is no longer followed.
+- Then it has each entry in what's coming up that's today, or that's within the days ahead and hasn't been told for that date, in that list's order. An entry has its name, both dates, the days left, any occasion and years on, why it moved, and the titles of an observance's notices that are showing, newest first.
+- Last, if what's coming up stops short of the days ahead, it says where the table stops, or that it doesn't have today. Either is said once, and again only after a morning on which the table reached far enough, even if reminders were off that morning.
+- Renaming a day, changing the choices, or turning reminders off and on repeats nothing.
+- Without names, a remembrance day is "A remembrance day". The subject is always the same in each language, and the mail links to where reminders are turned off.
+- If the server or the relay is down at 07:00, the mail is sent once both work, and is worked out from how things stand then. Missed mornings make one mail. If that goes out before 07:00, it's that date's only one.
+- A member has been told once the relay has taken the mail. If the relay refuses their address, they're tried again the next morning, and nobody else is held up.
+- If the relay gets a whole mail and never answers, it may have been delivered, so no other is sent that day. The next morning's says again whatever is still due, and takes back any of its dates that have moved.
