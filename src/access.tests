@@ -3,6 +3,7 @@ import server/access_test { Customer }
 import server/scenarios { Reply, TestClient, anonymous, checkpoint, served_routes }
 import server/two_worlds
 import ../share/lunar { date, year_2026 }
+import ../share/reminder_choices { Choices }
 import ./account { joined, mailed_code, signed_in }
 import ./agenda
 import ./following
@@ -12,7 +13,8 @@ import ./main { play }
 import ./observances { post }
 import ./people { invited }
 import ./remembrances { Remembrance, grandfather, remember }
-import ./removal_requests { Request, ask_to_remove_head }
+import ./reminders { first_choosing, named_week, rejoin, set_choices }
+import ./removal_requests { Request, ask_to_remove_head, leave }
 import ./reset
 import ./samples
 import ./yearly { yearly }
@@ -118,6 +120,22 @@ test "nobody else can tell that a household has a request to remove its head" wi
   })
 }
 
+test "nobody else can tell what a member chose for their reminders, not even a relative"
+    with scenarios {
+  set_time_limit(10m)
+  two_worlds.run(play, worlds => {
+    (admin, ann, bo) = (signed_in("admin"), householder("ann"), householder("bo"))
+    (relative, call) = (relative_of(ann, "cy"), first_choosing(named_week))
+    outsiders = [admin, bo, relative, anonymous()]
+    _ = worlds.secretly(owner: ann, outsiders: outsiders, () => ann.post_call(call))
+
+    leave(relative)
+    use_the_app(admin, bo, relative)
+    rejoin(ann, "cy")
+    for outsider in outsiders { try_other_writes(outsider) }
+  })
+}
+
 // Each write that's tried after the scene saves the 300 again, so these are left to the other
 // three.
 const unrelated_writes = """
@@ -202,6 +220,7 @@ fn try_other_writes(client: TestClient) {
   _ = client.post_call(Server.households.rename(Edit.of("ann's family", "The Wus")))
   request = Request { asker: "cy", head: "ann", removable_from: date("2027-03-31") }
   _ = client.post_call(Server.removal_requests.end(Seen.of(request)))
+  _ = client.post_call(first_choosing(named_week))
   _ = client.post_call(Server.people.withdraw(""))
   _ = client.post_call(Server.reset.set_password("a-guess", "a-password"))
 }
@@ -225,6 +244,8 @@ fn set_up_users(name: Str) -> Customer {
   _ = invitee.send(Server.invitations.waiting())
   user.send(Server.following.set(post(admin, "Lanterns", yearly(1, 15)), true))
   _ = remember(user, "{name}'s father", yearly(2, 1))
+  set_choices(user, named_week)
+  set_choices(relative, Choices { ..named_week, language: :chinese, has_names: false })
   _ = user.send(Server.agenda.calendar(date("2027-03-08").year_month()))
   Customer {
     people: [user, relative, invitee],

@@ -24,6 +24,9 @@ spec fn Turn.occurrence(self) -> Occurrence {
 // Taiwan is eight hours ahead of UTC all year.
 pub fn date_in_tainan(now: Moment) -> Date { time.date(now + 8h) }
 
+// Returns the first 07:00 in Tainan that's after `now`.
+pub fn next_morning(now: Moment) -> Moment { date_in_tainan(now + 17h).start_of_day() - 1h }
+
 export query current(_user: User, now: Now) -> Date { date_in_tainan(now) }
 
 pub fn day_of(almanac: Almanac, date: Date) -> Day? {

@@ -104,3 +104,13 @@ test "on any day, the screens take the lunar year from the table, or name none" 
 }
 
 fn animal_of(year: Int) -> Text { ["Horse", "Goat", "Monkey", "Rooster"][year - 2026] }
+
+test "the next morning is the first 07:00 in Tainan after now" {
+  (now, next) = each(
+    ("2027-01-08T00:00:00", "2027-01-08T07:00:00"),
+    ("2027-01-08T06:59:59.999", "2027-01-08T07:00:00"),
+    ("2027-01-08T07:00:00", "2027-01-09T07:00:00"),
+    ("2027-12-31T23:59:59", "2028-01-01T07:00:00"),
+  )
+  expect time.parse("{now}+08:00").map(it => next_morning(it)) == time.parse("{next}+08:00")
+}

@@ -134,6 +134,7 @@ fn end_membership(edit db: State, household_id: Str, person_id: Str) {
     memberships: db.memberships,
     invitations: db.invitations,
     removal_requests: db.removal_requests,
+    reminders: db.reminders,
   })
 
   claim db.memberships.differs_only_at(old db.memberships, person_id)
@@ -149,6 +150,7 @@ fn end_membership(edit db: State, household_id: Str, person_id: Str) {
   }
 
   db.memberships.remove(person_id)
+  _ = db.reminders.update(person_id, row => { row.choices.is_on = false })
 
   // Their invitations go too, or they could get back in under another address.
   withdraw_all(edit db.invitations, household_id, person_id)

@@ -19,6 +19,8 @@ import ./notices
 import ./observances
 import ./remembrances
 import ./remembrances { NewDay }
+import ./reminders
+import ./reminders { Choosing }
 import ./removal_requests
 import ./removal_requests { Asking, Request }
 import ./samples
@@ -74,6 +76,7 @@ pub type Query =
   | observance(id: Text)
   | remembrances
   | remembrance(id: Text)
+  | reminders
   | years
   | next_first_day(staff: Staff)
   | year_to_correct(staff: Staff, number: Int)
@@ -120,6 +123,7 @@ pub fn no_query_tells_an_outsider(
     :observance(id) => agrees(db, other, it => observances.one(user, it, now, id))
     :remembrances => agrees(db, other, it => remembrances.list(user, it, now))
     :remembrance(id) => agrees(db, other, it => remembrances.one(user, it, now, id))
+    :reminders => agrees(db, other, it => reminders.mine(user, it))
     :years => agrees(db, other, it => years.list(user, it))
     :next_first_day(staff) => agrees(db, other, it => years.next_first_day(staff, it))
     :year_to_correct(staff, number) => agrees(db, other, it => years.to_correct(staff, it, number))
@@ -153,6 +157,7 @@ fn Trial.keeps_secret<T, E>(self, change: fn(edit State, edit Tx) -> T fails E) 
     removal_requests: requests,
     follows,
     remembrances: days,
+    reminders: reminded,
   } = here
 
   proof_only(
@@ -166,6 +171,7 @@ fn Trial.keeps_secret<T, E>(self, change: fn(edit State, edit Tx) -> T fails E) 
       and identical(invited, there.invitations)
       and identical(requests, there.removal_requests)
       and identical(follows, there.follows)
+      and identical(reminded, there.reminders)
       and every key: (Text, Text) {
         key.0 == @secret.household_id or identical(days.row(key), there.remembrances.row(key))
       }
@@ -211,6 +217,12 @@ pub fn no_request_tells(trial: Trial, mutation: RequestMutation) -> ProofOnly<Bo
     :ask(asking) => trial.keeps_secret((db, tx) => asking.save(user, edit db, edit tx))
     :end(seen) => trial.keeps_secret((db, _) => removal_requests.end(user, edit db, seen))
   }
+}
+
+pub fn choosing_never_tells(trial: Trial, choosing: Choosing) -> ProofOnly<Bool> fails nothing {
+  claim result
+
+  trial.keeps_secret((db, tx) => choosing.save(trial.user, edit db, edit tx))
 }
 
 pub type DayMutation =

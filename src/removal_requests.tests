@@ -16,7 +16,7 @@ import ./remembrances { grandfather }
 import ./state { Title }
 
 // Sets the server's clock to this time in Tainan. A session may not last through that.
-fn set_clock(time_in_tainan: Str) {
+pub fn set_clock(time_in_tainan: Str) {
   wanted = time.parse("{time_in_tainan}:00+08:00") else panic("not a time")
   move_clock(Duration.from_ms(wanted.ms() - checkpoint().at))
 }
@@ -29,7 +29,7 @@ fn family() -> (TestClient, TestClient, TestClient) {
   (ann, bo, cy)
 }
 
-fn id_of(member: TestClient, name: Str) -> Text {
+pub fn id_of(member: TestClient, name: Str) -> Text {
   roster_of(member).members.first_where(it => it.name == name)?.id else panic("not a member")
 }
 
@@ -45,7 +45,7 @@ fn end_request(member: TestClient) {
   member.send(Server.removal_requests.end(Seen.of(request_of(member) else panic("none is open"))))
 }
 
-fn leave(member: TestClient) {
+pub fn leave(member: TestClient) {
   member.send(Server.households.leave(Seen.of(roster_of(member))))
 }
 
@@ -135,7 +135,7 @@ test "staff can't tell that a request was made by the gaps between their own ids
 
 // ## Removing the head
 
-fn remove(member: TestClient, name: Str) {
+pub fn remove(member: TestClient, name: Str) {
   member.send(Server.households.remove_member(id_of(member, name)))
 }
 

@@ -13,6 +13,7 @@ import ./notices
 import ./observances
 import ./people
 import ./remembrances
+import ./reminders
 import ./removal_requests
 import ./reset
 import ./samples
@@ -38,6 +39,7 @@ pub fn add(edit router: backend.Router) {
   observances.add_routes(edit router)
   people.add_routes(edit router)
   remembrances.add_routes(edit router)
+  reminders.add_routes(edit router)
   removal_requests.add_routes(edit router)
   reset.add_routes(edit router)
   samples.add_routes(edit router)

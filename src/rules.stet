@@ -1,6 +1,7 @@
 // The conditions that `State.rules` puts on changes to households.
 import time { Date }
 import server/members { Members }
+import ../share/reminder_choices { Choices }
 import ./state { State, address_of }
 
 // Whoever is making the change, and the date in Tainan as they do.
@@ -103,5 +104,16 @@ pub fn changes_own_days(before: State, after: State, caller: Caller) -> Bool {
   own = before.household_of(caller.id)
   after.remembrances.all_changes(before.remembrances, ((household_id, _), _, new_row) => {
     own == household_id and (new_row is none or new_row?.owner == household_id)
+  })
+}
+
+// A job has no caller, so it can't change anyone's choices either.
+pub fn changes_own_choices(before: State, after: State, caller: Caller) -> Bool {
+  after.reminders.all_changes(before.reminders, (person_id, old_row, new_row) => {
+    chosen = new_row?.choices else return false
+    if person_id == caller.id { return true }
+    was = old_row?.choices else return false
+    chosen == was
+      or (chosen == Choices { ..was, is_on: false } and not after.memberships.has(person_id))
   })
 }

@@ -6,6 +6,7 @@ import server/members
 import server/private_rows { Private }
 import server/saved_state
 import server/store
+import ../share/reminder_choices { Choices }
 import ./almanac { Almanac }
 import ./dates { date_in_tainan }
 import ./roles { Role }
@@ -82,6 +83,9 @@ pub data Remembrance {
 // Whoever may read a remembrance day may read all of it.
 pub Remembrance is Json
 
+// One person's reminders by mail. `next_look` is the first 07:00 that's still to be dealt with.
+pub data Reminders { choices: Choices, next_look: Moment }
+
 pub type State {
   // By user id. Show these to others, and not email addresses.
   pub names: store.Table<Text, UserName> = store.Table(),
@@ -105,6 +109,9 @@ pub type State {
 
   // By household and id. Each row's owner is its household, and only access.stet can look inside.
   pub remembrances: store.Table<(Text, Text), Private<Remembrance>> = store.Table(),
+
+  // By user id. Someone who has never saved their choices has no row.
+  pub reminders: store.Table<Text, Reminders> = store.Table(),
 }
 
 pub State is store.Tables
@@ -177,6 +184,7 @@ pub State is saved_state.Stored {
       removal_requests: _,
       follows: _,
       remembrances: _,
+      reminders: _,
     } = after
 
     is_staff = tx.role >= Role.staff.rank()
@@ -263,6 +271,12 @@ pub State is saved_state.Stored {
     )
     proved require kept_days
 
+    kept_choices = tx.keeps_rule(
+      "only a member changes their own choices for reminders, unless leaving turns them off",
+      rules.changes_own_choices(before, after, caller),
+    )
+    proved require kept_choices
+
     // No mutation leaves the rows disagreeing. Only tests may skip a proof, by package.stet.
     if not tx.skips_proof {
       proved require if validity.is_valid(before) { validity.is_valid(after) }
@@ -312,6 +326,10 @@ pub State is saved_state.Stored {
     checks.guard_rule(
       "a request's head and asker are in its household",
       validity.requests_are_between_members(before, after),
+    )
+    checks.guard_rule(
+      "only a member has reminders on",
+      validity.reminders_are_for_members(before, after),
     )
     checks.guard_rule("a row's household exists", validity.rows_name_households(before, after))
     checks.guard_rule("a row's observance exists", validity.rows_name_observances(before, after))

@@ -1,6 +1,7 @@
 // These tests break each of the State's rules and invariants on purpose. The mutations never do, so
 // nothing else would notice if a rule were weakened or removed.
 import ../share/lunar { LunarYear, date, year_2026, year_2027 }
+import ../share/reminder_choices { first_choices }
 import ./almanac { almanac_of }
 import ./yearly { yearly }
 
@@ -231,6 +232,39 @@ test "only its members change a household's remembrance days" {
   rule = "only its members change a household's remembrance days"
   expect is_only_for_the_chens(rule, db => add_day(edit db, "chens", "chens"))
   expect broken_by("ann", db => add_day(edit db, "chens", "lins")) == rule
+}
+
+fn set_reminders(edit db: State, person_id: Str, is_on: Bool, has_names: Bool = false) {
+  choices = Choices { ..first_choices(:english), is_on, has_names }
+  db.reminders.put(person_id, Reminders { choices, next_look: Moment.epoch() })
+}
+
+test "only a member changes their own choices for reminders, unless leaving turns them off" {
+  rule = "only a member changes their own choices for reminders, unless leaving turns them off"
+  expect broken_by("al", db => set_reminders(edit db, "al", true)) is none
+  other = each("ann", "bo", "")
+  expect broken_by(other, staff, db => set_reminders(edit db, "al", true)) == rule
+
+  var before = sample_state()
+  set_reminders(edit before, "al", true)
+  expect broken_from(before, other, staff, db => set_reminders(edit db, "al", false)) == rule
+  expect broken_from(before, other, staff, db => db.reminders.remove("al")) == rule
+  for has_names in [false, true] {
+    broken = broken_from(before, "ann", 0, db => {
+      remove_al(edit db)
+      set_reminders(edit db, "al", false, has_names)
+    })
+
+    expect if has_names { broken == rule } else { broken is none }
+  }
+}
+
+test "only a member has reminders on" {
+  rule = "only a member has reminders on"
+  expect broken_by("cy", db => set_reminders(edit db, "cy", true)) == rule
+  var before = sample_state()
+  set_reminders(edit before, "al", true)
+  expect broken_from(before, each("ann", "al"), 0, remove_al) == rule
 }
 
 test "a deleted household leaves nothing behind" {

@@ -6,6 +6,7 @@ pub spec fn is_valid(db: State) -> Bool {
   no_household_is_empty(db)
     and no_inviter_has_left(db)
     and no_request_outlives_a_member(db)
+    and only_members_are_reminded(db)
     and households_exist(db)
     and observances_exist(db)
 }
@@ -32,6 +33,12 @@ pub spec fn no_request_outlives_a_member(db: State) -> Bool {
       db.memberships.row(row.head_id)?.household_id == id
         and db.memberships.row(row.asker_id)?.household_id == id
     }
+  }
+}
+
+pub spec fn only_members_are_reminded(db: State) -> Bool {
+  every id: Text {
+    if db.reminders.row(id)?.choices.is_on == true { db.memberships.row(id) is not none }
   }
 }
 
@@ -126,6 +133,20 @@ fn is_between_members(db: State, household_id: Str) -> Bool {
     and db.household_of(request.asker_id) == household_id
 }
 
+pub fn reminders_are_for_members(before: State, after: State) -> Bool {
+  claim if result and is_start(before, after) { only_members_are_reminded(after) }
+
+  after.reminders.all_changes(before.reminders, (id, _, _) => is_off_or_a_member(after, id))
+    and after.memberships.all_changes(
+      before.memberships,
+      (id, _, _) => is_off_or_a_member(after, id),
+    )
+}
+
+fn is_off_or_a_member(db: State, person_id: Str) -> Bool {
+  db.reminders.get(person_id)?.choices.is_on != true or db.memberships.has(person_id)
+}
+
 pub fn rows_name_households(before: State, after: State) -> Bool {
   claim if result and is_start(before, after) { households_exist(after) }
 
@@ -171,6 +192,8 @@ spec fn is_start(before: State, after: State) -> Bool {
     and before.follows.size() == 0
     and after.remembrances.has_same_origin(before.remembrances)
     and before.remembrances.size() == 0
+    and after.reminders.has_same_origin(before.reminders)
+    and before.reminders.size() == 0
     and after.notices.has_same_origin(before.notices)
     and before.notices.size() == 0
 }

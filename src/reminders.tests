@@ -1,0 +1,104 @@
+import tasks
+import server/scenarios { TestClient, kill, start }
+import ./account { joined, signed_in }
+import ./households { householder, roster_of }
+import ./invitations { relative_of, send_invitation }
+import ./main { play }
+import ./removal_requests { leave, remove }
+
+pub const named_week = Choices { is_on: true, days_ahead: 7, language: :english, has_names: true }
+
+pub fn choices_of(member: TestClient) -> Choices? { member.send(Server.reminders.mine()) }
+
+pub fn set_choices(member: TestClient, choices: Choices) {
+  seen = choices_of(member) else first_choices(:english)
+  _ = member.send(Server.reminders.choose(:english, Edit.of(seen, choices)))
+}
+
+// The call that the page makes for someone who has never saved their choices.
+pub fn first_choosing(choices: Choices) -> calls.ExportCall<Choices> {
+  Server.reminders.choose(:english, Edit.of(first_choices(:english), choices))
+}
+
+test "a member's choices are their own, and last through a restart" with scenarios {
+  play(() => {
+    ann = householder("ann")
+    bo = relative_of(ann, "bo")
+    set_choices(ann, named_week)
+    expect [copy bo, signed_in("admin")].all(other => choices_of(other) is none)
+    set_choices(bo, Choices { ..named_week, days_ahead: 30 })
+    kill()
+    start([])
+    expect choices_of(ann) == named_week and choices_of(bo)?.days_ahead == 30
+    expect set_choices(joined("cy"), named_week) fails e and e.kind is :forbidden
+  })
+}
+
+test "0 days and 31 are refused, and 1 and 30 are taken" with scenarios {
+  (days, status) = each((0, 400), (31, 400), (1, 200), (30, 200))
+  play(() => {
+    bo = householder("bo")
+    var call = bo.new_call(first_choosing(Choices { ..named_week, days_ahead: 23 }))
+    call.body = call.body.replace("23", "{days}")
+    expect call.send().status() == status
+    expect choices_of(bo)?.days_ahead == if status == 200 { days } else { none }
+  })
+}
+
+test "if mail isn't set up, reminders can be changed and turned off, but not on" with scenarios {
+  play(() => {
+    ann = householder("ann")
+    set_choices(ann, named_week)
+    start(["MAIL_FROM="])
+    set_choices(ann, Choices { ..named_week, has_names: false })
+    set_choices(ann, Choices { ..named_week, is_on: false })
+    for member in [copy ann, householder_without_mail()] {
+      expect set_choices(member, named_week) fails e
+        and e.message == "This site can't send email yet."
+      expect choices_of(member)?.is_on != true
+    }
+  })
+}
+
+fn householder_without_mail() -> TestClient {
+  admin = signed_in("admin")
+  admin.send(Server.households.start("The office"))
+  admin
+}
+
+pub fn rejoin(member: TestClient, name: Str) {
+  send_invitation(member, name)
+  signed_in(name).send(Server.invitations.accept(roster_of(member).household_id))
+}
+
+test "reminders go off when someone leaves or is removed, and stay off if they rejoin"
+    with scenarios {
+  is_removed = each(false, true)
+  play(() => {
+    ann = householder("ann")
+    bo = relative_of(ann, "bo")
+    for member in [copy ann, copy bo] { set_choices(member, named_week) }
+    if is_removed { remove(ann, "bo") } else { leave(bo) }
+    rejoin(ann, "bo")
+    expect choices_of(bo) == Choices { ..named_week, is_on: false }
+    expect choices_of(ann) == named_week
+  })
+}
+
+test "a member who turns reminders on just as they're removed doesn't keep them" with scenarios {
+  play(() => {
+    ann = householder("ann")
+    bo = relative_of(ann, "bo")
+    simulate(
+      only: [],
+      () => tasks.all(
+        () => remove(ann, "bo"),
+        () => {
+          expect bo.post_call(first_choosing(named_week)).status() is 200 | 403
+        },
+      ),
+    )
+
+    expect choices_of(bo)?.is_on != true
+  })
+}
