@@ -1,4 +1,5 @@
 import tasks
+import test_tabs { css }
 import server/scenarios { TestClient, kill, start }
 import ./account { joined, signed_in }
 import ./households { householder, roster_of }
@@ -100,5 +101,72 @@ test "a member who turns reminders on just as they're removed doesn't keep them"
     )
 
     expect choices_of(bo)?.is_on != true
+  })
+}
+
+// ## Through the page
+
+test "a member follows the first screen's link, turns reminders on, and turns them off"
+    with scenarios, test_tabs {
+  play(() => {
+    ann = householder("ann")
+    tab = ann.open_tab("/")
+    tab.click("Reminders")
+    expect tab.has_text(css("#reminders"), "Whoever runs the temple's mail could read what's sent.")
+    expect not tab.is_checked("Send me reminders")
+      and not tab.is_checked("Name our remembrance days")
+    expect tab.value("Days ahead") == "7" and tab.value("Mail language") == "english"
+
+    tab.click("Send me reminders")
+    tab.click("Name our remembrance days")
+    for days in ["0", "31"] {
+      tab.type("Days ahead", days)
+      tab.click("Save my choices")
+      expect tab.is_visible("Choose from 1 to 30 days.") and choices_of(ann) is none
+    }
+
+    tab.type("Days ahead", "3")
+    tab.type("Mail language", "chinese")
+    tab.click("Save my choices")
+    chosen = Choices { ..named_week, days_ahead: 3, language: :chinese }
+    expect tab.is_visible("Saved. Your reminders are on.") and choices_of(ann) == chosen
+
+    tab.reload()
+    tab.click("Send me reminders")
+    tab.click("Save my choices")
+    expect tab.is_visible("Saved. Your reminders are off.")
+    expect choices_of(ann) == Choices { ..chosen, is_on: false }
+    tab.click("Send me reminders")
+    expect not tab.is_visible("Saved. Your reminders are off.")
+  })
+}
+
+test "the mail's language follows the page's only until it's first saved"
+    with scenarios, test_tabs {
+  play(() => {
+    bo = householder("bo")
+    tab = bo.open_tab("/household")
+    tab.click("Menu")
+    tab.click("中文 (Chinese)")
+    tab.click("寄提醒給我")
+    tab.type("提前天數", "31")
+    tab.click("儲存我的設定")
+    expect tab.is_visible("請選擇 1 至 30 天。")
+    tab.type("提前天數", "7")
+    tab.click("儲存我的設定")
+    expect tab.is_visible("已儲存，您的提醒已開啟。")
+    expect choices_of(bo) == Choices { ..named_week, language: :chinese, has_names: false }
+    expect bo.open_tab("/household?lang=en").value("Mail language") == "chinese"
+  })
+}
+
+test "the form says so if mail isn't set up" with scenarios, test_tabs {
+  play(() => {
+    start(["MAIL_FROM="])
+    tab = householder_without_mail().open_tab("/household")
+    tab.click("Send me reminders")
+    tab.click("Save my choices")
+    expect tab.is_visible("This site can't send email yet.")
+    expect tab.texts(css("#reminders footer [role=status]")).all(text => text.is_empty())
   })
 }

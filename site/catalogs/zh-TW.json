@@ -182,6 +182,18 @@
   "text: Rename": "改名",
   "text: Members": "成員",
   "text: Household": "家戶",
+  "text: Reminders": "郵件提醒",
+  "text: Your reminders by mail": "您的郵件提醒",
+  "text: One mail at 07:00 in Tainan, when a day is near and on the day itself. Only you can see or change these choices.": "日子將近時和當天，會在臺南時間早上 7 點寄一封信給您。這些設定只有您能查看或更改。",
+  "text: Send me reminders": "寄提醒給我",
+  "text: Days ahead": "提前天數",
+  "text: Mail language": "郵件語言",
+  "text: Name our remembrance days": "寫出祭日的名稱",
+  "text: Whoever runs the temple's mail could read what's sent. A remembrance day's dates are sent even without its name, but its note never is.": "管理本廟郵件的人可能讀得到寄出的內容。即使不寫名稱，信中仍會有祭日的日期，但絕不會有備註。",
+  "text: Save my choices": "儲存我的設定",
+  "text: Saved. Your reminders are on.": "已儲存，您的提醒已開啟。",
+  "text: Saved. Your reminders are off.": "已儲存，您的提醒已關閉。",
+  "text: Choose from 1 to 30 days.": "請選擇 1 至 30 天。",
   "text: You're its last member, so its remembrance days will be deleted for good.": "您是最後一位成員，退出後所有祭日將永久刪除。",
   "text: You'll no longer see its remembrance days.": "您將無法再看到這個家戶的祭日。",
   "text: Join": "加入",

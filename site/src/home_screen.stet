@@ -77,11 +77,16 @@ view Agenda(upcoming: Upcoming, household: Text) {
 
   <div class="row">
     <h2>{say(:coming_up(household))}</h2>
-    if not upcoming.entries.is_empty() {
-      <button class="small end" on.click={download(upcoming)}>
-        <Icon name={icons.calendar_plus}/>{translate("Save to my calendar")}
-      </button>
-    }
+    <div class="row end">
+      <a class="button small" href="/household#reminders">
+        <Icon name={icons.mail}/>{translate("Reminders")}
+      </a>
+      if not upcoming.entries.is_empty() {
+        <button class="small" on.click={download(upcoming)}>
+          <Icon name={icons.calendar_plus}/>{translate("Save to my calendar")}
+        </button>
+      }
+    </div>
   </div>
   if upcoming.lunar_today is none {
     <p class="empty">

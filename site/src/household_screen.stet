@@ -6,9 +6,11 @@ import messages { translate }
 import widgets/dialog
 import ../../src/households { OwnHousehold, Relative, Roster }
 import ../../src/invitations
+import ../../src/reminders
 import ../../src/removal_requests
 import ./invitation_cards { InviteForm, InvitedRow, WaitingInvitations }
 import ./layout { Field, Heading, SaveOrCancel, Shell }
+import ./reminder_card { ReminderCard, page_language }
 import ./removal_card { AskToRemoveButton, RemovalCard }
 
 table Say                     | text: Literal? {
@@ -22,6 +24,7 @@ view HouseholdScreen() at "/household" in Shell {
   live household = await Server.households.mine()
   live sent = await Server.invitations.sent()
   live removal = await Server.removal_requests.current()
+  live choices = await Server.reminders.mine()
   var is_renaming = false
 
   if @household is some(own) {
@@ -56,6 +59,7 @@ view HouseholdScreen() at "/household" in Shell {
       </div>
       <InviteForm/>
     </div>
+    <ReminderCard saved={@choices} key={page_language().name}/>
   } else {
     <Heading title={translate("Household")}/>
     <NoHousehold/>

@@ -1,0 +1,2 @@
+#reminders { max-width: none }
+#reminders [role=status] { align-self: center }
