@@ -34,18 +34,8 @@ export query upcoming(user: User, db: State, now: Now) -> Upcoming {
   known = db.almanac.known_through(today)
   last = min(horizon, known else today)
   sources = sources_for(db, member)
-  all = entries(db.almanac, sources, today, last)
-  shown = all.filter(entry => entry.kind is not :observance(false))
+  shown = coming_up(db.almanac, sources, today, last)
   prove if known is none { shown.is_empty() }
-
-  prove are_true(shown, db.almanac, sources, today, last)
-  prove are_by_date(shown)
-  prove has_own_days(shown, db.almanac, sources, today, last)
-  prove every (id, saved) in sources.observances {
-    if sources.followed.has(id) {
-      has_dates(shown, db.almanac, :temple, id, saved.when, today, last)
-    }
-  }
 
   Upcoming {
     today,
@@ -54,6 +44,20 @@ export query upcoming(user: User, db: State, now: Now) -> Upcoming {
     entries: shown,
     table_ends: if last < horizon { known } else { none },
   }
+}
+
+// Lists a household's own days and the observances that it follows, for the page or a reminder.
+pub fn coming_up(almanac: Almanac, sources: Sources, first: Date, last: Date) -> List<Entry> {
+  claim are_true(result, almanac, sources, first, last) and are_by_date(result)
+  claim every entry in result { entry.kind is not :observance(false) }
+  claim has_own_days(result, almanac, sources, first, last)
+  claim every (id, saved) in sources.observances {
+    if sources.followed.has(id) {
+      has_dates(result, almanac, :temple, id, saved.when, first, last)
+    }
+  }
+
+  entries(almanac, sources, first, last).filter(entry => entry.kind is not :observance(false))
 }
 
 pub data Square { date: Date, lunar: LunarDate? }

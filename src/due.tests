@@ -1,0 +1,159 @@
+import ../share/lunar { LunarYear, date, year_2026, year_2027 }
+import ./almanac { DrawnTable, almanac_of, counted_days, days_after, unbroken_from }
+import ./remembrances { Remembrance, grandfather }
+import ./state { Observance }
+import ./yearly { walk, yearly }
+
+fn one_day(when: Yearly) -> Sources {
+  Sources {
+    observances: [],
+    followed: [],
+    own_days: [("a", Remembrance { ..grandfather(), when })],
+  }
+}
+
+fn due_on(today: Str, when: Yearly, told: Told) -> Due {
+  on_morning(almanac_of([year_2026(), year_2027()]), one_day(when), date(today), 7, told, false)
+}
+
+fn dates_of(due: Due) -> (List<Text>, List<Text>) {
+  (due.moved.map(it => "{it.was.date}"), due.entries.map(it => "{it.day.date}"))
+}
+
+// The 12th month's day 10 is January 17, and the 1st month's day 10 is February 15.
+fn told_of_january_17(is_sure: Bool = true) -> Told {
+  Told {}.after(due_on("2027-01-10", yearly(12, 10), Told {}), is_sure)
+}
+
+test "a date that has been taken back is announced again if its day moves back" {
+  moved = due_on("2027-01-11", yearly(12, 11), told_of_january_17())
+  expect dates_of(moved) == (["2027-01-17"], ["2027-01-18"])
+  back = due_on("2027-01-12", yearly(12, 10), told_of_january_17().after(moved, true))
+  expect dates_of(back) == (["2027-01-18"], ["2027-01-17"])
+}
+
+test "a next date that's far off is still announced when it's near, and taken back if it moves" {
+  moved = due_on("2027-01-11", yearly(1, 10), told_of_january_17())
+  expect moved.moved[0].next?.date == date("2027-02-15") and moved.entries.is_empty()
+  told = told_of_january_17().after(moved, true)
+  expect due_on("2027-02-07", yearly(1, 10), told).is_empty()
+  expect dates_of(due_on("2027-02-08", yearly(1, 10), told)) == ([], ["2027-02-15"])
+  expect dates_of(due_on("2027-01-12", yearly(1, 11), told)) == (["2027-02-15"], [])
+}
+
+test "a date is taken back on the day itself, but not once it has passed" {
+  expect dates_of(due_on("2027-01-17", yearly(1, 10), told_of_january_17())) == (["2027-01-17"], [])
+  expect due_on("2027-01-18", yearly(1, 10), told_of_january_17()).is_empty()
+}
+
+test "what a mail that may have been lost said is said again, and taken back if it moves" {
+  told = told_of_january_17(is_sure: false)
+  expect dates_of(due_on("2027-01-11", yearly(12, 10), told)) == ([], ["2027-01-17"])
+  moved = due_on("2027-01-11", yearly(1, 10), told)
+  expect dates_of(due_on("2027-01-12", yearly(1, 10), told.after(moved, false)))
+    == (["2027-01-17"], [])
+}
+
+// ## Against a plain model
+
+// The first two are the household's own, and the others are observances that have the same ids.
+type Slot = Int where 0 <= it < 4
+type FewDays = Int where 1 <= it <= 12
+
+// Around New Year, a table that leaves out a year matters most.
+type WinterDay = Int where 0 <= it < 60
+
+type Step =
+  | pass(FewDays)
+  | move_to(Slot, WinterDay, yearly.IfMissing)
+  | drop_or_restore(Slot)
+  | swap_tables
+  | look_ahead(DaysAhead)
+
+type Steps = List<Step> where it.size <= 12
+
+data Model {
+  today: Date,
+  whens: List<Yearly> = [yearly(12, 30, :day_after), yearly(1, 1), yearly(12, 30), yearly(12, 24)],
+  is_kept: List<Bool> = [true, true, true, true],
+  days_ahead: DaysAhead = 30,
+  heard: Set<(Int, Date)> = Set(),
+  reminded: Set<(Int, Date)> = Set(),
+}
+
+fn Model.sources(self) -> Sources {
+  Sources {
+    observances: [2, 3].map(
+      at => (Text("{at % 2}"), Observance { name: "Day {at}", about: "", when: @whens[at] })
+    ),
+    followed: [2, 3].filter(at => @is_kept[at]).map(at => "{at % 2}"),
+    own_days: [0, 1]
+      .filter(at => @is_kept[at])
+      .map(
+        at => (Text("{at}"), Remembrance { ..grandfather(), name: "Day {at}", when: @whens[at] })
+      ),
+  }
+}
+
+// Returns what's taken back and what's announced, which it finds by counting off the days.
+fn Model.morning(edit self, years: [LunarYear]) -> (List<Text>, List<Text>) {
+  known = unbroken_from(counted_days(years), @today)
+  falls = @whens.map(when => walk(when, years).map(((day, _)) => day))
+  var taken_back = List<Text>(), announced = List<Text>()
+  for (at, day) in copy @heard {
+    if day < @today or not @is_kept[at] or falls[at].has(day) { continue }
+    next = known.first_where(it => falls[at].has(it))
+    taken_back.push("Day {at}: {day} to {next.map(it => "{it}") else "none"}")
+    _ = @heard.swap_remove((at, day))
+    _ = @reminded.swap_remove((at, day))
+    if next is some(later) { _ = @heard.add((at, later)) }
+  }
+
+  for days_left, day in known {
+    for at in 0..4 {
+      if not @is_kept[at] or not falls[at].has(day) or days_left > @days_ahead { continue }
+      if days_left == 0 or not @reminded.has((at, day)) { announced.push("Day {at}: {day}") }
+      _ = @heard.add((at, day))
+      _ = @reminded.add((at, day))
+    }
+  }
+
+  (taken_back.sorted(), announced)
+}
+
+test "whatever changes between mornings, each has what a plain model says is due" (
+  tables: [DrawnTable; 2],
+  steps: Steps,
+) {
+  set_time_limit(2m)
+  var model = Model { today: date("2027-01-08") }, told = Told {}, which = 0
+  for step in [Step.pass(1)] + steps {
+    match step {
+      :pass(days) => model.today = days_after(model.today, days)
+      :move_to(at, day, choice) =>
+        model.whens[at] = yearly(if day < 30 { 12 } else { 1 }, day % 30 + 1, choice, :both)
+      :drop_or_restore(at) => model.is_kept[at] = not model.is_kept[at]
+      :swap_tables => which = 1 - which
+      :look_ahead(days) => model.days_ahead = days
+    }
+
+    model.today = days_after(model.today, 1)
+    years = tables[which].entered()
+    due = on_morning(almanac_of(years), model.sources(), model.today, model.days_ahead, told, false)
+    told = told.after(due, true)
+    (taken_back, announced) = model.morning(years)
+    expect due.entries.map(it => "{it.name}: {it.day.date}") == announced
+    expect taken_back
+      == due.moved
+        .map(it => "{it.name}: {it.was.date} to {it.next.map(day => "{day.date}") else "none"}")
+        .sorted()
+
+    known = unbroken_from(counted_days(years), model.today)
+    expected: Shortfall? = match known.last() {
+      none => :lacks_today
+      some(last) => if known.size <= model.days_ahead { :stops_on(last) } else { none }
+    }
+
+    expect due.shortfall == expected
+  }
+}
