@@ -3,7 +3,9 @@
 import calls
 import time { Date }
 import server/backend { Tx, User }
+import server/members
 import server/private_rows { Private, Reader }
+import ./due { Told }
 import ./state { Remembrance, RemovalRequest, State, address_of }
 
 // A caller who is in a household. Only this module can make one, so an export can't skip the check
@@ -129,4 +131,30 @@ pub fn Member.remembrance(self, db: State, id: Str) -> Remembrance {
 
 pub fn Member.save_remembrance(self, edit db: State, id: Str, day: Remembrance) {
   db.remembrances.put((@household_id, id), Private(@household_id, day))
+}
+
+// ## Reminders
+
+// A reminder has no caller. main.stet sees to it that nothing else asks in this way.
+pub fn find_recipient(db: State, account: members.Member) -> Member? {
+  claim if result is some(found) {
+    found.id == account.id and db.memberships.row(account.id)?.household_id == found.reader.owner
+  }
+
+  claim result?.household_id == db.memberships.row(account.id)?.household_id
+
+  household_id = try db.household_of(account.id)
+  Member { id: account.id, household_id, reader: private_rows.read_as(household_id) }
+}
+
+pub fn Member.told(self, db: State) -> Told {
+  stored = db.told.get((@household_id, @id)) else return Told {}
+  stored.read(@reader) else panic("a household owns what its members were told")
+}
+
+// They may have left while the relay was answering, and taken the household with them.
+pub fn save_told(edit db: State, household_id: Str, person_id: Str, told: Told) {
+  if db.households.has(household_id) {
+    db.told.put((household_id, person_id), Private(household_id, told))
+  }
 }

@@ -93,6 +93,7 @@ fn delete_household(edit db: State, id: Str) {
   db.households.remove(id)
   _ = db.follows.remove_range(:under(id))
   _ = db.remembrances.remove_range(:under(id))
+  _ = db.told.remove_range(:under(id))
 }
 
 export mutation remove_member(user: User, edit db: State, edit tx: Tx, person_id: Text) {

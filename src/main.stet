@@ -15,11 +15,15 @@ import server/saved_state
 import ./access
 import ./people
 import ./privacy  // so that a release proves it
+import ./reminder_mail
 import ./routes
 import ./state { database }
 
-// Only a Member from access.find_member can look inside a saved remembrance day.
-claim never uses private_rows.read_as except [access.find_member]
+// Only a Member can look inside a saved remembrance day. That's the caller, or else whoever a
+// reminder is being written to, and only the job that sends reminders writes one.
+claim never uses private_rows.read_as except [access.find_member, access.find_recipient]
+claim never uses access.find_recipient except [reminder_mail.letter_for]
+claim never uses reminder_mail.letter_for except [reminder_mail.look]
 
 fn main() {
   system.private_file_modes()  // so that this machine's other users can't read what it saves

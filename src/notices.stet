@@ -26,6 +26,10 @@ export query about(_user: User, db: State, now: Now, observance_id: Text) -> Lis
     .filter(posted => posted.is_showing and posted.notice.observance_id == observance_id)
 }
 
+pub fn showing(db: State, now: Moment) -> List<Notice> {
+  newest_first(db, now).filter(posted => posted.is_showing).map(posted => posted.notice)
+}
+
 fn newest_first(db: State, now: Moment) -> List<Posted> {
   db.notices.all().reversed().map(row => {
     notice = row.value()

@@ -158,6 +158,7 @@ fn Trial.keeps_secret<T, E>(self, change: fn(edit State, edit Tx) -> T fails E) 
     follows,
     remembrances: days,
     reminders: reminded,
+    told,
   } = here
 
   proof_only(
@@ -172,6 +173,7 @@ fn Trial.keeps_secret<T, E>(self, change: fn(edit State, edit Tx) -> T fails E) 
       and identical(requests, there.removal_requests)
       and identical(follows, there.follows)
       and identical(reminded, there.reminders)
+      and identical(told, there.told)
       and every key: (Text, Text) {
         key.0 == @secret.household_id or identical(days.row(key), there.remembrances.row(key))
       }

@@ -13,6 +13,7 @@ import ./notices
 import ./observances
 import ./people
 import ./remembrances
+import ./reminder_mail
 import ./reminders
 import ./removal_requests
 import ./reset
@@ -48,6 +49,8 @@ pub fn add(edit router: backend.Router) {
   router.background(() => account_mail.send_codes(database))
   router.background(() => account_mail.send_links(database))
   router.background(() => head_mail.send_warnings())
+  router.background(() => reminder_mail.watch_for_mornings())
+  router.background(() => reminder_mail.send_reminders())
 }
 
 // Says who sent each request.

@@ -9,6 +9,7 @@ import server/store
 import ../share/reminder_choices { Choices }
 import ./almanac { Almanac }
 import ./dates { date_in_tainan }
+import ./due { Told }
 import ./roles { Role }
 import ./rules
 import ./validity
@@ -84,7 +85,23 @@ pub data Remembrance {
 pub Remembrance is Json
 
 // One person's reminders by mail. `next_look` is the first 07:00 that's still to be dealt with.
-pub data Reminders { choices: Choices, next_look: Moment }
+// `is_warned` says whether they've been told that the table stops short since it last didn't.
+pub data Reminders {
+  choices: Choices,
+  next_look: Moment,
+  is_queued: Bool = false,
+  is_warned: Bool = false,
+  last_mailed: Date? = none,
+}
+
+pub data ReminderIndexes { looks: store.Due }
+
+pub ReminderIndexes is store.Indexes<Text, Reminders> {
+  fn add_keys(edit self, _user_id: Text, row: Reminders) {
+    // Even while they're off, it matters whether the table has reached far enough again.
+    if (row.choices.is_on or row.is_warned) and not row.is_queued { @looks.add(row.next_look) }
+  }
+}
 
 pub type State {
   // By user id. Show these to others, and not email addresses.
@@ -111,7 +128,10 @@ pub type State {
   pub remembrances: store.Table<(Text, Text), Private<Remembrance>> = store.Table(),
 
   // By user id. Someone who has never saved their choices has no row.
-  pub reminders: store.Table<Text, Reminders> = store.Table(),
+  pub reminders: store.Table<Text, Reminders, store.InMemory, ReminderIndexes> = store.Table(),
+
+  // By household and user id. These have remembrance days' dates, so the household owns them too.
+  pub told: store.Table<(Text, Text), Private<Told>> = store.Table(),
 }
 
 pub State is store.Tables
@@ -185,6 +205,7 @@ pub State is saved_state.Stored {
       follows: _,
       remembrances: _,
       reminders: _,
+      told: _,
     } = after
 
     is_staff = tx.role >= Role.staff.rank()
@@ -293,6 +314,7 @@ pub State is saved_state.Stored {
       removal_requests,
       follows,
       remembrances,
+      told,
       ..,
     } = after
 
@@ -302,7 +324,8 @@ pub State is saved_state.Stored {
           and invitations.count_under(id) == 0
           and not removal_requests.has(id)
           and follows.count_under(id) == 0
-          and remembrances.count_under(id) == 0)
+          and remembrances.count_under(id) == 0
+          and told.count_under(id) == 0)
     })
 
     checks.guard_rule("a deleted household leaves nothing behind", household_is_gone)

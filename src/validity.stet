@@ -50,6 +50,7 @@ pub spec fn households_exist(db: State) -> Bool {
   })
     and every key: (Text, Text) {
       (if db.follows.row(key) is not none { db.households.row(key.0) is not none })
+        and (if db.told.row(key) is not none { db.households.row(key.0) is not none })
         and if db.remembrances.row(key) is some(row) {
           db.households.row(key.0) is not none and row.owner == key.0
         }
@@ -159,6 +160,10 @@ pub fn rows_name_households(before: State, after: State) -> Bool {
       before.follows,
       ((id, _), _, new_row) => new_row is none or after.households.has(id),
     )
+    and after.told.all_changes(
+      before.told,
+      ((id, _), _, new_row) => new_row is none or after.households.has(id),
+    )
     and after.remembrances.all_changes(before.remembrances, ((id, _), _, new_row) => {
       new_row is none or (after.households.has(id) and new_row?.owner == id)
     })
@@ -194,6 +199,8 @@ spec fn is_start(before: State, after: State) -> Bool {
     and before.remembrances.size() == 0
     and after.reminders.has_same_origin(before.reminders)
     and before.reminders.size() == 0
+    and after.told.has_same_origin(before.told)
+    and before.told.size() == 0
     and after.notices.has_same_origin(before.notices)
     and before.notices.size() == 0
 }

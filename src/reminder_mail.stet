@@ -1,0 +1,147 @@
+// Each morning's reminder. At 07:00 a member is given a job, which works their mail out afresh at
+// each try. Their next morning is only set as that job ends, so they never have two.
+import logging
+import smtp
+import time { Date }
+import server/backend { Tx }
+import server/jobs
+import server/mail
+import server/members
+import ../share/reminder_choices { Choices }
+import ./access
+import ./account_mail
+import ./agenda
+import ./dates { date_in_tainan, next_morning }
+import ./due { Due, Told }
+import ./mail_settings { Mailer }
+import ./notices
+import ./reminder_text
+import ./state { database, Notice, State }
+
+// A job holds just the member's id.
+data Mornings {}
+
+Mornings is jobs.Queue { name = "reminders" }
+
+pub fn watch_for_mornings() {
+  jobs.when_due(database, db => db.reminders.times(it => it.looks), begin_morning)
+}
+
+fn begin_morning(edit db: State, edit tx: Tx, id: Str) {
+  var row = db.reminders.get(id) else panic("a row that's due is there")
+  if due.shortfall(db.almanac, date_in_tainan(tx.now), row.choices.days_ahead) is none {
+    row.is_warned = false
+  }
+
+  if row.choices.is_on {
+    row.is_queued = true
+    Mornings {}.add(edit tx, id, id)
+  } else {
+    row.next_look = next_morning(tx.now)
+  }
+
+  db.reminders.put(id, row)
+}
+
+// All that one mail is made from. `told` is what its member had been told before it.
+pub data Letter {
+  address: Text,
+  household_id: Text,
+  choices: Choices,
+  news: Due,
+  notices: List<Notice>,
+  told: Told,
+  is_table_short: Bool,
+}
+
+// Returns none unless this account is to be mailed now.
+pub fn letter_for(db: State, account: members.Member, now: Moment) -> Letter? {
+  (row, today) = (try db.reminders.get(account.id), date_in_tainan(now))
+  if not row.choices.is_on or account.disabled { return none }
+  if now < row.next_look or row.last_mailed == today { return none }
+  member = try access.find_recipient(db, account)
+  (sources, told) = (agenda.sources_for(db, member), member.told(db))
+  news = due.on_morning(db.almanac, sources, today, row.choices.days_ahead, told, row.is_warned)
+  if news.is_empty() { return none }
+  Letter {
+    address: account.name,
+    household_id: member.household_id,
+    choices: row.choices,
+    news,
+    notices: notices.showing(db, now),
+    told,
+    is_table_short: due.shortfall(db.almanac, today, row.choices.days_ahead) is not none,
+  }
+}
+
+fn current_letter(id: Str, now: Moment) -> Letter? {
+  letter_for(database.state(), try database.members().get(id), now)
+}
+
+// Sends them until the server stops. `account_mail.send_links` logs what's wrong with the settings.
+pub fn send_reminders() {
+  (mailer, site_url) = account_mail.read_settings() catch _ { return }
+
+  // Giving a job up would end its member's mornings.
+  options = jobs.Options { waits: jobs.doubling(1s, 1m), give_up: :not_ever }
+  Mornings {}.run(
+    database,
+    :one_peer,
+    job => look(mailer, site_url, job.value),
+    end_morning,
+    options: options,
+  )
+}
+
+data Look { at: Moment, mailed: Mailed? = none }
+
+// Unless `is_sure`, the relay got all of the mail, but never said whether it took it.
+data Mailed { letter: Letter, date: Date, is_sure: Bool }
+
+// If this fails, it's called again later.
+fn look(mailer: Mailer, site_url: Href, id: Str) -> Look {
+  now = Clock.now()
+  letter = current_letter(id, now) else return Look { at: now }
+  message = message_of(letter, mailer.sender, site_url) else return refused(now)
+
+  // A relay may be slow, so it isn't given the last line if anything has changed meanwhile.
+  verdict = mail.try_send_smtp_if(
+    mailer.relay,
+    "",
+    message,
+    () => current_letter(id, Clock.now()) == letter,
+  )
+  if verdict is :give_up(_, _) { return refused(now) }
+  is_sure = verdict is not :outcome_unknown(_)
+  if is_sure { jobs.require_sent(verdict) }
+  Look { at: now, mailed: Mailed { letter, date: date_in_tainan(Clock.now()), is_sure } }
+}
+
+fn message_of(letter: Letter, sender: smtp.Address, site_url: Href) -> smtp.Mail? {
+  link: Href = "{site_url}/household#reminders"
+  smtp.Mail {
+    sender: smtp.Mailbox { name: "", address: sender },
+    to: [smtp.Mailbox { name: "", address: try smtp.Address.parse_international(letter.address) }],
+    subject: reminder_text.subject(letter.choices.language),
+    text: reminder_text.body(letter.news, letter.choices, letter.notices, "{link}"),
+  }
+}
+
+// This leaves out the relay's reason, which might quote the mail.
+fn refused(now: Moment) -> Look {
+  logging.warn("a reminder or its address was refused, so that member waits for the next morning")
+  Look { at: now }
+}
+
+fn end_morning(edit db: State, edit _tx: Tx, id: Text, done: Look) {
+  var row = db.reminders.get(id) else panic("nobody's reminders are ever deleted")
+  row.is_queued = false
+  row.next_look = max(row.next_look, next_morning(done.at))
+  if done.mailed is some(Mailed { letter, date, is_sure }) {
+    row.last_mailed = date
+    if is_sure { row.is_warned = letter.is_table_short }
+    access.save_told(edit db, letter.household_id, id, letter.told.after(letter.news, is_sure))
+  }
+
+  db.reminders.put(id, row)
+}
