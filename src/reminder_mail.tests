@@ -1,17 +1,19 @@
-import calls { Edit }
-import server/scenarios { Checkpoint, OutgoingCall, checkpoint, kill, last_as_reply, start, wait }
-import ../share/lunar { date }
+import calls { Edit, Seen }
+import server/scenarios { Checkpoint, OutgoingCall, checkpoint, kill, start, stored_rows, wait }
+import ../share/lunar { LeapMonth, LunarYear, date, year_2026 }
 import ./account { signed_in }
 import ./following
 import ./households { householder }
 import ./invitations { relative_of }
 import ./main { play }
 import ./observances
-import ./remembrances { Remembrance }
+import ./people
+import ./remembrances { Remembrance, remember }
 import ./reminders { named_week, set_choices }
-import ./removal_requests { set_clock }
+import ./removal_requests { id_of, leave, set_clock }
 import ./samples
 import ./yearly { yearly }
+import ./years
 
 // Lets time pass until this time in Tainan. A session may not last through that.
 fn wait_until(time_in_tainan: Str) {
@@ -121,5 +123,264 @@ test "a member is mailed a week ahead and on the day, and a restart repeats noth
     expect since.outgoing_calls("MAIL").size == 6
     expect since.places_reached("Pears").is_empty()
     expect since.places_reached("Grandmother Lin") == [:mail("ann@example.com")]
+  })
+}
+
+const bos_choices = Choices { is_on: true, days_ahead: 3, language: :chinese, has_names: false }
+
+test "each member has their own days ahead, language and names" with scenarios {
+  play(() => {
+    (_, since) = the_lins()
+    set_choices(signed_in("bo"), bos_choices)
+    wait_until("2027-02-07T00:00")
+    expect mail_to("bo", since)[..3] == [
+      ["01-14 07:00", "一個祭日|2027年1月17日 · 十二月初十 · 3 天後"],
+      ["01-17 07:00", "一個祭日|2027年1月17日 · 十二月初十 · 今天"],
+      [
+        "01-28 07:00",
+        "Sending Off the Gods|2027年1月31日 · 十二月廿四 · 3 天後|公告：Bring paper horses",
+      ],
+    ]
+
+    expect reminders_to("bo", since).all(call => call.header("subject") == "宮廟行事曆的提醒")
+    expect reminders_to("ann", since)
+      .all(call => call.header("subject") == "A reminder from Temple Days")
+    expect mail_to("ann", since) == anns_six_mails()
+  })
+}
+
+fn change_lin(id: Str, changed: Remembrance) {
+  _ = signed_in("bo").send(Server.remembrances.update(id, Edit.of(grandmother_lin(), changed)))
+}
+
+test "changes wait for the next morning, and renaming or choosing again repeats nothing"
+    with scenarios {
+  play(() => {
+    (id, since) = the_lins()
+    wait_until("2027-01-10T12:00")
+    _ = remember(signed_in("bo"), "Uncle Wu", yearly(12, 5))
+    wait_until("2027-01-11T12:00")
+    set_choices(signed_in("ann"), Choices { ..named_week, is_on: false })
+    set_choices(signed_in("ann"), Choices { ..named_week, days_ahead: 30 })
+    change_lin(id, Remembrance { ..grandmother_lin(), name: "A-ma" })
+    wait_until("2027-01-14T00:00")
+    expect mail_to("ann", since) == [
+      ["01-10 07:00", lin("In 7 days")],
+      ["01-11 07:00", "Uncle Wu|January 12, 2027 · 12th month, day 5 · Tomorrow|Day of passing"],
+      [
+        "01-12 07:00",
+        "Uncle Wu|January 12, 2027 · 12th month, day 5 · Today|Day of passing",
+        sending_off("In 19 days"),
+        eve("In 24 days"),
+      ],
+    ]
+  })
+}
+
+test "reminders that are turned on wait for the next 07:00, and none come while they're off"
+    with scenarios {
+  (turned_on, first) = each(("06:50", "01-11 07:00"), ("07:10", "01-12 07:00"))
+  play(() => {
+    (_, since) = the_lins()
+    set_choices(signed_in("ann"), Choices { ..named_week, is_on: false })
+    wait_until("2027-01-11T{turned_on}")
+    set_choices(signed_in("ann"), named_week)
+    wait_until("2027-01-14T00:00")
+    expect times_of("ann", since) == [first]
+  })
+}
+
+// Gives 2026's 11th month 29 days, and its 12th 30.
+fn correct_2026() {
+  var corrected = year_2026()
+  corrected.lengths[10] = 29
+  corrected.lengths[11] = 30
+  _ = signed_in("admin").send(Server.years.correct(2026, Edit.of(year_2026(), corrected)))
+}
+
+test "a date that a correction moves is taken back, and the new one is kept" with scenarios {
+  play(() => {
+    (_, since) = the_lins()
+    wait_until("2027-01-11T12:00")
+    correct_2026()
+    wait_until("2027-01-23T00:00")
+    entry = "Grandmother Lin|January 16, 2027 · 12th month, day 10"
+    expect mail_to("ann", since)[1..] == [
+      [
+        "01-12 07:00",
+        "Grandmother Lin is no longer on January 17, 2027. It's next on January 16, 2027 (12th month, day 10).",
+        "{entry} · In 4 days|Day of passing · 12 years on",
+      ],
+      ["01-16 07:00", "{entry} · Today|Day of passing · 12 years on"],
+    ]
+  })
+}
+
+test "nothing is said of a day that's been deleted, or is no longer followed" with scenarios {
+  play(() => {
+    (id, since) = the_lins()
+    wait_until("2027-01-11T12:00")
+    signed_in("bo").send(Server.remembrances.remove(id, Seen.of(grandmother_lin())))
+    wait_until("2027-01-24T12:00")
+    _ = follow("bo", "Sending Off the Gods", is_followed: false)
+    correct_2026()
+    wait_until("2027-02-01T00:00")
+    expect times_of("ann", since) == ["01-10 07:00", "01-24 07:00", "01-29 07:00"]
+  })
+}
+
+test "if a year is deleted its dates are taken back, and they're announced again once it's back"
+    with scenarios {
+  play(() => {
+    (_, since) = the_lins()
+    wait_until("2027-01-11T12:00")
+    signed_in("admin").send(Server.years.remove(Seen.of(year_2026())))
+    wait_until("2027-01-14T12:00")
+    _ = signed_in("admin").send(Server.years.add(year_2026()))
+    wait_until("2027-01-17T00:00")
+    expect mail_to("ann", since)[1..] == [
+      [
+        "01-12 07:00",
+        "Grandmother Lin is no longer on January 17, 2027. The month table has no next date for it.",
+        "The temple's month table doesn't have today, so nothing is listed until it does.",
+      ],
+      ["01-15 07:00", lin("In 2 days")],
+    ]
+  })
+}
+
+test "a day that's kept in both months is mailed for each, unless it's skipped" with scenarios {
+  is_skipped = each(false, true)
+  play(() => {
+    begin_at("2028-06-10T12:00")
+    when = yearly(5, 30, if is_skipped { :skip } else { :day_after }, :both)
+    (_, since) = (remember(signed_in("ann"), "Aunt", when), checkpoint())
+    wait_until("2028-08-01T00:00")
+    (june, july) =
+      ("Aunt|June 22, 2028 · 5th month, day 30", "Aunt|July 22, 2028 · 6th month, day 1")
+    why = "Moved to the 1st, as its month has no 30th"
+    expected: List<List<Text>> = [
+      ["06-15 07:00", "{june} · In 7 days|Day of passing"],
+      ["06-22 07:00", "{june} · Today|Day of passing"],
+      ["07-15 07:00", "{july} · In 7 days|Day of passing|{why}"],
+      ["07-22 07:00", "{july} · Today|Day of passing|{why}"],
+    ]
+
+    expect mail_to("ann", since) == expected[..if is_skipped { 2 } else { 4 }]
+  })
+}
+
+test "a notice's title is given through its last day, and not after" with scenarios {
+  play(() => {
+    (_, since) = the_lins()
+    for last_day in ["2027-01-28", "2027-01-29"] {
+      signed_in("admin").send(Server.notices.add(Notice {
+        title: "Until {last_day}",
+        body: "",
+        observance_id: follow("ann", "New Year's Eve"),
+        last_day: date(last_day),
+      }))
+    }
+
+    wait_until("2027-01-30T00:00")
+    expect mail_to("ann", since)[3]
+      == ["01-29 07:00", eve("In 7 days") + "|Notice: Until 2027-01-29"]
+  })
+}
+
+// ## Where the table stops
+
+const table_stops =
+  "The temple's month table stops on January 22, 2031, so nothing later is listed."
+
+fn year_2031() -> LunarYear {
+  LunarYear {
+    first_day: date("2031-01-23"),
+    lengths: [29, 30, 30, 30, 29, 30, 29, 30, 29, 30, 29, 30],
+    leap: LeapMonth { number: 3, length: 29 },
+  }
+}
+
+test "a member is told once where the table stops, and is given no date until it goes on"
+    with scenarios {
+  play(() => {
+    begin_at("2031-01-12T12:00")
+    (_, since) = (follow("ann", "New Year's First Incense"), checkpoint())
+    wait_until("2031-01-20T12:00")
+    _ = signed_in("admin").send(Server.years.add(year_2031()))
+    wait_until("2031-01-25T00:00")
+    entry = "New Year's First Incense|January 23, 2031 · 1st month, day 1"
+    expect mail_to("ann", since) == [
+      ["01-16 07:00", table_stops],
+      ["01-21 07:00", "{entry} · In 2 days"],
+      ["01-23 07:00", "{entry} · Today"],
+    ]
+  })
+}
+
+test "that's said again only after a morning on which the table reached far enough" with scenarios {
+  (deleted_at, is_off_meanwhile) = (each("17T15:00", "18T15:00"), each(false, true))
+  play(() => {
+    begin_at("2031-01-15T12:00")
+    since = checkpoint()
+    wait_until("2031-01-17T12:00")
+    set_choices(signed_in("ann"), Choices { ..named_week, is_on: not is_off_meanwhile })
+    _ = signed_in("admin").send(Server.years.add(year_2031()))
+    wait_until("2031-01-{deleted_at}")
+    signed_in("admin").send(Server.years.remove(Seen.of(year_2031())))
+    set_choices(signed_in("ann"), named_week)
+    wait_until("2031-01-25T00:00")
+    expected: List<List<Text>> = [["01-16 07:00", table_stops], ["01-19 07:00", table_stops]]
+    expect mail_to("ann", since) == expected[..if deleted_at == "17T15:00" { 1 } else { 2 }]
+  })
+}
+
+// ## Who is mailed
+
+test "a disabled account gets none, and waits for the next morning once it's enabled"
+    with scenarios {
+  play(() => {
+    (_, since) = the_lins()
+    ann_id = id_of(signed_in("bo"), "ann")
+    for (at, is_disabled) in [("2027-01-09T12:00", true), ("2027-01-12T12:00", false)] {
+      wait_until(at)
+      signed_in("admin").send(Server.people.set_disabled(ann_id, is_disabled))
+    }
+
+    wait_until("2027-01-15T00:00")
+    expect mail_to("ann", since) == [["01-13 07:00", lin("In 4 days")]]
+  })
+}
+
+test "someone who moves to another household hears nothing more of the first one's days"
+    with scenarios {
+  play(() => {
+    (_, since) = the_lins()
+    wait_until("2027-01-11T12:00")
+    ann = signed_in("ann")
+    leave(ann)
+    ann.send(Server.households.start("Ann's own"))
+    set_choices(ann, named_week)
+    _ = remember(ann, "Father", yearly(12, 20))
+    correct_2026()
+    wait_until("2027-01-25T00:00")
+    expect mail_to("ann", since)[1..] == [
+      ["01-19 07:00", "Father|January 26, 2027 · 12th month, day 20 · In 7 days|Day of passing"],
+    ]
+
+    leave(signed_in("bo"))
+    expect stored_rows("told").size == 1
+  })
+}
+
+test "no name that a member gives a day keeps a reminder from arriving" with scenarios {
+  play(() => {
+    (_, since) = the_lins()
+    for name in ["林阿嬤", "a\rb\n.\nc", "a\u{0}b", "\u{202e}<b>", "𠮷".repeat(80)] {
+      _ = remember(signed_in("bo"), name, yearly(12, 5))
+    }
+
+    wait_until("2027-01-09T08:00")
+    expect mail_to("ann", since) is [mail] and mail.size == 1 + 5
   })
 }
