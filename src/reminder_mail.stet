@@ -82,8 +82,9 @@ fn current_letter(id: Str, now: Moment) -> Letter? {
 pub fn send_reminders() {
   (mailer, site_url) = account_mail.read_settings() catch _ { return }
 
-  // Giving a job up would end its member's mornings.
-  options = jobs.Options { waits: jobs.doubling(1s, 1m), give_up: :not_ever }
+  // Giving a job up would end its member's mornings, so the tries never run out. They're counted
+  // because that takes a write before each, so no mail goes while the disk couldn't record it.
+  options = jobs.Options { waits: jobs.doubling(1s, 1m), give_up: :after_tries(1 << 50) }
   Mornings {}.run(
     database,
     :one_peer,

@@ -1,5 +1,9 @@
 import calls { Edit, Seen }
-import server/scenarios { Checkpoint, OutgoingCall, checkpoint, kill, start, stored_rows, wait }
+import server/scenarios
+import server/scenarios {
+  Checkpoint, OutgoingCall, PeerResponse, checkpoint, close, listen_at, write_bytes, kill,
+  send_sigterm, set_disk_fault, set_peer, start, stored_rows, wait,
+}
 import ../share/lunar { LeapMonth, LunarYear, date, year_2026 }
 import ./account { signed_in }
 import ./following
@@ -9,8 +13,8 @@ import ./main { play }
 import ./observances
 import ./people
 import ./remembrances { Remembrance, remember }
-import ./reminders { named_week, set_choices }
-import ./removal_requests { id_of, leave, set_clock }
+import ./reminders { named_week, rejoin, set_choices }
+import ./removal_requests { id_of, leave, remove, set_clock }
 import ./samples
 import ./yearly { yearly }
 import ./years
@@ -382,5 +386,298 @@ test "no name that a member gives a day keeps a reminder from arriving" with sce
 
     wait_until("2027-01-09T08:00")
     expect mail_to("ann", since) is [mail] and mail.size == 1 + 5
+  })
+}
+
+// ## When something is down
+
+test "missed mornings make one mail, with no date that has passed" with scenarios {
+  play(() => {
+    (_, since) = the_lins()
+    wait_until("2027-01-09T00:00")
+    kill()
+    wait_until("2027-01-25T12:00")
+    start([])
+    wait(1m)
+    wait_until("2027-01-28T00:00")
+    expect mail_to("ann", since) == [["01-25 12:00", sending_off("In 6 days")]]
+  })
+}
+
+test "a late mail that goes before 07:00 is that date's only one, even for someone who rejoins"
+    with scenarios {
+  rejoins = each(false, true)
+  play(() => {
+    (_, since) = the_lins()
+    kill()
+    wait_until("2027-01-17T03:00")
+    start([])
+    wait(1m)
+    if rejoins {
+      leave(signed_in("ann"))
+      rejoin(signed_in("bo"), "ann")
+      set_choices(signed_in("ann"), named_week)
+    }
+
+    wait_until("2027-01-25T00:00")
+    expect times_of("ann", since) == ["01-17 03:00", "01-24 07:00"]
+  })
+}
+
+test "if a late look before 07:00 finds nothing, there's still one at 07:00" with scenarios {
+  play(() => {
+    (_, since) = the_lins()
+    kill()
+    wait_until("2027-01-18T03:00")
+    start([])
+    wait(1m)
+    _ = remember(signed_in("bo"), "Uncle Wu", yearly(12, 11))
+    wait_until("2027-01-19T00:00")
+    expect times_of("ann", since) == ["01-18 07:00"]
+  })
+}
+
+// The relay is down from 06:00 on January 14, and these steps are taken at 09:00.
+fn during_outage(until: Str, steps: fn()) -> Checkpoint {
+  wait_until("2027-01-14T06:00")
+  set_peer("smtp", :down)
+  wait_until("2027-01-14T09:00")
+  steps()
+  wait_until(until)
+  set_peer("smtp", :ok)
+  checkpoint()
+}
+
+test "once the relay is back, the mail goes within a minute, as things then stand" with scenarios {
+  (until, entry) = each(
+    (
+      "2027-01-14T12:00",
+      Text("A remembrance day|January 16, 2027 · 12th month, day 9 · In 2 days"),
+    ),
+    ("2027-01-28T12:00", sending_off("In 3 days")),
+  )
+  play(() => {
+    (id, _) = the_lins()
+    set_choices(signed_in("bo"), bos_choices)
+    since = during_outage(until, () => {
+      change_lin(id, Remembrance { ..grandmother_lin(), when: yearly(12, 9) })
+      set_choices(signed_in("bo"), Choices { ..bos_choices, language: :english })
+    })
+
+    wait(61s)
+    expect mail_to("bo", since).map(it => it[1..]) == [[entry]]
+    wait(11h)
+    expect mail_to("bo", since).size == 1
+  })
+}
+
+test "someone who is removed while the relay is down gets nothing, even after rejoining"
+    with scenarios {
+  play(() => {
+    _ = the_lins()
+    set_choices(signed_in("bo"), bos_choices)
+    since = during_outage("2027-01-14T12:00", () => remove(signed_in("ann"), "bo"))
+    wait_until("2027-01-15T12:00")
+    rejoin(signed_in("ann"), "bo")
+    wait_until("2027-01-18T00:00")
+    expect times_of("bo", since).is_empty() and times_of("ann", since) == ["01-17 07:00"]
+  })
+}
+
+test "reminders that are turned off and on while the relay is down wait for the next morning"
+    with scenarios {
+  play(() => {
+    _ = the_lins()
+    set_choices(signed_in("bo"), bos_choices)
+    since = during_outage("2027-01-14T12:00", () => {
+      set_choices(signed_in("bo"), Choices { ..bos_choices, is_on: false })
+      set_choices(signed_in("bo"), bos_choices)
+    })
+
+    wait_until("2027-01-16T00:00")
+    expect times_of("bo", since) == ["01-15 07:00"]
+  })
+}
+
+test "a morning on which mail isn't set up is made up for once it is" with scenarios {
+  play(() => {
+    (_, since) = the_lins()
+    start(["MAIL_FROM="])
+    wait_until("2027-01-12T12:00")
+    start(["MAIL_FROM=app@example.com"])
+    wait(1m)
+    wait_until("2027-01-14T00:00")
+    expect mail_to("ann", since) == [["01-12 12:00", lin("In 5 days")]]
+  })
+}
+
+test "a restart on a disk that filled up while the relay was down sends no second mail"
+    with scenarios {
+  play(() => {
+    _ = the_lins()
+    set_choices(signed_in("bo"), bos_choices)
+    since = during_outage("2027-01-14T12:00", () => set_disk_fault(:full, optional: true))
+    wait(5m)
+    send_sigterm()
+    set_disk_fault(:ok)
+    start([])
+    wait(5m)
+    expect times_of("bo", since).size == 1
+  })
+}
+
+test "a relay that's slow to answer is waited for, through a restart or the household's end"
+    with scenarios {
+  restarts = each(true, false)
+  play(() => {
+    (_, since) = the_lins()
+    wait_until("2027-01-10T06:59")
+    set_peer("smtp", :slow(20s))
+    wait(65s)
+    if restarts {
+      start([])
+    } else {
+      for name in ["bo", "ann"] { leave(signed_in(name)) }
+    }
+
+    wait_until("2027-01-12T00:00")
+    expect times_of("ann", since) == ["01-10 07:00"]
+    expect stored_rows("told").size == if restarts { 1 } else { 0 }
+  })
+}
+
+test "if the relay never answers for a mail, it's said again the next morning, and not before"
+    with scenarios {
+  response: PeerResponse = each(:drop, :stall)
+  play(() => {
+    (_, since) = the_lins()
+    set_peer("smtp", response)
+    wait_until("2027-01-10T08:00")
+    set_peer("smtp", :ok)
+    wait_until("2027-01-13T00:00")
+    expect mail_to("ann", since)
+      == [["01-10 07:00", lin("In 7 days")], ["01-11 07:00", lin("In 6 days")]]
+  })
+}
+
+// Returns how many mails Ann and Bo each get on January 10, with these faults at 07:00.
+fn mail_despite(faults: fn(fn())) -> List<Int> {
+  (_, since) = the_lins()
+  set_choices(signed_in("bo"), named_week)
+  set_clock("2027-01-10T06:59")
+  wait(59s)
+  faults(() => wait(5s))
+  wait_until("2027-01-10T23:00")
+  counts = ["ann", "bo"].map(name => reminders_to(name, since).size)
+
+  // If the relay's answer was lost, only the next morning can make up for it.
+  wait_until("2027-01-11T08:00")
+  expect ["ann", "bo"].all(name => reminders_to(name, since).size > 0)
+  counts
+}
+
+// A clock that jumps a day would make it another date, so that has a test of its own.
+test "whatever fails at 07:00 short of a kill, each member is told, and mailed once at most"
+    with scenarios {
+  set_time_limit(5m)
+  play(() => {
+    counts = mail_despite(step => simulate(except: [:crash, :power_loss, :clock_jump], step))
+    expect counts.all(it => it <= 1)
+  })
+}
+
+test "a kill at 07:00 loses nobody's mail, and repeats it once at most" with scenarios {
+  set_time_limit(5m)
+  play(() => {
+    counts = mail_despite(step => simulate(only: [:crash, :power_loss], step))
+    expect counts.all(it => it is 1 | 2)
+  })
+}
+
+test "a clock that's set back doesn't bring a morning round again" with scenarios {
+  set_back_to = each("2027-01-17T06:00", "2027-01-16T06:00")
+  play(() => {
+    _ = the_lins()
+    wait_until("2027-01-17T08:00")
+    set_clock(set_back_to)
+    since = checkpoint()
+    wait_until("2027-01-25T00:00")
+    expect times_of("ann", since) == ["01-24 07:00"]
+  })
+}
+
+// ## A relay that the test plays
+
+// Has the server send its mail to this many connections, named from "0", and waits until 07:00.
+fn be_the_relay(connections: Int) {
+  start(["SMTP=127.0.0.1:9025"])
+  wait_until("2027-01-10T06:59")
+  for number in 0..connections { listen_at("{number}", 9025) }
+  wait(1m)
+}
+
+// Returns what the server says next.
+fn answer(connection: Str, line: Str) -> Text { write_bytes(connection, "{line}\r\n", 2s).body }
+
+// Greets the server, and returns the line in which it names the recipient.
+fn recipient_on(connection: Str) -> Text {
+  expect answer(connection, "220 relay").starts_with("EHLO")
+  expect answer(connection, "250 relay").starts_with("MAIL FROM")
+  answer(connection, "250 ok")
+}
+
+// Returns all that the server then sends of the mail.
+fn take_recipient(connection: Str) -> Text {
+  expect answer(connection, "250 ok").starts_with("DATA")
+  answer(connection, "354 go on")
+}
+
+fn use_the_fake_relay() -> Checkpoint {
+  start(["SMTP={scenarios.mail_relay_address("smtp")}"])
+  checkpoint()
+}
+
+test "a refusal holds up nobody else, isn't logged, and leaves its member untold" with scenarios {
+  (refuses_address, refusal, retried_at) = each(
+    (true, "550 5.1.1 No such user: ann@example.com", "01-11"),
+    (true, "452 4.2.2 Mailbox full: ann@example.com", "01-10"),
+    (false, "554 5.6.0 Bad line: Grandmother Lin", "01-11"),
+    (false, "451 4.3.0 Try later: Grandmother Lin", "01-10"),
+  )
+  play(() => {
+    (_, beginning) = the_lins()
+    set_choices(signed_in("bo"), named_week)
+    be_the_relay(2)
+    (anns, bos) = if recipient_on("0").contains("ann@") { ("0", "1") } else { ("1", "0") }
+    _ = recipient_on("1")
+    if not refuses_address { _ = take_recipient(anns) }
+    _ = answer(anns, refusal)
+    expect take_recipient(bos).ends_with("\r\n.\r\n")
+    _ = answer(bos, "250 taken")
+
+    for connection in ["0", "1"] { close(connection) }
+    since = use_the_fake_relay()
+    wait_until("2027-01-13T00:00")
+    expect times_of("ann", since) is [at] and at.starts_with(retried_at)
+    expect times_of("bo", since).is_empty()
+    expect not ["Grandmother", "January", "ann@"].any(text => beginning.was_logged(text))
+  })
+}
+
+test "a member who is removed while the relay is being spoken to isn't sent the mail"
+    with scenarios {
+  play(() => {
+    _ = the_lins()
+    set_choices(signed_in("ann"), Choices { ..named_week, is_on: false })
+    set_choices(signed_in("bo"), named_week)
+    be_the_relay(1)
+    expect recipient_on("0").contains("bo@")
+    remove(signed_in("ann"), "bo")
+    expect not take_recipient("0").contains("\r\n.\r\n")
+
+    close("0")
+    since = use_the_fake_relay()
+    wait_until("2027-01-12T00:00")
+    expect times_of("bo", since).is_empty()
   })
 }
