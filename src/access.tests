@@ -1,6 +1,6 @@
 import calls { Edit, Seen }
 import server/access_test { Customer }
-import server/scenarios { Reply, TestClient, anonymous, checkpoint, served_routes }
+import server/scenarios { Reply, TestClient, anonymous, checkpoint, served_routes, wait }
 import server/two_worlds
 import ../share/lunar { date, year_2026 }
 import ../share/reminder_choices { Choices }
@@ -13,8 +13,9 @@ import ./main { play }
 import ./observances { post }
 import ./people { invited }
 import ./remembrances { Remembrance, grandfather, remember }
+import ./reminder_mail { grandmother_lin }
 import ./reminders { first_choosing, named_week, rejoin, set_choices }
-import ./removal_requests { Request, ask_to_remove_head, leave }
+import ./removal_requests { Request, ask_to_remove_head, leave, set_clock }
 import ./reset
 import ./samples
 import ./yearly { yearly }
@@ -115,6 +116,37 @@ test "nobody else can tell that a household has a request to remove its head" wi
     use_the_app(admin, bo, removed)
     for outsider in outsiders {
       _ = outsider.post_call(asking)
+      try_other_writes(outsider)
+    }
+  })
+}
+
+test "nobody else can tell that a member is due a reminder, or has been sent one" with scenarios {
+  set_time_limit(10m)
+  two_worlds.run(play, worlds => {
+    set_clock("2027-01-10T06:55")
+    (admin, ann, bo) = (signed_in("admin"), householder("ann"), householder("bo"))
+    removed = relative_of(ann, "cy")
+    ann.send(Server.households.remove_member(roster_of(ann).members[1].id))
+    use_the_app(admin, bo, removed)
+    for member in [copy ann, copy bo] { set_choices(member, named_week) }
+    (outsiders, adding) =
+      ([admin, bo, removed, anonymous()], Server.remembrances.add(grandmother_lin()))
+    since = checkpoint()
+    id = worlds.secretly(owner: ann, outsiders: outsiders, () => ann.post_call(adding)).text_at("")
+
+    // Every query is called once the scene is over, so these are for before 07:00.
+    for outsider in outsiders {
+      _ = outsider.post_call(Server.agenda.upcoming())
+      _ = outsider.post_call(Server.reminders.mine())
+      _ = outsider.post_call(Server.people.list())
+    }
+
+    wait(6m)
+    expect since.outgoing_calls("MAIL").size == ann.send(Server.remembrances.list())?.size
+    for outsider in outsiders {
+      _ = outsider.post_call(Server.remembrances.update(id, Edit.of(grandfather(), moved_day())))
+      _ = outsider.post_call(Server.samples.load(false))
       try_other_writes(outsider)
     }
   })

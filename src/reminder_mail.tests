@@ -1,16 +1,17 @@
 import calls { Edit, Seen }
+import test_tabs { open_tab }
 import server/scenarios
 import server/scenarios {
   Checkpoint, OutgoingCall, PeerResponse, checkpoint, close, listen_at, write_bytes, kill,
   send_sigterm, set_disk_fault, set_peer, start, stored_rows, wait,
 }
 import ../share/lunar { LeapMonth, LunarYear, date, year_2026 }
-import ./account { signed_in }
+import ./account { sign_in_by_form, signed_in }
 import ./following
 import ./households { householder }
 import ./invitations { relative_of }
 import ./main { play }
-import ./observances
+import ./observances { post }
 import ./people
 import ./remembrances { Remembrance, remember }
 import ./reminders { named_week, rejoin, set_choices }
@@ -374,6 +375,44 @@ test "someone who moves to another household hears nothing more of the first one
 
     leave(signed_in("bo"))
     expect stored_rows("told").size == 1
+  })
+}
+
+// While the clock is behind, each of the store's ids is one more than the last.
+test "staff can't tell that a reminder was sent by the gaps between their own ids" with scenarios {
+  play(() => {
+    set_clock("2027-01-10T07:30")
+    (admin, ann) = (signed_in("admin"), householder("ann"))
+    admin.send(Server.samples.load(false))
+    _ = ann.send(Server.remembrances.add(grandmother_lin()))
+    set_clock("2027-01-10T06:30")
+    set_choices(ann, named_week)
+    since = checkpoint()
+    var serials = List<Int>()
+    for at in ["06:40", "06:50", "07:10"] {
+      wait_until("2027-01-10T{at}")
+      id = post(admin, "Lanterns", yearly(1, 15))
+      serials.push(id[..14].parse_digits(16) else panic("an id is in hex"))
+    }
+
+    expect times_of("ann", since).size == 1
+    expect serials[1] - serials[0] == 1 and serials[2] - serials[1] == 1
+  })
+}
+
+test "the link in a reminder leads to where it's turned off, by way of signing in"
+    with scenarios, test_tabs {
+  play(() => {
+    (_, since) = the_lins()
+    wait_until("2027-01-10T08:00")
+    link = copy reminders_to("ann", since)[0].body.trim().lines().last() else ""
+    tab = open_tab(link.replace("https://app.example", ""))
+    sign_in_by_form(tab, "ann", "a-password")
+    tab.click("Send me reminders")
+    tab.click("Save my choices")
+    tab.close()
+    wait_until("2027-01-18T00:00")
+    expect times_of("ann", since) == ["01-10 07:00"]
   })
 }
 
