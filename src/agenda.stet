@@ -220,7 +220,7 @@ spec fn CalendarMonth.is_right(self, almanac: Almanac, sources: Sources) -> Bool
     }
 }
 
-spec fn are_true(
+pub spec fn are_true(
   listed: [Entry],
   almanac: Almanac,
   sources: Sources,
@@ -258,7 +258,7 @@ spec fn Entry.stands_for(self, kept: Occurrence, almanac: Almanac, sources: Sour
   }
 }
 
-spec fn are_by_date(listed: [Entry]) -> Bool {
+pub spec fn are_by_date(listed: [Entry]) -> Bool {
   every j, later in listed {
     every i in 0..j { listed[i].day.date <= later.day.date }
   }

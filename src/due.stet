@@ -34,6 +34,47 @@ pub fn on_morning(
   told: Told,
   is_warned: Bool,
 ) -> Due {
+  claim result.today == today
+
+  // Every entry is true, is within the days ahead, and is today's or else hasn't been announced.
+  claim agenda.are_true(result.entries, almanac, sources, today, last_day_ahead(today, days_ahead))
+    and agenda.are_by_date(result.entries)
+  claim every entry in result.entries {
+    entry.kind is not :observance(false)
+      and (entry.day.date == today or not told.announced.has(mention_of(entry)))
+  }
+
+  // None is left out.
+  claim every (id, saved) in sources.own_days {
+    result.announces(true, id, saved.when, almanac, days_ahead, told)
+  }
+
+  claim every (id, saved) in sources.observances {
+    if sources.followed.has(id) {
+      result.announces(false, id, saved.when, almanac, days_ahead, told)
+    }
+  }
+
+  // Just the dates that have moved are taken back, each with its day's next date.
+  claim every moved in result.moved {
+    told.given.has(moved.was)
+      and moved.was.date >= today
+      and kept_day(sources, moved.was) is some((name, when))
+      and moved.name == name
+      and not when.falls_on(almanac, moved.was.date)
+      and moved.next == next_day(almanac, when, today)
+  }
+
+  claim every was in told.given {
+    if was.date >= today
+        and kept_day(sources, was) is some((_, when))
+        and not when.falls_on(almanac, was.date) {
+      any moved in result.moved { moved.was == was }
+    }
+  }
+
+  claim result.shortfall == if is_warned { none } else { shortfall(almanac, today, days_ahead) }
+
   last = min(last_day_ahead(today, days_ahead), almanac.known_through(today) else today)
   near = agenda.coming_up(almanac, sources, today, last)
   Due {
@@ -44,7 +85,34 @@ pub fn on_morning(
   }
 }
 
+// Whether a day has an entry on each of its dates that the table reaches within the days ahead,
+// apart from a later one than today that has been announced.
+spec fn Due.announces(
+  self,
+  is_remembrance: Bool,
+  id: Text,
+  when: Yearly,
+  almanac: Almanac,
+  days_ahead: Int,
+  told: Told,
+) -> Bool {
+  every date: Date {
+    if 0 <= time.days_between(@today, date) <= days_ahead
+        and almanac.covers_all(@today, date)
+        and when.falls_on(almanac, date)
+        and (date == @today or not told.announced.has(Mention { is_remembrance, id, date })) {
+      any entry in @entries {
+        entry.id == id
+          and entry.day.date == date
+          and (entry.kind is not :observance(_)) == is_remembrance
+      }
+    }
+  }
+}
+
 fn last_day_ahead(today: Date, days_ahead: DaysAhead) -> Date {
+  claim time.days_between(today, result) == days_ahead
+
   Date.from_day_number(today.day_number() + days_ahead)
 }
 
@@ -53,6 +121,12 @@ fn mention_of(entry: Entry) -> Mention {
 }
 
 fn taken_back(almanac: Almanac, sources: Sources, today: Date, was: Mention) -> Moved? {
+  claim if result is some(moved) { moved.was == was }
+  claim (result is not none)
+    == (was.date >= today
+      and kept_day(sources, was) is some((_, its_when))
+      and not its_when.falls_on(almanac, was.date))
+
   if was.date < today { return none }
   (name, when) = try kept_day(sources, was)
   if not when.between(almanac, was.date, was.date).is_empty() { return none }
@@ -61,6 +135,24 @@ fn taken_back(almanac: Almanac, sources: Sources, today: Date, was: Mention) -> 
 
 // Returns its name and when it falls, or none if it's been deleted or is no longer followed.
 fn kept_day(sources: Sources, mention: Mention) -> (Text, Yearly)? {
+  claim if mention.is_remembrance {
+    (result is none) == (every (id, _) in sources.own_days { id != mention.id })
+      and if result is some((name, when)) {
+        any (id, day) in sources.own_days {
+          id == mention.id and day.name == name and day.when == when
+        }
+      }
+  } else {
+    (result is none)
+        == (not sources.followed.has(mention.id)
+          or every (id, _) in sources.observances { id != mention.id })
+      and if result is some((name, when)) {
+        any (id, it) in sources.observances {
+          id == mention.id and it.name == name and it.when == when
+        }
+      }
+  }
+
   if mention.is_remembrance {
     (_, day) = try sources.own_days.first_where(((id, _)) => id == mention.id)
     return (day.name, day.when)
@@ -73,6 +165,11 @@ fn kept_day(sources: Sources, mention: Mention) -> (Text, Yearly)? {
 
 // Returns none if the table has every day from today through the days ahead.
 pub fn shortfall(almanac: Almanac, today: Date, days_ahead: DaysAhead) -> Shortfall? {
+  claim (result is none)
+    == (almanac.known_through(today) is some(last) and time.days_between(today, last) >= days_ahead)
+  claim (result is some(:lacks_today)) == not almanac.covers(today)
+  claim if result is some(:stops_on(last)) { almanac.known_through(today) == last }
+
   known = almanac.known_through(today) else return :lacks_today
   if known < last_day_ahead(today, days_ahead) { :stops_on(known) } else { none }
 }
@@ -80,6 +177,23 @@ pub fn shortfall(almanac: Almanac, today: Date, days_ahead: DaysAhead) -> Shortf
 // Unless `is_sure`, the mail may or may not have arrived. So all of it stays due, and any of its
 // dates is taken back if it moves.
 pub fn Told.after(self, mailed: Due, is_sure: Bool) -> Told {
+  // Nothing counts as announced unless a mail surely had it, and a date that's taken back doesn't.
+  claim every it: Mention {
+    result.announced.has(it)
+      == (it.date >= mailed.today
+        and ((@announced.has(it) and not mailed.takes_back(it)) or (is_sure and mailed.lists(it))))
+  }
+
+  // No date that the member may be counting on is forgotten.
+  claim every it: Mention {
+    if it.date >= mailed.today
+        and (mailed.lists(it)
+          or mailed.gives_as_next(it)
+          or (@given.has(it) and not (is_sure and mailed.takes_back(it)))) {
+      result.given.has(it)
+    }
+  }
+
   withdrawn = mailed.moved.map(it => it.was)
   listed = mailed.entries.map(it => mention_of(it))
   next_dates = mailed.moved.filter_map(it => Mention { ..it.was, date: try it.next?.date })
@@ -91,10 +205,32 @@ pub fn Told.after(self, mailed: Due, is_sure: Bool) -> Told {
   }
 }
 
+spec fn Due.lists(self, it: Mention) -> Bool {
+  any entry in @entries { mention_of(entry) == it }
+}
+
+spec fn Due.takes_back(self, it: Mention) -> Bool {
+  any moved in @moved { moved.was == it }
+}
+
+spec fn Due.gives_as_next(self, it: Mention) -> Bool {
+  any moved in @moved {
+    moved.was.is_remembrance == it.is_remembrance
+      and moved.was.id == it.id
+      and moved.next?.date == it.date
+  }
+}
+
 // Gives each just once, in order of date.
 fn still_to_come(mentions: [Mention], today: Date) -> List<Mention> {
+  claim every it: Mention { result.has(it) == (mentions.has(it) and it.date >= today) }
+
   var found = List<Mention>()
-  for mention in mentions {
+  for done, mention in mentions {
+    invariant every it: Mention {
+      found.has(it) == (mentions[..done].has(it) and it.date >= today)
+    }
+
     if mention.date >= today and not found.has(mention) { found.push(mention) }
   }
 

@@ -3,10 +3,14 @@ import calls { Edit, Seen }
 import time
 import server/backend { Tx, User }
 import server/store
+import ../share/reminder_choices { Choices }
 import ./access
 import ./account
 import ./dates { date_in_tainan }
-import ./state { Household, Invitation, InvitationIndexes, Membership, State, Title }
+import ./state {
+  Household, Invitation, InvitationIndexes, Membership, ReminderIndexes, Reminders, RemovalRequest,
+  State, Title,
+}
 import ./validity
 
 pub data Relative { key id: Text, name: Text, is_me: Bool, is_head: Bool }
@@ -66,8 +70,7 @@ export mutation leave(user: User, edit db: State, edit tx: Tx, seen: Seen<Roster
   withhold_replies(edit tx, user.id)
 }
 
-// This and `dismiss` are apart from their exports so that privacy.stet can compare two calls.
-pub fn depart(edit db: State, user: User, seen: Seen<Roster>) {
+fn depart(edit db: State, user: User, seen: Seen<Roster>) {
   // Nobody who stays behind loses their days.
   claim every id: Text {
     if id != user.id and (old db).household_of(id) == (old db).household_of(user.id) {
@@ -101,6 +104,7 @@ export mutation remove_member(user: User, edit db: State, edit tx: Tx, person_id
   withhold_replies(edit tx, person_id)
 }
 
+// This is apart from its export so that privacy.stet can compare two calls.
 pub fn dismiss(edit db: State, user: User, person_id: Str, now: Moment) {
   claim identical(db.remembrances, old db.remembrances)
   claim if succeeds {
@@ -151,14 +155,45 @@ fn end_membership(edit db: State, household_id: Str, person_id: Str) {
   }
 
   db.memberships.remove(person_id)
-  _ = db.reminders.update(person_id, row => { row.choices.is_on = false })
+  turn_off(edit db.reminders, person_id)
 
   // Their invitations go too, or they could get back in under another address.
   withdraw_all(edit db.invitations, household_id, person_id)
+  end_request(edit db.removal_requests, household_id, person_id)
+}
 
-  if db.removal_requests.get(household_id) is some(request)
+type ReminderRows = store.Table<Text, Reminders, store.InMemory, ReminderIndexes>
+
+fn turn_off(edit reminders: ReminderRows, person_id: Str) {
+  claim every id: Text {
+    if id == person_id and (old reminders).row(id) is some(was) {
+      reminders.row(id) == Reminders { ..was, choices: Choices { ..was.choices, is_on: false } }
+    } else {
+      identical(reminders.row(id), (old reminders).row(id))
+    }
+  }
+
+  _ = reminders.update(person_id, row => { row.choices.is_on = false })
+}
+
+fn end_request(
+  edit requests: store.Table<Text, RemovalRequest>,
+  household_id: Str,
+  person_id: Str,
+) {
+  claim every id: Text {
+    if id == household_id
+        and (old requests).row(id) is some(was)
+        and (person_id == was.head_id or person_id == was.asker_id) {
+      requests.row(id) is none
+    } else {
+      identical(requests.row(id), (old requests).row(id))
+    }
+  }
+
+  if requests.get(household_id) is some(request)
       and (person_id == request.head_id or person_id == request.asker_id) {
-    db.removal_requests.remove(household_id)
+    requests.remove(household_id)
   }
 }
 

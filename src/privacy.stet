@@ -1,16 +1,20 @@
-// Proves that nobody outside a household learns anything of its remembrance days. Nothing calls
-// this code. Each proof calls the exports in two worlds, which differ in one day, and compares
-// them. Any two sets of days are a series of such differences apart.
+// Proves that nobody outside a household learns anything of its remembrance days, or of who was
+// reminded of them. Nothing calls this code. Each proof calls the exports in two worlds, which
+// differ in one day, and compares them. Any two sets of days are a series of such differences
+// apart.
 import calls { Edit, Seen }
 import email { Email }
 import time { Date, YearMonth }
 import server/backend { Now, Staff, Tx, User }
+import server/members
 import server/private_rows { Private }
 import ../share/lunar { LunarDate, LunarYear }
+import ../share/reminder_choices { Choices }
 import ./access
 import ./account
 import ./agenda
 import ./dates
+import ./due { Moved, Told }
 import ./following
 import ./households
 import ./households { Roster }
@@ -19,22 +23,39 @@ import ./notices
 import ./observances
 import ./remembrances
 import ./remembrances { NewDay }
+import ./reminder_mail
+import ./reminder_text
 import ./reminders
 import ./reminders { Choosing }
 import ./removal_requests
 import ./removal_requests { Asking, Request }
 import ./samples
-import ./state { Notice, Observance, Remembrance, State, Title }
+import ./state { Notice, Observance, Remembrance, Reminders, State, Title }
 import ./yearly { Yearly }
 import ./years
 
 // What the other world has under this key, so it covers an addition, an edit and a deletion.
-pub data Secret { household_id: Text, id: Text, day: Private<Remembrance>? }
+// Reminders depend on the days, so it also differs in what someone has been told, and in all that's
+// kept of their mornings.
+pub data Secret {
+  household_id: Text,
+  id: Text,
+  day: Private<Remembrance>?,
+  person_id: Text,
+  told: Private<Told>?,
+  mornings: Reminders,
+}
 
 fn Secret.other_world(self, db: State) -> State {
   var other = copy db
   key = (@household_id, @id)
   if @day is some(day) { other.remembrances.put(key, day) } else { other.remembrances.remove(key) }
+  told_key = (@household_id, @person_id)
+  if @told is some(told) { other.told.put(told_key, told) } else { other.told.remove(told_key) }
+  if db.reminders.get(@person_id) is some(row) {
+    other.reminders.put(@person_id, Reminders { ..@mornings, choices: row.choices })
+  }
+
   other
 }
 
@@ -130,12 +151,61 @@ pub fn no_query_tells_an_outsider(
   }
 }
 
+// ## Reminders
+
+pub fn no_reminder_tells_an_outsider(
+  db: State,
+  secret: Secret,
+  recipient: members.Member,
+  now: Moment,
+) -> ProofOnly<Bool> fails nothing {
+  claim result
+
+  is_inside = db.memberships.get(recipient.id)?.household_id == secret.household_id
+  if is_inside or recipient.id == secret.person_id { return proof_only(true) }
+  other = secret.other_world(db)
+  if access.find_recipient(db, recipient) is some(member) {
+    (here, there) = (member.remembrances(db), member.remembrances(other))
+    prove every id: Text {
+      identical(member.saved_day(db, id), member.saved_day(other, id))
+    }
+
+    proof same_members_sorted(here, there, access.has_lower_id)
+    (sources, other_sources) = (agenda.sources_for(db, member), agenda.sources_for(other, member))
+    prove identical(sources, other_sources)
+  }
+
+  agrees(db, other, it => reminder_mail.letter_for(it, recipient, now))
+}
+
+// Unless names were chosen, no paragraph depends on a day's name, its occasion or its years on.
+pub fn no_reminder_names_a_day_unasked(
+  choices: Choices,
+  entry: agenda.Entry,
+  moved: Moved,
+  name: Text,
+  kind: agenda.Kind,
+  today: Date,
+  showing: [Notice],
+) -> ProofOnly<Bool> fails nothing {
+  claim result
+
+  if choices.has_names or not moved.was.is_remembrance { return proof_only(true) }
+  if entry.kind is :observance(_) or kind is :observance(_) { return proof_only(true) }
+  listed = reminder_text.announcement(entry, today, choices, showing)
+  other_listed =
+    reminder_text.announcement(agenda.Entry { ..entry, name, kind }, today, choices, showing)
+  corrected = reminder_text.correction(moved, choices)
+  other_corrected = reminder_text.correction(Moved { ..moved, name }, choices)
+  proof_only(listed == other_listed and corrected == other_corrected)
+}
+
 // ## Mutations
 
 pub data Trial { db: State, tx: Tx, secret: Secret, user: User }
 
 // Tries a change in both worlds. An outsider gets the same reply, and whoever makes it, the worlds
-// still differ only in that household's days. So not even a member's change copies one elsewhere.
+// still differ only as the secret may. So not even a member's change copies a day elsewhere.
 fn Trial.keeps_secret<T, E>(self, change: fn(edit State, edit Tx) -> T fails E) -> ProofOnly<Bool> {
   var here = copy @db, there = @secret.other_world(@db), tx_here = copy @tx, tx_there = copy @tx
 
@@ -144,6 +214,15 @@ fn Trial.keeps_secret<T, E>(self, change: fn(edit State, edit Tx) -> T fails E) 
 
   // allow(lost-edit): the copies are only compared.
   other_reply = outcome(() => change(edit there, edit tx_there))
+
+  proof_only(
+    (@secret.is_shared_with(@db, @user) or identical(reply, other_reply))
+      and @secret.is_only_difference(here, there)
+  )
+}
+
+spec fn Secret.is_only_difference(self, here: State, there: State) -> Bool {
+  opaque
 
   // A new table won't compile until it's listed here.
   State {
@@ -161,23 +240,24 @@ fn Trial.keeps_secret<T, E>(self, change: fn(edit State, edit Tx) -> T fails E) 
     told,
   } = here
 
-  proof_only(
-    (@secret.is_shared_with(@db, @user) or identical(reply, other_reply))
-      and identical(names, there.names)
-      and identical(almanac, there.almanac)
-      and identical(posted, there.observances)
-      and identical(pinned, there.notices)
-      and identical(homes, there.households)
-      and identical(memberships, there.memberships)
-      and identical(invited, there.invitations)
-      and identical(requests, there.removal_requests)
-      and identical(follows, there.follows)
-      and identical(reminded, there.reminders)
-      and identical(told, there.told)
-      and every key: (Text, Text) {
-        key.0 == @secret.household_id or identical(days.row(key), there.remembrances.row(key))
-      }
-  )
+  identical(names, there.names)
+    and identical(almanac, there.almanac)
+    and identical(posted, there.observances)
+    and identical(pinned, there.notices)
+    and identical(homes, there.households)
+    and identical(memberships, there.memberships)
+    and identical(invited, there.invitations)
+    and identical(requests, there.removal_requests)
+    and identical(follows, there.follows)
+    and (every id: Text {
+      identical(reminded.row(id)?.choices, there.reminders.row(id)?.choices)
+        and (id == @person_id or identical(reminded.row(id), there.reminders.row(id)))
+    })
+    and every key: (Text, Text) {
+      key.0 == @household_id
+        or (identical(days.row(key), there.remembrances.row(key))
+          and identical(told.row(key), there.told.row(key)))
+    }
 }
 
 // These types list each mutation of a household or of the temple's data. Add a case for a new one.
@@ -312,12 +392,45 @@ pub fn no_change_by_staff_tells(
 
 // These three have the longest proofs, which are steadier apart from the rest.
 
+// This is `keeps_secret` written out, since its proof has to go a table at a time.
 pub fn leaving_never_tells(trial: Trial, seen: Seen<Roster>) -> ProofOnly<Bool> fails nothing {
   claim result
 
-  rows_agree = trial.keeps_secret((db, _) => households.depart(edit db, trial.user, seen))
-  prove rows_agree
-  trial.keeps_secret((db, tx) => households.leave(trial.user, edit db, edit tx, seen))
+  (secret, user) = (trial.secret, trial.user)
+  var here = copy trial.db, there = secret.other_world(trial.db)
+  var tx_here = copy trial.tx, tx_there = copy trial.tx
+  prove secret.is_only_difference(here, there)
+
+  // allow(lost-edit): the copies are only compared.
+  reply = outcome(() => households.leave(user, edit here, edit tx_here, seen))
+
+  // allow(lost-edit): the copies are only compared.
+  other_reply = outcome(() => households.leave(user, edit there, edit tx_there, seen))
+  prove identical(reply, other_reply)
+  prove identical(here.names, there.names)
+  prove identical(here.memberships, there.memberships)
+  prove identical(here.invitations, there.invitations)
+  prove identical(here.removal_requests, there.removal_requests)
+  prove identical(here.households, there.households)
+  prove identical(here.follows, there.follows)
+  prove every id: Text {
+    identical(here.reminders.row(id)?.choices, there.reminders.row(id)?.choices)
+  }
+
+  prove every id: Text {
+    id == secret.person_id or identical(here.reminders.row(id), there.reminders.row(id))
+  }
+
+  prove every key: (Text, Text) {
+    key.0 == secret.household_id or identical(here.told.row(key), there.told.row(key))
+  }
+
+  prove every key: (Text, Text) {
+    key.0 == secret.household_id
+      or identical(here.remembrances.row(key), there.remembrances.row(key))
+  }
+
+  proof_only(identical(reply, other_reply) and secret.is_only_difference(here, there))
 }
 
 pub fn removing_never_tells(trial: Trial, id: Text) -> ProofOnly<Bool> fails nothing {

@@ -56,6 +56,44 @@ pub data Letter {
 
 // Returns none unless this account is to be mailed now.
 pub fn letter_for(db: State, account: members.Member, now: Moment) -> Letter? {
+  // It's for a member who has turned reminders on, at their own address, as they chose it.
+  claim if result is some(letter) {
+    letter.address == account.name
+      and not account.disabled
+      and db.memberships.row(account.id)?.household_id == letter.household_id
+      and db.reminders.row(account.id)?.choices == letter.choices
+      and letter.choices.is_on
+  }
+
+  // Their morning has come, and they haven't been mailed on this date.
+  claim if result is not none {
+    db.reminders.row(account.id) is some(saved)
+      and saved.next_look <= now
+      and saved.last_mailed != date_in_tainan(now)
+  }
+
+  // Anyone like that is written all that's due to them, unless that's nothing.
+  claim if db.reminders.row(account.id) is some(saved)
+      and access.find_recipient(db, account) is some(it)
+      and saved.choices.is_on
+      and not account.disabled
+      and saved.next_look <= now
+      and saved.last_mailed != date_in_tainan(now) {
+    owed = due.on_morning(
+      db.almanac,
+      agenda.sources_for(db, it),
+      date_in_tainan(now),
+      saved.choices.days_ahead,
+      it.told(db),
+      saved.is_warned,
+    )
+    if owed.moved.size + owed.entries.size == 0 and owed.shortfall is none {
+      result is none
+    } else {
+      result?.news == owed
+    }
+  }
+
   (row, today) = (try db.reminders.get(account.id), date_in_tainan(now))
   if not row.choices.is_on or account.disabled { return none }
   if now < row.next_look or row.last_mailed == today { return none }
@@ -101,6 +139,16 @@ data Mailed { letter: Letter, date: Date, is_sure: Bool }
 
 // If this fails, it's called again later.
 fn look(mailer: Mailer, site_url: Href, id: Str) -> Look {
+  // Each try sends one mail at most, and only to the address on a letter that it has just written.
+  claim mail.try_send_smtp_if.calls.size <= 1
+  claim before mail.try_send_smtp_if(_, _, sent) {
+    last current_letter(id, _) returned some(written)
+      and sent.to.size == 1
+      and smtp.Address.parse_international(written.address) == sent.to[0].address
+      and sent.cc.is_empty()
+      and sent.bcc.is_empty()
+  }
+
   now = Clock.now()
   letter = current_letter(id, now) else return Look { at: now }
   message = message_of(letter, mailer.sender, site_url) else return refused(now)
@@ -135,6 +183,10 @@ fn refused(now: Moment) -> Look {
 }
 
 fn end_morning(edit db: State, edit _tx: Tx, id: Text, done: Look) {
+  claim db.reminders.row(id) is some(saved)
+    and saved.next_look >= next_morning(done.at)
+    and saved.last_mailed == (done.mailed?.date else (old db).reminders.row(id)?.last_mailed)
+
   var row = db.reminders.get(id) else panic("nobody's reminders are ever deleted")
   row.is_queued = false
   row.next_look = max(row.next_look, next_morning(done.at))

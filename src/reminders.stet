@@ -8,7 +8,11 @@ import ./dates { next_morning }
 import ./state { Reminders, State }
 
 // Returns none until they first save.
-export query mine(user: User, db: State) -> Choices? { db.reminders.get(user.id)?.choices }
+export query mine(user: User, db: State) -> Choices? {
+  claim succeeds and result == db.reminders.row(user.id)?.choices
+
+  db.reminders.get(user.id)?.choices
+}
 
 // allow(mass-assignment): a member makes all of their own choices.
 export mutation choose(
