@@ -122,10 +122,16 @@ pub fn send_reminders() {
 
   // Giving a job up would end its member's mornings, so the tries never run out. They're counted
   // because that takes a write before each, so no mail goes while the disk couldn't record it.
-  options = jobs.Options { waits: jobs.doubling(1s, 1m), give_up: :after_tries(1 << 50) }
+  options = jobs.Options {
+    waits: jobs.doubling(1s, 1m),
+    give_up: :after_tries(1 << 50),
+    max_concurrent: 32,
+  }
+
+  // There's just one relay, but it may hang on one address, which mustn't slow the others.
   Mornings {}.run(
     database,
-    :one_peer,
+    :peer_per_owner,
     job => look(mailer, site_url, job.value),
     end_morning,
     options: options,

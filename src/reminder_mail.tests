@@ -416,6 +416,24 @@ test "the link in a reminder leads to where it's turned off, by way of signing i
   })
 }
 
+test "all 300 of a household's days fit in one mail, each taken back and announced anew"
+    with scenarios {
+  set_time_limit(2m)
+  play(() => {
+    begin_at("2027-01-08T12:00")
+    (ann, since) = (signed_in("ann"), checkpoint())
+    set_choices(ann, Choices { ..named_week, days_ahead: 30 })
+    for number in 0..300 {
+      _ = remember(ann, "𠮷".repeat(80), yearly(12, 5 + number % 25))
+    }
+
+    wait_until("2027-01-09T12:00")
+    correct_2026()
+    wait_until("2027-01-10T12:00")
+    expect mail_to("ann", since).map(mail => mail.size - 1) == [300, 600]
+  })
+}
+
 test "no name that a member gives a day keeps a reminder from arriving" with scenarios {
   play(() => {
     (_, since) = the_lins()
@@ -700,6 +718,19 @@ test "a refusal holds up nobody else, isn't logged, and leaves its member untold
     expect times_of("ann", since) is [at] and at.starts_with(retried_at)
     expect times_of("bo", since).is_empty()
     expect not ["Grandmother", "January", "ann@"].any(text => beginning.was_logged(text))
+  })
+}
+
+test "ten addresses on which the relay hangs hold up nobody else" with scenarios {
+  play(() => {
+    _ = the_lins()
+    for number in 0..10 {
+      set_choices(relative_of(signed_in("bo"), "kin{number}"), named_week)
+    }
+
+    be_the_relay(11)
+    for number in 0..11 { expect recipient_on("{number}").starts_with("RCPT TO") }
+    expect take_recipient("10").ends_with("\r\n.\r\n")
   })
 }
 
