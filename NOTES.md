@@ -92,6 +92,7 @@
 - Last, if what's coming up stops short of the days ahead, it says where the table stops, or that it doesn't have today. Either is said once, and again only after a morning on which the table reached far enough, even if reminders were off that morning.
 - Renaming a day, changing the choices, or turning reminders off and on repeats nothing.
 - Without names, a remembrance day is "A remembrance day". The subject is always the same in each language, and the mail links to where reminders are turned off.
-- If the server or the relay is down at 07:00, the mail is sent once both work, and is worked out from how things stand then. Missed mornings make one mail. If that goes out before 07:00, it's that date's only one.
-- A member has been told once the relay has taken the mail. If the relay refuses their address, they're tried again the next morning, and nobody else is held up.
+- If the server or the relay is down at 07:00, the mail is sent once both work, and is worked out from how things stand then. Missed mornings make one mail. A mail belongs to the date on which the relay answers for it, so one that goes out before 07:00 is that date's only one.
+- A member has been told once the relay has taken the mail. If it refuses their address or the mail for good, they're tried again the next morning, and if it only puts that off, every five minutes or so. Nobody else is held up.
 - If the relay gets a whole mail and never answers, it may have been delivered, so no other is sent that day. The next morning's says again whatever is still due, and takes back any of its dates that have moved.
+- If the server's clock is set back, the mornings that it had reached aren't looked at again. A member who turns reminders off and on starts again from the next 07:00.

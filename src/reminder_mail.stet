@@ -2,11 +2,13 @@
 // each try. Their next morning is only set as that job ends, so they never have two.
 import logging
 import smtp
+import tasks
 import time { Date }
 import server/backend { Tx }
 import server/jobs
 import server/mail
 import server/members
+import server/rules
 import ../share/reminder_choices { Choices }
 import ./access
 import ./account_mail
@@ -16,7 +18,7 @@ import ./due { Due, Told }
 import ./mail_settings { Mailer }
 import ./notices
 import ./reminder_text
-import ./state { database, Notice, State }
+import ./state { database, Notice, Reminders, State }
 
 // A job holds just the member's id.
 data Mornings {}
@@ -28,7 +30,7 @@ pub fn watch_for_mornings() {
 }
 
 fn begin_morning(edit db: State, edit tx: Tx, id: Str) {
-  var row = db.reminders.get(id) else panic("a row that's due is there")
+  var row = saved_row(db, id)
   if due.shortfall(db.almanac, date_in_tainan(tx.now), row.choices.days_ahead) is none {
     row.is_warned = false
   }
@@ -169,7 +171,20 @@ fn look(mailer: Mailer, site_url: Href, id: Str) -> Look {
   if verdict is :give_up(_, _) { return refused(now) }
   is_sure = verdict is not :outcome_unknown(_)
   if is_sure { jobs.require_sent(verdict) }
-  Look { at: now, mailed: Mailed { letter, date: date_in_tainan(Clock.now()), is_sure } }
+  mailed = Mailed { letter, date: date_in_tainan(Clock.now()), is_sure }
+  record_at_once(id, mailed)
+  Look { at: now, mailed }
+}
+
+// If a shutdown has stopped waiting for the relay, the job runs again after the restart, and has to
+// find this. A failure here mustn't make it run again, and `end_morning` records the mail anyway.
+fn record_at_once(id: Str, mailed: Mailed) {
+  tasks.uncanceled(
+    1s,
+    () => database.change(rules.no_caller(), (db, _) => record(edit db, id, mailed)),
+  ) catch e {
+    logging.warn("a reminder that may have been sent isn't recorded yet: {e}")
+  }
 }
 
 fn message_of(letter: Letter, sender: smtp.Address, site_url: Href) -> smtp.Mail? {
@@ -193,14 +208,23 @@ fn end_morning(edit db: State, edit _tx: Tx, id: Text, done: Look) {
     and saved.next_look >= next_morning(done.at)
     and saved.last_mailed == (done.mailed?.date else (old db).reminders.row(id)?.last_mailed)
 
-  var row = db.reminders.get(id) else panic("nobody's reminders are ever deleted")
+  if done.mailed is some(mailed) { record(edit db, id, mailed) }
+  var row = saved_row(db, id)
   row.is_queued = false
   row.next_look = max(row.next_look, next_morning(done.at))
-  if done.mailed is some(Mailed { letter, date, is_sure }) {
-    row.last_mailed = date
-    if is_sure { row.is_warned = letter.is_table_short }
-    access.save_told(edit db, letter.household_id, id, letter.told.after(letter.news, is_sure))
-  }
-
   db.reminders.put(id, row)
+}
+
+// This is safe to repeat.
+fn record(edit db: State, id: Str, mailed: Mailed) {
+  Mailed { letter, date, is_sure } = mailed
+  var row = saved_row(db, id)
+  row.last_mailed = date
+  if is_sure { row.is_warned = letter.is_table_short }
+  db.reminders.put(id, row)
+  access.save_told(edit db, letter.household_id, id, letter.told.after(letter.news, is_sure))
+}
+
+fn saved_row(db: State, id: Str) -> Reminders {
+  db.reminders.get(id) else panic("nobody's reminders are ever deleted")
 }

@@ -603,6 +603,35 @@ test "a relay that's slow to answer is waited for, through a restart or the hous
   })
 }
 
+test "a restart that can't wait for the relay's answer sends no second mail that day"
+    with scenarios {
+  play(() => {
+    (_, since) = the_lins()
+    wait_until("2027-01-10T06:59")
+    set_peer("smtp", :slow(5m))
+    wait(65s)
+    send_sigterm()
+    set_peer("smtp", :ok)
+    start([])
+    wait_until("2027-01-13T00:00")
+    expect times_of("ann", since) == ["01-10 07:00", "01-11 07:00"]
+  })
+}
+
+test "a mail that the relay confirms after midnight is the new date's only one" with scenarios {
+  play(() => {
+    (_, since) = the_lins()
+    kill()
+    wait_until("2027-01-16T23:59")
+    set_peer("smtp", :slow(90s))
+    start([])
+    wait(5m)
+    set_peer("smtp", :ok)
+    wait_until("2027-01-25T00:00")
+    expect mail_to("ann", since).map(it => it[1]) == [lin("Tomorrow"), sending_off("In 7 days")]
+  })
+}
+
 test "if the relay never answers for a mail, it's said again the next morning, and not before"
     with scenarios {
   response: PeerResponse = each(:drop, :stall)
