@@ -1,6 +1,6 @@
 # Temple Days
 
-A calendar for a Taoist temple in Tainan, in English and Traditional Chinese. Staff enter each lunar year's months, and post observances and notices. Households follow observances, keep their own days for remembering ancestors, and see what's coming up in both calendars. [NOTES.md](NOTES.md) has the rules.
+A calendar for a Taoist temple in Tainan, in English and Traditional Chinese. Staff enter each lunar year's months, and post observances and notices. Households follow observances, keep their own days for remembering ancestors, and see what's coming up in both calendars. Each member can ask to be reminded by mail. [NOTES.md](NOTES.md) has the rules.
 
     ADMIN_EMAIL=you@example.com ADMIN_PASSWORD=… stet run --watch    # http://127.0.0.1:8081
     stet prove && stet test
@@ -37,8 +37,8 @@ The date tests also compare all of this with counting off the days, in drawn tab
 ### Who may see and do what
 | Proved | Only tested |
 |-|-|
-| A saved remembrance day can only be opened on behalf of a member of its household. | That sign-in finds the right person, and that a visitor can only join, sign in or reset a password. |
-| What an outsider gets from a query or a mutation, even a refusal, doesn't depend on a household's remembrance days. No mutation copies one to another table or household, and saving one leaves no trace in other tables or in anyone else's ids. This covers the exports that src/privacy.stet lists, which are all but those in the next column. | The same for `invitations.waiting`, `dates.current`, the line of `remembrances.add` that draws an id, and the exports for accounts, people and passwords, apart from `my_name`. And that a repeated request or an open screen shows no days to someone who has left. |
+| A saved remembrance day can only be opened on behalf of a member of its household, who is the caller or whoever a reminder is being written to. | That sign-in finds the right person, and that a visitor can only join, sign in or reset a password. |
+| What an outsider gets from a query or a mutation, even a refusal, doesn't depend on a household's remembrance days. No mutation copies one to another table or household, and saving one leaves no trace in other tables or in anyone else's ids. This covers the exports that src/privacy.stet lists, which are all but those in the next column. | The same for `invitations.waiting`, `dates.current`, the line of `remembrances.add` that draws an id, the line of `reminders.choose` that reads the mail settings, and the exports for accounts, people and passwords, apart from `my_name`. And that a repeated request or an open screen shows no days to someone who has left. |
 | Only staff change the month table, observances and notices. | Who is shown each notice, and until when. Who may give roles. |
 | Only its members change a household or its remembrance days, or invite people to it. The exceptions are that a guest can accept or decline, and that deleting an observance stops everyone following it. | That a member's request is accepted when it should be, against a plain model. The limit of 300 days. |
 | Nobody gets into a household that already exists without an invitation to their address. Joining uses it up, and a member isn't sent another. | That an account is matched to the right address. |
@@ -49,18 +49,38 @@ The date tests also compare all of this with counting off the days, in drawn tab
 | Adding, editing or deleting a day leaves the others alone. Removing someone deletes no days, and nor does leaving while anyone else stays. A member can invite any outsider until 30 invitations are open. | |
 | A member is shown their own household's request, and `removal_requests.current` shows nobody another's. Any other member can ask if none is open, and the head can turn it down however long it has stood. From the 30th day, which is always over 29 full days away, any other member can remove the head, and that removes nobody else. | That no other route tells an outsider of a request. Which buttons each member is offered. That all this works for a disabled head. |
 
-The third to the ninth lines are proved for every mutation, including any that's added later, and are checked at each change too. The last two are proved of just the exports that they name. A release also refuses to start on rows that have an empty household, an inviter who has left, a request whose head or asker has left, or a reference to something that's gone. That only staff set someone else's name is just checked at each change.
+The third to the ninth lines are proved for every mutation, including any that's added later, and are checked at each change too. The last two are proved of just the exports that they name. A release also refuses to start on rows that have an empty household, an inviter who has left, a request whose head or asker has left, reminders that are on for someone with no household, or a reference to something that's gone. That only staff set someone else's name is just checked at each change.
 
-The privacy tests find every route by themselves. They compare what an admin, a neighbor, a removed relative and a visitor are sent, with and without a day being added, edited or deleted, a household being filled to 300, or a request to remove its head. Neither they nor the proof say anything of how long a reply takes.
+The privacy tests find every route by themselves. They compare what an admin, a neighbor, a removed relative and a visitor are sent, with and without a day being added, edited or deleted, a household being filled to 300, a request to remove its head, a member's choices for reminders, or a reminder being sent. Neither they nor the proof say anything of how long a reply takes.
 
+### Reminders
+| Proved | Only tested |
+|-|-|
+| Nobody else changes a member's choices, except that they go off when that person stops being a member. Only a member has them on. Both hold for every mutation and job, including any that's added later. `reminders.mine` shows a person just their own. | That no other route shows them. That turning them on is refused if mail isn't set up, and waits for the next morning. |
+| A reminder is only written for a member who has them on and isn't disabled. Each try sends one mail at most, and only to that account's address. | That a job finds the right account, and that the mail is dropped if they're removed while the relay is being spoken to. |
+| None is written before its member's morning has come, or on a date on which they're recorded as mailed. Otherwise one is written whenever something is due. | That a morning is 07:00 in Tainan, that the mail is sent, and that it's recorded in time, through outages, refusals, restarts and a full disk. So "one a day at most" as a whole is only tested. |
+| Its entries are the household's own days and followed observances, on dates that the table and the day's choices give, in order of date. It has every one that the table reaches within the days ahead, except a later one than today that has been announced. | That a household's own days come first on a date. An observance's notices. |
+| It takes back just the dates that were given, aren't past and have moved, of days that are still kept or followed, each with the right next date. A date counts as announced only if a mail that surely went listed it, and no date that a mail gave is forgotten until it's past or taken back. | That this record is saved, and is the one that the next morning reads. |
+| Unless the member has been warned already, it says where the table stops just when that's short of their days ahead, or that the table doesn't have today. | That they're warned once, and when they're warned again. |
+| A reminder doesn't depend on another household's remembrance days. Unless names were chosen, a remembrance day's paragraph doesn't depend on its name, occasion or years on. | The mail's words, in both languages. That it has each paragraph, the same subject and the link, and never a note. |
+| What an outsider gets from the exports that src/privacy.stet lists doesn't depend on who was mailed, when, or what they were told. | The same for the other routes, and that the log holds nothing that a reminder says. |
+
+A plain model also checks what's due, on drawn tables that change between mornings.
+
+### What's left out
 The proofs are about calls that return, so they don't rule out a panic, and they take the store's word for how its tables work. Nothing about the page is proved, and its tests read back what it shows. One follows a member's links from the first screen, and checks that no title or address changes with a day's name or note. The Chinese is tested as text, but no native reader has reviewed it, and nobody has looked at it in a Chinese font.
 
 Remembrance days are hidden from staff in the app, but they aren't encrypted. Whoever can read the server's disk, its backups or its outgoing mail can get at them. The server's log shows which account adds, edits or deletes one, but not what it says, and which account makes or ends a request to remove a head. A shared browser's history shows that a day's page was opened, but not its name or note. Titles that a browser kept from an earlier release stay there until its history is cleared.
 
+Reminders tell those who run the server and the relay some more:
+- **The log** shows which account saves its choices and when, but not what they are. It shows when a reminder failed or was refused, with the relay's code and a job's id, but no address, name or date of a day. So it can tell that somebody was due one that morning. With `SMTP=log`, which is only for your own machine, it has every mail in full.
+- **The relay** sees who is mailed and when, and all that each mail says. Without names, that's still each remembrance day's date in both calendars, and the observances that the household follows. Even a relay that keeps only addresses and times can guess at those dates, since a mail comes on each.
+- **The disk** has each member's choices, the date of their last reminder, and the ids and dates of the days that they were told of. Those ids and dates go when the household does.
+
 ## The code
 - share/lunar.stet, src/almanac.stet and src/yearly.stet are the calendar, with its claims. src/dates.stet and src/agenda.stet make its lists.
-- src/state.stet has the saved data, with its rules in src/rules.stet and src/validity.stet. src/access.stet says who may see a household's, and src/privacy.stet proves that its days stay hidden. src/head_mail.stet mails a head about a request to remove them. Most other files in src/ export what the screens in site/src/ call.
-- site/catalogs/ has the Chinese. `stet build` lists anything that isn't translated.
+- src/state.stet has the saved data, with its rules in src/rules.stet and src/validity.stet. src/access.stet says who may see a household's, and src/privacy.stet proves that its days stay hidden. src/head_mail.stet mails a head about a request to remove them. src/due.stet works out what a member is due to be told, src/reminder_text.stet words it, and src/reminder_mail.stet sends it each morning. Most other files in src/ export what the screens in site/src/ call.
+- site/catalogs/ has the page's Chinese, and src/reminder_text.stet a reminder's. `stet build` lists anything that isn't translated.
 
 The page uses Stet's look, data table, dialogs, menus, icons and avatars. The month's grid and a year's tiles don't use the data table, since they aren't rows of records. Months and days are picked with plain selects and not the combobox, as those lists are short.
 
@@ -72,4 +92,4 @@ For a hosting service, run `stet release --verify --target x86_64-linux-gnu` and
 - STET_BEHIND_PROXY=https says that a proxy in front of it handles TLS. With no proxy, as on a local network, set it to `none`. Passwords and cookies then travel unencrypted.
 - DATA is the folder that it saves in, which has to be on a disk that lasts. After the first start, set DATA_THERE=1, so that it won't start empty if that disk is missing. Back it up with `out/backup --from FOLDER --to NEW_FOLDER`, and never with cp.
 - ADMIN_EMAIL and ADMIN_PASSWORD add an admin. Use an address that's yours, since its mail can reset the password. If no admin can sign in, a new address adds another.
-- SMTP is the mail relay's HOST:PORT, and SMTP_LOGIN is user:password@HOST if it needs a login. MAIL_FROM is the sender's address, and SITE_URL is where a mail's links lead. Without these, nobody can join or ask to remove a head. If the server is killed just as the relay takes a mail, that mail may arrive twice.
+- SMTP is the mail relay's HOST:PORT, and SMTP_LOGIN is user:password@HOST if it needs a login. MAIL_FROM is the sender's address, and SITE_URL is where a mail's links lead. Without these, nobody can join, ask to remove a head or turn reminders on. Reminders go out at 07:00 in Tainan, over up to 32 connections at once, and are tried about once a minute while the relay is down. If the server is killed just as the relay takes a mail, that mail may arrive twice.
