@@ -1,7 +1,8 @@
 # Notes
 
 ## Open questions
-- A reminder that takes a date back gives the day's next date, which may be months off. Has the member then been told of that date? For now they haven't, so it's still announced once it's within their days ahead. But it's taken back in turn if it moves.
+- If a passing is in the table and its hundredth day is past the table's end, should the day's page give the Gregorian date alone? For now it says "No date in the table yet", since no date outside the table is given anywhere else. So deleting the year that a hundredth day falls in also takes it back.
+- Should deleting a whole remembrance day take back a hundredth day that a member was told of? For now it doesn't, since a reminder says nothing of a day that's been deleted.
 
 ## Rules that must always hold
 
@@ -24,7 +25,7 @@
 - A reminder goes only to someone who turned it on, at their own address, while they're a member, and says nothing of another household's days.
 - A member gets one reminder on each of Tainan's dates at most, even across a restart. The only exception is a server that's killed just as the relay takes a mail.
 - A morning's mail leaves out nothing that's due, and gives no date that the table and the day's choices don't give.
-- A reminder never has a remembrance day's note, and has its name, occasion and years on only if the member chose names.
+- A reminder never has a remembrance day's note, and has its name, occasion and years on only if the member chose names. That goes for the words "hundredth day" too.
 - With a relay set up, the server's log holds nothing that a reminder says.
 
 ### Saved rows
@@ -40,6 +41,7 @@
 - A date outside the table is never guessed.
 - When a month has no 30th, a day that's set for the 30th moves to the 29th, moves to the next day or is skipped, as was chosen for it.
 - When a month is repeated, a day in it is kept in the ordinary month, the leap month or both, as was chosen for it.
+- A hundredth day is exactly 99 days after the passing, whatever the months' lengths.
 
 ## Other rules that a user would notice
 - "Today" is the date in Tainan, wherever the reader is.
@@ -72,6 +74,15 @@
 - Only an admin can load the samples, and only while there are no years and no observances.
 - The page follows the browser's language until someone picks one. A reminder is in the language that its member chose, and other mail is in English.
 
+### The hundredth day
+- A day of passing that has its lunar year has one hundredth day. The passing is the first date on which the day falls in that year, by its own choices, so one that's kept in both months and skipped in the first counts from the leap month.
+- There's none if the passing is skipped or has no date in the table, and the day's page then says nothing of it. Otherwise that page gives it in both calendars, even once it's past.
+- It's among the household's own days in what's coming up and the calendar, with "Hundredth day" in place of the occasion and years on. It never says that it was moved, even if the passing was. In the calendar file, "Hundredth day" follows the name in the event's title.
+- "Next date" and "Year by year" are only about the yearly day.
+- Reminders announce it like any other entry, and keep it apart from the yearly day, even if one moves to the date that the other had.
+- If it moves or goes, the mail takes it back, with the new hundredth day if that's today or later, even beyond a gap in the table. It never offers the anniversary in its place.
+- Without names, it's announced and taken back in the same words as any other remembrance day.
+
 ### Removing a head
 - Any other member can ask to remove the head. That's refused while a request is open, or if the site isn't set up to send mail.
 - The head is mailed who asked, the household's name and the date from which they can be removed, even if their account is disabled. The mail says nothing of remembrance days.
@@ -88,6 +99,7 @@
 - Someone who stops being a member keeps their other choices. If they rejoin the same household and turn reminders on, nothing is repeated.
 - The server looks at 07:00 in Tainan, and sends one mail, or none if there's nothing to say. Later changes wait for the next 07:00, and so do reminders that were just turned on, and an account that was disabled when it looked.
 - The mail first takes back each date that the member was told of, today or later, on which that day no longer falls, as when its year has been deleted. It gives the next date, or says that there's none, and the old date then counts as untold. It says nothing of a day that's been deleted or is no longer followed.
+- A next date that a correction gives is still announced once it's near, and is taken back if it moves.
 - Then it has each entry in what's coming up that's today, or that's within the days ahead and hasn't been told for that date, in that list's order. An entry has its name, both dates, the days left, any occasion and years on, why it moved, and the titles of an observance's notices that are showing, newest first.
 - Last, if what's coming up stops short of the days ahead, it says where the table stops, or that it doesn't have today. Either is said once, and again only after a morning on which the table reached far enough, even if reminders were off that morning.
 - Renaming a day, changing the choices, or turning reminders off and on repeats nothing.
