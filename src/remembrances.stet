@@ -4,6 +4,7 @@ import codec
 import server/backend { After, Now, Tx, User }
 import ./access
 import ./dates { Day, date_in_tainan, next_day }
+import ./hundredth_day { Hundredth }
 import ./state { State }
 
 pub type Occasion = state.Occasion
@@ -23,8 +24,12 @@ export query list(user: User, db: State, now: Now) -> List<Listed>? {
     .sorted_by(it => (it.remembrance.when.month, it.remembrance.when.day))
 }
 
-export query one(user: User, db: State, now: Now, id: Text) -> Listed {
-  listed(db, now, id, access.member(db, user).remembrance(db, id))
+pub data Opened { remembrance: Remembrance, next: Day?, hundredth: Hundredth? }
+
+export query one(user: User, db: State, now: Now, id: Text) -> Opened {
+  Listed { remembrance, next, .. } =
+    listed(db, now, id, access.member(db, user).remembrance(db, id))
+  Opened { remembrance, next, hundredth: hundredth_day.look_up(db.almanac, remembrance) }
 }
 
 fn listed(db: State, now: Moment, id: Str, remembrance: Remembrance) -> Listed {

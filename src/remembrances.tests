@@ -211,8 +211,12 @@ test "a day can be filled in from its Gregorian date, if that's in the table"
     tab.click("Use this date")
     tab.click("Save")
     expect tab.is_visible("Day of passing · 2028")
-    expect tab.texts(css(".facts dd"))
-      == ["5th month, day 5", "Jun 9, 2027", "Keep it in the leap month"]
+    expect tab.texts(css(".facts dd")) == [
+      "5th month, day 5",
+      "Jun 9, 2027",
+      "Oct 4, 2028 · 8th month, day 16",
+      "Keep it in the leap month",
+    ]
   })
 }
 

@@ -305,6 +305,7 @@
   "text: Day of passing": "忌日",
   "text: Birthday": "冥誕",
   "text: Family rite": "家祭",
+  "text: Hundredth day": "百日",
   "text: Only your household can see its remembrance days. The temple's staff can't.": "祭日只有您的家戶看得到，廟方人員也看不到。",
   "text: Keep it in the ordinary month": "在本月舉行",
   "text: Keep it in the leap month": "在閏月舉行",

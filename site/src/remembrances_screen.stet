@@ -48,8 +48,8 @@ view Tablet(listed: Listed) {
 }
 
 view RemembranceScreen(id: Text) at "/ancestors/{id}" in Shell {
-  live listed = await Server.remembrances.one(id)
-  live day = @listed.remembrance
+  live opened = await Server.remembrances.one(id)
+  live day = @opened.remembrance
   live decision = calls.deciding_on(@day)
 
   <Heading
@@ -68,7 +68,7 @@ view RemembranceScreen(id: Text) at "/ancestors/{id}" in Shell {
     />
   </Heading>
   if not @day.note.is_blank() { <p class="written">{@day.note}</p> }
-  <Choices when={@day.when} next={@listed.next}/>
+  <Choices when={@day.when} next={@opened.next} hundredth={@opened.hundredth}/>
   <h2>{translate("Year by year")}</h2>
   <Schedule when={@day.when}/>
 }

@@ -4,6 +4,7 @@ import locale
 import messages { translate }
 import extra/data_table
 import ../../src/dates { Day, Turn }
+import ../../src/hundredth_day { Hundredth }
 import ../../src/yearly { IfMissing, Yearly }
 import ./wording
 
@@ -15,13 +16,23 @@ pub view NextDate(next: Day?) {
   }
 }
 
+view HundredthDate(hundredth: Hundredth) {
+  match hundredth {
+    :on(day) => { <time>{locale.date(day.date)}</time> " · {wording.lunar_date(day.lunar)}" }
+    :beyond_table => <span class="muted">{translate("No date in the table yet")}</span>
+  }
+}
+
 // The date and the choices that were made for it.
-pub view Choices(when: Yearly, next: Day?) {
+pub view Choices(when: Yearly, next: Day?, hundredth: Hundredth? = none) {
   <dl class="facts card">
     <div>
       <dt>{translate("Lunar date")}</dt><dd>{wording.month_and_day(when.month, when.day)}</dd>
     </div>
     <div><dt>{translate("Next date")}</dt><dd><NextDate next={next}/></dd></div>
+    if hundredth is some(found) {
+      <div><dt>{wording.hundredth_day()}</dt><dd><HundredthDate hundredth={found}/></dd></div>
+    }
     if when.day == 30 {
       <div>
         <dt>{translate("If the month has no 30th")}</dt>

@@ -84,6 +84,8 @@ pub fn occasion(kind: Occasion) -> Text {
   }
 }
 
+pub fn hundredth_day() -> Text { translate("Hundredth day") }
+
 pub fn privacy() -> Text {
   translate("Only your household can see its remembrance days. The temple's staff can't.")
 }

@@ -1,0 +1,55 @@
+// The hundredth day after a passing (百日), which comes just once.
+import time { Date }
+import ./almanac { Almanac }
+import ./dates { Day, day_of }
+import ./state { Remembrance }
+import ./yearly { Occurrence }
+
+pub type Hundredth = on(Day) | beyond_table
+
+// Returns none unless the table has a date for the passing.
+pub fn look_up(almanac: Almanac, saved: Remembrance) -> Hundredth? {
+  claim (result is not none) == any passing: Date { is_passing(almanac, saved, passing) }
+  claim every date: Date {
+    (result is some(:on(day)) and day.date == date) == falls_on(almanac, saved, date)
+  }
+
+  claim if result is some(:on(day)) { day.is_in(almanac) }
+
+  :on(day_of(almanac, try count_from_passing(almanac, saved)) else return :beyond_table)
+}
+
+// The passing counts as day 1. The table may not have the date that this returns.
+fn count_from_passing(almanac: Almanac, saved: Remembrance) -> Date? {
+  Date.from_day_number((try date_of_passing(almanac, saved)).day_number() + 99)
+}
+
+fn date_of_passing(almanac: Almanac, saved: Remembrance) -> Date? {
+  claim every date: Date { (result == date) == is_passing(almanac, saved, date) }
+
+  if saved.occasion is not :passing { return none }
+  saved.when.in_year(almanac, try saved.year).first_where(kept => kept.date is not none)?.date
+}
+
+// ## What the claims mean
+
+// Whether `date` is in the table, and is this day's hundredth.
+pub spec fn falls_on(almanac: Almanac, saved: Remembrance, date: Date) -> Bool {
+  almanac.covers(date) and any passing: Date {
+    is_passing(almanac, saved, passing) and time.days_between(passing, date) == 99
+  }
+}
+
+// Whether it's a day of passing, and `date` is the first that it falls on in its own lunar year.
+spec fn is_passing(almanac: Almanac, saved: Remembrance, date: Date) -> Bool {
+  year = saved.year else return false
+  saved.occasion is :passing
+    and (any kept: Occurrence {
+      kept.year == year and saved.when.occurs(almanac, kept) and kept.date == date
+    })
+    and every kept: Occurrence {
+      if kept.year == year and saved.when.occurs(almanac, kept) and kept.date is some(other) {
+        date <= other
+      }
+    }
+}

@@ -1,0 +1,149 @@
+import calls { Edit }
+import test_tabs { BrowserTab, css }
+import server/scenarios { TestClient }
+import ../share/lunar { LunarYear, date, year_2026, year_2027, year_2028 }
+import ./account { signed_in }
+import ./almanac { DrawnTable, almanac_of, counted_days, days_after }
+import ./households { householder }
+import ./main { play }
+import ./remembrances
+import ./removal_requests { set_clock }
+import ./samples { sample_years }
+import ./state { Occasion, YearOfEvent }
+import ./yearly { Yearly, awkward_versions, walk, yearly }
+
+// He passed on November 23, 2026.
+pub fn grandfather_wu() -> Remembrance { passed_on(yearly(10, 15), 2026) }
+
+pub fn passed_on(when: Yearly, year: YearOfEvent?) -> Remembrance {
+  Remembrance { name: "Grandfather Wu", occasion: :passing, when, year, note: "" }
+}
+
+fn described(saved: Remembrance, years: [LunarYear] = sample_years()) -> Text {
+  match look_up(almanac_of(years), saved) {
+    some(:on(day)) => "{day.date} {day.lunar.month}/{day.lunar.day}"
+    some(:beyond_table) => "beyond the table"
+    none => "none"
+  }
+}
+
+test "the passing counts as day 1" {
+  expect described(grandfather_wu()) == "2027-03-02 1/25"
+  expect described(passed_on(yearly(10, 20), 2026)) == "2027-03-07 1/30"
+  expect described(passed_on(yearly(3, 1), 2026)) == "2026-07-25 6/12"
+}
+
+test "only a day of passing that has its year has a hundredth day" {
+  expect described(passed_on(yearly(10, 15), none)) == "none"
+  expect described(Remembrance { ..grandfather_wu(), occasion: each(:birthday, :other) }) == "none"
+}
+
+test "a passing on a missing 30th follows its choice" {
+  expect described(passed_on(yearly(8, 30, :day_before), 2026)) == "2027-01-16 12/9"
+  expect described(passed_on(yearly(8, 30, :day_after), 2026)) == "2027-01-17 12/10"
+  expect described(passed_on(yearly(8, 30, :skip), 2026)) == "none"
+}
+
+test "a passing in a repeated month counts from the first date that it falls on" {
+  expect described(passed_on(yearly(5, 10, if_doubled: each(:ordinary, :both)), 2028))
+    == "2028-09-09 7/21"
+  expect described(passed_on(yearly(5, 10, if_doubled: :leap), 2028)) == "2028-10-09 8/21"
+
+  // Now only the leap month has a 30th, which is July 21.
+  var year = year_2028()
+  year.lengths[4] = 29
+  year.leap = lunar.LeapMonth { number: 5, length: 30 }
+  expect described(passed_on(yearly(5, 30, :skip, :both), 2028), [year]) == "2028-10-28 9/11"
+}
+
+test "nothing is guessed of a passing or a hundredth day that's outside the table" {
+  expect described(grandfather_wu(), [year_2027(), year_2028()]) == "none"
+  expect described(passed_on(yearly(12, 30, :day_after), 2026), [year_2026()]) == "none"
+  expect described(passed_on(yearly(9, 20), 2026), [year_2026()]) == "2027-02-05 12/29"
+  expect described(passed_on(yearly(9, 21), 2026), [year_2026(), year_2028()]) == "beyond the table"
+}
+
+// Finds the passing by a walk through the table, and counts off the days as a family would.
+pub fn counted_hundredth(saved: Remembrance, years: [LunarYear]) -> Date? {
+  if saved.occasion != :passing { return none }
+  var day = (try walk(saved.when, years).first_where(((_, kept)) => kept.year == saved.year)).0
+  for _ in 2..=100 { day = days_after(day, 1) }
+  day
+}
+
+test "in any table, the hundredth day is the one that's counted off" (
+  table: DrawnTable,
+  drawn: Yearly,
+) {
+  years = table.entered()
+  (almanac, days) = (almanac_of(years), counted_days(years))
+  for when in awkward_versions(drawn, years) {
+    for year in 2025..=2030 {
+      saved = passed_on(when, year)
+      expected: Hundredth? = match counted_hundredth(saved, years) {
+        some(day) if days.get(day) is some(lunar) => :on(Day { date: day, lunar })
+        some(_) => :beyond_table
+        none => none
+      }
+
+      expect look_up(almanac, saved) == expected
+    }
+  }
+}
+
+// ## Through the page
+
+// Loads the samples, and returns Ann and the id of her household's one day.
+fn mourning(saved: Remembrance, time_in_tainan: Str = "2027-01-08T12:00") -> (TestClient, Text) {
+  set_clock(time_in_tainan)
+  signed_in("admin").send(Server.samples.load(false))
+  ann = householder("ann")
+  id = ann.send(Server.remembrances.add(saved))
+  (ann, id)
+}
+
+fn fact(tab: BrowserTab, label: Str) -> Text? {
+  at = try tab.texts(css(".facts dt")).find_where(it => it == label)
+  tab.texts(css(".facts dd"))[at]
+}
+
+test "a day's page gives its hundredth day, and the rest is still about the yearly day"
+    with scenarios, test_tabs {
+  play(() => {
+    (ann, id) = mourning(grandfather_wu())
+    tab = ann.open_tab("/ancestors/{id}")
+    expect fact(tab, "Hundredth day") == "Mar 2, 2027 · 1st month, day 25"
+    expect fact(tab, "Next date") == "Nov 12, 2027"
+    expect tab.texts(css("tbody td:nth-child(2)"))
+      == ["Nov 23, 2026", "Nov 12, 2027", "Nov 30, 2028", "Nov 20, 2029", "Nov 10, 2030"]
+
+    tab.visit("/ancestors/{id}?lang=zh-TW")
+    expect fact(tab, "百日") == "2027年3月2日 · 正月廿五"
+  })
+}
+
+test "the page follows each change to the day, and gives a hundredth day that's past"
+    with scenarios, test_tabs {
+  set_time_limit(2m)
+  play(() => {
+    (ann, id) = mourning(grandfather_wu())
+    var saved = grandfather_wu()
+    tab = ann.open_tab("/")
+    cases: List<(Remembrance, Text?)> = [
+      (passed_on(yearly(10, 20), 2026), "Mar 7, 2027 · 1st month, day 30"),
+      (passed_on(yearly(10, 20), none), none),
+      (Remembrance { ..grandfather_wu(), occasion: :birthday }, none),
+      (Remembrance { ..grandfather_wu(), occasion: :other }, none),
+      (passed_on(yearly(3, 1), 2026), "Jul 25, 2026 · 6th month, day 12"),
+      (passed_on(yearly(8, 30, :skip), 2026), none),
+      (passed_on(yearly(10, 15), 1987), none),
+      (passed_on(yearly(10, 15), 2030), "No date in the table yet"),
+    ]
+
+    for (changed, expected) in cases {
+      saved = ann.send(Server.remembrances.update(id, Edit.of(saved, changed)))
+      tab.visit("/ancestors/{id}")
+      expect fact(tab, "Hundredth day") == expected
+    }
+  })
+}
