@@ -4,10 +4,12 @@ import ../share/reminder_choices { DaysAhead }
 import ./agenda { Entry, Sources }
 import ./almanac { Almanac }
 import ./dates { Day, next_day }
+import ./hundredth_day
+import ./state { Remembrance }
 import ./yearly { Yearly }
 
-// One date of a remembrance day, or else of an observance.
-pub data Mention { is_remembrance: Bool, id: Text, date: Date }
+// One date of a remembrance day, or else of an observance. It's a yearly one unless `is_hundredth`.
+pub data Mention { is_remembrance: Bool, id: Text, date: Date, is_hundredth: Bool = false }
 
 // `given` has each date that a mail may have given, which is taken back if its day moves.
 // `announced` has those that the member has surely had as an entry, which aren't repeated early.
@@ -62,7 +64,16 @@ pub fn on_morning(
       and kept_day(sources, moved.was) is some((name, when))
       and moved.name == name
       and not when.falls_on(almanac, moved.was.date)
-      and moved.next == next_day(almanac, when, today)
+      and moved.next == when.next(almanac, today)
+  }
+
+  // Nobody is given a day that's past, or an anniversary, in place of a hundredth day.
+  claim every moved in result.moved {
+    if moved.was.is_remembrance and moved.was.is_hundredth and moved.next is some(day) {
+      today <= day.date and any (id, saved) in sources.own_days {
+        id == moved.was.id and hundredth_day.falls_on(almanac, saved, day.date)
+      }
+    }
   }
 
   claim every was in told.given {
@@ -129,17 +140,55 @@ fn taken_back(almanac: Almanac, sources: Sources, today: Date, was: Mention) -> 
 
   if was.date < today { return none }
   (name, when) = try kept_day(sources, was)
-  if not when.between(almanac, was.date, was.date).is_empty() { return none }
-  Moved { was, name, next: next_day(almanac, when, today) }
+  if when.has_date(almanac, was.date) { return none }
+  Moved { was, name, next: when.next(almanac, today) }
+}
+
+// When something that a mail mentions falls.
+type Timing = yearly(Yearly) | hundredth(Remembrance)
+
+spec fn Timing.falls_on(self, almanac: Almanac, date: Date) -> Bool {
+  match self {
+    :yearly(when) => when.falls_on(almanac, date)
+    :hundredth(saved) => hundredth_day.falls_on(almanac, saved, date)
+  }
+}
+
+fn Timing.has_date(self, almanac: Almanac, date: Date) -> Bool {
+  claim result == @falls_on(almanac, date)
+
+  match self {
+    :yearly(when) => not when.between(almanac, date, date).is_empty()
+    :hundredth(saved) => hundredth_day.between(almanac, saved, date, date) is not none
+  }
+}
+
+fn Timing.next(self, almanac: Almanac, today: Date) -> Day? {
+  claim match self {
+    :yearly(when) => result == next_day(almanac, when, today)
+    :hundredth(_) => (if result is some(day) { day.is_in(almanac) }) and every date: Date {
+      (result?.date == date) == (today <= date and @falls_on(almanac, date))
+    }
+  }
+
+  match self {
+    :yearly(when) => next_day(almanac, when, today)
+    :hundredth(saved) => {
+      some(:on(day)) = hundredth_day.look_up(almanac, saved) else return none
+      if today <= day.date { day } else { none }
+    }
+  }
 }
 
 // Returns its name and when it falls, or none if it's been deleted or is no longer followed.
-fn kept_day(sources: Sources, mention: Mention) -> (Text, Yearly)? {
+fn kept_day(sources: Sources, mention: Mention) -> (Text, Timing)? {
   claim if mention.is_remembrance {
     (result is none) == (every (id, _) in sources.own_days { id != mention.id })
       and if result is some((name, when)) {
         any (id, day) in sources.own_days {
-          id == mention.id and day.name == name and day.when == when
+          id == mention.id
+            and day.name == name
+            and when == if mention.is_hundredth { :hundredth(day) } else { :yearly(day.when) }
         }
       }
   } else {
@@ -148,19 +197,19 @@ fn kept_day(sources: Sources, mention: Mention) -> (Text, Yearly)? {
           or every (id, _) in sources.observances { id != mention.id })
       and if result is some((name, when)) {
         any (id, it) in sources.observances {
-          id == mention.id and it.name == name and it.when == when
+          id == mention.id and it.name == name and when == :yearly(it.when)
         }
       }
   }
 
   if mention.is_remembrance {
     (_, day) = try sources.own_days.first_where(((id, _)) => id == mention.id)
-    return (day.name, day.when)
+    return (day.name, if mention.is_hundredth { :hundredth(day) } else { :yearly(day.when) })
   }
 
   if not sources.followed.has(mention.id) { return none }
   (_, observance) = try sources.observances.first_where(((id, _)) => id == mention.id)
-  (observance.name, observance.when)
+  (observance.name, :yearly(observance.when))
 }
 
 // Returns none if the table has every day from today through the days ahead.
@@ -216,6 +265,7 @@ spec fn Due.takes_back(self, it: Mention) -> Bool {
 spec fn Due.gives_as_next(self, it: Mention) -> Bool {
   any moved in @moved {
     moved.was.is_remembrance == it.is_remembrance
+      and moved.was.is_hundredth == it.is_hundredth
       and moved.was.id == it.id
       and moved.next?.date == it.date
   }

@@ -1,6 +1,7 @@
-import ../share/lunar { LunarYear, date, year_2026, year_2027 }
+import ../share/lunar { LunarYear, date, year_2026, year_2027, year_2028 }
 import ./almanac { DrawnTable, almanac_of, counted_days, days_after, unbroken_from }
-import ./remembrances { Remembrance, grandfather }
+import ./hundredth_day { grandfather_wu, passed_on }
+import ./remembrances { grandfather }
 import ./state { Observance }
 import ./yearly { walk, yearly }
 
@@ -52,6 +53,53 @@ test "what a mail that may have been lost said is said again, and taken back if 
   moved = due_on("2027-01-11", yearly(1, 10), told)
   expect dates_of(due_on("2027-01-12", yearly(1, 10), told.after(moved, false)))
     == (["2027-01-17"], [])
+}
+
+// ## A hundredth day
+
+fn wu_on(
+  today: Str,
+  saved: Remembrance,
+  told: Told,
+  years: [LunarYear] = [year_2026(), year_2027()],
+) -> Due {
+  sources = Sources { observances: [], followed: [], own_days: [("a", saved)] }
+  on_morning(almanac_of(years), sources, date(today), 7, told, false)
+}
+
+fn told_of_march_2(is_hundredth: Bool = true) -> Told {
+  mention = Mention { is_remembrance: true, id: "a", date: date("2027-03-02"), is_hundredth }
+  Told { given: [mention], announced: [mention] }
+}
+
+fn corrections(due: Due) -> List<Text> {
+  due.moved.map(it => "{it.was.date} to {it.next.map(day => "{day.date}") else "none"}")
+}
+
+test "a hundredth day is taken back with the new one if that's today or later, and no other date" {
+  expect wu_on("2027-02-25", grandfather_wu(), told_of_march_2()).is_empty()
+  (changed, instead) = each(
+    (passed_on(yearly(10, 20), 2026), "2027-03-07"),
+    (passed_on(yearly(10, 10), 2026), "2027-02-25"),
+    (passed_on(yearly(10, 9), 2026), "none"),
+    (passed_on(yearly(10, 15), none), "none"),
+    (passed_on(yearly(10, 15), 2027), "none"),  // That one is past the table's end.
+    (passed_on(yearly(8, 30, :skip), 2026), "none"),
+    (Remembrance { ..grandfather_wu(), occasion: :birthday }, "none"),
+  )
+  expect corrections(wu_on("2027-02-25", changed, told_of_march_2())) == ["2027-03-02 to {instead}"]
+}
+
+test "a hundredth day goes when its own year or the passing's is deleted" {
+  years = each([year_2026(), year_2028()], [year_2027(), year_2028()])
+  expect corrections(wu_on("2027-02-01", grandfather_wu(), told_of_march_2(), years))
+    == ["2027-03-02 to none"]
+}
+
+test "a new hundredth day is given even beyond a gap, since it comes only once" {
+  (changed, years) = (passed_on(yearly(5, 10), 2028), [year_2026(), year_2028()])
+  expect corrections(wu_on("2027-02-01", changed, told_of_march_2(), years))
+    == ["2027-03-02 to 2028-09-09"]
 }
 
 // ## Against a plain model

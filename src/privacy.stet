@@ -14,7 +14,7 @@ import ./access
 import ./account
 import ./agenda
 import ./dates
-import ./due { Moved, Told }
+import ./due { Mention, Moved, Told }
 import ./following
 import ./households
 import ./households { Roster }
@@ -178,13 +178,15 @@ pub fn no_reminder_tells_an_outsider(
   agrees(db, other, it => reminder_mail.letter_for(it, recipient, now))
 }
 
-// Unless names were chosen, no paragraph depends on a day's name, its occasion or its years on.
+// Unless names were chosen, no paragraph depends on a day's name, its occasion or its years on,
+// or on whether it's a hundredth day.
 pub fn no_reminder_names_a_day_unasked(
   choices: Choices,
   entry: agenda.Entry,
   moved: Moved,
   name: Text,
   kind: agenda.Kind,
+  is_hundredth: Bool,
   today: Date,
   showing: [Notice],
 ) -> ProofOnly<Bool> fails nothing {
@@ -196,7 +198,8 @@ pub fn no_reminder_names_a_day_unasked(
   other_listed =
     reminder_text.announcement(agenda.Entry { ..entry, name, kind }, today, choices, showing)
   corrected = reminder_text.correction(moved, choices)
-  other_corrected = reminder_text.correction(Moved { ..moved, name }, choices)
+  was = Mention { ..moved.was, is_hundredth }
+  other_corrected = reminder_text.correction(Moved { ..moved, was, name }, choices)
   proof_only(listed == other_listed and corrected == other_corrected)
 }
 

@@ -4,6 +4,7 @@ import time { Date }
 import ../share/lunar { LunarDate }
 import ../share/reminder_choices { Choices, Language }
 import ./agenda { Entry }
+import ./dates { Day }
 import ./due { Due, Moved, Shortfall }
 import ./state { Notice, Occasion }
 import ./yearly { IfMissing }
@@ -39,6 +40,12 @@ pub fn correction(moved: Moved, choices: Choices) -> Text {
   language = choices.language
   name = name_for(moved.name, moved.was.is_remembrance, choices)
   was = gregorian(moved.was.date, language)
+
+  // That it's a hundredth day would tell of a recent passing, so it's only said along with names.
+  if choices.has_names and moved.was.is_hundredth {
+    return hundredth_correction(name, was, moved.next, language)
+  }
+
   next = moved.next else return pick(
     language,
     "{name} is no longer on {was}. The month table has no next date for it.",
@@ -49,6 +56,20 @@ pub fn correction(moved: Moved, choices: Choices) -> Text {
     language,
     "{name} is no longer on {was}. It's next on {date} ({lunar}).",
     "{name}已不在{was}，下一次是{date}（{lunar}）。",
+  )
+}
+
+fn hundredth_correction(name: Str, was: Str, now_on: Day?, language: Language) -> Text {
+  day = now_on else return pick(
+    language,
+    "{name}'s hundredth day is no longer on {was}.",
+    "{name}的百日已不在{was}。",
+  )
+  (date, lunar) = (gregorian(day.date, language), lunar_date(day.lunar, language))
+  pick(
+    language,
+    "{name}'s hundredth day is no longer on {was}. It's on {date} ({lunar}).",
+    "{name}的百日已不在{was}，改在{date}（{lunar}）。",
   )
 }
 

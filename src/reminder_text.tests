@@ -1,7 +1,6 @@
 import test_tabs { css }
 import server/scenarios
 import ../share/lunar { date }
-import ./dates { Day }
 import ./due { Mention }
 import ./households { householder }
 import ./main { play }
@@ -99,6 +98,34 @@ test "without names, a remembrance day has only its dates, even when one is take
     "A remembrance day|July 22, 2028 · 6th month, day 1 · In 2 days|"
       + "Moved to the 1st, as its month has no 30th",
   ]
+}
+
+test "a hundredth day is taken back as one, but only if names were chosen" {
+  was = Mention { is_remembrance: true, id: "a", date: date("2028-07-23"), is_hundredth: true }
+  (language, has_names, with_date, without) = each(
+    (
+      Language.english,
+      true,
+      "Uncle's hundredth day is no longer on July 23, 2028. It's on August 2, 2028 (6th month, day 12).",
+      "Uncle's hundredth day is no longer on July 23, 2028.",
+    ),
+    (
+      Language.chinese,
+      true,
+      "Uncle的百日已不在2028年7月23日，改在2028年8月2日（六月十二）。",
+      "Uncle的百日已不在2028年7月23日。",
+    ),
+    (
+      Language.english,
+      false,
+      "A remembrance day is no longer on July 23, 2028. It's next on August 2, 2028 (6th month, day 12).",
+      "A remembrance day is no longer on July 23, 2028. The month table has no next date for it.",
+    ),
+  )
+  choices = Choices { ..named_week, language, has_names }
+  moved = Moved { was, name: "Uncle", next: day_on("2028-08-02", 6, 12) }
+  expect correction(moved, choices) == with_date
+  expect correction(Moved { ..moved, next: none }, choices) == without
 }
 
 test "a reminder names every lunar date and occasion as the page does" with scenarios, test_tabs {
