@@ -7,10 +7,14 @@ import ./almanac { Almanac }
 import ./dates { Day, date_in_tainan, day_of }
 import ./following
 import ./households
+import ./hundredth_day
 import ./state { Observance, Occasion, Remembrance, State }
 import ./yearly { IfMissing, Occurrence, Yearly }
 
-pub type Kind = observance(is_followed: Bool) | remembrance(occasion: Occasion, years_on: Int?)
+pub type Kind =
+  | observance(is_followed: Bool)
+  | remembrance(occasion: Occasion, years_on: Int?)
+  | hundredth_day
 
 // `id` is the observance's, or the remembrance day's.
 pub data Entry { day: Day, id: Text, name: Text, kind: Kind, adjustment: IfMissing? }
@@ -173,6 +177,15 @@ fn remembrance_entries(almanac: Almanac, sources: Sources, first: Date, last: Da
     prove every at, kept in times { more[at].stands_for(kept, almanac, sources) }
     prove has_dates(more, almanac, :household, id, day.when, first, last)
     found.append(more)
+    if hundredth_day.between(almanac, day, first, last) is some(hundredth) {
+      found.push(Entry {
+        day: hundredth,
+        id,
+        name: day.name,
+        kind: :hundredth_day,
+        adjustment: none,
+      })
+    }
   }
 
   found
@@ -230,7 +243,18 @@ pub spec fn are_true(
   every entry in listed {
     first <= entry.day.date <= last
       and entry.day.is_in(almanac)
-      and any kept: Occurrence { entry.stands_for(kept, almanac, sources) }
+      and if entry.kind is :hundredth_day {
+        entry.is_true_hundredth(almanac, sources)
+      } else {
+        any kept: Occurrence { entry.stands_for(kept, almanac, sources) }
+      }
+  }
+}
+
+// Whether a saved day has its hundredth on this date. That's never said to have been moved.
+spec fn Entry.is_true_hundredth(self, almanac: Almanac, sources: Sources) -> Bool {
+  @adjustment is none and any (id, saved) in sources.own_days {
+    id == @id and @name == saved.name and hundredth_day.falls_on(almanac, saved, @day.date)
   }
 }
 
@@ -255,6 +279,7 @@ spec fn Entry.stands_for(self, kept: Occurrence, almanac: Almanac, sources: Sour
           count is none
         }
     }
+    :hundredth_day => false
   }
 }
 
@@ -273,13 +298,36 @@ spec fn has_own_days(
 ) -> Bool {
   every (id, saved) in sources.own_days {
     has_dates(listed, almanac, :household, id, saved.when, first, last)
+      and has_hundredth(listed, almanac, id, saved, first, last)
+  }
+}
+
+spec fn has_hundredth(
+  listed: [Entry],
+  almanac: Almanac,
+  id: Text,
+  saved: Remembrance,
+  first: Date,
+  last: Date,
+) -> Bool {
+  every date: Date {
+    if first <= date <= last and hundredth_day.falls_on(almanac, saved, date) {
+      any entry in listed {
+        entry.id == id and entry.day.date == date and entry.kind is :hundredth_day
+      }
+    }
   }
 }
 
 type Owner = temple | household
 
-spec fn Entry.owner(self) -> Owner {
-  if @kind is :observance(_) { :temple } else { :household }
+// Whose yearly day it is. A hundredth day can't stand in for one.
+spec fn Entry.owner(self) -> Owner? {
+  match @kind {
+    :observance(_) => :temple
+    :remembrance(_, _) => :household
+    :hundredth_day => none
+  }
 }
 
 // Whether a day is listed on every date in the range that it falls on.

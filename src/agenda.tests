@@ -5,6 +5,7 @@ import ../share/lunar { date, year_2027, year_2028 }
 import ./account { signed_in }
 import ./almanac { DrawnTable, counted_days, unbroken_from }
 import ./households { householder }
+import ./hundredth_day { counted_hundredth, passed_on }
 import ./main { play, play_on_saved_years }
 import ./observances { post }
 import ./remembrances { Remembrance, grandfather, remember }
@@ -85,6 +86,16 @@ test "in any table, the lists have what a walk finds, with a household's own day
       }
     }
 
+    // These have their years, so each may have a hundredth day too.
+    for at, when in awkward_versions(drawn, years) {
+      saved = Remembrance { ..passed_on(when, [2028, 2027, 2026, 2029][at]), name: "Passed {at}" }
+      _ = ann.send(Server.remembrances.add(saved))
+      for (day, _) in walk(when, years) { walked.push((day, 4 + at, saved.name)) }
+      if counted_hundredth(saved, years) is some(day) and counted_days(years).has(day) {
+        walked.push((day, 4 + at, "{saved.name}, hundredth day"))
+      }
+    }
+
     expected = walked.sorted().map(((day, _, name)) => (day, name))
     known = unbroken_from(counted_days(years), date("2027-03-01"))
     expect dates_and_names(ann.send(Server.agenda.upcoming()).entries)
@@ -100,7 +111,9 @@ test "in any table, the lists have what a walk finds, with a household's own day
 }
 
 fn dates_and_names(listed: [Entry]) -> List<(Date, Text)> {
-  listed.map(entry => (entry.day.date, entry.name))
+  listed.map(entry => {
+    (entry.day.date, entry.name + if entry.kind is :hundredth_day { ", hundredth day" } else { "" })
+  })
 }
 
 test "the list covers twelve months, and counts years from the first anniversary"
@@ -108,7 +121,7 @@ test "the list covers twelve months, and counts years from the first anniversary
   play(() => {
     (_, ann) = (temple_office(), householder("ann"))
 
-    // In 2028 these fall on March 1 and March 2.
+    // In 2028 these fall on March 1 and March 2. Grandfather's hundredth day is in between.
     _ = ann.send(Server.remembrances.add(Remembrance {
       ..grandfather(),
       when: yearly(2, 6),
@@ -117,9 +130,9 @@ test "the list covers twelve months, and counts years from the first anniversary
 
     _ = remember(ann, "Aunt", yearly(2, 7))
     tab = ann.open_tab("/")
-    expect tab.texts(css(".away")) == ["In 12 days", "In 13 days", "In 366 days"]
+    expect tab.texts(css(".away")) == ["In 12 days", "In 13 days", "In 111 days", "In 366 days"]
     expect tab.texts(css(".occasion"))
-      == ["Day of passing", "Day of passing", "Day of passing · 1 year on"]
+      == ["Day of passing", "Day of passing", "Hundredth day", "Day of passing · 1 year on"]
   })
 }
 

@@ -48,12 +48,13 @@ pub fn on_morning(
 
   // None is left out.
   claim every (id, saved) in sources.own_days {
-    result.announces(true, id, saved.when, almanac, days_ahead, told)
+    result.announces(true, id, :yearly(saved.when), almanac, days_ahead, told)
+      and result.announces(true, id, :hundredth(saved), almanac, days_ahead, told)
   }
 
   claim every (id, saved) in sources.observances {
     if sources.followed.has(id) {
-      result.announces(false, id, saved.when, almanac, days_ahead, told)
+      result.announces(false, id, :yearly(saved.when), almanac, days_ahead, told)
     }
   }
 
@@ -102,20 +103,23 @@ spec fn Due.announces(
   self,
   is_remembrance: Bool,
   id: Text,
-  when: Yearly,
+  when: Timing,
   almanac: Almanac,
   days_ahead: Int,
   told: Told,
 ) -> Bool {
+  is_hundredth = when is :hundredth(_)
   every date: Date {
     if 0 <= time.days_between(@today, date) <= days_ahead
         and almanac.covers_all(@today, date)
         and when.falls_on(almanac, date)
-        and (date == @today or not told.announced.has(Mention { is_remembrance, id, date })) {
+        and (date == @today
+          or not told.announced.has(Mention { is_remembrance, id, date, is_hundredth })) {
       any entry in @entries {
         entry.id == id
           and entry.day.date == date
           and (entry.kind is not :observance(_)) == is_remembrance
+          and (entry.kind is :hundredth_day) == is_hundredth
       }
     }
   }
@@ -128,7 +132,12 @@ fn last_day_ahead(today: Date, days_ahead: DaysAhead) -> Date {
 }
 
 fn mention_of(entry: Entry) -> Mention {
-  Mention { is_remembrance: entry.kind is :remembrance(_, _), id: entry.id, date: entry.day.date }
+  Mention {
+    is_remembrance: entry.kind is not :observance(_),
+    id: entry.id,
+    date: entry.day.date,
+    is_hundredth: entry.kind is :hundredth_day,
+  }
 }
 
 fn taken_back(almanac: Almanac, sources: Sources, today: Date, was: Mention) -> Moved? {

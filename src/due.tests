@@ -90,6 +90,17 @@ test "a hundredth day is taken back with the new one if that's today or later, a
   expect corrections(wu_on("2027-02-25", changed, told_of_march_2())) == ["2027-03-02 to {instead}"]
 }
 
+test "a yearly day and a hundredth day don't stand in for each other on the same date" {
+  // The 1st month's day 25 is March 2.
+  anniversary = wu_on("2027-02-25", passed_on(yearly(1, 25), none), told_of_march_2())
+  expect corrections(anniversary) == ["2027-03-02 to none"]
+  expect anniversary.entries.map(it => it.kind) == [:remembrance(:passing, none)]
+
+  hundredth = wu_on("2027-02-25", grandfather_wu(), told_of_march_2(is_hundredth: false))
+  expect corrections(hundredth) == ["2027-03-02 to 2027-11-12"]
+  expect hundredth.entries.map(it => it.kind) == [:hundredth_day]
+}
+
 test "a hundredth day goes when its own year or the passing's is deleted" {
   years = each([year_2026(), year_2028()], [year_2027(), year_2028()])
   expect corrections(wu_on("2027-02-01", grandfather_wu(), told_of_march_2(), years))

@@ -2,6 +2,7 @@ import calls { Edit }
 import test_tabs { BrowserTab, css }
 import server/scenarios { TestClient }
 import ../share/lunar { LunarYear, date, year_2026, year_2027, year_2028 }
+import ./agenda
 import ./account { signed_in }
 import ./almanac { DrawnTable, almanac_of, counted_days, days_after }
 import ./households { householder }
@@ -145,5 +146,99 @@ test "the page follows each change to the day, and gives a hundredth day that's 
       tab.visit("/ancestors/{id}")
       expect fact(tab, "Hundredth day") == expected
     }
+  })
+}
+
+// Gives each entry on the screen as one line.
+fn entries_on(tab: BrowserTab, address: Str) -> List<Text> {
+  tab.visit(address)
+  tab.texts(css(".entries li")).map(text => text.words().list().join(" "))
+}
+
+test "it's listed once, in what's coming up and the calendar, and leads to the day's page"
+    with scenarios, test_tabs {
+  set_time_limit(2m)
+  play(() => {
+    (ann, id) = mourning(grandfather_wu())
+    tab = ann.open_tab("/")
+    hundredth: Text = "2 Tue Grandfather Wu 1st month, day 25 Hundredth day In 53 days"
+    expect entries_on(tab, "/") == [
+      hundredth,
+      "12 Fri Grandfather Wu 10th month, day 15 Day of passing · 1 year on In 308 days",
+    ]
+
+    expect tab.texts(css("h3")) == ["March 2027", "November 2027"]
+    for month in ["2028-02", "2028-03"] {
+      tab.visit("/calendar?month={month}")
+      expect not tab.screen().contains("Grandfather Wu")
+    }
+
+    expect entries_on(tab, "/calendar?month=2027-03")[0] == hundredth
+    expect tab.texts(css(".square:has(.own)")) == ["2 1/25 Grandfather Wu"]
+    expect tab.attribute(css(".square .own"), "href") == "/ancestors/{id}"
+    tab.visit("/?lang=zh-TW")
+    expect tab.texts(css(".occasion")) == ["百日", "忌日 · 1 週年"]
+  })
+}
+
+test "the calendar file says which event is the hundredth day" with scenarios, test_tabs {
+  (language, save, label) =
+    each(("en", "Save to my calendar", "Hundredth day"), ("zh-TW", "存到我的行事曆", "百日"))
+  play(() => {
+    tab = mourning(grandfather_wu()).0.open_tab("/?lang={language}")
+    tab.click(save)
+    file = tab.downloads()[0].text()
+    expect file.split_text("BEGIN:VEVENT").list().size == 1 + 2
+    expect file.contains("DTSTART;VALUE=DATE:20270302\r\nSUMMARY:Grandfather Wu · {label}\r\n")
+    expect file.contains("DTSTART;VALUE=DATE:20271112\r\nSUMMARY:Grandfather Wu\r\n")
+  })
+}
+
+test "one that's past is in its month's calendar, and isn't coming up" with scenarios, test_tabs {
+  play(() => {
+    tab = mourning(passed_on(yearly(3, 1), 2026)).0.open_tab("/")
+    expect tab.texts(css(".occasion")) == ["Day of passing · 1 year on"]
+    expect entries_on(tab, "/calendar?month=2026-07")
+      == ["25 Sat Grandfather Wu 6th month, day 12 Hundredth day"]
+  })
+}
+
+fn hundredths_coming_up(member: TestClient) -> List<Text> {
+  listed = member.send(Server.agenda.upcoming()).entries.filter(it => it.kind is :hundredth_day)
+  expect listed.all(entry => entry.adjustment is none)
+  listed.map(it => "{it.day.date} {it.day.lunar.month}/{it.day.lunar.day}")
+}
+
+test "what's coming up follows each change to the day, and never says that it was moved"
+    with scenarios {
+  play(() => {
+    (ann, id) = mourning(grandfather_wu())
+    var saved = grandfather_wu()
+    cases: List<(Remembrance, List<Text>)> = [
+      (passed_on(yearly(10, 20), 2026), ["2027-03-07 1/30"]),
+      (passed_on(yearly(10, 20), none), []),
+      (Remembrance { ..grandfather_wu(), occasion: :birthday }, []),
+      (Remembrance { ..grandfather_wu(), occasion: :other }, []),
+      (passed_on(yearly(8, 30, :day_before), 2026), ["2027-01-16 12/9"]),
+      (passed_on(yearly(8, 30, :day_after), 2026), ["2027-01-17 12/10"]),
+      (passed_on(yearly(8, 30, :skip), 2026), []),
+    ]
+
+    for (changed, expected) in cases {
+      saved = ann.send(Server.remembrances.update(id, Edit.of(saved, changed)))
+      expect hundredths_coming_up(ann) == expected
+    }
+  })
+}
+
+test "a passing in a repeated month has one hundredth day coming up" with scenarios {
+  (choice, expected) = each(
+    (yearly.IfDoubled.ordinary, "2028-09-09 7/21"),
+    (yearly.IfDoubled.both, "2028-09-09 7/21"),
+    (yearly.IfDoubled.leap, "2028-10-09 8/21"),
+  )
+  play(() => {
+    (ann, _) = mourning(passed_on(yearly(5, 10, if_doubled: choice), 2028), "2028-07-10T12:00")
+    expect hundredths_coming_up(ann) == [expected]
   })
 }

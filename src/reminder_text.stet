@@ -77,12 +77,16 @@ pub fn announcement(entry: Entry, today: Date, choices: Choices, notices: [Notic
   language = choices.language
   (date, lunar) = (gregorian(entry.day.date, language), lunar_date(entry.day.lunar, language))
   var lines: List<Text> = [
-    name_for(entry.name, entry.kind is :remembrance(_, _), choices),
+    name_for(entry.name, entry.kind is not :observance(_), choices),
     "{date} · {lunar} · {days_left(time.days_between(today, entry.day.date), language)}",
   ]
 
   if choices.has_names and entry.kind is :remembrance(kind, years) {
     lines.push(occasion(kind, language) + (years.map(it => " · {years_on(it, language)}") else ""))
+  }
+
+  if choices.has_names and entry.kind is :hundredth_day {
+    lines.push(pick(language, "Hundredth day", "百日"))
   }
 
   if entry.adjustment is some(applied) { lines.push(adjustment(applied, language)) }

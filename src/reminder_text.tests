@@ -100,6 +100,18 @@ test "without names, a remembrance day has only its dates, even when one is take
   ]
 }
 
+test "a hundredth day is announced as one, but only if names were chosen" {
+  day = day_on("2028-07-22", 6, 1)
+  entry = Entry { day, id: "a", name: "Uncle", kind: :hundredth_day, adjustment: none }
+  (language, has_names, expected) = each(
+    (Language.english, true, "Uncle|July 22, 2028 · 6th month, day 1 · Today|Hundredth day"),
+    (Language.chinese, true, "Uncle|2028年7月22日 · 六月初一 · 今天|百日"),
+    (Language.english, false, "A remembrance day|July 22, 2028 · 6th month, day 1 · Today"),
+  )
+  choices = Choices { ..named_week, language, has_names }
+  expect announcement(entry, day.date, choices, [notice("Tea", "a")]).replace("\n", "|") == expected
+}
+
 test "a hundredth day is taken back as one, but only if names were chosen" {
   was = Mention { is_remembrance: true, id: "a", date: date("2028-07-23"), is_hundredth: true }
   (language, has_names, with_date, without) = each(

@@ -37,6 +37,7 @@ view EntryRow(entry: Entry, today: Date) {
           if years_on is some(count) { " · {say(:years_on(count))}" }
         </small>
       }
+      if entry.kind is :hundredth_day { <small class="occasion">{wording.hundredth_day()}</small> }
       if entry.adjustment is some(applied) {
         <small class="remark">{wording.adjustment(applied)}</small>
       }
@@ -56,6 +57,6 @@ pub fn tone(entry: Entry) -> Literal {
   match entry.kind {
     :observance(true) => "followed"
     :observance(false) => "unfollowed"
-    :remembrance(_, _) => "own"
+    :remembrance(_, _) | :hundredth_day => "own"
   }
 }

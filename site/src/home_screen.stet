@@ -116,7 +116,11 @@ fn download(upcoming: Upcoming) {
   events = upcoming.entries.map(entry => calendar_file.Event {
     id: entry.id,
     date: entry.day.date,
-    title: entry.name,
+    title: if entry.kind is :hundredth_day {
+      "{entry.name} · {wording.hundredth_day()}"
+    } else {
+      entry.name
+    },
     description: wording.lunar_date(entry.day.lunar),
   })
 

@@ -18,7 +18,9 @@ pub view NextDate(next: Day?) {
 
 view HundredthDate(hundredth: Hundredth) {
   match hundredth {
-    :on(day) => { <time>{locale.date(day.date)}</time> " · {wording.lunar_date(day.lunar)}" }
+    :on(day) => {
+      <time>{locale.date(day.date)}</time> " · {wording.lunar_date(day.lunar)}"
+    }
     :beyond_table => <span class="muted">{translate("No date in the table yet")}</span>
   }
 }
