@@ -1,6 +1,6 @@
 import ../share/lunar { LunarYear, date, year_2026, year_2027, year_2028 }
 import ./almanac { DrawnTable, almanac_of, counted_days, days_after, unbroken_from }
-import ./hundredth_day { grandfather_wu, passed_on }
+import ./hundredth_day { counted_hundredth, grandfather_wu, passed_on }
 import ./remembrances { grandfather }
 import ./state { Observance }
 import ./yearly { walk, yearly }
@@ -72,8 +72,10 @@ fn told_of_march_2(is_hundredth: Bool = true) -> Told {
   Told { given: [mention], announced: [mention] }
 }
 
-fn corrections(due: Due) -> List<Text> {
-  due.moved.map(it => "{it.was.date} to {it.next.map(day => "{day.date}") else "none"}")
+fn corrections(due: Due) -> List<Text> { due.moved.map(it => correction(it)) }
+
+fn correction(moved: Moved) -> Text {
+  "{moved.was.date} to {moved.next.map(day => "{day.date}") else "none"}"
 }
 
 test "a hundredth day is taken back with the new one if that's today or later, and no other date" {
@@ -122,9 +124,14 @@ type FewDays = Int where 1 <= it <= 12
 // Around New Year, a table that leaves out a year matters most.
 type WinterDay = Int where 0 <= it < 60
 
+// A passing in the 9th or 10th month has its hundredth day around then too.
+type AutumnDay = Int where 0 <= it < 60
+
 type Step =
   | pass(FewDays)
   | move_to(Slot, WinterDay, yearly.IfMissing)
+  | move_passing_to(AutumnDay, yearly.IfMissing)
+  | clear_or_give_year
   | drop_or_restore(Slot)
   | swap_tables
   | look_ahead(DaysAhead)
@@ -134,6 +141,7 @@ type Steps = List<Step> where it.size <= 12
 data Model {
   today: Date,
   whens: List<Yearly> = [yearly(12, 30, :day_after), yearly(1, 1), yearly(12, 30), yearly(12, 24)],
+  passing: Remembrance = Remembrance { ..passed_on(yearly(9, 15), 2026), name: "Passing" },
   is_kept: List<Bool> = [true, true, true, true],
   days_ahead: DaysAhead = 30,
   heard: Set<(Int, Date)> = Set(),
@@ -147,37 +155,73 @@ fn Model.sources(self) -> Sources {
     ),
     followed: [2, 3].filter(at => @is_kept[at]).map(at => "{at % 2}"),
     own_days: [0, 1]
-      .filter(at => @is_kept[at])
-      .map(
-        at => (Text("{at}"), Remembrance { ..grandfather(), name: "Day {at}", when: @whens[at] })
-      ),
+        .filter(at => @is_kept[at])
+        .map(
+          at => (Text("{at}"), Remembrance { ..grandfather(), name: "Day {at}", when: @whens[at] })
+        )
+      + [(Text("2"), copy @passing)],
   }
+}
+
+// What a mail can tell of, in the order that it does on one date.
+data Subject { name: Text, is_kept: Bool, dates: List<Date>, comes_once: Bool = false }
+
+fn Model.subjects(self, years: [LunarYear]) -> List<Subject> {
+  slots = List.filled_by(4, at => Subject {
+    name: "Day {at}",
+    is_kept: @is_kept[at],
+    dates: walk(@whens[at], years).map(((day, _)) => day),
+  })
+
+  anniversary = Subject {
+    name: "Passing",
+    is_kept: true,
+    dates: walk(@passing.when, years).map(((day, _)) => day),
+  }
+
+  var hundredth = Subject {
+    name: "Passing's hundredth",
+    is_kept: true,
+    dates: [],
+    comes_once: true,
+  }
+
+  if counted_hundredth(@passing, years) is some(day) and counted_days(years).has(day) {
+    hundredth.dates.push(day)
+  }
+
+  [slots[0], slots[1], anniversary, hundredth, slots[2], slots[3]]
 }
 
 // Returns what's taken back and what's announced, which it finds by counting off the days.
 fn Model.morning(edit self, years: [LunarYear]) -> (List<Text>, List<Text>) {
   known = unbroken_from(counted_days(years), @today)
-  falls = @whens.map(when => walk(when, years).map(((day, _)) => day))
+  subjects = @subjects(years)
   var taken_back = List<Text>(), announced = List<Text>()
   for (at, day) in copy @heard {
-    if day < @today or not @is_kept[at] or falls[at].has(day) { continue }
-    next = known.first_where(it => falls[at].has(it))
-    taken_back.push("Day {at}: {day} to {next.map(it => "{it}") else "none"}")
+    Subject { name, is_kept, dates, comes_once } = subjects[at]
+    if day < @today or not is_kept or dates.has(day) { continue }
+    next = dates.first_where(it => if comes_once { it >= @today } else { known.has(it) })
+    taken_back.push("{name}: {day} to {next.map(it => "{it}") else "none"}")
     _ = @heard.swap_remove((at, day))
     _ = @reminded.swap_remove((at, day))
     if next is some(later) { _ = @heard.add((at, later)) }
   }
 
   for days_left, day in known {
-    for at in 0..4 {
-      if not @is_kept[at] or not falls[at].has(day) or days_left > @days_ahead { continue }
-      if days_left == 0 or not @reminded.has((at, day)) { announced.push("Day {at}: {day}") }
+    for at, subject in subjects {
+      if not subject.is_kept or not subject.dates.has(day) or days_left > @days_ahead { continue }
+      if days_left == 0 or not @reminded.has((at, day)) { announced.push("{subject.name}: {day}") }
       _ = @heard.add((at, day))
       _ = @reminded.add((at, day))
     }
   }
 
   (taken_back.sorted(), announced)
+}
+
+fn label(name: Str, is_hundredth: Bool) -> Text {
+  if is_hundredth { "{name}'s hundredth" } else { name }
 }
 
 test "whatever changes between mornings, each has what a plain model says is due" (
@@ -191,6 +235,13 @@ test "whatever changes between mornings, each has what a plain model says is due
       :pass(days) => model.today = days_after(model.today, days)
       :move_to(at, day, choice) =>
         model.whens[at] = yearly(if day < 30 { 12 } else { 1 }, day % 30 + 1, choice, :both)
+      :move_passing_to(day, choice) =>
+        model.passing.when = yearly(if day < 30 { 9 } else { 10 }, day % 30 + 1, choice, :both)
+      :clear_or_give_year => model.passing.year = if model.passing.year is none {
+        2026
+      } else {
+        none
+      }
       :drop_or_restore(at) => model.is_kept[at] = not model.is_kept[at]
       :swap_tables => which = 1 - which
       :look_ahead(days) => model.days_ahead = days
@@ -201,11 +252,10 @@ test "whatever changes between mornings, each has what a plain model says is due
     due = on_morning(almanac_of(years), model.sources(), model.today, model.days_ahead, told, false)
     told = told.after(due, true)
     (taken_back, announced) = model.morning(years)
-    expect due.entries.map(it => "{it.name}: {it.day.date}") == announced
+    expect announced
+      == due.entries.map(it => "{label(it.name, it.kind is :hundredth_day)}: {it.day.date}")
     expect taken_back
-      == due.moved
-        .map(it => "{it.name}: {it.was.date} to {it.next.map(day => "{day.date}") else "none"}")
-        .sorted()
+      == due.moved.map(it => "{label(it.name, it.was.is_hundredth)}: {correction(it)}").sorted()
 
     known = unbroken_from(counted_days(years), model.today)
     expected: Shortfall? = match known.last() {

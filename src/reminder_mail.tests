@@ -9,6 +9,7 @@ import ../share/lunar { LeapMonth, LunarYear, date, year_2026 }
 import ./account { sign_in_by_form, signed_in }
 import ./following
 import ./households { householder }
+import ./hundredth_day { grandfather_wu, passed_on }
 import ./invitations { relative_of }
 import ./main { play }
 import ./observances { post }
@@ -255,6 +256,7 @@ test "if a year is deleted its dates are taken back, and they're announced again
 }
 
 test "a day that's kept in both months is mailed for each, unless it's skipped" with scenarios {
+  set_time_limit(2m)
   is_skipped = each(false, true)
   play(() => {
     begin_at("2028-06-10T12:00")
@@ -290,6 +292,102 @@ test "a notice's title is given through its last day, and not after" with scenar
     wait_until("2027-01-30T00:00")
     expect mail_to("ann", since)[3]
       == ["01-29 07:00", eve("In 7 days") + "|Notice: Until 2027-01-29"]
+  })
+}
+
+// ## A hundredth day
+
+// Ann's household at noon on January 8. Returns Grandfather Wu's id, and that moment.
+fn the_wus() -> (Text, Checkpoint) {
+  begin_at("2027-01-08T12:00")
+  (signed_in("ann").send(Server.remembrances.add(grandfather_wu())), checkpoint())
+}
+
+fn wu(days_left: Str, on: Str = "March 2, 2027 · 1st month, day 25") -> Text {
+  "Grandfather Wu|{on} · {days_left}|Hundredth day"
+}
+
+test "a hundredth day is mailed a week ahead and on the day, and a restart repeats nothing"
+    with scenarios {
+  set_time_limit(2m)
+  play(() => {
+    (_, since) = the_wus()
+    wait_until("2027-02-23T08:00")
+    kill()
+    start([])
+    wait_until("2027-04-01T00:00")
+    expect mail_to("ann", since) == [["02-23 07:00", wu("In 7 days")], ["03-02 07:00", wu("Today")]]
+  })
+}
+
+// Gives 2026's 9th month 29 days, and its 12th 30, so that the passing is a day earlier.
+fn correct_the_passing() {
+  var corrected = year_2026()
+  corrected.lengths[8] = 29
+  corrected.lengths[11] = 30
+  _ = signed_in("admin").send(Server.years.correct(2026, Edit.of(year_2026(), corrected)))
+}
+
+test "a hundredth day that a correction moves is taken back, and the new one is kept"
+    with scenarios {
+  set_time_limit(2m)
+  play(() => {
+    (_, since) = the_wus()
+    wait_until("2027-02-24T12:00")
+    correct_the_passing()
+    wait_until("2027-03-04T00:00")
+    march_1 = "March 1, 2027 · 1st month, day 24"
+    expect mail_to("ann", since)[1..] == [
+      [
+        "02-25 07:00",
+        "Grandfather Wu's hundredth day is no longer on March 2, 2027. It's on March 1, 2027 (1st month, day 24).",
+        wu("In 4 days", on: march_1),
+      ],
+      ["03-01 07:00", wu("Today", on: march_1)],
+    ]
+  })
+}
+
+test "a hundredth day that goes is taken back with no other date, unless its day was deleted"
+    with scenarios {
+  set_time_limit(2m)
+  is_deleted = each(false, true)
+  play(() => {
+    (id, since) = the_wus()
+    wait_until("2027-02-24T12:00")
+    if is_deleted {
+      signed_in("ann").send(Server.remembrances.remove(id, Seen.of(grandfather_wu())))
+    } else {
+      clearing = Edit.of(grandfather_wu(), passed_on(yearly(10, 15), none))
+      _ = signed_in("ann").send(Server.remembrances.update(id, clearing))
+    }
+
+    wait_until("2027-03-04T00:00")
+    expected: List<List<Text>> = [
+      ["02-23 07:00", wu("In 7 days")],
+      ["02-25 07:00", "Grandfather Wu's hundredth day is no longer on March 2, 2027."],
+    ]
+
+    expect mail_to("ann", since) == expected[..if is_deleted { 1 } else { 2 }]
+  })
+}
+
+test "without names, no mail says whose day it is, or that it's a hundredth day" with scenarios {
+  set_time_limit(2m)
+  play(() => {
+    (_, since) = the_wus()
+    set_choices(signed_in("ann"), Choices { ..named_week, has_names: false })
+    wait_until("2027-02-24T12:00")
+    correct_the_passing()
+    wait_until("2027-02-26T00:00")
+    expect mail_to("ann", since) == [
+      ["02-23 07:00", "A remembrance day|March 2, 2027 · 1st month, day 25 · In 7 days"],
+      [
+        "02-25 07:00",
+        "A remembrance day is no longer on March 2, 2027. It's next on March 1, 2027 (1st month, day 24).",
+        "A remembrance day|March 1, 2027 · 1st month, day 24 · In 4 days",
+      ],
+    ]
   })
 }
 
