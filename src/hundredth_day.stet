@@ -3,6 +3,7 @@ import time { Date }
 import ./almanac { Almanac }
 import ./dates { Day, day_of }
 import ./state { Remembrance }
+import ./yearly
 import ./yearly { Occurrence }
 
 pub type Hundredth = on(Day) | beyond_table
@@ -41,6 +42,24 @@ fn date_of_passing(almanac: Almanac, saved: Remembrance) -> Date? {
 
   if saved.occasion is not :passing { return none }
   saved.when.in_year(almanac, try saved.year).first_where(kept => kept.date is not none)?.date
+}
+
+// A family is never given two hundredth days, or one on an anniversary. The page and the calendar
+// file rely on that too, since they tell a day's entries apart by their dates.
+pub proof fn comes_once_and_alone(almanac: Almanac, saved: Remembrance, date: Date, other: Date) {
+  claim if falls_on(almanac, saved, date) and falls_on(almanac, saved, other) { date == other }
+  claim not (falls_on(almanac, saved, date) and saved.when.falls_on(almanac, date))
+
+  prove every a: Occurrence, b: Occurrence {
+    if saved.when.occurs(almanac, a)
+        and saved.when.occurs(almanac, b)
+        and a.date is some(passing)
+        and b.date is some(later) {
+      time.days_between(passing, later) != 99
+    }
+  } by {
+    yearly.are_a_month_or_a_year_apart(saved.when, almanac, a, b)
+  }
 }
 
 // ## What the claims mean

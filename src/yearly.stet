@@ -168,3 +168,30 @@ proof fn later_years_come_later(when: Yearly, almanac: Almanac, a: Occurrence, b
     if a.date is some(earlier) and b.date is some(later) { earlier < later }
   }
 }
+
+// Two dates of one day are in a month and its repeat, or else in different years.
+pub proof fn are_a_month_or_a_year_apart(
+  when: Yearly,
+  almanac: Almanac,
+  a: Occurrence,
+  b: Occurrence,
+) {
+  claim if when.occurs(almanac, a)
+      and when.occurs(almanac, b)
+      and a.date is some(earlier)
+      and b.date is some(later) {
+    not 31 < time.days_between(earlier, later) < 300
+  }
+
+  stays_by_its_month(when, almanac, a)
+  stays_by_its_month(when, almanac, b)
+}
+
+proof fn stays_by_its_month(when: Yearly, almanac: Almanac, kept: Occurrence) {
+  claim if when.occurs(almanac, kept)
+      and kept.date is some(date)
+      and almanac.year(kept.year) is some(year) {
+    year.start() + 29 * (when.month - 1) <= date.day_number() <= year.end() - 29 * (12 - when.month)
+      and -1 <= date.day_number() - (year.ordinary_month(when.month).start + when.day - 1) <= 30
+  }
+}
