@@ -1,6 +1,6 @@
 # Temple Days
 
-A calendar for a Taoist temple in Tainan, in English and Traditional Chinese. Staff enter each lunar year's months, and post observances and notices. Households follow observances, keep their own days for remembering ancestors, and see what's coming up in both calendars. Each member can ask to be reminded by mail. [NOTES.md](NOTES.md) has the rules.
+A calendar for a Taoist temple in Tainan, in English and Traditional Chinese. Staff enter each lunar year's months, and post observances and notices. Households follow observances, keep their own days for remembering ancestors, and see what's coming up in both calendars, including the hundredth day after a passing. Each member can ask to be reminded by mail. [NOTES.md](NOTES.md) has the rules.
 
     ADMIN_EMAIL=you@example.com ADMIN_PASSWORD=… stet run --watch    # http://127.0.0.1:8081
     stet prove && stet test
@@ -30,7 +30,8 @@ The form fills in New Year's Day from where the year before ends, so a wrong tot
 | Every date inside the table converts to the other calendar and back unchanged, starting from either. No date outside it converts. A year's days are counted off in order, with a leap month after the one that it repeats. | That the converter gives the table's answer, and its reason when there's no date. |
 | A missing or doubled day falls where its choices say, and never on a date outside the table. | |
 | A day's next date is the first that it falls on from today, and there's none if a gap in the table comes first. Its schedule has every time that it comes round from this lunar year on. | That each list and page asks about the right day, and the schedule's order. |
-| What's coming up has the household's own days and the observances that it follows, on every date that they fall on, in order of date, and nothing else. It covers twelve months, or stops at the first gap. A month of the calendar has the same, with every observance. | That "today" is Tainan's, that no entry is listed twice, and that a household's own days come first on a date. |
+| A day has a hundredth day just when it's a day of passing, it falls in its own lunar year, and the table has the date 99 days after the first time that it does. That date is its only one, and is never one of its yearly dates. | That the day's page gives it, that the calendar file has it, and the wording. |
+| What's coming up has the household's own days, their hundredth days and the observances that it follows, on every date that they fall on, in order of date, and nothing else. It covers twelve months, or stops at the first gap. A month of the calendar has the same, with every observance. | That "today" is Tainan's, that no entry is listed twice, and that a household's own days come first on a date. |
 
 The date tests also compare all of this with counting off the days, in drawn tables of four years with gaps. Nothing compares a year with the almanac.
 
@@ -59,10 +60,10 @@ The privacy tests find every route by themselves. They compare what an admin, a 
 | Nobody else changes a member's choices, except that they go off when that person stops being a member. Only a member has them on. Both hold for every mutation and job, including any that's added later. `reminders.mine` shows a person just their own. | That no other route shows them. That turning them on is refused if mail isn't set up, and waits for the next morning. |
 | A reminder is only written for a member who has them on and isn't disabled. Each try sends one mail at most, and only to that account's address. | That a job finds the right account, and that the mail is dropped if they're removed while the relay is being spoken to. |
 | None is written before its member's morning has come, or on a date on which they're recorded as mailed. Otherwise one is written whenever something is due. | That a morning is 07:00 in Tainan, that the mail is sent, and that it's recorded in time, through outages, refusals, restarts and a full disk. So "one a day at most" as a whole is only tested. |
-| Its entries are the household's own days and followed observances, on dates that the table and the day's choices give, in order of date. It has every one that the table reaches within the days ahead, except a later one than today that has been announced. | That a household's own days come first on a date. An observance's notices. |
-| It takes back just the dates that were given, aren't past and have moved, of days that are still kept or followed, each with the right next date. A date counts as announced only if a mail that surely went listed it, and no date that a mail gave is forgotten until it's past or taken back. | That this record is saved, and is the one that the next morning reads. |
+| Its entries are the household's own days, their hundredth days and followed observances, on dates that the table and the day's choices give, in order of date. It has every one that the table reaches within the days ahead, except a later one than today that has been announced. | That a household's own days come first on a date. An observance's notices. |
+| It takes back just the dates that were given, aren't past and have moved, of days that are still kept or followed, each with the right next date. For a hundredth day, that's the new one if it's today or later, and otherwise none. A date counts as announced only if a mail that surely went listed it, and no date that a mail gave is forgotten until it's past or taken back. | That this record is saved, and is the one that the next morning reads. |
 | Unless the member has been warned already, it says where the table stops just when that's short of their days ahead, or that the table doesn't have today. | That they're warned once, and when they're warned again. |
-| A reminder doesn't depend on another household's remembrance days. Unless names were chosen, a remembrance day's paragraph doesn't depend on its name, occasion or years on. | The mail's words, in both languages. That it has each paragraph, the same subject and the link, and never a note. |
+| A reminder doesn't depend on another household's remembrance days. Unless names were chosen, a remembrance day's paragraph doesn't depend on its name, occasion or years on, or on whether it's a hundredth day. | The mail's words, in both languages. That it has each paragraph, the same subject and the link, and never a note. |
 | What an outsider gets from the exports that src/privacy.stet lists doesn't depend on who was mailed, when, or what they were told. | The same for the other routes, and that the log holds nothing that a reminder says. |
 
 A plain model also checks what's due, on drawn tables that change between mornings.
@@ -74,11 +75,11 @@ Remembrance days are hidden from staff in the app, but they aren't encrypted. Wh
 
 Reminders tell those who run the server and the relay some more:
 - **The log** shows which account saves its choices and when, but not what they are. It shows when a reminder failed or was refused, with the relay's code and a job's id, but no address, name or date of a day. So it can tell that somebody was due one that morning. With `SMTP=log`, which is only for your own machine, it has every mail in full.
-- **The relay** sees who is mailed and when, and all that each mail says. Without names, that's still each remembrance day's date in both calendars, and the observances that the household follows. Even a relay that keeps only addresses and times can guess at those dates, since a mail comes on each.
-- **The disk** has each member's choices, the date of their last reminder, and the ids and dates of the days that they were told of. Those ids and dates go when the household does.
+- **The relay** sees who is mailed and when, and all that each mail says. Without names, that's still each remembrance day's date in both calendars, a hundredth day's too, and the observances that the household follows. Even a relay that keeps only addresses and times can guess at those dates, since a mail comes on each.
+- **The disk** has each member's choices, the date of their last reminder, and the ids and dates of the days that they were told of, with which were hundredth days. Those go when the household does.
 
 ## The code
-- share/lunar.stet, src/almanac.stet and src/yearly.stet are the calendar, with its claims. src/dates.stet and src/agenda.stet make its lists.
+- share/lunar.stet, src/almanac.stet and src/yearly.stet are the calendar, with its claims, and src/hundredth_day.stet counts from a passing. src/dates.stet and src/agenda.stet make its lists.
 - src/state.stet has the saved data, with its rules in src/rules.stet and src/validity.stet. src/access.stet says who may see a household's, and src/privacy.stet proves that its days stay hidden. src/head_mail.stet mails a head about a request to remove them. src/due.stet works out what a member is due to be told, src/reminder_text.stet words it, and src/reminder_mail.stet sends it each morning. Most other files in src/ export what the screens in site/src/ call.
 - site/catalogs/ has the page's Chinese, and src/reminder_text.stet a reminder's. `stet build` lists anything that isn't translated.
 
