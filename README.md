@@ -30,41 +30,63 @@ The form fills in New Year's Day from where the year before ends, so a wrong tot
 | Every date inside the table converts to the other calendar and back unchanged, starting from either. No date outside it converts. A year's days are counted off in order, with a leap month after the one that it repeats. | That the converter gives the table's answer, and its reason when there's no date. |
 | A missing or doubled day falls where its choices say, and never on a date outside the table. | |
 | A day's next date is the first that it falls on from today, and there's none if a gap in the table comes first. Its schedule has every time that it comes round from this lunar year on. | That each list and page asks about the right day, and the schedule's order. |
-| A day has a hundredth day just when it's a day of passing, it falls in its own lunar year, and the table has the date 99 days after the first time that it does. That date is its only one, and is never one of its yearly dates. | That the day's page gives it, that the calendar file has it, and the wording. |
+| A hundredth day is exactly 99 days after the passing, which is the first date that the day's choices give in its lunar year. Only a day of passing has one, and it does whenever the table has both dates. It comes once, and never on one of that day's yearly dates. | That the day's page gives it, that the calendar file has it, and the wording. |
 | What's coming up has the household's own days, their hundredth days and the observances that it follows, on every date that they fall on, in order of date, and nothing else. It covers twelve months, or stops at the first gap. A month of the calendar has the same, with every observance. | That "today" is Tainan's, that no entry is listed twice, and that a household's own days come first on a date. |
 
 The date tests also compare all of this with counting off the days, in drawn tables of four years with gaps. Nothing compares a year with the almanac.
 
-### Who may see and do what
+### Who may see a remembrance day
 | Proved | Only tested |
 |-|-|
 | A saved remembrance day can only be opened on behalf of a member of its household, who is the caller or whoever a reminder is being written to. | That sign-in finds the right person, and that a visitor can only join, sign in or reset a password. |
-| What an outsider gets from a query or a mutation, even a refusal, doesn't depend on a household's remembrance days. No mutation copies one to another table or household, and saving one leaves no trace in other tables or in anyone else's ids. This covers the exports that src/privacy.stet lists, which are all but those in the next column. | The same for `invitations.waiting`, `dates.current`, the line of `remembrances.add` that draws an id, the line of `reminders.choose` that reads the mail settings, and the exports for accounts, people and passwords, apart from `my_name`. And that a repeated request or an open screen shows no days to someone who has left. |
+| What an outsider gets from a query or a mutation, even a refusal, doesn't depend on a household's remembrance days. No mutation copies one to another household or to the temple's own tables, and saving one leaves no trace in other tables or in anyone else's ids. | That a repeated request or an open screen shows no days to someone who has left. |
+
+The second rule is proved of the exports that src/privacy.stet lists. It's only tested of the rest: `invitations.waiting`, `dates.current`, and those for accounts, people and passwords, apart from `my_name`. The same goes for drawing a new day's id, and for checking that mail is set up.
+
+The privacy tests find every route by themselves. They compare what an admin, a neighbor, a removed relative and a visitor are sent, with and without a day being added, edited or deleted, a household being filled to 300, a request to remove its head, a member's choices for reminders, or a reminder being sent. Neither they nor the proof say anything of how long a reply takes.
+
+### Who may change what
+These rules are proved of every mutation, including any that's added later, and are checked at each change too.
+
+| Proved | Only tested |
+|-|-|
 | Only staff change the month table, observances and notices. | Who is shown each notice, and until when. Who may give roles. |
-| Only its members change a household or its remembrance days, or invite people to it. The exceptions are that a guest can accept or decline, and that deleting an observance stops everyone following it. | That a member's request is accepted when it should be, against a plain model. The limit of 300 days. |
+| Only its members change a household or its remembrance days, or invite people to it. The exceptions are that a guest can accept or decline, and that deleting an observance stops everyone following it. | The limit of 300 days. |
 | Nobody gets into a household that already exists without an invitation to their address. Joining uses it up, and a member isn't sent another. | That an account is matched to the right address. |
 | Only the head removes someone else, except that a member can remove the head once a request has stood for 30 days. A newcomer is last in line to be head. | That those days are Tainan's. |
 | Only another member asks to remove the head, in their own name, and a request can't be backdated, edited or replaced. While its head and its asker are members, only they can end it. It ends when either stops being one. | The mail to the head: what it says, that it's sent once a day at most, and that a request is refused if mail isn't set up. |
 | An invitation names whoever made it, and lasts no longer than their membership. | |
-| A household always has a member, and no row names a household or an observance that doesn't exist. | |
-| Adding, editing or deleting a day leaves the others alone. Removing someone deletes no days, and nor does leaving while anyone else stays. A member can invite any outsider until 30 invitations are open. | |
-| A member is shown their own household's request, and `removal_requests.current` shows nobody another's. Any other member can ask if none is open, and the head can turn it down however long it has stood. From the 30th day, which is always over 29 full days away, any other member can remove the head, and that removes nobody else. | That no other route tells an outsider of a request. Which buttons each member is offered. That all this works for a disabled head. |
+| A household always has a member, and no row belongs to a household or an observance that doesn't exist. | |
 
-The third to the ninth lines are proved for every mutation, including any that's added later, and are checked at each change too. The last two are proved of just the exports that they name. A release also refuses to start on rows that have an empty household, an inviter who has left, a request whose head or asker has left, reminders that are on for someone with no household, or a reference to something that's gone. That only staff set someone else's name is just checked at each change.
+A release also refuses to start on rows that have an empty household, an inviter who has left, a request whose head or asker has left, reminders that are on for someone with no household, or a reference to something that's gone. That only staff set someone else's name is just checked at each change.
 
-The privacy tests find every route by themselves. They compare what an admin, a neighbor, a removed relative and a visitor are sent, with and without a day being added, edited or deleted, a household being filled to 300, a request to remove its head, a member's choices for reminders, or a reminder being sent. Neither they nor the proof say anything of how long a reply takes.
+These are proved only of the exports that do each job today.
+
+| Proved | Only tested |
+|-|-|
+| Editing or deleting a day leaves the others alone, and adding one changes one day at most. | That an added day gets an id of its own, and so replaces none. |
+| Removing someone deletes no days, and nor does leaving while anyone else stays. | |
+| A member's invitation to an outsider isn't refused until 30 are open. The address has to be in plain ASCII. | |
+| A member is shown their own household's request to remove its head, and `removal_requests.current` shows nobody another's. | That no other route tells an outsider of a request. Which buttons each member is offered. |
+| If no request is open, any member but the head may make one. The head can turn it down however long it has stood. From the 30th day, which is always over 29 full days away, any other member can remove the head, and that removes nobody else. | That asking and removing work when the head is disabled. |
+
+**That a change which is allowed gets saved is mostly only tested.** That goes for a remembrance day, an invitation, a request to remove a head and a member's choices for reminders. Households, invitations and requests are also compared with a plain model.
 
 ### Reminders
+The proofs cover whom a reminder is for, and what it has to tell them. Turning that into a mail is only tested: its words and dates in both languages, that it has each paragraph, the same subject and the link, that it follows the member's choice of names and language, and that it never has a note.
+
 | Proved | Only tested |
 |-|-|
 | Nobody else changes a member's choices, except that they go off when that person stops being a member. Only a member has them on. Both hold for every mutation and job, including any that's added later. `reminders.mine` shows a person just their own. | That no other route shows them. That turning them on is refused if mail isn't set up, and waits for the next morning. |
 | A reminder is only written for a member who has them on and isn't disabled. Each try sends one mail at most, and only to that account's address. | That a job finds the right account, and that the mail is dropped if they're removed while the relay is being spoken to. |
 | None is written before its member's morning has come, or on a date on which they're recorded as mailed. Otherwise one is written whenever something is due. | That a morning is 07:00 in Tainan, that the mail is sent, and that it's recorded in time, through outages, refusals, restarts and a full disk. So "one a day at most" as a whole is only tested. |
-| Its entries are the household's own days, their hundredth days and followed observances, on dates that the table and the day's choices give, in order of date. It has every one that the table reaches within the days ahead, except a later one than today that has been announced. | That a household's own days come first on a date. An observance's notices. |
-| It takes back just the dates that were given, aren't past and have moved, of days that are still kept or followed, each with the right next date. For a hundredth day, that's the new one if it's today or later, and otherwise none. A date counts as announced only if a mail that surely went listed it, and no date that a mail gave is forgotten until it's past or taken back. | That this record is saved, and is the one that the next morning reads. |
+| Its entries are the household's own days, their hundredth days and followed observances, on the right dates and in order of date. It has all of today's, and each later one within the days ahead that hasn't been announced, as far as the table reaches. | That a household's own days come first on a date. An observance's notices. |
+| A record of what a member was told keeps each date that a mail gave, until it's past or taken back. A date counts as announced only if a mail that surely went listed it. | That the record has no other dates, so that each is taken back just once. That it's saved and read the next morning. Whether a mail surely went. |
+| A reminder takes back a recorded date just when it has moved, isn't past, and is of a day that's still kept or followed. It gives the right next date. For a hundredth day, that's the new one if it's today or later, and otherwise none. | |
 | Unless the member has been warned already, it says where the table stops just when that's short of their days ahead, or that the table doesn't have today. | That they're warned once, and when they're warned again. |
-| A reminder doesn't depend on another household's remembrance days. Unless names were chosen, a remembrance day's paragraph doesn't depend on its name, occasion or years on, or on whether it's a hundredth day. | The mail's words, in both languages. That it has each paragraph, the same subject and the link, and never a note. |
-| What an outsider gets from the exports that src/privacy.stet lists doesn't depend on who was mailed, when, or what they were told. | The same for the other routes, and that the log holds nothing that a reminder says. |
+| A reminder doesn't depend on another household's remembrance days. | |
+| A paragraph that's worded without names gives away no day's name, occasion or years on, and has the same words for a hundredth day. Its dates can still suggest that it's one, as when it's taken back with no next date. | |
+| What an outsider gets from the exports that src/privacy.stet lists doesn't depend on the records of who was mailed, when, or what they were told. | The same for the other routes. That sending leaves no other trace, such as a gap in ids, and that the log holds nothing that a reminder says. |
 
 A plain model also checks what's due, on drawn tables that change between mornings.
 
