@@ -20,3 +20,32 @@ The likeliest to hurt come first. Each starts from the samples. Grandfather Wu p
 6. **Should a disabled head's 30 days run?** Any of the staff can disable a head, who then can't sign in to turn a request down. A relative asked, removed her on the 30th day, and became head of the household and its days.
 7. **The two open questions in NOTES.md can each cost a family the rite.** With no 2027 in the table, the page gives no date for March 2, though counting 99 days needs no table. And if Ann corrects a passing by deleting it and adding it again, the March 2 that she was mailed is never taken back.
 8. **Two other gaps that the documents name are as they say.** Swapping the lengths of 2027's 2nd and 3rd months is saved with no warning. With 2026 deleted, a 12/30 that moves to February 6, 2027 isn't listed on that day.
+
+## January 8, 2027, at b4f9188
+**One bug found.** This review looked where the one above didn't.
+
+### Bug: Back or a reload restores only some of a form's choices, and the mixture gets saved
+If round buttons were changed in two or more groups, only the group that was changed first comes back. The rest return to what they were. Unless text was typed too, there's no warning, and the form looks restored. Each case starts from the samples. The first three were seen in Chromium, against the built server.
+
+| Input | The right answer | What the program did |
+|-|-|-|
+| Staff open "Edit 2030", and choose 29 days for the 2nd month and then 30 for the 3rd. They open Calendar and go Back, or else reload, and press Save. | The 2nd month has 29 days and the 3rd has 30, as they do without that detour. The year still has 354 days, and Mid-Autumn stays on September 12. | Both months were saved with 29, making 353 days. Every month from the 4th on began a day early, for everyone: Mid-Autumn was September 11, and 2031 was set to begin on January 22, not 23. |
+| Ann edits a day on 5/30. She chooses "Keep it on the 1st of the next month" and then "Keep it in the leap month", reloads, and presses Save. | Both choices are saved, so in 2028 it falls by the leap 5th month. | It was saved with "Keep it in the ordinary month", and given June 22, 2028, a month early. An observance's form lost its second choice too, in a scene. |
+| Staff open "Enter a year", choose 30 days for the 2nd, 3rd, 5th, 7th, 9th and 11th months, and reload. | All six are still 30. | Only the 2nd was. A year that short can't be saved, so here just the work is lost. |
+| Staff make the first case's change to 2027, which has a year after it, reload, and press Save. | It's saved. | It was refused as 353 days, with the advice to check the lengths, and to delete 2028 if they're right. |
+
+It would also be right to restore nothing, or to say that some choices were lost. What's wrong is a year or a day that nobody entered, saved without warning. SPEC.md has a doubled day follow "the choice made", and the page does restore a single choice, along with text, selects and checkboxes. The form shows the mixture before Save, so someone who checks it all again would notice.
+
+### What else was tried, and held
+- **Reminders over real SMTP,** to a small relay on the same machine, without TLS or a login. It took three connections at a time and put one address off. Each of 60 members got one mail, with just their own days, and none after a restart. Chinese, non-ASCII addresses, the longest names and a line with only a dot arrived whole. A scratch build saved their choices with the morning a minute away, and the committed server sent the mail.
+- **Upgrades:** data from the first release (a1228ac) opened in the one before the hundredth day (55b7364), in this one, and back again. Nothing was lost, and a day that was already saved got its hundredth.
+- **Accounts:** staff inviting an invited admin again, or withdrawing one; two admins demoting each other at once; look-alike addresses against a household's invitation; an admin signing in over a member's unsaved form; a head's full mailbox while another head is mailed.
+- **The almanac:** each of the samples' 74 months begins on a computed new moon, and their leap months agree with ICU's Chinese calendar. That still isn't the temple's almanac. All of ICU's 300 years from 1900 to 2199 were accepted. With those and 300 remembrance days, the slowest list took 0.4 seconds.
+- **The page:** quick follows on a bad network; a notice whose observance is deleted as it's written; full-width digits; Cancel; changing household with a form open.
+- **Shipping:** `stet release` passed, and its server has the bug too. This machine lacks the tools for `--verify` and `stet deploy docker`, so those, backups and restoring weren't tried.
+
+### For the owner to decide
+Both work as NOTES.md says. The eight matters above are still open.
+
+1. **Should the mail that warns a head be in Chinese too?** Ann has her reminders in Chinese, and Bo asks to remove her. The one mail that tells her is all in English. A head who can't read it, and doesn't open the site for 30 days, can lose the household and its days.
+2. **Should saving the calendar again replace a date that has moved?** Ann saves the file, corrects Grandfather Wu from 10/15 to 10/20, and saves it again. His hundredth day on March 7 has a different event id from the one on March 2, and nothing cancels that one. So a phone that imports both files would show two hundredth days. The page doesn't say to delete the old events.
