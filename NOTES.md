@@ -1,8 +1,7 @@
 # Notes
 
 ## Open questions
-- If a passing is in the table and its hundredth day is past the table's end, should the day's page give the Gregorian date alone? For now it says "No date in the table yet", since no date outside the table is given anywhere else. So deleting the year that a hundredth day falls in also takes it back.
-- Should deleting a whole remembrance day take back a hundredth day that a member was told of? For now it doesn't, since a reminder says nothing of a day that's been deleted.
+None.
 
 ## Rules that must always hold
 
@@ -20,6 +19,10 @@
 - Nobody outside a household can see, make or end its request to remove its head. That includes staff and admins.
 - Only the member sees or changes their choices for reminders, except that reminders go off when they stop being a member.
 - Nothing in the app tells anyone outside a household who was sent a reminder, or when.
+
+### Forms
+- After Back or a reload, a form has all of its changes or none.
+- What a form brings back shows nobody else a household's days.
 
 ### Reminders
 - A reminder goes only to someone who turned it on, at their own address, while they're a member, and says nothing of another household's days.
@@ -72,15 +75,17 @@
 - A notice about an observance is on its followers' first screen, and anyone can read it on that observance's page.
 - An invitation shows the household's name, and the inviter's name and address.
 - Only an admin can load the samples, and only while there are no years and no observances.
+- The forms for a year, an observance, a remembrance day and reminders keep a draft on the device, and say so when it comes back. It lasts until it's saved, canceled or discarded, or its account signs out, or for six months unopened.
+- A Gregorian date that was typed to fill in a day isn't in the draft, though what it filled in is. After Back, the page quotes that date.
 - The page follows the browser's language until someone picks one. A reminder is in the language that its member chose, and other mail is in English.
 
 ### The hundredth day
 - A day of passing that has its lunar year has one hundredth day. The passing is the first date on which the day falls in that year, by its own choices, so one that's kept in both months and skipped in the first counts from the leap month.
-- There's none if the passing is skipped or has no date in the table, and the day's page then says nothing of it. Otherwise that page gives it in both calendars, even once it's past.
+- There's none if the passing is skipped or has no date in the table, and the day's page then says nothing of it. Otherwise that page gives it in both calendars, even once it's past, or says "No date in the table yet" if the table doesn't have it.
 - It's among the household's own days in what's coming up and the calendar, with "Hundredth day" in place of the occasion and years on. It never says that it was moved, even if the passing was. In the calendar file, "Hundredth day" follows the name in the event's title.
 - "Next date" and "Year by year" are only about the yearly day.
 - Reminders announce it like any other entry, and keep it apart from the yearly day, even if one moves to the date that the other had.
-- If it moves or goes, the mail takes it back, with the new hundredth day if that's today or later, even beyond a gap in the table. It never offers the anniversary in its place.
+- If it moves or goes, the mail takes it back, with the new hundredth day if that's today or later, even beyond a gap in the table. It never offers the anniversary in its place. Deleting the whole remembrance day takes nothing back.
 - Without names, it's announced and taken back in the same words as any other remembrance day.
 
 ### Removing a head

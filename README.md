@@ -91,9 +91,9 @@ The proofs cover whom a reminder is for, and what it has to tell them. Turning t
 A plain model also checks what's due, on drawn tables that change between mornings.
 
 ### What's left out
-The proofs are about calls that return, so they don't rule out a panic, and they take the store's word for how its tables work. Nothing about the page is proved, and its tests read back what it shows. One follows a member's links from the first screen, and checks that no title or address changes with a day's name or note. The Chinese is tested as text, but no native reader has reviewed it, and nobody has looked at it in a Chinese font.
+The proofs are about calls that return, so they don't rule out a panic, and they take the store's word for how its tables work. Nothing about the page is proved, and its tests read back what it shows. One follows a member's links from the first screen, and checks that no title or address changes with a day's name or note. Another changes every field of each form that src/forms.tests lists, in several orders, and checks that Back or a reload restores all or none. The Chinese is tested as text, but no native reader has reviewed it, and nobody has looked at it in a Chinese font.
 
-Remembrance days are hidden from staff in the app, but they aren't encrypted. Whoever can read the server's disk, its backups or its outgoing mail can get at them. The server's log shows which account adds, edits or deletes one, but not what it says, and which account makes or ends a request to remove a head. A shared browser's history shows that a day's page was opened, but not its name or note. Titles that a browser kept from an earlier release stay there until its history is cleared.
+Remembrance days are hidden from staff in the app, but they aren't encrypted. Whoever can read the server's disk, its backups or its outgoing mail can get at them. The server's log shows which account adds, edits or deletes one, but not what it says, and which account makes or ends a request to remove a head. A shared browser's history shows that a day's page was opened, but not its name or note. Titles that a browser kept from an earlier release stay there until its history is cleared. A day's unsaved draft is stored in the browser, unencrypted, until it's saved or canceled or its account signs out.
 
 Reminders tell those who run the server and the relay some more:
 - **The log** shows which account saves its choices and when, but not what they are. It shows when a reminder failed or was refused, with the relay's code and a job's id, but no address, name or date of a day. So it can tell that somebody was due one that morning. With `SMTP=log`, which is only for your own machine, it has every mail in full.
@@ -105,7 +105,7 @@ Reminders tell those who run the server and the relay some more:
 - src/state.stet has the saved data, with its rules in src/rules.stet and src/validity.stet. src/access.stet says who may see a household's, and src/privacy.stet proves that its days stay hidden. src/head_mail.stet mails a head about a request to remove them. src/due.stet works out what a member is due to be told, src/reminder_text.stet words it, and src/reminder_mail.stet sends it each morning. Most other files in src/ export what the screens in site/src/ call.
 - site/catalogs/ has the page's Chinese, and src/reminder_text.stet a reminder's. `stet build` lists anything that isn't translated.
 
-The page uses Stet's look, data table, dialogs, menus, icons and avatars. The month's grid and a year's tiles don't use the data table, since they aren't rows of records. Months and days are picked with plain selects and not the combobox, as those lists are short.
+The page uses Stet's look, data table, dialogs, drafts, menus, icons and avatars. The month's grid and a year's tiles don't use the data table, since they aren't rows of records. Months and days are picked with plain selects and not the combobox, as those lists are short.
 
 ## Putting it online
 Stet's pages are experimental, and `stet doc KNOWN.pages` lists their known bugs.

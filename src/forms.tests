@@ -3,17 +3,20 @@ import random
 import test_tabs { BrowserTab, css }
 import server/scenarios { TestClient }
 import ../share/lunar { LunarDate, date }
-import ./account { signed_in }
+import ../share/reminder_choices { Choices, first_choices }
+import ./account { sign_in_by_form, signed_in }
 import ./dates
 import ./main { play }
 import ./notices { Notice }
 import ./observances { post }
 import ./remembrances { remember }
-import ./removal_requests { set_clock }
+import ./reminders { set_choices }
+import ./removal_requests { remove, set_clock }
 import ./samples
 import ./yearly { yearly }
 import ./years
-import ./households
+import ./households { householder }
+import ./invitations { relative_of }
 
 // An admin who has a household too, and so can open every form.
 fn admin_with_samples() -> TestClient {
@@ -78,6 +81,99 @@ test "both of a yearly day's choices come back, and are saved" with scenarios, t
     tab.click("Save")
     expect not tab.address().ends_with("/edit")
     expect tab.texts(css("tbody td:nth-child(2)"))[2] == "Jul 22, 2028"
+  })
+}
+
+test "every change comes back, even to a field that has been saved elsewhere since"
+    with scenarios, test_tabs {
+  detour = each(Detour.reload, Detour.back)
+  play(() => {
+    admin = admin_with_samples()
+    tab = admin.open_tab("/household")
+    for step in reminder_steps { take_step(tab, step) }
+    changed = fields_of(tab)
+    set_choices(admin, Choices { ..first_choices(:english), days_ahead: 9 })
+    take_detour(tab, detour)
+    expect fields_of(tab) == changed
+  })
+}
+
+test "a form that was canceled doesn't come back" with scenarios, test_tabs {
+  set_time_limit(2m)
+  play(() => {
+    admin = admin_with_samples()
+    for (address, label, text) in [
+      ("/years/new", "New Year's Day", "2031-01-24"),
+      ("/years/2030/edit", "New Year's Day", "2030-02-04"),
+      ("/observances/new", "Observance", "Lanterns"),
+      ("/observances/{post(admin, "Rite", yearly(3, 1))}/edit", "Observance", "Lanterns"),
+      ("/ancestors/new", "Who is remembered", "Uncle"),
+      ("/ancestors/{remember(admin, "Aunt", yearly(3, 1))}/edit", "Who is remembered", "Uncle"),
+    ] {
+      tab = admin.open_tab(address)
+      untouched = fields_of(tab)
+      tab.type(label, text)
+      tab.click("Cancel")
+      tab.visit(address)
+      expect fields_of(tab) == untouched
+      tab.close()
+    }
+  })
+}
+
+// ## Who is shown a draft
+
+// Has a member begin one day and change another, and returns their tab and both forms' addresses.
+fn with_two_drafts(member: TestClient) -> (BrowserTab, List<Text>) {
+  addresses: List<Text> = [
+    "/ancestors/new",
+    "/ancestors/{remember(member, "Aunt", yearly(3, 30))}/edit",
+  ]
+  tab = member.open_tab("/")
+  for address in addresses {
+    tab.visit(address)
+    take_step(tab, :fill_in("2026-11-23"))
+    tab.type("Who is remembered", "Grandfather Wu")
+  }
+
+  expect shows_a_draft(tab, addresses)
+  tab.click("Calendar")
+  (tab, addresses)
+}
+
+fn shows_a_draft(tab: BrowserTab, addresses: [Text]) -> Bool {
+  addresses.any(address => {
+    tab.visit(address)
+    ["Grandfather Wu", "2026-11-23"].any(text => tab.screen().contains(text))
+  })
+}
+
+test "a sign-out erases a day's draft, so the next person at the device isn't shown it"
+    with scenarios, test_tabs {
+  set_time_limit(2m)
+  next_person = each("ann", "admin")
+  play(() => {
+    _ = admin_with_samples()
+    (tab, addresses) = with_two_drafts(householder("ann"))
+    tab.click("Menu")
+    tab.click("Sign out")
+    expect not shows_a_draft(tab, addresses)
+    sign_in_by_form(tab, next_person, "a-password")
+    expect not shows_a_draft(tab, addresses) and tab.is_visible("Ancestors")
+  })
+}
+
+test "someone who has been removed isn't shown a day's draft, even in their next household"
+    with scenarios, test_tabs {
+  set_time_limit(2m)
+  play(() => {
+    (_, ann) = (admin_with_samples(), householder("ann"))
+    bo = relative_of(ann, "bo")
+    (tab, addresses) = with_two_drafts(bo)
+    remove(ann, "bo")
+    expect not shows_a_draft(tab, addresses)
+    bo.send(Server.households.start("Bo's own"))
+    expect not shows_a_draft(tab, addresses)
   })
 }
 

@@ -405,5 +405,24 @@
   "text: Your household has no such remembrance day.": "您的家戶沒有這個祭日。",
   "text: {year} is already in the table.": "{year} 年已經在月份表內。",
   "text: A household can keep up to {count} remembrance days.": "一個家戶最多可以記下 {count} 個祭日。",
-  "text: Too many invitations are waiting for an answer. Withdraw one first.": "尚未回覆的邀請太多，請先撤回一份。"
+  "text: Too many invitations are waiting for an answer. Withdraw one first.": "尚未回覆的邀請太多，請先撤回一份。",
+  "text: The form that you sent before this page loaded was saved.": "您在本頁載入前送出的表單已儲存。",
+  "text: You removed a row.": "您移除了一列。",
+  "text: This wasn't sent, because you've continued it in another tab.": "您已在另一個分頁繼續填寫，所以這份沒有送出。",
+  "text: This device can't store all of your changes, so keep this page open.": "這部裝置無法保存您的所有變更，請不要關閉本頁。",
+  "text: This wasn't sent, because what you sent before may have been saved.": "您先前送出的內容可能已儲存，所以這份沒有送出。",
+  "text: These couldn't be put back:": "以下內容無法還原：",
+  "text: It was saved": "已儲存",
+  "text: It wasn't saved": "沒有儲存",
+  "text: Continue here": "在這裡繼續",
+  "text: Discard all of your changes, including the ones that you've just made?": "要捨棄所有變更，包括剛才所做的嗎？",
+  "text: Keep them": "保留",
+  "text: Discard": "捨棄",
+  "text: Discard them all": "全部捨棄",
+  "text: You typed this earlier, and it hasn't been saved.": "這是您先前填寫的內容，尚未儲存。",
+  "text: This page is finding out whether this was saved.": "正在確認這份內容是否已儲存。",
+  "text: This may already have been saved. Please check once you have a connection, and then say which.": "這份內容可能已儲存。請在連線後查看，再選擇結果。",
+  "text: This wasn't saved. Please send it again.": "這份內容沒有儲存，請重新送出。",
+  "text: You typed this in another tab, and it hasn't been saved.": "這是您在另一個分頁填寫的內容，尚未儲存。",
+  "text: Another tab is sending this.": "另一個分頁正在送出這份內容。"
 }

@@ -20,8 +20,8 @@ import ./sign_in { Welcome }
 import ./year_editor
 import ./years_screen
 
-// The page's settings, which an ordinary app leaves as they are.
-const config = site.Config {}
+// A draft can hold a remembrance day, so it mustn't be left on a shared device.
+const config = site.Config { erase_unsent_at_sign_out: true }
 
 // This takes a screen's place if there's no such address, or if a query that the screen awaits is
 // refused.

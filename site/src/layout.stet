@@ -140,9 +140,10 @@ pub view DeleteButton(name: Str, warning: Str = "", on.confirm) {
   </button>
 }
 
-pub view SaveOrCancel(on.cancel) {
+// Its attributes go to Cancel, whose handler can then reset the form.
+pub view SaveOrCancel(...button) {
   <footer>
     <button class="primary">{translate("Save")}</button>
-    <button type="button" on.click={on.cancel()}>{translate("Cancel")}</button>
+    <button type="button" ...>{translate("Cancel")}</button>
   </footer>
 }

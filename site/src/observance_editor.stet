@@ -1,4 +1,5 @@
 // The screens where staff post an observance, or edit one.
+import drafts
 import editing { Draft }
 import messages { translate }
 import router
@@ -20,8 +21,14 @@ view NewObservanceScreen() at "/observances/new" in Office {
         router.push("/observances/{id}")
       }
     >
+      <drafts.Autosave name="observance"/>
       <ObservanceFields observance={edit @draft}/>
-      <SaveOrCancel on.cancel={router.push("/observances")}/>
+      <SaveOrCancel
+        on.click={
+          form.reset()
+          router.push("/observances")
+        }
+      />
     </form>
     <Preview when={@draft.when.value()}/>
   </div>
@@ -42,8 +49,14 @@ view EditObservanceScreen(id: Text) at "/observances/{id}/edit" in Office {
         router.push("/observances/{id}")
       }
     >
+      <drafts.Autosave name="observance"/>
       <ObservanceFields observance={edit @draft}/>
-      <SaveOrCancel on.cancel={router.push("/observances/{id}")}/>
+      <SaveOrCancel
+        on.click={
+          form.reset()
+          router.push("/observances/{id}")
+        }
+      />
     </form>
     <Preview when={@draft.when.value()}/>
   </div>

@@ -1,4 +1,5 @@
 // The screens where a household adds a remembrance day, or edits one.
+import drafts
 import editing { Draft }
 import messages { translate }
 import router
@@ -19,9 +20,7 @@ view NewRemembranceScreen() at "/ancestors/new" in Shell {
   })
 
   <Heading title={translate("Add a day")} about={wording.privacy()}/>
-  if @household is none {
-    <NoHousehold/>
-  } else {
+  if @household is some(household) {
     <div class="columns editor">
       <form
         class="card"
@@ -32,11 +31,20 @@ view NewRemembranceScreen() at "/ancestors/new" in Shell {
           router.push("/ancestors/{id}")
         }
       >
+        // What was begun for one household mustn't come back in another's form.
+        <drafts.Autosave name="day for {household.roster.household_id}"/>
         <RemembranceFields day={edit @draft}/>
-        <SaveOrCancel on.cancel={router.push("/ancestors")}/>
+        <SaveOrCancel
+          on.click={
+            form.reset()
+            router.push("/ancestors")
+          }
+        />
       </form>
       <Preview when={@draft.when.value()}/>
     </div>
+  } else {
+    <NoHousehold/>
   }
 }
 
@@ -59,8 +67,14 @@ view EditRemembranceScreen(id: Text) at "/ancestors/{id}/edit" in Shell {
         router.push("/ancestors/{id}")
       }
     >
+      <drafts.Autosave name="day"/>
       <RemembranceFields day={edit @draft}/>
-      <SaveOrCancel on.cancel={router.push("/ancestors/{id}")}/>
+      <SaveOrCancel
+        on.click={
+          form.reset()
+          router.push("/ancestors/{id}")
+        }
+      />
     </form>
     <Preview when={@draft.when.value()}/>
   </div>
@@ -86,7 +100,9 @@ view RemembranceFields(edit day: Draft<Remembrance>) {
     </label>
     <Field label={translate("Lunar year, if known")} inputmode="numeric" value={edit @day.year}/>
   </div>
-  <details>
+
+  // The date that's looked up isn't in the draft, so it would be stored and quoted by itself.
+  <details data-never-store="">
     <summary>{translate("I only know the Gregorian date")}</summary>
     <div class="stack">
       <FromGregorian>

@@ -1,4 +1,5 @@
 // The form in which a member makes their own choices for reminders by mail.
+import drafts
 import editing { Draft }
 import messages { translate }
 import ../../share/reminder_choices { Choices, Language, first_choices }
@@ -32,6 +33,7 @@ pub view ReminderCard(saved: Choices?) {
         "One mail at 07:00 in Tainan, when a day is near and on the day itself. Only you can see or change these choices."
       )}
     </p>
+    <drafts.Autosave name="reminders"/>
     <label>
       <input type="checkbox" checked={edit @draft.is_on}/> {translate("Send me reminders")}
     </label>

@@ -1,4 +1,5 @@
 // The screens where staff enter a year, or correct one.
+import drafts
 import editing { Draft }
 import locale
 import messages { translate }
@@ -30,8 +31,14 @@ view NewYearScreen() at "/years/new" in Office {
       router.push("/years")
     }
   >
+    <drafts.Autosave name="year"/>
     <YearFields year={edit @draft}/>
-    <SaveOrCancel on.cancel={router.push("/years")}/>
+    <SaveOrCancel
+      on.click={
+        form.reset()
+        router.push("/years")
+      }
+    />
   </form>
 }
 
@@ -51,8 +58,14 @@ view EditYearScreen(number: Int) at "/years/{number}/edit" in Office {
       router.push("/years")
     }
   >
+    <drafts.Autosave name="year"/>
     <YearFields year={edit @draft}/>
-    <SaveOrCancel on.cancel={router.push("/years")}/>
+    <SaveOrCancel
+      on.click={
+        form.reset()
+        router.push("/years")
+      }
+    />
   </form>
 }
 
