@@ -1,6 +1,6 @@
 import calls { Edit }
 import test_tabs { BrowserTab, css }
-import server/scenarios { TestClient }
+import server/scenarios { TestClient, checkpoint }
 import ../share/lunar { LunarYear, date, year_2026, year_2027, year_2028 }
 import ./agenda
 import ./account { signed_in }
@@ -94,11 +94,16 @@ test "in any table, the hundredth day is the one that's counted off" (
 
 // ## Through the page
 
-// Loads the samples, and returns Ann and the id of her household's one day.
-fn mourning(saved: Remembrance, time_in_tainan: Str = "2027-01-08T12:00") -> (TestClient, Text) {
+// Loads the samples, and has Ann start a household.
+fn ann_at(time_in_tainan: Str) -> TestClient {
   set_clock(time_in_tainan)
   signed_in("admin").send(Server.samples.load(false))
-  ann = householder("ann")
+  householder("ann")
+}
+
+// Returns Ann and the id of her household's one day.
+fn mourning(saved: Remembrance, time_in_tainan: Str = "2027-01-08T12:00") -> (TestClient, Text) {
+  ann = ann_at(time_in_tainan)
   id = ann.send(Server.remembrances.add(saved))
   (ann, id)
 }
@@ -240,5 +245,41 @@ test "a passing in a repeated month has one hundredth day coming up" with scenar
   play(() => {
     (ann, _) = mourning(passed_on(yearly(5, 10, if_doubled: choice), 2028), "2028-07-10T12:00")
     expect hundredths_coming_up(ann) == [expected]
+  })
+}
+
+// ## A passing that's still to come
+
+fn enter_passing(tab: BrowserTab, month: Str, day: Str, year: Str) {
+  tab.type("Who is remembered", "Grandfather Wu")
+  tab.type("Lunar month", month)
+  tab.type("Lunar day", day)
+  tab.type("Lunar year, if known", year)
+}
+
+test "a passing that's given the Gregorian year in January is refused, with both years"
+    with scenarios, test_tabs {
+  play(() => {
+    ann = ann_at("2027-01-08T12:00")
+    (tab, since) = (ann.open_tab("/ancestors/new"), checkpoint())
+    refusal = "That passing would be on December 22, 2027, which is still to come. Today is in the lunar year 2026."
+    enter_passing(tab, "11", "25", "2027")
+    tab.click("Save")
+    expect tab.is_visible(refusal) and ann.send(Server.remembrances.list())?.size == 0
+
+    tab.type("Lunar year, if known", "2026")
+    tab.click("Save")
+    expect fact(tab, "Hundredth day") == "Apr 11, 2027 · 3rd month, day 5"
+
+    tab.click("Edit")
+    tab.type("Lunar year, if known", "2027")
+    tab.click("Save")
+    expect tab.is_visible(refusal)
+    expect hundredths_coming_up(ann) == ["2027-04-11 3/5"]
+    expect not since.was_logged("December")
+
+    tab.visit("{tab.address()}?lang=zh-TW")
+    tab.click("儲存")
+    expect tab.is_visible("這個忌日會是2027年12月22日，還沒有到。今天是農曆 2026 年。")
   })
 }
