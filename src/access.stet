@@ -6,6 +6,7 @@ import server/backend { Tx, User }
 import server/members
 import server/private_rows { Private, Reader }
 import ./due { Told }
+import ./hundredth_day
 import ./state { Remembrance, RemovalRequest, State, address_of }
 
 // A caller who is in a household. Only this module can make one, so an export can't skip the check
@@ -129,7 +130,9 @@ pub fn Member.remembrance(self, db: State, id: Str) -> Remembrance {
   fail calls.not_found("Your household has no such remembrance day.")
 }
 
-pub fn Member.save_remembrance(self, edit db: State, id: Str, day: Remembrance) {
+pub fn Member.save_remembrance(self, edit db: State, id: Str, day: Remembrance, today: Date) {
+  proved require not hundredth_day.is_still_to_come(db.almanac, day, today)
+
   db.remembrances.put((@household_id, id), Private(@household_id, day))
 }
 

@@ -71,6 +71,10 @@ pub spec fn falls_on(almanac: Almanac, saved: Remembrance, date: Date) -> Bool {
   }
 }
 
+pub spec fn is_still_to_come(almanac: Almanac, saved: Remembrance, today: Date) -> Bool {
+  any passing: Date { is_passing(almanac, saved, passing) and today < passing }
+}
+
 // Whether it's a day of passing, and `date` is the first that it falls on in its own lunar year.
 spec fn is_passing(almanac: Almanac, saved: Remembrance, date: Date) -> Bool {
   year = saved.year else return false

@@ -25,6 +25,9 @@ claim never uses private_rows.read_as except [access.find_member, access.find_re
 claim never uses access.find_recipient except [reminder_mail.letter_for]
 claim never uses reminder_mail.letter_for except [reminder_mail.look]
 
+// So every day that's saved has met what `save_remembrance` requires.
+claim never uses private_rows.Private.new except [access.Member.save_remembrance, access.save_told]
+
 fn main() {
   system.private_file_modes()  // so that this machine's other users can't read what it saves
   host = settings.host("HOST") else "127.0.0.1"

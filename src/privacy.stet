@@ -323,7 +323,7 @@ pub fn no_change_of_a_day_tells(trial: Trial, mutation: DayMutation) -> ProofOnl
   match mutation {
     :add(day) => trial.keeps_secret((db, tx) => day.save(user, edit db, edit tx))
     :update(id, change) =>
-      trial.keeps_secret((db, _) => remembrances.update(user, edit db, id, change))
+      trial.keeps_secret((db, _) => remembrances.update(user, edit db, trial.tx.now, id, change))
     :remove(id, seen) => trial.keeps_secret((db, _) => remembrances.remove(user, edit db, id, seen))
   }
 }
@@ -337,8 +337,9 @@ pub fn no_change_of_a_day_leaves_a_trace(trial: Trial, mutation: DayMutation) ->
   user = trial.user
   match mutation {
     :add(day) => trial.changes_only_days((db, tx) => day.save(user, edit db, edit tx))
-    :update(id, change) =>
-      trial.changes_only_days((db, _) => remembrances.update(user, edit db, id, change))
+    :update(id, change) => trial.changes_only_days(
+      (db, _) => remembrances.update(user, edit db, trial.tx.now, id, change)
+    )
     :remove(id, seen) =>
       trial.changes_only_days((db, _) => remembrances.remove(user, edit db, id, seen))
   }

@@ -57,7 +57,7 @@ pub NewDay is backend.Change {
     // This begins with the microsecond, as an id from `tx.new_id` does, so days stay in the order
     // that they were added. But those are one series for everyone, whose gaps would count the days.
     id = (tx.now.ms() * 1000).hex(14) + @random_digits
-    member.save_remembrance(edit db, id, @remembrance)
+    member.save_remembrance(edit db, id, @remembrance, date_in_tainan(tx.now))
     id
   }
 }
@@ -66,6 +66,7 @@ pub NewDay is backend.Change {
 export mutation update(
   user: User,
   edit db: State,
+  now: Now,
   id: Text,
   change: Edit<Remembrance>,
 ) -> Remembrance {
@@ -73,7 +74,7 @@ export mutation update(
 
   member = access.member(db, user)
   remembrance = change.over(member.remembrance(db, id))
-  member.save_remembrance(edit db, id, remembrance)
+  member.save_remembrance(edit db, id, remembrance, date_in_tainan(now))
   remembrance
 }
 
