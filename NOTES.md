@@ -45,6 +45,7 @@ None.
 - When a month has no 30th, a day that's set for the 30th moves to the 29th, moves to the next day or is skipped, as was chosen for it.
 - When a month is repeated, a day in it is kept in the ordinary month, the leap month or both, as was chosen for it.
 - A hundredth day is exactly 99 days after the passing, whatever the months' lengths.
+- No day is added or saved with a passing that the table puts after today.
 
 ## Other rules that a user would notice
 - "Today" is the date in Tainan, wherever the reader is.
@@ -81,6 +82,7 @@ None.
 
 ### The hundredth day
 - A day of passing that has its lunar year has one hundredth day. The passing is the first date on which the day falls in that year, by its own choices, so one that's kept in both months and skipped in the first counts from the leap month.
+- A passing that's still to come is refused with its date, and with today's lunar year if the table has today. One that has no date, as when it's skipped, isn't checked. One that's already saved stays until it's corrected or deleted, and nothing else in it can be changed meanwhile.
 - There's none if the passing is skipped or has no date in the table, and the day's page then says nothing of it. Otherwise that page gives it in both calendars, even once it's past, or says "No date in the table yet" if the table doesn't have it.
 - It's among the household's own days in what's coming up and the calendar, with "Hundredth day" in place of the occasion and years on. It never says that it was moved, even if the passing was. In the calendar file, "Hundredth day" follows the name in the event's title.
 - "Next date" and "Year by year" are only about the yearly day.

@@ -1,6 +1,6 @@
 import calls { Seen }
 import test_tabs { css }
-import server/scenarios { TestClient, wait }
+import server/scenarios { TestClient, move_clock, wait }
 import ../share/lunar { date, year_2027, year_2028 }
 import ./account { signed_in }
 import ./almanac { DrawnTable, counted_days, unbroken_from }
@@ -61,6 +61,13 @@ test "a household sees what it follows and its own days, in both calendars"
   })
 }
 
+// Saves a passing that's still to come, as an earlier release could. This may end their session.
+fn save_early(name: Str, saved: Remembrance) {
+  move_clock(24h * 1500)
+  _ = signed_in(name).send(Server.remembrances.add(saved))
+  move_clock(24h * -1500)
+}
+
 // The claims don't say that an entry comes only once, or which of a date's entries is first.
 test "in any table, the lists have what a walk finds, with a household's own days first" (
   table: DrawnTable,
@@ -89,22 +96,23 @@ test "in any table, the lists have what a walk finds, with a household's own day
     // These have their years, so each may have a hundredth day too.
     for at, when in awkward_versions(drawn, years) {
       saved = Remembrance { ..passed_on(when, [2028, 2027, 2026, 2029][at]), name: "Passed {at}" }
-      _ = ann.send(Server.remembrances.add(saved))
+      save_early("ann", saved)
       for (day, _) in walk(when, years) { walked.push((day, 4 + at, saved.name)) }
       if counted_hundredth(saved, years) is some(day) and counted_days(years).has(day) {
         walked.push((day, 4 + at, "{saved.name}, hundredth day"))
       }
     }
 
+    reader = signed_in("ann")
     expected = walked.sorted().map(((day, _, name)) => (day, name))
     known = unbroken_from(counted_days(years), date("2027-03-01"))
-    expect dates_and_names(ann.send(Server.agenda.upcoming()).entries)
+    expect dates_and_names(reader.send(Server.agenda.upcoming()).entries)
       == expected.filter(((day, name)) => {
         known.has(day) and day <= date("2028-03-01") and not name.starts_with("Unfollowed")
       })
 
     for month in Set.of(expected.map(((day, _)) => day.year_month())) {
-      expect dates_and_names(ann.send(Server.agenda.calendar(month)).entries)
+      expect dates_and_names(reader.send(Server.agenda.calendar(month)).entries)
         == expected.filter(((day, _)) => day.year_month() == month)
     }
   })
@@ -119,15 +127,11 @@ fn dates_and_names(listed: [Entry]) -> List<(Date, Text)> {
 test "the list covers twelve months, and counts years from the first anniversary"
     with scenarios, test_tabs {
   play(() => {
-    (_, ann) = (temple_office(), householder("ann"))
+    _ = (temple_office(), householder("ann"))
 
     // In 2028 these fall on March 1 and March 2. Grandfather's hundredth day is in between.
-    _ = ann.send(Server.remembrances.add(Remembrance {
-      ..grandfather(),
-      when: yearly(2, 6),
-      year: 2027,
-    }))
-
+    save_early("ann", Remembrance { ..grandfather(), when: yearly(2, 6), year: 2027 })
+    ann = signed_in("ann")
     _ = remember(ann, "Aunt", yearly(2, 7))
     tab = ann.open_tab("/")
     expect tab.texts(css(".away")) == ["In 12 days", "In 13 days", "In 111 days", "In 366 days"]

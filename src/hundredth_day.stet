@@ -37,7 +37,7 @@ fn count_from_passing(almanac: Almanac, saved: Remembrance) -> Date? {
   Date.from_day_number((try date_of_passing(almanac, saved)).day_number() + 99)
 }
 
-fn date_of_passing(almanac: Almanac, saved: Remembrance) -> Date? {
+pub fn date_of_passing(almanac: Almanac, saved: Remembrance) -> Date? {
   claim every date: Date { (result == date) == is_passing(almanac, saved, date) }
 
   if saved.occasion is not :passing { return none }

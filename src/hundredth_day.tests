@@ -1,4 +1,4 @@
-import calls { Edit }
+import calls { Edit, Seen }
 import test_tabs { BrowserTab, css }
 import server/scenarios { TestClient, checkpoint }
 import ../share/lunar { LunarYear, date, year_2026, year_2027, year_2028 }
@@ -11,6 +11,7 @@ import ./remembrances
 import ./removal_requests { set_clock }
 import ./samples { sample_years }
 import ./state { Occasion, YearOfEvent }
+import ./years
 import ./yearly { Yearly, awkward_versions, walk, yearly }
 
 // He passed on November 23, 2026.
@@ -143,7 +144,6 @@ test "the page follows each change to the day, and gives a hundredth day that's 
       (passed_on(yearly(3, 1), 2026), "Jul 25, 2026 · 6th month, day 12"),
       (passed_on(yearly(8, 30, :skip), 2026), none),
       (passed_on(yearly(10, 15), 1987), none),
-      (passed_on(yearly(10, 15), 2030), "No date in the table yet"),
     ]
 
     for (changed, expected) in cases {
@@ -151,6 +151,13 @@ test "the page follows each change to the day, and gives a hundredth day that's 
       tab.visit("/ancestors/{id}")
       expect fact(tab, "Hundredth day") == expected
     }
+  })
+}
+
+test "a hundredth day that's past the table's end has no date" with scenarios, test_tabs {
+  play(() => {
+    (ann, id) = mourning(passed_on(yearly(10, 15), 2030), "2030-12-01T12:00")
+    expect fact(ann.open_tab("/ancestors/{id}"), "Hundredth day") == "No date in the table yet"
   })
 }
 
@@ -262,7 +269,7 @@ test "a passing that's given the Gregorian year in January is refused, with both
   play(() => {
     ann = ann_at("2027-01-08T12:00")
     (tab, since) = (ann.open_tab("/ancestors/new"), checkpoint())
-    refusal = "That passing would be on December 22, 2027, which is still to come. Today is in the lunar year 2026."
+    refusal = "That passing would be on 2027-12-22, which is still to come. Today is in the lunar year 2026."
     enter_passing(tab, "11", "25", "2027")
     tab.click("Save")
     expect tab.is_visible(refusal) and ann.send(Server.remembrances.list())?.size == 0
@@ -276,10 +283,70 @@ test "a passing that's given the Gregorian year in January is refused, with both
     tab.click("Save")
     expect tab.is_visible(refusal)
     expect hundredths_coming_up(ann) == ["2027-04-11 3/5"]
-    expect not since.was_logged("December")
+    expect not since.was_logged("2027-12-22")
 
     tab.visit("{tab.address()}?lang=zh-TW")
     tab.click("儲存")
-    expect tab.is_visible("這個忌日會是2027年12月22日，還沒有到。今天是農曆 2026 年。")
+    expect tab.is_visible("這個忌日會是 2027-12-22，還沒有到。今天是農曆 2026 年。")
+  })
+}
+
+test "today's passing is saved from midnight in Tainan, and tomorrow's is refused" with scenarios {
+  time_of_day = each("00:00", "12:00", "23:59")
+  play(() => {
+    (ann, _) = mourning(passed_on(yearly(12, 1), 2026), "2027-01-08T{time_of_day}")
+    expect ann.send(Server.remembrances.add(passed_on(yearly(12, 2), 2026))) fails e
+      and e.message.contains("2027-01-09")
+    expect hundredths_coming_up(ann) == ["2027-04-17 3/11"]
+  })
+}
+
+test "only a passing that the table has a date for is checked" with scenarios {
+  play(() => {
+    (ann, when) = (ann_at("2027-01-08T12:00"), yearly(11, 25))
+    for saved in [
+      Remembrance { ..passed_on(when, 2027), occasion: :birthday },
+      Remembrance { ..passed_on(when, 2027), occasion: :other },
+      passed_on(when, none),
+      passed_on(when, 1987),
+      passed_on(when, 2040),
+      passed_on(yearly(3, 30, :skip), 2027),
+    ] {
+      expect ann.send(Server.remembrances.add(saved)) succeeds
+    }
+  })
+}
+
+test "if the table doesn't have today, a refusal doesn't guess its lunar year" with scenarios {
+  play(() => {
+    ann = ann_at("2027-01-08T12:00")
+    signed_in("admin").send(Server.years.remove(Seen.of(year_2026())))
+    expect ann.send(Server.remembrances.add(passed_on(yearly(11, 25), 2027))) fails e
+      and e.message == "That passing would be on 2027-12-22, which is still to come."
+  })
+}
+
+// Saves a day as it could be before its year was in the table, or before passings were checked.
+fn save_unchecked(member: TestClient, saved: Remembrance) -> Text {
+  admin = signed_in("admin")
+  year = sample_years().first_where(it => it.number() == saved.year) else panic("not a sample")
+  admin.send(Server.years.remove(Seen.of(year)))
+  id = member.send(Server.remembrances.add(saved))
+  _ = admin.send(Server.years.add(year))
+  id
+}
+
+test "one that's already saved stays, and can be corrected or deleted" with scenarios {
+  play(() => {
+    (ann, early) = (ann_at("2027-01-08T12:00"), passed_on(yearly(11, 25), 2027))
+    (first, second) = (save_unchecked(ann, early), save_unchecked(ann, early))
+    noting = Edit.of(early, Remembrance { ..early, note: "Pears" })
+    expect ann.send(Server.remembrances.update(first, noting)) fails e and e.kind is :invalid
+    expect ann.send(Server.remembrances.one(first)).remembrance == early
+
+    corrected = passed_on(yearly(11, 25), 2026)
+    _ = ann.send(Server.remembrances.update(first, Edit.of(early, corrected)))
+    ann.send(Server.remembrances.remove(second, Seen.of(early)))
+    expect ann.send(Server.remembrances.list())?.map(it => it.remembrance) == [corrected]
   })
 }

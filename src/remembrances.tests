@@ -5,6 +5,7 @@ import ./households { householder, roster_of }
 import ./invitations { relative_of }
 import ./main { play }
 import ./observances { post }
+import ./removal_requests { set_clock }
 import ./yearly { Yearly, yearly }
 import ./years { temple_office }
 
@@ -202,6 +203,7 @@ test "an edit doesn't overwrite a relative's until the person says so" with scen
 test "a day can be filled in from its Gregorian date, if that's in the table"
     with scenarios, test_tabs {
   play(() => {
+    set_clock("2028-06-27T12:00")
     (_, tab) = (temple_office(), householder("ann").open_tab("/ancestors/new"))
     tab.type("Who is remembered", "Uncle")
     tab.click("I only know the Gregorian date")
@@ -213,7 +215,7 @@ test "a day can be filled in from its Gregorian date, if that's in the table"
     expect tab.is_visible("Day of passing · 2028")
     expect tab.texts(css(".facts dd")) == [
       "5th month, day 5",
-      "Jun 9, 2027",
+      "Jun 27, 2028",
       "Oct 4, 2028 · 8th month, day 16",
       "Keep it in the leap month",
     ]

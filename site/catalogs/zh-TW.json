@@ -381,6 +381,8 @@
   "text: These months add up to {days} days, but a year with no leap month has 353 to 355.": "這些月份合計 {days} 天，但沒有閏月的一年應為 353 至 355 天。",
   "text: These months add up to {days} days, but a year with a leap month has 383 to 385.": "這些月份合計 {days} 天，但有閏月的一年應為 383 至 385 天。",
   "text: The next year would begin on {date}, but a year begins between January 21 and February 20. Check the leap month.": "下一年會從 {date} 開始，但正月初一應在 1 月 21 日至 2 月 20 日之間。請檢查閏月。",
+  "text: That passing would be on {date}, which is still to come. Today is in the lunar year {year}.": "這個忌日會是 {date}，還沒有到。今天是農曆 {year} 年。",
+  "text: That passing would be on {date}, which is still to come.": "這個忌日會是 {date}，還沒有到。",
   "text: Someone has already asked to remove the head.": "已經有人申請移除戶長。",
   "text: That request is no longer open.": "這項申請已經結束。",
   "text: Only the head, or whoever asked, can end this request.": "只有戶長或申請人可以結束這項申請。",
