@@ -350,3 +350,31 @@ test "one that's already saved stays, and can be corrected or deleted" with scen
     expect ann.send(Server.remembrances.list())?.map(it => it.remembrance) == [corrected]
   })
 }
+
+// ## A passing in a repeated month
+
+fn fill_in(tab: BrowserTab, day: Str) {
+  tab.type("Who is remembered", "Grandfather Wu")
+  tab.click("I only know the Gregorian date")
+  tab.type("Gregorian date", day)
+  tab.click("Use this date")
+}
+
+test "a passing that's filled in keeps its hundredth day, whichever month its anniversaries are in"
+    with scenarios, test_tabs {
+  set_time_limit(2m)
+  (passing, expected) = each(
+    ("2028-07-02", "Oct 9, 2028 · 8th month, day 21"),
+    ("2028-06-02", "Sep 9, 2028 · 7th month, day 21"),
+  )
+  play(() => {
+    tab = ann_at("2028-07-10T12:00").open_tab("/ancestors/new")
+    fill_in(tab, passing)
+    for choice in ["the ordinary month", "the leap month", "both"] {
+      tab.click("Keep it in {choice}")
+      tab.click("Save")
+      expect fact(tab, "Hundredth day") == expected
+      tab.click("Edit")
+    }
+  })
+}
