@@ -1,10 +1,11 @@
 // The hundredth day after a passing (百日), which comes just once.
 import time { Date }
+import ../share/lunar { LunarDate }
 import ./almanac { Almanac }
 import ./dates { Day, day_of }
 import ./state { Remembrance }
 import ./yearly
-import ./yearly { Occurrence }
+import ./yearly { IfDoubled, Occurrence, Yearly }
 
 pub type Hundredth = on(Day) | beyond_table
 
@@ -59,6 +60,28 @@ pub proof fn comes_once_and_alone(almanac: Almanac, saved: Remembrance, date: Da
     }
   } by {
     yearly.are_a_month_or_a_year_apart(saved.when, almanac, a, b)
+  }
+}
+
+// Once a family has said which month the passing was in, where they keep its anniversaries never
+// moves the hundredth day. It's counted from the day that they named.
+pub proof fn stays_once_answered(almanac: Almanac, saved: Remembrance, choice: IfDoubled) {
+  spec rechosen = Remembrance { ..saved, when: Yearly { ..saved.when, if_doubled: choice } }
+  claim if saved.passed_in is not none {
+    date_of_passing(almanac, rechosen) == date_of_passing(almanac, saved)
+      and look_up(almanac, rechosen) == look_up(almanac, saved)
+  }
+
+  claim if saved.occasion is :passing
+      and saved.passed_in is some(which)
+      and saved.year is some(year)
+      and almanac.to_gregorian(LunarDate {
+        year,
+        month: saved.when.month,
+        is_leap: which is :leap,
+        day: saved.when.day,
+      }) is some(named) {
+    date_of_passing(almanac, saved) == named
   }
 }
 

@@ -72,13 +72,17 @@ pub FollowIndexes is store.Indexes<(Text, Text), Follow> {
 pub type Occasion = passing | birthday | other
 pub type YearOfEvent = Int where 1000 <= it <= 2199, "Write the year in four digits, such as 1987."
 
-// `year` is the lunar year of the passing or the birth, if the household knows it.
+pub type WhichMonth = ordinary | leap
+
+// `year` is the lunar year of the passing or the birth, if the household knows it. If that year
+// repeats the month, `passed_in` says which of the two the passing was in.
 pub data Remembrance {
   name: Title,
   occasion: Occasion,
   when: Yearly,
   year: YearOfEvent?,
   note: Details,
+  passed_in: WhichMonth? = none,
 }
 
 // Whoever may read a remembrance day may read all of it.
