@@ -45,6 +45,7 @@ None.
 - When a month has no 30th, a day that's set for the 30th moves to the 29th, moves to the next day or is skipped, as was chosen for it.
 - When a month is repeated, a day in it is kept in the ordinary month, the leap month or both, as was chosen for it.
 - A hundredth day is exactly 99 days after the passing, whatever the months' lengths.
+- Once a passing's month is answered, the choice for a repeated month never moves its hundredth day. The answer never moves a yearly date.
 - No day is added or saved with a passing that the table puts after today.
 
 ## Other rules that a user would notice
@@ -81,7 +82,10 @@ None.
 - The page follows the browser's language until someone picks one. A reminder is in the language that its member chose, and other mail is in English.
 
 ### The hundredth day
-- A day of passing that has its lunar year has one hundredth day. The passing is the first date on which the day falls in that year, by its own choices, so one that's kept in both months and skipped in the first counts from the leap month.
+- A day of passing that has its lunar year has one hundredth day.
+- If the table repeats its month in that year, the form asks which of the two it was in, and the day isn't added or saved without an answer. The passing is then in that month, by the choice for a missing 30th. An answer is ignored if that year doesn't repeat that month.
+- Filling in a Gregorian date answers that, and changing the month or the year by hand clears the answer.
+- With no answer, as for a day that was saved earlier, the passing is the first date on which the day falls in that year, by its own choices. So one that's kept in both months and skipped in the first counts from the leap month.
 - A passing that's still to come is refused with its date, and with today's lunar year if the table has today. One that has no date, as when it's skipped, isn't checked. One that's already saved stays until it's corrected or deleted, and nothing else in it can be changed meanwhile.
 - There's none if the passing is skipped or has no date in the table, and the day's page then says nothing of it. Otherwise that page gives it in both calendars, even once it's past, or says "No date in the table yet" if the table doesn't have it.
 - It's among the household's own days in what's coming up and the calendar, with "Hundredth day" in place of the occasion and years on. It never says that it was moved, even if the passing was. In the calendar file, "Hundredth day" follows the name in the event's title.

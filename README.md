@@ -30,8 +30,9 @@ The form fills in New Year's Day from where the year before ends, so a wrong tot
 | Every date inside the table converts to the other calendar and back unchanged, starting from either. No date outside it converts. A year's days are counted off in order, with a leap month after the one that it repeats. | That the converter gives the table's answer, and its reason when there's no date. |
 | A missing or doubled day falls where its choices say, and never on a date outside the table. | |
 | A day's next date is the first that it falls on from today, and there's none if a gap in the table comes first. Its schedule has every time that it comes round from this lunar year on. | That each list and page asks about the right day, and the schedule's order. |
-| A hundredth day is exactly 99 days after the passing, which is the first date that the day's choices give in its lunar year. Only a day of passing has one, and it does whenever the table has both dates. It comes once, and never on one of that day's yearly dates. | That the day's page gives it, that the calendar file has it, and the wording. |
-| No day is added or saved with a passing that the table puts after today, and that check refuses no other. **A passing outside the table isn't checked,** and nor is one that's skipped. | What the refusal says, and that a day that's already saved can be corrected or deleted. |
+| A hundredth day is exactly 99 days after the passing, which is in the month that the family answered, or with no answer is the first date that the day's choices give in its lunar year. Only a day of passing has one, and it does whenever the table has both dates. It comes once, and never on one of that day's yearly dates. | That the day's page gives it, that the calendar file has it, and the wording. |
+| Once a passing's month is answered, the choice for a repeated month never moves its hundredth day. No passing in a month that the table repeats is added or saved without an answer. | When the form asks, that filling in a date answers, and that an answer leaves "Year by year" alone. |
+| No day is added or saved with a passing that the table puts after today. These two checks refuse no other day. **A passing outside the table isn't checked,** and nor is one that's skipped. | What the refusal says, and that a day that's already saved can be corrected or deleted. |
 | What's coming up has the household's own days, their hundredth days and the observances that it follows, on every date that they fall on, in order of date, and nothing else. It covers twelve months, or stops at the first gap. A month of the calendar has the same, with every observance. | That "today" is Tainan's, that no entry is listed twice, and that a household's own days come first on a date. |
 
 The date tests also compare all of this with counting off the days, in drawn tables of four years with gaps. Nothing compares a year with the almanac.

@@ -68,6 +68,8 @@ pub fn LunarYear.leap_month(self, number: MonthNumber) -> Month? {
   Month { number, is_leap: true, start: repeated.start + repeated.length, length: leap.length }
 }
 
+pub fn LunarYear.repeats(self, number: MonthNumber) -> Bool { @leap?.number == number }
+
 // All twelve or thirteen, in order.
 pub fn LunarYear.months(self) -> List<Month> {
   var months = List<Month>()

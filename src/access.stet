@@ -131,6 +131,7 @@ pub fn Member.remembrance(self, db: State, id: Str) -> Remembrance {
 }
 
 pub fn Member.save_remembrance(self, edit db: State, id: Str, day: Remembrance, today: Date) {
+  proved require not hundredth_day.lacks_its_month(db.almanac, day)
   proved require not hundredth_day.is_still_to_come(db.almanac, day, today)
 
   db.remembrances.put((@household_id, id), Private(@household_id, day))

@@ -72,6 +72,7 @@ fn save_early(name: Str, saved: Remembrance) {
 test "in any table, the lists have what a walk finds, with a household's own days first" (
   table: DrawnTable,
   drawn: Yearly,
+  passed_in: state.WhichMonth,
 ) with scenarios {
   set_time_limit(2m)
   years = table.entered()
@@ -95,7 +96,8 @@ test "in any table, the lists have what a walk finds, with a household's own day
 
     // These have their years, so each may have a hundredth day too.
     for at, when in awkward_versions(drawn, years) {
-      saved = Remembrance { ..passed_on(when, [2028, 2027, 2026, 2029][at]), name: "Passed {at}" }
+      passing = passed_on(when, [2028, 2027, 2026, 2029][at], passed_in: passed_in)
+      saved = Remembrance { ..passing, name: "Passed {at}" }
       save_early("ann", saved)
       for (day, _) in walk(when, years) { walked.push((day, 4 + at, saved.name)) }
       if counted_hundredth(saved, years) is some(day) and counted_days(years).has(day) {

@@ -224,6 +224,8 @@ const observance_steps: List<Step> =
 
 const remembrance_steps: List<Step> = yearly_steps + [
   :enter("Who is remembered", "Uncle"),
+  :enter("Lunar year, if known", "2028"),
+  :click("It was in the ordinary month"),
   :enter("Occasion", "birthday"),
   :enter("Lunar year, if known", "20"),
   :enter("Offerings and other notes", "Pears"),

@@ -42,7 +42,31 @@ pub fn date_of_passing(almanac: Almanac, saved: Remembrance) -> Date? {
   claim every date: Date { (result == date) == is_passing(almanac, saved, date) }
 
   if saved.occasion is not :passing { return none }
-  saved.when.in_year(almanac, try saved.year).first_where(kept => kept.date is not none)?.date
+  if_doubled: IfDoubled = match saved.passed_in {
+    some(:ordinary) => :ordinary
+    some(:leap) => :leap
+    none => saved.when.if_doubled
+  }
+
+  times = Yearly { ..saved.when, if_doubled }.in_year(almanac, try saved.year)
+  times.first_where(kept => kept.date is not none)?.date
+}
+
+// Whether it's a passing in a month that its year repeats, and doesn't say which of the two.
+pub fn lacks_its_month(almanac: Almanac, saved: Remembrance) -> Bool {
+  claim result
+    == (saved.occasion is :passing
+      and saved.passed_in is none
+      and saved.year is some(number)
+      and almanac.to_gregorian(LunarDate {
+        year: number,
+        month: saved.when.month,
+        is_leap: true,
+        day: 1,
+      }) is not none)
+
+  year = almanac.year(saved.year else return false) else return false
+  saved.occasion is :passing and saved.passed_in is none and year.repeats(saved.when.month)
 }
 
 // A family is never given two hundredth days, or one on an anniversary. The page and the calendar
@@ -52,14 +76,14 @@ pub proof fn comes_once_and_alone(almanac: Almanac, saved: Remembrance, date: Da
   claim not (falls_on(almanac, saved, date) and saved.when.falls_on(almanac, date))
 
   prove every a: Occurrence, b: Occurrence {
-    if saved.when.occurs(almanac, a)
+    if may_be_passing(almanac, saved, a)
         and saved.when.occurs(almanac, b)
         and a.date is some(passing)
         and b.date is some(later) {
       time.days_between(passing, later) != 99
     }
   } by {
-    yearly.are_a_month_or_a_year_apart(saved.when, almanac, a, b)
+    yearly.are_a_month_or_a_year_apart(in_both_months(saved.when), almanac, a, b)
   }
 }
 
@@ -98,16 +122,23 @@ pub spec fn is_still_to_come(almanac: Almanac, saved: Remembrance, today: Date) 
   any passing: Date { is_passing(almanac, saved, passing) and today < passing }
 }
 
-// Whether it's a day of passing, and `date` is the first that it falls on in its own lunar year.
+// Whether it's a day of passing, and `date` is the first that the passing may have been on.
 spec fn is_passing(almanac: Almanac, saved: Remembrance, date: Date) -> Bool {
-  year = saved.year else return false
   saved.occasion is :passing
-    and (any kept: Occurrence {
-      kept.year == year and saved.when.occurs(almanac, kept) and kept.date == date
-    })
+    and (any kept: Occurrence { may_be_passing(almanac, saved, kept) and kept.date == date })
     and every kept: Occurrence {
-      if kept.year == year and saved.when.occurs(almanac, kept) and kept.date is some(other) {
-        date <= other
-      }
+      if may_be_passing(almanac, saved, kept) and kept.date is some(other) { date <= other }
     }
 }
+
+// In a repeated month, an answer decides. Otherwise the day's own choices do.
+spec fn may_be_passing(almanac: Almanac, saved: Remembrance, kept: Occurrence) -> Bool {
+  if kept.year != saved.year { return false }
+  if saved.passed_in is some(which) and almanac.year(kept.year)?.leap?.number == saved.when.month {
+    in_both_months(saved.when).occurs(almanac, kept) and kept.in_leap_month == (which is :leap)
+  } else {
+    saved.when.occurs(almanac, kept)
+  }
+}
+
+spec fn in_both_months(when: Yearly) -> Yearly { Yearly { ..when, if_doubled: :both } }

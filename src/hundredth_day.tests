@@ -10,15 +10,15 @@ import ./main { play }
 import ./remembrances
 import ./removal_requests { set_clock }
 import ./samples { sample_years }
-import ./state { Occasion, YearOfEvent }
+import ./state { Occasion, WhichMonth, YearOfEvent }
 import ./years
 import ./yearly { Yearly, awkward_versions, walk, yearly }
 
 // He passed on November 23, 2026.
 pub fn grandfather_wu() -> Remembrance { passed_on(yearly(10, 15), 2026) }
 
-pub fn passed_on(when: Yearly, year: YearOfEvent?) -> Remembrance {
-  Remembrance { name: "Grandfather Wu", occasion: :passing, when, year, note: "" }
+pub fn passed_on(when: Yearly, year: YearOfEvent?, passed_in: WhichMonth? = none) -> Remembrance {
+  Remembrance { name: "Grandfather Wu", occasion: :passing, when, year, note: "", passed_in }
 }
 
 fn described(saved: Remembrance, years: [LunarYear] = sample_years()) -> Text {
@@ -46,7 +46,7 @@ test "a passing on a missing 30th follows its choice" {
   expect described(passed_on(yearly(8, 30, :skip), 2026)) == "none"
 }
 
-test "a passing in a repeated month counts from the first date that it falls on" {
+test "with no answer, a passing in a repeated month counts from the first date that it falls on" {
   expect described(passed_on(yearly(5, 10, if_doubled: each(:ordinary, :both)), 2028))
     == "2028-09-09 7/21"
   expect described(passed_on(yearly(5, 10, if_doubled: :leap), 2028)) == "2028-10-09 8/21"
@@ -56,6 +56,20 @@ test "a passing in a repeated month counts from the first date that it falls on"
   year.lengths[4] = 29
   year.leap = lunar.LeapMonth { number: 5, length: 30 }
   expect described(passed_on(yearly(5, 30, :skip, :both), 2028), [year]) == "2028-10-28 9/11"
+}
+
+test "an answer picks the month, and then the choice for a missing 30th applies" {
+  // In 2028 only the ordinary 5th month has a 30th, and 2027 repeats no month.
+  choice = each(IfDoubled.ordinary, IfDoubled.leap, IfDoubled.both)
+  expect described(passed_on(yearly(5, 30, :skip, choice), 2028, passed_in: :ordinary))
+    == "2028-09-29 8/11"
+  expect described(passed_on(yearly(5, 30, :day_before, choice), 2028, passed_in: :leap))
+    == "2028-10-28 9/11"
+  expect described(passed_on(yearly(5, 30, :day_after, choice), 2028, passed_in: :leap))
+    == "2028-10-29 9/12"
+  expect described(passed_on(yearly(5, 30, :skip, choice), 2028, passed_in: :leap)) == "none"
+  expect described(passed_on(yearly(5, 10, :skip, choice), 2027, passed_in: :leap))
+    == "2027-09-21 8/21"
 }
 
 test "nothing is guessed of a passing or a hundredth day that's outside the table" {
@@ -68,7 +82,16 @@ test "nothing is guessed of a passing or a hundredth day that's outside the tabl
 // Finds the passing by a walk through the table, and counts off the days as a family would.
 pub fn counted_hundredth(saved: Remembrance, years: [LunarYear]) -> Date? {
   if saved.occasion != :passing { return none }
-  var day = (try walk(saved.when, years).first_where(((_, kept)) => kept.year == saved.year)).0
+  is_repeated =
+    years.any(it => it.first_day.year == saved.year and it.leap?.number == saved.when.month)
+  times = if is_repeated and saved.passed_in is some(which) {
+    walk(Yearly { ..saved.when, if_doubled: :both }, years)
+      .filter(((_, kept)) => kept.in_leap_month == (which is :leap))
+  } else {
+    walk(saved.when, years)
+  }
+
+  var day = (try times.first_where(((_, kept)) => kept.year == saved.year)).0
   for _ in 2..=100 { day = days_after(day, 1) }
   day
 }
@@ -76,12 +99,13 @@ pub fn counted_hundredth(saved: Remembrance, years: [LunarYear]) -> Date? {
 test "in any table, the hundredth day is the one that's counted off" (
   table: DrawnTable,
   drawn: Yearly,
+  passed_in: WhichMonth?,
 ) {
   years = table.entered()
   (almanac, days) = (almanac_of(years), counted_days(years))
   for when in awkward_versions(drawn, years) {
     for year in 2025..=2030 {
-      saved = passed_on(when, year)
+      saved = passed_on(when, year, passed_in: passed_in)
       expected: Hundredth? = match counted_hundredth(saved, years) {
         some(day) if days.get(day) is some(lunar) => :on(Day { date: day, lunar })
         some(_) => :beyond_table
@@ -243,14 +267,15 @@ test "what's coming up follows each change to the day, and never says that it wa
   })
 }
 
-test "a passing in a repeated month has one hundredth day coming up" with scenarios {
+test "an unanswered passing in a repeated month has one hundredth day coming up" with scenarios {
   (choice, expected) = each(
     (yearly.IfDoubled.ordinary, "2028-09-09 7/21"),
     (yearly.IfDoubled.both, "2028-09-09 7/21"),
     (yearly.IfDoubled.leap, "2028-10-09 8/21"),
   )
   play(() => {
-    (ann, _) = mourning(passed_on(yearly(5, 10, if_doubled: choice), 2028), "2028-07-10T12:00")
+    ann = ann_at("2028-07-10T12:00")
+    _ = save_unchecked(ann, passed_on(yearly(5, 10, if_doubled: choice), 2028))
     expect hundredths_coming_up(ann) == [expected]
   })
 }
@@ -376,5 +401,85 @@ test "a passing that's filled in keeps its hundredth day, whichever month its an
       expect fact(tab, "Hundredth day") == expected
       tab.click("Edit")
     }
+  })
+}
+
+const question = "That year repeats this month. Which was the passing in?"
+const unanswered = "Say whether the passing was in the ordinary month or the leap month."
+
+test "the form asks which month only of a passing in a repeated one, and needs an answer"
+    with scenarios, test_tabs {
+  play(() => {
+    ann = ann_at("2028-07-10T12:00")
+    tab = ann.open_tab("/ancestors/new")
+    for (month, year, occasion) in [
+      ("6", "2028", "passing"),
+      ("5", "2027", "passing"),
+      ("5", "", "passing"),
+      ("5", "2028", "birthday"),
+    ] {
+      enter_passing(tab, month, "10", year)
+      tab.type("Occasion", occasion)
+      expect not tab.is_visible(question)
+    }
+
+    tab.type("Occasion", "passing")
+    tab.click("Save")
+    expect tab.is_visible(question) and tab.is_visible(unanswered)
+    expect ann.send(Server.remembrances.list())?.size == 0
+
+    tab.click("It was in the leap month")
+    tab.reload()
+    tab.click("Save")
+    expect fact(tab, "Hundredth day") == "Oct 9, 2028 · 8th month, day 21"
+    expect fact(tab, "If the month is repeated") == "Keep it in the ordinary month"
+  })
+}
+
+test "an answer isn't carried over to another month or year" with scenarios, test_tabs {
+  (filled_in, label, text) =
+    each(("2028-05-04", "Lunar month", "5"), ("2027-06-14", "Lunar year, if known", "2028"))
+  play(() => {
+    tab = ann_at("2028-07-10T12:00").open_tab("/ancestors/new")
+    fill_in(tab, filled_in)
+    tab.click("Save")
+    tab.click("Edit")
+    tab.type(label, text)
+    tab.reload()
+    tab.click("Save")
+    expect tab.is_visible(unanswered)
+  })
+}
+
+test "whether a passing is still to come goes by its answer" with scenarios {
+  play(() => {
+    ann = ann_at("2028-06-25T12:00")
+    in_leap = passed_on(yearly(5, 10, if_doubled: :ordinary), 2028, passed_in: :leap)
+    expect ann.send(Server.remembrances.add(in_leap)) fails e and e.message.contains("2028-07-02")
+    in_ordinary = passed_on(yearly(5, 10, if_doubled: :leap), 2028, passed_in: :ordinary)
+    _ = ann.send(Server.remembrances.add(in_ordinary))
+    expect hundredths_coming_up(ann) == ["2028-09-09 7/21"]
+  })
+}
+
+test "a day that has no answer counts by its choice until it's given one, which moves no anniversary"
+    with scenarios, test_tabs {
+  play(() => {
+    ann = ann_at("2027-01-08T12:00")
+    in_leap = save_unchecked(ann, passed_on(yearly(6, 10, if_doubled: :leap), 2025))
+    in_ordinary = save_unchecked(ann, passed_on(yearly(6, 10), 2025))
+    tab = ann.open_tab("/ancestors/{in_leap}")
+    expect fact(tab, "Hundredth day") == "Nov 10, 2025 · 9th month, day 21"
+    tab.visit("/ancestors/{in_ordinary}")
+    expect fact(tab, "Hundredth day") == "Oct 11, 2025 · 8th month, day 20"
+    year_by_year = tab.texts(css("tbody tr"))
+
+    tab.click("Edit")
+    tab.click("Save")
+    expect tab.is_visible(unanswered)
+    tab.click("It was in the leap month")
+    tab.click("Save")
+    expect fact(tab, "Hundredth day") == "Nov 10, 2025 · 9th month, day 21"
+    expect tab.texts(css("tbody tr")) == year_by_year and year_by_year.size == 5
   })
 }

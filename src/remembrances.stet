@@ -11,6 +11,7 @@ import ./state { State }
 
 pub type Occasion = state.Occasion
 pub type Remembrance = state.Remembrance
+pub type WhichMonth = state.WhichMonth
 pub type YearOfEvent = state.YearOfEvent
 
 // Anyone can join, so one household mustn't be able to fill the server.
@@ -85,10 +86,19 @@ fn save_day(edit db: State, member: Member, id: Str, remembrance: Remembrance, t
   member.save_remembrance(edit db, id, remembrance, today)
 }
 
-// Until the lunar New Year, it's easy to give the Gregorian year by mistake.
 fn check_passing(almanac: Almanac, remembrance: Remembrance, today: Date) {
-  claim fails == hundredth_day.is_still_to_come(almanac, remembrance, today)
+  claim fails
+    == (hundredth_day.lacks_its_month(almanac, remembrance)
+      or hundredth_day.is_still_to_come(almanac, remembrance, today))
 
+  if hundredth_day.lacks_its_month(almanac, remembrance) {
+    fail calls.invalid(
+      "Say whether the passing was in the ordinary month or the leap month.",
+      field: "passed_in",
+    )
+  }
+
+  // Until the lunar New Year, it's easy to give the Gregorian year by mistake.
   if hundredth_day.date_of_passing(almanac, remembrance) is some(passing) and today < passing {
     fail still_to_come(passing, almanac.to_lunar(today)?.year)
   }

@@ -381,6 +381,10 @@
   "text: These months add up to {days} days, but a year with no leap month has 353 to 355.": "這些月份合計 {days} 天，但沒有閏月的一年應為 353 至 355 天。",
   "text: These months add up to {days} days, but a year with a leap month has 383 to 385.": "這些月份合計 {days} 天，但有閏月的一年應為 383 至 385 天。",
   "text: The next year would begin on {date}, but a year begins between January 21 and February 20. Check the leap month.": "下一年會從 {date} 開始，但正月初一應在 1 月 21 日至 2 月 20 日之間。請檢查閏月。",
+  "text: That year repeats this month. Which was the passing in?": "那一年這個月有閏月，往生是在哪一個月？",
+  "text: It was in the ordinary month": "往生於本月",
+  "text: It was in the leap month": "往生於閏月",
+  "text: Say whether the passing was in the ordinary month or the leap month.": "請選擇往生是在本月還是閏月。",
   "text: That passing would be on {date}, which is still to come. Today is in the lunar year {year}.": "這個忌日會是 {date}，還沒有到。今天是農曆 {year} 年。",
   "text: That passing would be on {date}, which is still to come.": "這個忌日會是 {date}，還沒有到。",
   "text: Someone has already asked to remove the head.": "已經有人申請移除戶長。",

@@ -3,9 +3,10 @@ import drafts
 import editing { Draft }
 import messages { translate }
 import router
-import ../../share/lunar { LunarDate }
+import ../../share/lunar { LunarDate, LunarYear }
 import ../../src/households
-import ../../src/remembrances { Occasion, Remembrance, YearOfEvent }
+import ../../src/remembrances { Occasion, Remembrance, WhichMonth, YearOfEvent }
+import ../../src/years
 import ./converter { FromGregorian }
 import ./household_screen { NoHousehold }
 import ./layout { Field, Heading, SaveOrCancel, Shell }
@@ -14,6 +15,7 @@ import ./yearly_fields { Preview, YearlyFields, set_usual_choices }
 
 view NewRemembranceScreen() at "/ancestors/new" in Shell {
   live household = await Server.households.mine()
+  live entered = await Server.years.list()
   var draft = Draft<Remembrance>.blank().preset((edit new) => {
     new.occasion.set(:passing)
     set_usual_choices(edit new.when)
@@ -33,7 +35,7 @@ view NewRemembranceScreen() at "/ancestors/new" in Shell {
       >
         // What was begun for one household mustn't come back in another's form.
         <drafts.Autosave name="day for {household.roster.household_id}"/>
-        <RemembranceFields day={edit @draft}/>
+        <RemembranceFields day={edit @draft} entered={@entered}/>
         <SaveOrCancel
           on.click={
             form.reset()
@@ -50,6 +52,7 @@ view NewRemembranceScreen() at "/ancestors/new" in Shell {
 
 view EditRemembranceScreen(id: Text) at "/ancestors/{id}/edit" in Shell {
   live saved = await Server.remembrances.one(id)
+  live entered = await Server.years.list()
   var draft = Draft.of(@saved.remembrance)
 
   <Heading
@@ -68,7 +71,7 @@ view EditRemembranceScreen(id: Text) at "/ancestors/{id}/edit" in Shell {
       }
     >
       <drafts.Autosave name="day"/>
-      <RemembranceFields day={edit @draft}/>
+      <RemembranceFields day={edit @draft} entered={@entered}/>
       <SaveOrCancel
         on.click={
           form.reset()
@@ -80,13 +83,21 @@ view EditRemembranceScreen(id: Text) at "/ancestors/{id}/edit" in Shell {
   </div>
 }
 
-view RemembranceFields(edit day: Draft<Remembrance>) {
+view RemembranceFields(edit day: Draft<Remembrance>, entered: List<LunarYear>) {
+  live asks_which_month = @day.occasion.value() is some(:passing)
+    and @day.when.month.value() is some(month)
+    and entered.any(year => @day.year.value() == year.number() and year.repeats(month))
+
   fn fill_in(date: LunarDate) {
     @day.year.set(YearOfEvent.of(date.year))
     @day.when.month.set(date.month)
     @day.when.day.set(date.day)
     @day.when.if_doubled.set(if date.is_leap { :leap } else { :ordinary })
+    @day.passed_in.set(if date.is_leap { :leap } else { :ordinary })
   }
+
+  // An answer about one month mustn't be taken for an answer about another.
+  fn forget_answer() { @day.passed_in.set(none) }
 
   <Field label={translate("Who is remembered")} value={edit @day.name} required/>
   <div class="columns pair">
@@ -98,7 +109,12 @@ view RemembranceFields(edit day: Draft<Remembrance>) {
         }
       </select>
     </label>
-    <Field label={translate("Lunar year, if known")} inputmode="numeric" value={edit @day.year}/>
+    <Field
+      label={translate("Lunar year, if known")}
+      inputmode="numeric"
+      value={edit @day.year}
+      on.input={forget_answer()}
+    />
   </div>
 
   // The date that's looked up isn't in the draft, so it would be stored and quoted by itself.
@@ -112,7 +128,20 @@ view RemembranceFields(edit day: Draft<Remembrance>) {
       </FromGregorian>
     </div>
   </details>
-  <YearlyFields when={edit @day.when}/>
+  <YearlyFields when={edit @day.when} on.month_change={forget_answer()}>
+    if @asks_which_month {
+      <fieldset>
+        <legend>{translate("That year repeats this month. Which was the passing in?")}</legend>
+        for which in WhichMonth.all {
+          <label>
+            <input type="radio" value={which.name} checked={edit @day.passed_in}/> {
+              wording.passed_in(which)
+            }
+          </label>
+        }
+      </fieldset>
+    }
+  </YearlyFields>
   <div>
     <label>
       {translate("Offerings and other notes")} <textarea value={edit @day.note}></textarea>

@@ -2,7 +2,7 @@
 import locale
 import messages { translate }
 import ../../share/lunar { LunarDate }
-import ../../src/remembrances { Occasion }
+import ../../src/remembrances { Occasion, WhichMonth }
 import ../../src/yearly { IfDoubled, IfMissing }
 
 table Say                               | text: Literal? {
@@ -64,6 +64,13 @@ pub fn if_doubled(choice: IfDoubled) -> Text {
     :ordinary => translate("Keep it in the ordinary month")
     :leap => translate("Keep it in the leap month")
     :both => translate("Keep it in both")
+  }
+}
+
+pub fn passed_in(which: WhichMonth) -> Text {
+  match which {
+    :ordinary => translate("It was in the ordinary month")
+    :leap => translate("It was in the leap month")
   }
 }
 

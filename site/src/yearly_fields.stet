@@ -12,12 +12,13 @@ pub fn set_usual_choices(edit when: Draft<Yearly>) {
   when.if_doubled.set(:ordinary)
 }
 
-pub view YearlyFields(edit when: Draft<Yearly>) {
+// `children` go between the date and the choices for it.
+pub view YearlyFields(edit when: Draft<Yearly>, children: view() = view() {}, on.month_change) {
   <div class="columns pair">
     <div>
       <label>
         {translate("Lunar month")}
-        <select value={edit @when.month} required>
+        <select value={edit @when.month} on.change={on.month_change()} required>
           <MonthOptions/>
         </select>
       </label>
@@ -31,6 +32,7 @@ pub view YearlyFields(edit when: Draft<Yearly>) {
       </label>
     </div>
   </div>
+  children()
   if @when.day.value() == 30 {
     <fieldset>
       <legend>{translate("If the month has no 30th")}</legend>
