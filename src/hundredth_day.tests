@@ -483,3 +483,19 @@ test "a day that has no answer counts by its choice until it's given one, which 
     expect tab.texts(css("tbody tr")) == year_by_year and year_by_year.size == 5
   })
 }
+
+// ## Deleting a year
+
+test "staff are warned of hundredth days, in the same words whether or not anyone has one"
+    with scenarios, test_tabs {
+  saved = each(grandfather_wu(), passed_on(yearly(10, 15), none))
+  play(() => {
+    _ = mourning(saved, "2027-02-24T12:00")
+    tab = signed_in("admin").open_tab("/years")
+    tab.click("Earlier years")
+    tab.click("Delete 2026")
+    expect tab.texts(css("dialog p")) == [
+      "Nobody will see any dates in this year until it's entered again. Any hundredth days that are counted from it go too.",
+    ]
+  })
+}

@@ -5,7 +5,7 @@ import server/scenarios {
   Checkpoint, OutgoingCall, PeerResponse, checkpoint, close, listen_at, write_bytes, kill,
   send_sigterm, set_disk_fault, set_peer, start, stored_rows, wait,
 }
-import ../share/lunar { LeapMonth, LunarYear, date, year_2026 }
+import ../share/lunar { LeapMonth, LunarYear, date, year_2026, year_2027 }
 import ./account { sign_in_by_form, signed_in }
 import ./following
 import ./households { householder }
@@ -388,6 +388,55 @@ test "without names, no mail says whose day it is, or that it's a hundredth day"
         "A remembrance day|March 1, 2027 · 1st month, day 24 · In 4 days",
       ],
     ]
+  })
+}
+
+// ## A date that's taken back with no new one
+
+fn unconfirmed(name: Str, was: Str = "March 2, 2027") -> Text {
+  "{name} was given as {was}, which can no longer be confirmed. "
+    + "The day or the month table has changed, so please check it."
+}
+
+test "if the year of a passing is deleted, its hundredth day is unconfirmed until that's back"
+    with scenarios {
+  set_time_limit(2m)
+  play(() => {
+    (_, since) = the_wus()
+    wait_until("2027-02-24T12:00")
+    signed_in("admin").send(Server.years.remove(Seen.of(year_2026())))
+    wait_until("2027-02-26T12:00")
+    _ = signed_in("admin").send(Server.years.add(year_2026()))
+    wait_until("2027-03-04T00:00")
+    expect mail_to("ann", since) == [
+      ["02-23 07:00", wu("In 7 days")],
+      ["02-25 07:00", unconfirmed("Grandfather Wu's hundredth day")],
+      ["02-27 07:00", wu("In 3 days")],
+      ["03-02 07:00", wu("Today")],
+    ]
+  })
+}
+
+test "without names, a hundredth day and a yearly one are unconfirmed in the same words"
+    with scenarios {
+  set_time_limit(2m)
+  is_hundredth = each(true, false)
+  play(() => {
+    begin_at("2027-02-22T12:00")
+    (ann, since) = (signed_in("ann"), checkpoint())
+    set_choices(ann, Choices { ..named_week, has_names: false })
+    saved = if is_hundredth { grandfather_wu() } else { passed_on(yearly(1, 25), none) }
+    id = ann.send(Server.remembrances.add(saved))
+    wait_until("2027-02-24T12:00")
+    if is_hundredth {
+      clearing = Edit.of(saved, Remembrance { ..saved, year: none })
+      _ = signed_in("ann").send(Server.remembrances.update(id, clearing))
+    } else {
+      signed_in("admin").send(Server.years.remove(Seen.of(year_2027())))
+    }
+
+    wait_until("2027-02-26T00:00")
+    expect mail_to("ann", since)[1][..2] == ["02-25 07:00", unconfirmed("A remembrance day")]
   })
 }
 
