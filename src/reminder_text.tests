@@ -140,6 +140,28 @@ test "a hundredth day is taken back as one, but only if names were chosen" {
   expect correction(Moved { ..moved, next: none }, choices) == without
 }
 
+// A reminder can't tell whether the day has moved, or whether it or the table is at fault.
+test "whatever is taken back with no new date, the mail only says that it can't be confirmed" (
+  was: Mention,
+  name: Text,
+  choices: Choices,
+) {
+  news = Due {
+    today: was.date,
+    moved: [Moved { was, name, next: none }],
+    entries: [],
+    shortfall: none,
+  }
+
+  given = gregorian(was.date, choices.language)
+  expected: Text = match choices.language {
+    :english => " was given as {given}, which can no longer be confirmed. The day or the month table has changed, so please check it.\n"
+    :chinese => "先前通知為{given}，現在已無法確認。這個日子或月份表已有變動，請再查看。\n"
+  }
+
+  expect body(news, choices, [], "LINK").contains(expected)
+}
+
 test "a reminder names every lunar date and occasion as the page does" with scenarios, test_tabs {
   (language, tag, between) =
     each((Language.english, "en", ", day "), (Language.chinese, "zh-TW", ""))
