@@ -92,6 +92,7 @@ None.
 - "Next date" and "Year by year" are only about the yearly day.
 - Reminders announce it like any other entry, and keep it apart from the yearly day, even if one moves to the date that the other had.
 - If it moves or goes, the mail takes it back, with the new hundredth day if that's today or later, even beyond a gap in the table. It never offers the anniversary in its place. Deleting the whole remembrance day takes nothing back.
+- It goes if the passing's year is deleted. Staff are warned of that whenever they delete a year, in the same words whether or not anyone has one.
 - Without names, it's announced and taken back in the same words as any other remembrance day.
 
 ### Removing a head
@@ -109,7 +110,7 @@ None.
 - Turning them on is refused if mail isn't set up. Any other change is still taken.
 - Someone who stops being a member keeps their other choices. If they rejoin the same household and turn reminders on, nothing is repeated.
 - The server looks at 07:00 in Tainan, and sends one mail, or none if there's nothing to say. Later changes wait for the next 07:00, and so do reminders that were just turned on, and an account that was disabled when it looked.
-- The mail first takes back each date that the member was told of, today or later, on which that day no longer falls, as when its year has been deleted. It gives the next date, or says that there's none, and the old date then counts as untold. It says nothing of a day that's been deleted or is no longer followed.
+- The mail first takes back each date that the member was told of, today or later, on which that day no longer falls, as when its year has been deleted. It gives the next date, or with none says only that the old one can no longer be confirmed, and to check it. The old date then counts as untold. It says nothing of a day that's been deleted or is no longer followed.
 - A next date that a correction gives is still announced once it's near, and is taken back if it moves.
 - Then it has each entry in what's coming up that's today, or that's within the days ahead and hasn't been told for that date, in that list's order. An entry has its name, both dates, the days left, any occasion and years on, why it moved, and the titles of an observance's notices that are showing, newest first.
 - Last, if what's coming up stops short of the days ahead, it says where the table stops, or that it doesn't have today. Either is said once, and again only after a morning on which the table reached far enough, even if reminders were off that morning.

@@ -247,7 +247,7 @@ test "if a year is deleted its dates are taken back, and they're announced again
     expect mail_to("ann", since)[1..] == [
       [
         "01-12 07:00",
-        "Grandmother Lin is no longer on January 17, 2027. The month table has no next date for it.",
+        unconfirmed("Grandmother Lin", was: "January 17, 2027"),
         "The temple's month table doesn't have today, so nothing is listed until it does.",
       ],
       ["01-15 07:00", lin("In 2 days")],
@@ -365,7 +365,7 @@ test "a hundredth day that goes is taken back with no other date, unless its day
     wait_until("2027-03-04T00:00")
     expected: List<List<Text>> = [
       ["02-23 07:00", wu("In 7 days")],
-      ["02-25 07:00", "Grandfather Wu's hundredth day is no longer on March 2, 2027."],
+      ["02-25 07:00", unconfirmed("Grandfather Wu's hundredth day")],
     ]
 
     expect mail_to("ann", since) == expected[..if is_deleted { 1 } else { 2 }]

@@ -4,7 +4,6 @@ import time { Date }
 import ../share/lunar { LunarDate }
 import ../share/reminder_choices { Choices, Language }
 import ./agenda { Entry }
-import ./dates { Day }
 import ./due { Due, Moved, Shortfall }
 import ./state { Notice, Occasion }
 import ./yearly { IfMissing }
@@ -38,38 +37,32 @@ fn name_for(name: Str, is_remembrance: Bool, choices: Choices) -> Text {
 
 pub fn correction(moved: Moved, choices: Choices) -> Text {
   language = choices.language
-  name = name_for(moved.name, moved.was.is_remembrance, choices)
   was = gregorian(moved.was.date, language)
+  var name = name_for(moved.name, moved.was.is_remembrance, choices)
 
   // That it's a hundredth day would tell of a recent passing, so it's only said along with names.
-  if choices.has_names and moved.was.is_hundredth {
-    return hundredth_correction(name, was, moved.next, language)
-  }
+  says_hundredth = choices.has_names and moved.was.is_hundredth
+  if says_hundredth { name += pick(language, "'s hundredth day", "的百日") }
 
+  // The day may not have moved at all, as when a year that it's counted from has been deleted.
   next = moved.next else return pick(
     language,
-    "{name} is no longer on {was}. The month table has no next date for it.",
-    "{name}已不在{was}。月份表中沒有它的下一個日期。",
+    "{name} was given as {was}, which can no longer be confirmed. The day or the month table has changed, so please check it.",
+    "{name}先前通知為{was}，現在已無法確認。這個日子或月份表已有變動，請再查看。",
   )
   (date, lunar) = (gregorian(next.date, language), lunar_date(next.lunar, language))
+  if says_hundredth {
+    return pick(
+      language,
+      "{name} is no longer on {was}. It's on {date} ({lunar}).",
+      "{name}已不在{was}，改在{date}（{lunar}）。",
+    )
+  }
+
   pick(
     language,
     "{name} is no longer on {was}. It's next on {date} ({lunar}).",
     "{name}已不在{was}，下一次是{date}（{lunar}）。",
-  )
-}
-
-fn hundredth_correction(name: Str, was: Str, now_on: Day?, language: Language) -> Text {
-  day = now_on else return pick(
-    language,
-    "{name}'s hundredth day is no longer on {was}.",
-    "{name}的百日已不在{was}。",
-  )
-  (date, lunar) = (gregorian(day.date, language), lunar_date(day.lunar, language))
-  pick(
-    language,
-    "{name}'s hundredth day is no longer on {was}. It's on {date} ({lunar}).",
-    "{name}的百日已不在{was}，改在{date}（{lunar}）。",
   )
 }
 

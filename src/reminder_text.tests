@@ -1,6 +1,7 @@
 import test_tabs { css }
 import server/scenarios
 import ../share/lunar { date }
+import ./dates { Day }
 import ./due { Mention }
 import ./households { householder }
 import ./main { play }
@@ -63,7 +64,7 @@ fn busy_morning(choices: Choices) -> List<Text> {
 test "a reminder takes dates back, lists entries, says where the table stops, and links" {
   expect busy_morning(named_week) == [
     "Uncle is no longer on July 23, 2028. It's next on August 2, 2028 (6th month, day 12).",
-    "Feast is no longer on July 23, 2028. The month table has no next date for it.",
+    "Feast was given as July 23, 2028, which can no longer be confirmed. The day or the month table has changed, so please check it.",
     "Mother|July 20, 2028 · Leap 5th month, day 28 · Today|Birthday · 1 year on",
     "Rite|July 21, 2028 · Leap 5th month, day 29 · Tomorrow|"
       + "Kept on the 29th, as the month has no 30th|Notice: Bearers|Notice: Tea",
@@ -78,7 +79,7 @@ test "a reminder takes dates back, lists entries, says where the table stops, an
 test "the same reminder in Chinese" {
   expect busy_morning(Choices { ..named_week, language: :chinese }) == [
     "Uncle已不在2028年7月23日，下一次是2028年8月2日（六月十二）。",
-    "Feast已不在2028年7月23日。月份表中沒有它的下一個日期。",
+    "Feast先前通知為2028年7月23日，現在已無法確認。這個日子或月份表已有變動，請再查看。",
     "Mother|2028年7月20日 · 閏五月廿八 · 今天|冥誕 · 1 週年",
     "Rite|2028年7月21日 · 閏五月廿九 · 明天|逢小月，提前到廿九|公告：Bearers|公告：Tea",
     "Aunt|2028年7月22日 · 六月初一 · 2 天後|家祭|逢小月，順延到初一",
@@ -91,7 +92,7 @@ test "the same reminder in Chinese" {
 test "without names, a remembrance day has only its dates, even when one is taken back" {
   expect busy_morning(Choices { ..named_week, has_names: false })[..5] == [
     "A remembrance day is no longer on July 23, 2028. It's next on August 2, 2028 (6th month, day 12).",
-    "Feast is no longer on July 23, 2028. The month table has no next date for it.",
+    "Feast was given as July 23, 2028, which can no longer be confirmed. The day or the month table has changed, so please check it.",
     "A remembrance day|July 20, 2028 · Leap 5th month, day 28 · Today",
     "Rite|July 21, 2028 · Leap 5th month, day 29 · Tomorrow|"
       + "Kept on the 29th, as the month has no 30th|Notice: Bearers|Notice: Tea",
@@ -119,19 +120,19 @@ test "a hundredth day is taken back as one, but only if names were chosen" {
       Language.english,
       true,
       "Uncle's hundredth day is no longer on July 23, 2028. It's on August 2, 2028 (6th month, day 12).",
-      "Uncle's hundredth day is no longer on July 23, 2028.",
+      "Uncle's hundredth day was given as July 23, 2028, which can no longer be confirmed. The day or the month table has changed, so please check it.",
     ),
     (
       Language.chinese,
       true,
       "Uncle的百日已不在2028年7月23日，改在2028年8月2日（六月十二）。",
-      "Uncle的百日已不在2028年7月23日。",
+      "Uncle的百日先前通知為2028年7月23日，現在已無法確認。這個日子或月份表已有變動，請再查看。",
     ),
     (
       Language.english,
       false,
       "A remembrance day is no longer on July 23, 2028. It's next on August 2, 2028 (6th month, day 12).",
-      "A remembrance day is no longer on July 23, 2028. The month table has no next date for it.",
+      "A remembrance day was given as July 23, 2028, which can no longer be confirmed. The day or the month table has changed, so please check it.",
     ),
   )
   choices = Choices { ..named_week, language, has_names }

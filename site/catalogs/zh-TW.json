@@ -345,7 +345,7 @@
   "text: You can start with 2025 to 2030 and 18 common festivals, and then check them against the temple's almanac.": "您可以先載入 2025 至 2030 年與 18 個常見節慶，再對照本廟的農民曆核對。",
   "text: Load the samples": "載入範例",
   "text: This year needs correction.": "這一年需要更正。",
-  "text: Nobody will see any dates in this year until it's entered again.": "重新輸入之前，所有人都看不到這一年的日期。",
+  "text: Nobody will see any dates in this year until it's entered again. Any hundredth days that are counted from it go too.": "重新輸入之前，所有人都看不到這一年的日期。從這一年起算的百日也會一併消失。",
   "text: OK": "確定",
   "text: This browser is too old for this page, so parts of it may not work.": "這個瀏覽器版本太舊，部分功能可能無法使用。",
   "text: A password has to be 1 to 4,096 bytes.": "密碼長度須為 1 至 4,096 位元組。",
