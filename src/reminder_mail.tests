@@ -827,6 +827,24 @@ test "a kill at 07:00 loses nobody's mail, and repeats it once at most" with sce
   })
 }
 
+// ## When the clock is wrong
+
+test "reminders start again after the clock was a year fast, with or without a restart"
+    with scenarios {
+  set_time_limit(3m)
+  (wrong_time, restarts) = (each("2028-01-08T12:00", "2028-01-21T12:00"), each(false, true))
+  play(() => {
+    _ = the_lins()
+    set_clock(wrong_time)
+    wait(5m)
+    set_clock("2027-01-08T12:05")
+    if restarts { start([]) }
+    since = checkpoint()
+    wait_until("2027-02-07T00:00")
+    expect mail_to("ann", since) == anns_six_mails()
+  })
+}
+
 test "a clock that's set back doesn't bring a morning round again" with scenarios {
   set_back_to = each("2027-01-17T06:00", "2027-01-16T06:00")
   play(() => {
