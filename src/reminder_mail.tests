@@ -845,6 +845,42 @@ test "reminders start again after the clock was a year fast, with or without a r
   })
 }
 
+// What else happens while the clock is wrong.
+type Meanwhile = nothing | turned_on | relay_down | relay_slow | killed | killed_with_relay_down
+
+// It's January 16, and the wrong dates have a mail due, nothing due, or no place in the table.
+test "however far out the clock was, and whatever happened meanwhile, the next morning's mail comes"
+    with scenarios {
+  set_time_limit(3m)
+  wrong_day = each("2027-01-24", "2028-01-21", "2028-06-01", "2040-01-01", "2026-01-16")
+  meanwhile = Meanwhile.all[each(0..6)]
+  play(() => {
+    begin_at("2027-01-16T12:00")
+    _ = signed_in("ann").send(Server.remembrances.add(grandmother_lin()))
+    _ = follow("ann", "Sending Off the Gods")
+    set_choices(signed_in("ann"), Choices { ..named_week, is_on: meanwhile is not :turned_on })
+    if meanwhile is :relay_down | :killed_with_relay_down {
+      set_peer("smtp", :down, optional: true)
+    }
+
+    if meanwhile is :relay_slow { set_peer("smtp", :slow(45s), optional: true) }
+
+    set_clock("{wrong_day}T12:00")
+    wait(30s)
+    if meanwhile is :turned_on { set_choices(signed_in("ann"), named_week) }
+    if meanwhile is :killed | :killed_with_relay_down { kill() }
+    set_clock("2027-01-16T12:01")
+    set_peer("smtp", :ok)
+    if meanwhile is :killed | :killed_with_relay_down { start([]) }
+
+    wait(5m)
+    set_clock("2027-01-17T06:58")
+    since = checkpoint()
+    wait(5m)
+    expect mail_to("ann", since) == [["01-17 07:00", lin("Today")]]
+  })
+}
+
 test "a clock that's set back doesn't bring a morning round again" with scenarios {
   set_back_to = each("2027-01-17T06:00", "2027-01-16T06:00")
   play(() => {
