@@ -26,7 +26,7 @@ None.
 
 ### Reminders
 - A reminder goes only to someone who turned it on, at their own address, while they're a member, and says nothing of another household's days.
-- A member gets one reminder on each of Tainan's dates at most, even across a restart. The only exception is a server that's killed just as the relay takes a mail.
+- A member gets one reminder on each of Tainan's dates at most, even across a restart. The only exceptions are a server that's killed just as the relay takes a mail, and a date that the clock passes twice after going back far enough for reminders to start again.
 - A morning's mail leaves out nothing that's due, and gives no date that the table and the day's choices don't give.
 - A reminder never has a remembrance day's note, and has its name, occasion and years on only if the member chose names. That goes for the words "hundredth day" too.
 - With a relay set up, the server's log holds nothing that a reminder says.
@@ -119,4 +119,4 @@ None.
 - If the server or the relay is down at 07:00, the mail is sent once both work, and is worked out from how things stand then. Missed mornings make one mail. A mail belongs to the date on which the relay answers for it, so one that goes out before 07:00 is that date's only one.
 - A member has been told once the relay has taken the mail. If it refuses their address or the mail for good, they're tried again the next morning, and if it only puts that off, every five minutes or so. Nobody else is held up.
 - If the relay gets a whole mail and never answers, it may have been delivered, so no other is sent that day. The next morning's says again whatever is still due, and takes back any of its dates that have moved.
-- If the server's clock is set back, the mornings that it had reached aren't looked at again. A member who turns reminders off and on starts again from the next 07:00.
+- If the server's clock goes back so far that a member's next morning is over 7 days away, their reminders start again by themselves, from the next 07:00. After a smaller step, the mornings that it had reached aren't looked at again. A member who turns reminders off and on starts again from the next 07:00.

@@ -81,7 +81,7 @@ The proofs cover whom a reminder is for, and what it has to tell them. Turning t
 |-|-|
 | Nobody else changes a member's choices, except that they go off when that person stops being a member. Only a member has them on. Both hold for every mutation and job, including any that's added later. `reminders.mine` shows a person just their own. | That no other route shows them. That turning them on is refused if mail isn't set up, and waits for the next morning. |
 | A reminder is only written for a member who has them on and isn't disabled. Each try sends one mail at most, and only to that account's address. | That a job finds the right account, and that the mail is dropped if they're removed while the relay is being spoken to. |
-| None is written before its member's morning has come, or on a date on which they're recorded as mailed. Otherwise one is written whenever something is due. | That a morning is 07:00 in Tainan, that the mail is sent, and that it's recorded in time, through outages, refusals, restarts and a full disk. So "one a day at most" as a whole is only tested. |
+| None is written before its member's morning has come, or on a date on which they're recorded as mailed. Otherwise one is written whenever something is due. | That a morning is 07:00 in Tainan, that the mail is sent, and that it's recorded in time, through outages, refusals, restarts and a full disk. So "one a day at most" as a whole is only tested, and so is starting again after the clock goes back. |
 | Its entries are the household's own days, their hundredth days and followed observances, on the right dates and in order of date. It has all of today's, and each later one within the days ahead that hasn't been announced, as far as the table reaches. | That a household's own days come first on a date. An observance's notices. |
 | A record of what a member was told keeps each date that a mail gave, until it's past or taken back. A date counts as announced only if a mail that surely went listed it. | That the record has no other dates, so that each is taken back just once. That it's saved and read the next morning. Whether a mail surely went. |
 | A reminder takes back a recorded date just when it has moved, isn't past, and is of a day that's still kept or followed. It gives the right next date. For a hundredth day, that's the new one if it's today or later, and otherwise none. | |
@@ -104,7 +104,7 @@ Reminders tell those who run the server and the relay some more:
 
 ## The code
 - share/lunar.stet, src/almanac.stet and src/yearly.stet are the calendar, with its claims, and src/hundredth_day.stet counts from a passing. src/dates.stet and src/agenda.stet make its lists.
-- src/state.stet has the saved data, with its rules in src/rules.stet and src/validity.stet. src/access.stet says who may see a household's, and src/privacy.stet proves that its days stay hidden. src/head_mail.stet mails a head about a request to remove them. src/due.stet works out what a member is due to be told, src/reminder_text.stet words it, and src/reminder_mail.stet sends it each morning. Most other files in src/ export what the screens in site/src/ call.
+- src/state.stet has the saved data, with its rules in src/rules.stet and src/validity.stet. src/access.stet says who may see a household's, and src/privacy.stet proves that its days stay hidden. src/head_mail.stet mails a head about a request to remove them. src/due.stet works out what a member is due to be told, src/reminder_text.stet words it, and src/reminder_mail.stet sends it each morning, and watches for a clock that goes back. Most other files in src/ export what the screens in site/src/ call.
 - site/catalogs/ has the page's Chinese, and src/reminder_text.stet a reminder's. `stet build` lists anything that isn't translated.
 
 The page uses Stet's look, data table, dialogs, drafts, menus, icons and avatars. The month's grid and a year's tiles don't use the data table, since they aren't rows of records. Months and days are picked with plain selects and not the combobox, as those lists are short.
@@ -118,3 +118,8 @@ For a hosting service, run `stet release --verify --target x86_64-linux-gnu` and
 - DATA is the folder that it saves in, which has to be on a disk that lasts. After the first start, set DATA_THERE=1, so that it won't start empty if that disk is missing. Back it up with `out/backup --from FOLDER --to NEW_FOLDER`, and never with cp.
 - ADMIN_EMAIL and ADMIN_PASSWORD add an admin. Use an address that's yours, since its mail can reset the password. If no admin can sign in, a new address adds another.
 - SMTP is the mail relay's HOST:PORT, and SMTP_LOGIN is user:password@HOST if it needs a login. MAIL_FROM is the sender's address, and SITE_URL is where a mail's links lead. Without these, nobody can join, ask to remove a head or turn reminders on. Reminders go out at 07:00 in Tainan, over up to 32 connections at once, and are tried about once a minute while the relay is down. If the server is killed just as the relay takes a mail, that mail may arrive twice.
+
+**If the server's clock was wrong,** put it right, with or without a restart. A member whose next morning is then over 7 days away starts again from the next 07:00. Within 7 days, they wait for that morning, and have no mail until then. After starting again:
+- A date that the clock passes twice may have a second mail.
+- What was told meanwhile may stand. So a date that a fast clock announced may only be mailed again on the day itself.
+- A mail from a fast clock also forgets the dates that it took to be past. Those may be announced again, and aren't taken back if they move before then.

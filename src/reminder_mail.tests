@@ -1,6 +1,6 @@
 import calls { Edit, Seen }
 import test_tabs { open_tab }
-import server/scenarios
+import server/scenarios { move_clock }
 import server/scenarios {
   Checkpoint, OutgoingCall, PeerResponse, checkpoint, close, listen_at, write_bytes, kill,
   send_sigterm, set_disk_fault, set_peer, start, stored_rows, wait,
@@ -878,6 +878,34 @@ test "however far out the clock was, and whatever happened meanwhile, the next m
     since = checkpoint()
     wait(5m)
     expect mail_to("ann", since) == [["01-17 07:00", lin("Today")]]
+  })
+}
+
+test "they start again only if the next morning is over 7 days away, and may then repeat a date"
+    with scenarios {
+  set_time_limit(2m)
+  (set_back_to, repeats) = each(("06:59", 1), ("07:01", 0))
+  play(() => {
+    _ = the_lins()
+    set_clock("2027-01-17T08:00")
+    wait(1m)
+    set_clock("2027-01-11T{set_back_to}")
+    since = checkpoint()
+    wait_until("2027-01-18T08:00")
+    expect times_of("ann", since) == List.filled(repeats, Text("01-17 07:00"))
+  })
+}
+
+test "a clock that's put right just before 07:00 doesn't lose that morning" with scenarios {
+  play(() => {
+    _ = the_lins()
+    set_clock("2028-01-08T12:00")
+    wait(5m)
+    set_clock("2027-01-10T06:59")
+    move_clock(55s)
+    since = checkpoint()
+    wait(1m)
+    expect times_of("ann", since) == ["01-10 07:00"]
   })
 }
 

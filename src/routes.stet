@@ -50,6 +50,7 @@ pub fn add(edit router: backend.Router) {
   router.background(() => account_mail.send_links(database))
   router.background(() => head_mail.send_warnings())
   router.background(() => reminder_mail.watch_for_mornings())
+  router.background(() => reminder_mail.watch_the_clock())
   router.background(() => reminder_mail.send_reminders())
 }
 
