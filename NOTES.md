@@ -1,7 +1,7 @@
 # Notes
 
 ## Open questions
-None.
+- Should someone who is removed from a household while a day's form is open on their screen be quoted what they had just typed? For now they are, in a notice that Stet's page adds. It has the whole of each text field that they changed, such as a note, and nothing that they weren't already looking at.
 
 ## Rules that must always hold
 

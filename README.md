@@ -32,7 +32,7 @@ The form fills in New Year's Day from where the year before ends, so a wrong tot
 | A day's next date is the first that it falls on from today, and there's none if a gap in the table comes first. Its schedule has every time that it comes round from this lunar year on. | That each list and page asks about the right day, and the schedule's order. |
 | A hundredth day is exactly 99 days after the passing, which is in the month that the family answered, or with no answer is the first date that the day's choices give in its lunar year. Only a day of passing has one, and it does whenever the table has both dates. It comes once, and never on one of that day's yearly dates. | That the day's page gives it, that the calendar file has it, and the wording. |
 | Once a passing's month is answered, the choice for a repeated month never moves its hundredth day. No passing in a month that the table repeats is added or saved without an answer. | When the form asks, that filling in a date answers, and that an answer leaves "Year by year" alone. |
-| No day is added or saved with a passing that the table puts after today. These two checks refuse no other day. **A passing outside the table isn't checked,** and nor is one that's skipped. | What the refusal says, and that a day that's already saved can be corrected or deleted. |
+| No day is added or saved with a passing that the table puts after today. These two checks refuse no other day. **A passing outside the table isn't checked,** and nor is one that's skipped. | That "today" is Tainan's, what each refusal says, and that a day that's already saved can be corrected or deleted. |
 | What's coming up has the household's own days, their hundredth days and the observances that it follows, on every date that they fall on, in order of date, and nothing else. It covers twelve months, or stops at the first gap. A month of the calendar has the same, with every observance. | That "today" is Tainan's, that no entry is listed twice, and that a household's own days come first on a date. |
 
 The date tests also compare all of this with counting off the days, in drawn tables of four years with gaps. Nothing compares a year with the almanac.
@@ -95,7 +95,7 @@ A plain model also checks what's due, on drawn tables that change between mornin
 ### What's left out
 The proofs are about calls that return, so they don't rule out a panic, and they take the store's word for how its tables work. Nothing about the page is proved, and its tests read back what it shows. One follows a member's links from the first screen, and checks that no title or address changes with a day's name or note. Another changes every field of each form that src/forms.tests lists, in several orders, and checks that Back or a reload restores all or none. The Chinese is tested as text, but no native reader has reviewed it, and nobody has looked at it in a Chinese font.
 
-Remembrance days are hidden from staff in the app, but they aren't encrypted. Whoever can read the server's disk, its backups or its outgoing mail can get at them. The server's log shows which account adds, edits or deletes one, but not what it says, and which account makes or ends a request to remove a head. A shared browser's history shows that a day's page was opened, but not its name or note. Titles that a browser kept from an earlier release stay there until its history is cleared. A day's unsaved draft is stored in the browser, unencrypted, until it's saved or canceled or its account signs out.
+Remembrance days are hidden from staff in the app, but they aren't encrypted. Whoever can read the server's disk, its backups or its outgoing mail can get at them. The server's log shows which account adds, edits or deletes one, but not what it says, and which account makes or ends a request to remove a head. A shared browser's history shows that a day's page was opened, but not its name or note. Titles that a browser kept from an earlier release stay there until its history is cleared. A day's unsaved draft is stored in the browser, unencrypted, until it's saved, canceled or discarded, or its account signs out. It only comes back for that account, and only while it's in that household.
 
 Reminders tell those who run the server and the relay some more:
 - **The log** shows which account saves its choices and when, but not what they are. It shows when a reminder failed or was refused, with the relay's code and a job's id, but no address, name or date of a day. So it can tell that somebody was due one that morning. With `SMTP=log`, which is only for your own machine, it has every mail in full.

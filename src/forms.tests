@@ -1,7 +1,7 @@
 // What the page's forms bring back after Back or a reload.
 import random
 import test_tabs { BrowserTab, css }
-import server/scenarios { TestClient }
+import server/scenarios { TestClient, wait }
 import ../share/lunar { LunarDate, date }
 import ../share/reminder_choices { Choices, first_choices }
 import ./account { sign_in_by_form, signed_in }
@@ -9,7 +9,7 @@ import ./dates
 import ./main { play }
 import ./notices { Notice }
 import ./observances { post }
-import ./remembrances { remember }
+import ./remembrances { grandfather, remember }
 import ./reminders { set_choices }
 import ./removal_requests { remove, set_clock }
 import ./samples
@@ -121,6 +121,18 @@ test "a form that was canceled doesn't come back" with scenarios, test_tabs {
   })
 }
 
+test "a form that was saved doesn't come back" with scenarios, test_tabs {
+  play(() => {
+    tab = admin_with_samples().open_tab("/ancestors/new")
+    untouched = fields_of(tab)
+    take_step(tab, :fill_in("2026-11-23"))
+    tab.type("Who is remembered", "Grandfather Wu")
+    tab.click("Save")
+    tab.back()
+    expect tab.address() == "/ancestors/new" and fields_of(tab) == untouched
+  })
+}
+
 // ## Who is shown a draft
 
 // Has a member begin one day and change another, and returns their tab and both forms' addresses.
@@ -174,6 +186,22 @@ test "someone who has been removed isn't shown a day's draft, even in their next
     expect not shows_a_draft(tab, addresses)
     bo.send(Server.households.start("Bo's own"))
     expect not shows_a_draft(tab, addresses)
+  })
+}
+
+test "Back doesn't bring a day's draft to someone who has been removed since"
+    with scenarios, test_tabs {
+  play(() => {
+    (_, ann) = (admin_with_samples(), householder("ann"))
+    id = ann.send(Server.remembrances.add(grandfather()))
+    tab = relative_of(ann, "bo").open_tab("/ancestors/{id}/edit")
+    tab.type("Offerings and other notes", "Oolong and pears")
+    tab.click("Calendar")
+    remove(ann, "bo")
+    wait(3s)
+    tab.back()
+    expect tab.is_visible("Start or join a household first.")
+    expect not tab.screen().contains("Oolong")
   })
 }
 

@@ -1,9 +1,9 @@
 import calls { Edit, Seen }
 import test_tabs { open_tab }
-import server/scenarios { move_clock }
+import server/scenarios
 import server/scenarios {
   Checkpoint, OutgoingCall, PeerResponse, checkpoint, close, listen_at, write_bytes, kill,
-  send_sigterm, set_disk_fault, set_peer, start, stored_rows, wait,
+  move_clock, send_sigterm, set_disk_fault, set_peer, start, stored_rows, wait,
 }
 import ../share/lunar { LeapMonth, LunarYear, date, year_2026, year_2027 }
 import ./account { sign_in_by_form, signed_in }

@@ -121,7 +121,9 @@ view YearButtons(year: LunarYear) {
     </a>
     <DeleteButton
       name={@name}
-      warning={translate("Nobody will see any dates in this year until it's entered again. Any hundredth days that are counted from it go too.")}
+      warning={translate(
+        "Nobody will see any dates in this year until it's entered again. Any hundredth days that are counted from it go too."
+      )}
       on.confirm={await Server.years.remove(@decision.seen)}
     />
   </div>
