@@ -15,11 +15,12 @@ import ./people { invited }
 import ./remembrances { Remembrance, grandfather, remember }
 import ./reminder_mail { grandmother_lin }
 import ./reminders { first_choosing, named_week, rejoin, set_choices }
-import ./removal_requests { Request, ask_to_remove_head, leave, set_clock }
+import ./removal_requests { Request, ask_to_remove_head, leave }
 import ./reset
 import ./samples
+import ./scenes { set_clock, temple_office }
 import ./yearly { yearly }
-import ./years { temple_office }
+import ./years
 
 // This fails if a user can see or change what's another's, or use what's only for staff. It finds
 // each export by itself, and those that are listed here are meant for everyone.

@@ -9,8 +9,9 @@ import ./hundredth_day { counted_hundredth, passed_on }
 import ./main { play, play_on_saved_years }
 import ./observances { post }
 import ./remembrances { Remembrance, grandfather, remember }
+import ./scenes { temple_office }
 import ./yearly { Yearly, awkward_versions, walk, yearly }
-import ./years { temple_office }
+import ./years
 
 pub fn follow_new(member: TestClient, staff: TestClient, name: Str, when: Yearly) -> Text {
   id = post(staff, name, when)

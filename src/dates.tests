@@ -4,8 +4,8 @@ import ../share/lunar { date, year_2026, year_2027, year_2028 }
 import ./account { signed_in }
 import ./almanac { DrawnTable, almanac_of, counted_days, telling_days, unbroken_from }
 import ./main { play, play_on_saved_years }
+import ./scenes { temple_office }
 import ./yearly { awkward_versions, walk, yearly }
-import ./years { temple_office }
 
 test "the date changes at midnight in Tainan" {
   midnight = date("2027-03-01").start_of_day() + 16h

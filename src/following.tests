@@ -6,8 +6,8 @@ import ./households { householder }
 import ./invitations { relative_of }
 import ./main { play }
 import ./observances { post }
+import ./scenes { temple_office }
 import ./yearly { yearly }
-import ./years { temple_office }
 
 test "what one member follows, their whole household does, and no other" with scenarios, test_tabs {
   play(() => {

@@ -11,21 +11,12 @@ import ./notices { Notice }
 import ./observances { post }
 import ./remembrances { grandfather, remember }
 import ./reminders { set_choices }
-import ./removal_requests { remove, set_clock }
-import ./samples
+import ./removal_requests { remove }
+import ./scenes { ann_with_samples, fill_in_gregorian, office_with_samples }
 import ./yearly { yearly }
 import ./years
-import ./households { householder }
+import ./households { householder, with_household }
 import ./invitations { relative_of }
-
-// An admin who has a household too, and so can open every form.
-fn admin_with_samples() -> TestClient {
-  set_clock("2027-01-08T12:00")
-  admin = signed_in("admin")
-  admin.send(Server.samples.load(false))
-  admin.send(Server.households.start("The office"))
-  admin
-}
 
 type Detour = reload | back
 
@@ -39,7 +30,7 @@ test "two months' lengths both come back, so the year that's saved moves nobody'
     with scenarios, test_tabs {
   detour = each(Detour.reload, Detour.back)
   play(() => {
-    admin = admin_with_samples()
+    admin = with_household(office_with_samples())
     (tab, choices) =
       (admin.open_tab("/years/2030/edit"), ["2nd month, 29 days", "3rd month, 30 days"])
     for choice in choices { tab.click(choice) }
@@ -57,7 +48,7 @@ test "two months' lengths both come back, so the year that's saved moves nobody'
 
 test "all of a new year's long months come back" with scenarios, test_tabs {
   play(() => {
-    tab = admin_with_samples().open_tab("/years/new")
+    tab = with_household(office_with_samples()).open_tab("/years/new")
     choices = ["2nd", "3rd", "5th", "7th", "9th", "11th"].map(month => "{month} month, 30 days")
     for choice in choices { tab.click(choice) }
     tab.reload()
@@ -68,7 +59,7 @@ test "all of a new year's long months come back" with scenarios, test_tabs {
 test "both of a yearly day's choices come back, and are saved" with scenarios, test_tabs {
   is_observance = each(false, true)
   play(() => {
-    admin = admin_with_samples()
+    admin = with_household(office_with_samples())
     tab = if is_observance {
       admin.open_tab("/observances/{post(admin, "Rite", yearly(5, 30))}/edit")
     } else {
@@ -88,7 +79,7 @@ test "every change comes back, even to a field that has been saved elsewhere sin
     with scenarios, test_tabs {
   detour = each(Detour.reload, Detour.back)
   play(() => {
-    admin = admin_with_samples()
+    admin = with_household(office_with_samples())
     tab = admin.open_tab("/household")
     for step in reminder_steps { take_step(tab, step) }
     changed = fields_of(tab)
@@ -101,7 +92,7 @@ test "every change comes back, even to a field that has been saved elsewhere sin
 test "a form that was canceled doesn't come back" with scenarios, test_tabs {
   set_time_limit(2m)
   play(() => {
-    admin = admin_with_samples()
+    admin = with_household(office_with_samples())
     for (address, label, text) in [
       ("/years/new", "New Year's Day", "2031-01-24"),
       ("/years/2030/edit", "New Year's Day", "2030-02-04"),
@@ -123,9 +114,9 @@ test "a form that was canceled doesn't come back" with scenarios, test_tabs {
 
 test "a form that was saved doesn't come back" with scenarios, test_tabs {
   play(() => {
-    tab = admin_with_samples().open_tab("/ancestors/new")
+    tab = with_household(office_with_samples()).open_tab("/ancestors/new")
     untouched = fields_of(tab)
-    take_step(tab, :fill_in("2026-11-23"))
+    fill_in_gregorian(tab, "2026-11-23")
     tab.type("Who is remembered", "Grandfather Wu")
     tab.click("Save")
     tab.back()
@@ -144,7 +135,7 @@ fn with_two_drafts(member: TestClient) -> (BrowserTab, List<Text>) {
   tab = member.open_tab("/")
   for address in addresses {
     tab.visit(address)
-    take_step(tab, :fill_in("2026-11-23"))
+    fill_in_gregorian(tab, "2026-11-23")
     tab.type("Who is remembered", "Grandfather Wu")
   }
 
@@ -165,7 +156,7 @@ test "a sign-out erases a day's draft, so the next person at the device isn't sh
   set_time_limit(2m)
   next_person = each("ann", "admin")
   play(() => {
-    _ = admin_with_samples()
+    _ = with_household(office_with_samples())
     (tab, addresses) = with_two_drafts(householder("ann"))
     tab.click("Menu")
     tab.click("Sign out")
@@ -179,7 +170,7 @@ test "someone who has been removed isn't shown a day's draft, even in their next
     with scenarios, test_tabs {
   set_time_limit(2m)
   play(() => {
-    (_, ann) = (admin_with_samples(), householder("ann"))
+    ann = ann_with_samples()
     bo = relative_of(ann, "bo")
     (tab, addresses) = with_two_drafts(bo)
     remove(ann, "bo")
@@ -192,7 +183,7 @@ test "someone who has been removed isn't shown a day's draft, even in their next
 test "Back doesn't bring a day's draft to someone who has been removed since"
     with scenarios, test_tabs {
   play(() => {
-    (_, ann) = (admin_with_samples(), householder("ann"))
+    ann = ann_with_samples()
     id = ann.send(Server.remembrances.add(grandfather()))
     tab = relative_of(ann, "bo").open_tab("/ancestors/{id}/edit")
     tab.type("Offerings and other notes", "Oolong and pears")
@@ -214,12 +205,7 @@ fn take_step(tab: BrowserTab, step: Step) {
   match step {
     :click(label) => if tab.is_visible(label) { tab.click(label) }
     :enter(label, text) => if tab.is_visible(label) { tab.type(label, text) }
-    :fill_in(day) => {
-      tab.click("I only know the Gregorian date")
-      tab.type("Gregorian date", day)
-      tab.click("Use this date")
-      tab.click("I only know the Gregorian date")
-    }
+    :fill_in(day) => fill_in_gregorian(tab, day)
   }
 }
 
@@ -321,7 +307,7 @@ test "whatever is changed in a form, and in whatever order, all of it comes back
   set_time_limit(5m)
   number = each(0..11)
   play(() => {
-    admin = admin_with_samples()
+    admin = with_household(office_with_samples())
     forms = every_form(admin)
     expect forms.size == 11
     var form = copy forms[number], shuffler = random.new(number)

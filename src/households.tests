@@ -12,9 +12,11 @@ import ./remembrances { grandfather }
 import ./removal_requests { Request, request_of }
 
 // Returns someone who has joined, and started a household.
-pub fn householder(name: Str) -> TestClient {
-  client = joined(name)
-  client.send(Server.households.start("{name}'s family"))
+pub fn householder(name: Str) -> TestClient { with_household(joined(name), "{name}'s family") }
+
+// Has someone start a household, and returns them. An admin who has one can open every form.
+pub fn with_household(client: TestClient, name: Str = "The office") -> TestClient {
+  client.send(Server.households.start(name))
   client
 }
 

@@ -5,11 +5,10 @@ import ../share/lunar { LunarYear, date, year_2026, year_2027, year_2028 }
 import ./agenda
 import ./account { signed_in }
 import ./almanac { DrawnTable, almanac_of, counted_days, days_after }
-import ./households { householder }
 import ./main { play }
 import ./remembrances
-import ./removal_requests { set_clock }
 import ./samples { sample_years }
+import ./scenes { ann_with_samples, fill_in_gregorian }
 import ./state { Occasion, WhichMonth, YearOfEvent }
 import ./years
 import ./yearly { Yearly, awkward_versions, walk, yearly }
@@ -119,16 +118,9 @@ test "in any table, the hundredth day is the one that's counted off" (
 
 // ## Through the page
 
-// Loads the samples, and has Ann start a household.
-fn ann_at(time_in_tainan: Str) -> TestClient {
-  set_clock(time_in_tainan)
-  signed_in("admin").send(Server.samples.load(false))
-  householder("ann")
-}
-
 // Returns Ann and the id of her household's one day.
 fn mourning(saved: Remembrance, time_in_tainan: Str = "2027-01-08T12:00") -> (TestClient, Text) {
-  ann = ann_at(time_in_tainan)
+  ann = ann_with_samples(time_in_tainan)
   id = ann.send(Server.remembrances.add(saved))
   (ann, id)
 }
@@ -274,7 +266,7 @@ test "an unanswered passing in a repeated month has one hundredth day coming up"
     (yearly.IfDoubled.leap, "2028-10-09 8/21"),
   )
   play(() => {
-    ann = ann_at("2028-07-10T12:00")
+    ann = ann_with_samples("2028-07-10T12:00")
     _ = save_unchecked(ann, passed_on(yearly(5, 10, if_doubled: choice), 2028))
     expect hundredths_coming_up(ann) == [expected]
   })
@@ -292,7 +284,7 @@ fn enter_passing(tab: BrowserTab, month: Str, day: Str, year: Str) {
 test "a passing that's given the Gregorian year in January is refused, with both years"
     with scenarios, test_tabs {
   play(() => {
-    ann = ann_at("2027-01-08T12:00")
+    ann = ann_with_samples()
     (tab, since) = (ann.open_tab("/ancestors/new"), checkpoint())
     refusal = "That passing would be on 2027-12-22, which is still to come. Today is in the lunar year 2026."
     enter_passing(tab, "11", "25", "2027")
@@ -328,7 +320,7 @@ test "today's passing is saved from midnight in Tainan, and tomorrow's is refuse
 
 test "only a passing that the table has a date for is checked" with scenarios {
   play(() => {
-    (ann, when) = (ann_at("2027-01-08T12:00"), yearly(11, 25))
+    (ann, when) = (ann_with_samples(), yearly(11, 25))
     for saved in [
       Remembrance { ..passed_on(when, 2027), occasion: :birthday },
       Remembrance { ..passed_on(when, 2027), occasion: :other },
@@ -344,7 +336,7 @@ test "only a passing that the table has a date for is checked" with scenarios {
 
 test "if the table doesn't have today, a refusal doesn't guess its lunar year" with scenarios {
   play(() => {
-    ann = ann_at("2027-01-08T12:00")
+    ann = ann_with_samples()
     signed_in("admin").send(Server.years.remove(Seen.of(year_2026())))
     expect ann.send(Server.remembrances.add(passed_on(yearly(11, 25), 2027))) fails e
       and e.message == "That passing would be on 2027-12-22, which is still to come."
@@ -363,7 +355,7 @@ fn save_unchecked(member: TestClient, saved: Remembrance) -> Text {
 
 test "one that's already saved stays, and can be corrected or deleted" with scenarios {
   play(() => {
-    (ann, early) = (ann_at("2027-01-08T12:00"), passed_on(yearly(11, 25), 2027))
+    (ann, early) = (ann_with_samples(), passed_on(yearly(11, 25), 2027))
     (first, second) = (save_unchecked(ann, early), save_unchecked(ann, early))
     noting = Edit.of(early, Remembrance { ..early, note: "Pears" })
     expect ann.send(Server.remembrances.update(first, noting)) fails e and e.kind is :invalid
@@ -378,13 +370,6 @@ test "one that's already saved stays, and can be corrected or deleted" with scen
 
 // ## A passing in a repeated month
 
-fn fill_in(tab: BrowserTab, day: Str) {
-  tab.type("Who is remembered", "Grandfather Wu")
-  tab.click("I only know the Gregorian date")
-  tab.type("Gregorian date", day)
-  tab.click("Use this date")
-}
-
 test "a passing that's filled in keeps its hundredth day, whichever month its anniversaries are in"
     with scenarios, test_tabs {
   set_time_limit(2m)
@@ -393,8 +378,9 @@ test "a passing that's filled in keeps its hundredth day, whichever month its an
     ("2028-06-02", "Sep 9, 2028 · 7th month, day 21"),
   )
   play(() => {
-    tab = ann_at("2028-07-10T12:00").open_tab("/ancestors/new")
-    fill_in(tab, passing)
+    tab = ann_with_samples("2028-07-10T12:00").open_tab("/ancestors/new")
+    tab.type("Who is remembered", "Grandfather Wu")
+    fill_in_gregorian(tab, passing)
     for choice in ["the ordinary month", "the leap month", "both"] {
       tab.click("Keep it in {choice}")
       tab.click("Save")
@@ -410,7 +396,7 @@ const unanswered = "Say whether the passing was in the ordinary month or the lea
 test "the form asks which month only of a passing in a repeated one, and needs an answer"
     with scenarios, test_tabs {
   play(() => {
-    ann = ann_at("2028-07-10T12:00")
+    ann = ann_with_samples("2028-07-10T12:00")
     tab = ann.open_tab("/ancestors/new")
     for (month, year, occasion) in [
       ("6", "2028", "passing"),
@@ -440,8 +426,9 @@ test "an answer isn't carried over to another month or year" with scenarios, tes
   (filled_in, label, text) =
     each(("2028-05-04", "Lunar month", "5"), ("2027-06-14", "Lunar year, if known", "2028"))
   play(() => {
-    tab = ann_at("2028-07-10T12:00").open_tab("/ancestors/new")
-    fill_in(tab, filled_in)
+    tab = ann_with_samples("2028-07-10T12:00").open_tab("/ancestors/new")
+    tab.type("Who is remembered", "Grandfather Wu")
+    fill_in_gregorian(tab, filled_in)
     tab.click("Save")
     tab.click("Edit")
     tab.type(label, text)
@@ -453,7 +440,7 @@ test "an answer isn't carried over to another month or year" with scenarios, tes
 
 test "whether a passing is still to come goes by its answer" with scenarios {
   play(() => {
-    ann = ann_at("2028-06-25T12:00")
+    ann = ann_with_samples("2028-06-25T12:00")
     in_leap = passed_on(yearly(5, 10, if_doubled: :ordinary), 2028, passed_in: :leap)
     expect ann.send(Server.remembrances.add(in_leap)) fails e and e.message.contains("2028-07-02")
     in_ordinary = passed_on(yearly(5, 10, if_doubled: :leap), 2028, passed_in: :ordinary)
@@ -465,7 +452,7 @@ test "whether a passing is still to come goes by its answer" with scenarios {
 test "a day that has no answer counts by its choice until it's given one, which moves no anniversary"
     with scenarios, test_tabs {
   play(() => {
-    ann = ann_at("2027-01-08T12:00")
+    ann = ann_with_samples()
     in_leap = save_unchecked(ann, passed_on(yearly(6, 10, if_doubled: :leap), 2025))
     in_ordinary = save_unchecked(ann, passed_on(yearly(6, 10), 2025))
     tab = ann.open_tab("/ancestors/{in_leap}")

@@ -6,8 +6,8 @@ import ./agenda { follow_new }
 import ./households { householder }
 import ./main { play }
 import ./observances { post }
+import ./scenes { temple_office }
 import ./yearly { yearly }
-import ./years { temple_office }
 
 fn notice_of(title: Str, last_day: Str, observance_id: Text? = none) -> Notice {
   Notice { title, body: "", observance_id, last_day: date(last_day) }

@@ -3,8 +3,9 @@ import server/scenarios { TestClient, anonymous, kill, start, wait }
 import ../share/lunar { date, year_2028 }
 import ./account { joined }
 import ./main { play }
+import ./scenes { temple_office }
 import ./yearly { Yearly, yearly }
-import ./years { temple_office }
+import ./years
 
 pub fn post(staff: TestClient, name: Str, when: Yearly) -> Text {
   staff.send(Server.observances.add(Observance { name, about: "", when }))

@@ -4,10 +4,8 @@ import ./account { signed_in }
 import ./households { householder, roster_of }
 import ./invitations { relative_of }
 import ./main { play }
-import ./observances { post }
-import ./removal_requests { set_clock }
+import ./scenes { gap_in_ids, set_clock, temple_office }
 import ./yearly { Yearly, yearly }
-import ./years { temple_office }
 
 pub fn grandfather() -> Remembrance {
   Remembrance {
@@ -118,20 +116,17 @@ test "a household that has 300 days can't add more, but another still can" with 
   })
 }
 
-// The store's ids begin with the time, or with one more than the last if the clock is behind that.
 test "staff can't count a household's new days by the gaps between their own ids" with scenarios {
   step_back = each(30s, 1h)
   play(() => {
     (admin, ann) = (signed_in("admin"), householder("ann"))
     move_clock(0s - step_back)
-    var serials = List<Int>()
-    for added in [0, 0, 3] {
-      for _ in 0..added { _ = remember(ann, "An ancestor", yearly(1, 1)) }
-      id = post(admin, "Lanterns", yearly(1, 15))
-      serials.push(id[..14].parse_digits(16) else panic("an id is in hex"))
-    }
+    usual_gap = gap_in_ids(admin, () => {})
+    gap = gap_in_ids(admin, () => {
+      for _ in 0..3 { _ = remember(ann, "An ancestor", yearly(1, 1)) }
+    })
 
-    expect serials[2] - serials[1] == serials[1] - serials[0]
+    expect gap == usual_gap
   })
 }
 

@@ -16,24 +16,12 @@ import ./observances { post }
 import ./people
 import ./remembrances { Remembrance, remember }
 import ./reminders { named_week, rejoin, set_choices }
-import ./removal_requests { id_of, leave, remove, set_clock }
-import ./samples
+import ./removal_requests { id_of, leave, remove }
+import ./scenes {
+  ann_with_samples, gap_in_ids, moment_at, office_with_samples, set_clock, wait_until,
+}
 import ./yearly { yearly }
 import ./years
-
-// Lets time pass until this time in Tainan. A session may not last through that.
-fn wait_until(time_in_tainan: Str) {
-  wanted = time.parse("{time_in_tainan}:00+08:00") else panic("not a time")
-
-  // A long wait moves the clock in jumps, so the minutes around each 07:00 get a short one.
-  while server_time() < wanted {
-    till_morning = next_morning(server_time()) - server_time()
-    wait(min(wanted - server_time(), if till_morning > 2m { till_morning - 1m } else { 3m }))
-  }
-}
-
-fn server_time() -> Moment { moment_at(checkpoint().at) }
-fn moment_at(ms: Int) -> Moment { Moment.checked_from_ms(ms) else panic("that's a time") }
 
 pub fn grandmother_lin() -> Remembrance {
   Remembrance {
@@ -54,16 +42,9 @@ fn follow(name: Str, observance: Str, is_followed: Bool = true) -> Text {
   id
 }
 
-// Loads the samples, and has Ann start a household and turn her reminders on.
-fn begin_at(time_in_tainan: Str) {
-  set_clock(time_in_tainan)
-  signed_in("admin").send(Server.samples.load(false))
-  set_choices(householder("ann"), named_week)
-}
-
 // Ann and Bo's household at noon on January 8. Returns Grandmother Lin's id, and that moment.
 fn the_lins() -> (Text, Checkpoint) {
-  begin_at("2027-01-08T12:00")
+  set_choices(ann_with_samples(), named_week)
   id = relative_of(signed_in("ann"), "bo").send(Server.remembrances.add(grandmother_lin()))
   _ = follow("ann", "New Year's Eve")
   signed_in("admin").send(Server.notices.add(Notice {
@@ -259,7 +240,7 @@ test "a day that's kept in both months is mailed for each, unless it's skipped" 
   set_time_limit(2m)
   is_skipped = each(false, true)
   play(() => {
-    begin_at("2028-06-10T12:00")
+    set_choices(ann_with_samples("2028-06-10T12:00"), named_week)
     when = yearly(5, 30, if is_skipped { :skip } else { :day_after }, :both)
     (_, since) = (remember(signed_in("ann"), "Aunt", when), checkpoint())
     wait_until("2028-08-01T00:00")
@@ -299,7 +280,7 @@ test "a notice's title is given through its last day, and not after" with scenar
 
 // Ann's household at noon on January 8. Returns Grandfather Wu's id, and that moment.
 fn the_wus() -> (Text, Checkpoint) {
-  begin_at("2027-01-08T12:00")
+  set_choices(ann_with_samples(), named_week)
   (signed_in("ann").send(Server.remembrances.add(grandfather_wu())), checkpoint())
 }
 
@@ -422,7 +403,7 @@ test "without names, a hundredth day and a yearly one are unconfirmed in the sam
   set_time_limit(2m)
   is_hundredth = each(true, false)
   play(() => {
-    begin_at("2027-02-22T12:00")
+    set_choices(ann_with_samples("2027-02-22T12:00"), named_week)
     (ann, since) = (signed_in("ann"), checkpoint())
     set_choices(ann, Choices { ..named_week, has_names: false })
     saved = if is_hundredth { grandfather_wu() } else { passed_on(yearly(1, 25), none) }
@@ -456,7 +437,7 @@ fn year_2031() -> LunarYear {
 test "a member is told once where the table stops, and is given no date until it goes on"
     with scenarios {
   play(() => {
-    begin_at("2031-01-12T12:00")
+    set_choices(ann_with_samples("2031-01-12T12:00"), named_week)
     (_, since) = (follow("ann", "New Year's First Incense"), checkpoint())
     wait_until("2031-01-20T12:00")
     _ = signed_in("admin").send(Server.years.add(year_2031()))
@@ -473,7 +454,7 @@ test "a member is told once where the table stops, and is given no date until it
 test "that's said again only after a morning on which the table reached far enough" with scenarios {
   (deleted_at, is_off_meanwhile) = (each("17T15:00", "18T15:00"), each(false, true))
   play(() => {
-    begin_at("2031-01-15T12:00")
+    set_choices(ann_with_samples("2031-01-15T12:00"), named_week)
     since = checkpoint()
     wait_until("2031-01-17T12:00")
     set_choices(signed_in("ann"), Choices { ..named_week, is_on: not is_off_meanwhile })
@@ -525,25 +506,19 @@ test "someone who moves to another household hears nothing more of the first one
   })
 }
 
-// While the clock is behind, each of the store's ids is one more than the last.
 test "staff can't tell that a reminder was sent by the gaps between their own ids" with scenarios {
   play(() => {
-    set_clock("2027-01-10T07:30")
-    (admin, ann) = (signed_in("admin"), householder("ann"))
-    admin.send(Server.samples.load(false))
+    (admin, ann) = (office_with_samples("2027-01-10T07:30"), householder("ann"))
     _ = ann.send(Server.remembrances.add(grandmother_lin()))
     set_clock("2027-01-10T06:30")
     set_choices(ann, named_week)
     since = checkpoint()
-    var serials = List<Int>()
-    for at in ["06:40", "06:50", "07:10"] {
-      wait_until("2027-01-10T{at}")
-      id = post(admin, "Lanterns", yearly(1, 15))
-      serials.push(id[..14].parse_digits(16) else panic("an id is in hex"))
+    wait_until("2027-01-10T06:40")
+    for until in ["06:50", "07:10"] {
+      expect gap_in_ids(admin, () => wait_until("2027-01-10T{until}")) == 1
     }
 
     expect times_of("ann", since).size == 1
-    expect serials[1] - serials[0] == 1 and serials[2] - serials[1] == 1
   })
 }
 
@@ -567,7 +542,7 @@ test "all 300 of a household's days fit in one mail, each taken back and announc
     with scenarios {
   set_time_limit(2m)
   play(() => {
-    begin_at("2027-01-08T12:00")
+    set_choices(ann_with_samples(), named_week)
     (ann, since) = (signed_in("ann"), checkpoint())
     set_choices(ann, Choices { ..named_week, days_ahead: 30 })
     for number in 0..300 {
@@ -855,7 +830,7 @@ test "however far out the clock was, and whatever happened meanwhile, the next m
   wrong_day = each("2027-01-24", "2028-01-21", "2028-06-01", "2040-01-01", "2026-01-16")
   meanwhile = Meanwhile.all[each(0..6)]
   play(() => {
-    begin_at("2027-01-16T12:00")
+    set_choices(ann_with_samples("2027-01-16T12:00"), named_week)
     _ = signed_in("ann").send(Server.remembrances.add(grandmother_lin()))
     _ = follow("ann", "Sending Off the Gods")
     set_choices(signed_in("ann"), Choices { ..named_week, is_on: meanwhile is not :turned_on })

@@ -2,7 +2,7 @@ import tasks
 import test_tabs { css }
 import server/scenarios { TestClient, kill, start }
 import ./account { joined, signed_in }
-import ./households { householder, roster_of }
+import ./households { householder, roster_of, with_household }
 import ./invitations { relative_of, send_invitation }
 import ./main { play }
 import ./removal_requests { leave, remove }
@@ -53,18 +53,12 @@ test "if mail isn't set up, reminders can be changed and turned off, but not on"
     start(["MAIL_FROM="])
     set_choices(ann, Choices { ..named_week, has_names: false })
     set_choices(ann, Choices { ..named_week, is_on: false })
-    for member in [copy ann, householder_without_mail()] {
+    for member in [copy ann, with_household(signed_in("admin"))] {
       expect set_choices(member, named_week) fails e
         and e.message == "This site can't send email yet."
       expect choices_of(member)?.is_on != true
     }
   })
-}
-
-fn householder_without_mail() -> TestClient {
-  admin = signed_in("admin")
-  admin.send(Server.households.start("The office"))
-  admin
 }
 
 pub fn rejoin(member: TestClient, name: Str) {
@@ -163,7 +157,7 @@ test "the mail's language follows the page's only until it's first saved"
 test "the form says so if mail isn't set up" with scenarios, test_tabs {
   play(() => {
     start(["MAIL_FROM="])
-    tab = householder_without_mail().open_tab("/household")
+    tab = with_household(signed_in("admin")).open_tab("/household")
     tab.click("Send me reminders")
     tab.click("Save my choices")
     expect tab.is_visible("This site can't send email yet.")

@@ -9,17 +9,10 @@ import ./account { signed_in }
 import ./households { householder, roster_of }
 import ./invitations { relative_of, send_invitation }
 import ./main { play }
-import ./observances { post }
 import ./people
-import ./yearly { yearly }
+import ./scenes { gap_in_ids, set_clock }
 import ./remembrances { grandfather }
 import ./state { Title }
-
-// Sets the server's clock to this time in Tainan. A session may not last through that.
-pub fn set_clock(time_in_tainan: Str) {
-  wanted = time.parse("{time_in_tainan}:00+08:00") else panic("not a time")
-  move_clock(Duration.from_ms(wanted.ms() - checkpoint().at))
-}
 
 // Ann, Bo and Cy join in that order. It's early on January 8 in Tainan, and still the 7th in UTC.
 fn family() -> (TestClient, TestClient, TestClient) {
@@ -117,19 +110,12 @@ test "if two members ask at once, just one of them succeeds" with scenarios {
   })
 }
 
-// While the clock is behind, each of the store's ids is one more than the last.
 test "staff can't tell that a request was made by the gaps between their own ids" with scenarios {
   play(() => {
     ((_, _, cy), admin) = (family(), signed_in("admin"))
     move_clock(0s - 1h)
-    var serials = List<Int>()
-    for asks in [false, false, true] {
-      if asks { ask_to_remove_head(cy) }
-      id = post(admin, "Lanterns", yearly(1, 15))
-      serials.push(id[..14].parse_digits(16) else panic("an id is in hex"))
-    }
-
-    expect serials[2] - serials[1] == serials[1] - serials[0]
+    usual_gap = gap_in_ids(admin, () => {})
+    expect gap_in_ids(admin, () => ask_to_remove_head(cy)) == usual_gap
   })
 }
 

@@ -6,14 +6,7 @@ import ./almanac { DrawnTable, almanac_of }
 import ./main { play, play_on_saved_years }
 import ./samples { sample_years }
 import ./dates
-
-// Signs the admin in, and has them enter 2027 and 2028. A scene starts on 2027-03-01, which is the
-// 24th day of 2027's first month.
-pub fn temple_office() -> TestClient {
-  admin = signed_in("admin")
-  for year in [year_2027(), year_2028()] { _ = admin.send(Server.years.add(year)) }
-  admin
-}
+import ./scenes { office_with_samples, temple_office }
 
 test "years can be entered in any order, and are listed in order" with scenarios {
   play(() => {
@@ -178,12 +171,6 @@ test "a member is neither offered nor allowed a change to the table" with scenar
 }
 
 // ## Years that can't be real
-
-fn office_with_samples() -> TestClient {
-  admin = signed_in("admin")
-  admin.send(Server.samples.load(false))
-  admin
-}
 
 // It's the real one, which follows the samples.
 fn year_2031() -> LunarYear {
