@@ -25,6 +25,15 @@ pub fn year_2028() -> LunarYear {
   }
 }
 
+// It follows the samples, and repeats its third month.
+pub fn year_2031() -> LunarYear {
+  LunarYear {
+    first_day: date("2031-01-23"),
+    lengths: [29, 30, 30, 30, 29, 30, 30, 29, 30, 29, 30, 29],
+    leap: LeapMonth { number: 3, length: 29 },
+  }
+}
+
 // The shape of a year, for a test to generate.
 pub data YearShape { lengths: [MonthLength; 12], leap: LeapMonth? }
 

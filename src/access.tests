@@ -7,15 +7,14 @@ import ../share/reminder_choices { Choices }
 import ./account { joined, mailed_code, signed_in }
 import ./agenda
 import ./following
-import ./households { Roster, householder, roster_of }
-import ./invitations { relative_of, send_invitation }
+import ./households { Roster, householder, leave_household, remove, roster_of }
+import ./invitations { rejoin, relative_of, send_invitation }
 import ./main { play }
 import ./observances { post }
 import ./people { invited }
-import ./remembrances { Remembrance, grandfather, remember }
-import ./reminder_mail { grandmother_lin }
-import ./reminders { first_choosing, named_week, rejoin, set_choices }
-import ./removal_requests { Request, ask_to_remove_head, leave }
+import ./remembrances { Remembrance, grandfather, grandmother_lin, remember }
+import ./reminders { first_choosing, named_week, set_choices }
+import ./removal_requests { Request, ask_to_remove_head }
 import ./reset
 import ./samples
 import ./scenes { set_clock, temple_office }
@@ -128,7 +127,7 @@ test "nobody else can tell that a member is due a reminder, or has been sent one
     set_clock("2027-01-10T06:55")
     (admin, ann, bo) = (signed_in("admin"), householder("ann"), householder("bo"))
     removed = relative_of(ann, "cy")
-    ann.send(Server.households.remove_member(roster_of(ann).members[1].id))
+    remove(ann, "cy")
     use_the_app(admin, bo, removed)
     for member in [copy ann, copy bo] { set_choices(member, named_week) }
     (outsiders, adding) =
@@ -162,7 +161,7 @@ test "nobody else can tell what a member chose for their reminders, not even a r
     outsiders = [admin, bo, relative, anonymous()]
     _ = worlds.secretly(owner: ann, outsiders: outsiders, () => ann.post_call(call))
 
-    leave(relative)
+    leave_household(relative)
     use_the_app(admin, bo, relative)
     rejoin(ann, "cy")
     for outsider in outsiders { try_other_writes(outsider) }
@@ -192,7 +191,7 @@ fn expect_hidden(secret: Secret, except: [Text] = []) {
       ""
     }
 
-    ann.send(Server.households.remove_member(roster_of(ann).members[1].id))
+    remove(ann, "cy")
     outsiders = [admin, bo, removed, anonymous()]
     _ = worlds.secretly(owner: ann, outsiders: outsiders, () => make(secret, ann, id))
 
@@ -236,7 +235,7 @@ fn use_the_app(admin: TestClient, neighbor: TestClient, removed: TestClient) {
   for outsider in [admin, removed] {
     outsider.send(Server.households.start("Another family"))
     _ = outsider.send(Server.remembrances.add(grandfather()))
-    outsider.send(Server.households.leave(Seen.of(roster_of(outsider))))
+    leave_household(outsider)
   }
 
   (_, since) = (joined("di"), checkpoint())

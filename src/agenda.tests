@@ -8,8 +8,8 @@ import ./households { householder }
 import ./hundredth_day { counted_hundredth, passed_on }
 import ./main { play, play_on_saved_years }
 import ./observances { post }
-import ./remembrances { Remembrance, grandfather, remember }
-import ./scenes { temple_office }
+import ./remembrances { Remembrance, grandfather, remember, save_unchecked }
+import ./scenes { set_clock, temple_office }
 import ./yearly { Yearly, awkward_versions, walk, yearly }
 import ./years
 
@@ -62,13 +62,6 @@ test "a household sees what it follows and its own days, in both calendars"
   })
 }
 
-// Saves a passing that's still to come, as an earlier release could. This may end their session.
-fn save_early(name: Str, saved: Remembrance) {
-  move_clock(24h * 1500)
-  _ = signed_in(name).send(Server.remembrances.add(saved))
-  move_clock(24h * -1500)
-}
-
 // The claims don't say that an entry comes only once, or which of a date's entries is first.
 test "in any table, the lists have what a walk finds, with a household's own days first" (
   table: DrawnTable,
@@ -78,6 +71,8 @@ test "in any table, the lists have what a walk finds, with a household's own day
   set_time_limit(2m)
   years = table.entered()
   play_on_saved_years(years.reversed(), () => {
+    // A passing is only saved once it's past, so this sets up after the table's end.
+    set_clock("2031-04-09T12:00")
     (admin, ann) = (signed_in("admin"), householder("ann"))
 
     // Each row has a date, its rank within that date, and a name.
@@ -99,13 +94,14 @@ test "in any table, the lists have what a walk finds, with a household's own day
     for at, when in awkward_versions(drawn, years) {
       passing = passed_on(when, [2028, 2027, 2026, 2029][at], passed_in: passed_in)
       saved = Remembrance { ..passing, name: "Passed {at}" }
-      save_early("ann", saved)
+      _ = ann.send(Server.remembrances.add(saved))
       for (day, _) in walk(when, years) { walked.push((day, 4 + at, saved.name)) }
       if counted_hundredth(saved, years) is some(day) and counted_days(years).has(day) {
         walked.push((day, 4 + at, "{saved.name}, hundredth day"))
       }
     }
 
+    set_clock("2027-03-01T17:00")
     reader = signed_in("ann")
     expected = walked.sorted().map(((day, _, name)) => (day, name))
     known = unbroken_from(counted_days(years), date("2027-03-01"))
@@ -130,11 +126,10 @@ fn dates_and_names(listed: [Entry]) -> List<(Date, Text)> {
 test "the list covers twelve months, and counts years from the first anniversary"
     with scenarios, test_tabs {
   play(() => {
-    _ = (temple_office(), householder("ann"))
+    (_, ann) = (temple_office(), householder("ann"))
 
     // In 2028 these fall on March 1 and March 2. Grandfather's hundredth day is in between.
-    save_early("ann", Remembrance { ..grandfather(), when: yearly(2, 6), year: 2027 })
-    ann = signed_in("ann")
+    _ = save_unchecked(ann, Remembrance { ..grandfather(), when: yearly(2, 6), year: 2027 })
     _ = remember(ann, "Aunt", yearly(2, 7))
     tab = ann.open_tab("/")
     expect tab.texts(css(".away")) == ["In 12 days", "In 13 days", "In 111 days", "In 366 days"]

@@ -11,11 +11,10 @@ import ./notices { Notice }
 import ./observances { post }
 import ./remembrances { grandfather, remember }
 import ./reminders { set_choices }
-import ./removal_requests { remove }
 import ./scenes { ann_with_samples, fill_in_gregorian, office_with_samples }
 import ./yearly { yearly }
 import ./years
-import ./households { householder, with_household }
+import ./households { householder, remove, with_household }
 import ./invitations { relative_of }
 
 type Detour = reload | back

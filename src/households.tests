@@ -24,6 +24,18 @@ pub fn roster_of(member: TestClient) -> Roster {
   member.send(Server.households.mine())?.roster else panic("they have no household")
 }
 
+pub fn member_id(member: TestClient, name: Str) -> Text {
+  roster_of(member).members.first_where(it => it.name == name)?.id else panic("not a member")
+}
+
+pub fn leave_household(member: TestClient) {
+  member.send(Server.households.leave(Seen.of(roster_of(member))))
+}
+
+pub fn remove(member: TestClient, name: Str) {
+  member.send(Server.households.remove_member(member_id(member, name)))
+}
+
 test "someone starts a household, renames it and leaves it" with scenarios, test_tabs {
   play(() => {
     tab = joined("ann").open_tab("/household")

@@ -6,7 +6,7 @@ import ./agenda
 import ./account { signed_in }
 import ./almanac { DrawnTable, almanac_of, counted_days, days_after }
 import ./main { play }
-import ./remembrances
+import ./remembrances { save_unchecked }
 import ./samples { sample_years }
 import ./scenes { ann_with_samples, fill_in_gregorian }
 import ./state { Occasion, WhichMonth, YearOfEvent }
@@ -341,16 +341,6 @@ test "if the table doesn't have today, a refusal doesn't guess its lunar year" w
     expect ann.send(Server.remembrances.add(passed_on(yearly(11, 25), 2027))) fails e
       and e.message == "That passing would be on 2027-12-22, which is still to come."
   })
-}
-
-// Saves a day as it could be before its year was in the table, or before passings were checked.
-fn save_unchecked(member: TestClient, saved: Remembrance) -> Text {
-  admin = signed_in("admin")
-  year = sample_years().first_where(it => it.number() == saved.year) else panic("not a sample")
-  admin.send(Server.years.remove(Seen.of(year)))
-  id = member.send(Server.remembrances.add(saved))
-  _ = admin.send(Server.years.add(year))
-  id
 }
 
 test "one that's already saved stays, and can be corrected or deleted" with scenarios {

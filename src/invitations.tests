@@ -3,7 +3,7 @@ import tasks
 import test_tabs { css }
 import server/scenarios { TestClient, move_clock, wait }
 import ./account { joined, signed_in }
-import ./households { householder, roster_of }
+import ./households { householder, leave_household, remove, roster_of }
 import ./main { play }
 
 pub fn address_for(name: Str) -> Email {
@@ -20,6 +20,11 @@ pub fn relative_of(member: TestClient, name: Str) -> TestClient {
   send_invitation(member, name)
   client.send(Server.invitations.accept(roster_of(member).household_id))
   client
+}
+
+pub fn rejoin(member: TestClient, name: Str) {
+  send_invitation(member, name)
+  signed_in(name).send(Server.invitations.accept(roster_of(member).household_id))
 }
 
 test "a relative is invited, accepts, and is later removed by the head" with scenarios, test_tabs {
@@ -62,7 +67,7 @@ test "an invitation works once, for its own address, until it's withdrawn or dec
     bo.send(Server.invitations.accept(id))
     expect send_invitation(ann, "bo") fails e and e.message == "They're already in this household."
     expect ann.send(Server.invitations.withdraw("bo@example.com")) fails e and e.kind is :not_found
-    bo.send(Server.households.leave(Seen.of(roster_of(bo))))
+    leave_household(bo)
     expect bo.send(Server.invitations.accept(id)) fails e and e.kind is :not_found
   })
 }
@@ -73,7 +78,7 @@ test "someone who has a household has to leave it before they accept" with scena
     send_invitation(ann, "bo")
     accepting = Server.invitations.accept(roster_of(ann).household_id)
     expect bo.send(accepting) fails e and e.message.contains("Leave that one first.")
-    bo.send(Server.households.leave(Seen.of(roster_of(bo))))
+    leave_household(bo)
     bo.send(accepting)
   })
 }
@@ -83,7 +88,7 @@ test "someone who is removed takes their invitations with them, and nobody else'
     ann = householder("ann")
     send_invitation(relative_of(ann, "bo"), "bo-again")
     send_invitation(ann, "cy")
-    ann.send(Server.households.remove_member(roster_of(ann).members[1].id))
+    remove(ann, "bo")
     expect ann.send(Server.invitations.sent()) == ["cy@example.com"]
   })
 }
@@ -96,7 +101,7 @@ test "only the head removes someone, and the next in line takes over when they l
     removing_cy = Server.households.remove_member(roster_of(ann).members[2].id)
     expect bo.send(removing_cy) fails e and e.kind is :forbidden
     expect householder("di").send(removing_cy) fails e and e.kind is :not_found
-    ann.send(Server.households.leave(Seen.of(roster_of(ann))))
+    leave_household(ann)
     bo.send(removing_cy)
     expect roster_of(bo).members.map(it => (it.name, it.is_head)) == [("bo", true)]
   })
@@ -150,7 +155,7 @@ test "an invitation can be taken over from its inviter, even while 30 are open" 
     bo = relative_of(ann, "bo")
     for number in 1..=30 { send_invitation(bo, "cousin-{number}") }
     send_invitation(ann, "cousin-1")
-    bo.send(Server.households.leave(Seen.of(roster_of(bo))))
+    leave_household(bo)
     expect ann.send(Server.invitations.sent()) == ["cousin-1@example.com"]
   })
 }

@@ -1,11 +1,12 @@
 import test_tabs { BrowserTab, css }
 import server/scenarios { TestClient, kill, move_clock, start, wait }
 import ./account { signed_in }
-import ./households { householder, roster_of }
+import ./households { householder, leave_household, remove, roster_of }
 import ./invitations { relative_of }
 import ./main { play }
 import ./scenes { gap_in_ids, set_clock, temple_office }
 import ./yearly { Yearly, yearly }
+import ./years
 
 pub fn grandfather() -> Remembrance {
   Remembrance {
@@ -17,6 +18,16 @@ pub fn grandfather() -> Remembrance {
   }
 }
 
+pub fn grandmother_lin() -> Remembrance {
+  Remembrance {
+    name: "Grandmother Lin",
+    occasion: :passing,
+    when: yearly(12, 10),
+    year: 2014,
+    note: "Pears",
+  }
+}
+
 pub fn remember(member: TestClient, name: Str, when: Yearly) -> Text {
   member.send(Server.remembrances.add(Remembrance {
     name,
@@ -25,6 +36,17 @@ pub fn remember(member: TestClient, name: Str, when: Yearly) -> Text {
     year: none,
     note: "",
   }))
+}
+
+// Saves a passing that would be refused now, while its year is out of the table.
+pub fn save_unchecked(member: TestClient, saved: Remembrance) -> Text {
+  admin = signed_in("admin")
+  year = admin.send(Server.years.list()).first_where(it => it.number() == saved.year)
+    else panic("not in the table")
+  admin.send(Server.years.remove(Seen.of(year)))
+  id = member.send(Server.remembrances.add(saved))
+  _ = admin.send(Server.years.add(year))
+  id
 }
 
 fn names_seen_by(member: TestClient) -> List<Text> {
@@ -59,7 +81,7 @@ test "someone who leaves loses even the days that they added, and the rest keep 
     ann = householder("ann")
     bo = relative_of(ann, "bo")
     id = bo.send(Server.remembrances.add(grandfather()))
-    bo.send(Server.households.leave(Seen.of(roster_of(bo))))
+    leave_household(bo)
     bo.send(Server.households.start("Bo's own"))
     expect_shut_out(bo, id)
     expect names_seen_by(ann) == ["Grandfather"]
@@ -73,11 +95,11 @@ test "nobody deletes the days by leaving, unless they've seen that they're the l
     bo = relative_of(ann, "bo")
     _ = ann.send(Server.remembrances.add(grandfather()))
     with_bo = roster_of(ann)
-    bo.send(Server.households.leave(Seen.of(roster_of(bo))))
+    leave_household(bo)
     expect ann.send(Server.households.leave(Seen.of(with_bo))) fails e
       and e.code == "changed_elsewhere"
     expect names_seen_by(ann) == ["Grandfather"]
-    ann.send(Server.households.leave(Seen.of(roster_of(ann))))
+    leave_household(ann)
   })
 }
 
@@ -95,11 +117,7 @@ test "a repeated request doesn't show a day to someone who has left or been remo
     }))
 
     expect repeating.post_call(editing).contains("Grandfather")
-    if is_removed {
-      ann.send(Server.households.remove_member(roster_of(ann).members[1].id))
-    } else {
-      bo.send(Server.households.leave(Seen.of(roster_of(bo))))
-    }
+    if is_removed { remove(ann, "bo") } else { leave_household(bo) }
 
     expect not repeating.post_call(editing).contains("Grandfather")
   })
@@ -172,7 +190,7 @@ test "a screen that was left open loses the days when its reader is removed"
     _ = ann.send(Server.remembrances.add(grandfather()))
     wait(3s)
     expect tab.is_visible("Grandfather")
-    ann.send(Server.households.remove_member(roster_of(ann).members[1].id))
+    remove(ann, "bo")
     _ = remember(ann, "Mother", yearly(1, 9))
     wait(3s)
     expect not tab.is_visible(each("Grandfather", "Mother"))

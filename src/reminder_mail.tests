@@ -5,33 +5,22 @@ import server/scenarios {
   Checkpoint, OutgoingCall, PeerResponse, checkpoint, close, listen_at, write_bytes, kill,
   move_clock, send_sigterm, set_disk_fault, set_peer, start, stored_rows, wait,
 }
-import ../share/lunar { LeapMonth, LunarYear, date, year_2026, year_2027 }
+import ../share/lunar { LeapMonth, LunarYear, date, year_2026, year_2027, year_2031 }
 import ./account { sign_in_by_form, signed_in }
 import ./following
-import ./households { householder }
+import ./households { householder, leave_household, member_id, remove }
 import ./hundredth_day { grandfather_wu, passed_on }
-import ./invitations { relative_of }
+import ./invitations { rejoin, relative_of }
 import ./main { play }
 import ./observances { post }
 import ./people
-import ./remembrances { Remembrance, remember }
-import ./reminders { named_week, rejoin, set_choices }
-import ./removal_requests { id_of, leave, remove }
+import ./remembrances { Remembrance, grandmother_lin, remember }
+import ./reminders { named_week, set_choices }
 import ./scenes {
   ann_with_samples, gap_in_ids, moment_at, office_with_samples, set_clock, wait_until,
 }
 import ./yearly { yearly }
 import ./years
-
-pub fn grandmother_lin() -> Remembrance {
-  Remembrance {
-    name: "Grandmother Lin",
-    occasion: :passing,
-    when: yearly(12, 10),
-    year: 2014,
-    note: "Pears",
-  }
-}
 
 fn follow(name: Str, observance: Str, is_followed: Bool = true) -> Text {
   member = signed_in(name)
@@ -57,13 +46,13 @@ fn the_lins() -> (Text, Checkpoint) {
   (id, checkpoint())
 }
 
-fn reminders_to(name: Str, since: Checkpoint) -> List<OutgoingCall> {
+fn reminder_calls(name: Str, since: Checkpoint) -> List<OutgoingCall> {
   since.outgoing_calls("MAIL {name}@example.com").filter(call => call.contains("#reminders"))
 }
 
 // Gives each mail as its time in Tainan, and then its paragraphs up to the link.
-fn mail_to(name: Str, since: Checkpoint) -> List<List<Text>> {
-  reminders_to(name, since).map(call => {
+fn reminders_to(name: Str, since: Checkpoint) -> List<List<Text>> {
+  reminder_calls(name, since).map(call => {
     at = moment_at(since.at + call.at - since.since) + 8h
     paragraphs = call.body.trim().lines().join("|").split_text("||").map(it => Text(it))
     expect paragraphs.last() == "https://app.example/household#reminders"
@@ -71,7 +60,9 @@ fn mail_to(name: Str, since: Checkpoint) -> List<List<Text>> {
   })
 }
 
-fn times_of(name: Str, since: Checkpoint) -> List<Text> { mail_to(name, since).map(it => it[0]) }
+fn times_of(name: Str, since: Checkpoint) -> List<Text> {
+  reminders_to(name, since).map(it => it[0])
+}
 
 fn lin(days_left: Str) -> Text {
   "Grandmother Lin|January 17, 2027 · 12th month, day 10 · {days_left}|Day of passing · 12 years on"
@@ -106,7 +97,7 @@ test "a member is mailed a week ahead and on the day, and a restart repeats noth
     if is_killed { kill() }
     start([])
     wait_until("2027-02-07T00:00")
-    expect mail_to("ann", since) == anns_six_mails()
+    expect reminders_to("ann", since) == anns_six_mails()
     expect since.outgoing_calls("MAIL").size == 6
     expect since.places_reached("Pears").is_empty()
     expect since.places_reached("Grandmother Lin") == [:mail("ann@example.com")]
@@ -120,7 +111,7 @@ test "each member has their own days ahead, language and names" with scenarios {
     (_, since) = the_lins()
     set_choices(signed_in("bo"), bos_choices)
     wait_until("2027-02-07T00:00")
-    expect mail_to("bo", since)[..3] == [
+    expect reminders_to("bo", since)[..3] == [
       ["01-14 07:00", "一個祭日|2027年1月17日 · 十二月初十 · 3 天後"],
       ["01-17 07:00", "一個祭日|2027年1月17日 · 十二月初十 · 今天"],
       [
@@ -129,10 +120,10 @@ test "each member has their own days ahead, language and names" with scenarios {
       ],
     ]
 
-    expect reminders_to("bo", since).all(call => call.header("subject") == "宮廟行事曆的提醒")
-    expect reminders_to("ann", since)
+    expect reminder_calls("bo", since).all(call => call.header("subject") == "宮廟行事曆的提醒")
+    expect reminder_calls("ann", since)
       .all(call => call.header("subject") == "A reminder from Temple Days")
-    expect mail_to("ann", since) == anns_six_mails()
+    expect reminders_to("ann", since) == anns_six_mails()
   })
 }
 
@@ -151,7 +142,7 @@ test "changes wait for the next morning, and renaming or choosing again repeats 
     set_choices(signed_in("ann"), Choices { ..named_week, days_ahead: 30 })
     change_lin(id, Remembrance { ..grandmother_lin(), name: "A-ma" })
     wait_until("2027-01-14T00:00")
-    expect mail_to("ann", since) == [
+    expect reminders_to("ann", since) == [
       ["01-10 07:00", lin("In 7 days")],
       ["01-11 07:00", "Uncle Wu|January 12, 2027 · 12th month, day 5 · Tomorrow|Day of passing"],
       [
@@ -192,7 +183,7 @@ test "a date that a correction moves is taken back, and the new one is kept" wit
     correct_2026()
     wait_until("2027-01-23T00:00")
     entry = "Grandmother Lin|January 16, 2027 · 12th month, day 10"
-    expect mail_to("ann", since)[1..] == [
+    expect reminders_to("ann", since)[1..] == [
       [
         "01-12 07:00",
         "Grandmother Lin is no longer on January 17, 2027. It's next on January 16, 2027 (12th month, day 10).",
@@ -225,7 +216,7 @@ test "if a year is deleted its dates are taken back, and they're announced again
     wait_until("2027-01-14T12:00")
     _ = signed_in("admin").send(Server.years.add(year_2026()))
     wait_until("2027-01-17T00:00")
-    expect mail_to("ann", since)[1..] == [
+    expect reminders_to("ann", since)[1..] == [
       [
         "01-12 07:00",
         unconfirmed("Grandmother Lin", was: "January 17, 2027"),
@@ -254,7 +245,7 @@ test "a day that's kept in both months is mailed for each, unless it's skipped" 
       ["07-22 07:00", "{july} · Today|Day of passing|{why}"],
     ]
 
-    expect mail_to("ann", since) == expected[..if is_skipped { 2 } else { 4 }]
+    expect reminders_to("ann", since) == expected[..if is_skipped { 2 } else { 4 }]
   })
 }
 
@@ -271,7 +262,7 @@ test "a notice's title is given through its last day, and not after" with scenar
     }
 
     wait_until("2027-01-30T00:00")
-    expect mail_to("ann", since)[3]
+    expect reminders_to("ann", since)[3]
       == ["01-29 07:00", eve("In 7 days") + "|Notice: Until 2027-01-29"]
   })
 }
@@ -297,7 +288,8 @@ test "a hundredth day is mailed a week ahead and on the day, and a restart repea
     kill()
     start([])
     wait_until("2027-04-01T00:00")
-    expect mail_to("ann", since) == [["02-23 07:00", wu("In 7 days")], ["03-02 07:00", wu("Today")]]
+    expect reminders_to("ann", since)
+      == [["02-23 07:00", wu("In 7 days")], ["03-02 07:00", wu("Today")]]
   })
 }
 
@@ -318,7 +310,7 @@ test "a hundredth day that a correction moves is taken back, and the new one is 
     correct_the_passing()
     wait_until("2027-03-04T00:00")
     march_1 = "March 1, 2027 · 1st month, day 24"
-    expect mail_to("ann", since)[1..] == [
+    expect reminders_to("ann", since)[1..] == [
       [
         "02-25 07:00",
         "Grandfather Wu's hundredth day is no longer on March 2, 2027. It's on March 1, 2027 (1st month, day 24).",
@@ -349,7 +341,7 @@ test "a hundredth day that goes is taken back with no other date, unless its day
       ["02-25 07:00", unconfirmed("Grandfather Wu's hundredth day")],
     ]
 
-    expect mail_to("ann", since) == expected[..if is_deleted { 1 } else { 2 }]
+    expect reminders_to("ann", since) == expected[..if is_deleted { 1 } else { 2 }]
   })
 }
 
@@ -361,7 +353,7 @@ test "without names, no mail says whose day it is, or that it's a hundredth day"
     wait_until("2027-02-24T12:00")
     correct_the_passing()
     wait_until("2027-02-26T00:00")
-    expect mail_to("ann", since) == [
+    expect reminders_to("ann", since) == [
       ["02-23 07:00", "A remembrance day|March 2, 2027 · 1st month, day 25 · In 7 days"],
       [
         "02-25 07:00",
@@ -389,7 +381,7 @@ test "if the year of a passing is deleted, its hundredth day is unconfirmed unti
     wait_until("2027-02-26T12:00")
     _ = signed_in("admin").send(Server.years.add(year_2026()))
     wait_until("2027-03-04T00:00")
-    expect mail_to("ann", since) == [
+    expect reminders_to("ann", since) == [
       ["02-23 07:00", wu("In 7 days")],
       ["02-25 07:00", unconfirmed("Grandfather Wu's hundredth day")],
       ["02-27 07:00", wu("In 3 days")],
@@ -417,7 +409,7 @@ test "without names, a hundredth day and a yearly one are unconfirmed in the sam
     }
 
     wait_until("2027-02-26T00:00")
-    expect mail_to("ann", since)[1][..2] == ["02-25 07:00", unconfirmed("A remembrance day")]
+    expect reminders_to("ann", since)[1][..2] == ["02-25 07:00", unconfirmed("A remembrance day")]
   })
 }
 
@@ -425,14 +417,6 @@ test "without names, a hundredth day and a yearly one are unconfirmed in the sam
 
 const table_stops =
   "The temple's month table stops on January 22, 2031, so nothing later is listed."
-
-fn year_2031() -> LunarYear {
-  LunarYear {
-    first_day: date("2031-01-23"),
-    lengths: [29, 30, 30, 30, 29, 30, 29, 30, 29, 30, 29, 30],
-    leap: LeapMonth { number: 3, length: 29 },
-  }
-}
 
 test "a member is told once where the table stops, and is given no date until it goes on"
     with scenarios {
@@ -443,7 +427,7 @@ test "a member is told once where the table stops, and is given no date until it
     _ = signed_in("admin").send(Server.years.add(year_2031()))
     wait_until("2031-01-25T00:00")
     entry = "New Year's First Incense|January 23, 2031 · 1st month, day 1"
-    expect mail_to("ann", since) == [
+    expect reminders_to("ann", since) == [
       ["01-16 07:00", table_stops],
       ["01-21 07:00", "{entry} · In 2 days"],
       ["01-23 07:00", "{entry} · Today"],
@@ -464,7 +448,7 @@ test "that's said again only after a morning on which the table reached far enou
     set_choices(signed_in("ann"), named_week)
     wait_until("2031-01-25T00:00")
     expected: List<List<Text>> = [["01-16 07:00", table_stops], ["01-19 07:00", table_stops]]
-    expect mail_to("ann", since) == expected[..if deleted_at == "17T15:00" { 1 } else { 2 }]
+    expect reminders_to("ann", since) == expected[..if deleted_at == "17T15:00" { 1 } else { 2 }]
   })
 }
 
@@ -474,14 +458,14 @@ test "a disabled account gets none, and waits for the next morning once it's ena
     with scenarios {
   play(() => {
     (_, since) = the_lins()
-    ann_id = id_of(signed_in("bo"), "ann")
+    ann_id = member_id(signed_in("bo"), "ann")
     for (at, is_disabled) in [("2027-01-09T12:00", true), ("2027-01-12T12:00", false)] {
       wait_until(at)
       signed_in("admin").send(Server.people.set_disabled(ann_id, is_disabled))
     }
 
     wait_until("2027-01-15T00:00")
-    expect mail_to("ann", since) == [["01-13 07:00", lin("In 4 days")]]
+    expect reminders_to("ann", since) == [["01-13 07:00", lin("In 4 days")]]
   })
 }
 
@@ -491,17 +475,17 @@ test "someone who moves to another household hears nothing more of the first one
     (_, since) = the_lins()
     wait_until("2027-01-11T12:00")
     ann = signed_in("ann")
-    leave(ann)
+    leave_household(ann)
     ann.send(Server.households.start("Ann's own"))
     set_choices(ann, named_week)
     _ = remember(ann, "Father", yearly(12, 20))
     correct_2026()
     wait_until("2027-01-25T00:00")
-    expect mail_to("ann", since)[1..] == [
+    expect reminders_to("ann", since)[1..] == [
       ["01-19 07:00", "Father|January 26, 2027 · 12th month, day 20 · In 7 days|Day of passing"],
     ]
 
-    leave(signed_in("bo"))
+    leave_household(signed_in("bo"))
     expect stored_rows("told").size == 1
   })
 }
@@ -527,7 +511,7 @@ test "the link in a reminder leads to where it's turned off, by way of signing i
   play(() => {
     (_, since) = the_lins()
     wait_until("2027-01-10T08:00")
-    link = copy reminders_to("ann", since)[0].body.trim().lines().last() else ""
+    link = copy reminder_calls("ann", since)[0].body.trim().lines().last() else ""
     tab = open_tab(link.replace("https://app.example", ""))
     sign_in_by_form(tab, "ann", "a-password")
     tab.click("Send me reminders")
@@ -552,7 +536,7 @@ test "all 300 of a household's days fit in one mail, each taken back and announc
     wait_until("2027-01-09T12:00")
     correct_2026()
     wait_until("2027-01-10T12:00")
-    expect mail_to("ann", since).map(mail => mail.size - 1) == [300, 600]
+    expect reminders_to("ann", since).map(mail => mail.size - 1) == [300, 600]
   })
 }
 
@@ -564,7 +548,7 @@ test "no name that a member gives a day keeps a reminder from arriving" with sce
     }
 
     wait_until("2027-01-09T08:00")
-    expect mail_to("ann", since) is [mail] and mail.size == 1 + 5
+    expect reminders_to("ann", since) is [mail] and mail.size == 1 + 5
   })
 }
 
@@ -579,7 +563,7 @@ test "missed mornings make one mail, with no date that has passed" with scenario
     start([])
     wait(1m)
     wait_until("2027-01-28T00:00")
-    expect mail_to("ann", since) == [["01-25 12:00", sending_off("In 6 days")]]
+    expect reminders_to("ann", since) == [["01-25 12:00", sending_off("In 6 days")]]
   })
 }
 
@@ -593,7 +577,7 @@ test "a late mail that goes before 07:00 is that date's only one, even for someo
     start([])
     wait(1m)
     if rejoins {
-      leave(signed_in("ann"))
+      leave_household(signed_in("ann"))
       rejoin(signed_in("bo"), "ann")
       set_choices(signed_in("ann"), named_week)
     }
@@ -644,9 +628,9 @@ test "once the relay is back, the mail goes within a minute, as things then stan
     })
 
     wait(61s)
-    expect mail_to("bo", since).map(it => it[1..]) == [[entry]]
+    expect reminders_to("bo", since).map(it => it[1..]) == [[entry]]
     wait(11h)
-    expect mail_to("bo", since).size == 1
+    expect reminders_to("bo", since).size == 1
   })
 }
 
@@ -686,7 +670,7 @@ test "a morning on which mail isn't set up is made up for once it is" with scena
     start(["MAIL_FROM=app@example.com"])
     wait(1m)
     wait_until("2027-01-14T00:00")
-    expect mail_to("ann", since) == [["01-12 12:00", lin("In 5 days")]]
+    expect reminders_to("ann", since) == [["01-12 12:00", lin("In 5 days")]]
   })
 }
 
@@ -716,7 +700,7 @@ test "a relay that's slow to answer is waited for, through a restart or the hous
     if restarts {
       start([])
     } else {
-      for name in ["bo", "ann"] { leave(signed_in(name)) }
+      for name in ["bo", "ann"] { leave_household(signed_in(name)) }
     }
 
     wait_until("2027-01-12T00:00")
@@ -750,7 +734,8 @@ test "a mail that the relay confirms after midnight is the new date's only one" 
     wait(5m)
     set_peer("smtp", :ok)
     wait_until("2027-01-25T00:00")
-    expect mail_to("ann", since).map(it => it[1]) == [lin("Tomorrow"), sending_off("In 7 days")]
+    expect reminders_to("ann", since).map(it => it[1])
+      == [lin("Tomorrow"), sending_off("In 7 days")]
   })
 }
 
@@ -763,7 +748,7 @@ test "if the relay never answers for a mail, it's said again the next morning, a
     wait_until("2027-01-10T08:00")
     set_peer("smtp", :ok)
     wait_until("2027-01-13T00:00")
-    expect mail_to("ann", since)
+    expect reminders_to("ann", since)
       == [["01-10 07:00", lin("In 7 days")], ["01-11 07:00", lin("In 6 days")]]
   })
 }
@@ -776,11 +761,11 @@ fn mail_despite(faults: fn(fn())) -> List<Int> {
   wait(59s)
   faults(() => wait(5s))
   wait_until("2027-01-10T23:00")
-  counts = ["ann", "bo"].map(name => reminders_to(name, since).size)
+  counts = ["ann", "bo"].map(name => reminder_calls(name, since).size)
 
   // If the relay's answer was lost, only the next morning can make up for it.
   wait_until("2027-01-11T08:00")
-  expect ["ann", "bo"].all(name => reminders_to(name, since).size > 0)
+  expect ["ann", "bo"].all(name => reminder_calls(name, since).size > 0)
   counts
 }
 
@@ -816,7 +801,7 @@ test "reminders start again after the clock was a year fast, with or without a r
     if restarts { start([]) }
     since = checkpoint()
     wait_until("2027-02-07T00:00")
-    expect mail_to("ann", since) == anns_six_mails()
+    expect reminders_to("ann", since) == anns_six_mails()
   })
 }
 
@@ -852,7 +837,7 @@ test "however far out the clock was, and whatever happened meanwhile, the next m
     set_clock("2027-01-17T06:58")
     since = checkpoint()
     wait(5m)
-    expect mail_to("ann", since) == [["01-17 07:00", lin("Today")]]
+    expect reminders_to("ann", since) == [["01-17 07:00", lin("Today")]]
   })
 }
 

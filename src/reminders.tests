@@ -2,10 +2,9 @@ import tasks
 import test_tabs { css }
 import server/scenarios { TestClient, kill, start }
 import ./account { joined, signed_in }
-import ./households { householder, roster_of, with_household }
-import ./invitations { relative_of, send_invitation }
+import ./households { householder, leave_household, remove, roster_of, with_household }
+import ./invitations { rejoin, relative_of, send_invitation }
 import ./main { play }
-import ./removal_requests { leave, remove }
 
 pub const named_week = Choices { is_on: true, days_ahead: 7, language: :english, has_names: true }
 
@@ -61,11 +60,6 @@ test "if mail isn't set up, reminders can be changed and turned off, but not on"
   })
 }
 
-pub fn rejoin(member: TestClient, name: Str) {
-  send_invitation(member, name)
-  signed_in(name).send(Server.invitations.accept(roster_of(member).household_id))
-}
-
 test "reminders go off when someone leaves or is removed, and stay off if they rejoin"
     with scenarios {
   is_removed = each(false, true)
@@ -73,7 +67,7 @@ test "reminders go off when someone leaves or is removed, and stay off if they r
     ann = householder("ann")
     bo = relative_of(ann, "bo")
     for member in [copy ann, copy bo] { set_choices(member, named_week) }
-    if is_removed { remove(ann, "bo") } else { leave(bo) }
+    if is_removed { remove(ann, "bo") } else { leave_household(bo) }
     rejoin(ann, "bo")
     expect choices_of(bo) == Choices { ..named_week, is_on: false }
     expect choices_of(ann) == named_week

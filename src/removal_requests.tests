@@ -6,7 +6,7 @@ import server/scenarios {
 }
 import ../share/lunar { date }
 import ./account { signed_in }
-import ./households { householder, roster_of }
+import ./households { householder, leave_household, member_id, remove, roster_of }
 import ./invitations { relative_of, send_invitation }
 import ./main { play }
 import ./people
@@ -22,10 +22,6 @@ fn family() -> (TestClient, TestClient, TestClient) {
   (ann, bo, cy)
 }
 
-pub fn id_of(member: TestClient, name: Str) -> Text {
-  roster_of(member).members.first_where(it => it.name == name)?.id else panic("not a member")
-}
-
 pub fn ask_to_remove_head(member: TestClient) {
   member.send(Server.removal_requests.ask(roster_of(member).members[0].id))
 }
@@ -36,10 +32,6 @@ pub fn request_of(member: TestClient) -> Request? {
 
 fn end_request(member: TestClient) {
   member.send(Server.removal_requests.end(Seen.of(request_of(member) else panic("none is open"))))
-}
-
-pub fn leave(member: TestClient) {
-  member.send(Server.households.leave(Seen.of(roster_of(member))))
 }
 
 fn cys_request() -> Request {
@@ -80,7 +72,7 @@ test "a request ends when the head or the asker stops being a member, and not wh
     (ann, _, cy) = family()
     di = relative_of(ann, "di")
     ask_to_remove_head(cy)
-    if is_removed { remove(ann, goes) } else { leave(signed_in(goes)) }
+    if is_removed { remove(ann, goes) } else { leave_household(signed_in(goes)) }
 
     expect request_of(di) == if goes == "bo" { cys_request() } else { none }
   })
@@ -90,11 +82,11 @@ test "a screen that's out of date neither asks about a new head nor ends a new r
     with scenarios {
   play(() => {
     (ann, bo, cy) = family()
-    asking = Server.removal_requests.ask(id_of(cy, "ann"))
+    asking = Server.removal_requests.ask(member_id(cy, "ann"))
     ask_to_remove_head(bo)
     expect ann.send(Server.removal_requests.end(Seen.of(cys_request()))) fails e
       and e.code == "changed_elsewhere"
-    leave(ann)
+    leave_household(ann)
     expect cy.send(asking) fails e and e.message == "They aren't the head of this household."
   })
 }
@@ -102,7 +94,7 @@ test "a screen that's out of date neither asks about a new head nor ends a new r
 test "if two members ask at once, just one of them succeeds" with scenarios {
   play(() => {
     (ann, bo, cy) = family()
-    (askers, asking) = ([bo, cy], Server.removal_requests.ask(id_of(ann, "ann")))
+    (askers, asking) = ([bo, cy], Server.removal_requests.ask(member_id(ann, "ann")))
     statuses =
       simulate(only: [], () => tasks.map_index(2, i => askers[i].post_call(asking).status()))
     expect statuses.sorted() == [200, 400]
@@ -121,16 +113,12 @@ test "staff can't tell that a request was made by the gaps between their own ids
 
 // ## Removing the head
 
-pub fn remove(member: TestClient, name: Str) {
-  member.send(Server.households.remove_member(id_of(member, name)))
-}
-
 test "any other member can remove the head from the 30th day, even a head who is disabled"
     with scenarios {
   (is_disabled, remover) = (each(false, true), each("cy", "bo"))
   play(() => {
     ((ann, bo, cy), since) = (family(), checkpoint())
-    (ann_id, day_id) = (id_of(ann, "ann"), ann.send(Server.remembrances.add(grandfather())))
+    (ann_id, day_id) = (member_id(ann, "ann"), ann.send(Server.remembrances.add(grandfather())))
     send_invitation(ann, "ann-again")
     if is_disabled {
       signed_in("admin").send(Server.people.set_disabled(ann_id, true))
@@ -187,7 +175,7 @@ test "a head can turn a request down after its date, and asking again starts a n
     ask_to_remove_head(cy)
     expect mail_to("ann", since) is [text] and text.contains("March 10, 2027")
 
-    leave(cy)
+    leave_household(cy)
     set_clock("2027-03-10T09:00")
     expect remove(signed_in("bo"), "ann") fails e and e.kind is :forbidden
   })
@@ -198,7 +186,7 @@ test "an admin who isn't a member can't see, make or end a request, or remove th
   has_household = each(false, true)
   play(() => {
     (ann, _, cy) = family()
-    (ann_id, office) = (id_of(ann, "ann"), signed_in("admin"))
+    (ann_id, office) = (member_id(ann, "ann"), signed_in("admin"))
     if has_household { office.send(Server.households.start("The office")) }
     office.send(Server.people.set_disabled(ann_id, true))
     refusal: calls.CallErrorKind = if has_household { :not_found } else { :forbidden }
@@ -221,7 +209,7 @@ test "if the head turns a request down as two members remove them, just one of t
     ask_to_remove_head(family().2)
     set_clock("2027-02-07T00:00")
     members = ["ann", "bo", "cy"].map(name => signed_in(name))
-    removing = Server.households.remove_member(id_of(members[0], "ann"))
+    removing = Server.households.remove_member(member_id(members[0], "ann"))
     statuses = simulate(only: [], () => tasks.map_index(3, i => {
       if i > 0 { return members[i].post_call(removing).status() }
       members[0].post_call(Server.removal_requests.end(Seen.of(cys_request()))).status()
@@ -277,7 +265,7 @@ test "a head is mailed once on each of Tainan's dates, whoever asks and whatever
     ask_to_remove_head(bo)
     expect mail_to("ann", since) is [_, second] and second.contains("From February 8, 2027,")
 
-    leave(ann)
+    leave_household(ann)
     ask_to_remove_head(cy)
     expect mail_to("bo", since).size == 1
   })
@@ -327,7 +315,7 @@ test "a head who has left isn't sent a mail that was held up" with scenarios {
     mail = mail_after_outage(() => {
       ask_to_remove_head(cy)
       wait(1m)
-      leave(ann)
+      leave_household(ann)
     })
 
     expect mail.is_empty()

@@ -1,6 +1,8 @@
 import test_tabs { css }
 import server/scenarios { TestClient, wait }
-import ../share/lunar { LeapMonth, LunarDate, date, year_2026, year_2027, year_2028, year_of }
+import ../share/lunar {
+  LeapMonth, LunarDate, date, year_2026, year_2027, year_2028, year_2031, year_of,
+}
 import ./account { joined, signed_in }
 import ./almanac { DrawnTable, almanac_of }
 import ./main { play, play_on_saved_years }
@@ -171,15 +173,6 @@ test "a member is neither offered nor allowed a change to the table" with scenar
 }
 
 // ## Years that can't be real
-
-// It's the real one, which follows the samples.
-fn year_2031() -> LunarYear {
-  LunarYear {
-    first_day: date("2031-01-23"),
-    lengths: [29, 30, 30, 30, 29, 30, 30, 29, 30, 29, 30, 29],
-    leap: LeapMonth { number: 3, length: 29 },
-  }
-}
 
 fn mid_autumn_2031(client: TestClient) -> Date? {
   lunar = LunarDate { year: 2031, month: 8, is_leap: false, day: 15 }
