@@ -7,7 +7,7 @@ import ../share/reminder_choices { Choices, first_choices }
 import ./account { sign_in_by_form, signed_in }
 import ./dates
 import ./main { play }
-import ./notices { Notice }
+import ./notices { notice_of }
 import ./observances { post }
 import ./remembrances { grandfather, remember }
 import ./reminders { set_choices }
@@ -108,6 +108,87 @@ test "a form that was canceled doesn't come back" with scenarios, test_tabs {
       expect fields_of(tab) == untouched
       tab.close()
     }
+  })
+}
+
+test "Cancel leads to a saved day's own page, and otherwise to the list" with scenarios, test_tabs {
+  set_time_limit(2m)
+  play(() => {
+    admin = with_household(office_with_samples())
+    (rite, aunt) = (post(admin, "Rite", yearly(3, 1)), remember(admin, "Aunt", yearly(3, 1)))
+    tab = admin.open_tab("/")
+    cases: List<(Text, Text)> = [
+      ("/years/new", "/years"),
+      ("/years/2030/edit", "/years"),
+      ("/observances/new", "/observances"),
+      ("/observances/{rite}/edit", "/observances/{rite}"),
+      ("/ancestors/new", "/ancestors"),
+      ("/ancestors/{aunt}/edit", "/ancestors/{aunt}"),
+    ]
+
+    for (address, leads_to) in cases {
+      tab.visit(address)
+      tab.click("Cancel")
+      expect tab.address() == leads_to
+    }
+  })
+}
+
+test "Cancel closes a notice's dialog or a household's renaming, and saves nothing"
+    with scenarios, test_tabs {
+  (address, opener, label, saved) = each(
+    ("/notices", "Edit Roof", "Title", "Roof"),
+    ("/household", "Rename", "Household name", "The office"),
+  )
+  play(() => {
+    admin = with_household(office_with_samples())
+    admin.send(Server.notices.add(notice_of("Roof", "2027-01-31")))
+    tab = admin.open_tab(address)
+    tab.click(opener)
+    tab.type(label, "Lamps")
+    tab.click("Cancel")
+    expect not tab.is_visible("Cancel") and not tab.screen().contains("Lamps")
+    expect admin.send(Server.notices.all()).map(it => it.notice.title) == ["Roof"]
+    expect admin.send(Server.households.mine())?.name == "The office"
+    tab.click(opener)
+    expect tab.value(label) == saved
+  })
+}
+
+test "a draft is only in its own form, until it's discarded" with scenarios, test_tabs {
+  set_time_limit(2m)
+  is_year = each(false, true)
+  play(() => {
+    admin = with_household(office_with_samples())
+    (aunt, uncle) = (remember(admin, "Aunt", yearly(3, 1)), remember(admin, "Uncle", yearly(3, 1)))
+    (own, others, steps): (Text, List<Text>, List<Step>) = if is_year {
+      (
+        "/years/2030/edit",
+        ["/years/2029/edit", "/years/new"],
+        [:enter("New Year's Day", "2030-02-04"), :click("2nd month, 29 days")],
+      )
+    } else {
+      (
+        "/ancestors/{aunt}/edit",
+        ["/ancestors/{uncle}/edit", "/ancestors/new"],
+        [:enter("Offerings and other notes", "Pears"), :click("Keep it in both")],
+      )
+    }
+
+    tab = admin.open_tab("/")
+    others_untouched = others.map(address => fields_at(tab, address))
+    untouched = fields_at(tab, own)
+    for step in steps { take_step(tab, step) }
+    changed = fields_of(tab)
+    expect changed != untouched
+    tab.click("Calendar")
+    expect others.map(address => fields_at(tab, address)) == others_untouched
+    expect fields_at(tab, own) == changed
+
+    tab.click("Discard")
+    expect fields_of(tab) == untouched
+    tab.reload()
+    expect fields_of(tab) == untouched
   })
 }
 
@@ -265,13 +346,7 @@ const invitation_steps: List<Step> = [
 
 // Each form that has more than one field, apart from those for passwords, which are never kept.
 fn every_form(admin: TestClient) -> List<Form> {
-  admin.send(Server.notices.add(Notice {
-    title: "Roof",
-    body: "",
-    observance_id: none,
-    last_day: date("2027-01-31"),
-  }))
-
+  admin.send(Server.notices.add(notice_of("Roof", "2027-01-31")))
   [
     Form { address: "/years/new", steps: year_steps },
     Form { address: "/years/2028/edit", steps: year_steps },
@@ -299,6 +374,11 @@ fn fields_of(tab: BrowserTab) -> List<Text> {
     .lines()
     .filter(line => line.has('<') or line.contains(", on]"))
     .map(line => Text(line))
+}
+
+fn fields_at(tab: BrowserTab, address: Str) -> List<Text> {
+  tab.visit(address)
+  fields_of(tab)
 }
 
 test "whatever is changed in a form, and in whatever order, all of it comes back or none"

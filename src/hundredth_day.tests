@@ -1,7 +1,7 @@
 import calls { Edit, Seen }
 import test_tabs { BrowserTab, css }
 import server/scenarios { TestClient, checkpoint }
-import ../share/lunar { LunarYear, date, year_2026, year_2027, year_2028 }
+import ../share/lunar { LeapMonth, LunarYear, date, year_2026, year_2027, year_2028 }
 import ./agenda
 import ./account { signed_in }
 import ./almanac { DrawnTable, almanac_of, counted_days, days_after }
@@ -53,7 +53,7 @@ test "with no answer, a passing in a repeated month counts from the first date t
   // Now only the leap month has a 30th, which is July 21.
   var year = year_2028()
   year.lengths[4] = 29
-  year.leap = lunar.LeapMonth { number: 5, length: 30 }
+  year.leap = LeapMonth { number: 5, length: 30 }
   expect described(passed_on(yearly(5, 30, :skip, :both), 2028), [year]) == "2028-10-28 9/11"
 }
 
@@ -318,6 +318,20 @@ test "today's passing is saved from midnight in Tainan, and tomorrow's is refuse
   })
 }
 
+test "on the year's last day, a passing on its missing 30th is judged by where it's kept"
+    with scenarios {
+  play(() => {
+    ann = ann_with_samples("2027-02-05T12:00")
+    expect ann.send(Server.remembrances.add(passed_on(yearly(12, 30, :day_after), 2026))) fails e
+      and e.message
+        == "That passing would be on 2027-02-06, which is still to come. Today is in the lunar year 2026."
+    skipped = ann.send(Server.remembrances.add(passed_on(yearly(12, 30, :skip), 2026)))
+    expect ann.send(Server.remembrances.one(skipped)).hundredth is none
+    _ = ann.send(Server.remembrances.add(passed_on(yearly(12, 30, :day_before), 2026)))
+    expect hundredths_coming_up(ann) == ["2027-05-15 4/10"]
+  })
+}
+
 test "only a passing that the table has a date for is checked" with scenarios {
   play(() => {
     (ann, when) = (ann_with_samples(), yearly(11, 25))
@@ -436,6 +450,19 @@ test "whether a passing is still to come goes by its answer" with scenarios {
     in_ordinary = passed_on(yearly(5, 10, if_doubled: :leap), 2028, passed_in: :ordinary)
     _ = ann.send(Server.remembrances.add(in_ordinary))
     expect hundredths_coming_up(ann) == ["2028-09-09 7/21"]
+  })
+}
+
+test "an answer is ignored while the table repeats another month, and counts again afterward"
+    with scenarios {
+  play(() => {
+    (ann, _) = mourning(passed_on(yearly(5, 10), 2028, passed_in: :leap), "2028-07-10T12:00")
+    (admin, corrected) =
+      (signed_in("admin"), LunarYear { ..year_2028(), leap: LeapMonth { number: 6, length: 29 } })
+    _ = admin.send(Server.years.correct(2028, Edit.of(year_2028(), corrected)))
+    expect hundredths_coming_up(ann) == ["2028-09-09 7/21"]
+    _ = admin.send(Server.years.correct(2028, Edit.of(corrected, year_2028())))
+    expect hundredths_coming_up(ann) == ["2028-10-09 8/21"]
   })
 }
 

@@ -8,6 +8,7 @@ import ./account { sign_in_by_form, signed_in }
 import ./hundredth_day { grandfather_wu, passed_on }
 import ./main { play }
 import ./notices { Notice }
+import ./observances { Observance }
 import ./remembrances { Remembrance, grandmother_lin, remember }
 import ./reminder_scenes {
   anns_six_mails, bos_choices, change_lin, correct_2026, eve, follow, lin, reminder_calls,
@@ -93,6 +94,29 @@ test "a date that a correction moves is taken back, and the new one is kept" wit
         "{entry} · In 4 days|Day of passing · 12 years on",
       ],
       ["01-16 07:00", "{entry} · Today|Day of passing · 12 years on"],
+    ]
+  })
+}
+
+test "an observance that staff move is taken back by its name, even with names off" with scenarios {
+  play(() => {
+    set_choices(ann_with_samples(), Choices { ..named_week, has_names: false })
+    (id, since) = (follow("ann", "Sending Off the Gods"), checkpoint())
+    wait_until("2027-01-24T12:00")
+    admin = signed_in("admin")
+    saved = admin.send(Server.observances.one(id)).observance
+    moving = Edit.of(saved, Observance { ..saved, when: yearly(12, 23) })
+    _ = admin.send(Server.observances.update(id, moving))
+    wait_until("2027-02-02T00:00")
+    entry = "Sending Off the Gods|January 30, 2027 · 12th month, day 23"
+    expect reminders_to("ann", since) == [
+      ["01-24 07:00", "Sending Off the Gods|January 31, 2027 · 12th month, day 24 · In 7 days"],
+      [
+        "01-25 07:00",
+        "Sending Off the Gods is no longer on January 31, 2027. It's next on January 30, 2027 (12th month, day 23).",
+        "{entry} · In 5 days",
+      ],
+      ["01-30 07:00", "{entry} · Today"],
     ]
   })
 }
@@ -239,6 +263,19 @@ test "a hundredth day is mailed a week ahead and on the day, and a restart repea
     wait_until("2027-04-01T00:00")
     expect reminders_to("ann", since)
       == [["02-23 07:00", wu("In 7 days")], ["03-02 07:00", wu("Today")]]
+  })
+}
+
+test "a hundredth day in a leap month is mailed in Chinese" with scenarios {
+  play(() => {
+    (ann, since) = (ann_with_samples("2028-06-20T12:00"), checkpoint())
+    set_choices(ann, Choices { ..named_week, language: :chinese })
+    _ = ann.send(Server.remembrances.add(passed_on(yearly(2, 29), 2028)))
+    wait_until("2028-07-03T00:00")
+    expect reminders_to("ann", since) == [
+      ["06-24 07:00", "Grandfather Wu|2028年7月1日 · 閏五月初九 · 7 天後|百日"],
+      ["07-01 07:00", "Grandfather Wu|2028年7月1日 · 閏五月初九 · 今天|百日"],
+    ]
   })
 }
 

@@ -8,6 +8,7 @@ import ./people
 import ./remembrances { grandmother_lin, remember }
 import ./reminder_scenes { correct_2026, lin, reminders_to, the_lins, times_of }
 import ./reminders { named_week, set_choices }
+import ./removal_requests { ask_to_remove_head }
 import ./scenes { gap_in_ids, office_with_samples, set_clock, wait_until }
 import ./yearly { yearly }
 
@@ -57,6 +58,21 @@ test "someone who moves to another household hears nothing more of the first one
 
     leave_household(signed_in("bo"))
     expect stored_rows("told").size == 1
+  })
+}
+
+test "a head who is warned in English still gets that day's reminder, in their own language"
+    with scenarios {
+  play(() => {
+    _ = the_lins()
+    set_choices(signed_in("ann"), Choices { ..named_week, language: :chinese })
+    wait_until("2027-01-10T06:00")
+    since = checkpoint()
+    ask_to_remove_head(signed_in("bo"))
+    wait_until("2027-01-11T00:00")
+    expect since.outgoing_calls("MAIL ann@example.com") is [warning, reminder]
+      and warning.body.contains("From February 9, 2027")
+      and reminder.body.contains("2027年1月17日 · 十二月初十 · 7 天後")
   })
 }
 

@@ -9,7 +9,7 @@ import ./observances { post }
 import ./scenes { temple_office }
 import ./yearly { yearly }
 
-fn notice_of(title: Str, last_day: Str, observance_id: Text? = none) -> Notice {
+pub fn notice_of(title: Str, last_day: Str, observance_id: Text? = none) -> Notice {
   Notice { title, body: "", observance_id, last_day: date(last_day) }
 }
 

@@ -5,7 +5,7 @@ import ./account { signed_in }
 import ./main { play }
 import ./remembrances { grandmother_lin }
 import ./reminder_scenes { anns_six_mails, follow, lin, reminders_to, the_lins, times_of }
-import ./reminders { named_week, set_choices }
+import ./reminders { choices_of, named_week, set_choices }
 import ./scenes { ann_with_samples, set_clock, wait_until }
 
 test "reminders start again after the clock was a year fast, with or without a restart"
@@ -21,6 +21,22 @@ test "reminders start again after the clock was a year fast, with or without a r
     since = checkpoint()
     wait_until("2027-02-07T00:00")
     expect reminders_to("ann", since) == anns_six_mails()
+  })
+}
+
+test "reminders that were turned off while the clock was wrong stay off" with scenarios {
+  play(() => {
+    _ = the_lins()
+    set_choices(signed_in("bo"), named_week)
+    set_clock("2028-01-08T12:00")
+    turned_off = Choices { ..named_week, is_on: false }
+    set_choices(signed_in("bo"), turned_off)
+    wait(5m)
+    set_clock("2027-01-08T12:05")
+    since = checkpoint()
+    wait_until("2027-01-18T00:00")
+    expect times_of("ann", since) == ["01-10 07:00", "01-17 07:00"]
+    expect times_of("bo", since).is_empty() and choices_of(signed_in("bo")) == turned_off
   })
 }
 
