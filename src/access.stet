@@ -7,6 +7,7 @@ import server/members
 import server/private_rows { Private, Reader }
 import ./due { Told }
 import ./hundredth_day
+import ./saved_told { SavedTold }
 import ./state { Remembrance, RemovalRequest, State, address_of }
 
 // A caller who is in a household. Only this module can make one, so an export can't skip the check
@@ -153,12 +154,12 @@ pub fn find_recipient(db: State, account: members.Member) -> Member? {
 
 pub fn Member.told(self, db: State) -> Told {
   stored = db.told.get((@household_id, @id)) else return Told {}
-  stored.read(@reader) else panic("a household owns what its members were told")
+  stored.read(@reader)?.told() else panic("a household owns what its members were told")
 }
 
 // They may have left while the relay was answering, and taken the household with them.
 pub fn save_told(edit db: State, household_id: Str, person_id: Str, told: Told) {
   if db.households.has(household_id) {
-    db.told.put((household_id, person_id), Private(household_id, told))
+    db.told.put((household_id, person_id), Private(household_id, SavedTold.of(told)))
   }
 }

@@ -5,19 +5,15 @@ import ../share/lunar { LunarDate }
 import ./access { Member }
 import ./almanac { Almanac }
 import ./dates { Day, date_in_tainan, day_of }
+import ./day_kind { DayKind, DetailedKind }
 import ./following
 import ./households
 import ./hundredth_day
-import ./state { Observance, Occasion, Remembrance, State }
+import ./state { Observance, Remembrance, State }
 import ./yearly { IfMissing, Occurrence, Yearly }
 
-pub type Kind =
-  | observance(is_followed: Bool)
-  | remembrance(occasion: Occasion, years_on: Int?)
-  | hundredth_day
-
 // `id` is the observance's, or the remembrance day's.
-pub data Entry { day: Day, id: Text, name: Text, kind: Kind, adjustment: IfMissing? }
+pub data Entry { day: Day, id: Text, name: Text, kind: DetailedKind, adjustment: IfMissing? }
 
 // `table_ends` is set if the entries stop early, because the table does.
 pub data Upcoming {
@@ -57,7 +53,7 @@ pub fn coming_up(almanac: Almanac, sources: Sources, first: Date, last: Date) ->
   claim has_own_days(result, almanac, sources, first, last)
   claim every (id, saved) in sources.observances {
     if sources.followed.has(id) {
-      has_dates(result, almanac, :temple, id, saved.when, first, last)
+      has_dates(result, almanac, :observance, id, saved.when, first, last)
     }
   }
 
@@ -126,7 +122,7 @@ fn entries(almanac: Almanac, sources: Sources, first: Date, last: Date) -> List<
   claim are_true(result, almanac, sources, first, last) and are_by_date(result)
   claim has_own_days(result, almanac, sources, first, last)
   claim every (id, saved) in sources.observances {
-    has_dates(result, almanac, :temple, id, saved.when, first, last)
+    has_dates(result, almanac, :observance, id, saved.when, first, last)
   }
 
   var found = remembrance_entries(almanac, sources, first, last)
@@ -137,7 +133,7 @@ fn entries(almanac: Almanac, sources: Sources, first: Date, last: Date) -> List<
       has_dates(
         found,
         almanac,
-        :temple,
+        :observance,
         sources.observances[i].0,
         sources.observances[i].1.when,
         first,
@@ -145,11 +141,11 @@ fn entries(almanac: Almanac, sources: Sources, first: Date, last: Date) -> List<
       )
     }
 
-    kind = Kind.observance(sources.followed.has(id))
+    kind = DetailedKind.observance(sources.followed.has(id))
     times = observance.when.between(almanac, first, last)
     more = times.map(kept => entry_for(almanac, kept, id, observance.name, kind))
     prove every at, kept in times { more[at].stands_for(kept, almanac, sources) }
-    prove has_dates(more, almanac, :temple, id, observance.when, first, last)
+    prove has_dates(more, almanac, :observance, id, observance.when, first, last)
     found.append(more)
   }
 
@@ -175,7 +171,7 @@ fn remembrance_entries(almanac: Almanac, sources: Sources, first: Date, last: Da
       )
     )
     prove every at, kept in times { more[at].stands_for(kept, almanac, sources) }
-    prove has_dates(more, almanac, :household, id, day.when, first, last)
+    prove has_dates(more, almanac, :remembrance, id, day.when, first, last)
     found.append(more)
     if hundredth_day.between(almanac, day, first, last) is some(hundredth) {
       found.push(Entry {
@@ -195,7 +191,7 @@ fn years_on(day: Remembrance, kept: Occurrence) -> Int? {
   if day.year is some(year) and year < kept.year { kept.year - year } else { none }
 }
 
-fn entry_for(almanac: Almanac, kept: Occurrence, id: Str, name: Str, kind: Kind) -> Entry {
+fn entry_for(almanac: Almanac, kept: Occurrence, id: Str, name: Str, kind: DetailedKind) -> Entry {
   date = kept.date else panic("`between` gives only those that have a date")
   day = day_of(almanac, date) else panic("every date that a day falls on is in the table")
   Entry { day, id, name, kind, adjustment: kept.adjustment }
@@ -214,7 +210,7 @@ spec fn Upcoming.is_right(self, almanac: Almanac, sources: Sources) -> Bool {
     and has_own_days(@entries, almanac, sources, @today, last)
     and (every (id, saved) in sources.observances {
       if sources.followed.has(id) {
-        has_dates(@entries, almanac, :temple, id, saved.when, @today, last)
+        has_dates(@entries, almanac, :observance, id, saved.when, @today, last)
       }
     })
     and every entry in @entries { entry.kind is not :observance(false) }
@@ -229,7 +225,7 @@ spec fn CalendarMonth.is_right(self, almanac: Almanac, sources: Sources) -> Bool
     and are_by_date(@entries)
     and has_own_days(@entries, almanac, sources, first, last)
     and every (id, saved) in sources.observances {
-      has_dates(@entries, almanac, :temple, id, saved.when, first, last)
+      has_dates(@entries, almanac, :observance, id, saved.when, first, last)
     }
 }
 
@@ -297,7 +293,7 @@ spec fn has_own_days(
   last: Date,
 ) -> Bool {
   every (id, saved) in sources.own_days {
-    has_dates(listed, almanac, :household, id, saved.when, first, last)
+    has_dates(listed, almanac, :remembrance, id, saved.when, first, last)
       and has_hundredth(listed, almanac, id, saved, first, last)
   }
 }
@@ -319,22 +315,11 @@ spec fn has_hundredth(
   }
 }
 
-type Owner = temple | household
-
-// Whose yearly day it is. A hundredth day can't stand in for one.
-spec fn Entry.owner(self) -> Owner? {
-  match @kind {
-    :observance(_) => :temple
-    :remembrance(_, _) => :household
-    :hundredth_day => none
-  }
-}
-
-// Whether a day is listed on every date in the range that it falls on.
+// Whether a yearly day is listed, as its own kind, on every date in the range that it falls on.
 spec fn has_dates(
   listed: [Entry],
   almanac: Almanac,
-  owner: Owner,
+  kind: DayKind,
   id: Text,
   when: Yearly,
   first: Date,
@@ -343,7 +328,7 @@ spec fn has_dates(
   every date: Date {
     if first <= date <= last and when.falls_on(almanac, date) {
       any entry in listed {
-        entry.id == id and entry.day.date == date and entry.owner() == owner
+        entry.id == id and entry.day.date == date and entry.kind.is_a(kind)
       }
     }
   }

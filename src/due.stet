@@ -4,12 +4,13 @@ import ../share/reminder_choices { DaysAhead }
 import ./agenda { Entry, Sources }
 import ./almanac { Almanac }
 import ./dates { Day, next_day }
+import ./day_kind { DayKind }
 import ./hundredth_day
-import ./state { Remembrance }
+import ./state { Observance, Remembrance }
 import ./yearly { Yearly }
 
-// One date of a remembrance day, or else of an observance. It's a yearly one unless `is_hundredth`.
-pub data Mention { is_remembrance: Bool, id: Text, date: Date, is_hundredth: Bool = false }
+// One date of one day. `id` is the observance's, or the remembrance day's.
+pub data Mention { kind: DayKind, id: Text, date: Date }
 
 // `given` has each date that a mail may have given, which is taken back if its day moves.
 // `announced` has those that the member has surely had as an entry, which aren't repeated early.
@@ -48,13 +49,21 @@ pub fn on_morning(
 
   // None is left out.
   claim every (id, saved) in sources.own_days {
-    result.announces(true, id, :yearly(saved.when), almanac, days_ahead, told)
-      and result.announces(true, id, :hundredth(saved), almanac, days_ahead, told)
+    every date: Date {
+      (if saved.when.falls_on(almanac, date) {
+        result.announces(Mention { kind: :remembrance, id, date }, almanac, days_ahead, told)
+      })
+        and if hundredth_day.falls_on(almanac, saved, date) {
+          result.announces(Mention { kind: :hundredth_day, id, date }, almanac, days_ahead, told)
+        }
+    }
   }
 
   claim every (id, saved) in sources.observances {
-    if sources.followed.has(id) {
-      result.announces(false, id, :yearly(saved.when), almanac, days_ahead, told)
+    every date: Date {
+      if sources.followed.has(id) and saved.when.falls_on(almanac, date) {
+        result.announces(Mention { kind: :observance, id, date }, almanac, days_ahead, told)
+      }
     }
   }
 
@@ -62,26 +71,22 @@ pub fn on_morning(
   claim every moved in result.moved {
     told.given.has(moved.was)
       and moved.was.date >= today
-      and kept_day(sources, moved.was) is some((name, when))
-      and moved.name == name
-      and not when.falls_on(almanac, moved.was.date)
-      and moved.next == when.next(almanac, today)
+      and moved.was.has_moved(almanac, sources)
+      and moved.has_name_and_next(almanac, sources, today)
+  }
+
+  claim every was in told.given {
+    if was.date >= today and was.has_moved(almanac, sources) {
+      any moved in result.moved { moved.was == was }
+    }
   }
 
   // Nobody is given a day that's past, or an anniversary, in place of a hundredth day.
   claim every moved in result.moved {
-    if moved.was.is_remembrance and moved.was.is_hundredth and moved.next is some(day) {
+    if moved.was.kind is :hundredth_day and moved.next is some(day) {
       today <= day.date and any (id, saved) in sources.own_days {
         id == moved.was.id and hundredth_day.falls_on(almanac, saved, day.date)
       }
-    }
-  }
-
-  claim every was in told.given {
-    if was.date >= today
-        and kept_day(sources, was) is some((_, when))
-        and not when.falls_on(almanac, was.date) {
-      any moved in result.moved { moved.was == was }
     }
   }
 
@@ -97,34 +102,6 @@ pub fn on_morning(
   }
 }
 
-// Whether a day has an entry on each of its dates that the table reaches within the days ahead,
-// apart from a later one than today that has been announced.
-spec fn Due.announces(
-  self,
-  is_remembrance: Bool,
-  id: Text,
-  when: Timing,
-  almanac: Almanac,
-  days_ahead: Int,
-  told: Told,
-) -> Bool {
-  is_hundredth = when is :hundredth(_)
-  every date: Date {
-    if 0 <= time.days_between(@today, date) <= days_ahead
-        and almanac.covers_all(@today, date)
-        and when.falls_on(almanac, date)
-        and (date == @today
-          or not told.announced.has(Mention { is_remembrance, id, date, is_hundredth })) {
-      any entry in @entries {
-        entry.id == id
-          and entry.day.date == date
-          and (entry.kind is not :observance(_)) == is_remembrance
-          and (entry.kind is :hundredth_day) == is_hundredth
-      }
-    }
-  }
-}
-
 fn last_day_ahead(today: Date, days_ahead: DaysAhead) -> Date {
   claim time.days_between(today, result) == days_ahead
 
@@ -132,93 +109,60 @@ fn last_day_ahead(today: Date, days_ahead: DaysAhead) -> Date {
 }
 
 fn mention_of(entry: Entry) -> Mention {
-  Mention {
-    is_remembrance: entry.kind is not :observance(_),
-    id: entry.id,
-    date: entry.day.date,
-    is_hundredth: entry.kind is :hundredth_day,
-  }
+  Mention { kind: entry.kind.plain(), id: entry.id, date: entry.day.date }
 }
 
 fn taken_back(almanac: Almanac, sources: Sources, today: Date, was: Mention) -> Moved? {
-  claim if result is some(moved) { moved.was == was }
-  claim (result is not none)
-    == (was.date >= today
-      and kept_day(sources, was) is some((_, its_when))
-      and not its_when.falls_on(almanac, was.date))
+  claim if result is some(moved) {
+    moved.was == was and moved.has_name_and_next(almanac, sources, today)
+  }
+
+  claim (result is not none) == (was.date >= today and was.has_moved(almanac, sources))
 
   if was.date < today { return none }
-  (name, when) = try kept_day(sources, was)
-  if when.has_date(almanac, was.date) { return none }
-  Moved { was, name, next: when.next(almanac, today) }
-}
-
-// When something that a mail mentions falls.
-type Timing = yearly(Yearly) | hundredth(Remembrance)
-
-spec fn Timing.falls_on(self, almanac: Almanac, date: Date) -> Bool {
-  match self {
-    :yearly(when) => when.falls_on(almanac, date)
-    :hundredth(saved) => hundredth_day.falls_on(almanac, saved, date)
-  }
-}
-
-fn Timing.has_date(self, almanac: Almanac, date: Date) -> Bool {
-  claim result == @falls_on(almanac, date)
-
-  match self {
-    :yearly(when) => not when.between(almanac, date, date).is_empty()
-    :hundredth(saved) => hundredth_day.between(almanac, saved, date, date) is not none
-  }
-}
-
-fn Timing.next(self, almanac: Almanac, today: Date) -> Day? {
-  claim match self {
-    :yearly(when) => result == next_day(almanac, when, today)
-    :hundredth(_) => (if result is some(day) { day.is_in(almanac) }) and every date: Date {
-      (result?.date == date) == (today <= date and @falls_on(almanac, date))
+  match was.kind {
+    :observance => {
+      saved = try followed_observance(sources, was.id)
+      yearly_move(almanac, today, was, saved.name, saved.when)
     }
-  }
-
-  match self {
-    :yearly(when) => next_day(almanac, when, today)
-    :hundredth(saved) => {
-      some(:on(day)) = hundredth_day.look_up(almanac, saved) else return none
-      if today <= day.date { day } else { none }
+    :remembrance => {
+      saved = try own_day(sources, was.id)
+      yearly_move(almanac, today, was, saved.name, saved.when)
     }
+    :hundredth_day => hundredth_move(almanac, today, was, try own_day(sources, was.id))
   }
 }
 
-// Returns its name and when it falls, or none if it's been deleted or is no longer followed.
-fn kept_day(sources: Sources, mention: Mention) -> (Text, Timing)? {
-  claim if mention.is_remembrance {
-    (result is none) == (every (id, _) in sources.own_days { id != mention.id })
-      and if result is some((name, when)) {
-        any (id, day) in sources.own_days {
-          id == mention.id
-            and day.name == name
-            and when == if mention.is_hundredth { :hundredth(day) } else { :yearly(day.when) }
-        }
-      }
-  } else {
-    (result is none)
-        == (not sources.followed.has(mention.id)
-          or every (id, _) in sources.observances { id != mention.id })
-      and if result is some((name, when)) {
-        any (id, it) in sources.observances {
-          id == mention.id and it.name == name and when == :yearly(it.when)
-        }
-      }
-  }
+fn yearly_move(almanac: Almanac, today: Date, was: Mention, name: Str, when: Yearly) -> Moved? {
+  claim (result is none) == when.falls_on(almanac, was.date)
 
-  if mention.is_remembrance {
-    (_, day) = try sources.own_days.first_where(((id, _)) => id == mention.id)
-    return (day.name, if mention.is_hundredth { :hundredth(day) } else { :yearly(day.when) })
-  }
+  if not when.between(almanac, was.date, was.date).is_empty() { return none }
+  Moved { was, name, next: next_day(almanac, when, today) }
+}
 
-  if not sources.followed.has(mention.id) { return none }
-  (_, observance) = try sources.observances.first_where(((id, _)) => id == mention.id)
-  (observance.name, :yearly(observance.when))
+fn hundredth_move(almanac: Almanac, today: Date, was: Mention, saved: Remembrance) -> Moved? {
+  claim (result is none) == hundredth_day.falls_on(almanac, saved, was.date)
+
+  if hundredth_day.between(almanac, saved, was.date, was.date) is not none { return none }
+  Moved { was, name: saved.name, next: hundredth_day.unless_past(almanac, saved, today) }
+}
+
+// Returns none if it's been deleted.
+fn own_day(sources: Sources, id: Str) -> Remembrance? {
+  claim (result is none) == every (other, _) in sources.own_days { other != id }
+  claim if result is some(day) { sources.own_days.has((id, day)) }
+
+  (try sources.own_days.first_where(((other, _)) => other == id)).1
+}
+
+// Returns none if it's been deleted, or is no longer followed.
+fn followed_observance(sources: Sources, id: Str) -> Observance? {
+  claim (result is none)
+    == (not sources.followed.has(id) or every (other, _) in sources.observances { other != id })
+  claim if result is some(saved) { sources.observances.has((id, saved)) }
+
+  if not sources.followed.has(id) { return none }
+  (try sources.observances.first_where(((other, _)) => other == id)).1
 }
 
 // Returns none if the table has every day from today through the days ahead.
@@ -263,23 +207,6 @@ pub fn Told.after(self, mailed: Due, is_sure: Bool) -> Told {
   }
 }
 
-spec fn Due.lists(self, it: Mention) -> Bool {
-  any entry in @entries { mention_of(entry) == it }
-}
-
-spec fn Due.takes_back(self, it: Mention) -> Bool {
-  any moved in @moved { moved.was == it }
-}
-
-spec fn Due.gives_as_next(self, it: Mention) -> Bool {
-  any moved in @moved {
-    moved.was.is_remembrance == it.is_remembrance
-      and moved.was.is_hundredth == it.is_hundredth
-      and moved.was.id == it.id
-      and moved.next?.date == it.date
-  }
-}
-
 // Gives each just once, in order of date.
 fn still_to_come(mentions: [Mention], today: Date) -> List<Mention> {
   claim every it: Mention { result.has(it) == (mentions.has(it) and it.date >= today) }
@@ -294,4 +221,56 @@ fn still_to_come(mentions: [Mention], today: Date) -> List<Mention> {
   }
 
   found.sorted_by(it => it.date)
+}
+
+// ## What the claims mean
+
+// Whether it has an entry, if the table reaches it within the days ahead. One that has been
+// announced only needs that on the day itself.
+spec fn Due.announces(self, it: Mention, almanac: Almanac, days_ahead: Int, told: Told) -> Bool {
+  is_due = 0 <= time.days_between(@today, it.date) <= days_ahead
+    and almanac.covers_all(@today, it.date)
+    and (it.date == @today or not told.announced.has(it))
+  not is_due or any entry in @entries {
+    entry.id == it.id and entry.day.date == it.date and entry.kind.is_a(it.kind)
+  }
+}
+
+// Whether its day is still kept or followed, but no longer falls on its date.
+spec fn Mention.has_moved(self, almanac: Almanac, sources: Sources) -> Bool {
+  match @kind {
+    :observance =>
+      followed_observance(sources, @id) is some(saved) and not saved.when.falls_on(almanac, @date)
+    :remembrance => own_day(sources, @id) is some(saved) and not saved.when.falls_on(almanac, @date)
+    :hundredth_day =>
+      own_day(sources, @id) is some(saved) and not hundredth_day.falls_on(almanac, saved, @date)
+  }
+}
+
+spec fn Moved.has_name_and_next(self, almanac: Almanac, sources: Sources, today: Date) -> Bool {
+  match @was.kind {
+    :observance => followed_observance(sources, @was.id) is some(saved)
+      and @name == saved.name
+      and @next == next_day(almanac, saved.when, today)
+    :remembrance => own_day(sources, @was.id) is some(saved)
+      and @name == saved.name
+      and @next == next_day(almanac, saved.when, today)
+    :hundredth_day => own_day(sources, @was.id) is some(saved)
+      and @name == saved.name
+      and @next == hundredth_day.unless_past(almanac, saved, today)
+  }
+}
+
+spec fn Due.lists(self, it: Mention) -> Bool {
+  any entry in @entries { mention_of(entry) == it }
+}
+
+spec fn Due.takes_back(self, it: Mention) -> Bool {
+  any moved in @moved { moved.was == it }
+}
+
+spec fn Due.gives_as_next(self, it: Mention) -> Bool {
+  any moved in @moved {
+    moved.was.kind == it.kind and moved.was.id == it.id and moved.next?.date == it.date
+  }
 }

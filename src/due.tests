@@ -67,8 +67,8 @@ fn wu_on(
   on_morning(almanac_of(years), sources, date(today), 7, told, false)
 }
 
-fn told_of_march_2(is_hundredth: Bool = true) -> Told {
-  mention = Mention { is_remembrance: true, id: "a", date: date("2027-03-02"), is_hundredth }
+fn told_of_march_2(kind: DayKind = :hundredth_day) -> Told {
+  mention = Mention { kind, id: "a", date: date("2027-03-02") }
   Told { given: [mention], announced: [mention] }
 }
 
@@ -98,7 +98,7 @@ test "a yearly day and a hundredth day don't stand in for each other on the same
   expect corrections(anniversary) == ["2027-03-02 to none"]
   expect anniversary.entries.map(it => it.kind) == [:remembrance(:passing, none)]
 
-  hundredth = wu_on("2027-02-25", grandfather_wu(), told_of_march_2(is_hundredth: false))
+  hundredth = wu_on("2027-02-25", grandfather_wu(), told_of_march_2(kind: :remembrance))
   expect corrections(hundredth) == ["2027-03-02 to 2027-11-12"]
   expect hundredth.entries.map(it => it.kind) == [:hundredth_day]
 }
@@ -255,7 +255,9 @@ test "whatever changes between mornings, each has what a plain model says is due
     expect announced
       == due.entries.map(it => "{label(it.name, it.kind is :hundredth_day)}: {it.day.date}")
     expect taken_back
-      == due.moved.map(it => "{label(it.name, it.was.is_hundredth)}: {correction(it)}").sorted()
+      == due.moved
+        .map(it => "{label(it.name, it.was.kind is :hundredth_day)}: {correction(it)}")
+        .sorted()
 
     known = unbroken_from(counted_days(years), model.today)
     expected: Shortfall? = match known.last() {

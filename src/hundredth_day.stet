@@ -33,6 +33,18 @@ pub fn between(almanac: Almanac, saved: Remembrance, first: Date, last: Date) ->
   if first <= date <= last { day_of(almanac, date) } else { none }
 }
 
+// Returns the hundredth day if the table has it, and it's today or later.
+pub fn unless_past(almanac: Almanac, saved: Remembrance, today: Date) -> Day? {
+  claim every date: Date {
+    (result?.date == date) == (today <= date and falls_on(almanac, saved, date))
+  }
+
+  claim if result is some(day) { day.is_in(almanac) }
+
+  date = try count_from_passing(almanac, saved)
+  if today <= date { day_of(almanac, date) } else { none }
+}
+
 // The passing counts as day 1. The table may not have the date that this returns.
 fn count_from_passing(almanac: Almanac, saved: Remembrance) -> Date? {
   Date.from_day_number((try date_of_passing(almanac, saved)).day_number() + 99)

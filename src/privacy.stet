@@ -14,7 +14,8 @@ import ./access
 import ./account
 import ./agenda
 import ./dates
-import ./due { Mention, Moved, Told }
+import ./day_kind { DayKind, DetailedKind }
+import ./due { Mention, Moved }
 import ./following
 import ./households
 import ./households { Roster }
@@ -30,6 +31,7 @@ import ./reminders { Choosing }
 import ./removal_requests
 import ./removal_requests { Asking, Request }
 import ./samples
+import ./saved_told { SavedTold }
 import ./state { Notice, Observance, Remembrance, Reminders, State, Title }
 import ./yearly { Yearly }
 import ./years
@@ -42,7 +44,7 @@ pub data Secret {
   id: Text,
   day: Private<Remembrance>?,
   person_id: Text,
-  told: Private<Told>?,
+  told: Private<SavedTold>?,
   mornings: Reminders,
 }
 
@@ -185,20 +187,22 @@ pub fn no_reminder_names_a_day_unasked(
   entry: agenda.Entry,
   moved: Moved,
   name: Text,
-  kind: agenda.Kind,
-  is_hundredth: Bool,
+  kind: DetailedKind,
+  moved_kind: DayKind,
   today: Date,
   showing: [Notice],
 ) -> ProofOnly<Bool> fails nothing {
   claim result
 
-  if choices.has_names or not moved.was.is_remembrance { return proof_only(true) }
+  // This doesn't ask `is_own`, or a mistake there would change the rule along with the code.
+  if choices.has_names { return proof_only(true) }
+  if moved.was.kind is :observance or moved_kind is :observance { return proof_only(true) }
   if entry.kind is :observance(_) or kind is :observance(_) { return proof_only(true) }
   listed = reminder_text.announcement(entry, today, choices, showing)
   other_listed =
     reminder_text.announcement(agenda.Entry { ..entry, name, kind }, today, choices, showing)
   corrected = reminder_text.correction(moved, choices)
-  was = Mention { ..moved.was, is_hundredth }
+  was = Mention { ..moved.was, kind: moved_kind }
   other_corrected = reminder_text.correction(Moved { ..moved, was, name }, choices)
   proof_only(listed == other_listed and corrected == other_corrected)
 }

@@ -4,6 +4,7 @@ import time { Date }
 import ../share/lunar { LunarDate }
 import ../share/reminder_choices { Choices, Language }
 import ./agenda { Entry }
+import ./day_kind { DayKind }
 import ./due { Due, Moved, Shortfall }
 import ./state { Notice, Occasion }
 import ./yearly { IfMissing }
@@ -30,19 +31,15 @@ fn pick(language: Language, english: Str, chinese: Str) -> Text {
   if language is :chinese { chinese } else { english }
 }
 
-fn name_for(name: Str, is_remembrance: Bool, choices: Choices) -> Text {
-  if choices.has_names or not is_remembrance { return name }
+fn name_for(name: Str, kind: DayKind, choices: Choices) -> Text {
+  if choices.has_names or not kind.is_own { return name }
   pick(choices.language, "A remembrance day", "一個祭日")
 }
 
 pub fn correction(moved: Moved, choices: Choices) -> Text {
   language = choices.language
   was = gregorian(moved.was.date, language)
-  var name = name_for(moved.name, moved.was.is_remembrance, choices)
-
-  // That it's a hundredth day would tell of a recent passing, so it's only said along with names.
-  says_hundredth = choices.has_names and moved.was.is_hundredth
-  if says_hundredth { name += pick(language, "'s hundredth day", "的百日") }
+  (name, it_is_on) = words_for(moved, choices)
 
   // The day may not have moved at all, as when a year that it's counted from has been deleted.
   next = moved.next else return pick(
@@ -51,26 +48,29 @@ pub fn correction(moved: Moved, choices: Choices) -> Text {
     "{name}先前通知為{was}，現在已無法確認。這個日子或月份表已有變動，請再查看。",
   )
   (date, lunar) = (gregorian(next.date, language), lunar_date(next.lunar, language))
-  if says_hundredth {
-    return pick(
-      language,
-      "{name} is no longer on {was}. It's on {date} ({lunar}).",
-      "{name}已不在{was}，改在{date}（{lunar}）。",
-    )
-  }
-
   pick(
     language,
-    "{name} is no longer on {was}. It's next on {date} ({lunar}).",
-    "{name}已不在{was}，下一次是{date}（{lunar}）。",
+    "{name} is no longer on {was}. {it_is_on} {date} ({lunar}).",
+    "{name}已不在{was}，{it_is_on}{date}（{lunar}）。",
   )
+}
+
+// Returns what a correction calls the day, and the words that lead to its new date. That it's a
+// hundredth day would tell of a recent passing, so that's only said along with names.
+fn words_for(moved: Moved, choices: Choices) -> (Text, Text) {
+  (language, name) = (choices.language, name_for(moved.name, moved.was.kind, choices))
+  if choices.has_names and moved.was.kind is :hundredth_day {
+    (pick(language, "{name}'s hundredth day", "{name}的百日"), pick(language, "It's on", "改在"))
+  } else {
+    (name, pick(language, "It's next on", "下一次是"))
+  }
 }
 
 pub fn announcement(entry: Entry, today: Date, choices: Choices, notices: [Notice]) -> Text {
   language = choices.language
   (date, lunar) = (gregorian(entry.day.date, language), lunar_date(entry.day.lunar, language))
   var lines: List<Text> = [
-    name_for(entry.name, entry.kind is not :observance(_), choices),
+    name_for(entry.name, entry.kind.plain(), choices),
     "{date} · {lunar} · {days_left(time.days_between(today, entry.day.date), language)}",
   ]
 

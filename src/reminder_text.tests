@@ -22,7 +22,7 @@ fn notice(title: Str, observance_id: Text?) -> Notice {
 
 // A morning that has every kind of line. The remembrance days share an id with the observance.
 fn busy_morning(choices: Choices) -> List<Text> {
-  was = Mention { is_remembrance: true, id: "a", date: date("2028-07-23") }
+  was = Mention { kind: :remembrance, id: "a", date: date("2028-07-23") }
   mother = Entry {
     day: day_on("2028-07-20", 5, 28, is_leap: true),
     id: "a",
@@ -35,7 +35,7 @@ fn busy_morning(choices: Choices) -> List<Text> {
     today: date("2028-07-20"),
     moved: [
       Moved { was, name: "Uncle", next: day_on("2028-08-02", 6, 12) },
-      Moved { was: Mention { ..was, is_remembrance: false }, name: "Feast", next: none },
+      Moved { was: Mention { ..was, kind: :observance }, name: "Feast", next: none },
     ],
     entries: [
       mother,
@@ -114,7 +114,7 @@ test "a hundredth day is announced as one, but only if names were chosen" {
 }
 
 test "a hundredth day is taken back as one, but only if names were chosen" {
-  was = Mention { is_remembrance: true, id: "a", date: date("2028-07-23"), is_hundredth: true }
+  was = Mention { kind: :hundredth_day, id: "a", date: date("2028-07-23") }
   (language, has_names, with_date, without) = each(
     (
       Language.english,

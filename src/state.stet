@@ -9,9 +9,9 @@ import server/store
 import ../share/reminder_choices { Choices }
 import ./almanac { Almanac }
 import ./dates { date_in_tainan }
-import ./due { Told }
 import ./roles { Role }
 import ./rules
+import ./saved_told { SavedTold }
 import ./validity
 import ./yearly { Yearly }
 
@@ -135,7 +135,7 @@ pub type State {
   pub reminders: store.Table<Text, Reminders, store.InMemory, ReminderIndexes> = store.Table(),
 
   // By household and user id. These have remembrance days' dates, so the household owns them too.
-  pub told: store.Table<(Text, Text), Private<Told>> = store.Table(),
+  pub told: store.Table<(Text, Text), Private<SavedTold>> = store.Table(),
 }
 
 pub State is store.Tables

@@ -285,7 +285,7 @@ test "a deleted household leaves nothing behind" {
 
 test "a deleted household leaves nothing that its members were told" {
   var before = sample_state()
-  before.told.put(("lins", "bo"), Private("lins", Told {}))
+  before.told.put(("lins", "bo"), Private("lins", SavedTold {}))
   broken = broken_from(before, "bo", 0, db => {
     db.follows.remove(("lins", "moon"))
     db.memberships.remove("bo")
@@ -347,7 +347,7 @@ test "an invitation's inviter is in its household" {
 test "a row's household exists" {
   rule = "a row's household exists"
   expect broken_by("cy", db => move_in(edit db, "cy", "wus")) == rule
-  expect broken_by("", db => db.told.put(("wus", "cy"), Private("wus", Told {}))) == rule
+  expect broken_by("", db => db.told.put(("wus", "cy"), Private("wus", SavedTold {}))) == rule
 
   // Only a member adds these, so it takes a membership that's wrong already.
   var before = sample_state()

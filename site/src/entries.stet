@@ -49,7 +49,10 @@ view EntryRow(entry: Entry, today: Date) {
 }
 
 pub fn link_to(entry: Entry) -> Href {
-  if entry.kind is :observance(_) { "/observances/{entry.id}" } else { "/ancestors/{entry.id}" }
+  match entry.kind {
+    :observance(_) => "/observances/{entry.id}"
+    :remembrance(_, _) | :hundredth_day => "/ancestors/{entry.id}"
+  }
 }
 
 // The class that gives an entry its color.
