@@ -6,7 +6,7 @@ import server/backend { Tx, User }
 import server/members
 import server/private_rows { Private, Reader }
 import ./due { Told }
-import ./hundredth_day
+import ./passings
 import ./saved_told { SavedTold }
 import ./state { Remembrance, RemovalRequest, State, address_of }
 
@@ -131,10 +131,14 @@ pub fn Member.remembrance(self, db: State, id: Str) -> Remembrance {
   fail calls.not_found("Your household has no such remembrance day.")
 }
 
+// Nothing else can save a day, by main.stet, so this is where a passing is checked against today.
 pub fn Member.save_remembrance(self, edit db: State, id: Str, day: Remembrance, today: Date) {
-  proved require not hundredth_day.lacks_its_month(db.almanac, day)
-  proved require not hundredth_day.is_still_to_come(db.almanac, day, today)
+  claim fails
+    == (passings.is_month_unanswered((old db).almanac, day)
+      or passings.is_still_to_come((old db).almanac, day, today))
+  claim if fails { identical(db, old db) }
 
+  passings.check_may_save(db.almanac, day, today)
   db.remembrances.put((@household_id, id), Private(@household_id, day))
 }
 

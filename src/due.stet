@@ -202,13 +202,13 @@ pub fn Told.after(self, mailed: Due, is_sure: Bool) -> Told {
   given = @given.filter(it => not (is_sure and withdrawn.has(it))) + next_dates + listed
   standing = @announced.filter(it => not withdrawn.has(it))
   Told {
-    given: still_to_come(given, mailed.today),
-    announced: still_to_come(if is_sure { standing + listed } else { standing }, mailed.today),
+    given: not_yet_past(given, mailed.today),
+    announced: not_yet_past(if is_sure { standing + listed } else { standing }, mailed.today),
   }
 }
 
 // Gives each just once, in order of date.
-fn still_to_come(mentions: [Mention], today: Date) -> List<Mention> {
+fn not_yet_past(mentions: [Mention], today: Date) -> List<Mention> {
   claim every it: Mention { result.has(it) == (mentions.has(it) and it.date >= today) }
 
   var found = List<Mention>()

@@ -3,6 +3,7 @@ import time { Date }
 import ../share/lunar { LunarDate }
 import ./almanac { Almanac }
 import ./dates { Day, day_of }
+import ./passings { in_both_months, is_passing, may_be_passing }
 import ./state { Remembrance }
 import ./yearly
 import ./yearly { IfDoubled, Occurrence, Yearly }
@@ -47,38 +48,7 @@ pub fn unless_past(almanac: Almanac, saved: Remembrance, today: Date) -> Day? {
 
 // The passing counts as day 1. The table may not have the date that this returns.
 fn count_from_passing(almanac: Almanac, saved: Remembrance) -> Date? {
-  Date.from_day_number((try date_of_passing(almanac, saved)).day_number() + 99)
-}
-
-pub fn date_of_passing(almanac: Almanac, saved: Remembrance) -> Date? {
-  claim every date: Date { (result == date) == is_passing(almanac, saved, date) }
-
-  if saved.occasion is not :passing { return none }
-  if_doubled: IfDoubled = match saved.passed_in {
-    some(:ordinary) => :ordinary
-    some(:leap) => :leap
-    none => saved.when.if_doubled
-  }
-
-  times = Yearly { ..saved.when, if_doubled }.in_year(almanac, try saved.year)
-  times.first_where(kept => kept.date is not none)?.date
-}
-
-// Whether it's a passing in a month that its year repeats, and doesn't say which of the two.
-pub fn lacks_its_month(almanac: Almanac, saved: Remembrance) -> Bool {
-  claim result
-    == (saved.occasion is :passing
-      and saved.passed_in is none
-      and saved.year is some(number)
-      and almanac.to_gregorian(LunarDate {
-        year: number,
-        month: saved.when.month,
-        is_leap: true,
-        day: 1,
-      }) is not none)
-
-  year = almanac.year(saved.year else return false) else return false
-  saved.occasion is :passing and saved.passed_in is none and year.repeats(saved.when.month)
+  Date.from_day_number((try passings.date_of(almanac, saved)).day_number() + 99)
 }
 
 // A family is never given two hundredth days, or one on an anniversary. The page and the calendar
@@ -104,7 +74,7 @@ pub proof fn comes_once_and_alone(almanac: Almanac, saved: Remembrance, date: Da
 pub proof fn stays_once_answered(almanac: Almanac, saved: Remembrance, choice: IfDoubled) {
   spec rechosen = Remembrance { ..saved, when: Yearly { ..saved.when, if_doubled: choice } }
   claim if saved.passed_in is not none {
-    date_of_passing(almanac, rechosen) == date_of_passing(almanac, saved)
+    passings.date_of(almanac, rechosen) == passings.date_of(almanac, saved)
       and look_up(almanac, rechosen) == look_up(almanac, saved)
   }
 
@@ -117,7 +87,7 @@ pub proof fn stays_once_answered(almanac: Almanac, saved: Remembrance, choice: I
         is_leap: which is :leap,
         day: saved.when.day,
       }) is some(named) {
-    date_of_passing(almanac, saved) == named
+    passings.date_of(almanac, saved) == named
   }
 }
 
@@ -129,28 +99,3 @@ pub spec fn falls_on(almanac: Almanac, saved: Remembrance, date: Date) -> Bool {
     is_passing(almanac, saved, passing) and time.days_between(passing, date) == 99
   }
 }
-
-pub spec fn is_still_to_come(almanac: Almanac, saved: Remembrance, today: Date) -> Bool {
-  any passing: Date { is_passing(almanac, saved, passing) and today < passing }
-}
-
-// Whether it's a day of passing, and `date` is the first that the passing may have been on.
-spec fn is_passing(almanac: Almanac, saved: Remembrance, date: Date) -> Bool {
-  saved.occasion is :passing
-    and (any kept: Occurrence { may_be_passing(almanac, saved, kept) and kept.date == date })
-    and every kept: Occurrence {
-      if may_be_passing(almanac, saved, kept) and kept.date is some(other) { date <= other }
-    }
-}
-
-// In a repeated month, an answer decides. Otherwise the day's own choices do.
-spec fn may_be_passing(almanac: Almanac, saved: Remembrance, kept: Occurrence) -> Bool {
-  if kept.year != saved.year { return false }
-  if saved.passed_in is some(which) and almanac.year(kept.year)?.leap?.number == saved.when.month {
-    in_both_months(saved.when).occurs(almanac, kept) and kept.in_leap_month == (which is :leap)
-  } else {
-    saved.when.occurs(almanac, kept)
-  }
-}
-
-spec fn in_both_months(when: Yearly) -> Yearly { Yearly { ..when, if_doubled: :both } }

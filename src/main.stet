@@ -25,7 +25,7 @@ claim never uses private_rows.read_as except [access.find_member, access.find_re
 claim never uses access.find_recipient except [reminder_mail.letter_for]
 claim never uses reminder_mail.letter_for except [reminder_mail.look]
 
-// So every day that's saved has met what `save_remembrance` requires.
+// So every day that's saved has passed the checks in `save_remembrance`.
 claim never uses private_rows.Private.new except [access.Member.save_remembrance, access.save_told]
 
 fn main() {

@@ -1,10 +1,8 @@
 // A household's own days for remembering its ancestors. Nobody else can see them.
-import calls { CallError, Edit, Seen }
+import calls { Edit, Seen }
 import codec
-import time { Date }
 import server/backend { After, Now, Tx, User }
 import ./access { Member }
-import ./almanac { Almanac }
 import ./dates { Day, date_in_tainan, next_day }
 import ./hundredth_day { Hundredth }
 import ./state { State }
@@ -60,7 +58,7 @@ pub NewDay is backend.Change {
     // This begins with the microsecond, as an id from `tx.new_id` does, so days stay in the order
     // that they were added. But those are one series for everyone, whose gaps would count the days.
     id = (tx.now.ms() * 1000).hex(14) + @random_digits
-    save_day(edit db, member, id, @remembrance, date_in_tainan(tx.now))
+    member.save_remembrance(edit db, id, @remembrance, date_in_tainan(tx.now))
     id
   }
 }
@@ -77,43 +75,8 @@ export mutation update(
 
   member = access.member(db, user)
   remembrance = change.over(member.remembrance(db, id))
-  save_day(edit db, member, id, remembrance, date_in_tainan(now))
+  member.save_remembrance(edit db, id, remembrance, date_in_tainan(now))
   remembrance
-}
-
-fn save_day(edit db: State, member: Member, id: Str, remembrance: Remembrance, today: Date) {
-  check_passing(db.almanac, remembrance, today)
-  member.save_remembrance(edit db, id, remembrance, today)
-}
-
-fn check_passing(almanac: Almanac, remembrance: Remembrance, today: Date) {
-  claim fails
-    == (hundredth_day.lacks_its_month(almanac, remembrance)
-      or hundredth_day.is_still_to_come(almanac, remembrance, today))
-
-  if hundredth_day.lacks_its_month(almanac, remembrance) {
-    fail calls.invalid(
-      "Say whether the passing was in the ordinary month or the leap month.",
-      field: "passed_in",
-    )
-  }
-
-  // Until the lunar New Year, it's easy to give the Gregorian year by mistake.
-  if hundredth_day.date_of_passing(almanac, remembrance) is some(passing) and today < passing {
-    fail still_to_come(passing, almanac.to_lunar(today)?.year)
-  }
-}
-
-fn still_to_come(passing: Date, lunar_year: Int?) -> CallError {
-  refusal = if lunar_year is some(number) {
-    calls.invalid(
-      `That passing would be on {date}, which is still to come. Today is in the lunar year {year}.`
-    ).with_value("year", "{number}")
-  } else {
-    calls.invalid(`That passing would be on {date}, which is still to come.`)
-  }
-
-  refusal.with_value("date", "{passing}")
 }
 
 // allow(mass-assignment): what was seen is only compared.
