@@ -27,6 +27,11 @@ pub fn date_in_tainan(now: Moment) -> Date { time.date(now + 8h) }
 // Returns the first 07:00 in Tainan that's after `now`.
 pub fn next_morning(now: Moment) -> Moment { date_in_tainan(now + 17h).start_of_day() - 1h }
 
+// Spells a date as a mail does, such as "February 9, 2027".
+pub fn in_english(date: Date) -> Text {
+  "{time.month_names[date.month - 1]} {date.day}, {date.year}"
+}
+
 export query current(_user: User, now: Now) -> Date { date_in_tainan(now) }
 
 pub fn day_of(almanac: Almanac, date: Date) -> Day? {

@@ -6,7 +6,7 @@ import time { Date }
 import server/backend { Tx }
 import server/jobs
 import server/mail
-import ./account_mail
+import ./dates
 import ./mail_settings { Mailer }
 import ./state { database }
 
@@ -35,42 +35,36 @@ pub fn enqueue(edit tx: Tx, warning: Warning) {
   Warnings {}.add(edit tx, warning.household_id, warning)
 }
 
-// Sends them until the server stops. `account_mail.send_links` logs what's wrong with the settings.
+// Sends them until the server stops.
 pub fn send_warnings() {
-  (mailer, site_url) = account_mail.read_settings() catch _ { return }
+  mailer = mail_settings.mailer() catch _ { return }
 
   // A late one is still of use, for as long as the wait lasts.
   options = jobs.Options { give_up: :after(720h) }
-  Warnings {}.run_calls(database, :one_peer, job => send(mailer, site_url, job), options: options)
+  Warnings {}.run_calls(database, :one_peer, job => send(mailer, job), options: options)
 }
 
 // If this fails, it's called again later.
-fn send(mailer: Mailer, site_url: Href, job: jobs.Job<Warning>) {
+fn send(mailer: Mailer, job: jobs.Job<Warning>) {
   warning = job.value
   if database.state().household_of(warning.head_id) != warning.household_id { return }
   head = database.members().get(warning.head_id) else panic("a member has an account")
   address = smtp.Address.parse_international(head.name)
     else fail jobs.give_up(error.other("a head's address can't be mailed"))
 
-  message = smtp.Mail {
-    sender: smtp.Mailbox { name: "", address: mailer.sender },
-    to: [smtp.Mailbox { name: "", address }],
-    subject: "Someone has asked to remove you from your household",
-    text: text_of(warning, site_url),
-  }
-
+  subject = "Someone has asked to remove you from your household"
+  message = mailer.compose(address, subject, text_of(warning, mailer.site_url))
   with mail.Transport = mailer.relay {
     jobs.require_sent(mail.try_send(job.idempotency_key, message))
   }
 }
 
 fn text_of(warning: Warning, site_url: Href) -> Text {
-  Date { year, month, day } = warning.removable_from
   link: Href = "{site_url}/household"
   """
     {warning.asker} has asked to remove you from the household "{warning.household}".
 
-    From {time.month_names[month - 1]} {day}, {year}, by the date in Tainan, any other member can remove you.
+    From {dates.in_english(warning.removable_from)}, by the date in Tainan, any other member can remove you.
     Until someone does, you can turn the request down here:
 
     {link}

@@ -11,7 +11,6 @@ import server/members
 import server/rules
 import ../share/reminder_choices { Choices }
 import ./access
-import ./account_mail
 import ./agenda
 import ./dates { date_in_tainan, next_morning }
 import ./due { Due, Told }
@@ -152,9 +151,9 @@ fn current_letter(id: Str, now: Moment) -> Letter? {
   letter_for(database.state(), try database.members().get(id), now)
 }
 
-// Sends them until the server stops. `account_mail.send_links` logs what's wrong with the settings.
+// Sends them until the server stops.
 pub fn send_reminders() {
-  (mailer, site_url) = account_mail.read_settings() catch _ { return }
+  mailer = mail_settings.mailer() catch _ { return }
 
   // Giving a job up would end its member's mornings, so the tries never run out. They're counted
   // because that takes a write before each, so no mail goes while the disk couldn't record it.
@@ -168,7 +167,7 @@ pub fn send_reminders() {
   Mornings {}.run(
     database,
     :peer_per_owner,
-    job => look(mailer, site_url, job.value),
+    job => look(mailer, job.value),
     end_morning,
     options: options,
   )
@@ -180,7 +179,7 @@ data Look { at: Moment, mailed: Mailed? = none }
 data Mailed { letter: Letter, date: Date, is_sure: Bool }
 
 // If this fails, it's called again later.
-fn look(mailer: Mailer, site_url: Href, id: Str) -> Look {
+fn look(mailer: Mailer, id: Str) -> Look {
   // Each try sends one mail at most, and only to the address on a letter that it has just written.
   claim mail.try_send_smtp_if.calls.size <= 1
   claim before mail.try_send_smtp_if(_, _, sent) {
@@ -193,7 +192,7 @@ fn look(mailer: Mailer, site_url: Href, id: Str) -> Look {
 
   now = Clock.now()
   letter = current_letter(id, now) else return Look { at: now }
-  message = message_of(letter, mailer.sender, site_url) else return refused(now)
+  message = message_of(letter, mailer) else return refused(now)
 
   // A relay may be slow, so it isn't given the last line if anything has changed meanwhile.
   verdict = mail.try_send_smtp_if(
@@ -221,14 +220,13 @@ fn record_at_once(id: Str, mailed: Mailed) {
   }
 }
 
-fn message_of(letter: Letter, sender: smtp.Address, site_url: Href) -> smtp.Mail? {
-  link: Href = "{site_url}/household#reminders"
-  smtp.Mail {
-    sender: smtp.Mailbox { name: "", address: sender },
-    to: [smtp.Mailbox { name: "", address: try smtp.Address.parse_international(letter.address) }],
-    subject: reminder_text.subject(letter.choices.language),
-    text: reminder_text.body(letter.news, letter.choices, letter.notices, "{link}"),
-  }
+fn message_of(letter: Letter, mailer: Mailer) -> smtp.Mail? {
+  link: Href = "{mailer.site_url}/household#reminders"
+  mailer.compose(
+    try smtp.Address.parse_international(letter.address),
+    reminder_text.subject(letter.choices.language),
+    reminder_text.body(letter.news, letter.choices, letter.notices, "{link}"),
+  )
 }
 
 // This leaves out the relay's reason, which might quote the mail.

@@ -4,6 +4,7 @@ import time { Date }
 import ../share/lunar { LunarDate }
 import ../share/reminder_choices { Choices, Language }
 import ./agenda { Entry }
+import ./dates
 import ./day_kind { DayKind }
 import ./due { Due, Moved, Shortfall }
 import ./state { Notice, Occasion }
@@ -106,8 +107,7 @@ fn warning(shortfall: Shortfall, language: Language) -> Text {
 }
 
 fn gregorian(date: Date, language: Language) -> Text {
-  Date { year, month, day } = date
-  pick(language, "{time.month_names[month - 1]} {day}, {year}", "{year}年{month}月{day}日")
+  pick(language, dates.in_english(date), "{date.year}年{date.month}月{date.day}日")
 }
 
 const english_months = "1st 2nd 3rd 4th 5th 6th 7th 8th 9th 10th 11th 12th".words().list()

@@ -3,8 +3,8 @@ import calls { Edit }
 import server/backend { After, Tx, User }
 import ../share/reminder_choices { Choices, Language, first_choices }
 import ./access
-import ./account_mail
 import ./dates { next_morning }
+import ./mail_settings
 import ./state { Reminders, State }
 
 // Returns none until they first save.
@@ -20,7 +20,7 @@ export mutation choose(
   page_language: Language,
   change: Edit<Choices>,
 ) -> After<Choosing, Choices> {
-  After(Choosing { page_language, change, can_send: account_mail.can_send() })
+  After(Choosing { page_language, change, can_send: mail_settings.can_send() })
 }
 
 // A transaction can't read the mail settings, so `choose` returns this for the server to save.
@@ -33,7 +33,7 @@ pub Choosing is backend.Change {
       else Reminders { choices: first_choices(@page_language), next_look: next_morning(tx.now) }
     choices = @change.over(row.choices)
     if choices.is_on and not row.choices.is_on {
-      if not @can_send { fail account_mail.refusal() }
+      if not @can_send { fail mail_settings.refusal() }
       row.next_look = next_morning(tx.now)
     }
 

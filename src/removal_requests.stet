@@ -4,10 +4,10 @@ import time { Date }
 import server/backend { After, Now, Tx, User }
 import ./access
 import ./account
-import ./account_mail
 import ./dates { date_in_tainan }
 import ./head_mail
 import ./households
+import ./mail_settings
 import ./state { RemovalRequest, State, Warned }
 
 // `asker` and `head` are their names.
@@ -51,7 +51,7 @@ fn describe(db: State, saved: RemovalRequest) -> Request {
 
 // This names the head, so that a screen that's out of date can't ask to remove their successor.
 export mutation ask(_user: User, head_id: Text) -> After<Asking, ()> {
-  account_mail.check_can_send()
+  mail_settings.check_can_send()
   After(Asking { head_id })
 }
 

@@ -9,6 +9,7 @@ import ./following
 import ./head_mail
 import ./households
 import ./invitations
+import ./mail_settings
 import ./notices
 import ./observances
 import ./people
@@ -46,6 +47,7 @@ pub fn add(edit router: backend.Router) {
   samples.add_routes(edit router)
   years.add_routes(edit router)
   backend.add_sign_out(edit router, database)
+  router.background(() => mail_settings.log_any_problem())
   router.background(() => account_mail.send_codes(database))
   router.background(() => account_mail.send_links(database))
   router.background(() => head_mail.send_warnings())
