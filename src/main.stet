@@ -13,6 +13,7 @@ import server/http
 import server/private_rows
 import server/saved_state
 import ./access
+import ./letters
 import ./people
 import ./privacy  // so that a release proves it
 import ./reminder_mail
@@ -22,8 +23,8 @@ import ./state { database }
 // Only a Member can look inside a saved remembrance day. That's the caller, or else whoever a
 // reminder is being written to, and only the job that sends reminders writes one.
 claim never uses private_rows.read_as except [access.find_member, access.find_recipient]
-claim never uses access.find_recipient except [reminder_mail.letter_for]
-claim never uses reminder_mail.letter_for except [reminder_mail.look]
+claim never uses access.find_recipient except [letters.letter_for]
+claim never uses letters.letter_for except [reminder_mail.send]
 
 // So every day that's saved has passed the checks in `save_remembrance`.
 claim never uses private_rows.Private.new except [access.Member.save_remembrance, access.save_told]

@@ -20,11 +20,11 @@ import ./following
 import ./households
 import ./households { Roster }
 import ./invitations
+import ./letters
 import ./notices
 import ./observances
 import ./remembrances
 import ./remembrances { NewDay }
-import ./reminder_mail
 import ./reminder_text
 import ./reminders
 import ./reminders { Choosing }
@@ -177,7 +177,7 @@ pub fn no_reminder_tells_an_outsider(
     prove identical(sources, other_sources)
   }
 
-  agrees(db, other, it => reminder_mail.letter_for(it, recipient, now))
+  agrees(db, other, it => letters.letter_for(it, recipient, now))
 }
 
 // Unless names were chosen, no paragraph depends on a day's name, its occasion or its years on,

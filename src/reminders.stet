@@ -42,3 +42,8 @@ pub Choosing is backend.Change {
     choices
   }
 }
+
+// For the jobs, which are only given someone who has saved their choices.
+pub fn saved_row(db: State, id: Str) -> Reminders {
+  db.reminders.get(id) else panic("nobody's reminders are ever deleted")
+}

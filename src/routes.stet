@@ -10,16 +10,17 @@ import ./head_mail
 import ./households
 import ./invitations
 import ./mail_settings
+import ./mornings
 import ./notices
 import ./observances
 import ./people
 import ./remembrances
-import ./reminder_mail
 import ./reminders
 import ./removal_requests
 import ./reset
 import ./samples
 import ./state { database }
+import ./wrong_clock
 import ./years
 
 // To keep one user from filling the server, add `calls_per_tenant` (`stet doc OVERLOAD`).
@@ -51,9 +52,9 @@ pub fn add(edit router: backend.Router) {
   router.background(() => account_mail.send_codes(database))
   router.background(() => account_mail.send_links(database))
   router.background(() => head_mail.send_warnings())
-  router.background(() => reminder_mail.watch_for_mornings())
-  router.background(() => reminder_mail.watch_the_clock())
-  router.background(() => reminder_mail.send_reminders())
+  router.background(() => mornings.watch_for_mornings())
+  router.background(() => wrong_clock.watch_the_clock())
+  router.background(() => mornings.send_reminders())
 }
 
 // Says who sent each request.
