@@ -1,7 +1,8 @@
 // The kinds of day that a list or a mail can have.
 import ./state { Occasion }
 
-// A remembrance day is the yearly one. `is_own` says whether it's a household's own, and so private.
+// A remembrance day is the yearly one. `is_own` says whether it's a household's own, and so
+// private.
 pub table DayKind | is_own: Bool {
   observance      | false
   remembrance     | true

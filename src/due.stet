@@ -27,15 +27,14 @@ pub fn Due.is_empty(self) -> Bool {
   @moved.is_empty() and @entries.is_empty() and @shortfall is none
 }
 
-// `is_warned` says whether they've been told of a shortfall since the table last reached far
-// enough.
+// A shortfall isn't repeated to someone who knows of it.
 pub fn on_morning(
   almanac: Almanac,
   sources: Sources,
   today: Date,
   days_ahead: DaysAhead,
   told: Told,
-  is_warned: Bool,
+  knows_of_shortfall: Bool,
 ) -> Due {
   claim result.today == today
 
@@ -90,7 +89,8 @@ pub fn on_morning(
     }
   }
 
-  claim result.shortfall == if is_warned { none } else { shortfall(almanac, today, days_ahead) }
+  claim result.shortfall
+    == if knows_of_shortfall { none } else { shortfall(almanac, today, days_ahead) }
 
   last = min(last_day_ahead(today, days_ahead), almanac.known_through(today) else today)
   near = agenda.coming_up(almanac, sources, today, last)
@@ -98,7 +98,7 @@ pub fn on_morning(
     today,
     moved: told.given.filter_map(it => taken_back(almanac, sources, today, it)),
     entries: near.filter(it => it.day.date == today or not told.announced.has(mention_of(it))),
-    shortfall: if is_warned { none } else { shortfall(almanac, today, days_ahead) },
+    shortfall: if knows_of_shortfall { none } else { shortfall(almanac, today, days_ahead) },
   }
 }
 

@@ -33,7 +33,7 @@ pub fn letter_for(db: State, account: members.Member, now: Moment) -> Letter? {
   // Their morning has come, and they haven't been mailed on this date.
   claim if result is not none {
     db.reminders.row(account.id) is some(saved)
-      and saved.next_look <= now
+      and saved.next_morning <= now
       and saved.last_mailed != date_in_tainan(now)
   }
 
@@ -42,7 +42,7 @@ pub fn letter_for(db: State, account: members.Member, now: Moment) -> Letter? {
       and access.find_recipient(db, account) is some(it)
       and saved.choices.is_on
       and not account.disabled
-      and saved.next_look <= now
+      and saved.next_morning <= now
       and saved.last_mailed != date_in_tainan(now) {
     owed = due.on_morning(
       db.almanac,
@@ -50,7 +50,7 @@ pub fn letter_for(db: State, account: members.Member, now: Moment) -> Letter? {
       date_in_tainan(now),
       saved.choices.days_ahead,
       it.told(db),
-      saved.is_warned,
+      saved.knows_of_shortfall,
     )
     if owed.moved.size + owed.entries.size == 0 and owed.shortfall is none {
       result is none
@@ -61,10 +61,11 @@ pub fn letter_for(db: State, account: members.Member, now: Moment) -> Letter? {
 
   (row, today) = (try db.reminders.get(account.id), date_in_tainan(now))
   if not row.choices.is_on or account.disabled { return none }
-  if now < row.next_look or row.last_mailed == today { return none }
+  if now < row.next_morning or row.last_mailed == today { return none }
   member = try access.find_recipient(db, account)
   (sources, told) = (agenda.sources_for(db, member), member.told(db))
-  news = due.on_morning(db.almanac, sources, today, row.choices.days_ahead, told, row.is_warned)
+  news =
+    due.on_morning(db.almanac, sources, today, row.choices.days_ahead, told, row.knows_of_shortfall)
   if news.is_empty() { return none }
   Letter {
     address: account.name,

@@ -16,20 +16,20 @@ data Mornings {}
 Mornings is jobs.Queue { name = "reminders" }
 
 pub fn watch_for_mornings() {
-  jobs.when_due(database, db => db.reminders.times(it => it.looks), begin_morning)
+  jobs.when_due(database, db => db.reminders.times(it => it.mornings), begin_morning)
 }
 
 fn begin_morning(edit db: State, edit tx: Tx, id: Str) {
   var row = saved_row(db, id)
   if due.shortfall(db.almanac, date_in_tainan(tx.now), row.choices.days_ahead) is none {
-    row.is_warned = false
+    row.knows_of_shortfall = false
   }
 
   if row.choices.is_on {
     row.is_queued = true
     Mornings {}.add(edit tx, id, id)
   } else {
-    row.next_look = next_morning(tx.now)
+    row.next_morning = next_morning(tx.now)
   }
 
   db.reminders.put(id, row)
@@ -59,12 +59,12 @@ pub fn send_reminders() {
 
 fn end_morning(edit db: State, edit _tx: Tx, id: Text, done: Outcome) {
   claim db.reminders.row(id) is some(saved)
-    and saved.next_look >= next_morning(done.at)
+    and saved.next_morning >= next_morning(done.at)
     and saved.last_mailed == (done.mailed?.date else (old db).reminders.row(id)?.last_mailed)
 
   if done.mailed is some(mailed) { reminder_records.record(edit db, id, mailed) }
   var row = saved_row(db, id)
   row.is_queued = false
-  row.next_look = max(row.next_look, next_morning(done.at))
+  row.next_morning = max(row.next_morning, next_morning(done.at))
   db.reminders.put(id, row)
 }

@@ -49,7 +49,8 @@ test "a late mail that goes before 07:00 is that date's only one, even for someo
   })
 }
 
-test "if a late look before 07:00 finds nothing, there's still one at 07:00" with scenarios {
+test "if a late morning before 07:00 has nothing to say, there's still one at 07:00"
+    with scenarios {
   play(() => {
     (_, since) = the_lins()
     kill()

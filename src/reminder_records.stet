@@ -16,7 +16,7 @@ pub fn record(edit db: State, id: Str, mailed: Mailed) {
   Mailed { letter, date, is_sure } = mailed
   var row = saved_row(db, id)
   row.last_mailed = date
-  if is_sure { row.is_warned = letter.is_table_short }
+  if is_sure { row.knows_of_shortfall = letter.is_table_short }
   db.reminders.put(id, row)
   access.save_told(edit db, letter.household_id, id, letter.told.after(letter.news, is_sure))
 }

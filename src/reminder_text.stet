@@ -20,7 +20,7 @@ pub fn body(news: Due, choices: Choices, notices: [Notice], link: Str) -> Text {
   language = choices.language
   var paragraphs = news.moved.map(moved => correction(moved, choices))
   paragraphs.append(news.entries.map(entry => announcement(entry, news.today, choices, notices)))
-  if news.shortfall is some(shortfall) { paragraphs.push(warning(shortfall, language)) }
+  if news.shortfall is some(shortfall) { paragraphs.push(shortfall_text(shortfall, language)) }
   paragraphs.push(
     pick(language, "To turn these reminders off, or change them:", "如要關閉或更改提醒，請到：")
   )
@@ -92,7 +92,7 @@ pub fn announcement(entry: Entry, today: Date, choices: Choices, notices: [Notic
   lines.join("\n")
 }
 
-fn warning(shortfall: Shortfall, language: Language) -> Text {
+fn shortfall_text(shortfall: Shortfall, language: Language) -> Text {
   :stops_on(last) = shortfall else return pick(
     language,
     "The temple's month table doesn't have today, so nothing is listed until it does.",

@@ -30,11 +30,11 @@ pub Choosing is backend.Change {
   fn save(self, user: User, edit db: State, edit tx: Tx) -> Choices {
     member = access.member(db, user)
     var row = db.reminders.get(member.id)
-      else Reminders { choices: first_choices(@page_language), next_look: next_morning(tx.now) }
+      else Reminders { choices: first_choices(@page_language), next_morning: next_morning(tx.now) }
     choices = @change.over(row.choices)
     if choices.is_on and not row.choices.is_on {
       if not @can_send { fail mail_settings.refusal() }
-      row.next_look = next_morning(tx.now)
+      row.next_morning = next_morning(tx.now)
     }
 
     row.choices = choices

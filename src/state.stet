@@ -88,22 +88,34 @@ pub data Remembrance {
 // Whoever may read a remembrance day may read all of it.
 pub Remembrance is Json
 
-// One person's reminders by mail. `next_look` is the first 07:00 that's still to be dealt with.
-// `is_warned` says whether they've been told that the table stops short since it last didn't.
+// One person's reminders by mail.
 pub data Reminders {
   choices: Choices,
-  next_look: Moment,
+
+  // The first 07:00 that's still to be dealt with.
+  next_morning: Moment,
+
+  // Whether that morning has a job yet. If so it isn't due again, however long the job takes.
   is_queued: Bool = false,
-  is_warned: Bool = false,
+
+  // Whether they've been told that the table stops short, since it last reached far enough.
+  knows_of_shortfall: Bool = false,
   last_mailed: Date? = none,
 }
 
-pub data ReminderIndexes { looks: store.Due }
+pub Reminders is store.Row {
+  next_morning as "next_look"
+  knows_of_shortfall as "is_warned"
+}
+
+pub data ReminderIndexes { mornings: store.Due }
 
 pub ReminderIndexes is store.Indexes<Text, Reminders> {
   fn add_keys(edit self, _user_id: Text, row: Reminders) {
     // Even while they're off, it matters whether the table has reached far enough again.
-    if (row.choices.is_on or row.is_warned) and not row.is_queued { @looks.add(row.next_look) }
+    if (row.choices.is_on or row.knows_of_shortfall) and not row.is_queued {
+      @mornings.add(row.next_morning)
+    }
   }
 }
 

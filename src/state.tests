@@ -236,7 +236,7 @@ test "only its members change a household's remembrance days" {
 
 fn set_reminders(edit db: State, person_id: Str, is_on: Bool, has_names: Bool = false) {
   choices = Choices { ..first_choices(:english), is_on, has_names }
-  db.reminders.put(person_id, Reminders { choices, next_look: Moment.epoch() })
+  db.reminders.put(person_id, Reminders { choices, next_morning: Moment.epoch() })
 }
 
 test "only a member changes their own choices for reminders, unless leaving turns them off" {

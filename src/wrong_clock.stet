@@ -22,13 +22,13 @@ pub fn watch_the_clock() {
 
 // Returns those whose next morning is too far away to wait for.
 fn stranded(db: State, now: Moment) -> List<Text> {
-  db.reminders.all_by(it => it.looks.index).after(now + longest_wait).keys()
+  db.reminders.all_by(it => it.mornings.index).after(now + longest_wait).keys()
 }
 
 fn start_again(edit db: State, now: Moment) {
   for id in stranded(db, now) {
     var row = saved_row(db, id)
-    row.next_look = next_morning(now)
+    row.next_morning = next_morning(now)
 
     // Otherwise they'd have no mail when that date really comes.
     if row.last_mailed is some(date) and date > date_in_tainan(now) { row.last_mailed = none }
