@@ -99,7 +99,7 @@ view RenameForm(household: OwnHousehold, on.close) {
     }
   >
     <Field label={translate("Household name")} value={edit @draft} required autofocus/>
-    <SaveOrCancel on.click={on.close()}/>
+    <SaveOrCancel on.cancel={on.close()}/>
   </form>
 }
 

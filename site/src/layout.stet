@@ -140,10 +140,19 @@ pub view DeleteButton(name: Str, warning: Str = "", on.confirm) {
   </button>
 }
 
-// Its attributes go to Cancel, whose handler can then reset the form.
-pub view SaveOrCancel(...button) {
+// Save submits the form that this is in. Cancel resets it, so that it keeps no draft, and then
+// calls `on.cancel`.
+pub view SaveOrCancel(on.cancel) {
   <footer>
     <button class="primary">{translate("Save")}</button>
-    <button type="button" ...>{translate("Cancel")}</button>
+    <button
+      type="button"
+      on.click={
+        form.reset()
+        on.cancel()
+      }
+    >
+      {translate("Cancel")}
+    </button>
   </footer>
 }

@@ -66,7 +66,7 @@ view NewNotice(subjects: List<Listed>, on.close) {
     >
       <h2>{translate("New notice")}</h2>
       <NoticeFields notice={edit @draft} subjects={subjects}/>
-      <SaveOrCancel on.click={on.close()}/>
+      <SaveOrCancel on.cancel={on.close()}/>
     </form>
   </dialog.AlertDialog>
 }
@@ -85,7 +85,7 @@ view NoticeEditor(posted: Posted, subjects: List<Listed>, on.close) {
     >
       <h2>{translate("Edit the notice")}</h2>
       <NoticeFields notice={edit @draft} subjects={subjects}/>
-      <SaveOrCancel on.click={on.close()}/>
+      <SaveOrCancel on.cancel={on.close()}/>
     </form>
   </dialog.AlertDialog>
 }

@@ -23,12 +23,7 @@ view NewObservanceScreen() at "/observances/new" in Office {
     >
       <drafts.Autosave name="observance"/>
       <ObservanceFields observance={edit @draft}/>
-      <SaveOrCancel
-        on.click={
-          form.reset()
-          router.push("/observances")
-        }
-      />
+      <SaveOrCancel on.cancel={router.push("/observances")}/>
     </form>
     <Preview when={@draft.when.value()}/>
   </div>
@@ -51,12 +46,7 @@ view EditObservanceScreen(id: Text) at "/observances/{id}/edit" in Office {
     >
       <drafts.Autosave name="observance"/>
       <ObservanceFields observance={edit @draft}/>
-      <SaveOrCancel
-        on.click={
-          form.reset()
-          router.push("/observances/{id}")
-        }
-      />
+      <SaveOrCancel on.cancel={router.push("/observances/{id}")}/>
     </form>
     <Preview when={@draft.when.value()}/>
   </div>

@@ -9,7 +9,7 @@ import ../../src/observances
 import ./follow_switch { FollowSwitch }
 import ./layout { DeleteButton, Heading, Shell }
 import ./notice_card { NoticeCard }
-import ./schedule { Choices, Schedule }
+import ./schedule { DayFacts, Schedule }
 
 view ObservanceScreen(id: Text) at "/observances/{id}" in Shell {
   live listed = await Server.observances.one(id)
@@ -40,7 +40,7 @@ view ObservanceScreen(id: Text) at "/observances/{id}" in Shell {
     }
   </Heading>
   if not @observance.about.is_blank() { <p class="written">{@observance.about}</p> }
-  <Choices when={@observance.when} next={@listed.next}/>
+  <DayFacts when={@observance.when} next={@listed.next}/>
   for posted in @pinned { <NoticeCard posted={posted}/> }
   <h2>{translate("Year by year")}</h2>
   <Schedule when={@observance.when}/>

@@ -36,12 +36,7 @@ view NewRemembranceScreen() at "/ancestors/new" in Shell {
         // What was begun for one household mustn't come back in another's form.
         <drafts.Autosave name="day for {household.roster.household_id}"/>
         <RemembranceFields day={edit @draft} entered={@entered}/>
-        <SaveOrCancel
-          on.click={
-            form.reset()
-            router.push("/ancestors")
-          }
-        />
+        <SaveOrCancel on.cancel={router.push("/ancestors")}/>
       </form>
       <Preview when={@draft.when.value()}/>
     </div>
@@ -72,12 +67,7 @@ view EditRemembranceScreen(id: Text) at "/ancestors/{id}/edit" in Shell {
     >
       <drafts.Autosave name="day"/>
       <RemembranceFields day={edit @draft} entered={@entered}/>
-      <SaveOrCancel
-        on.click={
-          form.reset()
-          router.push("/ancestors/{id}")
-        }
-      />
+      <SaveOrCancel on.cancel={router.push("/ancestors/{id}")}/>
     </form>
     <Preview when={@draft.when.value()}/>
   </div>

@@ -6,7 +6,7 @@ import router
 import ../../src/remembrances { Listed, Remembrance }
 import ./household_screen { NoHousehold }
 import ./layout { DeleteButton, Heading, Shell }
-import ./schedule { Choices, NextDate, Schedule }
+import ./schedule { DayFacts, NextDate, Schedule }
 import ./wording
 
 view RemembrancesScreen() at "/ancestors" in Shell {
@@ -68,7 +68,7 @@ view RemembranceScreen(id: Text) at "/ancestors/{id}" in Shell {
     />
   </Heading>
   if not @day.note.is_blank() { <p class="written">{@day.note}</p> }
-  <Choices when={@day.when} next={@opened.next} hundredth={@opened.hundredth}/>
+  <DayFacts when={@day.when} next={@opened.next} hundredth={@opened.hundredth}/>
   <h2>{translate("Year by year")}</h2>
   <Schedule when={@day.when}/>
 }

@@ -25,8 +25,8 @@ view HundredthDate(hundredth: Hundredth) {
   }
 }
 
-// The date and the choices that were made for it.
-pub view Choices(when: Yearly, next: Day?, hundredth: Hundredth? = none) {
+// A day's lunar date, its next date and any hundredth day, and the choices that were made for it.
+pub view DayFacts(when: Yearly, next: Day?, hundredth: Hundredth? = none) {
   <dl class="facts card">
     <div>
       <dt>{translate("Lunar date")}</dt><dd>{wording.month_and_day(when.month, when.day)}</dd>

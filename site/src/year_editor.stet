@@ -33,12 +33,7 @@ view NewYearScreen() at "/years/new" in Office {
   >
     <drafts.Autosave name="year"/>
     <YearFields year={edit @draft}/>
-    <SaveOrCancel
-      on.click={
-        form.reset()
-        router.push("/years")
-      }
-    />
+    <SaveOrCancel on.cancel={router.push("/years")}/>
   </form>
 }
 
@@ -60,12 +55,7 @@ view EditYearScreen(number: Int) at "/years/{number}/edit" in Office {
   >
     <drafts.Autosave name="year"/>
     <YearFields year={edit @draft}/>
-    <SaveOrCancel
-      on.click={
-        form.reset()
-        router.push("/years")
-      }
-    />
+    <SaveOrCancel on.cancel={router.push("/years")}/>
   </form>
 }
 
