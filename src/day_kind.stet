@@ -1,8 +1,7 @@
 // The kinds of day that a list or a mail can have.
 import ./state { Occasion }
 
-// A remembrance day is the yearly one. `is_own` says whether it's a household's own, and so
-// private.
+// `:remembrance` is the yearly day. A day that `is_own` is a household's own, and so is private.
 pub table DayKind | is_own: Bool {
   observance      | false
   remembrance     | true

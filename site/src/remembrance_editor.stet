@@ -3,13 +3,13 @@ import drafts
 import editing { Draft }
 import messages { translate }
 import router
-import ../../share/lunar { LunarDate, LunarYear }
+import ../../share/lunar { LunarYear }
 import ../../src/households
-import ../../src/remembrances { Occasion, Remembrance, WhichMonth, YearOfEvent }
+import ../../src/remembrances { Occasion, Remembrance }
 import ../../src/years
-import ./converter { FromGregorian }
 import ./household_screen { NoHousehold }
 import ./layout { Field, Heading, SaveOrCancel, Shell }
+import ./passing_fields { FillInFromGregorian, WhichMonthQuestion, forget_answer }
 import ./wording
 import ./yearly_fields { Preview, YearlyFields, set_usual_choices }
 
@@ -74,21 +74,6 @@ view EditRemembranceScreen(id: Text) at "/ancestors/{id}/edit" in Shell {
 }
 
 view RemembranceFields(edit day: Draft<Remembrance>, entered: List<LunarYear>) {
-  live asks_which_month = @day.occasion.value() is some(:passing)
-    and @day.when.month.value() is some(month)
-    and entered.any(year => @day.year.value() == year.number() and year.repeats(month))
-
-  fn fill_in(date: LunarDate) {
-    @day.year.set(YearOfEvent.of(date.year))
-    @day.when.month.set(date.month)
-    @day.when.day.set(date.day)
-    @day.when.if_doubled.set(if date.is_leap { :leap } else { :ordinary })
-    @day.passed_in.set(if date.is_leap { :leap } else { :ordinary })
-  }
-
-  // An answer about one month mustn't be taken for an answer about another.
-  fn forget_answer() { @day.passed_in.set(none) }
-
   <Field label={translate("Who is remembered")} value={edit @day.name} required/>
   <div class="columns pair">
     <label>
@@ -103,34 +88,12 @@ view RemembranceFields(edit day: Draft<Remembrance>, entered: List<LunarYear>) {
       label={translate("Lunar year, if known")}
       inputmode="numeric"
       value={edit @day.year}
-      on.input={forget_answer()}
+      on.input={forget_answer(edit @day)}
     />
   </div>
-
-  // The date that's looked up isn't in the draft, so it would be stored and quoted by itself.
-  <details data-never-store="">
-    <summary>{translate("I only know the Gregorian date")}</summary>
-    <div class="stack">
-      <FromGregorian>
-        view beside(date) {
-          <button type="button" on.click={fill_in(date)}>{translate("Use this date")}</button>
-        }
-      </FromGregorian>
-    </div>
-  </details>
-  <YearlyFields when={edit @day.when} on.month_change={forget_answer()}>
-    if @asks_which_month {
-      <fieldset>
-        <legend>{translate("That year repeats this month. Which was the passing in?")}</legend>
-        for which in WhichMonth.all {
-          <label>
-            <input type="radio" value={which.name} checked={edit @day.passed_in}/> {
-              wording.passed_in(which)
-            }
-          </label>
-        }
-      </fieldset>
-    }
+  <FillInFromGregorian day={edit @day}/>
+  <YearlyFields when={edit @day.when} on.month_change={forget_answer(edit @day)}>
+    <WhichMonthQuestion day={edit @day} entered={entered}/>
   </YearlyFields>
   <div>
     <label>
